@@ -1,0 +1,41 @@
+// An XML document as a tree.
+import ./element_tree { ElementTree, Event, Tag }
+
+// The tree is walked by recursion, so deeper input is refused before it can overflow the stack.
+pub const max_nesting = 1000
+
+pub data Element { name: Text, attributes: Map<Text, Text>, content: List<Node> }
+pub type Node = text(Text) | element(Element)
+
+pub fn parse(source: [u8]) -> Element {
+  var open = List<Element>()
+  for event in take ElementTree.parse(source) {
+    match take event {
+      :start(Tag { name, attributes }) => {
+        if open.size == max_nesting { fail TooDeep {} }
+        open.push(Element { name, attributes, content: [] })
+      }
+      :text(text) => open[open.size - 1].content.push(:text(text))
+      :end => {
+        element = open.pop() else panic("ElementTree ends only what it has started")
+        if open.is_empty() { return element }
+        open[open.size - 1].content.push(:element(element))
+      }
+    }
+  }
+
+  panic("ElementTree refuses a document whose root doesn't end")
+}
+
+// All the text inside the element, at any depth.
+pub fn Element.text(self) -> Text {
+  var text = ""
+  for node in @content {
+    match node {
+      :text(piece) => text.add(piece)
+      :element(child) => text.add(child.text())
+    }
+  }
+
+  text
+}
