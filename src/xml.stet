@@ -39,3 +39,9 @@ pub fn Element.text(self) -> Text {
 
   text
 }
+
+pub fn Element.attribute(self, name: Str) -> Str? { try @attributes.get(name) }
+
+pub fn Element.has_child(self, name: Str) -> Bool {
+  @content.any(node => node is :element(child) and child.name == name)
+}

@@ -1,0 +1,49 @@
+// A law as a tree of provisions, and the passages of text that belong to them.
+
+// A provision's place in document order. The law itself is provision 0.
+pub type Id = Size
+
+// The provisions from `first` up to, but not including, `end`.
+pub data Span { first: Id, end: Id }
+
+pub fn Span.has(self, id: Id) -> Bool { @first <= id < @end }
+
+pub data Provision {
+  kind: Text,  // such as "section"
+  e_id: Text?,
+  parent: Id?,
+  span: Span,  // the provision and all that's inside it
+  children: List<Id> = [],
+  // Its own words, as positions in Law.passages: its number, its heading, and any text that isn't
+  // in one of its children, such as the words that introduce or close a list.
+  passages: List<Size> = [],
+}
+
+pub type Role = number | heading | prose
+
+// A paragraph's worth of the law's words.
+pub data Passage { owner: Id, role: Role, text: Text }
+
+pub data Law {
+  title: Text? = none,
+  provisions: List<Provision> = [],
+  passages: List<Passage> = [],  // in document order
+  // The provisions that each eId names. There are several only if the file repeats the eId.
+  e_ids: Map<Text, List<Id>> = Map(),
+}
+
+// The provision's first passage with this role, such as its number.
+pub fn Law.own_text(self, id: Id, role: Role) -> Str? {
+  at = try @provisions[id].passages.first_where(each => @passages[each].role == role)
+  @passages[at].text
+}
+
+// The provisions around this one, outermost first, and then the provision itself.
+pub fn Law.path_to(self, id: Id) -> List<Id> {
+  var path: List<Id> = [id]
+  while @provisions[path[path.size - 1]].parent is some(parent) { path.push(parent) }
+  path.reverse()
+  path
+}
+
+pub fn Law.with_e_id(self, e_id: Str) -> List<Id> { @e_ids.get(e_id) else [] }

@@ -1,0 +1,138 @@
+// Reads a Law from Akoma Ntoso.
+import ./law { Id, Law, Passage, Provision, Role, Span }
+import ./vocabulary { treatment_of }
+import ./xml { Element, Node }
+
+pub data NotAkomaNtoso { root: Text }
+
+pub fn read(source: [u8]) -> Law {
+  root = xml.parse(source)
+  if root.name != "akomaNtoso" { fail NotAkomaNtoso { root: root.name } }
+
+  var reader = Reader {}
+  context = Context { owner: reader.open_provision("law", none, none) }
+  reader.read_nodes(root.content, context)
+  reader.close_provision(context)
+  take reader.law
+}
+
+type Reader {
+  law: Law = Law {},
+  text: Text = "",  // of the passage that's being read
+}
+
+// What the elements around a node say about it.
+type Context {
+  owner: Id,
+  role: Role = :prose,
+  is_inline: Bool = false,  // In a note or a table's row, everything stays in one passage.
+}
+
+fn Reader.read_nodes(edit self, nodes: [Node], context: Context) {
+  for node in nodes {
+    match node {
+      :text(text) => @text.add(text)
+      :element(element) => @read_element(element, context)
+    }
+  }
+}
+
+fn Reader.read_element(edit self, element: Element, context: Context) {
+  inline_context = Context { ..context, is_inline: true }
+  match treatment_of(element.name) {
+    :provision | :number | :heading | :block if context.is_inline =>
+      @read_between(" ", element, " ", context)
+    :row if context.is_inline => @read_between(" | ", element, "", context)
+    :provision => @read_provision(element, context)
+    :number => @read_block(element, :number, context)
+    :heading => @read_block(element, :heading, context)
+    :block => @read_block(element, :prose, context)
+    // A row of column headings introduces the other rows, so it belongs to the table itself.
+    :row if not element.has_child("td") => @read_row(element, context)
+    :row => @read_provision(element, context)
+    :cell => @read_between("", element, " | ", inline_context)
+    :space => @read_between(" ", element, "", context)
+    :labeled(label) => @read_labeled(label, element, inline_context)
+    :placeholder(what) => @text.add("[{what} not shown]")
+    :skipped => {}
+    :inline => @read_content(element, context)
+  }
+}
+
+fn Reader.read_provision(edit self, element: Element, context: Context) {
+  kind = element.attribute("name") else element.name
+  inner = Context { ..context, owner: @open_provision(kind, e_id_of(element), context) }
+  if element.name == "tr" { @read_row(element, inner) } else { @read_content(element, inner) }
+  @close_provision(inner)
+}
+
+fn Reader.read_block(edit self, element: Element, role: Role, context: Context) {
+  @end_passage(context)
+  inner = Context { ..context, role }
+  @read_content(element, inner)
+  @end_passage(inner)
+}
+
+fn Reader.read_row(edit self, element: Element, context: Context) {
+  @end_passage(context)
+  @read_between("| ", element, "", Context { ..context, is_inline: true })
+  @end_passage(context)
+}
+
+fn Reader.read_labeled(edit self, label: Str, element: Element, context: Context) {
+  @read_between("[{label}: ", element, "", context)
+  ends_in_space = @text.trim_end().size < @text.size and not element.has_child("p")
+  @text.truncate(@text.trim_end().size)
+  @text.add(if ends_in_space { "] " } else { "]" })
+}
+
+fn Reader.read_between(edit self, before: Str, element: Element, after: Str, context: Context) {
+  @text.add(before)
+  @read_content(element, context)
+  @text.add(after)
+}
+
+// Every element that's read passes through here once, whatever its treatment.
+fn Reader.read_content(edit self, element: Element, context: Context) {
+  if e_id_of(element) is some(e_id) {
+    @law.e_ids.get_or_insert(e_id, []).push_unique(context.owner)
+  }
+
+  if element.name is "docTitle" | "shortTitle" and @law.title is none {
+    @law.title = collapse_spaces(element.text())
+  }
+
+  @read_nodes(element.content, context)
+}
+
+fn Reader.open_provision(edit self, kind: Str, e_id: Str?, outer: Context?) -> Id {
+  id = @law.provisions.size
+  if outer is some(context) {
+    @end_passage(context)
+    @law.provisions[context.owner].children.push(id)
+  }
+
+  span = Span { first: id, end: id + 1 }
+  @law.provisions.push(Provision { kind, e_id, parent: outer?.owner, span })
+  id
+}
+
+fn Reader.close_provision(edit self, context: Context) {
+  @end_passage(context)
+  @law.provisions[context.owner].span.end = @law.provisions.size
+}
+
+fn Reader.end_passage(edit self, context: Context) {
+  text = collapse_spaces(@text)
+  @text.clear()
+  if text.is_empty() { return }
+
+  @law.provisions[context.owner].passages.push(@law.passages.size)
+  @law.passages.push(Passage { owner: context.owner, role: context.role, text })
+}
+
+// Akoma Ntoso 2 has `id` where version 3 has `eId`.
+fn e_id_of(element: Element) -> Str? { element.attribute("eId") else element.attribute("id") }
+
+// Line breaks and indentation belong to the XML file, and not to the law.
+fn collapse_spaces(text: Str) -> Text { text.words().list().join(" ") }

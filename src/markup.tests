@@ -1,0 +1,56 @@
+import ./samples { act, prose, section }
+
+fn texts(body: Str) -> List<Text> { read(act(body)).passages.map(passage => passage.text) }
+
+fn own_words(law: Law, e_id: Str) -> List<Text> {
+  law.provisions[law.with_e_id(e_id)[0]].passages.map(at => law.passages[at].text)
+}
+
+test "inline markup, known or not, leaves the words as they are" {
+  expect texts(prose("A <b>land</b>lord\n\t  must <mystery>not</mystery> pay\u{a0}£5."))
+    == ["A landlord must not pay\u{a0}£5."]
+  expect texts(prose("one<br/>two")) == ["one two"]
+}
+
+test "notes, deletions, exponents and pictures don't pass for plain words" {
+  expect texts(prose("rent<authorialNote><p>See</p><p>below.</p></authorialNote>, if due"))
+    == ["rent[note: See below.], if due"]
+  expect texts(prose("must <del>not </del>pay")) == ["must [deleted: not] pay"]
+  expect texts(prose("10<sup>2</sup> <img src='a'/>")) == ["10[superscript: 2] [image not shown]"]
+}
+
+test "a provision owns the words around its list, and an item owns its own" {
+  law = read(act(section(1, """
+    <heading>Repairs</heading><intro><p>Mend—</p></intro>
+    <point eId="a"><num>(a)</num><content><p eId="words">the roof,</p></content></point>
+    <wrapUp><p>at once.</p></wrapUp>
+    """)))
+  expect own_words(law, "s1") == ["1", "Repairs", "Mend—", "at once."]
+  expect own_words(law, "a") == ["(a)", "the roof,"]
+  expect law.with_e_id("words") == law.with_e_id("a")
+}
+
+test "text on both sides of a nested list is kept in order" {
+  expect texts("<ul><li>before<ul><li>inside</li></ul>after</li></ul>")
+    == ["before", "inside", "after"]
+}
+
+test "a table owns its column headings, and an empty cell keeps its place" {
+  law = read(act("""
+    <table eId="fees"><tr><th><p>Band</p></th><th><p>Fee</p></th></tr>
+    <tr eId="row"><td/><td><p>£5</p></td></tr></table>
+    """))
+  expect own_words(law, "fees") == ["| Band | Fee |"]
+  expect own_words(law, "row") == ["| | £5 |"]
+}
+
+test "metadata isn't part of the law" {
+  expect texts("<meta><notes><note><p>Amended.</p></note></notes></meta>").is_empty()
+}
+
+test "other XML is refused" { expect read("<html/>") fails NotAkomaNtoso { root: "html" } }
+
+test "the deepest nesting that's allowed is read" {
+  depth = xml.max_nesting - 3
+  expect texts("<level>".repeat(depth) + "x" + "</level>".repeat(depth)) == ["x"]
+}

@@ -1,0 +1,10 @@
+// Short ways to write Akoma Ntoso, for the other tests.
+
+pub fn act(body: Str) -> Text { "<akomaNtoso><act><body>{body}</body></act></akomaNtoso>" }
+
+// Its eId is "s" and its number.
+pub fn section(number: Int, inside: Str) -> Text {
+  "<section eId='s{number}'><num>{number}</num>{inside}</section>"
+}
+
+pub fn prose(words: Str) -> Text { "<content><p>{words}</p></content>" }

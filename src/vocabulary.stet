@@ -1,0 +1,51 @@
+// The subset of Akoma Ntoso that's understood: what each element means for a law's structure.
+
+pub type Treatment =
+  | provision
+  | number
+  | heading
+  | block  // Its text starts a new passage.
+  | row
+  | cell
+  | space
+  | labeled(Text)      // Its text would mislead if it ran on with the words around it.
+  | placeholder(Text)  // It can't be shown as plain text.
+  | skipped            // It isn't part of the law's words.
+  | inline
+
+// Provisions that gather sections, and aren't needed to cite them.
+pub const groupings: List<Text> = [
+  "body", "mainBody", "attachments", "components", "book", "tome", "part", "subpart", "title",
+  "subtitle", "chapter", "subchapter", "division", "subdivision",
+]
+
+const other_provisions: List<Text> = [
+  "section", "subsection", "article", "rule", "subrule", "paragraph", "subparagraph", "clause",
+  "subclause", "list", "sublist", "point", "indent", "alinea", "level", "proviso", "transitional",
+  "hcontainer", "crossHeading", "blockList", "item", "ul", "ol", "li", "table", "tblock",
+  "blockContainer", "container", "quotedStructure", "embeddedStructure", "coverPage", "preface",
+  "preamble", "recitals", "recital", "citations", "citation", "conclusions", "attachment",
+  "component",
+]
+
+// An element that isn't known is inline, so that its words are never lost.
+pub fn treatment_of(name: Str) -> Treatment {
+  match name {
+    "num" => :number
+    "heading" | "subheading" | "caption" => :heading
+    "p" | "block" | "content" => :block
+    "intro" | "listIntroduction" | "wrapUp" | "listWrapUp" | "wrap" | "listWrap" => :block
+    "tr" => :row
+    "td" | "th" => :cell
+    "br" | "eol" | "eop" => :space
+    "authorialNote" => :labeled("note")
+    "remark" => :labeled("remark")
+    "del" => :labeled("deleted")
+    "sup" => :labeled("superscript")
+    "sub" => :labeled("subscript")
+    "img" => :placeholder("image")
+    "foreign" | "math" => :placeholder("formula or other embedded content")
+    "meta" | "toc" => :skipped
+    else => if groupings.has(name) or other_provisions.has(name) { :provision } else { :inline }
+  }
+}
