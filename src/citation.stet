@@ -1,0 +1,86 @@
+// Names provisions as a lawyer would, as in "section 7(2)(a)", and finds them by those names.
+import unicode
+import ./law { Id, Law }
+import ./vocabulary { groupings }
+
+pub fn cite(law: Law, id: Id) -> Text {
+  var citation = "", is_below_groupings = false
+  for step in law.path_to(id) {
+    label = label_of(law, step) else continue
+    if not is_below_groupings and not groupings.has(law.provisions[step].kind) {
+      citation.clear()
+      is_below_groupings = true
+    }
+
+    if citation.is_empty() {
+      citation = label
+    } else if law.own_text(step, :number) is some(number) and number.starts_with("(") {
+      citation.add(number)
+    } else {
+      citation.add(", {label}")
+    }
+  }
+
+  if is_below_groupings or has_label(law, id) { return citation }
+  if law.own_text(id, :heading) is some(heading) { return "“{heading}”" }
+  law.provisions[id].e_id else "the {law.provisions[id].kind}"
+}
+
+// A provision with no label, such as a list or a table's row, is cited by the one around it.
+pub fn has_label(law: Law, id: Id) -> Bool { label_of(law, id) is not none }
+
+fn label_of(law: Law, id: Id) -> Text? {
+  kind = law.provisions[id].kind
+  if law.own_text(id, :number) is some(written) {
+    number = written.trim_suffix(".")
+    names_its_kind = unicode.words(number).size > 1 or number.starts_with("§")
+    return if names_its_kind { number } else { "{kind} {number}" }
+  }
+
+  if kind is "attachment" | "component" | "schedule" {
+    return law.own_text(id, :heading) else law.provisions[id].e_id else kind
+  }
+
+  none
+}
+
+// The provisions that a reader could mean by an eId, a citation, or one without its first word.
+pub fn find(law: Law, name: Str) -> List<Id> {
+  by_e_id = law.with_e_id(name.trim_prefix("#"))
+  if not by_e_id.is_empty() { return by_e_id }
+
+  wanted = unicode.words(unicode.name_key(name)).join("")
+  var in_full = List<Id>(), by_number = List<Id>()
+  for id in 0..law.provisions.size {
+    if not has_label(law, id) { continue }
+    key = unicode.name_key(cite(law, id))
+    words = unicode.words(key)
+    if words.join("") == wanted { in_full.push(id) }
+
+    // A bare "1" means section 1, and not Part 1.
+    is_grouping = groupings.has(law.provisions[id].kind)
+    if not is_grouping and words.size > 1 and words[1..].join("") == wanted { by_number.push(id) }
+  }
+
+  if in_full.is_empty() { by_number } else { in_full }
+}
+
+// A citation with the provision's heading, if it has one.
+pub fn describe(law: Law, id: Id) -> Text {
+  citation = cite(law, id)
+  heading = law.own_text(id, :heading) else return citation
+  if law.own_text(id, :number) is none { citation } else { "{citation}: {heading}" }
+}
+
+// A line for each provision that has a citation of its own.
+pub fn contents(law: Law) -> List<Text> {
+  var lines = List<Text>()
+  for id, provision in law.provisions {
+    if not has_label(law, id) { continue }
+    indent = "  ".repeat(law.path_to(id).count(step => step != id and has_label(law, step)))
+    e_id = provision.e_id.map(name => "  [{name}]") else ""
+    lines.push("{indent}{describe(law, id)}{e_id}")
+  }
+
+  lines
+}

@@ -1,0 +1,52 @@
+import ./markup
+import ./samples { act, section }
+
+const body = """
+  <part eId="p1"><num>PART 1</num><heading>General</heading>
+    <chapter eId="c1"><num>I</num>
+      <section eId="s1"><num>1.</num>
+        <subsection eId="s1_2"><num>(2)</num>
+          <blockList eId="list"><item eId="s1_2_a"><num>(a)</num></item></blockList>
+        </subsection>
+      </section>
+    </chapter>
+  </part>
+  <hcontainer name="crossheading" eId="cross"><heading>Fees</heading>
+    <section eId="s2"><num>§ 2</num></section>
+  </hcontainer>
+  <attachment><heading>Schedule A</heading><paragraph eId="para"><num>1</num></paragraph></attachment>
+  """
+
+test "provisions are cited by their numbers" {
+  (e_id, expected) = each(
+    ("p1", "PART 1"),
+    ("c1", "PART 1, chapter I"),
+    ("s1_2_a", "section 1(2)(a)"),
+    ("list", "section 1(2)"),
+    ("cross", "“Fees”"),
+    ("s2", "§ 2"),
+    ("para", "Schedule A, paragraph 1"),
+  )
+  law = markup.read(act(body))
+  expect cite(law, law.with_e_id(e_id)[0]) == expected
+}
+
+test "a provision is found by its eId or its citation" {
+  (name, e_id) = each(
+    ("list", "list"),
+    ("#s1", "s1"),
+    ("Section 1 (2)", "s1_2"),
+    ("1(2)(a)", "s1_2_a"),
+    ("1", "s1"),
+    ("2", "s2"),
+    ("part 1", "p1"),
+  )
+  law = markup.read(act(body))
+  expect find(law, name) == law.with_e_id(e_id)
+}
+
+test "a name may fit no provision, or several" {
+  law = markup.read(act(section(1, "") + section(1, "")))
+  expect find(law, each("", "3", "section")).is_empty()
+  expect find(law, each("s1", "1")).size == 2
+}
