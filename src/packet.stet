@@ -1,0 +1,111 @@
+// Decides what goes in a packet.
+import ./law { Id, Law }
+
+pub type Portion =
+  | whole(Id)      // a provision, with all that's inside it
+  | own_words(Id)  // a provision's words, without those of its children
+
+pub type Packet {
+  pub readonly requested: Id,
+  pub readonly portions: Set<Portion>,
+  pub readonly passages: List<Size>,  // positions in Law.passages
+}
+  // Nothing is quoted twice, and the law's order is kept.
+  claim every i in 1..@passages.size { @passages[i - 1] < @passages[i] }
+
+pub fn Packet.quotes(self, id: Id) -> Bool { @portions.has(:own_words(id)) }
+pub fn Packet.quotes_all_of(self, id: Id) -> Bool { @portions.has(:whole(id)) }
+
+pub fn assemble(law: Law, requested: Id) -> Packet {
+  claim result.requested == requested and result.quotes_all_of(requested)
+  claim every id, provision in law.provisions {
+    if result.quotes_all_of(id) {
+      result.quotes(id) and every child in provision.children { result.quotes_all_of(child) }
+    }
+  }
+
+  // An item comes with the words that introduce it, and so on up to the top of the law.
+  claim every id, provision in law.provisions {
+    if result.quotes(id) and provision.parent is some(parent) { result.quotes(parent) }
+  }
+
+  claim every at, passage in law.passages {
+    result.passages.has(at) == result.quotes(passage.owner)
+  }
+
+  var portions = Set<Portion>()
+  include(law, edit portions, [:whole(requested)])
+  passages = passages_in(law, portions)
+  Packet { requested, portions, passages }
+}
+
+// Whether a reader of `portion` has to be shown `other` too.
+spec fn needs(law: Law, portion: Portion, other: Portion) -> Bool {
+  match (portion, other) {
+    (:whole(id), :own_words(same)) => id == same
+    (:whole(id), :whole(child)) => law.provisions.get(id) is some(it) and it.children.has(child)
+    (:own_words(id), :own_words(parent)) =>
+      law.provisions.get(id) is some(it) and it.parent == parent
+    (:own_words(_), :whole(_)) => false
+  }
+}
+
+spec fn is_complete(law: Law, portions: Set<Portion>) -> Bool {
+  every portion in portions {
+    every other: Portion {
+      if needs(law, portion, other) { portions.has(other) }
+    }
+  }
+}
+
+fn needed_by(law: Law, portion: Portion) -> List<Portion> {
+  claim every other: Portion {
+    if needs(law, portion, other) { result.has(other) }
+  }
+
+  match portion {
+    :whole(id) => law.provisions[id].children.map(child => Portion.whole(child)) + [:own_words(id)]
+    :own_words(id) => if law.provisions[id].parent is some(parent) {
+      [:own_words(parent)]
+    } else {
+      []
+    }
+  }
+}
+
+// Adds the wanted portions, and all that they need.
+fn include(law: Law, edit portions: Set<Portion>, wanted: [Portion]) {
+  proved require is_complete(law, portions)
+  claim is_complete(law, portions)
+  claim every portion in old portions { portions.has(portion) }
+  claim every portion in wanted { portions.has(portion) }
+
+  var pending = copy wanted
+  while pending.pop() is some(next) {
+    invariant every portion in old portions { portions.has(portion) }
+    invariant every portion in wanted { portions.has(portion) or pending.has(portion) }
+    invariant every portion in portions {
+      every other: Portion {
+        if needs(law, portion, other) { portions.has(other) or pending.has(other) }
+      }
+    }
+
+    if portions.add(next) { pending.append(needed_by(law, next)) }
+  }
+}
+
+fn passages_in(law: Law, portions: Set<Portion>) -> List<Size> {
+  claim every i in 1..result.size { result[i - 1] < result[i] }
+  claim every at, passage in law.passages {
+    result.has(at) == portions.has(:own_words(passage.owner))
+  }
+
+  var quoted = List<Size>()
+  for at, passage in law.passages {
+    invariant every earlier in quoted { earlier < at }
+
+    if portions.has(:own_words(passage.owner)) { quoted.push(at) }
+  }
+
+  quoted
+}

@@ -1,0 +1,35 @@
+import ./markup
+import ./samples { act, prose, section }
+
+// The text of each passage in the packet for the provision whose eId is "asked".
+fn quoted(body: Str) -> List<Text> {
+  law = markup.read(act(body))
+  assemble(law, law.with_e_id("asked")[0]).passages.map(at => law.passages[at].text)
+}
+
+test "a provision is quoted whole, without its neighbors" {
+  asked = "<section eId='asked'><num>2</num><point><num>(a)</num>{prose("Yes.")}</point></section>"
+  expect quoted(section(1, prose("No.")) + asked) == ["2", "(a)", "Yes."]
+}
+
+test "an item comes with the words around each list that it's in" {
+  expect quoted(section(1, """
+    <intro><p>Nobody may—</p></intro>
+    <point><content><p>smoke, or</p></content></point>
+    <point><content><blockList>
+      <listIntroduction>keep—</listIntroduction>
+      <item><p>a cat, or</p></item><item eId="asked"><p>a dog,</p></item>
+    </blockList></content></point>
+    <wrapUp><p>without consent.</p></wrapUp>
+    """))
+    == ["1", "Nobody may—", "keep—", "a dog,", "without consent."]
+}
+
+test "an ordinary paragraph before a list introduces it" {
+  list = each(
+    "<blockList><item eId='asked'><p>a dog</p></item></blockList>",
+    "<ul><li eId='asked'>a dog</li><li>a cat</li></ul>",
+  )
+  expect quoted(section(1, "<content><p>Do not keep:</p>{list}</content>"))
+    == ["1", "Do not keep:", "a dog"]
+}
