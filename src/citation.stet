@@ -72,14 +72,17 @@ pub fn describe(law: Law, id: Id) -> Text {
   if law.own_text(id, :number) is none { citation } else { "{citation}: {heading}" }
 }
 
+pub fn e_id_suffix(law: Law, id: Id) -> Text {
+  law.provisions[id].e_id.map(name => " [{name}]") else ""
+}
+
 // A line for each provision that has a citation of its own.
 pub fn contents(law: Law) -> List<Text> {
   var lines = List<Text>()
-  for id, provision in law.provisions {
+  for id in 0..law.provisions.size {
     if not has_label(law, id) { continue }
     indent = "  ".repeat(law.path_to(id).count(step => step != id and has_label(law, step)))
-    e_id = provision.e_id.map(name => "  [{name}]") else ""
-    lines.push("{indent}{describe(law, id)}{e_id}")
+    lines.push("{indent}{describe(law, id)}{e_id_suffix(law, id)}")
   }
 
   lines

@@ -1,22 +1,25 @@
-// packet LAW
+// packet LAW [PROVISION]
 //
-// Lists the provisions of a law.
+// Prints a reading packet for one provision of a law, or lists the law's provisions.
 import cli
 import io
 import ./citation
 import ./element_tree { NotXml }
-import ./law { Law }
+import ./law { Id, Law }
 import ./markup { NotAkomaNtoso }
+import ./packet
+import ./report
 import ./xml
 
-// Lists the provisions of a law.
+// Quotes one provision of a law, with the definitions and cross-references needed to read it.
 data Options {
   law: cli.FileOrDash,  // the law in Akoma Ntoso XML, or - for standard input
+  provision: Text?,     // a citation, such as "3(1)(b)", or an eId; leave it out to list them
 }
 
-Options is cli.Cli { law as "LAW" }
+Options is cli.Cli { law as "LAW", provision as "PROVISION" }
 
-type Failure = unusable_law(Text) | read_failed(Text) | write_failed(Text)
+type Failure = unusable_law(Text) | unknown_provision(Text) | read_failed(Text) | write_failed(Text)
 
 fn read_law(path: Path?) -> Law {
   source = io.reader_or_stdin(path).read_all() catch e { fail Failure.read_failed("{e}") }
@@ -26,6 +29,20 @@ fn read_law(path: Path?) -> Law {
       NotAkomaNtoso(problem) => "the law's root is <{problem.root}>, and not <akomaNtoso>"
       TooDeep(_) => "the law's elements are nested more than {xml.max_nesting} deep"
     })
+  }
+}
+
+fn find_provision(law: Law, name: Str) -> Id {
+  found = citation.find(law, name)
+  match found {
+    [id] => id
+    [] => fail Failure.unknown_provision(
+      "the law has no provision “{name}”; leave it out to list them"
+    )
+    else => {
+      choices = found.map(id => citation.cite(law, id) + citation.e_id_suffix(law, id))
+      fail Failure.unknown_provision("“{name}” could be {choices.join(" or ")}")
+    }
   }
 }
 
@@ -45,7 +62,12 @@ fn printable(line: Str) -> Text {
 
 fn run(options: Options) {
   law = read_law(options.law.path())
-  lines = citation.contents(law)
+  lines = if options.provision is some(name) {
+    report.lines(law, packet.assemble(law, find_provision(law, name)))
+  } else {
+    citation.contents(law)
+  }
+
   io.with_stdout(add => for line in lines { add("{printable(line)}\n") }) catch e {
     fail Failure.write_failed("the output is incomplete: {e}")
   }
@@ -55,7 +77,7 @@ fn main() -> u8 {
   options = cli.read<Options>("packet") catch e { return cli.report(e) }
   run(options) catch failure {
     return match failure {
-      :unusable_law(message) => report_error(1, message)
+      :unusable_law(message) | :unknown_provision(message) => report_error(1, message)
       :read_failed(message) => report_error(2, message)
       :write_failed(message) => report_error(3, message)
     }

@@ -15,9 +15,9 @@ fn refusal(exit_code: u8, message: Str) -> CommandResult {
 test "a law's provisions are listed" with scenarios {
   with_tool(() => {
     expect run_command("law.xml").stdout.lines().first_items(3) == [
-      "Part 1: General  [part_1]",
-      "  section 1: Interpretation  [sec_1]",
-      "Part 2: Deposits  [part_2]",
+      "Part 1: General [part_1]",
+      "  section 1: Interpretation [sec_1]",
+      "Part 2: Deposits [part_2]",
     ]
   })
 }
@@ -25,7 +25,7 @@ test "a law's provisions are listed" with scenarios {
 test "a law can't control the terminal" with scenarios {
   with_tool(() => {
     expect run_command("-", input: act(section(1, "<heading>a&#x9b;2J&#x202e;b</heading>")))
-      == CommandResult { stdout: "section 1: a[U+009B]2J[U+202E]b  [s1]\n" }
+      == CommandResult { stdout: "section 1: a[U+009B]2J[U+202E]b [s1]\n" }
   })
 }
 
@@ -38,5 +38,15 @@ test "a law that can't be used is refused" with scenarios {
       == refusal(1, "the law's root is <a>, and not <akomaNtoso>")
     expect run_command("-", input: "<a>".repeat(1001) + "</a>".repeat(1001))
       == refusal(1, "the law's elements are nested more than 1000 deep")
+  })
+}
+
+test "a name has to fit exactly one provision" with scenarios {
+  with_tool(() => {
+    expect run_command("law.xml '3(2)'").stdout.starts_with("Reading packet for section 3(2)\n")
+    expect run_command("law.xml 9")
+      == refusal(1, "the law has no provision “9”; leave it out to list them")
+    expect run_command("- 1", input: act(section(1, "") + "<rule eId='r1'><num>1</num></rule>"))
+      == refusal(1, "“1” could be section 1 [s1] or rule 1 [r1]")
   })
 }

@@ -21,7 +21,7 @@ expect_text() {
 examples=$(dirname "$0")/../examples
 
 expect_exit 0 "$PROGRAM" "$examples/tenancies.xml"
-expect_text out 'section 3: Return of deposit  [sec_3]'
+expect_text out 'section 3: Return of deposit [sec_3]'
 
 expect_exit 2 "$PROGRAM" missing
 expect_text err 'no such file or folder'
