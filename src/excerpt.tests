@@ -4,7 +4,7 @@ import ./samples { act, prose, section }
 // The excerpt for the provision whose eId is "asked".
 fn laid_out(body: Str) -> List<Text> {
   law = markup.read(act(body))
-  divide(law, packet.assemble(law, law.with_e_id("asked")[0]))[0].lines(law)
+  divide(law, packet.assemble(law, law.with_e_id("asked")[0], 0))[0].lines(law)
 }
 
 fn point(e_id: Str, number: Str, words: Str) -> Text {

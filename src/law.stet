@@ -17,6 +17,22 @@ pub data Provision {
   // Its own words, as positions in Law.passages: its number, its heading, and any text that isn't
   // in one of its children, such as the words that introduce or close a list.
   passages: List<Size> = [],
+  references: List<Reference> = [],  // those in its own words
+}
+
+// The provisions that its own words refer to.
+pub fn Provision.targets(self) -> List<Id> {
+  @references.flat_map(reference => if reference.target is :provisions(ids) { ids } else { [] })
+}
+
+pub data Reference { words: Text, address: Text, target: Target }
+pub type Target = provisions(List<Id>) | unreachable(BadAddress)
+
+pub table BadAddress | message: Str {
+  outside            | "it points outside this file"
+  missing            | "it names no provision of this law"
+  ambiguous          | "several provisions have that eId"
+  backward           | "the range ends before it starts"
 }
 
 pub type Role = number | heading | prose

@@ -1,4 +1,4 @@
-// packet LAW [PROVISION]
+// packet LAW [PROVISION] [--depth N]
 //
 // Prints a reading packet for one provision of a law, or lists the law's provisions.
 import cli
@@ -15,9 +15,12 @@ import ./xml
 data Options {
   law: cli.FileOrDash,  // the law in Akoma Ntoso XML, or - for standard input
   provision: Text?,     // a citation, such as "3(1)(b)", or an eId; leave it out to list them
+  depth: Size = 1,      // how many references in a row to follow
 }
 
-Options is cli.Cli { law as "LAW", provision as "PROVISION" }
+Options is cli.Cli {
+  law as "LAW", provision as "PROVISION", depth as "-d --depth N"
+}
 
 type Failure = unusable_law(Text) | unknown_provision(Text) | read_failed(Text) | write_failed(Text)
 
@@ -63,7 +66,7 @@ fn printable(line: Str) -> Text {
 fn run(options: Options) {
   law = read_law(options.law.path())
   lines = if options.provision is some(name) {
-    report.lines(law, packet.assemble(law, find_provision(law, name)))
+    report.lines(law, packet.assemble(law, find_provision(law, name), options.depth))
   } else {
     citation.contents(law)
   }

@@ -1,5 +1,6 @@
 // Reads a Law from Akoma Ntoso.
 import ./law { Id, Law, Passage, Provision, Role, Span }
+import ./references { ReferenceMark }
 import ./vocabulary { treatment_of }
 import ./xml { Element, Node }
 
@@ -13,12 +14,20 @@ pub fn read(source: [u8]) -> Law {
   context = Context { owner: reader.open_provision("law", none, none) }
   reader.read_nodes(root.content, context)
   reader.close_provision(context)
-  take reader.law
+
+  var law = take reader.law
+  for mark in reader.references {
+    reference = references.resolve(law, mark)
+    law.provisions[mark.owner].references.push(reference)
+  }
+
+  law
 }
 
 type Reader {
   law: Law = Law {},
   text: Text = "",  // of the passage that's being read
+  references: List<ReferenceMark> = [],
 }
 
 // What the elements around a node say about it.
@@ -98,11 +107,24 @@ fn Reader.read_content(edit self, element: Element, context: Context) {
     @law.e_ids.get_or_insert(e_id, []).push_unique(context.owner)
   }
 
-  if element.name is "docTitle" | "shortTitle" and @law.title is none {
-    @law.title = collapse_spaces(element.text())
+  match element.name {
+    "docTitle" | "shortTitle" if @law.title is none => @law.title = words_of(element)
+    "ref" | "a" => @mark_reference(element, "href", context)
+    "rref" => @mark_reference(element, "from", context)
+    "componentRef" => @mark_reference(element, "src", context)
+    else => {}
   }
 
   @read_nodes(element.content, context)
+}
+
+fn Reader.mark_reference(edit self, element: Element, address_attribute: Str, context: Context) {
+  @references.push(ReferenceMark {
+    owner: context.owner,
+    words: words_of(element),
+    href: element.attribute(address_attribute) else "",
+    up_to: element.attribute("upTo"),
+  })
 }
 
 fn Reader.open_provision(edit self, kind: Str, e_id: Str?, outer: Context?) -> Id {
@@ -133,6 +155,11 @@ fn Reader.end_passage(edit self, context: Context) {
 
 // Akoma Ntoso 2 has `id` where version 3 has `eId`.
 fn e_id_of(element: Element) -> Str? { element.attribute("eId") else element.attribute("id") }
+
+fn words_of(element: Element) -> Text {
+  words = collapse_spaces(element.text())
+  if words.is_empty() and element.attribute("showAs") is some(label) { label } else { words }
+}
 
 // Line breaks and indentation belong to the XML file, and not to the law.
 fn collapse_spaces(text: Str) -> Text { text.words().list().join(" ") }

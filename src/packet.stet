@@ -1,5 +1,5 @@
 // Decides what goes in a packet.
-import ./law { Id, Law }
+import ./law { Id, Law, Reference }
 
 pub type Portion =
   | whole(Id)      // a provision, with all that's inside it
@@ -7,6 +7,7 @@ pub type Portion =
 
 pub type Packet {
   pub readonly requested: Id,
+  pub readonly depth: Size,
   pub readonly portions: Set<Portion>,
   pub readonly passages: List<Size>,  // positions in Law.passages
 }
@@ -16,7 +17,8 @@ pub type Packet {
 pub fn Packet.quotes(self, id: Id) -> Bool { @portions.has(:own_words(id)) }
 pub fn Packet.quotes_all_of(self, id: Id) -> Bool { @portions.has(:whole(id)) }
 
-pub fn assemble(law: Law, requested: Id) -> Packet {
+// `depth` is how many references in a row may be followed.
+pub fn assemble(law: Law, requested: Id, depth: Size) -> Packet {
   claim result.requested == requested and result.quotes_all_of(requested)
   claim every id, provision in law.provisions {
     if result.quotes_all_of(id) {
@@ -34,9 +36,47 @@ pub fn assemble(law: Law, requested: Id) -> Packet {
   }
 
   var portions = Set<Portion>()
-  include(law, edit portions, [:whole(requested)])
+  var newest = include(law, edit portions, [:whole(requested)])
+  for _ in 0..depth {
+    invariant is_complete(law, portions) and portions.has(:whole(requested))
+
+    if newest.is_empty() { break }
+    newest = include(law, edit portions, newest.flat_map(portion => referred_to_by(law, portion)))
+  }
+
   passages = passages_in(law, portions)
-  Packet { requested, portions, passages }
+  Packet { requested, depth, portions, passages }
+}
+
+// The references in quoted words whose targets aren't quoted in full, each with its provision.
+pub fn Packet.unfollowed(self, law: Law) -> List<(Id, Reference)> {
+  claim every id, provision in law.provisions {
+    every reference in provision.references {
+      if @quotes(id) and not result.has((id, reference)) {
+        reference.target is :provisions(targets)
+          and every target in targets { @quotes_all_of(target) }
+      }
+    }
+  }
+
+  var listed = List<(Id, Reference)>()
+  for id, provision in law.provisions {
+    if not @quotes(id) { continue }
+    for reference in provision.references {
+      if not @satisfies(reference) { listed.push((id, reference)) }
+    }
+  }
+
+  listed
+}
+
+fn Packet.satisfies(self, reference: Reference) -> Bool {
+  reference.target is :provisions(targets) and targets.all(target => @quotes_all_of(target))
+}
+
+fn referred_to_by(law: Law, portion: Portion) -> List<Portion> {
+  :own_words(id) = portion else return []
+  law.provisions[id].targets().map(target => Portion.whole(target))
 }
 
 // Whether a reader of `portion` has to be shown `other` too.
@@ -73,14 +113,14 @@ fn needed_by(law: Law, portion: Portion) -> List<Portion> {
   }
 }
 
-// Adds the wanted portions, and all that they need.
-fn include(law: Law, edit portions: Set<Portion>, wanted: [Portion]) {
+// Adds the wanted portions, and all that they need. Returns those that are new.
+fn include(law: Law, edit portions: Set<Portion>, wanted: [Portion]) -> List<Portion> {
   proved require is_complete(law, portions)
   claim is_complete(law, portions)
   claim every portion in old portions { portions.has(portion) }
   claim every portion in wanted { portions.has(portion) }
 
-  var pending = copy wanted
+  var pending = copy wanted, added = List<Portion>()
   while pending.pop() is some(next) {
     invariant every portion in old portions { portions.has(portion) }
     invariant every portion in wanted { portions.has(portion) or pending.has(portion) }
@@ -90,8 +130,13 @@ fn include(law: Law, edit portions: Set<Portion>, wanted: [Portion]) {
       }
     }
 
-    if portions.add(next) { pending.append(needed_by(law, next)) }
+    if portions.add(next) {
+      added.push(next)
+      pending.append(needed_by(law, next))
+    }
   }
+
+  added
 }
 
 fn passages_in(law: Law, portions: Set<Portion>) -> List<Size> {

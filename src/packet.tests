@@ -1,10 +1,10 @@
 import ./markup
-import ./samples { act, prose, section }
+import ./samples { act, prose, section, see }
 
 // The text of each passage in the packet for the provision whose eId is "asked".
-fn quoted(body: Str) -> List<Text> {
+fn quoted(body: Str, depth: Size = 0) -> List<Text> {
   law = markup.read(act(body))
-  assemble(law, law.with_e_id("asked")[0]).passages.map(at => law.passages[at].text)
+  assemble(law, law.with_e_id("asked")[0], depth).passages.map(at => law.passages[at].text)
 }
 
 test "a provision is quoted whole, without its neighbors" {
@@ -32,4 +32,23 @@ test "an ordinary paragraph before a list introduces it" {
   )
   expect quoted(section(1, "<content><p>Do not keep:</p>{list}</content>"))
     == ["1", "Do not keep:", "a dog"]
+}
+
+fn asked(words: Str) -> Text { "<section eId='asked'>{prose(words)}</section>" }
+
+test "references are followed to the depth and no further" {
+  chain = asked(see(1)) + section(1, prose(see(2))) + section(2, prose("End."))
+  expect quoted(chain, 0) == ["see 1"]
+  expect quoted(chain, 1) == ["see 1", "1", "see 2"]
+  expect quoted(chain, 2) == ["see 1", "1", "see 2", "2", "End."]
+}
+
+test "a circle of references ends, at any depth" {
+  circle = asked(see(1)) + section(1, prose(see(2))) + section(2, prose(see(1)))
+  expect quoted(circle, 1 << 50) == ["see 1", "1", "see 2", "2", "see 1"]
+}
+
+test "a reference in introductory words is followed" {
+  list = "<list><intro><p>{see(1)}</p></intro>{asked("Item.")}</list>"
+  expect quoted(list + section(1, prose("End.")), 1) == ["see 1", "Item.", "1", "End."]
 }

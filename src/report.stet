@@ -7,6 +7,7 @@ import ./packet { Packet }
 pub fn lines(law: Law, packet: Packet) -> List<Text> {
   var report = wrap("", "Reading packet for {cite(law, packet.requested)}")
   if law.title is some(title) { report.append(wrap("", title)) }
+  report.push("References are followed to depth {packet.depth}.")
 
   for index, part in excerpt.divide(law, packet) {
     report.push("")
@@ -15,7 +16,30 @@ pub fn lines(law: Law, packet: Packet) -> List<Text> {
     report.append(part.lines(law).map(line => "> {line}"))
   }
 
+  unfollowed = unfollowed_references(law, packet)
+  report.append(
+    list_under(
+      "References not followed",
+      if unfollowed.is_empty() { ["None of those that the file marks."] } else { unfollowed },
+    )
+  )
   report
+}
+
+fn list_under(heading: Str, items: [Text]) -> List<Text> {
+  if items.is_empty() { return [] }
+  ["", heading] + Set.of(items).keys().flat_map(item => wrap("- ", item))
+}
+
+fn unfollowed_references(law: Law, packet: Packet) -> List<Text> {
+  packet.unfollowed(law).map(((id, reference)) => {
+    why = match reference.target {
+      :provisions(_) => "it is beyond depth {packet.depth}"
+      :unreachable(problem) => problem.message
+    }
+
+    "“{reference.words}” <{reference.address}>, in {cite(law, id)}: {why}."
+  })
 }
 
 fn title_of(law: Law, part: Excerpt) -> Text {

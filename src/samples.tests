@@ -8,3 +8,6 @@ pub fn section(number: Int, inside: Str) -> Text {
 }
 
 pub fn prose(words: Str) -> Text { "<content><p>{words}</p></content>" }
+
+// A reference to a section.
+pub fn see(number: Int) -> Text { "<ref href='#s{number}'>see {number}</ref>" }

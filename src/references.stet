@@ -1,0 +1,45 @@
+// Works out which provisions a reference points to.
+import ./law { BadAddress, Id, Law, Reference }
+
+// A reference as the file marks it. One with `up_to` is to a range of provisions.
+pub data ReferenceMark { owner: Id, words: Text, href: Text, up_to: Text? }
+
+pub fn resolve(law: Law, mark: ReferenceMark) -> Reference {
+  address = if mark.up_to is some(last) { "{mark.href} to {last}" } else { mark.href }
+  found = targets_of(law, mark) catch problem {
+    return Reference { words: mark.words, address, target: :unreachable(problem) }
+  }
+
+  Reference { words: mark.words, address, target: :provisions(found) }
+}
+
+fn targets_of(law: Law, mark: ReferenceMark) -> List<Id> {
+  first = locate(law, mark.href)
+  last = if mark.up_to is some(href) { locate(law, href) } else { first }
+  end = law.provisions[last].span.end
+  if end <= first { fail BadAddress.backward }
+
+  // A range may end partway through a provision, such as a Part, which then isn't a target itself.
+  var targets = List<Id>(), next = first
+  while next < end {
+    span = law.provisions[next].span
+    if span.end <= end {
+      targets.push(next)
+      next = span.end
+    } else {
+      next += 1
+    }
+  }
+
+  targets
+}
+
+pub fn locate(law: Law, href: Str) -> Id {
+  if href.is_blank() { fail BadAddress.missing }
+  e_id = href.trim().strip_prefix("#") else fail BadAddress.outside
+  match law.with_e_id(e_id) {
+    [id] => id
+    [] => fail BadAddress.missing
+    else => fail BadAddress.ambiguous
+  }
+}

@@ -1,0 +1,32 @@
+import ./markup
+import ./samples { act, prose, section, see }
+
+// The packet for section 1, on one line.
+fn report_on(body: Str, depth: Size = 0) -> Text {
+  law = markup.read(act(body))
+  lines(law, packet.assemble(law, law.with_e_id("s1")[0], depth)).join(" ").words().list().join(" ")
+}
+
+test "a reference that isn't followed is listed with the reason" {
+  (href, why) = each(
+    ("#s2", "it is beyond depth 0"),
+    ("#s9", "it names no provision of this law"),
+    ("", "it names no provision of this law"),
+    ("#s3", "several provisions have that eId"),
+    ("/akn/xx/act/1#s2", "it points outside this file"),
+  )
+  body =
+    section(1, prose("<ref href='{href}'>that</ref>")) + section(2, "") + section(3, "").repeat(2)
+  expect report_on(body)
+    .ends_with("References not followed - “that” <{href}>, in section 1: {why}.")
+}
+
+test "a reference to what's already quoted isn't listed" {
+  expect report_on(section(1, prose(see(2))) + section(2, prose(see(1))), 1)
+    .ends_with("References not followed - None of those that the file marks.")
+}
+
+test "a range is listed unless all of it is quoted" {
+  body = section(1, prose("<rref from='#s1' upTo='#s2'>both</rref>")) + section(2, "")
+  expect report_on(body).ends_with("- “both” <#s1 to #s2>, in section 1: it is beyond depth 0.")
+}
