@@ -1,0 +1,115 @@
+// Finds terms in running text, as whole words, in any case, and in the singular or the plural.
+import unicode
+
+pub type Term = Size  // Terms are numbered from 0, in the order in which they're added.
+
+pub type Lexicon {
+  by_words: Map<List<Text>, Term> = Map(),
+  forms: List<List<Set<Text>>> = [],  // for each term, the ways to write each of its words
+  by_first_word: Map<Text, List<Term>> = Map(),
+}
+
+// A term's place in a text, in bytes.
+pub data Occurrence { term: Term, start: Size, end: Size }
+
+pub fn Lexicon.new() -> Lexicon { Lexicon {} }
+
+// A term that differs from an earlier one only in case, spacing or hyphens gets the same number.
+pub fn Lexicon.add(edit self, phrase: Str) -> Term {
+  words = tokens_of(phrase).map(token => token.key)
+  if @by_words.get(words) is some(known) { return known }
+
+  term = @forms.size
+  @forms.push(words.map(forms_of))
+  if @forms[term].first() is some(first) {
+    for form in first { @by_first_word.get_or_insert(form, []).push(term) }
+  }
+
+  @by_words[words] = term
+  term
+}
+
+// Every occurrence of every term, even where they overlap, in the order of their starts.
+pub fn Lexicon.find_in(self, text: Str) -> List<Occurrence> {
+  tokens = tokens_of(text)
+  var found = List<Occurrence>()
+  for at, token in tokens {
+    terms = @by_first_word.get(token.key) else continue
+    for term in terms {
+      forms = @forms[term]
+      if starts_with_forms(tokens[at..], forms) {
+        found.push(Occurrence { term, start: token.start, end: tokens[at + forms.size - 1].end })
+      }
+    }
+  }
+
+  found
+}
+
+fn starts_with_forms(tokens: [Token], forms: [Set<Text>]) -> Bool {
+  if tokens.size < forms.size { return false }
+  for at, choices in forms {
+    if not choices.has(tokens[at].key) { return false }
+  }
+
+  true
+}
+
+// English singular endings, each with its plural.
+const endings: List<(Text, Text)> = [
+  ("", "s"),
+  ("s", "ses"),
+  ("x", "xes"),
+  ("z", "zes"),
+  ("ch", "ches"),
+  ("sh", "shes"),
+  ("o", "oes"),
+  ("y", "ies"),
+  ("f", "ves"),
+  ("fe", "ves"),
+  ("man", "men"),
+  ("child", "children"),
+  ("person", "people"),
+]
+
+// Most of the forms aren't words, which does no harm, since no law contains them.
+fn forms_of(word: Text) -> Set<Text> {
+  var forms = Set.of([word])
+  for (singular, plural) in endings {
+    if word.strip_suffix(singular) is some(stem) { forms.add(stem + plural) }
+    if word.strip_suffix(plural) is some(stem) { forms.add(stem + singular) }
+  }
+
+  forms
+}
+
+// A word, or one mark of punctuation, so that a term can't match across a comma or a full stop.
+type Token { key: Text, start: Size, end: Size }
+
+fn tokens_of(text: Str) -> List<Token> {
+  var tokens = List<Token>(), start: Size = 0
+  while text[start..].chars.first() is some(first) {
+    (word, _) = unicode.split_prefix_where(text[start..], is_word_char)
+    end = start + max(word.size, first.utf8_size())
+    is_separator = first.is_space() or first is '-' | '\u{2010}' | '\u{2011}'
+    if not is_separator {
+      tokens.push(Token { key: key_of(text[start..end]), start, end })
+    }
+
+    start = end
+  }
+
+  tokens
+}
+
+// A wide character stands alone, since Chinese and Japanese put no spaces between words.
+fn is_word_char(char: Char) -> Bool {
+  unicode.category(char) is :nonspacing_mark | :spacing_mark | :format | :decimal_number
+    or (unicode.is_letter(char) and unicode.char_width(char) < 2)
+}
+
+fn key_of(token: Str) -> Text {
+  if token.is_ascii() { return token.lower_ascii() }
+  if token == "’" { return "'" }
+  unicode.name_key(unicode.split_where(token, unicode.is_default_ignorable).join(""))
+}
