@@ -1,4 +1,6 @@
 // A law as a tree of provisions, and the passages of text that belong to them.
+import ./lexicon { Term }
+import ./scope { Scope }
 
 // A provision's place in document order. The law itself is provision 0.
 pub type Id = Size
@@ -18,7 +20,15 @@ pub data Provision {
   // in one of its children, such as the words that introduce or close a list.
   passages: List<Size> = [],
   references: List<Reference> = [],  // those in its own words
+  uses: List<Use> = [],              // the terms in its own words
+  defines: List<Size> = [],          // positions in Law.definitions
 }
+
+// To quote a definition is to quote its provision whole.
+pub data Definition { provision: Id, words: Text, term: Term, scope: Scope, is_scope_marked: Bool }
+
+// A term as it's written somewhere, and the positions in Law.definitions of those chosen for it.
+pub data Use { words: Text, definitions: List<Size> }
 
 // The provisions that its own words refer to.
 pub fn Provision.targets(self) -> List<Id> {
@@ -44,6 +54,7 @@ pub data Law {
   title: Text? = none,
   provisions: List<Provision> = [],
   passages: List<Passage> = [],  // in document order
+  definitions: List<Definition> = [],
   // The provisions that each eId names. There are several only if the file repeats the eId.
   e_ids: Map<Text, List<Id>> = Map(),
 }

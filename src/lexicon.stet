@@ -12,6 +12,10 @@ pub type Lexicon {
 // A term's place in a text, in bytes.
 pub data Occurrence { term: Term, start: Size, end: Size }
 
+pub fn Occurrence.is_part_of(self, longer: Occurrence) -> Bool {
+  longer.start <= @start and @end <= longer.end and @end - @start < longer.end - longer.start
+}
+
 pub fn Lexicon.new() -> Lexicon { Lexicon {} }
 
 // A term that differs from an earlier one only in case, spacing or hyphens gets the same number.

@@ -5,6 +5,7 @@ import cli
 import io
 import ./citation
 import ./element_tree { NotXml }
+import ./glossary { BadScope }
 import ./law { Id, Law }
 import ./markup { NotAkomaNtoso }
 import ./packet
@@ -30,6 +31,7 @@ fn read_law(path: Path?) -> Law {
     fail Failure.unusable_law(match e {
       NotXml(problem) => "the law can't be read as XML: {problem.reason}"
       NotAkomaNtoso(problem) => "the law's root is <{problem.root}>, and not <akomaNtoso>"
+      BadScope(bad) => "the scope of “{bad.words}” can't be <{bad.href}>: {bad.problem.message}"
       TooDeep(_) => "the law's elements are nested more than {xml.max_nesting} deep"
     })
   }

@@ -1,6 +1,6 @@
 // These tests run the real main on a simulated machine.
 import server/scenarios { CommandResult, run_command }
-import ./samples { act, section }
+import ./samples { act, define, section }
 
 const tenancies: [u8] = embed "../examples/tenancies.xml"
 
@@ -36,6 +36,8 @@ test "a law that can't be used is refused" with scenarios {
       == refusal(1, "the law can't be read as XML: no element found: line 1, column 3")
     expect run_command("-", input: "<a/>")
       == refusal(1, "the law's root is <a>, and not <akomaNtoso>")
+    expect run_command("-", input: act(section(1, define("day", "#s9"))))
+      == refusal(1, "the scope of “day” can't be <#s9>: it names no provision of this law")
     expect run_command("-", input: "<a>".repeat(1001) + "</a>".repeat(1001))
       == refusal(1, "the law's elements are nested more than 1000 deep")
   })

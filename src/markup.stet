@@ -1,7 +1,8 @@
 // Reads a Law from Akoma Ntoso.
+import ./glossary { DefinitionMark }
 import ./law { Id, Law, Passage, Provision, Role, Span }
 import ./references { ReferenceMark }
-import ./vocabulary { treatment_of }
+import ./vocabulary { is_aside, treatment_of }
 import ./xml { Element, Node }
 
 pub data NotAkomaNtoso { root: Text }
@@ -21,6 +22,7 @@ pub fn read(source: [u8]) -> Law {
     law.provisions[mark.owner].references.push(reference)
   }
 
+  glossary.link(edit law, reader.definitions)
   law
 }
 
@@ -28,6 +30,7 @@ type Reader {
   law: Law = Law {},
   text: Text = "",  // of the passage that's being read
   references: List<ReferenceMark> = [],
+  definitions: List<DefinitionMark> = [],
 }
 
 // What the elements around a node say about it.
@@ -35,13 +38,23 @@ type Context {
   owner: Id,
   role: Role = :prose,
   is_inline: Bool = false,  // In a note or a table's row, everything stays in one passage.
+  scope: Text? = none,      // the nearest `scope` attribute
+  can_define: Bool = true,
+}
+
+fn Context.inside(self, element: Element) -> Context {
+  Context {
+    ..self,
+    scope: element.attribute("scope") else @scope,
+    can_define: @can_define and not is_aside(element.name),
+  }
 }
 
 fn Reader.read_nodes(edit self, nodes: [Node], context: Context) {
   for node in nodes {
     match node {
       :text(text) => @text.add(text)
-      :element(element) => @read_element(element, context)
+      :element(element) => @read_element(element, context.inside(element))
     }
   }
 }
@@ -109,6 +122,11 @@ fn Reader.read_content(edit self, element: Element, context: Context) {
 
   match element.name {
     "docTitle" | "shortTitle" if @law.title is none => @law.title = words_of(element)
+    "def" if context.can_define => @definitions.push(DefinitionMark {
+      owner: context.owner,
+      words: words_of(element),
+      scope: context.scope,
+    })
     "ref" | "a" => @mark_reference(element, "href", context)
     "rref" => @mark_reference(element, "from", context)
     "componentRef" => @mark_reference(element, "src", context)

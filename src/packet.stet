@@ -31,6 +31,13 @@ pub fn assemble(law: Law, requested: Id, depth: Size) -> Packet {
     if result.quotes(id) and provision.parent is some(parent) { result.quotes(parent) }
   }
 
+  // Each term in quoted words comes with all the definitions that were chosen for it.
+  claim every id in 0..law.provisions.size {
+    every defining: Id {
+      if result.quotes(id) and relies_on(law, id, defining) { result.quotes_all_of(defining) }
+    }
+  }
+
   claim every at, passage in law.passages {
     result.passages.has(at) == result.quotes(passage.owner)
   }
@@ -86,7 +93,15 @@ spec fn needs(law: Law, portion: Portion, other: Portion) -> Bool {
     (:whole(id), :whole(child)) => law.provisions.get(id) is some(it) and it.children.has(child)
     (:own_words(id), :own_words(parent)) =>
       law.provisions.get(id) is some(it) and it.parent == parent
-    (:own_words(_), :whole(_)) => false
+    (:own_words(id), :whole(defining)) => relies_on(law, id, defining)
+  }
+}
+
+spec fn relies_on(law: Law, id: Id, defining: Id) -> Bool {
+  law.provisions.get(id) is some(provision) and any use in provision.uses {
+    any at in use.definitions {
+      law.definitions.get(at) is some(it) and it.provision == defining
+    }
   }
 }
 
@@ -105,10 +120,15 @@ fn needed_by(law: Law, portion: Portion) -> List<Portion> {
 
   match portion {
     :whole(id) => law.provisions[id].children.map(child => Portion.whole(child)) + [:own_words(id)]
-    :own_words(id) => if law.provisions[id].parent is some(parent) {
-      [:own_words(parent)]
-    } else {
-      []
+    :own_words(id) => {
+      provision = law.provisions[id]
+      var needed = List<Portion>()
+      for use in provision.uses {
+        for at in use.definitions { needed.push(:whole(law.definitions[at].provision)) }
+      }
+
+      if provision.parent is some(parent) { needed.push(:own_words(parent)) }
+      needed
     }
   }
 }

@@ -1,5 +1,5 @@
 import ./markup
-import ./samples { act, prose, section, see }
+import ./samples { act, define, prose, section, see }
 
 // The text of each passage in the packet for the provision whose eId is "asked".
 fn quoted(body: Str, depth: Size = 0) -> List<Text> {
@@ -51,4 +51,21 @@ test "a circle of references ends, at any depth" {
 test "a reference in introductory words is followed" {
   list = "<list><intro><p>{see(1)}</p></intro>{asked("Item.")}</list>"
   expect quoted(list + section(1, prose("End.")), 1) == ["see 1", "Item.", "1", "End."]
+}
+
+test "definitions bring their own definitions, at no cost in depth" {
+  body = asked("tenant")
+    + section(1, define("tenant", meaning: "in a home"))
+    + section(2, define("home", meaning: "for a tenant, {see(3)}"))
+    + section(3, prose("End."))
+    + section(4, define("visitor"))
+  definitions: List<Text> = [
+    "tenant",
+    "1",
+    "tenant is in a home",
+    "2",
+    "home is for a tenant, see 3",
+  ]
+  expect quoted(body, 0) == definitions
+  expect quoted(body, 1) == definitions + ["3", "End."]
 }

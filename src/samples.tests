@@ -11,3 +11,8 @@ pub fn prose(words: Str) -> Text { "<content><p>{words}</p></content>" }
 
 // A reference to a section.
 pub fn see(number: Int) -> Text { "<ref href='#s{number}'>see {number}</ref>" }
+
+pub fn define(term: Str, scope: Str? = none, meaning: Str = "something") -> Text {
+  mark = scope.map(hrefs => " scope='{hrefs}'") else ""
+  "<p><def{mark}>{term}</def> is {meaning}</p>"
+}

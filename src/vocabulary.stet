@@ -49,3 +49,9 @@ pub fn treatment_of(name: Str) -> Treatment {
     else => if groupings.has(name) or other_provisions.has(name) { :provision } else { :inline }
   }
 }
+
+// Notes, deleted words, and words that are quoted for another law define nothing in this one.
+pub fn is_aside(name: Str) -> Bool {
+  name is "authorialNote" | "remark" | "del"
+    or name is "quotedStructure" | "quotedText" | "embeddedStructure" | "embeddedText"
+}

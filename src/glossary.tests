@@ -1,0 +1,55 @@
+import ./markup
+import ./samples { act, define, prose, section }
+
+// The eIds of the provisions whose definitions are chosen for the words of section 1.
+fn chosen(words: Str, others: Str) -> List<Text> {
+  law = markup.read(act("<part eId='part'>{section(1, prose(words))}</part>{others}"))
+  law.provisions[law.with_e_id("s1")[0]].uses
+    .flat_map(use => use.definitions)
+    .filter_map(at => law.provisions[law.definitions[at].provision].e_id)
+}
+
+test "a marked scope beats the whole law, but only inside it" {
+  general = section(2, define("day"))
+  expect chosen("two days", general + section(3, define("“Day,”", "#part"))) == ["s3"]
+  expect chosen("two days", general + section(3, define("day", "#s2 #s3"))) == ["s2"]
+  expect chosen("two days", general + section(3, define("day"))) == ["s2", "s3"]
+}
+
+test "a scope may be marked around the definition, and the nearest mark counts" {
+  expect chosen("day", "<section eId='s2' scope='#s2'>{define("day")}</section>").is_empty()
+  expect chosen("day", "<section eId='s2' scope='#s2'>{define("day", "#s1")}</section>") == ["s2"]
+}
+
+test "a longer term hides one inside it, unless it doesn't apply" {
+  day = section(2, define("day"))
+  expect chosen("a working day", day + section(3, define("working day"))) == ["s3"]
+  expect chosen("a working day", day + section(3, define("working day", "#s3"))) == ["s2"]
+}
+
+test "terms that only overlap, or differ in number, don't hide each other" {
+  expect chosen(
+    "fixed term lease",
+    section(2, define("fixed term")) + section(3, define("term lease")),
+  ) == ["s2", "s3"]
+  expect chosen("damage", section(2, define("damage")) + section(3, define("damages", "#s1")))
+    == ["s2", "s3"]
+}
+
+test "defining a term isn't using it" {
+  expect chosen("<def>day</def> is 24 hours", section(2, define("day", "#part"))).is_empty()
+}
+
+test "a definition that's made for another section is read with that section's terms" {
+  others = section(2, define("home")) + section(3, define("home", "#s3"))
+  expect chosen("<def scope='#s3'>pitch</def> is land for a home", others) == ["s3"]
+}
+
+test "a definition in an amendment or a note isn't this law's" {
+  name = each("quotedStructure", "authorialNote", "del")
+  expect chosen("day", section(2, prose("<{name} eId='aside'>{define("day")}</{name}>"))).is_empty()
+}
+
+test "a scope that can't be found is refused, and not widened" {
+  expect chosen("", section(2, define("day", each("", "#s1 #s9", "part")))) fails BadScope { .. }
+}
