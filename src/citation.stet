@@ -41,7 +41,8 @@ fn label_of(law: Law, id: Id) -> Text? {
     return law.own_text(id, :heading) else law.provisions[id].e_id else kind
   }
 
-  none
+  if kind is not "definition" | "hcontainer" | "blockList" | "item" | "li" | "tr" { return none }
+  "definition of “{law.definitions[try law.provisions[id].defines.first()].words}”"
 }
 
 // The provisions that a reader could mean by an eId, a citation, or one without its first word.

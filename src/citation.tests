@@ -1,5 +1,5 @@
 import ./markup
-import ./samples { act, section }
+import ./samples { act, define, section }
 
 const body = """
   <part eId="p1"><num>PART 1</num><heading>General</heading>
@@ -49,4 +49,10 @@ test "a name may fit no provision, or several" {
   law = markup.read(act(section(1, "") + section(1, "")))
   expect find(law, each("", "3", "section")).is_empty()
   expect find(law, each("s1", "1")).size == 2
+}
+
+test "a definition with no number is cited by its term" {
+  item = "<blockList><item eId='a'><num>(a)</num></item></blockList>"
+  law = markup.read(act(section(1, define("day") + define("home") + item)))
+  expect cite(law, law.with_e_id("a")[0]) == "section 1, definition of “home”(a)"
 }

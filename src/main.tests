@@ -14,9 +14,13 @@ fn refusal(exit_code: u8, message: Str) -> CommandResult {
 
 test "a law's provisions are listed" with scenarios {
   with_tool(() => {
-    expect run_command("law.xml").stdout.lines().first_items(3) == [
+    expect run_command("law.xml").stdout.lines().first_items(7) == [
       "Part 1: General [part_1]",
       "  section 1: Interpretation [sec_1]",
+      "    section 1, definition of “day”",
+      "    section 1, definition of “home”",
+      "    section 1, definition of “landlord”",
+      "    section 1, definition of “visitor”",
       "Part 2: Deposits [part_2]",
     ]
   })

@@ -1,4 +1,5 @@
 // Reads a Law from Akoma Ntoso.
+import ./definition_list
 import ./glossary { DefinitionMark }
 import ./law { Id, Law, Passage, Provision, Role, Span }
 import ./references { ReferenceMark }
@@ -133,7 +134,20 @@ fn Reader.read_content(edit self, element: Element, context: Context) {
     else => {}
   }
 
-  @read_nodes(element.content, context)
+  if context.is_inline { return @read_nodes(element.content, context) }
+  for run in definition_list.runs_in(element) {
+    if run.is_definition {
+      @read_definition(run.nodes, context)
+    } else {
+      @read_nodes(run.nodes, context)
+    }
+  }
+}
+
+fn Reader.read_definition(edit self, nodes: [Node], context: Context) {
+  inner = Context { ..context, owner: @open_provision("definition", none, context) }
+  @read_nodes(nodes, inner)
+  @close_provision(inner)
 }
 
 fn Reader.mark_reference(edit self, element: Element, address_attribute: Str, context: Context) {

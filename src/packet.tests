@@ -69,3 +69,29 @@ test "definitions bring their own definitions, at no cost in depth" {
   expect quoted(body, 0) == definitions
   expect quoted(body, 1) == definitions + ["3", "End."]
 }
+
+const interpretation = """
+  <content>
+    <p>In this Act (the <def>Code</def>)—</p>
+    <p><def>home</def> means—</p>
+    <blockList><item><p>a house,</p></item></blockList>
+    <blockList><listIntroduction><def>pet</def> means—</listIntroduction><item><p>a cat,</p></item></blockList>
+    <p>but not a lion;</p>
+    <p><def>week</def> means 7 days.</p>
+  </content>
+  """
+
+test "one definition is taken from a list of them, with its introduction and all its parts" {
+  (term, definition) = each(
+    ("home", "home means—|a house,"),
+    ("pet", "pet means—|a cat,|but not a lion;"),
+    ("week", "week means 7 days."),
+  )
+  expect quoted(asked(term) + section(1, interpretation)).join("|")
+    == "{term}|1|In this Act (the Code)—|{definition}"
+}
+
+test "introductory words that hold several definitions stay with each item" {
+  expect quoted(section(1, "<intro>{define("cat")}{define("dog")}</intro>{asked("Item.")}"))
+    == ["1", "cat is something", "dog is something", "Item."]
+}
