@@ -15,8 +15,8 @@ pub data Excerpt { top: Id, provisions: List<Id> = [], passages: List<Size> = []
 // The excerpt with the requested provision is first, and the others are in the law's order.
 pub fn divide(law: Law, packet: Packet) -> List<Excerpt> {
   var by_top = Map<Id, Excerpt>()
-  for id in 0..law.provisions.size {
-    if packet.quotes(id) and top_of(law, packet, id) is some(top) {
+  for id in packet.provisions() {
+    if top_of(law, packet, id) is some(top) {
       by_top.get_or_insert(top, Excerpt { top }).provisions.push(id)
     }
   }

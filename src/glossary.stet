@@ -5,23 +5,34 @@ import ./lexicon { Lexicon, Occurrence, Term }
 import ./references
 import ./scope { Place, Scope }
 
-// A <def> as the file marks it. `scope` is the attribute's text.
-pub data DefinitionMark { owner: Id, words: Text, scope: Text? }
+// A <def> and a <term> as the file marks them. `concept` is the refersTo attribute.
+pub data DefinitionMark { owner: Id, words: Text, concept: Text?, scope: Text? }
+pub data TermMark { owner: Id, words: Text, concept: Text? }
 
 pub data BadScope { words: Text, href: Text, problem: BadAddress }
 
 // Fills in the law's definitions, and what each provision defines and uses.
-pub fn link(edit law: Law, definition_marks: [DefinitionMark]) {
+pub fn link(edit law: Law, definition_marks: [DefinitionMark], term_marks: [TermMark]) {
   var glossary = Glossary {}
   for mark in definition_marks { glossary.define(edit law, mark) }
 
-  for id, place in places_in(law) {
+  places = places_in(law)
+  for id, place in places {
     uses = glossary.uses_at(law, place)
     law.provisions[id].uses = uses
   }
+
+  for mark in term_marks {
+    definitions = glossary.competitors_for(law, mark).chosen_at(places[mark.owner])
+    law.provisions[mark.owner].uses.push_unique(Use { words: mark.words, definitions })
+  }
 }
 
-type Glossary { lexicon: Lexicon = Lexicon(), by_term: Map<Term, Competitors> = Map() }
+type Glossary {
+  lexicon: Lexicon = Lexicon(),
+  by_term: Map<Term, Competitors> = Map(),
+  by_concept: Map<Text, List<Term>> = Map(),
+}
 
 // Positions in Law.definitions, and the scope of each.
 type Competitors { definitions: List<Size> = [], scopes: List<Scope> = [] }
@@ -41,6 +52,7 @@ fn Glossary.define(edit self, edit law: Law, mark: DefinitionMark) {
   term = @lexicon.add(words)
   at = law.definitions.size
   @by_term.get_or_insert(term, Competitors {}).add(at, reach)
+  if mark.concept is some(concept) { @by_concept.get_or_insert(concept, []).push_unique(term) }
   law.provisions[mark.owner].defines.push(at)
   law.definitions.push(Definition {
     provision: mark.owner,
@@ -49,6 +61,29 @@ fn Glossary.define(edit self, edit law: Law, mark: DefinitionMark) {
     scope: reach,
     is_scope_marked: mark.scope is not none,
   })
+}
+
+fn Glossary.competitors_of(self, term: Term) -> read Competitors {
+  @by_term.get(term) else panic("each term comes from a definition")
+}
+
+// A refersTo says which term is meant. Which of its definitions applies still depends on scope.
+fn Glossary.competitors_for(self, law: Law, mark: TermMark) -> Competitors {
+  var terms = Set<Term>(), competitors = Competitors {}
+  if mark.concept is some(concept) and @by_concept.get(concept) is some(named) {
+    terms.extend(named)
+  }
+
+  words = without_quotes(mark.words)
+  for occurrence in @lexicon.find_in(words) {
+    if occurrence.start == 0 and occurrence.end == words.size { _ = terms.add(occurrence.term) }
+  }
+
+  for term in terms {
+    for at in @competitors_of(term).definitions { competitors.add(at, law.definitions[at].scope) }
+  }
+
+  competitors
 }
 
 // Publishers differ on whether the quotation marks, and a comma inside them, are in the <def>.
@@ -116,8 +151,7 @@ fn Glossary.uses_in(self, text: Str, place: Place) -> List<(Occurrence, Use)> {
   occurrences.sort_by(occurrence => (occurrence.start, -occurrence.end))
   for occurrence in occurrences {
     if uses.last() is some((previous, _)) and occurrence.is_part_of(previous) { continue }
-    competitors = @by_term.get(occurrence.term) else panic("each term comes from a definition")
-    definitions = competitors.chosen_at(place)
+    definitions = @competitors_of(occurrence.term).chosen_at(place)
     if not definitions.is_empty() {
       uses.push((occurrence, Use { words: text[occurrence.start..occurrence.end], definitions }))
     }

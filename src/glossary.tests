@@ -53,3 +53,11 @@ test "a definition in an amendment or a note isn't this law's" {
 test "a scope that can't be found is refused, and not widened" {
   expect chosen("", section(2, define("day", each("", "#s1 #s9", "part")))) fails BadScope { .. }
 }
+
+test "a marked term is found by what it refers to, and still gets the narrowest definition" {
+  lessor = "<term refersTo='#owner'>lessor</term>"
+  general = section(2, prose("<def refersTo='#owner'>landlord</def>"))
+  expect chosen(lessor, general) == ["s2"]
+  expect chosen(lessor, general + section(3, define("landlord", "#part"))) == ["s3"]
+  expect chosen("<term refersTo='#unknown'>landlords</term>", general) == ["s2"]
+}

@@ -1,6 +1,6 @@
 // Reads a Law from Akoma Ntoso.
 import ./definition_list
-import ./glossary { DefinitionMark }
+import ./glossary { DefinitionMark, TermMark }
 import ./law { Id, Law, Passage, Provision, Role, Span }
 import ./references { ReferenceMark }
 import ./vocabulary { is_aside, treatment_of }
@@ -23,7 +23,7 @@ pub fn read(source: [u8]) -> Law {
     law.provisions[mark.owner].references.push(reference)
   }
 
-  glossary.link(edit law, reader.definitions)
+  glossary.link(edit law, reader.definitions, reader.terms)
   law
 }
 
@@ -32,6 +32,7 @@ type Reader {
   text: Text = "",  // of the passage that's being read
   references: List<ReferenceMark> = [],
   definitions: List<DefinitionMark> = [],
+  terms: List<TermMark> = [],
 }
 
 // What the elements around a node say about it.
@@ -126,7 +127,13 @@ fn Reader.read_content(edit self, element: Element, context: Context) {
     "def" if context.can_define => @definitions.push(DefinitionMark {
       owner: context.owner,
       words: words_of(element),
+      concept: element.attribute("refersTo"),
       scope: context.scope,
+    })
+    "term" => @terms.push(TermMark {
+      owner: context.owner,
+      words: words_of(element),
+      concept: element.attribute("refersTo"),
     })
     "ref" | "a" => @mark_reference(element, "href", context)
     "rref" => @mark_reference(element, "from", context)

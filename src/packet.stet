@@ -17,6 +17,11 @@ pub type Packet {
 pub fn Packet.quotes(self, id: Id) -> Bool { @portions.has(:own_words(id)) }
 pub fn Packet.quotes_all_of(self, id: Id) -> Bool { @portions.has(:whole(id)) }
 
+// The provisions whose own words are quoted, in the law's order.
+pub fn Packet.provisions(self) -> List<Id> {
+  @portions.filter_map(portion => if portion is :own_words(id) { some(id) } else { none }).sorted()
+}
+
 // `depth` is how many references in a row may be followed.
 pub fn assemble(law: Law, requested: Id, depth: Size) -> Packet {
   claim result.requested == requested and result.quotes_all_of(requested)

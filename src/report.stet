@@ -1,7 +1,7 @@
 // Writes a packet out. The law's own words are on the lines that begin with ">".
 import ./citation { cite }
 import ./excerpt { Excerpt, wrap }
-import ./law { Law }
+import ./law { Id, Law, Use }
 import ./packet { Packet }
 
 pub fn lines(law: Law, packet: Packet) -> List<Text> {
@@ -16,6 +16,9 @@ pub fn lines(law: Law, packet: Packet) -> List<Text> {
     report.append(part.lines(law).map(line => "> {line}"))
   }
 
+  report.append(
+    list_under("Marked terms with no definition that applies", undefined_terms(law, packet))
+  )
   unfollowed = unfollowed_references(law, packet)
   report.append(
     list_under(
@@ -29,6 +32,17 @@ pub fn lines(law: Law, packet: Packet) -> List<Text> {
 fn list_under(heading: Str, items: [Text]) -> List<Text> {
   if items.is_empty() { return [] }
   ["", heading] + Set.of(items).keys().flat_map(item => wrap("- ", item))
+}
+
+// The terms in quoted words, each with its provision.
+fn quoted_uses(law: Law, packet: Packet) -> List<(Id, Use)> {
+  packet.provisions().flat_map(id => law.provisions[id].uses.map(use => (id, use)))
+}
+
+fn undefined_terms(law: Law, packet: Packet) -> List<Text> {
+  quoted_uses(law, packet)
+    .filter(((_, use)) => use.definitions.is_empty())
+    .map(((id, use)) => "“{use.words}”, in {cite(law, id)}.")
 }
 
 fn unfollowed_references(law: Law, packet: Packet) -> List<Text> {

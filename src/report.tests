@@ -1,5 +1,5 @@
 import ./markup
-import ./samples { act, prose, section, see }
+import ./samples { act, define, prose, section, see }
 
 // The packet for section 1, on one line.
 fn report_on(body: Str, depth: Size = 0) -> Text {
@@ -29,4 +29,9 @@ test "a reference to what's already quoted isn't listed" {
 test "a range is listed unless all of it is quoted" {
   body = section(1, prose("<rref from='#s1' upTo='#s2'>both</rref>")) + section(2, "")
   expect report_on(body).ends_with("- “both” <#s1 to #s2>, in section 1: it is beyond depth 0.")
+}
+
+test "a marked term whose definition doesn't reach it is listed" {
+  body = section(1, prose("<term>day</term>")) + section(2, define("day", "#s2"))
+  expect report_on(body).contains("no definition that applies - “day”, in section 1. References")
 }
