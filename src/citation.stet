@@ -26,8 +26,13 @@ pub fn cite(law: Law, id: Id) -> Text {
   law.provisions[id].e_id else "the {law.provisions[id].kind}"
 }
 
+// Citations have commas of their own, so a list of them has semicolons.
+pub fn cite_all(law: Law, ids: [Id]) -> Text {
+  Set.of(ids.map(id => cite(law, id))).keys().join("; ")
+}
+
 // A provision with no label, such as a list or a table's row, is cited by the one around it.
-pub fn has_label(law: Law, id: Id) -> Bool { label_of(law, id) is not none }
+fn has_label(law: Law, id: Id) -> Bool { label_of(law, id) is not none }
 
 fn label_of(law: Law, id: Id) -> Text? {
   kind = law.provisions[id].kind
@@ -67,7 +72,7 @@ pub fn find(law: Law, name: Str) -> List<Id> {
 }
 
 // A citation with the provision's heading, if it has one.
-pub fn describe(law: Law, id: Id) -> Text {
+fn describe(law: Law, id: Id) -> Text {
   citation = cite(law, id)
   heading = law.own_text(id, :heading) else return citation
   if law.own_text(id, :number) is none { citation } else { "{citation}: {heading}" }

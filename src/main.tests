@@ -3,6 +3,8 @@ import server/scenarios { CommandResult, run_command }
 import ./samples { act, define, section }
 
 const tenancies: [u8] = embed "../examples/tenancies.xml"
+const narrowest: [u8] = embed "../examples/narrowest.txt"
+const competing: [u8] = embed "../examples/competing.txt"
 
 fn with_tool(scene: fn()) {
   scenarios.run(main, autostart: false, files: [("law.xml", tenancies)], scene)
@@ -54,5 +56,12 @@ test "a name has to fit exactly one provision" with scenarios {
       == refusal(1, "the law has no provision “9”; leave it out to list them")
     expect run_command("- 1", input: act(section(1, "") + "<rule eId='r1'><num>1</num></rule>"))
       == refusal(1, "“1” could be section 1 [s1] or rule 1 [r1]")
+  })
+}
+
+test "the example packets are printed in full" with scenarios {
+  with_tool(() => {
+    expect run_command("law.xml '3(1)(b)'") == CommandResult { stdout: narrowest.utf8_lossy() }
+    expect run_command("law.xml '4(2)' -d 0") == CommandResult { stdout: competing.utf8_lossy() }
   })
 }

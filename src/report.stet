@@ -1,32 +1,30 @@
 // Writes a packet out. The law's own words are on the lines that begin with ">".
-import ./citation { cite }
+import ./citation { cite, cite_all }
 import ./excerpt { Excerpt, wrap }
 import ./law { Id, Law, Use }
 import ./packet { Packet }
+import ./reasons
 
 pub fn lines(law: Law, packet: Packet) -> List<Text> {
   var report = wrap("", "Reading packet for {cite(law, packet.requested)}")
   if law.title is some(title) { report.append(wrap("", title)) }
   report.push("References are followed to depth {packet.depth}.")
 
+  explained = reasons.explain(law, packet)
   for index, part in excerpt.divide(law, packet) {
     report.push("")
     report.append(wrap("[{index + 1}] ", title_of(law, part)))
     report.push("")
     report.append(part.lines(law).map(line => "> {line}"))
+    report.append(
+      list_under("Why it is here", part.provisions.flat_map(id => explained.get(id) else []))
+    )
   }
 
-  report.append(
-    list_under("Marked terms with no definition that applies", undefined_terms(law, packet))
-  )
-  unfollowed = unfollowed_references(law, packet)
-  report.append(
-    list_under(
-      "References not followed",
-      if unfollowed.is_empty() { ["None of those that the file marks."] } else { unfollowed },
-    )
-  )
   report
+    + list_under("Competing definitions", ties(law, packet))
+    + list_under("Marked terms with no definition that applies", undefined_terms(law, packet))
+    + list_under("References not followed", unfollowed_references(law, packet))
 }
 
 fn list_under(heading: Str, items: [Text]) -> List<Text> {
@@ -39,6 +37,20 @@ fn quoted_uses(law: Law, packet: Packet) -> List<(Id, Use)> {
   packet.provisions().flat_map(id => law.provisions[id].uses.map(use => (id, use)))
 }
 
+fn ties(law: Law, packet: Packet) -> List<Text> {
+  var places = Map<List<Size>, List<Id>>()
+  for (id, use) in quoted_uses(law, packet) {
+    if use.definitions.size > 1 { places.get_or_insert(use.definitions, []).push(id) }
+  }
+
+  places.map((definitions, ids) => {
+    term = law.definitions[definitions[0]].words
+    competitors = cite_all(law, definitions.map(at => law.definitions[at].provision))
+    "“{term}”, in {cite_all(law, ids)}: {definitions.size} definitions apply, and none is narrower "
+      + "than another. They are quoted from {competitors}."
+  })
+}
+
 fn undefined_terms(law: Law, packet: Packet) -> List<Text> {
   quoted_uses(law, packet)
     .filter(((_, use)) => use.definitions.is_empty())
@@ -46,7 +58,10 @@ fn undefined_terms(law: Law, packet: Packet) -> List<Text> {
 }
 
 fn unfollowed_references(law: Law, packet: Packet) -> List<Text> {
-  packet.unfollowed(law).map(((id, reference)) => {
+  unfollowed = packet.unfollowed(law)
+  if unfollowed.is_empty() { return ["None of those that the file marks."] }
+
+  unfollowed.map(((id, reference)) => {
     why = match reference.target {
       :provisions(_) => "it is beyond depth {packet.depth}"
       :unreachable(problem) => problem.message

@@ -35,3 +35,17 @@ test "a marked term whose definition doesn't reach it is listed" {
   body = section(1, prose("<term>day</term>")) + section(2, define("day", "#s2"))
   expect report_on(body).contains("no definition that applies - “day”, in section 1. References")
 }
+
+test "a provision that's needed twice is quoted once, with both reasons" {
+  report = report_on(section(1, prose("days, {see(2)}")) + section(2, define("day", "#s1")), 1)
+  expect report.count("day is something") == 1
+  expect report.contains(
+    "- section 2: it defines “day” for section 1. The term is used in section 1."
+  )
+  expect report.contains("- section 2: it is referred to in section 1.")
+}
+
+test "an unnumbered item isn't passed off as its whole section" {
+  body = section(1, prose("<ref href='#a'/>")) + section(2, "<ul><li eId='a'>x</li></ul>")
+  expect report_on(body, 1).contains("- part of section 2: it is referred to in section 1.")
+}

@@ -19,7 +19,9 @@ fn Scope.covers(self, other: Scope) -> Bool {
   )
 }
 
-fn Scope.is_narrower_than(self, other: Scope) -> Bool { other.covers(self) and not @covers(other) }
+pub fn Scope.is_narrower_than(self, other: Scope) -> Bool {
+  other.covers(self) and not @covers(other)
+}
 
 // The definitions for a Part often stand outside it, and still use one another's terms.
 fn Scope.applies_at(self, place: Place) -> Bool {

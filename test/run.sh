@@ -23,6 +23,15 @@ examples=$(dirname "$0")/../examples
 expect_exit 0 "$PROGRAM" "$examples/tenancies.xml"
 expect_text out 'section 3: Return of deposit [sec_3]'
 
+expect_exit 0 "$PROGRAM" "$examples/tenancies.xml" '3(1)(b)'
+diff "$examples/narrowest.txt" out
+
+expect_exit 0 "$PROGRAM" - '4(2)' --depth 0 < "$examples/tenancies.xml"
+diff "$examples/competing.txt" out
+
+expect_exit 2 "$PROGRAM" "$examples/tenancies.xml" 3 --depth -1
+expect_text err 'must be at least 0'
+
 expect_exit 2 "$PROGRAM" missing
 expect_text err 'no such file or folder'
 

@@ -1,0 +1,64 @@
+// Says why each provision is in a packet.
+import ./citation { cite, cite_all }
+import ./law { Definition, Id, Law }
+import ./packet { Packet }
+
+// A provision has no entry if it's only a heading above what's quoted, or is part of a larger one.
+pub fn explain(law: Law, packet: Packet) -> Map<Id, List<Text>> {
+  var users = Map<Size, List<Id>>(), referrers = Map<Id, List<Id>>(), tied = Set<Size>()
+  for id in packet.provisions() {
+    for target in law.provisions[id].targets() { referrers.get_or_insert(target, []).push(id) }
+    for use in law.provisions[id].uses {
+      for at in use.definitions { users.get_or_insert(at, []).push(id) }
+      if use.definitions.size > 1 { tied.extend(use.definitions) }
+    }
+  }
+
+  var explained = Map<Id, List<Text>>()
+  for id in packet.provisions() {
+    var reasons = List<Text>()
+    if id == packet.requested { reasons.push("you asked for it.") }
+
+    for at in law.provisions[id].defines {
+      places = users.get(at) else continue
+      warning = if tied.has(at) { " See “Competing definitions” below." } else { "" }
+      reasons.push(explain_definition(law, law.definitions[at], places) + warning)
+    }
+
+    if packet.quotes_all_of(id) {
+      if referrers.get(id) is some(places) {
+        reasons.push("it is referred to in {cite_all(law, places)}.")
+      }
+    } else if law.own_text(id, :prose) is not none {
+      reasons.push("its words introduce or complete what is quoted from it.")
+    }
+
+    if not reasons.is_empty() {
+      explained[id] = reasons.map(reason => "{subject(law, id)}: {reason}")
+    }
+  }
+
+  explained
+}
+
+fn explain_definition(law: Law, definition: Definition, places: [Id]) -> Text {
+  reach = if definition.is_scope_marked {
+    cite_all(law, definition.scope.spans.map(span => span.first))
+  } else {
+    "the whole law (no scope is marked)"
+  }
+
+  wider = law.definitions
+    .filter(
+      other => other.term == definition.term and definition.scope.is_narrower_than(other.scope)
+    )
+    .map(other => other.provision)
+  choice = if wider.is_empty() { "" } else { " It is narrower than {cite_all(law, wider)}." }
+  "it defines “{definition.words}” for {reach}. The term is used in {cite_all(law, places)}.{choice}"
+}
+
+fn subject(law: Law, id: Id) -> Text {
+  citation = cite(law, id)
+  is_borrowed = law.provisions[id].parent is some(parent) and cite(law, parent) == citation
+  if is_borrowed { "part of {citation}" } else { citation }
+}
