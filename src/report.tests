@@ -1,4 +1,5 @@
 import ./markup
+import ./model { Model, Sketch }
 import ./samples { act, define, prose, section, see }
 
 // The packet for section 1, on one line.
@@ -48,4 +49,44 @@ test "a provision that's needed twice is quoted once, with both reasons" {
 test "an unnumbered item isn't passed off as its whole section" {
   body = section(1, prose("<ref href='#a'/>")) + section(2, "<ul><li eId='a'>x</li></ul>")
   expect report_on(body, 1).contains("- part of section 2: it is referred to in section 1.")
+}
+
+type Sketches = List<Sketch> where 1 <= it.size <= 12
+type Depth = Int where 0 <= it <= 3
+
+test "what's printed matches the model" (sketches: Sketches, pick: u8, depth: Depth) {
+  sample = Model(sketches)
+  requested = Int(pick) % sketches.size
+  expected = sample.packet(requested, depth)
+
+  law = markup.read(act(sample.xml()))
+  report = lines(law, packet.assemble(law, law.with_e_id("p{requested}")[0], depth))
+  quotations = report.filter(line => line.starts_with(">")).join(" ")
+  for id in sample.ids() {
+    times = if expected.quoted.has(id) { 1 } else { 0 }
+    expect quotations.count("opens{id}.") == times and quotations.count("closes{id}.") == times
+    expect report.any(line => line.starts_with("- “ref{id}”")) == expected.unfollowed.has(id)
+  }
+
+  excerpt_count = report.count(line => line.starts_with("["))
+  expect report.count(line => line == "Why it is here") == excerpt_count
+}
+
+table Fragment | xml: Str                                 | text: Str {
+  word         | "tenancy"                                | "tenancy"
+  long_words   | "notwithstanding anything hereinbefore " | "notwithstanding anything hereinbefore "
+  space        | "\n\t "                                  | " "
+  hard_space   | "&#160;"                                 | "\u{a0}"
+  escaped      | "&lt;&amp;"                              | "<&"
+  bold         | "<b>not</b>"                             | "not"
+  wide         | "住宅—"                                  | "住宅—"
+  reference    | "<ref href='/x'>§ 5</ref>"               | "§ 5"
+}
+
+test "a quotation has exactly the law's words" (fragments: List<Fragment>) {
+  law = markup.read(act(section(1, prose(fragments.map(each => each.xml).join("")))))
+  report = lines(law, packet.assemble(law, law.with_e_id("s1")[0], 0))
+  printed = report.filter_map(line => line.strip_prefix(">")).join("")
+  written = "1 " + fragments.map(each => each.text).join("")
+  expect printed.words().list() == written.words().list()
 }
