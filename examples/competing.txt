@@ -11,8 +11,8 @@ References are followed to depth 0.
 
 Why it is here
 - section 4(2): you asked for it.
-- section 4(3): it defines “damage” for section 4. The term is used in section
-  4(2). See “Competing definitions” below.
+- section 4(3): it defines “damage” for section 4. It ties for the uses listed
+  under “Competing definitions”.
 
 [2] section 5 (under Part 2 Deposits)
 
@@ -20,8 +20,8 @@ Why it is here
 >     In section 4, “damage” includes any wear caused by a pet.
 
 Why it is here
-- section 5: it defines “damage” for section 4. The term is used in section
-  4(2). See “Competing definitions” below.
+- section 5: it defines “damage” for section 4. It ties for the uses listed
+  under “Competing definitions”.
 
 Competing definitions
 - “damage”, in section 4(2): 2 definitions apply, and none is narrower than

@@ -22,8 +22,11 @@ pub fn link(edit law: Law, definition_marks: [DefinitionMark], term_marks: [Term
     law.provisions[id].uses = uses
   }
 
+  var pools = Map<List<Term>, Competitors>()
   for mark in term_marks {
-    definitions = glossary.competitors_for(law, mark).chosen_at(places[mark.owner])
+    terms = glossary.terms_meant_by(mark)
+    competitors = pools.get_or_insert_by(terms, () => glossary.pool(terms))
+    definitions = competitors.chosen_at(places[mark.owner])
     law.provisions[mark.owner].uses.push_unique(Use { words: mark.words, definitions })
   }
 }
@@ -34,16 +37,18 @@ type Glossary {
   by_concept: Map<Text, List<Term>> = Map(),
 }
 
-// Positions in Law.definitions, and the scope of each.
-type Competitors { definitions: List<Size> = [], scopes: List<Scope> = [] }
+// Distinct scopes, and the definitions that have each. A law with no scope marks may define a term
+// hundreds of times, and this saves comparing every pair of them at each use.
+type Competitors { scopes: List<Scope> = [], definitions: Map<Scope, List<Size>> = Map() }
 
-fn Competitors.add(edit self, definition: Size, take reach: Scope) {
-  @definitions.push(definition)
-  @scopes.push(reach)
+fn Competitors.add(edit self, definition: Size, reach: Scope) {
+  if not @definitions.has(reach) { @scopes.push(reach) }
+  @definitions.get_or_insert(reach, []).push(definition)
 }
 
 fn Competitors.chosen_at(self, place: Place) -> List<Size> {
-  scope.narrowest(@scopes, place).map(at => @definitions[at])
+  scope.narrowest(@scopes, place)
+    .flat_map(at => @definitions.get(@scopes[at]) else panic("each scope comes from a definition"))
 }
 
 fn Glossary.define(edit self, edit law: Law, mark: DefinitionMark) {
@@ -68,8 +73,8 @@ fn Glossary.competitors_of(self, term: Term) -> read Competitors {
 }
 
 // A refersTo says which term is meant. Which of its definitions applies still depends on scope.
-fn Glossary.competitors_for(self, law: Law, mark: TermMark) -> Competitors {
-  var terms = Set<Term>(), competitors = Competitors {}
+fn Glossary.terms_meant_by(self, mark: TermMark) -> List<Term> {
+  var terms = Set<Term>()
   if mark.concept is some(concept) and @by_concept.get(concept) is some(named) {
     terms.extend(named)
   }
@@ -79,8 +84,15 @@ fn Glossary.competitors_for(self, law: Law, mark: TermMark) -> Competitors {
     if occurrence.start == 0 and occurrence.end == words.size { _ = terms.add(occurrence.term) }
   }
 
+  terms.keys()
+}
+
+fn Glossary.pool(self, terms: [Term]) -> Competitors {
+  var competitors = Competitors {}
   for term in terms {
-    for at in @competitors_of(term).definitions { competitors.add(at, law.definitions[at].scope) }
+    for reach, definitions in @competitors_of(term).definitions {
+      for at in definitions { competitors.add(at, reach) }
+    }
   }
 
   competitors

@@ -9,8 +9,11 @@ pub fn explain(law: Law, packet: Packet) -> Map<Id, List<Text>> {
   for id in packet.provisions() {
     for target in law.provisions[id].targets() { referrers.get_or_insert(target, []).push(id) }
     for use in law.provisions[id].uses {
-      for at in use.definitions { users.get_or_insert(at, []).push(id) }
-      if use.definitions.size > 1 { tied.extend(use.definitions) }
+      if use.definitions is [only] {
+        users.get_or_insert(only, []).push(id)
+      } else {
+        tied.extend(use.definitions)
+      }
     }
   }
 
@@ -20,9 +23,18 @@ pub fn explain(law: Law, packet: Packet) -> Map<Id, List<Text>> {
     if id == packet.requested { reasons.push("you asked for it.") }
 
     for at in law.provisions[id].defines {
-      places = users.get(at) else continue
-      warning = if tied.has(at) { " See “Competing definitions” below." } else { "" }
-      reasons.push(explain_definition(law, law.definitions[at], places) + warning)
+      var usage = ""
+      if users.get(at) is some(places) {
+        usage.add(" The term is used in {cite_all(law, places)}.")
+      }
+
+      if tied.has(at) {
+        usage.add(" It ties for the uses listed under “Competing definitions”.")
+      }
+
+      if not usage.is_empty() {
+        reasons.push(explain_definition(law, law.definitions[at], usage))
+      }
     }
 
     if packet.quotes_all_of(id) {
@@ -41,7 +53,7 @@ pub fn explain(law: Law, packet: Packet) -> Map<Id, List<Text>> {
   explained
 }
 
-fn explain_definition(law: Law, definition: Definition, places: [Id]) -> Text {
+fn explain_definition(law: Law, definition: Definition, usage: Str) -> Text {
   reach = if definition.is_scope_marked {
     cite_all(law, definition.scope.spans.map(span => span.first))
   } else {
@@ -54,7 +66,7 @@ fn explain_definition(law: Law, definition: Definition, places: [Id]) -> Text {
     )
     .map(other => other.provision)
   choice = if wider.is_empty() { "" } else { " It is narrower than {cite_all(law, wider)}." }
-  "it defines “{definition.words}” for {reach}. The term is used in {cite_all(law, places)}.{choice}"
+  "it defines “{definition.words}” for {reach}.{usage}{choice}"
 }
 
 fn subject(law: Law, id: Id) -> Text {
