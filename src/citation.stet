@@ -3,6 +3,8 @@ import unicode
 import ./law { Id, Law }
 import ./vocabulary { groupings }
 
+const schedules: List<Text> = ["attachment", "component", "schedule", "annex", "appendix"]
+
 pub fn cite(law: Law, id: Id) -> Text {
   var citation = "", is_below_groupings = false
   for step in law.path_to(id) {
@@ -42,7 +44,7 @@ fn label_of(law: Law, id: Id) -> Text? {
     return if names_its_kind { number } else { "{kind} {number}" }
   }
 
-  if kind is "attachment" | "component" | "schedule" {
+  if schedules.has(kind) {
     return law.own_text(id, :heading) else law.provisions[id].e_id else kind
   }
 
@@ -63,9 +65,10 @@ pub fn find(law: Law, name: Str) -> List<Id> {
     words = unicode.words(key)
     if words.join("") == wanted { in_full.push(id) }
 
-    // A bare "1" means section 1, and not Part 1.
-    is_grouping = groupings.has(law.provisions[id].kind)
-    if not is_grouping and words.size > 1 and words[1..].join("") == wanted { by_number.push(id) }
+    // A bare "1" means section 1, and not Part 1 or Schedule 1.
+    kind = law.provisions[id].kind
+    if groupings.has(kind) or schedules.has(kind) { continue }
+    if words.size > 1 and words[1..].join("") == wanted { by_number.push(id) }
   }
 
   if in_full.is_empty() { by_number } else { in_full }

@@ -14,7 +14,7 @@ const body = """
   <hcontainer name="crossheading" eId="cross"><heading>Fees</heading>
     <section eId="s2"><num>§ 2</num></section>
   </hcontainer>
-  <attachment><heading>Schedule A</heading><paragraph eId="para"><num>1</num></paragraph></attachment>
+  <attachment><heading>Schedule 1</heading><paragraph eId="para"><num>1</num></paragraph></attachment>
   """
 
 test "provisions are cited by their numbers" {
@@ -25,7 +25,7 @@ test "provisions are cited by their numbers" {
     ("list", "section 1(2)"),
     ("cross", "“Fees”"),
     ("s2", "§ 2"),
-    ("para", "Schedule A, paragraph 1"),
+    ("para", "Schedule 1, paragraph 1"),
   )
   law = markup.read(act(body))
   expect cite(law, law.with_e_id(e_id)[0]) == expected
@@ -40,6 +40,7 @@ test "a provision is found by its eId or its citation" {
     ("1", "s1"),
     ("2", "s2"),
     ("part 1", "p1"),
+    ("schedule 1, paragraph 1", "para"),
   )
   law = markup.read(act(body))
   expect find(law, name) == law.with_e_id(e_id)
