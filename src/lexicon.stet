@@ -40,9 +40,8 @@ pub fn Lexicon.find_in(self, text: Str) -> List<Occurrence> {
   for at, token in tokens {
     terms = @by_first_word.get(token.key) else continue
     for term in terms {
-      forms = @forms[term]
-      if starts_with_forms(tokens[at..], forms) {
-        found.push(Occurrence { term, start: token.start, end: tokens[at + forms.size - 1].end })
+      if end_of_match(tokens[at..], @forms[term]) is some(end) {
+        found.push(Occurrence { term, start: token.start, end })
       }
     }
   }
@@ -50,13 +49,23 @@ pub fn Lexicon.find_in(self, text: Str) -> List<Occurrence> {
   found
 }
 
-fn starts_with_forms(tokens: [Token], forms: [Set<Text>]) -> Bool {
-  if tokens.size < forms.size { return false }
-  for at, choices in forms {
-    if not choices.has(tokens[at].key) { return false }
+// Where the term ends, if the tokens start with it. A bracketed note may come between its words.
+fn end_of_match(tokens: [Token], forms: [Set<Text>]) -> Size? {
+  var matched = 0, open_brackets = 0
+  for token in tokens {
+    if open_brackets == 0 and forms[matched].has(token.key) {
+      matched += 1
+      if matched == forms.size { return token.end }
+    } else if token.key == "[" {
+      open_brackets += 1
+    } else if open_brackets == 0 {
+      return none
+    } else if token.key == "]" {
+      open_brackets -= 1
+    }
   }
 
-  true
+  none
 }
 
 // English singular endings, each with its plural.

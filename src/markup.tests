@@ -15,6 +15,7 @@ test "inline markup, known or not, leaves the words as they are" {
 test "notes, deletions, exponents and pictures don't pass for plain words" {
   expect texts(prose("rent<authorialNote><p>See</p><p>below.</p></authorialNote>, if due"))
     == ["rent[note: See below.], if due"]
+  expect texts(prose("rent<noteRef href='#n1'/>")) == ["rent[note not shown]"]
   expect texts(prose("must <del>not </del>pay")) == ["must [deleted: not] pay"]
   expect texts(prose("10<sup>2</sup> <img src='a'/>")) == ["10[superscript: 2] [image not shown]"]
 }

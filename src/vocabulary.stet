@@ -43,6 +43,7 @@ pub fn treatment_of(name: Str) -> Treatment {
     "del" => :labeled("deleted")
     "sup" => :labeled("superscript")
     "sub" => :labeled("subscript")
+    "noteRef" => :placeholder("note")
     "img" => :placeholder("image")
     "foreign" | "math" => :placeholder("formula or other embedded content")
     "meta" | "toc" => :skipped
