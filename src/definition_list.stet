@@ -31,6 +31,21 @@ fn is_definition_list(element: Element) -> Bool {
   (element.name == "content" or treatment_of(element.name) is :provision)
     and element.content.count(node => node is :element(child) and begins_definition(child)) > 1
     and not element.content.any(node => node is :element(child) and not is_plain_block(child.name))
+    and not has_stray_list(element)
+}
+
+// A list that follows a finished sentence may be introduced by any of the paragraphs before it.
+fn has_stray_list(element: Element) -> Bool {
+  var follows_full_stop = false
+  for node in element.content {
+    :element(child) = node else continue
+    is_bare_list =
+      child.name is "blockList" | "ul" | "ol" and not child.has_child("listIntroduction")
+    if is_bare_list and follows_full_stop { return true }
+    follows_full_stop = child.text().trim().ends_with(".")
+  }
+
+  false
 }
 
 fn is_plain_block(name: Str) -> Bool {

@@ -95,3 +95,11 @@ test "introductory words that hold several definitions stay with each item" {
   expect quoted(section(1, "<intro>{define("cat")}{define("dog")}</intro>{asked("Item.")}"))
     == ["1", "cat is something", "dog is something", "Item."]
 }
+
+test "an item keeps its introduction when a definition comes between them" {
+  expect quoted(section(1, """
+    <p>An owner (the <def>payer</def>) must do these.</p><p>A <def>fee</def> is money.</p>
+    <ul><li eId="asked">pay</li></ul>
+    """))
+    == ["1", "An owner (the payer) must do these.", "A fee is money.", "pay"]
+}
