@@ -12,3 +12,20 @@
 4. A list item never comes without its introductory words.
 5. No provision is quoted twice.
 6. References are followed as deep as I asked and no deeper, and each one that wasn't followed is listed.
+
+## Other rules
+- Definitions cost no depth, so those of the terms inside a definition are included too. A reference costs one wherever it's quoted, even in a definition or in introductory words.
+- A reference isn't listed as not followed if its target is quoted whole for another reason.
+- Only an address that begins with `#` is followed. Links (`a`) and `componentRef` count as references.
+- Scope is judged where the word stands. The words of a definition are also read with any definition that covers all of its scope, so definitions for Part 3 use one another even if they stand in section 2.
+- A scope that names a missing or repeated eId makes the whole law unusable, since guessing could show the wrong meaning. A reference to one is only listed.
+- An eId on something that isn't a provision, such as a `p`, stands for the provision around it.
+- Terms match as whole words, whatever their case and hyphens, in the English singular or plural. Other forms, such as "employed" for "employ", need a `<term>`. Numbers and headings are searched only for marked terms.
+- A term inside a longer one that applies, as "day" is in "working day", isn't a use of its own.
+- A singular and a plural that are both defined, such as "damage" and "damages", don't displace each other.
+- A marked `<term>` with no definition that applies is listed. An unmarked word is just left with its ordinary meaning.
+- A definition is the whole provision that holds its `<def>`. In a run of unnumbered definitions, each reaches up to the next, so any words after the last belong to the last. Where dividing them could part a list from its introduction, they're quoted together.
+- A `<def>` in a note, in deleted text or in text that's quoted for another law defines nothing.
+- Quotations are rewrapped at spaces. Notes, deletions, superscripts and subscripts are labeled in square brackets, pictures and formulas are marked as not shown, and a table's cells are set between bars. Control characters and direction marks are spelled out, as in `[U+202E]`. Metadata and tables of contents are left out.
+- The excerpt with the requested provision comes first, and the others follow in the law's order.
+- XML is refused if it's nested more than 1,000 elements deep, or uses an external entity.
