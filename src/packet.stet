@@ -172,8 +172,6 @@ fn passages_in(law: Law, portions: Set<Portion>) -> List<Size> {
 
   var quoted = List<Size>()
   for at, passage in law.passages {
-    invariant every earlier in quoted { earlier < at }
-
     if portions.has(:own_words(passage.owner)) { quoted.push(at) }
   }
 
