@@ -2,7 +2,7 @@
 
 ## Open questions
 - **How is a scope marked?** SPEC.md speaks of a "marked scope", but Akoma Ntoso has no markup for one. We read a `scope="#part_2 #sec_9"` attribute, on the `<def>` or on the nearest element around it. Words such as "In this Part" are quoted, but not interpreted. A definition with no mark applies to the whole law, and the packet says that this was assumed.
-- **Which is narrower, when two scopes overlap and neither holds the other?** We call them equal competitors, and show both.
+- **Which is narrower, when two scopes overlap and neither holds the other?** We call them equal competitors, and show both. A Part, or the whole law, is wider than any list of provisions inside it, even a complete one.
 - **Does a local meaning reach into a general definition?** Say that "tenant" is defined for the whole law by the word "dwelling", which Part 3 redefines. We read that definition with the general meaning of "dwelling". Part 3's is shown only if quoted words that stand in Part 3, or define something for it, use the word.
 
 ## Rules that must always hold

@@ -16,6 +16,11 @@ test "a marked scope beats the whole law, but only inside it" {
   expect chosen("two days", general + section(3, define("day"))) == ["s2", "s3"]
 }
 
+test "a scope that lists every provision is still narrower than the whole law" {
+  others = section(2, define("day")) + section(3, define("day", "#part #s2 #s3"))
+  expect chosen("day", others) == ["s3"]
+}
+
 test "a scope may be marked around the definition, and the nearest mark counts" {
   expect chosen("day", "<section eId='s2' scope='#s2'>{define("day")}</section>").is_empty()
   expect chosen("day", "<section eId='s2' scope='#s2'>{define("day", "#s1")}</section>") == ["s2"]

@@ -55,10 +55,17 @@ fn Model.inside(self, outer: Int) -> List<Int> {
   @ids().filter(id => id == outer or @around[id].has(outer))
 }
 
+// The law is wider than any list of its provisions, as a provision is than a list of its children.
+const the_law_itself = -1
+
 fn Model.reach(self, definer: Int) -> Set<Int> {
   picks = @sketches[definer].scope
   Set.of(
-    if picks.is_empty() { @ids() } else { picks.flat_map(pick => @inside(pick % @sketches.size)) }
+    if picks.is_empty() {
+      @ids() + [the_law_itself]
+    } else {
+      picks.flat_map(pick => @inside(pick % @sketches.size))
+    }
   )
 }
 
