@@ -1,11 +1,13 @@
 import ./markup
-import ./model { Model, Sketch }
+import ./model { Expected, Model, Quotation, Sketch }
 import ./samples { act, define, prose, section, see }
+
+fn on_one_line(text: [Text]) -> Text { text.join(" ").words().list().join(" ") }
 
 // The packet for section 1, on one line.
 fn report_on(body: Str, depth: Size = 0) -> Text {
   law = markup.read(act(body))
-  lines(law, packet.assemble(law, law.with_e_id("s1")[0], depth)).join(" ").words().list().join(" ")
+  on_one_line(lines(law, packet.assemble(law, law.with_e_id("s1")[0], depth)))
 }
 
 test "a reference that isn't followed is listed with the reason" {
@@ -54,22 +56,34 @@ test "an unnumbered item isn't passed off as its whole section" {
 type Sketches = List<Sketch> where 1 <= it.size <= 12
 type Depth = Int where 0 <= it <= 3
 
-test "what's printed matches the model" (sketches: Sketches, pick: u8, depth: Depth) {
-  sample = Model(sketches)
-  requested = Int(pick) % sketches.size
-  expected = sample.packet(requested, depth)
-
-  law = markup.read(act(sample.xml()))
-  report = lines(law, packet.assemble(law, law.with_e_id("p{requested}")[0], depth))
-  quotations = report.filter(line => line.starts_with(">")).join(" ")
-  for id in sample.ids() {
-    times = if expected.quoted.has(id) { 1 } else { 0 }
-    expect quotations.count("opens{id}.") == times and quotations.count("closes{id}.") == times
-    expect report.any(line => line.starts_with("- “ref{id}”")) == expected.unfollowed.has(id)
+// Reads a printed packet back. Blank lines divide it into titles, quotations and lists.
+fn read_back(report: [Text]) -> Expected {
+  blocks = report.split_where(line => line.is_empty()).map(block => copy block)
+  var quotations = List<Quotation>()
+  for at, block in blocks {
+    if not block[0].starts_with("[") { continue }
+    (_, under) = on_one_line(block).cut_text(" (under ")
+    expect blocks[at + 1].all(line => line.starts_with("> "))
+    words = on_one_line(blocks[at + 1].map(line => copy line[2..]))
+    quotations.push(Quotation { under: (under else "").trim_suffix(")"), words })
+    expect blocks[at + 2][0] == "Why it is here"
   }
 
-  excerpt_count = report.count(line => line.starts_with("["))
-  expect report.count(line => line == "Why it is here") == excerpt_count
+  Expected { quotations, unfollowed: listed_under("References not followed", blocks) }
+}
+
+// The words in quotation marks that begin each item of a list.
+fn listed_under(heading: Str, blocks: [List<Text>]) -> List<Text> {
+  list = blocks.first_where(block => block[0] == heading) else return []
+  list.filter_map(line => line.strip_prefix("- “").map(item => item.cut_text("”").0))
+}
+
+test "what's printed matches the model" (sketches: Sketches, pick: u8, depth: Depth) {
+  sample = Model(sketches)
+  requested = Int(pick) % sample.ids().size
+  law = markup.read(act(sample.xml()))
+  report = lines(law, packet.assemble(law, law.with_e_id("p{requested}")[0], depth))
+  expect read_back(report) == sample.packet(requested, depth)
 }
 
 table Fragment | xml: Str                                 | text: Str {
