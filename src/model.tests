@@ -1,7 +1,15 @@
 // Small generated laws, and a slow model of their packets. The model is written from SPEC.md and
 // NOTES.md, and calls none of the program.
 
-type Word = cat | dog | eel
+table Word  | text: Str {
+  dog       | "dog"
+  guard_dog | "guard dog"
+  cat       | "cat"
+}
+
+// A marked use is a <term> that reads "it3", so that only its refersTo says what's meant.
+type Usage = singular(Word) | plural(Word) | marked(Word)
+type Link = to(Pick) | range(Pick, Pick) | outside
 type Pick = Int where 0 <= it < 12  // a provision, counted round if the law has fewer
 type Nesting = Int where 0 <= it <= 4
 
@@ -15,8 +23,8 @@ pub data Sketch {
   shape: Shape = :level,
   defines: Word? = none,
   scope: List<Pick> = [],
-  uses: Word? = none,
-  refers_to: Pick? = none,
+  uses: Usage? = none,
+  link: Link? = none,
 }
 
 // `around` has the provisions that it's inside, outermost first.
@@ -53,7 +61,7 @@ pub fn Model.new(sketches: [Sketch]) -> Model {
     nodes.push(node)
     if node.kind == :glossary {
       // It takes two definitions to make a run.
-      for word in [Word.eel, :dog] {
+      for word in [Word.guard_dog, :dog] {
         nodes.push(Node { kind: :definition, around: open, sketch: Sketch { defines: word } })
       }
     }
@@ -72,31 +80,53 @@ fn Model.inside(self, outer: Int) -> List<Int> {
   @ids().filter(id => id == outer or @nodes[id].around.has(outer))
 }
 
-fn Model.target(self, id: Int) -> Int? {
-  @nodes[id].sketch.refers_to.map(pick => pick % @nodes.size)
+fn Model.picked(self, pick: Pick) -> Int { pick % @nodes.size }
+
+// What the provision refers to, or none if its reference can't be followed.
+fn Model.targets(self, id: Int) -> List<Int>? {
+  match @nodes[id].sketch.link {
+    none => some([])
+    some(:to(pick)) => @inside(@picked(pick))
+    some(:outside) => none
+    some(:range(from, up_to)) => {
+      first = @picked(from)
+      last = try @inside(@picked(up_to)).last()
+      if last < first { return none }
+      @ids().filter(target => @inside(target).all(inner => first <= inner <= last))
+    }
+  }
 }
 
-// Provision 3 opens with the word "opens3", and its reference reads "ref3".
+// The first words of a provision, as XML and as they read. Those of provision 3 begin with
+// "opens3", and its reference reads "ref3".
 fn Model.opening(self, id: Int) -> (Text, Text) {
   sketch = @nodes[id].sketch
-  var xml = "opens{id}", text = "opens{id}"
+  var phrases: List<(Text, Text, Text)> = [("", "opens{id}", "")]  // each between its two tags
   if sketch.defines is some(word) {
-    hrefs = sketch.scope.map(pick => "#p{pick % @nodes.size}").join(" ")
-    xml.add(", <def {if hrefs.is_empty() { "" } else { "scope='{hrefs}'" }}>{word.name}</def>")
-    text.add(", {word.name}")
+    hrefs = sketch.scope.map(pick => "#p{@picked(pick)}").join(" ")
+    mark = if hrefs.is_empty() { "" } else { "scope='{hrefs}'" }
+    phrases.push(("<def refersTo='#{word.name}' {mark}>", word.text, "</def>"))
   }
 
-  if sketch.uses is some(word) {
-    xml.add(", {word.name}")
-    text.add(", {word.name}")
+  if sketch.uses is some(usage) {
+    phrases.push(match usage {
+      :singular(word) => ("", word.text, "")
+      :plural(word) => ("", "{word.text}s", "")
+      :marked(word) => ("<term refersTo='#{word.name}'>", "it{id}", "</term>")
+    })
   }
 
-  if @target(id) is some(target) {
-    xml.add(", <ref href='#p{target}'>ref{id}</ref>")
-    text.add(", ref{id}")
+  if sketch.link is some(link) {
+    phrases.push(match link {
+      :to(pick) => ("<ref href='#p{@picked(pick)}'>", "ref{id}", "</ref>")
+      :range(from, up_to) =>
+        ("<rref from='#p{@picked(from)}' upTo='#p{@picked(up_to)}'>", "ref{id}", "</rref>")
+      :outside => ("<ref href='/other#p0'>", "ref{id}", "</ref>")
+    })
   }
 
-  (xml, text)
+  xml = phrases.map(((start, words, end)) => start + words + end).join(", ")
+  (xml, phrases.map(phrase => phrase.1).join(", "))
 }
 
 pub fn Model.xml(self, parent: Int? = none) -> Text {
@@ -147,15 +177,25 @@ fn Model.reach(self, definer: Int) -> Set<Int> {
     if picks.is_empty() {
       @ids() + [the_law_itself]
     } else {
-      picks.flat_map(pick => @inside(pick % @nodes.size))
+      picks.flat_map(pick => @inside(@picked(pick)))
     }
   )
 }
 
+// The provisions whose definitions the provision's words call for.
 fn Model.definers_for(self, id: Int) -> List<Int> {
-  word = @nodes[id].sketch.uses else return []
-  if @nodes[id].kind == :part { return [] }  // Its words are a heading.
+  match @nodes[id].sketch.uses {
+    none => []
+    some(:marked(word)) => @definers_of(word, id)
+    some(_) if @nodes[id].kind == :part => []  // Its words are a heading.
+    some(:singular(word) | :plural(word)) => {
+      definers = @definers_of(word, id)
+      if definers.is_empty() and word == :guard_dog { @definers_of(:dog, id) } else { definers }
+    }
+  }
+}
 
+fn Model.definers_of(self, word: Word, id: Int) -> List<Int> {
   outward = @nodes[id].around + [id]
   enclosing = outward.last_where(each => @nodes[each].sketch.defines is not none)
   applicable = @ids().filter(definer => {
@@ -171,7 +211,13 @@ fn Model.definers_for(self, id: Int) -> List<Int> {
 // An excerpt's words, and those of the Parts in its title, each with single spaces.
 pub data Quotation { under: Text, words: Text }
 
-pub data Expected { quotations: List<Quotation>, unfollowed: List<Text> }
+// The last three have the words that name each entry in the lists at a packet's end.
+pub data Expected {
+  quotations: List<Quotation>,
+  tied: Set<Text>,
+  undefined: List<Text>,
+  unfollowed: List<Text>,
+}
 
 pub fn Model.packet(self, requested: Int, depth: Int) -> Expected {
   whole = @quoted_whole(requested, depth)
@@ -185,8 +231,14 @@ pub fn Model.packet(self, requested: Int, depth: Int) -> Expected {
     quotations: tops
       .sorted_by(top => not @inside(top).has(requested))
       .map(top => @quotation(top, quoted)),
+    tied: Set.of(
+      quoted.filter_map(id => @nodes[try @definers_for(id).get(1)].sketch.defines?.text)
+    ),
+    undefined: quoted
+      .filter(id => @nodes[id].sketch.uses is some(:marked(_)) and @definers_for(id).is_empty())
+      .map(id => "it{id}"),
     unfollowed: quoted
-      .filter(id => @target(id) is some(target) and not whole.has(target))
+      .filter(id => not (@targets(id) is some(targets) and targets.all(each => whole.has(each))))
       .map(id => "ref{id}"),
   }
 }
@@ -195,9 +247,7 @@ fn Model.quoted_whole(self, requested: Int, depth: Int) -> Set<Int> {
   var whole = Set.of(@inside(requested))
   for hop in 0..=depth {
     if hop > 0 {
-      for id in @with_context(whole) {
-        if @target(id) is some(target) { whole.extend(@inside(target)) }
-      }
+      for id in @with_context(whole) { whole.extend(@targets(id) else []) }
     }
 
     loop {

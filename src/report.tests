@@ -69,7 +69,12 @@ fn read_back(report: [Text]) -> Expected {
     expect blocks[at + 2][0] == "Why it is here"
   }
 
-  Expected { quotations, unfollowed: listed_under("References not followed", blocks) }
+  Expected {
+    quotations,
+    tied: Set.of(listed_under("Competing definitions", blocks)),
+    undefined: listed_under("Marked terms with no definition that applies", blocks),
+    unfollowed: listed_under("References not followed", blocks),
+  }
 }
 
 // The words in quotation marks that begin each item of a list.
@@ -78,12 +83,13 @@ fn listed_under(heading: Str, blocks: [List<Text>]) -> List<Text> {
   list.filter_map(line => line.strip_prefix("- “").map(item => item.cut_text("”").0))
 }
 
-test "what's printed matches the model" (sketches: Sketches, pick: u8, depth: Depth) {
+test "what's printed matches the model" (sketches: Sketches, depth: Depth) {
   sample = Model(sketches)
-  requested = Int(pick) % sample.ids().size
   law = markup.read(act(sample.xml()))
-  report = lines(law, packet.assemble(law, law.with_e_id("p{requested}")[0], depth))
-  expect read_back(report) == sample.packet(requested, depth)
+  for requested in sample.ids() {
+    report = lines(law, packet.assemble(law, law.with_e_id("p{requested}")[0], depth))
+    expect read_back(report) == sample.packet(requested, depth)
+  }
 }
 
 table Fragment | xml: Str                                 | text: Str {
