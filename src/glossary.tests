@@ -66,3 +66,14 @@ test "a marked term is found by what it refers to, and still gets the narrowest 
   expect chosen(lessor, general + section(3, define("landlord", "#part"))) == ["s3"]
   expect chosen("<term refersTo='#unknown'>landlords</term>", general) == ["s2"]
 }
+
+test "markup inside a <def> doesn't hide the term's uses" {
+  (defined, used) = each(
+    ("working<br/>day", "a working day"),
+    ("day<authorialNote><p>Added in 1990.</p></authorialNote>", "a day"),
+    ("day<noteRef href='#n1'/>", "a day"),
+    ("<del>lessee</del><ins>tenant</ins>", "a tenant"),
+    ("CO<sub>2</sub> limit", "the CO<sub>2</sub> limits"),
+  )
+  expect chosen(used, section(2, define(defined))) == ["s2"]
+}

@@ -196,8 +196,26 @@ fn Reader.end_passage(edit self, context: Context) {
 fn e_id_of(element: Element) -> Str? { element.attribute("eId") else element.attribute("id") }
 
 fn words_of(element: Element) -> Text {
-  words = collapse_spaces(element.text())
+  words = collapse_spaces(wording_of(element.content))
   if words.is_empty() and element.attribute("showAs") is some(label) { label } else { words }
+}
+
+// The text as a quotation would spell it, so that a term is found there, but without any notes or
+// deleted words.
+fn wording_of(nodes: [Node]) -> Text {
+  nodes
+    .map(node => match node {
+      :text(text) => text
+      :element(child) => match treatment_of(child.name) {
+        :labeled(label) if not is_aside(child.name) =>
+          "[{label}: {wording_of(child.content).trim()}]"
+        :labeled(_) | :placeholder(_) | :skipped => ""
+        :inline => wording_of(child.content)
+        :provision | :number | :heading | :block | :row | :cell | :space =>
+          " {wording_of(child.content)} "
+      }
+    })
+    .join("")
 }
 
 // Line breaks and indentation belong to the XML file, and not to the law.

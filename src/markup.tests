@@ -45,6 +45,11 @@ test "a table owns its column headings, and an empty cell keeps its place" {
   expect own_words(law, "row") == ["| | £5 |"]
 }
 
+test "a title's deleted words and notes don't pass for part of it" {
+  title = "<docTitle>Rent<br/><del>Control </del>Act<remark>Renamed.</remark></docTitle>"
+  expect read(act(prose(title))).title == "Rent Act"
+}
+
 test "metadata isn't part of the law" {
   expect texts("<meta><notes><note><p>Amended.</p></note></notes></meta>").is_empty()
 }
