@@ -5,9 +5,16 @@ import ./lexicon { Lexicon, Occurrence, Term }
 import ./references
 import ./scope { Place, Scope }
 
-// A <def> and a <term> as the file marks them. `concept` is the refersTo attribute.
-pub data DefinitionMark { owner: Id, words: Text, concept: Text?, scope: Text? }
+// A <term> and a <def> as the file marks them. `concept` is the refersTo attribute.
 pub data TermMark { owner: Id, words: Text, concept: Text? }
+
+pub data DefinitionMark {
+  owner: Id,
+  words: Text,
+  concept: Text?,
+  scope: Text?,
+  is_in_prose: Bool,  // whether its words are in the text that's searched for terms
+}
 
 pub data BadScope { words: Text, href: Text, problem: BadAddress }
 
@@ -35,6 +42,7 @@ type Glossary {
   lexicon: Lexicon = Lexicon(),
   by_term: Map<Term, Competitors> = Map(),
   by_concept: Map<Text, List<Term>> = Map(),
+  named_in: Map<Id, List<Term>> = Map(),  // the terms of each provision's <def>s that are in prose
 }
 
 // Distinct scopes, and the definitions that have each. A law with no scope marks may define a term
@@ -58,6 +66,7 @@ fn Glossary.define(edit self, edit law: Law, mark: DefinitionMark) {
   at = law.definitions.size
   @by_term.get_or_insert(term, Competitors {}).add(at, reach)
   if mark.concept is some(concept) { @by_concept.get_or_insert(concept, []).push_unique(term) }
+  if mark.is_in_prose { @named_in.get_or_insert(mark.owner, []).push(term) }
   law.provisions[mark.owner].defines.push(at)
   law.definitions.push(Definition {
     provision: mark.owner,
@@ -141,7 +150,7 @@ fn Glossary.uses_at(self, law: Law, place: Place) -> List<Use> {
   provision = law.provisions[place.provision]
 
   // The words in a <def> name a term without using it, so each cancels one occurrence.
-  var named = provision.defines.map(at => law.definitions[at].term), uses = List<Use>()
+  var named = copy (@named_in.get(place.provision) else []), uses = List<Use>()
   for at in provision.passages {
     passage = law.passages[at]
     if passage.role != :prose { continue }

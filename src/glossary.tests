@@ -45,6 +45,11 @@ test "defining a term isn't using it" {
   expect chosen("<def>day</def> is 24 hours", section(2, define("day", "#part"))).is_empty()
 }
 
+test "a <def> outside the running text doesn't cancel a use in it" {
+  def = each("<heading><def>Day</def></heading>", "<def showAs='day'/>")
+  expect chosen("{def}<p>Each day counts.</p>", section(2, define("day", "#part"))) == ["s2"]
+}
+
 test "a definition that's made for another section is read with that section's terms" {
   others = section(2, define("home")) + section(3, define("home", "#s3"))
   expect chosen("<def scope='#s3'>pitch</def> is land for a home", others) == ["s3"]

@@ -129,6 +129,7 @@ fn Reader.read_content(edit self, element: Element, context: Context) {
       words: words_of(element),
       concept: element.attribute("refersTo"),
       scope: context.scope,
+      is_in_prose: context.role == :prose and not wording_of(element.content).is_blank(),
     })
     "term" => @terms.push(TermMark {
       owner: context.owner,
