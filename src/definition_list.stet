@@ -1,6 +1,6 @@
 // An interpretation section often lists its definitions as bare paragraphs. This tells them apart,
 // so that one can be quoted without the rest.
-import ./vocabulary { is_aside, treatment_of }
+import ./vocabulary { is_aside, treatment_of, wording_of }
 import ./xml { Element, Node }
 
 pub data Run { nodes: [Node], is_definition: Bool }
@@ -42,7 +42,7 @@ fn has_stray_list(element: Element) -> Bool {
     is_bare_list =
       child.name is "blockList" | "ul" | "ol" and not child.has_child("listIntroduction")
     if is_bare_list and follows_full_stop { return true }
-    follows_full_stop = child.text().trim().ends_with(".")
+    follows_full_stop = wording_of(child.content).trim().ends_with(".")
   }
 
   false
@@ -71,6 +71,6 @@ fn has_def(element: Element) -> Bool {
 fn introduces_definition(element: Element, following: [Node]) -> Bool {
   if element.name != "p" { return false }
   some(:element(next)) = following.first_where(node => node is :element(_)) else return false
-  text = element.text()
+  text = wording_of(element.content)
   begins_definition(next) and [":", "—", "–", "-"].any(mark => text.trim().ends_with(mark))
 }

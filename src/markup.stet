@@ -3,7 +3,7 @@ import ./definition_list
 import ./glossary { DefinitionMark, TermMark }
 import ./law { Id, Law, Passage, Provision, Role, Span }
 import ./references { ReferenceMark }
-import ./vocabulary { is_aside, treatment_of }
+import ./vocabulary { is_aside, treatment_of, wording_of }
 import ./xml { Element, Node }
 
 pub data NotAkomaNtoso { root: Text }
@@ -199,24 +199,6 @@ fn e_id_of(element: Element) -> Str? { element.attribute("eId") else element.att
 fn words_of(element: Element) -> Text {
   words = collapse_spaces(wording_of(element.content))
   if words.is_empty() and element.attribute("showAs") is some(label) { label } else { words }
-}
-
-// The text as a quotation would spell it, so that a term is found there, but without any notes or
-// deleted words.
-fn wording_of(nodes: [Node]) -> Text {
-  nodes
-    .map(node => match node {
-      :text(text) => text
-      :element(child) => match treatment_of(child.name) {
-        :labeled(label) if not is_aside(child.name) =>
-          "[{label}: {wording_of(child.content).trim()}]"
-        :labeled(_) | :placeholder(_) | :skipped => ""
-        :inline => wording_of(child.content)
-        :provision | :number | :heading | :block | :row | :cell | :space =>
-          " {wording_of(child.content)} "
-      }
-    })
-    .join("")
 }
 
 // Line breaks and indentation belong to the XML file, and not to the law.

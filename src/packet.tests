@@ -103,3 +103,16 @@ test "an item keeps its introduction when a definition comes between them" {
     """))
     == ["1", "An owner (the payer) must do these.", "A fee is money.", "pay"]
 }
+
+test "a note after introductory words doesn't part them from their list" {
+  note = "<authorialNote><p>Added in 1990</p></authorialNote>"
+  definitions = "{define("cat")}<p>In winter—{note}</p>{define("fuel")}"
+  expect quoted(asked("fuel") + section(1, definitions))
+    == ["fuel", "1", "In winter—[note: Added in 1990]", "fuel is something"]
+
+  expect quoted(section(1, """
+    <p>An owner (the <def>payer</def>) must do these.</p><p>A <def>fee</def> is money.{note}</p>
+    <ul><li eId="asked">pay</li></ul>
+    """))
+    .has("An owner (the payer) must do these.")
+}

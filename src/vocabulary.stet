@@ -1,4 +1,5 @@
 // The subset of Akoma Ntoso that's understood: what each element means for a law's structure.
+import ./xml { Node }
 
 pub type Treatment =
   | provision
@@ -55,4 +56,22 @@ pub fn treatment_of(name: Str) -> Treatment {
 pub fn is_aside(name: Str) -> Bool {
   name is "authorialNote" | "remark" | "del"
     or name is "quotedStructure" | "quotedText" | "embeddedStructure" | "embeddedText"
+}
+
+// The text as a quotation would spell it, so that a term is found there, but without any notes or
+// deleted words.
+pub fn wording_of(nodes: [Node]) -> Text {
+  nodes
+    .map(node => match node {
+      :text(text) => text
+      :element(child) => match treatment_of(child.name) {
+        :labeled(label) if not is_aside(child.name) =>
+          "[{label}: {wording_of(child.content).trim()}]"
+        :labeled(_) | :placeholder(_) | :skipped => ""
+        :inline => wording_of(child.content)
+        :provision | :number | :heading | :block | :row | :cell | :space =>
+          " {wording_of(child.content)} "
+      }
+    })
+    .join("")
 }

@@ -27,19 +27,6 @@ pub fn parse(source: [u8]) -> Element {
   panic("ElementTree refuses a document whose root doesn't end")
 }
 
-// All the text inside the element, at any depth.
-pub fn Element.text(self) -> Text {
-  var text = ""
-  for node in @content {
-    match node {
-      :text(piece) => text.add(piece)
-      :element(child) => text.add(child.text())
-    }
-  }
-
-  text
-}
-
 pub fn Element.attribute(self, name: Str) -> Str? { try @attributes.get(name) }
 
 pub fn Element.has_child(self, name: Str) -> Bool {

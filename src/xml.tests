@@ -1,6 +1,19 @@
 // These tests call the real Python, in its sandbox.
 import ./element_tree { NotXml }
 
+// All the text inside the element, at any depth.
+fn Element.text(self) -> Text {
+  var text = ""
+  for node in @content {
+    match node {
+      :text(piece) => text.add(piece)
+      :element(child) => text.add(child.text())
+    }
+  }
+
+  text
+}
+
 test "text and elements keep their order, and comments are dropped" {
   root = parse("<p>a &amp; <b>b<!-- no --></b><![CDATA[ <c>]]>&#8212;<?no no?></p>")
   expect root.text() == "a & b <c>—"
