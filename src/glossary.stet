@@ -170,10 +170,13 @@ fn Glossary.uses_at(self, law: Law, place: Place) -> List<Use> {
 fn Glossary.uses_in(self, text: Str, place: Place) -> List<(Occurrence, Use)> {
   var occurrences = @lexicon.find_in(text), uses = List<(Occurrence, Use)>()
   occurrences.sort_by(occurrence => (occurrence.start, -occurrence.end))
+  var open = List<Occurrence>()  // the uses that reach past the start of this one
   for occurrence in occurrences {
-    if uses.last() is some((previous, _)) and occurrence.is_part_of(previous) { continue }
+    open.retain(earlier => earlier.end > occurrence.start)
+    if open.any(earlier => occurrence.is_part_of(earlier, text)) { continue }
     definitions = @competitors_of(occurrence.term).chosen_at(place)
     if not definitions.is_empty() {
+      open.push(occurrence)
       uses.push((occurrence, Use { words: text[occurrence.start..occurrence.end], definitions }))
     }
   }

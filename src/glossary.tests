@@ -32,6 +32,12 @@ test "a longer term hides one inside it, unless it doesn't apply" {
   expect chosen("a working day", day + section(3, define("working day", "#s3"))) == ["s2"]
 }
 
+test "a longer term doesn't hide a use in a note that interrupts it" {
+  others = section(2, define("day")) + section(3, define("working day"))
+  expect chosen("a working<remark>Not every day.</remark> day", others) == ["s3", "s2"]
+  expect chosen("a working<remark>See above.</remark> day", others) == ["s3"]
+}
+
 test "terms that only overlap, or differ in number, don't hide each other" {
   expect chosen(
     "fixed term lease",

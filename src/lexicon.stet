@@ -12,8 +12,13 @@ pub type Lexicon {
 // A term's place in a text, in bytes.
 pub data Occurrence { term: Term, start: Size, end: Size }
 
-pub fn Occurrence.is_part_of(self, longer: Occurrence) -> Bool {
-  longer.start <= @start and @end <= longer.end and @end - @start < longer.end - longer.start
+// Whether its words are among those of the longer term, and not in a note that interrupts them.
+pub fn Occurrence.is_part_of(self, longer: Occurrence, text: Str) -> Bool {
+  is_within = longer.start <= @start and @end <= longer.end
+  if not is_within or @end - @start == longer.end - longer.start { return false }
+
+  before = text[longer.start..@start]
+  before.count("[") <= before.count("]")
 }
 
 pub fn Lexicon.new() -> Lexicon { Lexicon {} }
