@@ -31,10 +31,18 @@ pub fn link(edit law: Law, definition_marks: [DefinitionMark], term_marks: [Term
 
   var pools = Map<List<Term>, Competitors>()
   for mark in term_marks {
-    terms = glossary.terms_meant_by(mark)
-    competitors = pools.get_or_insert_by(terms, () => glossary.pool(terms))
-    definitions = competitors.chosen_at(places[mark.owner])
-    law.provisions[mark.owner].uses.push_unique(Use { words: mark.words, definitions })
+    var uses = List<Use>()
+    for terms in glossary.readings_of(mark) {
+      competitors = pools.get_or_insert_by(terms, () => glossary.pool(terms))
+      uses.push(Use { words: mark.words, definitions: competitors.chosen_at(places[mark.owner]) })
+    }
+
+    // The term is undefined only if every reading of it is.
+    if uses.any(use => not use.definitions.is_empty()) {
+      uses.retain(use => not use.definitions.is_empty())
+    }
+
+    for use in uses { law.provisions[mark.owner].uses.push_unique(use) }
   }
 }
 
@@ -82,18 +90,15 @@ fn Glossary.competitors_of(self, term: Term) -> read Competitors {
 }
 
 // A refersTo says which term is meant. Which of its definitions applies still depends on scope.
-fn Glossary.terms_meant_by(self, mark: TermMark) -> List<Term> {
-  var terms = Set<Term>()
-  if mark.concept is some(concept) and @by_concept.get(concept) is some(named) {
-    terms.extend(named)
-  }
+// Each reading lists the terms whose definitions compete. A singular and its plural get one each.
+fn Glossary.readings_of(self, mark: TermMark) -> List<List<Term>> {
+  var named = List<Term>()
+  if mark.concept is some(concept) and @by_concept.get(concept) is some(terms) { named = terms }
 
   words = without_quotes(mark.words)
-  for occurrence in @lexicon.find_in(words) {
-    if occurrence.start == 0 and occurrence.end == words.size { _ = terms.add(occurrence.term) }
-  }
-
-  terms.keys()
+  written = @lexicon.find_in(words).filter(found => found.start == 0 and found.end == words.size)
+  if written.is_empty() { return [named] }
+  written.map(found => if named.has(found.term) { named } else { named + [found.term] })
 }
 
 fn Glossary.pool(self, terms: [Term]) -> Competitors {

@@ -88,3 +88,12 @@ test "markup inside a <def> doesn't hide the term's uses" {
   )
   expect chosen(used, section(2, define(defined))) == ["s2"]
 }
+
+test "a marked singular isn't displaced by its plural, or undefined for lack of it" {
+  heading = "<heading><term>damage</term></heading>"
+  general = section(2, define("damage"))
+  expect chosen(heading, general + section(3, define("damages", "#s1"))) == ["s2", "s3"]
+
+  law = markup.read(act(section(1, heading) + general + section(3, define("damages", "#s3"))))
+  expect law.provisions[law.with_e_id("s1")[0]].uses.map(use => use.definitions.size) == [1]
+}
