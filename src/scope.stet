@@ -7,24 +7,66 @@ pub data Scope { spans: List<Span> }
 // Where a word stands. If it's in a definition, `defines_for` is that definition's scope.
 pub data Place { provision: Id, defines_for: Scope? = none }
 
-fn Scope.has(self, id: Id) -> Bool { @spans.any(span => span.has(id)) }
+// The claims judge a scope only by the provisions that it reaches, and share nothing with the code.
+pub spec fn reaches(scope: Scope, id: Id) -> Bool {
+  any span in scope.spans { span.first <= id < span.end }
+}
 
-fn Scope.covers(self, other: Scope) -> Bool {
-  claim every id: Id {
-    if result and other.has(id) { @has(id) }
+spec fn is_within(inner: Scope, outer: Scope) -> Bool {
+  every id: Id {
+    if reaches(inner, id) { reaches(outer, id) }
+  }
+}
+
+pub spec fn is_narrower(scope: Scope, other: Scope) -> Bool {
+  is_within(scope, other) and not is_within(other, scope)
+}
+
+pub spec fn applies(scope: Scope, place: Place) -> Bool {
+  reaches(scope, place.provision)
+    or (place.defines_for is some(made_for) and is_within(made_for, scope))
+}
+
+fn Scope.has(self, id: Id) -> Bool {
+  claim result == reaches(self, id)
+
+  @spans.any(span => span.has(id))
+}
+
+// The first provision in the span that the scope doesn't reach.
+fn Scope.first_gap_in(self, span: Span) -> Id? {
+  claim match result {
+    some(gap) => span.first <= gap < span.end and not reaches(self, gap)
+    none => every id in span.first..span.end { reaches(self, id) }
   }
 
-  other.spans.all(
-    inner => @spans.any(outer => outer.first <= inner.first and inner.end <= outer.end)
-  )
+  var next = span.first
+  while next < span.end {
+    invariant span.first <= next and every id in span.first..next { reaches(self, id) }
+
+    own = @spans.first_where(each => each.has(next)) else return next
+    next = own.end
+  }
+
+  none
+}
+
+fn Scope.covers(self, other: Scope) -> Bool {
+  claim result == is_within(other, self)
+
+  other.spans.all(span => @first_gap_in(span) is none)
 }
 
 pub fn Scope.is_narrower_than(self, other: Scope) -> Bool {
+  claim result == is_narrower(self, other)
+
   other.covers(self) and not @covers(other)
 }
 
 // The definitions for a Part often stand outside it, and still use one another's terms.
 fn Scope.applies_at(self, place: Place) -> Bool {
+  claim result == applies(self, place)
+
   @has(place.provision) or (place.defines_for is some(scope) and @covers(scope))
 }
 
@@ -35,8 +77,8 @@ pub fn narrowest(scopes: [Scope], place: Place) -> List<Size> {
 
   // A word never loses its meaning: a scope that applies is chosen, or else one inside it is.
   claim every scope in scopes {
-    if scope.applies_at(place) {
-      any chosen in result { scope.covers(scopes[chosen]) }
+    if applies(scope, place) {
+      any chosen in result { is_within(scopes[chosen], scope) }
     }
   }
 
@@ -44,8 +86,8 @@ pub fn narrowest(scopes: [Scope], place: Place) -> List<Size> {
   winners =
     applicable.filter(at => not applicable.any(rival => scopes[rival].is_narrower_than(scopes[at])))
   prove every at, scope in scopes {
-    if scope.applies_at(place) {
-      any chosen in winners { scope.covers(scopes[chosen]) }
+    if applies(scope, place) {
+      any chosen in winners { is_within(scopes[chosen], scope) }
     }
   } by {
     one_inside_wins(scopes, place, at)
@@ -55,9 +97,9 @@ pub fn narrowest(scopes: [Scope], place: Place) -> List<Size> {
 }
 
 fn applicable_at(scopes: [Scope], place: Place) -> List<Size> {
-  claim every at in result { at < scopes.size and scopes[at].applies_at(place) }
+  claim every at in result { at < scopes.size and applies(scopes[at], place) }
   claim every at, scope in scopes {
-    if scope.applies_at(place) { result.has(at) }
+    if applies(scope, place) { result.has(at) }
   }
 
   var applicable = List<Size>()
@@ -69,15 +111,14 @@ fn applicable_at(scopes: [Scope], place: Place) -> List<Size> {
 }
 
 spec fn wins(scope: Scope, scopes: [Scope], place: Place) -> Bool {
-  scope.applies_at(place) and every rival in scopes {
-    not (rival.applies_at(place) and rival.is_narrower_than(scope))
-  }
+  applies(scope, place)
+    and every rival in scopes { not (applies(rival, place) and is_narrower(rival, scope)) }
 }
 
 proof fn one_inside_wins(scopes: [Scope], place: Place, start: Int) {
-  require 0 <= start < scopes.size and scopes[start].applies_at(place)
+  require 0 <= start < scopes.size and applies(scopes[start], place)
   claim any at in 0..scopes.size {
-    wins(scopes[at], scopes, place) and scopes[start].covers(scopes[at])
+    wins(scopes[at], scopes, place) and is_within(scopes[at], scopes[start])
   }
 
   best = narrowed(scopes, place, start, scopes.size)
@@ -86,15 +127,15 @@ proof fn one_inside_wins(scopes: [Scope], place: Place, start: Int) {
 
 // Starts at one scope, and moves to each narrower one that applies, among the first `count`.
 spec fn narrowed(scopes: [Scope], place: Place, start: Int, count: Int) -> Int {
-  require 0 <= start < scopes.size and 0 <= count <= scopes.size and scopes[start].applies_at(place)
+  require 0 <= start < scopes.size and 0 <= count <= scopes.size and applies(scopes[start], place)
   claim 0 <= result < scopes.size
-  claim scopes[result].applies_at(place) and scopes[start].covers(scopes[result])
+  claim applies(scopes[result], place) and is_within(scopes[result], scopes[start])
   claim every at in 0..count {
-    not (scopes[at].applies_at(place) and scopes[at].is_narrower_than(scopes[result]))
+    not (applies(scopes[at], place) and is_narrower(scopes[at], scopes[result]))
   }
 
   if count == 0 { return start }
   best = narrowed(scopes, place, start, count - 1)
   next = scopes[count - 1]
-  if next.applies_at(place) and next.is_narrower_than(scopes[best]) { count - 1 } else { best }
+  if applies(next, place) and is_narrower(next, scopes[best]) { count - 1 } else { best }
 }

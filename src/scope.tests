@@ -26,6 +26,13 @@ test "one section is narrower than a list that has it" {
   expect chosen_at(2, [sections([2, 3]), sections([2])]) == [1]
 }
 
+test "spans that meet cover what lies across them" {
+  across = Scope { spans: [Span { first: 2, end: 4 }] }
+  expect chosen_at(2, [sections([3, 2]), across]) == [0, 1]
+  expect chosen_at(2, [sections([2, 4]), across]) == [0, 1]
+  expect chosen_at(2, [sections([3, 2, 4]), across]) == [1]
+}
+
 test "scopes that only overlap are both chosen" {
   expect chosen_at(2, [the_part, sections([2, 5])]) == [0, 1]
 }
