@@ -1,5 +1,6 @@
 // Works out which definitions each provision's words call for.
 import unicode
+import ./competitors { Competitors }
 import ./law { BadAddress, Definition, Id, Law, Use }
 import ./lexicon { Lexicon, Occurrence, Term }
 import ./references
@@ -34,7 +35,11 @@ pub fn link(edit law: Law, definition_marks: [DefinitionMark], term_marks: [Term
     var uses = List<Use>()
     for terms in glossary.readings_of(mark) {
       competitors = pools.get_or_insert_by(terms, () => glossary.pool(terms))
-      uses.push(Use { words: mark.words, definitions: competitors.chosen_at(places[mark.owner]) })
+      uses.push(Use {
+        words: mark.words,
+        terms,
+        definitions: competitors.chosen_at(places[mark.owner]),
+      })
     }
 
     // The term is undefined only if every reading of it is.
@@ -53,26 +58,12 @@ type Glossary {
   named_in: Map<Id, List<Term>> = Map(),  // the terms of each provision's <def>s that are in prose
 }
 
-// Distinct scopes, and the definitions that have each. A law with no scope marks may define a term
-// hundreds of times, and this saves comparing every pair of them at each use.
-type Competitors { scopes: List<Scope> = [], definitions: Map<Scope, List<Size>> = Map() }
-
-fn Competitors.add(edit self, definition: Size, reach: Scope) {
-  if not @definitions.has(reach) { @scopes.push(reach) }
-  @definitions.get_or_insert(reach, []).push(definition)
-}
-
-fn Competitors.chosen_at(self, place: Place) -> List<Size> {
-  scope.narrowest(@scopes, place)
-    .flat_map(at => @definitions.get(@scopes[at]) else panic("each scope comes from a definition"))
-}
-
 fn Glossary.define(edit self, edit law: Law, mark: DefinitionMark) {
   words = without_quotes(mark.words)
   reach = read_scope(law, words, mark.scope)
   term = @lexicon.add(words)
   at = law.definitions.size
-  @by_term.get_or_insert(term, Competitors {}).add(at, reach)
+  @by_term.get_or_insert(term, Competitors()).add(at, reach)
   if mark.concept is some(concept) { @by_concept.get_or_insert(concept, []).push_unique(term) }
   if mark.is_in_prose { @named_in.get_or_insert(mark.owner, []).push(term) }
   law.provisions[mark.owner].defines.push(at)
@@ -102,13 +93,8 @@ fn Glossary.readings_of(self, mark: TermMark) -> List<List<Term>> {
 }
 
 fn Glossary.pool(self, terms: [Term]) -> Competitors {
-  var competitors = Competitors {}
-  for term in terms {
-    for reach, definitions in @competitors_of(term).definitions {
-      for at in definitions { competitors.add(at, reach) }
-    }
-  }
-
+  var competitors = Competitors()
+  for term in terms { competitors.add_all(@competitors_of(term)) }
   competitors
 }
 
@@ -182,7 +168,16 @@ fn Glossary.uses_in(self, text: Str, place: Place) -> List<(Occurrence, Use)> {
     definitions = @competitors_of(occurrence.term).chosen_at(place)
     if not definitions.is_empty() {
       open.push(occurrence)
-      uses.push((occurrence, Use { words: text[occurrence.start..occurrence.end], definitions }))
+      uses.push(
+        (
+          occurrence,
+          Use {
+            words: text[occurrence.start..occurrence.end],
+            terms: [occurrence.term],
+            definitions,
+          },
+        )
+      )
     }
   }
 

@@ -27,8 +27,12 @@ pub data Provision {
 // To quote a definition is to quote its provision whole.
 pub data Definition { provision: Id, words: Text, term: Term, scope: Scope, is_scope_marked: Bool }
 
-// A term as it's written somewhere, and the positions in Law.definitions of those chosen for it.
-pub data Use { words: Text, definitions: List<Size> }
+// A term as it's written somewhere. Only a marked one can stand for several terms, or for none.
+pub data Use {
+  words: Text,
+  terms: List<Term>,
+  definitions: List<Size>,  // the positions in Law.definitions of those chosen for it
+}
 
 // The provisions that its own words refer to.
 pub fn Provision.targets(self) -> List<Id> {

@@ -13,6 +13,7 @@ pub spec fn reaches(scope: Scope, id: Id) -> Bool {
 }
 
 spec fn is_within(inner: Scope, outer: Scope) -> Bool {
+  opaque
   every id: Id {
     if reaches(inner, id) { reaches(outer, id) }
   }
@@ -110,7 +111,7 @@ fn applicable_at(scopes: [Scope], place: Place) -> List<Size> {
   applicable
 }
 
-spec fn wins(scope: Scope, scopes: [Scope], place: Place) -> Bool {
+pub spec fn wins(scope: Scope, scopes: [Scope], place: Place) -> Bool {
   applies(scope, place)
     and every rival in scopes { not (applies(rival, place) and is_narrower(rival, scope)) }
 }
