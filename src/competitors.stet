@@ -10,6 +10,8 @@ pub spec fn is_right_choice(
   place: Place,
   all: [Definition],
 ) -> Bool {
+  opaque
+
   (every at in chosen { at < all.size })
     and (every at, definition in all {
       chosen.has(at)

@@ -1,7 +1,7 @@
 // Works out which definitions each provision's words call for.
 import unicode
-import ./competitors { Competitors }
-import ./law { BadAddress, Definition, Id, Law, Use }
+import ./competitors { Competitors, is_right_choice }
+import ./law { BadAddress, Definition, Id, Law, Span, Use }
 import ./lexicon { Lexicon, Occurrence, Term }
 import ./references
 import ./scope { Place, Scope }
@@ -19,36 +19,98 @@ pub data DefinitionMark {
 
 pub data BadScope { words: Text, href: Text, problem: BadAddress }
 
+// Whether each use of a term has exactly the narrowest definitions that apply where it stands.
+pub spec fn is_linked(law: Law) -> Bool {
+  every id, provision in law.provisions {
+    any place: Place {
+      is_place_of(law, id, place) and are_right(provision.uses, place, law.definitions)
+    }
+  }
+}
+
+spec fn are_right(uses: [Use], place: Place, all: [Definition]) -> Bool {
+  every use in uses { is_right_choice(use.definitions, use.terms, place, all) }
+}
+
+// What's inside a definition is read for all that the definition is made for.
+spec fn is_place_of(law: Law, id: Int, place: Place) -> Bool {
+  place.provision == id and match definer_around(law, id) {
+    none => place.defines_for is none
+    some(definer) =>
+      place.defines_for is some(made_for) and made_for.spans == spans_defined_by(law, definer)
+  }
+}
+
+spec fn spans_defined_by(law: Law, id: Int) -> [Span] {
+  provision = law.provisions.get(id) else return []
+  provision.defines.flat_map(at => if law.definitions.get(at) is some(it) {
+    it.scope.spans
+  } else {
+    []
+  })
+}
+
+// The nearest provision that defines something, starting with this one and going outward.
+spec fn definer_around(law: Law, id: Int) -> Int? {
+  decreases id
+
+  provision = try law.provisions.get(id)
+  if provision.defines.size > 0 { return id }
+  parent = try provision.parent
+  if parent < id { definer_around(law, parent) } else { none }
+}
+
 // Fills in the law's definitions, and what each provision defines and uses.
 pub fn link(edit law: Law, definition_marks: [DefinitionMark], term_marks: [TermMark]) {
+  proved require law.definitions.is_empty()
+  claim if succeeds { is_linked(law) }
+
   var glossary = Glossary {}
-  for mark in definition_marks { glossary.define(edit law, mark) }
+  for mark in definition_marks {
+    invariant glossary.indexes(law.definitions)
+
+    glossary.define(edit law, mark)
+  }
 
   places = places_in(law)
-  for id, place in places {
-    uses = glossary.uses_at(law, place)
-    law.provisions[id].uses = uses
+  var uses = glossary.uses_at_each(law, places, term_marks)
+  spec unlinked = law
+  spec found = uses
+  for id, own in take uses {
+    invariant law.provisions.size == unlinked.provisions.size
+      and law.definitions == unlinked.definitions
+    invariant has_same_outline(law, unlinked)
+    invariant every done in 0..id { law.provisions[done].uses == found[done] }
+
+    law.provisions[id].uses = own
   }
 
-  var pools = Map<List<Term>, Competitors>()
-  for mark in term_marks {
-    var uses = List<Use>()
-    for terms in glossary.readings_of(mark) {
-      competitors = pools.get_or_insert_by(terms, () => glossary.pool(terms))
-      uses.push(Use {
-        words: mark.words,
-        terms,
-        definitions: competitors.chosen_at(places[mark.owner]),
-      })
-    }
-
-    // The term is undefined only if every reading of it is.
-    if uses.any(use => not use.definitions.is_empty()) {
-      uses.retain(use => not use.definitions.is_empty())
-    }
-
-    for use in uses { law.provisions[mark.owner].uses.push_unique(use) }
+  prove every id, provision in law.provisions {
+    is_place_of(law, id, places[id]) and are_right(provision.uses, places[id], law.definitions)
+  } by {
+    places_stay(law, unlinked, id, places[id])
   }
+}
+
+spec fn has_same_outline(law: Law, other: Law) -> Bool {
+  identical(law.definitions, other.definitions)
+    and law.provisions.size == other.provisions.size
+    and every id, provision in law.provisions {
+      provision.parent == other.provisions[id].parent
+        and provision.defines == other.provisions[id].defines
+    }
+}
+
+proof fn places_stay(law: Law, other: Law, id: Int, place: Place) {
+  require has_same_outline(law, other), is_place_of(other, id, place)
+  claim is_place_of(law, id, place)
+
+  definers_stay(law, other, id)
+}
+
+proof fn definers_stay(law: Law, other: Law, id: Int) {
+  require has_same_outline(law, other)
+  claim definer_around(law, id) == definer_around(other, id)
 }
 
 type Glossary {
@@ -58,7 +120,16 @@ type Glossary {
   named_in: Map<Id, List<Term>> = Map(),  // the terms of each provision's <def>s that are in prose
 }
 
+// Whether it has every definition, under its own term.
+spec fn Glossary.indexes(self, all: [Definition]) -> Bool {
+  (every definition in all { @by_term.has(definition.term) })
+    and every term, competitors in @by_term { competitors.are_those_of([term], all) }
+}
+
 fn Glossary.define(edit self, edit law: Law, mark: DefinitionMark) {
+  proved require @indexes(law.definitions)
+  claim if succeeds { @indexes(law.definitions) }
+
   words = without_quotes(mark.words)
   reach = read_scope(law, words, mark.scope)
   term = @lexicon.add(words)
@@ -92,9 +163,17 @@ fn Glossary.readings_of(self, mark: TermMark) -> List<List<Term>> {
   written.map(found => if named.has(found.term) { named } else { named + [found.term] })
 }
 
-fn Glossary.pool(self, terms: [Term]) -> Competitors {
+fn Glossary.pool(self, law: Law, terms: [Term]) -> Competitors {
+  proved require @indexes(law.definitions)
+  claim result.are_those_of(terms, law.definitions)
+
   var competitors = Competitors()
-  for term in terms { competitors.add_all(@competitors_of(term)) }
+  for at, term in terms {
+    invariant competitors.are_those_of(terms[..at], law.definitions)
+
+    competitors.add_all(@competitors_of(term))
+  }
+
   competitors
 }
 
@@ -120,8 +199,13 @@ fn read_scope(law: Law, words: Str, mark: Str?) -> Scope {
 
 // The place of each provision. What's inside a definition is read as part of it.
 fn places_in(law: Law) -> List<Place> {
+  claim result.size == law.provisions.size
+  claim every id, place in result { is_place_of(law, id, place) }
+
   var places = List<Place>()
   for id, provision in law.provisions {
+    invariant places.size == id and every done, place in places { is_place_of(law, done, place) }
+
     var place = Place { provision: id }
     if not provision.defines.is_empty() {
       place.defines_for = Scope {
@@ -137,7 +221,60 @@ fn places_in(law: Law) -> List<Place> {
   places
 }
 
+fn Glossary.uses_at_each(self, law: Law, places: [Place], marks: [TermMark]) -> List<List<Use>> {
+  proved require @indexes(law.definitions)
+  claim result.size == places.size
+  claim every id, place in places { are_right(result[id], place, law.definitions) }
+
+  var uses = places.map(place => @uses_at(law, place)), pools = Map<List<Term>, Competitors>()
+  for mark in marks {
+    invariant uses.size == places.size
+    invariant every id, place in places { are_right(uses[id], place, law.definitions) }
+    invariant are_pools(pools, law.definitions)
+
+    for use in @marked_uses(law, mark, places[mark.owner], edit pools) {
+      invariant uses.size == places.size
+      invariant every id, place in places { are_right(uses[id], place, law.definitions) }
+
+      uses[mark.owner].push_unique(use)
+    }
+  }
+
+  uses
+}
+
+spec fn are_pools(pools: Map<List<Term>, Competitors>, all: [Definition]) -> Bool {
+  every terms, competitors in pools { competitors.are_those_of(terms, all) }
+}
+
+fn Glossary.marked_uses(
+  self,
+  law: Law,
+  mark: TermMark,
+  place: Place,
+  edit pools: Map<List<Term>, Competitors>,
+) -> List<Use> {
+  proved require @indexes(law.definitions) and are_pools(pools, law.definitions)
+  claim are_pools(pools, law.definitions)
+  claim are_right(result, place, law.definitions)
+
+  var uses = List<Use>()
+  for terms in @readings_of(mark) {
+    invariant are_pools(pools, law.definitions) and are_right(uses, place, law.definitions)
+
+    competitors = pools.get_or_insert_by(terms, () => @pool(law, terms))
+    uses.push(Use { words: mark.words, terms, definitions: competitors.chosen_at(place) })
+  }
+
+  // The term is undefined only if every reading of it is.
+  defined = uses.filter(use => not use.definitions.is_empty())
+  if defined.is_empty() { uses } else { defined }
+}
+
 fn Glossary.uses_at(self, law: Law, place: Place) -> List<Use> {
+  proved require @indexes(law.definitions)
+  claim are_right(result, place, law.definitions)
+
   provision = law.provisions[place.provision]
 
   // The words in a <def> name a term without using it, so each cancels one occurrence.
@@ -145,7 +282,7 @@ fn Glossary.uses_at(self, law: Law, place: Place) -> List<Use> {
   for at in provision.passages {
     passage = law.passages[at]
     if passage.role != :prose { continue }
-    for (occurrence, use) in @uses_in(passage.text, place) {
+    for (occurrence, use) in @uses_in(law, passage.text, place) {
       if named.find(occurrence.term) is some(index) {
         _ = named.remove(index)
       } else {
@@ -158,7 +295,12 @@ fn Glossary.uses_at(self, law: Law, place: Place) -> List<Use> {
 }
 
 // Where "working day" has a meaning, its "day" isn't a term of its own.
-fn Glossary.uses_in(self, text: Str, place: Place) -> List<(Occurrence, Use)> {
+fn Glossary.uses_in(self, law: Law, text: Str, place: Place) -> List<(Occurrence, Use)> {
+  proved require @indexes(law.definitions)
+  claim every found in result {
+    is_right_choice(found.1.definitions, found.1.terms, place, law.definitions)
+  }
+
   var occurrences = @lexicon.find_in(text), uses = List<(Occurrence, Use)>()
   occurrences.sort_by(occurrence => (occurrence.start, -occurrence.end))
   var open = List<Occurrence>()  // the uses that reach past the start of this one
@@ -168,16 +310,8 @@ fn Glossary.uses_in(self, text: Str, place: Place) -> List<(Occurrence, Use)> {
     definitions = @competitors_of(occurrence.term).chosen_at(place)
     if not definitions.is_empty() {
       open.push(occurrence)
-      uses.push(
-        (
-          occurrence,
-          Use {
-            words: text[occurrence.start..occurrence.end],
-            terms: [occurrence.term],
-            definitions,
-          },
-        )
-      )
+      words = text[occurrence.start..occurrence.end]
+      uses.push((occurrence, Use { words, terms: [occurrence.term], definitions }))
     }
   }
 

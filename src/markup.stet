@@ -9,6 +9,8 @@ import ./xml { Element, Node }
 pub data NotAkomaNtoso { root: Text }
 
 pub fn read(source: [u8]) -> Law {
+  claim if succeeds { glossary.is_linked(result) }
+
   root = xml.parse(source)
   if root.name != "akomaNtoso" { fail NotAkomaNtoso { root: root.name } }
 
@@ -34,6 +36,7 @@ type Reader {
   definitions: List<DefinitionMark> = [],
   terms: List<TermMark> = [],
 }
+  claim @law.definitions.is_empty()
 
 // What the elements around a node say about it.
 type Context {
