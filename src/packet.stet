@@ -1,4 +1,6 @@
 // Decides what goes in a packet.
+part proofs/depth
+
 import ./law { Id, Law, Reference }
 
 pub type Portion =
@@ -24,7 +26,13 @@ pub fn Packet.provisions(self) -> List<Id> {
 
 // `depth` is how many references in a row may be followed.
 pub fn assemble(law: Law, requested: Id, depth: Size) -> Packet {
-  claim result.requested == requested and result.quotes_all_of(requested)
+  claim result.requested == requested and result.depth == depth and result.quotes_all_of(requested)
+
+  // References are followed as deep as was asked and no deeper, and nothing else is quoted.
+  claim every portion: Portion {
+    result.portions.has(portion) == is_called_for(law, requested, portion, depth)
+  }
+
   claim every id, provision in law.provisions {
     if result.quotes_all_of(id) {
       result.quotes(id) and every child in provision.children { result.quotes_all_of(child) }
@@ -47,17 +55,61 @@ pub fn assemble(law: Law, requested: Id, depth: Size) -> Packet {
     result.passages.has(at) == result.quotes(passage.owner)
   }
 
-  var portions = Set<Portion>()
-  var newest = include(law, edit portions, [:whole(requested)])
-  for _ in 0..depth {
-    invariant is_complete(law, portions) and portions.has(:whole(requested))
-
-    if newest.is_empty() { break }
-    newest = include(law, edit portions, newest.flat_map(portion => referred_to_by(law, portion)))
-  }
-
+  portions = gather(law, requested, depth)
   passages = passages_in(law, portions)
   Packet { requested, depth, portions, passages }
+}
+
+fn gather(law: Law, requested: Id, depth: Size) -> Set<Portion> {
+  claim is_complete(law, result) and result.has(:whole(requested))
+  claim every portion: Portion {
+    result.has(portion) == is_called_for(law, requested, portion, depth)
+  }
+
+  var portions = Set<Portion>()
+  proof starts_at_request(law, requested, 0)
+  var newest =
+    include(law, edit portions, [:whole(requested)], proof_only(requested), proof_only(0))
+  proof closed_has_all(law, requested, portions, 0)
+  for hops in 0..depth {
+    invariant is_complete(law, portions) and portions.has(:whole(requested))
+    invariant is_exact(law, requested, portions, hops)
+    invariant every portion in newest { portions.has(portion) }
+    invariant every portion in portions {
+      newest.has(portion) or is_followed(law, portion, portions)
+    }
+
+    if newest.is_empty() {
+      proof last_round(law, requested, portions, hops, depth)
+      break
+    }
+
+    wanted = newest.flat_map(portion => referred_to_by(law, portion))
+    prove every portion in portions { is_called_for(law, requested, portion, hops + 1) } by {
+      deeper(law, requested, portion, hops, hops + 1)
+    }
+
+    prove every portion in newest {
+      every target in referred_to_by(law, portion) {
+        is_called_for(law, requested, target, hops + 1)
+      }
+    } by {
+      by_reference(law, requested, portion, target, hops)
+    }
+
+    prove every portion in newest {
+      every target: Portion {
+        if refers(law, portion, target) { wanted.has(target) }
+      }
+    }
+
+    spec before = portions
+    newest = include(law, edit portions, wanted, proof_only(requested), proof_only(hops + 1))
+    prove every portion in before { is_followed(law, portion, portions) }
+    proof closed_has_all(law, requested, portions, hops + 1)
+  }
+
+  portions
 }
 
 // The references in quoted words whose targets aren't quoted in full, each with its provision.
@@ -87,8 +139,40 @@ fn Packet.satisfies(self, reference: Reference) -> Bool {
 }
 
 fn referred_to_by(law: Law, portion: Portion) -> List<Portion> {
+  claim every other: Portion { result.has(other) == refers(law, portion, other) }
+
   :own_words(id) = portion else return []
   law.provisions[id].targets().map(target => Portion.whole(target))
+}
+
+spec data Steps { count: Int }
+
+// Whether a chain leads from the requested provision to the portion, with at most `hops`
+// references.
+spec fn is_called_for(law: Law, requested: Id, portion: Portion, hops: Int) -> Bool {
+  opaque
+
+  any steps: Steps { leads_to(law, requested, portion, hops, steps.count) }
+}
+
+// Each step of a chain is to something that's needed, which is free, or along a reference.
+spec fn leads_to(law: Law, requested: Id, portion: Portion, hops: Int, steps: Int) -> Bool {
+  decreases steps
+
+  if steps <= 0 { return portion == :whole(requested) and hops >= 0 }
+  any from: Portion {
+    (needs(law, from, portion) and leads_to(law, requested, from, hops, steps - 1))
+      or (refers(law, from, portion)
+        and hops > 0
+        and leads_to(law, requested, from, hops - 1, steps - 1))
+  }
+}
+
+spec fn refers(law: Law, portion: Portion, other: Portion) -> Bool {
+  (:own_words(id), :whole(target)) = (portion, other) else return false
+  law.provisions.get(id) is some(provision) and any reference in provision.references {
+    reference.target is :provisions(targets) and targets.has(target)
+  }
 }
 
 // Whether a reader of `portion` has to be shown `other` too.
@@ -119,9 +203,7 @@ spec fn is_complete(law: Law, portions: Set<Portion>) -> Bool {
 }
 
 fn needed_by(law: Law, portion: Portion) -> List<Portion> {
-  claim every other: Portion {
-    if needs(law, portion, other) { result.has(other) }
-  }
+  claim every other: Portion { result.has(other) == needs(law, portion, other) }
 
   match portion {
     :whole(id) => law.provisions[id].children.map(child => Portion.whole(child)) + [:own_words(id)]
@@ -139,8 +221,21 @@ fn needed_by(law: Law, portion: Portion) -> List<Portion> {
 }
 
 // Adds the wanted portions, and all that they need. Returns those that are new.
-fn include(law: Law, edit portions: Set<Portion>, wanted: [Portion]) -> List<Portion> {
+fn include(
+  law: Law,
+  edit portions: Set<Portion>,
+  wanted: [Portion],
+  requested: ProofOnly<Id>,
+  hops: ProofOnly<Int>,
+) -> List<Portion> {
   proved require is_complete(law, portions)
+  proved require every portion in portions { is_called_for(law, requested, portion, hops) }
+  proved require every portion in wanted { is_called_for(law, requested, portion, hops) }
+  claim every portion in portions { is_called_for(law, requested, portion, hops) }
+  claim every portion: Portion {
+    result.has(portion) == (portions.has(portion) and not (old portions).has(portion))
+  }
+
   claim is_complete(law, portions)
   claim every portion in old portions { portions.has(portion) }
   claim every portion in wanted { portions.has(portion) }
@@ -148,6 +243,12 @@ fn include(law: Law, edit portions: Set<Portion>, wanted: [Portion]) -> List<Por
   var pending = copy wanted, added = List<Portion>()
   while pending.pop() is some(next) {
     invariant every portion in old portions { portions.has(portion) }
+    invariant every portion in portions { is_called_for(law, requested, portion, hops) }
+    invariant every portion in pending { is_called_for(law, requested, portion, hops) }
+    invariant every portion: Portion {
+      added.has(portion) == (portions.has(portion) and not (old portions).has(portion))
+    }
+
     invariant every portion in wanted { portions.has(portion) or pending.has(portion) }
     invariant every portion in portions {
       every other: Portion {
@@ -157,6 +258,7 @@ fn include(law: Law, edit portions: Set<Portion>, wanted: [Portion]) -> List<Por
 
     if portions.add(next) {
       added.push(next)
+      proof by_need(law, requested, next, hops)
       pending.append(needed_by(law, next))
     }
   }
