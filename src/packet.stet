@@ -21,6 +21,8 @@ pub fn Packet.quotes_all_of(self, id: Id) -> Bool { @portions.has(:whole(id)) }
 
 // The provisions whose own words are quoted, in the law's order.
 pub fn Packet.provisions(self) -> List<Id> {
+  claim every id: Id { result.has(id) == @quotes(id) }
+
   @portions.filter_map(portion => if portion is :own_words(id) { some(id) } else { none }).sorted()
 }
 
@@ -121,6 +123,17 @@ pub fn Packet.unfollowed(self, law: Law) -> List<(Id, Reference)> {
           and every target in targets { @quotes_all_of(target) }
       }
     }
+  }
+
+  // Nothing else is listed, so a reference that was followed never is.
+  claim every (id, reference) in result {
+    @quotes(id)
+      and law.provisions.get(id) is some(provision)
+      and provision.references.has(reference)
+      and match reference.target {
+        :provisions(targets) => any target in targets { not @quotes_all_of(target) }
+        :unreachable(_) => true
+      }
   }
 
   var listed = List<(Id, Reference)>()
