@@ -1,12 +1,10 @@
 // Divides a packet into excerpts, typically one for each section, and lays out their words.
 import unicode
-import unicode/wrapping
 import ./law { Id, Law }
 import ./packet { Packet }
 import ./vocabulary { groupings }
+import ./wrapping { ends_open, spaces, wrap }
 
-const page_width = 78
-const min_text_width = 40  // Text that's indented very far runs over the page's width instead.
 const indent_width = 4
 const omission = "[...]"
 
@@ -58,7 +56,7 @@ pub fn Excerpt.lines(self, law: Law) -> List<Text> {
 
     continues = @passages.get(index + 1) == at + 1
     if continues and hangs_beside_next(law, at) {
-      hanging_number = unicode.pad_end(@margin(law, at) + passage.text + " ", @text_column(law, at))
+      hanging_number = @padded_number(law, at)
       continue
     }
 
@@ -89,6 +87,14 @@ fn hangs_beside_next(law: Law, at: Size) -> Bool {
     and law.provisions[passage.owner].span.has(next.owner)
 }
 
+// The number, with spaces up to where the words beside it begin.
+fn Excerpt.padded_number(self, law: Law, at: Size) -> Text {
+  claim ends_open(result)
+
+  number = @margin(law, at) + law.passages[at].text + " "
+  number + spaces(@text_column(law, at) - unicode.display_width(number))
+}
+
 fn Excerpt.text_column(self, law: Law, at: Size) -> Size {
   indent_width * law.path_to(law.passages[at].owner).count(id => {
     is_indented = law.own_text(id, :number) is not none or law.provisions[id].kind is "item" | "li"
@@ -98,17 +104,5 @@ fn Excerpt.text_column(self, law: Law, at: Size) -> Size {
 
 fn Excerpt.margin(self, law: Law, at: Size) -> Text {
   outdent = if law.passages[at].role == :number { indent_width } else { 0 }
-  " ".repeat(@text_column(law, at) - outdent)
-}
-
-// Breaks the text into lines. The first begins with `start`, and the rest line up with it.
-pub fn wrap(start: Str, text: Str) -> List<Text> {
-  column = unicode.display_width(start)
-  width = max(page_width - column, min_text_width)
-  var lines = wrapping.at_spaces(text, F64(width), word => F64(unicode.display_width(word)))
-  for index, edit line in lines {
-    line.insert(0, if index == 0 { start } else { " ".repeat(column) })
-  }
-
-  lines
+  spaces(@text_column(law, at) - outdent)
 }

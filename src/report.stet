@@ -1,9 +1,10 @@
 // Writes a packet out. The law's own words are on the lines that begin with ">".
 import ./citation { cite, cite_all }
-import ./excerpt { Excerpt, wrap }
+import ./excerpt { Excerpt }
 import ./law { Id, Law, Use }
 import ./packet { Packet }
 import ./reasons
+import ./wrapping { wrap }
 
 pub fn lines(law: Law, packet: Packet) -> List<Text> {
   var report = wrap("", "Reading packet for {cite(law, packet.requested)}")
