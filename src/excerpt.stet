@@ -3,7 +3,7 @@ import unicode
 import ./law { Id, Law }
 import ./packet { Packet }
 import ./vocabulary { groupings }
-import ./wrapping { ends_open, spaces, wrap }
+import ./wrapping { ends_open, spaces, words_in, wrap }
 
 const indent_width = 4
 const omission = "[...]"
@@ -48,14 +48,69 @@ pub fn Excerpt.signposts(self, law: Law) -> List<Text> {
     .map(id => law.provisions[id].passages.map(at => law.passages[at].text).join(" "))
 }
 
+// What the excerpt has to say: each of its passages once, and a mark for each gap.
+pub spec fn Excerpt.words(self, law: Law) -> [List<u8>] {
+  opaque
+
+  @words_up_to(law, @passages.size)
+    + mark_if(@passages.last() is some(last) and @spans(law, last + 1))
+}
+
+spec fn Excerpt.words_up_to(self, law: Law, count: Int) -> [List<u8>] {
+  decreases count
+
+  at = @passages.get(count - 1) else return []
+  is_after_gap = if count == 1 { @spans(law, at - 1) } else { @passages[count - 2] != at - 1 }
+  @words_up_to(law, count - 1) + mark_if(is_after_gap) + words_of(law, at)
+}
+
+spec fn words_of(law: Law, at: Int) -> [List<u8>] {
+  passage = law.passages.get(at) else return []
+  passage.text.word_list()
+}
+
+spec fn mark_if(is_gap: Bool) -> [List<u8>] {
+  if is_gap { ["[...]".bytes] } else { [] }
+}
+
+// Whether the passage belongs to the excerpt's top, or to a provision inside it.
+spec fn Excerpt.spans(self, law: Law, at: Int) -> Bool {
+  law.passages.get(at) is some(passage)
+    and law.provisions.get(@top) is some(top)
+    and top.span.first <= passage.owner < top.span.end
+}
+
 pub fn Excerpt.lines(self, law: Law) -> List<Text> {
+  claim words_in(result) == @words(law)
+
   var lines = List<Text>(), hanging_number = ""
   for index, at in @passages {
-    passage = law.passages[at]
-    if index == 0 and @covers(law, at - 1) { lines.push(omission) }
+    invariant words_in(lines) + hanging_number.word_list() == @words_up_to(law, index)
+    invariant ends_open(hanging_number)
+    invariant hanging_number.is_empty()
+      or (0 < index < @passages.size
+        and @passages[index - 1] + 1 == @passages[index]
+        and law.passages.get(@passages[index]) is some(next)
+        and next.role != :number)
 
-    continues = @passages.get(index + 1) == at + 1
-    if continues and hangs_beside_next(law, at) {
+    passage = law.passages[at]
+    spec before = words_in(lines)
+    spec is_after_gap = if index == 0 {
+      @spans(law, at - 1)
+    } else {
+      @passages[index - 1] != at - 1
+    }
+
+    if index == 0 {
+      if @covers(law, at - 1) { lines.push(omission_after("")) }
+    } else if @passages[index - 1] + 1 != at {
+      lines.push(omission_after(@margin(law, @passages[index - 1] + 1)))
+    }
+
+    prove words_in(lines) == before + mark_if(is_after_gap)
+    prove words_in(lines) + hanging_number.word_list() + passage.text.word_list()
+      == @words_up_to(law, index + 1)
+    if @passages.get(index + 1) == at + 1 and hangs_beside_next(law, at) {
       hanging_number = @padded_number(law, at)
       continue
     }
@@ -67,10 +122,22 @@ pub fn Excerpt.lines(self, law: Law) -> List<Text> {
     }
 
     lines.append(wrap(start, passage.text))
-    if not continues and @covers(law, at + 1) { lines.push(@margin(law, at + 1) + omission) }
+  }
+
+  if @passages.last() is some(last) and @covers(law, last + 1) {
+    lines.push(omission_after(@margin(law, last + 1)))
   }
 
   lines
+}
+
+fn omission_after(margin: Str) -> Text {
+  proved require ends_open(margin) and margin.word_list().size == 0
+  claim result.word_list() == mark_if(true)
+
+  proof wrapping.words_apart(margin, omission)
+  proof wrapping.one_word(omission)
+  margin + omission
 }
 
 // Whether the passage is in the stretch of the law that the excerpt is taken from.
@@ -89,10 +156,14 @@ fn hangs_beside_next(law: Law, at: Size) -> Bool {
 
 // The number, with spaces up to where the words beside it begin.
 fn Excerpt.padded_number(self, law: Law, at: Size) -> Text {
-  claim ends_open(result)
+  claim ends_open(result) and result.word_list() == law.passages[at].text.word_list()
 
-  number = @margin(law, at) + law.passages[at].text + " "
-  number + spaces(@text_column(law, at) - unicode.display_width(number))
+  margin = @margin(law, at)
+  number = margin + law.passages[at].text
+  padding = spaces(max(@text_column(law, at) - unicode.display_width(number), 1))
+  proof wrapping.words_apart(margin, law.passages[at].text)
+  proof wrapping.words_apart(number, padding)
+  number + padding
 }
 
 fn Excerpt.text_column(self, law: Law, at: Size) -> Size {
@@ -103,6 +174,8 @@ fn Excerpt.text_column(self, law: Law, at: Size) -> Size {
 }
 
 fn Excerpt.margin(self, law: Law, at: Size) -> Text {
+  claim ends_open(result) and result.word_list().size == 0
+
   outdent = if law.passages[at].role == :number { indent_width } else { 0 }
   spaces(@text_column(law, at) - outdent)
 }
