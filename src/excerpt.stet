@@ -12,6 +12,25 @@ pub data Excerpt { top: Id, provisions: List<Id> = [], passages: List<Size> = []
 
 // The excerpt with the requested provision is first, and the others are in the law's order.
 pub fn divide(law: Law, packet: Packet) -> List<Excerpt> {
+  proved require law.lists_everything()
+
+  // Each excerpt has only passages that were selected, in the law's order.
+  claim every excerpt in result {
+    is_in_order(excerpt.passages) and every at in excerpt.passages { packet.passages.has(at) }
+  }
+
+  // No passage is in two excerpts.
+  claim every i, excerpt in result {
+    every j, other in result {
+      every at in excerpt.passages { i == j or not other.passages.has(at) }
+    }
+  }
+
+  // Only a number or a heading above what's quoted may be left to a title.
+  claim every at in packet.passages {
+    is_for_title(law, packet, at) or any excerpt in result { excerpt.passages.has(at) }
+  }
+
   var by_top = Map<Id, Excerpt>()
   for id in packet.provisions() {
     if top_of(law, packet, id) is some(top) {
@@ -19,18 +38,61 @@ pub fn divide(law: Law, packet: Packet) -> List<Excerpt> {
     }
   }
 
-  for at in packet.passages {
+  for index, at in packet.passages {
+    invariant every top, excerpt in by_top { excerpt.top == top and is_in_order(excerpt.passages) }
+    invariant every top, excerpt in by_top {
+      every each in excerpt.passages {
+        packet.passages[..index].has(each)
+          and each < law.passages.size
+          and top_of(law, packet, law.passages[each].owner) == top
+      }
+    }
+
+    invariant every each in packet.passages[..index] {
+      is_for_title(law, packet, each) or any _, excerpt in by_top { excerpt.passages.has(each) }
+    }
+
+    prove every each in packet.passages[..index] { each < at }
     top = top_of(law, packet, law.passages[at].owner) else continue
+    spec before = by_top
     by_top.get_or_insert(top, Excerpt { top }).passages.push(at)
+    prove by_top[top].passages.has(at)
+    prove every key, excerpt in before {
+      by_top.has(key) and every each in excerpt.passages { by_top[key].passages.has(each) }
+    }
   }
 
   var excerpts = by_top.values()
+  prove every at in packet.passages {
+    is_for_title(law, packet, at) or any excerpt in excerpts { excerpt.passages.has(at) }
+  }
+
+  prove excerpts.all_distinct(excerpt => excerpt.top)
   excerpts.sort_by(excerpt => not excerpt.provisions.has(packet.requested))
+  prove excerpts.all_distinct(excerpt => excerpt.top)
   excerpts
+}
+
+spec fn is_for_title(law: Law, packet: Packet, at: Size) -> Bool {
+  law.passages.get(at) is some(passage)
+    and passage.role != :prose
+    and not packet.quotes_all_of(passage.owner)
+}
+
+spec fn is_in_order(positions: [Size]) -> Bool {
+  every i in 1..positions.size { positions[i - 1] < positions[i] }
 }
 
 // The top of the excerpt that the provision is in, or none if it only appears in titles.
 fn top_of(law: Law, packet: Packet, id: Id) -> Id? {
+  claim if result is none {
+    not packet.quotes_all_of(id)
+      and law.provisions.get(id) is some(provision)
+      and every at in provision.passages {
+        law.passages.get(at) is some(passage) and passage.role != :prose
+      }
+  }
+
   law.path_to(id).first_where(step => packet.quotes_all_of(step) or not is_signpost(law, step))
 }
 

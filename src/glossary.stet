@@ -64,6 +64,7 @@ spec fn definer_around(law: Law, id: Int) -> Int? {
 pub fn link(edit law: Law, definition_marks: [DefinitionMark], term_marks: [TermMark]) {
   proved require law.definitions.is_empty()
   claim if succeeds { is_linked(law) }
+  claim if succeeds and (old law).lists_everything() { law.lists_everything() }
 
   var glossary = Glossary {}
   for mark in definition_marks {

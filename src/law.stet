@@ -63,6 +63,16 @@ pub data Law {
   e_ids: Map<Text, List<Id>> = Map(),
 }
 
+// Whether each provision lists all the passages that it owns, and all the provisions under it.
+pub spec fn Law.lists_everything(self) -> Bool {
+  (every at, passage in @passages {
+    @provisions.get(passage.owner) is some(owner) and owner.passages.has(at)
+  })
+    and every id, provision in @provisions {
+      if provision.parent is some(parent) { parent < id and @provisions[parent].children.has(id) }
+    }
+}
+
 // The provision's first passage with this role, such as its number.
 pub fn Law.own_text(self, id: Id, role: Role) -> Str? {
   at = try @provisions[id].passages.first_where(each => @passages[each].role == role)
@@ -71,6 +81,8 @@ pub fn Law.own_text(self, id: Id, role: Role) -> Str? {
 
 // The provisions around this one, outermost first, and then the provision itself.
 pub fn Law.path_to(self, id: Id) -> List<Id> {
+  claim result.has(id)
+
   var path: List<Id> = [id]
   while @provisions[path[path.size - 1]].parent is some(parent) { path.push(parent) }
   path.reverse()

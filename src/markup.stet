@@ -9,7 +9,7 @@ import ./xml { Element, Node }
 pub data NotAkomaNtoso { root: Text }
 
 pub fn read(source: [u8]) -> Law {
-  claim if succeeds { glossary.is_linked(result) }
+  claim if succeeds { result.lists_everything() and glossary.is_linked(result) }
 
   root = xml.parse(source)
   if root.name != "akomaNtoso" { fail NotAkomaNtoso { root: root.name } }
@@ -36,7 +36,7 @@ type Reader {
   definitions: List<DefinitionMark> = [],
   terms: List<TermMark> = [],
 }
-  claim @law.definitions.is_empty()
+  claim @law.definitions.is_empty() and @law.lists_everything()
 
 // What the elements around a node say about it.
 type Context {

@@ -7,6 +7,8 @@ import ./reasons
 import ./wrapping { wrap }
 
 pub fn lines(law: Law, packet: Packet) -> List<Text> {
+  proved require law.lists_everything()
+
   var report = wrap("", "Reading packet for {cite(law, packet.requested)}")
   if law.title is some(title) { report.append(wrap("", title)) }
   report.push("References are followed to depth {packet.depth}.")
