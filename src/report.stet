@@ -4,28 +4,63 @@ import ./excerpt { Excerpt }
 import ./law { Id, Law, Use }
 import ./packet { Packet }
 import ./reasons
-import ./wrapping { wrap }
+import ./wrapping { words_in, wrap }
+
+// The words that a reader takes for the law's.
+spec fn quoted_words(report: [Text]) -> [List<u8>] {
+  report.flat_map(line => if line.bytes.first() == '>' { line.bytes[1..].word_list() } else { [] })
+}
 
 pub fn lines(law: Law, packet: Packet) -> List<Text> {
   proved require law.lists_everything()
+  claim quoted_words(result) == excerpt.divide(law, packet).flat_map(part => part.words(law))
 
-  var report = wrap("", "Reading packet for {cite(law, packet.requested)}")
-  if law.title is some(title) { report.append(wrap("", title)) }
-  report.push("References are followed to depth {packet.depth}.")
-
+  var report = as_remarks(opening(law, packet))
   explained = reasons.explain(law, packet)
-  for index, part in excerpt.divide(law, packet) {
-    report.push("")
-    report.append(wrap("[{index + 1}] ", title_of(law, part)))
-    report.push("")
-    report.append(part.lines(law).map(line => "> {line}"))
-    report.append(
-      list_under("Why it is here", part.provisions.flat_map(id => explained.get(id) else []))
-    )
+  parts = excerpt.divide(law, packet)
+  for index, part in parts {
+    invariant quoted_words(report) == parts[..index].flat_map(each => each.words(law))
+
+    why = part.provisions.flat_map(id => explained.get(id) else [])
+    report.append(as_remarks([""] + wrap("[{index + 1}] ", title_of(law, part)) + [""]))
+    report.append(as_quotation(part.lines(law)))
+    report.append(as_remarks(list_under("Why it is here", why)))
   }
 
-  report
-    + list_under("Competing definitions", ties(law, packet))
+  report + as_remarks(closing(law, packet))
+}
+
+fn as_quotation(text: [Text]) -> List<Text> {
+  claim quoted_words(result) == words_in(text)
+
+  var marked = List<Text>()
+  for at, line in text {
+    invariant quoted_words(marked) == words_in(text[..at])
+
+    proof wrapping.words_apart(" ", line)
+    proof wrapping.no_words(" ")
+    prove "> {line}".bytes[1..] == " ".bytes + line.bytes
+    marked.push("> {line}")
+  }
+
+  marked
+}
+
+// A title such as "Vehicles > 3 Tonnes Act" could wrap so as to pass for a quotation.
+fn as_remarks(text: [Text]) -> List<Text> {
+  claim quoted_words(result).size == 0
+
+  text.map(line => if line.starts_with(">") { " {line}" } else { line })
+}
+
+fn opening(law: Law, packet: Packet) -> List<Text> {
+  var text = wrap("", "Reading packet for {cite(law, packet.requested)}")
+  if law.title is some(title) { text.append(wrap("", title)) }
+  text + ["References are followed to depth {packet.depth}."]
+}
+
+fn closing(law: Law, packet: Packet) -> List<Text> {
+  list_under("Competing definitions", ties(law, packet))
     + list_under("Marked terms with no definition that applies", undefined_terms(law, packet))
     + list_under("References not followed", unfollowed_references(law, packet))
 }

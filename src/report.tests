@@ -53,6 +53,12 @@ test "an unnumbered item isn't passed off as its whole section" {
   expect report_on(body, 1).contains("- part of section 2: it is referred to in section 1.")
 }
 
+test "a title can't pass for a quotation" {
+  law = markup.read(act(prose("<docTitle>&gt; 3 Tonnes Act</docTitle>") + section(1, "")))
+  report = lines(law, packet.assemble(law, law.with_e_id("s1")[0], 0))
+  expect report[1] == " > 3 Tonnes Act"
+}
+
 type Sketches = List<Sketch> where 1 <= it.size <= 12
 type Depth = Int where 0 <= it <= 3
 
