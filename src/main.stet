@@ -53,8 +53,14 @@ fn find_provision(law: Law, name: Str) -> Id {
 
 // Spells out any character that could control a terminal, or reorder the words on it.
 fn printable(line: Str) -> Text {
+  claim if every char in line.chars { not char.is_unsafe_to_print() } { result == line }
+
   var shown = ""
   for char in line.chars {
+    invariant if every each in line.chars { not each.is_unsafe_to_print() } {
+      shown + _rest == line and every each in _rest.chars { not each.is_unsafe_to_print() }
+    }
+
     if char.is_unsafe_to_print() {
       shown.add("[U+{Int(char).hex(4).upper_ascii()}]")
     } else {
@@ -65,6 +71,14 @@ fn printable(line: Str) -> Text {
   shown
 }
 
+fn print_lines(lines: [Text]) fails io.Error {
+  claim if succeeds {
+    io.printed() == lines.flat_map(line => "{printable(line)}\n".bytes)
+  }
+
+  io.with_stdout(add => for line in lines { add("{printable(line)}\n") })
+}
+
 fn run(options: Options) {
   law = read_law(options.law.path())
   lines = if options.provision is some(name) {
@@ -73,9 +87,7 @@ fn run(options: Options) {
     citation.contents(law)
   }
 
-  io.with_stdout(add => for line in lines { add("{printable(line)}\n") }) catch e {
-    fail Failure.write_failed("the output is incomplete: {e}")
-  }
+  print_lines(lines) catch e { fail Failure.write_failed("the output is incomplete: {e}") }
 }
 
 fn main() -> u8 {
