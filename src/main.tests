@@ -1,6 +1,6 @@
 // These tests run the real main on a simulated machine.
 import server/scenarios { CommandResult, run_command }
-import ./samples { act, define, section }
+import ./samples { act, define, prose, section, see }
 
 const tenancies: [u8] = embed "../examples/tenancies.xml"
 const narrowest: [u8] = embed "../examples/narrowest.txt"
@@ -56,6 +56,18 @@ test "a name has to fit exactly one provision" with scenarios {
       == refusal(1, "the law has no provision “9”; leave it out to list them")
     expect run_command("- 1", input: act(section(1, "") + "<rule eId='r1'><num>1</num></rule>"))
       == refusal(1, "“1” could be section 1 [s1] or rule 1 [r1]")
+  })
+}
+
+test "the command follows references to the depth that it's given, or else to 1" with scenarios {
+  chain = act(List.filled_by(5, n => section(n, prose(see((n + 1) % 5)))).join(""))
+  (option, depth) = each(("", 1), ("-d 0", 0), ("--depth 2", 2), ("--depth 3", 3))
+  with_tool(() => {
+    printed = run_command("- s0 {option}", input: chain).stdout.lines()
+    expect printed.filter(line => line.starts_with(">")).map(line => copy line)
+      == List.filled_by(depth + 1, n => "> {n}   see {n + 1}")
+    expect printed.last()
+      == "- “see {depth + 1}” <#s{depth + 1}>, in section {depth}: it is beyond depth {depth}."
   })
 }
 

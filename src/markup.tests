@@ -18,6 +18,10 @@ test "notes, deletions, exponents and pictures don't pass for plain words" {
   expect texts(prose("rent<noteRef href='#n1'/>")) == ["rent[note not shown]"]
   expect texts(prose("must <del>not </del>pay")) == ["must [deleted: not] pay"]
   expect texts(prose("10<sup>2</sup> <img src='a'/>")) == ["10[superscript: 2] [image not shown]"]
+  expect texts(prose("CO<sub>2</sub><remark>Repealed.</remark>"))
+    == ["CO[subscript: 2][remark: Repealed.]"]
+  expect texts(prose("pay <foreign><math>a<mo>+</mo>b</math></foreign>"))
+    == ["pay [formula or other embedded content not shown]"]
 }
 
 test "a provision owns the words around its list, and an item owns its own" {
@@ -45,12 +49,18 @@ test "a table owns its column headings, and an empty cell keeps its place" {
   expect own_words(law, "row") == ["| | £5 |"]
 }
 
+test "a table inside a cell keeps its cells apart" {
+  inner = "<table><tr><td>1</td><td>2</td></tr><tr><td>3</td></tr></table>"
+  expect texts("<table><tr><td>{inner}</td></tr></table>") == ["| | 1 | 2 | | 3 | |"]
+}
+
 test "a title's deleted words and notes don't pass for part of it" {
   title = "<docTitle>Rent<br/><del>Control </del>Act<remark>Renamed.</remark></docTitle>"
   expect read(act(prose(title))).title == "Rent Act"
 }
 
-test "metadata isn't part of the law" {
+test "metadata and tables of contents aren't part of the law" {
+  expect texts("<toc><tocItem href='#s1'>Repairs</tocItem></toc>").is_empty()
   expect texts("<meta><notes><note><p>Amended.</p></note></notes></meta>").is_empty()
 }
 

@@ -24,6 +24,18 @@ test "a reference that isn't followed is listed with the reason" {
     .ends_with("References not followed - “that” <{href}>, in section 1: {why}.")
 }
 
+test "links and components count as references" {
+  link = each("<a href='#s2'>that</a>", "<componentRef src='#s2' showAs='that'/>")
+  body = section(1, prose(link)) + section(2, prose("End."))
+  expect report_on(body).ends_with("- “that” <#s2>, in section 1: it is beyond depth 0.")
+  expect report_on(body, 1).contains("> 2 End.")
+}
+
+test "a reference with no address is listed" {
+  expect report_on(section(1, prose("<ref>that</ref>")), 1)
+    .ends_with("- “that” <>, in section 1: it names no provision of this law.")
+}
+
 test "a reference to what's already quoted isn't listed" {
   expect report_on(section(1, prose(see(2))) + section(2, prose(see(1))), 1)
     .ends_with("References not followed - None of those that the file marks.")

@@ -35,5 +35,11 @@ expect_text err 'must be at least 0'
 expect_exit 2 "$PROGRAM" missing
 expect_text err 'no such file or folder'
 
+# A packet that's cut short mustn't pass for a whole one.
+if [ -w /dev/full ]; then
+  expect_exit 3 sh -c '"$PROGRAM" "$1" 3 > /dev/full' sh "$examples/tenancies.xml"
+  expect_text err 'the output is incomplete'
+fi
+
 expect_exit 0 "$PROGRAM" --help
 expect_text out usage
