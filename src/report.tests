@@ -51,6 +51,14 @@ test "a marked term whose definition doesn't reach it is listed" {
   expect report_on(body).contains("no definition that applies - “day”, in section 1. References")
 }
 
+test "a tie names every competitor" {
+  body = section(1, prose("day")) + [2, 3, 4].map(number => section(number, define("day"))).join("")
+  expect report_on(body).contains(
+    "- “day”, in section 1: 3 definitions apply, and none is narrower than another. "
+      + "They are quoted from section 2; section 3; section 4."
+  )
+}
+
 test "a provision that's needed twice is quoted once, with both reasons" {
   report = report_on(section(1, prose("days, {see(2)}")) + section(2, define("day", "#s1")), 1)
   expect report.count("day is something") == 1
