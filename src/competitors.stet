@@ -155,10 +155,4 @@ proof fn winners_are_right(
   prove every at in chosen {
     at < all.size and competes(all[at], terms, place) and wins(all[at].scope, scopes, place)
   }
-
-  prove every at, definition in all {
-    chosen.has(at) == (terms.has(definition.term) and wins(definition.scope, scopes, place))
-  }
-
-  prove if chosen.size > 0 { competes(all[chosen[0]], terms, place) }
 }

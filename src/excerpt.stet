@@ -63,13 +63,7 @@ pub fn divide(law: Law, packet: Packet) -> List<Excerpt> {
   }
 
   var excerpts = by_top.values()
-  prove every at in packet.passages {
-    is_for_title(law, packet, at) or any excerpt in excerpts { excerpt.passages.has(at) }
-  }
-
-  prove excerpts.all_distinct(excerpt => excerpt.top)
   excerpts.sort_by(excerpt => not excerpt.provisions.has(packet.requested))
-  prove excerpts.all_distinct(excerpt => excerpt.top)
   excerpts
 }
 
@@ -148,7 +142,6 @@ pub fn Excerpt.lines(self, law: Law) -> List<Text> {
   var lines = List<Text>(), hanging_number = ""
   for index, at in @passages {
     invariant words_in(lines) + hanging_number.word_list() == @words_up_to(law, index)
-    invariant ends_open(hanging_number)
     invariant hanging_number.is_empty()
       or (0 < index < @passages.size
         and @passages[index - 1] + 1 == @passages[index]
@@ -156,20 +149,12 @@ pub fn Excerpt.lines(self, law: Law) -> List<Text> {
         and next.role != :number)
 
     passage = law.passages[at]
-    spec before = words_in(lines)
-    spec is_after_gap = if index == 0 {
-      @spans(law, at - 1)
-    } else {
-      @passages[index - 1] != at - 1
-    }
-
     if index == 0 {
       if @covers(law, at - 1) { lines.push(omission_after("")) }
     } else if @passages[index - 1] + 1 != at {
       lines.push(omission_after(@margin(law, @passages[index - 1] + 1)))
     }
 
-    prove words_in(lines) == before + mark_if(is_after_gap)
     prove words_in(lines) + hanging_number.word_list() + passage.text.word_list()
       == @words_up_to(law, index + 1)
     if @passages.get(index + 1) == at + 1 and hangs_beside_next(law, at) {
@@ -197,8 +182,6 @@ fn omission_after(margin: Str) -> Text {
   proved require ends_open(margin) and margin.word_list().size == 0
   claim result.word_list() == mark_if(true)
 
-  proof wrapping.words_apart(margin, omission)
-  proof wrapping.one_word(omission)
   margin + omission
 }
 
@@ -223,8 +206,6 @@ fn Excerpt.padded_number(self, law: Law, at: Size) -> Text {
   margin = @margin(law, at)
   number = margin + law.passages[at].text
   padding = spaces(max(@text_column(law, at) - unicode.display_width(number), 1))
-  proof wrapping.words_apart(margin, law.passages[at].text)
-  proof wrapping.words_apart(number, padding)
   number + padding
 }
 

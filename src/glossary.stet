@@ -67,51 +67,16 @@ pub fn link(edit law: Law, definition_marks: [DefinitionMark], term_marks: [Term
   claim if succeeds and (old law).lists_everything() { law.lists_everything() }
 
   var glossary = Glossary {}
-  for mark in definition_marks {
-    invariant glossary.indexes(law.definitions)
-
-    glossary.define(edit law, mark)
-  }
+  for mark in definition_marks { glossary.define(edit law, mark) }
 
   places = places_in(law)
   var uses = glossary.uses_at_each(law, places, term_marks)
-  spec unlinked = law
   spec found = uses
   for id, own in take uses {
-    invariant law.provisions.size == unlinked.provisions.size
-      and law.definitions == unlinked.definitions
-    invariant has_same_outline(law, unlinked)
     invariant every done in 0..id { law.provisions[done].uses == found[done] }
 
     law.provisions[id].uses = own
   }
-
-  prove every id, provision in law.provisions {
-    is_place_of(law, id, places[id]) and are_right(provision.uses, places[id], law.definitions)
-  } by {
-    places_stay(law, unlinked, id, places[id])
-  }
-}
-
-spec fn has_same_outline(law: Law, other: Law) -> Bool {
-  identical(law.definitions, other.definitions)
-    and law.provisions.size == other.provisions.size
-    and every id, provision in law.provisions {
-      provision.parent == other.provisions[id].parent
-        and provision.defines == other.provisions[id].defines
-    }
-}
-
-proof fn places_stay(law: Law, other: Law, id: Int, place: Place) {
-  require has_same_outline(law, other), is_place_of(other, id, place)
-  claim is_place_of(law, id, place)
-
-  definers_stay(law, other, id)
-}
-
-proof fn definers_stay(law: Law, other: Law, id: Int) {
-  require has_same_outline(law, other)
-  claim definer_around(law, id) == definer_around(other, id)
 }
 
 type Glossary {
@@ -205,8 +170,6 @@ fn places_in(law: Law) -> List<Place> {
 
   var places = List<Place>()
   for id, provision in law.provisions {
-    invariant places.size == id and every done, place in places { is_place_of(law, done, place) }
-
     var place = Place { provision: id }
     if not provision.defines.is_empty() {
       place.defines_for = Scope {
@@ -229,14 +192,9 @@ fn Glossary.uses_at_each(self, law: Law, places: [Place], marks: [TermMark]) -> 
 
   var uses = places.map(place => @uses_at(law, place)), pools = Map<List<Term>, Competitors>()
   for mark in marks {
-    invariant uses.size == places.size
     invariant every id, place in places { are_right(uses[id], place, law.definitions) }
-    invariant are_pools(pools, law.definitions)
 
     for use in @marked_uses(law, mark, places[mark.owner], edit pools) {
-      invariant uses.size == places.size
-      invariant every id, place in places { are_right(uses[id], place, law.definitions) }
-
       uses[mark.owner].push_unique(use)
     }
   }

@@ -69,7 +69,6 @@ fn gather(law: Law, requested: Id, depth: Size) -> Set<Portion> {
   }
 
   var portions = Set<Portion>()
-  proof starts_at_request(law, requested, 0)
   var newest =
     include(law, edit portions, [:whole(requested)], proof_only(requested), proof_only(0))
   proof closed_has_all(law, requested, portions, 0)

@@ -38,8 +38,6 @@ fn as_quotation(text: [Text]) -> List<Text> {
     invariant quoted_words(marked) == words_in(text[..at])
 
     proof wrapping.words_apart(" ", line)
-    proof wrapping.no_words(" ")
-    prove "> {line}".bytes[1..] == " ".bytes + line.bytes
     marked.push("> {line}")
   }
 

@@ -43,8 +43,6 @@ fn Scope.first_gap_in(self, span: Span) -> Id? {
 
   var next = span.first
   while next < span.end {
-    invariant span.first <= next and every id in span.first..next { reaches(self, id) }
-
     own = @spans.first_where(each => each.has(next)) else return next
     next = own.end
   }

@@ -1,6 +1,4 @@
 // Breaks text into lines, without changing its words.
-part proofs/words
-
 import unicode
 
 const page_width = 78
@@ -28,8 +26,6 @@ pub fn wrap(start: Str, text: Str) -> List<Text> {
     spec before = words_in(lines) + line.word_list()
     size = unicode.display_width(word)
     if used is some(so_far) and so_far + 1 + size <= width {
-      proof words_apart(line, " ")
-      proof no_words(" ")
       line.add(" ")
       used = so_far + 1 + size
     } else {
@@ -38,8 +34,6 @@ pub fn wrap(start: Str, text: Str) -> List<Text> {
     }
 
     prove words_in(lines) + line.word_list() == before and ends_open(line)
-    proof words_apart(line, word)
-    proof one_word(word)
     line.add(word)
   }
 
@@ -50,6 +44,14 @@ pub fn wrap(start: Str, text: Str) -> List<Text> {
 pub fn spaces(count: Int) -> Text {
   claim result.word_list().size == 0 and ends_open(result)
 
-  proof no_words(" ".repeat(count))
   " ".repeat(count)
+}
+
+pub proof fn words_apart(left: [u8], right: [u8]) {
+  require ends_open(left) or right.size == 0 or right[0] == ' '
+  claim (left + right).word_list() == left.word_list() + right.word_list()
+  decreases left.size
+
+  start = left.word_start(0)
+  if start < left.size { words_apart(left[left.word_end(start + 1)..], right) }
 }

@@ -18,13 +18,6 @@ proof fn by_chain(law: Law, requested: Id, portion: Portion, hops: Int, steps: S
   claim is_called_for(law, requested, portion, hops)
 }
 
-proof fn starts_at_request(law: Law, requested: Id, hops: Int) {
-  require hops >= 0
-  claim is_called_for(law, requested, :whole(requested), hops)
-
-  by_chain(law, requested, :whole(requested), hops, Steps { count: 0 })
-}
-
 proof fn by_need(law: Law, requested: Id, from: Portion, hops: Int) {
   require is_called_for(law, requested, from, hops)
   claim every portion: Portion {
@@ -98,7 +91,6 @@ proof fn deeper(law: Law, requested: Id, portion: Portion, hops: Int, more: Int)
     }
   } by {
     chain_fits_deeper(law, requested, portion, hops, more, steps.count)
-    by_chain(law, requested, portion, more, steps)
   }
 }
 
@@ -135,7 +127,6 @@ proof fn chain_stays_inside(
         is_followed(law, from, portions)
       }
     } by {
-      by_chain(law, requested, from, hops - 1, Steps { count: steps - 1 })
       chain_fits_deeper(law, requested, from, hops - 1, hops, steps - 1)
     }
   }
