@@ -22,11 +22,13 @@
 - An eId on something that isn't a provision, such as a `p`, stands for the provision around it.
 - Terms match as whole words, whatever their case and hyphens, in the English singular or plural. Other forms, such as "employed" for "employ", need a `<term>`. Numbers and headings are searched only for marked terms.
 - Notes and deleted words are no part of a term, a title or a reference's name. A subscript or a superscript is, so `CO<sub>2</sub>` and "CO2" are different terms.
-- A term inside a longer one that applies, as "day" is in "working day", isn't a use of its own.
+- A term inside a longer one that applies, as "day" is in "working day", isn't a use of its own, unless it's in a note that interrupts the longer one.
 - A singular and a plural that are both defined, such as "damage" and "damages", don't displace each other.
 - A marked `<term>` with no definition that applies is listed. An unmarked word is just left with its ordinary meaning.
 - A definition is the whole provision that holds its `<def>`. In a run of unnumbered definitions, each reaches up to the next, so any words after the last belong to the last. Where dividing them could part a list from its introduction, they're quoted together.
 - A `<def>` in a note, in deleted text or in text that's quoted for another law defines nothing.
 - Quotations are rewrapped at spaces. Notes, deletions, superscripts and subscripts are labeled in square brackets, pictures and formulas are marked as not shown, and a table's cells are set between bars. Control characters and direction marks are spelled out, as in `[U+202E]`. Metadata and tables of contents are left out.
+- The labels in square brackets are searched like the rest, so if a law defines "note" or "image", a label can bring in that definition.
+- A line of a title that would begin with `>` is indented by a space, so that it can't pass for a quotation.
 - The excerpt with the requested provision comes first, and the others follow in the law's order.
 - XML is refused if it's nested more than 1,000 elements deep, or uses an external entity.

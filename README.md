@@ -36,15 +36,33 @@ It exits with 1 if the law can't be used or the name doesn't fit exactly one pro
 | `<ref href="#sec_4">`, `<rref from="#sec_4" upTo="#sec_6">` | A reference. **One that isn't marked is neither followed nor listed.** |
 
 ## What's proved
-These hold of what's selected for a packet, given the provisions, terms and references that were read from the file (src/packet.stet and src/scope.stet).
+The proofs start from what was read from the file: its provisions, their words, and the definitions, terms and references found in them. They don't rule out a crash.
+
+**Choosing definitions** (src/scope.stet, competitors.stet and glossary.stet)
+- Each use of a term that was found gets exactly the definitions of it that apply there and have no narrower rival that applies. So ties are all kept, and if any applies, at least one is chosen.
+- A definition applies only if its scope reaches the word, or if the word is in another definition and the scope reaches all that that one is made for.
+- One scope is narrower than another exactly when the other reaches all its provisions, and more.
+
+**Selecting** (src/packet.stet)
 - The provision that you ask for is selected whole.
 - Whatever is selected comes with the words of every provision around it, so an item has its introductory words.
 - Every definition that was chosen for a term in the selected words is selected whole.
-- No passage is selected twice.
-- Each reference in the selected words has all its targets selected, or is listed as not followed.
-- Of the scopes that compete for a word, those chosen are exactly the ones that apply and have no narrower rival that applies. If any applies, at least one is chosen.
+- References are followed as deep as you asked and no deeper. Nothing is selected that these rules don't call for.
+- A reference in the selected words counts as not followed exactly when its address is unusable, or one of its targets isn't selected whole.
+
+**Quoting** (src/excerpt.stet, wrapping.stet, report.stet and main.stet)
+- Each selected passage is in exactly one excerpt, and each excerpt is in the law's order. The exception is the number or heading of a provision that isn't selected whole, which may be left to the excerpts' titles.
+- The lines that begin with `>` have the words of those passages, whole and in order, and nothing else but `[...]`. Only spaces and line breaks may differ.
+- Within an excerpt, `[...]` stands wherever passages are left out, and nowhere else.
+- A line with no control characters or direction marks is printed unchanged.
 
 ## What's only tested
-Reading the XML and keeping its words exact, finding terms and the targets of references, the tests of whether one scope applies or is narrower, counting depth, leaving out what isn't needed, and all of the printing. Printed packets are compared with a slow model, on generated laws.
+- Reading the XML: keeping its words exact, dividing it into provisions, and so which words introduce an item and which provisions lie inside another.
+- Finding terms and their definitions, reading a scope's mark, and finding the targets of references.
+- Finding the provision that you name, and passing it and `--depth` on.
+- Everything in a packet but its quotations: the titles, citations and reasons, and the printing of the lists at its end.
+- The order of excerpts, indentation, and spelling out control characters.
+
+Printed packets are compared with a slow model (src/model.tests), word for word in their quotations, and by the entries in their lists. Its generated laws have Parts, block lists, tables, runs of unnumbered definitions, ranges, marked terms, plurals and a term inside a longer one. No published law has been tried.
 
 A law of 3,000 sections (5.6 MB) takes a second or two.
