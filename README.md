@@ -54,14 +54,14 @@ The proofs start from what was read from the file: its provisions, their words, 
 - Each selected passage is in exactly one excerpt, and each excerpt is in the law's order. The exception is the number or heading of a provision that isn't selected whole, which may be left to the excerpts' titles.
 - The lines that begin with `>` have the words of those passages, whole and in order, and nothing else but `[...]`. Only spaces and line breaks may differ.
 - Within an excerpt, `[...]` stands wherever passages are left out, and nowhere else.
-- A line with no control characters or direction marks is printed unchanged.
+- A line with no control characters, line separators or direction marks is printed unchanged.
 
 ## What's only tested
 - Reading the XML: keeping its words exact, dividing it into provisions, and so which words introduce an item and which provisions lie inside another.
 - Finding terms and their definitions, reading a scope's mark, and finding the targets of references.
-- Finding the provision that you name, and passing it and `--depth` on.
+- Finding the provision that you name, and the command's passing of it, `--depth` and the packet from one step to the next.
 - Everything in a packet but its quotations: the titles, citations and reasons, and the printing of the lists at its end.
-- The order of excerpts, indentation, and spelling out control characters.
+- Where each excerpt begins and ends, their order, indentation, and spelling out control characters.
 
 Printed packets are compared with a slow model (src/model.tests), word for word in their quotations, and by the entries in their lists. Its generated laws have Parts, block lists, tables, runs of unnumbered definitions, ranges, marked terms, plurals and a term inside a longer one. No published law has been tried.
 
