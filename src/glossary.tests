@@ -97,3 +97,22 @@ test "a marked singular isn't displaced by its plural, or undefined for lack of 
   law = markup.read(act(section(1, heading) + general + section(3, define("damages", "#s3"))))
   expect law.provisions[law.with_e_id("s1")[0]].uses.map(use => use.definitions.size) == [1]
 }
+
+test "a term is found in amended words" {
+  (term, used) = each(
+    ("working day", "a [working] day"),
+    ("working day", "a working [day]"),
+    ("tenancy", "a tenan<del>t</del><ins>cy</ins>"),
+    ("day<sup><noteRef/></sup>", "a day"),
+  )
+  expect chosen(used, section(2, define(term))) == ["s2"]
+}
+
+test "words in the law's own brackets can part a longer term" {
+  others = section(2, define("day")) + section(3, define("working day"))
+  expect chosen("a working [half] day", others) == ["s2"]
+}
+
+test "our labels aren't the law's words" {
+  expect chosen("rent<noteRef/>", section(2, define("note"))).is_empty()
+}
