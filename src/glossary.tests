@@ -116,3 +116,33 @@ test "words in the law's own brackets can part a longer term" {
 test "our labels aren't the law's words" {
   expect chosen("rent<noteRef/>", section(2, define("note"))).is_empty()
 }
+
+// Ways to write a word that leave it standing in the law.
+table Dress   | before: Str          | inside: Str    | after: Str {
+  plain       | ""                   | ""             | ""
+  bracketed   | "["                  | ""             | "]"
+  opening     | "["                  | ""             | ""
+  closing     | ""                   | ""             | "]"
+  inserted    | "<ins>"              | ""             | "</ins>"
+  replacing   | "<del>old</del>"     | ""             | ""
+  respelled   | ""                   | "<del>x</del>" | ""
+  cut_short   | ""                   | ""             | "<del> or so </del>"
+  noted       | ""                   | ""             | "<authorialNote><p>1] a</p></authorialNote>"
+  remarked    | "<remark>[</remark>" | ""             | ""
+  note_marked | ""                   | ""             | "<sup><noteRef/></sup>"
+  illustrated | "<img/>"             | ""             | "<foreign/>"
+}
+
+fn Dress.word(self, word: Str) -> Text { "{@before}{word[..2]}{@inside}{word[2..]}{@after}" }
+
+test "the words that stand decide which terms are used, whatever is around them" (
+  defined: (Dress, Dress),
+  used: (Dress, Dress),
+) {
+  labels = ["note", "remark", "deleted", "superscript", "image", "formula", "content", "shown"]
+  others = section(2, define("{defined.0.word("working")} {defined.1.word("day")}"))
+    + section(3, prose(labels.map(label => "<def>{label}</def>").join(", ")))
+    + section(4, define("day"))
+  expect chosen("a {used.0.word("working")} {used.1.word("day")}", others) == ["s2"]
+  expect chosen("a working {used.0.word("half")} {used.1.word("day")}", others) == ["s4"]
+}
