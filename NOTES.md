@@ -28,7 +28,7 @@
 - A definition is the whole provision that holds its `<def>`. In a run of unnumbered definitions, each reaches up to the next, so any words after the last belong to the last. Where dividing them could part a list from its introduction, they're quoted together.
 - A `<def>` in a note, in deleted text or in text that's quoted for another law defines nothing.
 - Quotations are rewrapped at spaces. Notes, deletions, superscripts and subscripts are labeled in square brackets, pictures and formulas are marked as not shown, and a table's cells are set between bars. Control characters and direction marks are spelled out, as in `[U+202E]`. Metadata and tables of contents are left out.
-- The labels in square brackets are searched like the rest, so if a law defines "note" or "image", a label can bring in that definition.
+- Square brackets in the law, as around amended words, don't part a term. Notes and deleted words are each searched by themselves, and our own labels aren't searched.
 - A line of a title that would begin with `>` is indented by a space, so that it can't pass for a quotation.
 - The excerpt with the requested provision comes first, and the others follow in the law's order.
 - XML is refused if it's nested more than 1,000 elements deep, or uses an external entity.

@@ -241,11 +241,13 @@ fn Glossary.uses_at(self, law: Law, place: Place) -> List<Use> {
   for at in provision.passages {
     passage = law.passages[at]
     if passage.role != :prose { continue }
-    for (occurrence, use) in @uses_in(law, passage.text, place) {
-      if named.find(occurrence.term) is some(index) {
-        _ = named.remove(index)
-      } else {
-        uses.push_unique(use)
+    for wording in passage.wordings {
+      for (occurrence, use) in @uses_in(law, wording, place) {
+        if named.find(occurrence.term) is some(index) {
+          _ = named.remove(index)
+        } else {
+          uses.push_unique(use)
+        }
       }
     }
   }
@@ -265,7 +267,7 @@ fn Glossary.uses_in(self, law: Law, text: Str, place: Place) -> List<(Occurrence
   var open = List<Occurrence>()  // the uses that reach past the start of this one
   for occurrence in occurrences {
     open.retain(earlier => earlier.end > occurrence.start)
-    if open.any(earlier => occurrence.is_part_of(earlier, text)) { continue }
+    if open.any(earlier => occurrence.is_part_of(earlier)) { continue }
     definitions = @competitors_of(occurrence.term).chosen_at(place)
     if not definitions.is_empty() {
       open.push(occurrence)

@@ -35,7 +35,8 @@ test "a longer term hides one inside it, unless it doesn't apply" {
 test "a longer term doesn't hide a use in a note that interrupts it" {
   others = section(2, define("day")) + section(3, define("working day"))
   expect chosen("a working<remark>Not every day.</remark> day", others) == ["s3", "s2"]
-  expect chosen("a working<remark>See above.</remark> day", others) == ["s3"]
+  expect chosen("a working<remark>See [1990] 2.</remark> day", others) == ["s3"]
+  expect chosen("a working <remark>day</remark> week", others) == ["s2"]
 }
 
 test "terms that only overlap, or differ in number, don't hide each other" {

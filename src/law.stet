@@ -52,7 +52,13 @@ pub table BadAddress | message: Str {
 pub type Role = number | heading | prose
 
 // A paragraph's worth of the law's words.
-pub data Passage { owner: Id, role: Role, text: Text }
+pub data Passage {
+  owner: Id,
+  role: Role,
+  text: Text,  // as it's quoted
+  // What's searched for terms: the words that stand, and then each note and deletion by itself.
+  wordings: List<Text>,
+}
 
 pub data Law {
   title: Text? = none,

@@ -1,5 +1,6 @@
 // Finds terms in running text, as whole words, in any case, and in the singular or the plural.
 import unicode
+import ./vocabulary { subscript, superscript }
 
 pub type Term = Size  // Terms are numbered from 0, in the order in which they're added.
 
@@ -10,15 +11,14 @@ pub type Lexicon {
 }
 
 // A term's place in a text, in bytes.
-pub data Occurrence { term: Term, start: Size, end: Size }
+pub data Occurrence { term: Term, start: Size, end: Size, is_in_script: Bool }
 
-// Whether its words are among those of the longer term, and not in a note that interrupts them.
-pub fn Occurrence.is_part_of(self, longer: Occurrence, text: Str) -> Bool {
-  is_within = longer.start <= @start and @end <= longer.end
-  if not is_within or @end - @start == longer.end - longer.start { return false }
-
-  before = text[longer.start..@start]
-  before.count("[") <= before.count("]")
+// Whether its words are among those of the longer term, and not in a superscript or a subscript.
+pub fn Occurrence.is_part_of(self, longer: Occurrence) -> Bool {
+  longer.start <= @start
+    and @end <= longer.end
+    and @end - @start < longer.end - longer.start
+    and @is_in_script == longer.is_in_script
 }
 
 pub fn Lexicon.new() -> Lexicon { Lexicon {} }
@@ -46,7 +46,7 @@ pub fn Lexicon.find_in(self, text: Str) -> List<Occurrence> {
     terms = @by_first_word.get(token.key) else continue
     for term in terms {
       if end_of_match(tokens[at..], @forms[term]) is some(end) {
-        found.push(Occurrence { term, start: token.start, end })
+        found.push(Occurrence { term, start: token.start, end, is_in_script: token.is_in_script })
       }
     }
   }
@@ -54,19 +54,15 @@ pub fn Lexicon.find_in(self, text: Str) -> List<Occurrence> {
   found
 }
 
-// Where the term ends, if the tokens start with it. A bracketed note may come between its words.
+// Where the term ends, if the tokens start with it. A raised note mark may come between its words.
 fn end_of_match(tokens: [Token], forms: [Set<Text>]) -> Size? {
-  var matched = 0, open_brackets = 0
+  var matched = 0
   for token in tokens {
-    if open_brackets == 0 and forms[matched].has(token.key) {
+    if forms[matched].has(token.key) {
       matched += 1
       if matched == forms.size { return token.end }
-    } else if token.key == "[" {
-      open_brackets += 1
-    } else if open_brackets == 0 {
+    } else if tokens[0].is_in_script or not token.is_in_script {
       return none
-    } else if token.key == "]" {
-      open_brackets -= 1
     }
   }
 
@@ -102,16 +98,27 @@ fn forms_of(word: Text) -> Set<Text> {
 }
 
 // A word, or one mark of punctuation, so that a term can't match across a comma or a full stop.
-type Token { key: Text, start: Size, end: Size }
+type Token { key: Text, start: Size, end: Size, is_in_script: Bool }
 
+const script_labels: List<Text> = ["[{superscript}: ", "[{subscript}: "]
+
+// Square brackets aren't tokens, since publishers put them around any words that were amended.
 fn tokens_of(text: Str) -> List<Token> {
-  var tokens = List<Token>(), start: Size = 0
+  var tokens = List<Token>(), start: Size = 0, is_in_script = false
   while text[start..].chars.first() is some(first) {
+    if first == '['
+        and script_labels.first_where(each => text[start..].starts_with(each)) is some(label) {
+      is_in_script = true
+      start += label.size
+      continue
+    }
+
+    if first == ']' { is_in_script = false }
     (word, _) = unicode.split_prefix_where(text[start..], is_word_char)
     end = start + max(word.size, first.utf8_size())
-    is_separator = first.is_space() or first is '-' | '\u{2010}' | '\u{2011}'
+    is_separator = first.is_space() or first is '-' | '\u{2010}' | '\u{2011}' | '[' | ']'
     if not is_separator {
-      tokens.push(Token { key: key_of(text[start..end]), start, end })
+      tokens.push(Token { key: key_of(text[start..end]), start, end, is_in_script })
     }
 
     start = end

@@ -26,10 +26,10 @@ test "a term is found in a possessive, and in text with no spaces" {
   expect found("住宅", "本法所称住宅是指") == ["住宅"]
 }
 
-test "a note between a term's words doesn't hide it" {
-  interrupted = "working[note: See [1990] 2.] day"
+test "a raised note mark between a term's words doesn't hide it" {
+  interrupted = "working[superscript: 2] day"
   expect found("working day", "a {interrupted}.") == [interrupted]
-  expect found("working day", "working [note: day] week").is_empty()
+  expect found("superscript", interrupted).is_empty()
 }
 
 test "a term isn't found inside a word, across punctuation or in part" {

@@ -31,7 +31,10 @@ pub fn read(source: [u8]) -> Law {
 
 type Reader {
   law: Law = Law {},
-  text: Text = "",  // of the passage that's being read
+  // The passage that's being read: as it's quoted, as it's searched, and its notes and deletions.
+  text: Text = "",
+  wording: Text = "",
+  asides: List<Text> = [],
   references: List<ReferenceMark> = [],
   definitions: List<DefinitionMark> = [],
   terms: List<TermMark> = [],
@@ -58,7 +61,7 @@ fn Context.inside(self, element: Element) -> Context {
 fn Reader.read_nodes(edit self, nodes: [Node], context: Context) {
   for node in nodes {
     match node {
-      :text(text) => @text.add(text)
+      :text(text) => @add(text)
       :element(element) => @read_element(element, context.inside(element))
     }
   }
@@ -79,8 +82,16 @@ fn Reader.read_element(edit self, element: Element, context: Context) {
     :row => @read_provision(element, context)
     :cell => @read_between("", element, " | ", inline_context)
     :space => @read_between(" ", element, "", context)
-    :labeled(label) => @read_labeled(label, element, inline_context)
-    :placeholder(what) => @text.add("[{what} not shown]")
+    :aside(label) => @read_aside(label, element, inline_context)
+    :script(label) => {
+      @wording.add("[{label}: ")
+      @read_labeled(label, element, inline_context)
+      @wording.add("]")
+    }
+    :placeholder(what) => {
+      @text.add("[{what} not shown]")
+      @wording.add(" ")
+    }
     :skipped => {}
     :inline => @read_content(element, context)
   }
@@ -106,17 +117,33 @@ fn Reader.read_row(edit self, element: Element, context: Context) {
   @end_passage(context)
 }
 
+fn Reader.read_aside(edit self, label: Str, element: Element, context: Context) {
+  outer = replace(edit @wording, "")
+  @read_labeled(label, element, context)
+  inner = replace(edit @wording, outer)
+
+  // Letters may be deleted from the middle of a word, but a note ends one.
+  if element.name != "del" or inner.trim() != inner { @wording.add(" ") }
+  @asides.push(inner)
+}
+
 fn Reader.read_labeled(edit self, label: Str, element: Element, context: Context) {
-  @read_between("[{label}: ", element, "", context)
+  @text.add("[{label}: ")
+  @read_content(element, context)
   ends_in_space = @text.trim_end().size < @text.size and not element.has_child("p")
   @text.truncate(@text.trim_end().size)
   @text.add(if ends_in_space { "] " } else { "]" })
 }
 
 fn Reader.read_between(edit self, before: Str, element: Element, after: Str, context: Context) {
-  @text.add(before)
+  @add(before)
   @read_content(element, context)
-  @text.add(after)
+  @add(after)
+}
+
+fn Reader.add(edit self, text: Str) {
+  @text.add(text)
+  @wording.add(text)
 }
 
 // Every element that's read passes through here once, whatever its treatment.
@@ -190,10 +217,12 @@ fn Reader.close_provision(edit self, context: Context) {
 fn Reader.end_passage(edit self, context: Context) {
   text = collapse_spaces(@text)
   @text.clear()
+  var wordings = replace(edit @asides, [])
+  wordings.insert(0, replace(edit @wording, ""))
   if text.is_empty() { return }
 
   @law.provisions[context.owner].passages.push(@law.passages.size)
-  @law.passages.push(Passage { owner: context.owner, role: context.role, text })
+  @law.passages.push(Passage { owner: context.owner, role: context.role, text, wordings })
 }
 
 // Akoma Ntoso 2 has `id` where version 3 has `eId`.

@@ -9,7 +9,8 @@ pub type Treatment =
   | row
   | cell
   | space
-  | labeled(Text)      // Its text would mislead if it ran on with the words around it.
+  | aside(Text)        // Its text is labeled, and is no part of the words around it.
+  | script(Text)       // Its text is raised or lowered, which takes a label to show.
   | placeholder(Text)  // It can't be shown as plain text.
   | skipped            // It isn't part of the law's words.
   | inline
@@ -29,6 +30,9 @@ const other_provisions: List<Text> = [
   "component",
 ]
 
+pub const superscript = "superscript"
+pub const subscript = "subscript"
+
 // An element that isn't known is inline, so that its words are never lost.
 pub fn treatment_of(name: Str) -> Treatment {
   match name {
@@ -39,11 +43,11 @@ pub fn treatment_of(name: Str) -> Treatment {
     "tr" => :row
     "td" | "th" => :cell
     "br" | "eol" | "eop" => :space
-    "authorialNote" => :labeled("note")
-    "remark" => :labeled("remark")
-    "del" => :labeled("deleted")
-    "sup" => :labeled("superscript")
-    "sub" => :labeled("subscript")
+    "authorialNote" => :aside("note")
+    "remark" => :aside("remark")
+    "del" => :aside("deleted")
+    "sup" => :script(superscript)
+    "sub" => :script(subscript)
     "noteRef" => :placeholder("note")
     "img" => :placeholder("image")
     "foreign" | "math" => :placeholder("formula or other embedded content")
@@ -65,9 +69,11 @@ pub fn wording_of(nodes: [Node]) -> Text {
     .map(node => match node {
       :text(text) => text
       :element(child) => match treatment_of(child.name) {
-        :labeled(label) if not is_aside(child.name) =>
-          "[{label}: {wording_of(child.content).trim()}]"
-        :labeled(_) | :placeholder(_) | :skipped => ""
+        :script(label) => {
+          words = wording_of(child.content)
+          if words.is_blank() { words } else { "[{label}: {words.trim()}]" }
+        }
+        :aside(_) | :placeholder(_) | :skipped => ""
         :inline => wording_of(child.content)
         :provision | :number | :heading | :block | :row | :cell | :space =>
           " {wording_of(child.content)} "
