@@ -147,3 +147,9 @@ test "the words that stand decide which terms are used, whatever is around them"
   expect chosen("a {used.0.word("working")} {used.1.word("day")}", others) == ["s2"]
   expect chosen("a working {used.0.word("half")} {used.1.word("day")}", others) == ["s4"]
 }
+
+test "a <def> neither cancels another use nor counts as one" {
+  others = section(2, define("working day")) + section(3, define("day", "#s1"))
+  expect chosen("A working <def>day</def> is long. Each day counts.", others) == ["s2", "s3"]
+  expect chosen("<def>damages</def> means money", section(2, define("damage"))).is_empty()
+}
