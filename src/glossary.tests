@@ -153,3 +153,11 @@ test "a <def> neither cancels another use nor counts as one" {
   expect chosen("A working <def>day</def> is long. Each day counts.", others) == ["s2", "s3"]
   expect chosen("<def>damages</def> means money", section(2, define("damage"))).is_empty()
 }
+
+test "a term is used just if it's written outside a <def>" {
+  (before, after) = each(("", ""), ("working ", ""), ("", "light"), ("<heading>", "</heading>"))
+  def = "{before}<def>{each("day", "Days", "<b>d</b>ay", "day off")}</def>{after}"
+  (words, is_used) = each(("{def}", false), ("{def}, each day", true), ("each day, {def}", true))
+  others = section(2, define("working day")) + section(3, define("day", "#s1"))
+  expect chosen(words, others).has("s3") == is_used
+}
