@@ -8,14 +8,7 @@ import ./scope { Place, Scope }
 
 // A <term> and a <def> as the file marks them. `concept` is the refersTo attribute.
 pub data TermMark { owner: Id, words: Text, concept: Text? }
-
-pub data DefinitionMark {
-  owner: Id,
-  words: Text,
-  concept: Text?,
-  scope: Text?,
-  is_in_prose: Bool,  // whether its words are in the text that's searched for terms
-}
+pub data DefinitionMark { owner: Id, words: Text, concept: Text?, scope: Text? }
 
 pub data BadScope { words: Text, href: Text, problem: BadAddress }
 
@@ -83,7 +76,6 @@ type Glossary {
   lexicon: Lexicon = Lexicon(),
   by_term: Map<Term, Competitors> = Map(),
   by_concept: Map<Text, List<Term>> = Map(),
-  named_in: Map<Id, List<Term>> = Map(),  // the terms of each provision's <def>s that are in prose
 }
 
 // Whether it has every definition, under its own term.
@@ -102,7 +94,6 @@ fn Glossary.define(edit self, edit law: Law, mark: DefinitionMark) {
   at = law.definitions.size
   @by_term.get_or_insert(term, Competitors()).add(at, reach)
   if mark.concept is some(concept) { @by_concept.get_or_insert(concept, []).push_unique(term) }
-  if mark.is_in_prose { @named_in.get_or_insert(mark.owner, []).push(term) }
   law.provisions[mark.owner].defines.push(at)
   law.definitions.push(Definition {
     provision: mark.owner,
@@ -234,20 +225,13 @@ fn Glossary.uses_at(self, law: Law, place: Place) -> List<Use> {
   proved require @indexes(law.definitions)
   claim are_right(result, place, law.definitions)
 
-  provision = law.provisions[place.provision]
-
-  // The words in a <def> name a term without using it, so each cancels one occurrence.
-  var named = copy (@named_in.get(place.provision) else []), uses = List<Use>()
-  for at in provision.passages {
+  var uses = List<Use>()
+  for at in law.provisions[place.provision].passages {
     passage = law.passages[at]
     if passage.role != :prose { continue }
     for wording in passage.wordings {
-      for (occurrence, use) in @uses_in(law, wording, place) {
-        if named.find(occurrence.term) is some(index) {
-          _ = named.remove(index)
-        } else {
-          uses.push_unique(use)
-        }
+      for (occurrence, use) in @uses_in(law, wording.text, place) {
+        if not wording.only_names(occurrence) { uses.push_unique(use) }
       }
     }
   }

@@ -1,5 +1,5 @@
 // A law as a tree of provisions, and the passages of text that belong to them.
-import ./lexicon { Term }
+import ./lexicon { Occurrence, Term }
 import ./scope { Scope }
 
 // A provision's place in document order. The law itself is provision 0.
@@ -57,7 +57,24 @@ pub data Passage {
   role: Role,
   text: Text,  // as it's quoted
   // What's searched for terms: the words that stand, and then each note and deletion by itself.
-  wordings: List<Text>,
+  wordings: List<Wording>,
+}
+
+// `names` has the start and the end of each piece of the text that's in a <def>.
+pub type Wording { pub readonly text: Text = "", names: List<(Size, Size)> = [] }
+
+pub fn Wording.new() -> Wording { Wording {} }
+
+pub fn Wording.add(edit self, text: Str, is_name: Bool = false) {
+  start = @text.size
+  @text.add(text)
+  if is_name { @names.push((start, @text.size)) }
+}
+
+// The words in a <def> name a term without using it.
+pub fn Wording.only_names(self, occurrence: Occurrence) -> Bool {
+  @names.any(((start, end)) => start <= occurrence.start < end)
+    and @names.any(((start, end)) => start < occurrence.end <= end)
 }
 
 pub data Law {

@@ -1,7 +1,7 @@
 // Reads a Law from Akoma Ntoso.
 import ./definition_list
 import ./glossary { DefinitionMark, TermMark }
-import ./law { Id, Law, Passage, Provision, Role, Span }
+import ./law { Id, Law, Passage, Provision, Role, Span, Wording }
 import ./references { ReferenceMark }
 import ./vocabulary { is_aside, treatment_of, wording_of }
 import ./xml { Element, Node }
@@ -33,8 +33,8 @@ type Reader {
   law: Law = Law {},
   // The passage that's being read: as it's quoted, as it's searched, and its notes and deletions.
   text: Text = "",
-  wording: Text = "",
-  asides: List<Text> = [],
+  wording: Wording = Wording(),
+  asides: List<Wording> = [],
   references: List<ReferenceMark> = [],
   definitions: List<DefinitionMark> = [],
   terms: List<TermMark> = [],
@@ -48,20 +48,23 @@ type Context {
   is_inline: Bool = false,  // In a note or a table's row, everything stays in one passage.
   scope: Text? = none,      // the nearest `scope` attribute
   can_define: Bool = true,
+  is_in_def: Bool = false,
 }
 
 fn Context.inside(self, element: Element) -> Context {
+  can_define = @can_define and not is_aside(element.name)
   Context {
     ..self,
     scope: element.attribute("scope") else @scope,
-    can_define: @can_define and not is_aside(element.name),
+    can_define,
+    is_in_def: can_define and (@is_in_def or element.name == "def"),
   }
 }
 
 fn Reader.read_nodes(edit self, nodes: [Node], context: Context) {
   for node in nodes {
     match node {
-      :text(text) => @add(text)
+      :text(text) => @add(text, context.is_in_def)
       :element(element) => @read_element(element, context.inside(element))
     }
   }
@@ -118,12 +121,12 @@ fn Reader.read_row(edit self, element: Element, context: Context) {
 }
 
 fn Reader.read_aside(edit self, label: Str, element: Element, context: Context) {
-  outer = replace(edit @wording, "")
+  outer = replace(edit @wording, Wording())
   @read_labeled(label, element, context)
   inner = replace(edit @wording, outer)
 
   // Letters may be deleted from the middle of a word, but a note ends one.
-  if element.name != "del" or inner.trim() != inner { @wording.add(" ") }
+  if element.name != "del" or inner.text.trim() != inner.text { @wording.add(" ") }
   @asides.push(inner)
 }
 
@@ -141,9 +144,9 @@ fn Reader.read_between(edit self, before: Str, element: Element, after: Str, con
   @add(after)
 }
 
-fn Reader.add(edit self, text: Str) {
+fn Reader.add(edit self, text: Str, is_name: Bool = false) {
   @text.add(text)
-  @wording.add(text)
+  @wording.add(text, is_name)
 }
 
 // Every element that's read passes through here once, whatever its treatment.
@@ -159,7 +162,6 @@ fn Reader.read_content(edit self, element: Element, context: Context) {
       words: words_of(element),
       concept: element.attribute("refersTo"),
       scope: context.scope,
-      is_in_prose: context.role == :prose and not wording_of(element.content).is_blank(),
     })
     "term" => @terms.push(TermMark {
       owner: context.owner,
@@ -218,7 +220,7 @@ fn Reader.end_passage(edit self, context: Context) {
   text = collapse_spaces(@text)
   @text.clear()
   var wordings = replace(edit @asides, [])
-  wordings.insert(0, replace(edit @wording, ""))
+  wordings.insert(0, replace(edit @wording, Wording()))
   if text.is_empty() { return }
 
   @law.provisions[context.owner].passages.push(@law.passages.size)
