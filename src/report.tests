@@ -136,3 +136,9 @@ test "a quotation has exactly the law's words" (fragments: List<Fragment>) {
   written = "1 " + fragments.map(each => each.text).join("")
   expect printed.words().list() == written.words().list()
 }
+
+test "a definition doesn't compete with itself" {
+  heading = "<heading>Meaning of <def>day</def></heading>"
+  report = report_on(section(1, prose("day")) + section(2, heading + define("day")))
+  expect not report.contains("Competing")
+}
