@@ -112,4 +112,11 @@ pub fn Law.path_to(self, id: Id) -> List<Id> {
   path
 }
 
+// The provisions that hold these definitions. One may hold several, as when it gives a synonym.
+pub fn Law.definers(self, definitions: [Size]) -> List<Id> {
+  Set.of(definitions.map(at => @definitions[at].provision)).keys()
+}
+
+pub fn Law.is_tied(self, use: Use) -> Bool { @definers(use.definitions).size > 1 }
+
 pub fn Law.with_e_id(self, e_id: Str) -> List<Id> { @e_ids.get(e_id) else [] }

@@ -9,10 +9,10 @@ pub fn explain(law: Law, packet: Packet) -> Map<Id, List<Text>> {
   for id in packet.provisions() {
     for target in law.provisions[id].targets() { referrers.get_or_insert(target, []).push(id) }
     for use in law.provisions[id].uses {
-      if use.definitions is [only] {
-        users.get_or_insert(only, []).push(id)
-      } else {
+      if law.is_tied(use) {
         tied.extend(use.definitions)
+      } else {
+        for at in use.definitions { users.get_or_insert(at, []).push(id) }
       }
     }
   }

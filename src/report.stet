@@ -76,14 +76,14 @@ fn quoted_uses(law: Law, packet: Packet) -> List<(Id, Use)> {
 fn ties(law: Law, packet: Packet) -> List<Text> {
   var places = Map<List<Size>, List<Id>>()
   for (id, use) in quoted_uses(law, packet) {
-    if use.definitions.size > 1 { places.get_or_insert(use.definitions, []).push(id) }
+    if law.is_tied(use) { places.get_or_insert(use.definitions, []).push(id) }
   }
 
   places.map((definitions, ids) => {
     term = law.definitions[definitions[0]].words
-    competitors = cite_all(law, definitions.map(at => law.definitions[at].provision))
-    "“{term}”, in {cite_all(law, ids)}: {definitions.size} definitions apply, and none is narrower "
-      + "than another. They are quoted from {competitors}."
+    competitors = law.definers(definitions)
+    "“{term}”, in {cite_all(law, ids)}: {competitors.size} definitions apply, and none is narrower "
+      + "than another. They are quoted from {cite_all(law, competitors)}."
   })
 }
 
