@@ -161,3 +161,9 @@ test "a term is used just if it's written outside a <def>" {
   others = section(2, define("working day")) + section(3, define("day", "#s1"))
   expect chosen(words, others).has("s3") == is_used
 }
+
+test "a definition keeps its section's terms when another shares its paragraph" {
+  others = section(2, define("home")) + section(3, define("home", "#s3"))
+  words = "<def scope='#s3'>pitch</def> is land for a home, and <def scope='#s2'>berth</def> isn't"
+  expect chosen(words, others).has("s3")
+}
