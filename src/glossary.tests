@@ -2,8 +2,10 @@ import ./markup
 import ./samples { act, define, prose, section }
 
 // The eIds of the provisions whose definitions are chosen for the words of section 1.
-fn chosen(words: Str, others: Str) -> List<Text> {
-  law = markup.read(act("<part eId='part'>{section(1, prose(words))}</part>{others}"))
+// `intro` opens the Part that it's in.
+fn chosen(words: Str, others: Str, intro: Str = "") -> List<Text> {
+  part = "<part eId='part'><intro>{intro}</intro>{section(1, prose(words))}</part>"
+  law = markup.read(act(part + others))
   law.provisions[law.with_e_id("s1")[0]].uses
     .flat_map(use => use.definitions)
     .filter_map(at => law.provisions[law.definitions[at].provision].e_id)
@@ -166,4 +168,17 @@ test "a definition keeps its section's terms when another shares its paragraph" 
   others = section(2, define("home")) + section(3, define("home", "#s3"))
   words = "<def scope='#s3'>pitch</def> is land for a home, and <def scope='#s2'>berth</def> isn't"
   expect chosen(words, others).has("s3")
+}
+
+test "words that are in two definitions get the meanings that each would give them alone" {
+  others = section(2, define("home"))
+    + section(3, define("home", "#s3"))
+    + section(4, define("home", "#s4"))
+  scopes = ["#s2", "#s3", "#s4", "#s3 #s4"]
+  pitch = define("pitch", each(scopes))
+  berth = define("berth", each(scopes))
+  alone = chosen("{pitch} a home", others) + chosen("{berth} a home", others)
+
+  (around, beside) = each(("", pitch + berth), (pitch, berth), (pitch + berth, ""))
+  expect Set.of(chosen("{beside} a home", others, intro: around)) == Set.of(alone)
 }
