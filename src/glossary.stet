@@ -15,42 +15,37 @@ pub data BadScope { words: Text, href: Text, problem: BadAddress }
 // Whether each use of a term has exactly the narrowest definitions that apply where it stands.
 pub spec fn is_linked(law: Law) -> Bool {
   every id, provision in law.provisions {
-    any place: Place {
-      is_place_of(law, id, place) and are_right(provision.uses, place, law.definitions)
+    any places: List<Place> {
+      are_places_of(law, id, places) and are_right(provision.uses, places, law.definitions)
     }
   }
 }
 
-spec fn are_right(uses: [Use], place: Place, all: [Definition]) -> Bool {
-  every use in uses { is_right_choice(use.definitions, use.terms, place, all) }
+spec fn are_places_of(law: Law, id: Int, places: [Place]) -> Bool {
+  every place: Place { places.has(place) == is_place_of(law, id, place) }
+}
+
+spec fn are_right(uses: [Use], places: [Place], all: [Definition]) -> Bool {
+  every use in uses {
+    any place in places { is_right_choice(use.definitions, use.terms, place, all) }
+  }
 }
 
 // What's inside a definition is read for all that the definition is made for.
 spec fn is_place_of(law: Law, id: Int, place: Place) -> Bool {
-  place.provision == id and match definer_around(law, id) {
-    none => place.defines_for is none
-    some(definer) =>
-      place.defines_for is some(made_for) and made_for.spans == spans_defined_by(law, definer)
+  place.provision == id and match place.defines_for {
+    none => every reach: Scope { not is_defining_for(law, id, reach) }
+    some(reach) => is_defining_for(law, id, reach)
   }
 }
 
-spec fn spans_defined_by(law: Law, id: Int) -> [Span] {
-  provision = law.provisions.get(id) else return []
-  provision.defines.flat_map(at => if law.definitions.get(at) is some(it) {
-    it.scope.spans
-  } else {
-    []
-  })
-}
-
-// The nearest provision that defines something, starting with this one and going outward.
-spec fn definer_around(law: Law, id: Int) -> Int? {
+// Whether the provision, or one around it, has a definition with this scope.
+spec fn is_defining_for(law: Law, id: Int, reach: Scope) -> Bool {
   decreases id
 
-  provision = try law.provisions.get(id)
-  if provision.defines.size > 0 { return id }
-  parent = try provision.parent
-  if parent < id { definer_around(law, parent) } else { none }
+  provision = law.provisions.get(id) else return false
+  (any at in provision.defines { law.definitions.get(at) is some(it) and it.scope == reach })
+    or (provision.parent is some(parent) and parent < id and is_defining_for(law, parent, reach))
 }
 
 // Fills in the law's definitions, and what each provision defines and uses.
@@ -65,10 +60,40 @@ pub fn link(edit law: Law, definition_marks: [DefinitionMark], term_marks: [Term
   places = places_in(law)
   var uses = glossary.uses_at_each(law, places, term_marks)
   spec found = uses
+  spec unlinked = law
   for id, own in take uses {
     invariant every done in 0..id { law.provisions[done].uses == found[done] }
 
     law.provisions[id].uses = own
+  }
+
+  prove every id in 0..law.provisions.size {
+    every reach: Scope {
+      is_defining_for(law, id, reach) == is_defining_for(unlinked, id, reach)
+    }
+  } by {
+    uses_leave_scopes(unlinked, law, id, reach)
+  }
+
+  prove every id, own in places { are_places_of(law, id, own) }
+  prove every id, own in places { are_right(law.provisions[id].uses, own, law.definitions) }
+}
+
+proof fn uses_leave_scopes(before: Law, after: Law, id: Int, reach: Scope) {
+  require before.definitions == after.definitions
+    and before.provisions.size == after.provisions.size
+  require every at, provision in before.provisions {
+    provision.parent == after.provisions[at].parent
+      and provision.defines == after.provisions[at].defines
+  }
+
+  claim is_defining_for(before, id, reach) == is_defining_for(after, id, reach)
+  decreases id
+
+  if before.provisions.get(id) is some(provision)
+      and provision.parent is some(parent)
+      and parent < id {
+    uses_leave_scopes(before, after, parent, reach)
   }
 }
 
@@ -154,36 +179,54 @@ fn read_scope(law: Law, words: Str, mark: Str?) -> Scope {
   Scope { spans: ids.map(id => law.provisions[id].span) }
 }
 
-// The place of each provision. What's inside a definition is read as part of it.
-fn places_in(law: Law) -> List<Place> {
+// The places of each provision. Its words are read once for each scope that they define a term for.
+fn places_in(law: Law) -> List<List<Place>> {
   claim result.size == law.provisions.size
-  claim every id, place in result { is_place_of(law, id, place) }
+  claim every id, places in result { are_places_of(law, id, places) }
 
-  var places = List<Place>()
-  for id, provision in law.provisions {
-    var place = Place { provision: id }
-    if not provision.defines.is_empty() {
-      place.defines_for = Scope {
-        spans: provision.defines.flat_map(at => law.definitions[at].scope.spans),
-      }
-    } else if provision.parent is some(parent) {
-      place.defines_for = places[parent].defines_for
+  var places = List<List<Place>>()
+  for id, scopes in scopes_defined_for(law) {
+    if scopes.is_empty() {
+      places.push([Place { provision: id }])
+    } else {
+      places.push(scopes.map(reach => Place { provision: id, defines_for: reach }))
     }
-
-    places.push(place)
   }
 
   places
 }
 
-fn Glossary.uses_at_each(self, law: Law, places: [Place], marks: [TermMark]) -> List<List<Use>> {
+fn scopes_defined_for(law: Law) -> List<List<Scope>> {
+  claim result.size == law.provisions.size
+  claim every id, scopes in result {
+    every reach: Scope { scopes.has(reach) == is_defining_for(law, id, reach) }
+  }
+
+  var found = List<List<Scope>>()
+  for provision in law.provisions {
+    var scopes = List<Scope>()
+    if provision.parent is some(parent) { scopes = found[parent] }
+    for at in provision.defines { scopes.push_unique(law.definitions[at].scope) }
+    found.push(scopes)
+  }
+
+  found
+}
+
+fn Glossary.uses_at_each(
+  self,
+  law: Law,
+  places: [List<Place>],
+  marks: [TermMark],
+) -> List<List<Use>> {
   proved require @indexes(law.definitions)
   claim result.size == places.size
-  claim every id, place in places { are_right(result[id], place, law.definitions) }
+  claim every id, own in places { are_right(result[id], own, law.definitions) }
 
-  var uses = places.map(place => @uses_at(law, place)), pools = Map<List<Term>, Competitors>()
+  var uses = places.map(own => own.flat_map(place => @uses_at(law, place)))
+  var pools = Map<List<Term>, Competitors>()
   for mark in marks {
-    invariant every id, place in places { are_right(uses[id], place, law.definitions) }
+    invariant every id, own in places { are_right(uses[id], own, law.definitions) }
 
     for use in @marked_uses(law, mark, places[mark.owner], edit pools) {
       uses[mark.owner].push_unique(use)
@@ -201,19 +244,21 @@ fn Glossary.marked_uses(
   self,
   law: Law,
   mark: TermMark,
-  place: Place,
+  places: [Place],
   edit pools: Map<List<Term>, Competitors>,
 ) -> List<Use> {
   proved require @indexes(law.definitions) and are_pools(pools, law.definitions)
   claim are_pools(pools, law.definitions)
-  claim are_right(result, place, law.definitions)
+  claim are_right(result, places, law.definitions)
 
   var uses = List<Use>()
   for terms in @readings_of(mark) {
-    invariant are_pools(pools, law.definitions) and are_right(uses, place, law.definitions)
+    invariant are_pools(pools, law.definitions) and are_right(uses, places, law.definitions)
 
     competitors = pools.get_or_insert_by(terms, () => @pool(law, terms))
-    uses.push(Use { words: mark.words, terms, definitions: competitors.chosen_at(place) })
+    for place in places {
+      uses.push(Use { words: mark.words, terms, definitions: competitors.chosen_at(place) })
+    }
   }
 
   // The term is undefined only if every reading of it is.
@@ -223,7 +268,9 @@ fn Glossary.marked_uses(
 
 fn Glossary.uses_at(self, law: Law, place: Place) -> List<Use> {
   proved require @indexes(law.definitions)
-  claim are_right(result, place, law.definitions)
+  claim every use in result {
+    is_right_choice(use.definitions, use.terms, place, law.definitions)
+  }
 
   var uses = List<Use>()
   for at in law.provisions[place.provision].passages {

@@ -183,21 +183,32 @@ fn Model.reach(self, definer: Int) -> Set<Int> {
 }
 
 // The provisions whose definitions the provision's words call for.
-fn Model.definers_for(self, id: Int) -> List<Int> {
+fn Model.definers_for(self, id: Int) -> List<Int> { @readings(id).flat_map(definers => definers) }
+
+// Its words are read once for each definition that they're in.
+fn Model.readings(self, id: Int) -> List<List<Int>> {
+  enclosing = (@nodes[id].around + [id]).filter(each => @nodes[each].sketch.defines is not none)
+  if enclosing.is_empty() { return [@reading(id, none)] }
+  enclosing.map(outer => @reading(id, outer))
+}
+
+fn Model.reading(self, id: Int, enclosing: Int?) -> List<Int> {
   match @nodes[id].sketch.uses {
     none => []
-    some(:marked(word)) => @definers_of(word, id)
+    some(:marked(word)) => @definers_of(word, id, enclosing)
     some(_) if @nodes[id].kind == :part => []  // Its words are a heading.
     some(:singular(word) | :plural(word)) => {
-      definers = @definers_of(word, id)
-      if definers.is_empty() and word == :guard_dog { @definers_of(:dog, id) } else { definers }
+      definers = @definers_of(word, id, enclosing)
+      if definers.is_empty() and word == :guard_dog {
+        @definers_of(:dog, id, enclosing)
+      } else {
+        definers
+      }
     }
   }
 }
 
-fn Model.definers_of(self, word: Word, id: Int) -> List<Int> {
-  outward = @nodes[id].around + [id]
-  enclosing = outward.last_where(each => @nodes[each].sketch.defines is not none)
+fn Model.definers_of(self, word: Word, id: Int, enclosing: Int?) -> List<Int> {
   applicable = @ids().filter(definer => {
     if @nodes[definer].sketch.defines != word { return false }
     @reach(definer).has(id) or (enclosing is some(outer) and @reach(definer).has_all(@reach(outer)))
@@ -232,7 +243,9 @@ pub fn Model.packet(self, requested: Int, depth: Int) -> Expected {
       .sorted_by(top => not @inside(top).has(requested))
       .map(top => @quotation(top, quoted)),
     tied: Set.of(
-      quoted.filter_map(id => @nodes[try @definers_for(id).get(1)].sketch.defines?.text)
+      quoted
+        .flat_map(id => @readings(id))
+        .filter_map(definers => @nodes[try definers.get(1)].sketch.defines?.text)
     ),
     undefined: quoted
       .filter(id => @nodes[id].sketch.uses is some(:marked(_)) and @definers_for(id).is_empty())
