@@ -116,3 +116,32 @@ test "a note after introductory words doesn't part them from their list" {
     """))
     .has("An owner (the payer) must do these.")
 }
+
+test "a definition keeps its introduction, however that ends" {
+  introduction = each(
+    "In winter,",
+    "In winter—&#160;",
+    "In winter—</p><p><remark>Added.</remark>",
+    "In winter these apply.",
+  )
+  definitions = "{define("cat")}<p>{introduction}</p>{define("fuel")}"
+  expect quoted(asked("fuel") + section(1, definitions)).any(text => text.starts_with("In winter"))
+}
+
+test "a row, or an item after a quotation, keeps its introduction" {
+  list = each(
+    "<p>A <def>fee</def> is money.</p><table><tr eId='asked'><td>pay</td></tr></table>",
+    "<p>A <def>fee</def> is “money.”</p><ul><li eId='asked'>pay</li></ul>",
+  )
+  expect quoted(section(1, "<p>An owner (the <def>payer</def>) must do these.</p>{list}"))
+    .has("An owner (the payer) must do these.")
+}
+
+test "a definition isn't cut off from its exception" {
+  definitions = each(
+    "<p><def>vehicle</def> means—</p><p>(a) a bus, or</p><p>(b) a car (a <def>runabout</def>),</p>",
+    "<p><def>vehicle</def> means a bus;</p><p><def>week</def> means 7 days,</p>",
+  )
+  expect quoted(asked("vehicle") + section(1, "{definitions}<p>except in winter.</p>"))
+    .has("except in winter.")
+}
