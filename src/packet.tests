@@ -145,3 +145,48 @@ test "a definition isn't cut off from its exception" {
   expect quoted(asked("vehicle") + section(1, "{definitions}<p>except in winter.</p>"))
     .has("except in winter.")
 }
+
+// Ways to write the parts of a run of definitions. # stands for the entry's number.
+table Introduction | xml: Str {
+  absent           | ""
+  dash             | "<p>In case#—</p>"
+  spaced           | "<p>In case#:&#160;</p><p/>"
+  noted            | "<p>In case#—</p><p><remark>Added.</remark></p>"
+  comma            | "<p>In case#,</p>"
+  run_on           | "<p>and in case#—</p>"
+  sentence         | "<p>These apply in case#.</p>"
+  two_steps        | "<p>This is for case#.</p><p>There—</p>"
+  subheading       | "<subheading>case#</subheading>"
+}
+
+table Meaning | xml: Str {
+  clause      | "<p>“<def>term#</def>” means end#;</p>"
+  sentence    | "<p>The word <def>term#</def> means “end#.”</p>"
+  sentences   | "<p><def>term#</def> means this.</p><p>It excludes end#.</p>"
+  listed      | "<p><def>term#</def> means—</p><ul><li>this,</li></ul><p>but not end#;</p>"
+  tabled      | "<p><def>term#</def> is as below.</p><table><tr><td>end#</td></tr></table>"
+  lettered    | "<p><def>term#</def> means—</p><p>(a) this;</p><p>(b) an end# (a <def>bit#</def>);</p>"
+  formula     | "<p><def>term#</def> means—</p><p>2 × 3</p><p>where—</p><p><def>bit#</def> is end#;</p>"
+}
+
+type Entries = List<(Introduction, Meaning)> where 1 <= it.size <= 4
+
+test "a definition comes whole, with every introduction above it and the list's closing words" (
+  entries: Entries,
+  is_closed: Bool,
+) {
+  var run = ""
+  for at, (introduction, meaning) in entries {
+    run.add((introduction.xml + meaning.xml).replace("#", "{at}"))
+  }
+
+  if is_closed { run.add("<p>unless agreed.</p>") }
+  for at in 0..entries.size {
+    text = quoted(asked("term{at}") + section(1, run)).join(" ")
+    expect text.contains("end{at}")
+    expect text.contains("unless agreed.") == is_closed
+    for above in 0..=at {
+      expect text.contains("case{above}") == (entries[above].0 != :absent)
+    }
+  }
+}
