@@ -25,7 +25,7 @@
 - A term inside a longer one that applies, as "day" is in "working day", isn't a use of its own, unless it's in a note that interrupts the longer one.
 - A singular and a plural that are both defined, such as "damage" and "damages", don't displace each other.
 - A marked `<term>` with no definition that applies is listed. An unmarked word is just left with its ordinary meaning.
-- A definition is the whole provision that holds its `<def>`. In a run of unnumbered definitions, each reaches up to the next, so any words after the last belong to the last. Where dividing them could part a list from its introduction, they're quoted together.
+- A definition is the whole provision that holds its `<def>`. In a run of unnumbered definitions, each reaches up to the next. The run is quoted whole if it isn't plain where a paragraph belongs: a sentence between two definitions, words after the last, a list or a table after a finished clause, or a `<def>` partway through another definition.
 - A `<def>` in a note, in deleted text or in text that's quoted for another law defines nothing.
 - Quotations are rewrapped at spaces. Notes, deletions, superscripts and subscripts are labeled in square brackets, pictures and formulas are marked as not shown, and a table's cells are set between bars. Control characters and direction marks are spelled out, as in `[U+202E]`. Metadata and tables of contents are left out.
 - Square brackets in the law, as around amended words, don't part a term. Notes and deleted words are each searched by themselves, and our own labels aren't searched.

@@ -1,24 +1,37 @@
 // An interpretation section often lists its definitions as bare paragraphs. This tells them apart,
-// so that one can be quoted without the rest.
+// so that one can be quoted without the rest. A wrong cut would hide words that the reader needs,
+// so they're divided only if it's plain where every paragraph belongs.
+import unicode
 import ./vocabulary { is_aside, treatment_of, wording_of }
 import ./xml { Element, Node }
 
 pub data Run { nodes: [Node], is_definition: Bool }
 
+// A paragraph, a list or a table that has words. `at` is its position among its parent's nodes.
+type Block { at: Size, element: read Element, words: Text }
+
+type Purpose = introduces | defines | continues | unclear
+
 // Divides an element's content into runs. A definition runs from the paragraph with its <def> up to
 // the next definition, so it keeps any list or exception that follows it.
 pub fn runs_in(element: Element) -> List<Run> {
   nodes = element.content[..]
-  if not is_definition_list(element) { return [Run { nodes, is_definition: false }] }
+  undivided: List<Run> = [Run { nodes, is_definition: false }]
+  if not is_definition_list(element) { return undivided }
 
+  blocks = blocks_in(nodes)
   var runs = List<Run>(), start = 0, is_definition = false
-  for at, node in nodes {
-    :element(child) = node else continue
-    is_lead_in = introduces_definition(child, nodes[at + 1..])
-    if is_lead_in or begins_definition(child) {
-      runs.push(Run { nodes: nodes[start..at], is_definition })
-      start = at
-      is_definition = not is_lead_in
+  for index, block in blocks {
+    purpose = purpose_of(blocks, index)
+    match purpose {
+      :introduces | :defines => {
+        runs.push(Run { nodes: nodes[start..block.at], is_definition })
+        start = block.at
+        is_definition = purpose == :defines
+      }
+      :continues => {}
+      // What comes before the first definition is quoted with them all.
+      :unclear => if is_definition { return undivided }
     }
   }
 
@@ -29,48 +42,88 @@ pub fn runs_in(element: Element) -> List<Run> {
 // Introductory and closing words are never divided, since every item needs all of them.
 fn is_definition_list(element: Element) -> Bool {
   (element.name == "content" or treatment_of(element.name) is :provision)
-    and element.content.count(node => node is :element(child) and begins_definition(child)) > 1
+    and element.content.count(node => node is :element(child) and has_own_def(child)) > 1
     and not element.content.any(node => node is :element(child) and not is_plain_block(child.name))
-    and not has_stray_list(element)
-}
-
-// A list that follows a finished sentence may be introduced by any of the paragraphs before it.
-fn has_stray_list(element: Element) -> Bool {
-  var follows_full_stop = false
-  for node in element.content {
-    :element(child) = node else continue
-    is_bare_list =
-      child.name is "blockList" | "ul" | "ol" and not child.has_child("listIntroduction")
-    if is_bare_list and follows_full_stop { return true }
-    follows_full_stop = wording_of(child.content).trim().ends_with(".")
-  }
-
-  false
 }
 
 fn is_plain_block(name: Str) -> Bool {
   name is "num" | "heading" | "subheading" | "p" | "blockList" | "ul" | "ol" | "table"
 }
 
-fn begins_definition(element: Element) -> Bool {
+fn blocks_in(nodes: [Node]) -> List<Block> {
+  var blocks = List<Block>()
+  for at, node in nodes {
+    :element(element) = node else continue
+    words = copy unicode.trim(wording_of(element.content))
+    if not words.is_empty() { blocks.push(Block { at, element, words }) }
+  }
+
+  blocks
+}
+
+fn purpose_of(blocks: [Block], index: Size) -> Purpose {
+  block = blocks[index]
+  is_before_def = blocks.get(index + 1) is some(next) and has_own_def(next.element)
+  if block.element.name == "p" and block.leads_on() and is_before_def {
+    // "In this Part—" starts afresh, but "where—" is in the middle of a definition.
+    return if block.starts_sentence() { :introduces } else { :unclear }
+  }
+
+  if has_own_def(block.element) {
+    return if block.starts_sentence() or block.starts_with_term() { :defines } else { :unclear }
+  }
+
+  continues = match block.element.name {
+    // The last paragraph may close the whole list, unless it's an item such as "(b) a bus".
+    "p" => not block.starts_sentence() and (index < blocks.size - 1 or block.words.starts_with("("))
+    // A list that follows a finished clause may be introduced by any of the paragraphs before it.
+    "blockList" | "ul" | "ol" | "table" => index > 0 and not blocks[index - 1].ends_clause()
+    else => false
+  }
+
+  if continues { :continues } else { :unclear }
+}
+
+fn Block.starts_sentence(self) -> Bool {
+  @words.chars.first() is some(char) and unicode.is_upper(char)
+}
+
+// One word may come first, as in "a <def>lease</def> includes".
+fn Block.starts_with_term(self) -> Bool {
+  term = first_term_in(@element) else return false
+  (before, _) = @words.cut_text(unicode.trim(term))
+  unicode.words(before).count(word => word.chars.any(unicode.is_letter)) <= 1
+}
+
+fn Block.leads_on(self) -> Bool {
+  [":", "：", "—", "―", "–", "-"].any(mark => @words.ends_with(mark))
+}
+
+fn Block.ends_clause(self) -> Bool {
+  (_, ending) = unicode.split_suffix_where(@words, unicode.is_punctuation_or_symbol)
+  not @leads_on() and ending.chars.any(char => char is '.' | ';' | '。' | '；')
+}
+
+// A <def> in one of a list's items doesn't count.
+fn has_own_def(element: Element) -> Bool {
   match element.name {
-    "p" => has_def(element)
+    "p" => first_term_in(element) is not none
     "blockList" => element.content.any(node => {
-      node is :element(child) and child.name == "listIntroduction" and has_def(child)
+      node is :element(child)
+        and child.name == "listIntroduction"
+        and first_term_in(child) is not none
     })
     else => false
   }
 }
 
-fn has_def(element: Element) -> Bool {
-  if is_aside(element.name) { return false }
-  element.name == "def" or element.content.any(node => node is :element(child) and has_def(child))
-}
+// The words of the first <def>.
+fn first_term_in(element: Element) -> Text? {
+  if is_aside(element.name) { return none }
+  if element.name == "def" { return wording_of(element.content) }
+  for node in element.content {
+    if node is :element(child) and first_term_in(child) is some(term) { return term }
+  }
 
-// Whether it's a paragraph such as "In this Part—", with a definition straight after it.
-fn introduces_definition(element: Element, following: [Node]) -> Bool {
-  if element.name != "p" { return false }
-  some(:element(next)) = following.first_where(node => node is :element(_)) else return false
-  text = wording_of(element.content)
-  begins_definition(next) and [":", "—", "–", "-"].any(mark => text.trim().ends_with(mark))
+  none
 }

@@ -76,6 +76,9 @@ fn Model.children(self, parent: Int?) -> List<Int> {
   @ids().filter(id => @nodes[id].around.last() == parent)
 }
 
+// Words after a glossary's last definition could close the whole list, so that one has none.
+fn Model.is_last(self, id: Int) -> Bool { @children(@nodes[id].around.last()).last() == id }
+
 fn Model.inside(self, outer: Int) -> List<Int> {
   @ids().filter(id => id == outer or @nodes[id].around.has(outer))
 }
@@ -145,6 +148,7 @@ pub fn Model.xml(self, parent: Int? = none) -> Text {
         :table => "<table eId='p{id}'><tr><th><p>{opens}</p></th></tr>{inner}</table>"
         :row => "<tr eId='p{id}'><td><p>{opens}</p></td></tr>"
         :glossary => "<section {head}<content><p>{opens}:</p>{inner}</content></section>"
+        :definition if @is_last(id) => "<p eId='p{id}'>{opens}</p>{inner}"
         :definition => "<p eId='p{id}'>{opens}</p>{inner}<p>{closes}</p>"
       }
     })
@@ -164,7 +168,10 @@ fn Model.text(self, id: Int) -> List<(Int, Text)> {
 
   var pieces: List<(Int, Text)> = [(id, before)]
   for child in @children(id) { pieces.append(@text(child)) }
-  if kind is :level | :list | :definition { pieces.push((id, "closes{id}")) }
+  if kind is :level | :list or (kind == :definition and not @is_last(id)) {
+    pieces.push((id, "closes{id}"))
+  }
+
   pieces
 }
 

@@ -150,7 +150,7 @@ test "a definition isn't cut off from its exception" {
 table Introduction | xml: Str {
   absent           | ""
   dash             | "<p>In case#—</p>"
-  spaced           | "<p>In case#:&#160;</p><p/>"
+  spaced           | "<p>In case#:\u{a0}</p><p/>"
   noted            | "<p>In case#—</p><p><remark>Added.</remark></p>"
   comma            | "<p>In case#,</p>"
   run_on           | "<p>and in case#—</p>"
