@@ -57,3 +57,8 @@ test "a definition with no number is cited by its term" {
   law = markup.read(act(section(1, define("day") + define("home") + item)))
   expect cite(law, law.with_e_id("a")[0]) == "section 1, definition of “home”(a)"
 }
+
+test "a note on a number doesn't change the citation" {
+  law = markup.read(act("<section eId='s'><num>3<noteRef href='#n1'/></num></section>"))
+  expect find(law, "3") == law.with_e_id("s")
+}
