@@ -62,3 +62,20 @@ test "a note on a number doesn't change the citation" {
   law = markup.read(act("<section eId='s'><num>3<noteRef href='#n1'/></num></section>"))
   expect find(law, "3") == law.with_e_id("s")
 }
+
+test "notes and deletions in numbers and headings change no citation" {
+  aside = each(
+    "<noteRef/>",
+    "<sup><authorialNote><p>Added in 1990.</p></authorialNote></sup>",
+    "<remark>Renumbered.</remark>",
+    "<del>(9)</del>",
+  )
+  tag = each("<num>", "</num>", "<heading>", "</heading>")
+  annotated = body.replace(tag, if tag.starts_with("</") { aside + tag } else { tag + aside })
+  expect citations(annotated) == citations(body)
+}
+
+fn citations(provisions: Str) -> List<Text> {
+  law = markup.read(act(provisions))
+  List.filled_by(law.provisions.size, id => cite(law, id))
+}
