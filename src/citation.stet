@@ -16,7 +16,7 @@ pub fn cite(law: Law, id: Id) -> Text {
 
     if citation.is_empty() {
       citation = label
-    } else if law.own_text(step, :number) is some(number) and number.starts_with("(") {
+    } else if number_of(law, step) is some(number) and number.starts_with("(") {
       citation.add(number)
     } else {
       citation.add(", {label}")
@@ -24,7 +24,7 @@ pub fn cite(law: Law, id: Id) -> Text {
   }
 
   if is_below_groupings or has_label(law, id) { return citation }
-  if law.own_text(id, :heading) is some(heading) { return "“{heading}”" }
+  if law.provisions[id].heading is some(heading) { return "“{heading}”" }
   law.provisions[id].e_id else "the {law.provisions[id].kind}"
 }
 
@@ -38,18 +38,23 @@ fn has_label(law: Law, id: Id) -> Bool { label_of(law, id) is not none }
 
 fn label_of(law: Law, id: Id) -> Text? {
   kind = law.provisions[id].kind
-  if law.own_text(id, :number) is some(written) {
+  if number_of(law, id) is some(written) {
     number = written.trim_suffix(".")
     names_its_kind = unicode.words(number).size > 1 or number.starts_with("§")
     return if names_its_kind { number } else { "{kind} {number}" }
   }
 
   if schedules.has(kind) {
-    return law.own_text(id, :heading) else law.provisions[id].e_id else kind
+    return law.provisions[id].heading else law.provisions[id].e_id else kind
   }
 
   if kind is not "definition" | "hcontainer" | "blockList" | "item" | "li" | "tr" { return none }
   "definition of “{law.definitions[try law.provisions[id].defines.first()].words}”"
+}
+
+// A repealed provision's whole number may be deleted, and then it's cited as it's quoted.
+fn number_of(law: Law, id: Id) -> Str? {
+  if law.provisions[id].number is some(number) { number } else { law.own_text(id, :number) }
 }
 
 // The provisions that a reader could mean by an eId, a citation, or one without its first word.

@@ -79,3 +79,8 @@ fn citations(provisions: Str) -> List<Text> {
   law = markup.read(act(provisions))
   List.filled_by(law.provisions.size, id => cite(law, id))
 }
+
+test "a provision whose number is deleted is still listed" {
+  expect contents(markup.read(act("<section><num><del>3</del></num></section>")))
+    == ["[deleted: 3]"]
+}

@@ -15,6 +15,9 @@ pub data Provision {
   e_id: Text?,
   parent: Id?,
   span: Span,  // the provision and all that's inside it
+  // What it's cited by. Notes and deleted words are left out of these.
+  number: Text? = none,
+  heading: Text? = none,
   children: List<Id> = [],
   // Its own words, as positions in Law.passages: its number, its heading, and any text that isn't
   // in one of its children, such as the words that introduce or close a list.

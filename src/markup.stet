@@ -109,9 +109,17 @@ fn Reader.read_provision(edit self, element: Element, context: Context) {
 
 fn Reader.read_block(edit self, element: Element, role: Role, context: Context) {
   @end_passage(context)
+  if role != :prose { @name_provision(context.owner, role, words_of(element)) }
   inner = Context { ..context, role }
   @read_content(element, inner)
   @end_passage(inner)
+}
+
+fn Reader.name_provision(edit self, id: Id, role: Role, words: Str) {
+  if words.is_empty() { return }
+  edit provision = @law.provisions[id]
+  if role == :number and provision.number is none { provision.number = words }
+  if role == :heading and provision.heading is none { provision.heading = words }
 }
 
 fn Reader.read_row(edit self, element: Element, context: Context) {
