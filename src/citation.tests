@@ -84,3 +84,13 @@ test "a provision whose number is deleted is still listed" {
   expect contents(markup.read(act("<section><num><del>3</del></num></section>")))
     == ["[deleted: 3]"]
 }
+
+test "a bare number finds a section's subdivision, and nothing in a Schedule" {
+  law = markup.read(
+    act(
+      section(1, "<subdivision eId='a'><num>(a)</num></subdivision>")
+        + "<attachment><heading>Schedule 1</heading><point><num>(a)</num></point></attachment>"
+    )
+  )
+  expect find(law, "1(a)") == law.with_e_id("a")
+}
