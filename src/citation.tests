@@ -94,3 +94,17 @@ test "a bare number finds a section's subdivision, and nothing in a Schedule" {
   )
   expect find(law, "1(a)") == law.with_e_id("a")
 }
+
+test "a citation's first word may be left out unless it names a Part or a Schedule" {
+  (outer, is_optional) =
+    each(("section", true), ("article", true), ("part", false), ("attachment", false))
+  number = each("1", "1.", "§ 1", "§1")
+  inner = each("subsection", "subdivision", "division", "item")
+  law = markup.read(
+    act(
+      "<{outer} eId='1st'><num>{number}</num><{inner} eId='2nd'><num>(a)</num></{inner}></{outer}>"
+    )
+  )
+  (name, e_id) = each(("1", "1st"), ("1.", "1st"), ("1(a)", "2nd"))
+  expect find(law, name) == if is_optional { law.with_e_id(e_id) } else { [] }
+}
