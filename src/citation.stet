@@ -6,14 +6,9 @@ import ./vocabulary { groupings }
 const schedules: List<Text> = ["attachment", "component", "schedule", "annex", "appendix"]
 
 pub fn cite(law: Law, id: Id) -> Text {
-  var citation = "", is_below_groupings = false
-  for step in law.path_to(id) {
-    label = label_of(law, step) else continue
-    if not is_below_groupings and not groupings.has(law.provisions[step].kind) {
-      citation.clear()
-      is_below_groupings = true
-    }
-
+  steps = steps_of(law, id)
+  var citation = ""
+  for (step, label) in steps {
     if citation.is_empty() {
       citation = label
     } else if number_of(law, step) is some(number) and number.starts_with("(") {
@@ -23,10 +18,19 @@ pub fn cite(law: Law, id: Id) -> Text {
     }
   }
 
-  if is_below_groupings or has_label(law, id) { return citation }
+  if has_label(law, id) or steps.any(((step, _)) => not is_grouping(law, step)) { return citation }
   if law.provisions[id].heading is some(heading) { return "“{heading}”" }
   law.provisions[id].e_id else "the {law.provisions[id].kind}"
 }
+
+// The provisions that a citation names, with their labels. A section is cited without its Part.
+fn steps_of(law: Law, id: Id) -> List<(Id, Text)> {
+  steps = law.path_to(id).filter_map(step => label_of(law, step).map(label => (step, label)))
+  first = steps.find_where(((step, _)) => not is_grouping(law, step)) else 0
+  steps[first..]
+}
+
+fn is_grouping(law: Law, id: Id) -> Bool { groupings.has(law.provisions[id].kind) }
 
 // Citations have commas of their own, so a list of them has semicolons.
 pub fn cite_all(law: Law, ids: [Id]) -> Text {
@@ -62,21 +66,26 @@ pub fn find(law: Law, name: Str) -> List<Id> {
   by_e_id = law.with_e_id(name.trim_prefix("#"))
   if not by_e_id.is_empty() { return by_e_id }
 
-  wanted = unicode.words(unicode.name_key(name)).join("")
+  wanted = keys_of(name).join("")
   var in_full = List<Id>(), by_number = List<Id>()
   for id in 0..law.provisions.size {
     if not has_label(law, id) { continue }
-    key = unicode.name_key(cite(law, id))
-    words = unicode.words(key)
+    words = keys_of(cite(law, id))
     if words.join("") == wanted { in_full.push(id) }
 
     // A bare "1" means section 1, and not Part 1 or Schedule 1.
-    kind = law.provisions[id].kind
-    if groupings.has(kind) or schedules.has(kind) { continue }
+    first = steps_of(law, id)[0].0
+    if is_grouping(law, first) or schedules.has(law.provisions[first].kind) { continue }
     if words.size > 1 and words[1..].join("") == wanted { by_number.push(id) }
   }
 
   if in_full.is_empty() { by_number } else { in_full }
+}
+
+// A citation's words, as they're compared. In "§2", the sign is a word of its own.
+fn keys_of(citation: Str) -> List<Text> {
+  key = unicode.name_key(citation).trim_suffix(".").replace("§", "§ ")
+  unicode.words(key).map(word => copy word)
 }
 
 // A citation with the provision's heading, if it has one.
