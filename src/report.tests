@@ -155,3 +155,14 @@ test "a tie is between provisions, however many <def>s each has" {
   expect report.contains("{competitors} definitions apply") == (competitors > 1)
   expect report.contains("The term is used in section 1.") == (competitors == 1)
 }
+
+test "a scope of one item isn't passed off as its whole section" {
+  body = section(1, "<ul><li eId='a'>day</li><li>day</li></ul>") + section(2, define("day", "#a"))
+  expect report_on(body).contains("it defines “day” for part of section 1.")
+}
+
+test "what's quoted for another law isn't passed off as this one's" {
+  inserted = "<subsection><num>(3)</num><p><shortTitle>Other Act</shortTitle></p></subsection>"
+  law = markup.read(act(section(1, prose("Add <quotedStructure>{inserted}</quotedStructure>"))))
+  expect (law.title, citation.find(law, "1(3)").size) == (none, 0)
+}
