@@ -166,3 +166,28 @@ test "what's quoted for another law isn't passed off as this one's" {
   law = markup.read(act(section(1, prose("Add <quotedStructure>{inserted}</quotedStructure>"))))
   expect (law.title, citation.find(law, "1(3)").size) == (none, 0)
 }
+
+test "the name that a packet gives a provision or a scope is no other provision's" {
+  inner = each(
+    "<ul><li eId='it'>day</li></ul>",
+    "<table><tr eId='it'><td>day</td></tr></table>",
+    "<proviso eId='it'>day</proviso>",
+    "<quotedStructure eId='it'>day</quotedStructure>",
+    "<quotedStructure><subsection eId='it'><num>(1)</num>day</subsection></quotedStructure>",
+    "<embeddedStructure><point eId='it'><num>(1)</num>day</point></embeddedStructure>",
+  )
+  own = "<subsection><num>(1)</num>week</subsection>"
+  law = markup.read(act(section(1, own + inner) + section(2, define("day", "#it"))))
+  id = law.with_e_id("it")[0]
+  report = on_one_line(lines(law, packet.assemble(law, id, 0)))
+  (before, after) = each(("packet for ", " References"), ("“day” for ", ". The term"))
+  name = report.split_text(before).list()[1].cut_text(after).0
+  expect citation.find(law, name).filter(other => other != id) == []
+}
+
+test "a law's title never comes from a note, a deletion or a quotation" {
+  aside = each("authorialNote", "del", "quotedText", "quotedStructure", "embeddedStructure")
+  title = each("docTitle", "shortTitle")
+  words = "<{aside}><{title}>Other Act</{title}></{aside}><{title}>Rent Act</{title}>"
+  expect markup.read(act(prose(words))).title == "Rent Act"
+}
