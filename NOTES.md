@@ -29,6 +29,7 @@
 - A `<def>` in a note, in deleted text or in text that's quoted for another law defines nothing.
 - Quotations are rewrapped at spaces. Notes, deletions, superscripts and subscripts are labeled in square brackets, pictures and formulas are marked as not shown, and a table's cells are set between bars. Control characters and direction marks are spelled out, as in `[U+202E]`. Metadata and tables of contents are left out.
 - Square brackets in the law, as around amended words, don't part a term. Notes and deleted words are each searched by themselves, and our own labels aren't searched.
+- A provision that's quoted for another law is cited as in "section 1, quoted text(3)", and never gives this law its title.
 - A line of a title that would begin with `>` is indented by a space, so that it can't pass for a quotation.
 - The excerpt with the requested provision comes first, and the others follow in the law's order.
 - XML is refused if it's nested more than 1,000 elements deep, or uses an external entity.

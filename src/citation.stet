@@ -32,6 +32,13 @@ fn steps_of(law: Law, id: Id) -> List<(Id, Text)> {
 
 fn is_grouping(law: Law, id: Id) -> Bool { groupings.has(law.provisions[id].kind) }
 
+// For where it would mislead to give a provision the citation of the one around it.
+pub fn cite_exactly(law: Law, id: Id) -> Text {
+  citation = cite(law, id)
+  is_borrowed = law.provisions[id].parent is some(parent) and cite(law, parent) == citation
+  if is_borrowed { "part of {citation}" } else { citation }
+}
+
 // Citations have commas of their own, so a list of them has semicolons.
 pub fn cite_all(law: Law, ids: [Id]) -> Text {
   Set.of(ids.map(id => cite(law, id))).keys().join("; ")
@@ -51,6 +58,9 @@ fn label_of(law: Law, id: Id) -> Text? {
   if schedules.has(kind) {
     return law.provisions[id].heading else law.provisions[id].e_id else kind
   }
+
+  // The numbers inside these are another law's.
+  if kind is "quotedStructure" | "embeddedStructure" { return "quoted text" }
 
   if kind is not "definition" | "hcontainer" | "blockList" | "item" | "li" | "tr" { return none }
   "definition of “{law.definitions[try law.provisions[id].defines.first()].words}”"

@@ -45,19 +45,19 @@ type Reader {
 type Context {
   owner: Id,
   role: Role = :prose,
-  is_inline: Bool = false,  // In a note or a table's row, everything stays in one passage.
-  scope: Text? = none,      // the nearest `scope` attribute
-  can_define: Bool = true,
+  is_inline: Bool = false,   // In a note or a table's row, everything stays in one passage.
+  scope: Text? = none,       // the nearest `scope` attribute
+  is_own_text: Bool = true,  // It isn't in a note, a deletion or a quotation from another law.
   is_in_def: Bool = false,
 }
 
 fn Context.inside(self, element: Element) -> Context {
-  can_define = @can_define and not is_aside(element.name)
+  is_own_text = @is_own_text and not is_aside(element.name)
   Context {
     ..self,
     scope: element.attribute("scope") else @scope,
-    can_define,
-    is_in_def: can_define and (@is_in_def or element.name == "def"),
+    is_own_text,
+    is_in_def: is_own_text and (@is_in_def or element.name == "def"),
   }
 }
 
@@ -164,8 +164,9 @@ fn Reader.read_content(edit self, element: Element, context: Context) {
   }
 
   match element.name {
-    "docTitle" | "shortTitle" if @law.title is none => @law.title = words_of(element)
-    "def" if context.can_define => @definitions.push(DefinitionMark {
+    "docTitle" | "shortTitle" if context.is_own_text and @law.title is none =>
+      @law.title = words_of(element)
+    "def" if context.is_own_text => @definitions.push(DefinitionMark {
       owner: context.owner,
       words: words_of(element),
       concept: element.attribute("refersTo"),

@@ -1,5 +1,5 @@
 // Says why each provision is in a packet.
-import ./citation { cite, cite_all }
+import ./citation { cite_all, cite_exactly }
 import ./law { Definition, Id, Law }
 import ./packet { Packet }
 
@@ -46,7 +46,7 @@ pub fn explain(law: Law, packet: Packet) -> Map<Id, List<Text>> {
     }
 
     if not reasons.is_empty() {
-      explained[id] = reasons.map(reason => "{subject(law, id)}: {reason}")
+      explained[id] = reasons.map(reason => "{cite_exactly(law, id)}: {reason}")
     }
   }
 
@@ -55,7 +55,7 @@ pub fn explain(law: Law, packet: Packet) -> Map<Id, List<Text>> {
 
 fn explain_definition(law: Law, definition: Definition, usage: Str) -> Text {
   reach = if definition.is_scope_marked {
-    cite_all(law, definition.scope.spans.map(span => span.first))
+    Set.of(definition.scope.spans.map(span => cite_exactly(law, span.first))).keys().join("; ")
   } else {
     "the whole law (no scope is marked)"
   }
@@ -67,10 +67,4 @@ fn explain_definition(law: Law, definition: Definition, usage: Str) -> Text {
     .map(other => other.provision)
   choice = if wider.is_empty() { "" } else { " It is narrower than {cite_all(law, wider)}." }
   "it defines “{definition.words}” for {reach}.{usage}{choice}"
-}
-
-fn subject(law: Law, id: Id) -> Text {
-  citation = cite(law, id)
-  is_borrowed = law.provisions[id].parent is some(parent) and cite(law, parent) == citation
-  if is_borrowed { "part of {citation}" } else { citation }
 }

@@ -1,5 +1,5 @@
 // Writes a packet out. The law's own words are on the lines that begin with ">".
-import ./citation { cite, cite_all }
+import ./citation { cite, cite_all, cite_exactly }
 import ./excerpt { Excerpt }
 import ./law { Id, Law, Use }
 import ./packet { Packet }
@@ -52,7 +52,7 @@ fn as_remarks(text: [Text]) -> List<Text> {
 }
 
 fn opening(law: Law, packet: Packet) -> List<Text> {
-  var text = wrap("", "Reading packet for {cite(law, packet.requested)}")
+  var text = wrap("", "Reading packet for {cite_exactly(law, packet.requested)}")
   if law.title is some(title) { text.append(wrap("", title)) }
   text + ["References are followed to depth {packet.depth}."]
 }
