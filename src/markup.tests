@@ -70,3 +70,13 @@ test "the deepest nesting that's allowed is read" {
   depth = xml.max_nesting - 3
   expect texts("<level>".repeat(depth) + "x" + "</level>".repeat(depth)) == ["x"]
 }
+
+test "what only the markup says is quoted too" {
+  (written, quoted) = each(
+    ("omit <quotedText startQuote='“' endQuote='”'>or</quotedText> here", "omit “or” here"),
+    ("pay <omissis/> rent", "pay [words omitted] rent"),
+    ("I, <fillIn/>, agree", "I, [blank], agree"),
+    ("I, <fillIn>(name)</fillIn>, agree", "I, (name), agree"),
+  )
+  expect texts(prose(written)) == [quoted]
+}
