@@ -80,3 +80,13 @@ test "what only the markup says is quoted too" {
   )
   expect texts(prose(written)) == [quoted]
 }
+
+test "quotation marks read the same in attributes as in the text" {
+  name = each("quotedText", "embeddedText", "quotedStructure", "embeddedStructure")
+  inside = each("", "rent", "<p>rent</p>", section(2, prose("rent")))
+  (start, end) = each(("“", "”"), ("«", ""), ("", "»"))
+  around = each("<p>a # b</p>", "<p>a<remark>#</remark></p>", "<table><tr><td>#</td></tr></table>")
+  marked = "<{name} startQuote='{start}' endQuote='{end}'>{inside}</{name}>"
+  written = "<{name}>{start}{inside}{end}</{name}>"
+  expect texts(around.replace("#", marked)) == texts(around.replace("#", written))
+}
