@@ -91,10 +91,7 @@ fn Reader.read_element(edit self, element: Element, context: Context) {
       @read_labeled(label, element, inline_context)
       @wording.add("]")
     }
-    :placeholder(what) => {
-      @text.add("[{what} not shown]")
-      @wording.add(" ")
-    }
+    :placeholder(what) => @add_label("{what} not shown")
     :skipped => {}
     :inline => @read_content(element, context)
   }
@@ -157,6 +154,11 @@ fn Reader.add(edit self, text: Str, is_name: Bool = false) {
   @wording.add(text, is_name)
 }
 
+fn Reader.add_label(edit self, label: Str) {
+  @text.add("[{label}]")
+  @wording.add(" ")
+}
+
 // Every element that's read passes through here once, whatever its treatment.
 fn Reader.read_content(edit self, element: Element, context: Context) {
   if e_id_of(element) is some(e_id) {
@@ -180,9 +182,17 @@ fn Reader.read_content(edit self, element: Element, context: Context) {
     "ref" | "a" => @mark_reference(element, "href", context)
     "rref" => @mark_reference(element, "from", context)
     "componentRef" => @mark_reference(element, "src", context)
+    "omissis" if words_of(element).is_empty() => @add_label("words omitted")
+    "fillIn" if words_of(element).is_empty() => @add_label("blank")
     else => {}
   }
 
+  @add(element.attribute("startQuote") else "")
+  @read_children(element, context)
+  @add(element.attribute("endQuote") else "")
+}
+
+fn Reader.read_children(edit self, element: Element, context: Context) {
   if context.is_inline { return @read_nodes(element.content, context) }
   for run in definition_list.runs_in(element) {
     if run.is_definition {
