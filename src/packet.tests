@@ -190,3 +190,9 @@ test "a definition comes whole, with every introduction above it and the list's 
     }
   }
 }
+
+test "a row isn't parted from a cell that reaches into it" {
+  rows = "<tr><td rowspan='2'>Flat</td><td>£5</td></tr><tr eId='asked'><td>£9</td></tr>"
+  expect quoted("<table><tr><th>Home</th><th>Fee</th></tr>{rows}</table>")
+    == ["| Home | Fee |", "| Flat [spans 2 rows] | £5 |", "| £9 |"]
+}
