@@ -196,3 +196,23 @@ test "a row isn't parted from a cell that reaches into it" {
   expect quoted("<table><tr><th>Home</th><th>Fee</th></tr>{rows}</table>")
     == ["| Home | Fee |", "| Flat [spans 2 rows] | £5 |", "| £9 |"]
 }
+
+test "a row comes with every cell that covers it, and each says how far it reaches" {
+  (top, rows, columns, wanted) = (each(0..3), each(1..=3), each(1..=2), each(0..3))
+  merged = "<td rowspan='{rows}' colspan='{columns}'>merged</td>"
+  body = List.filled_by(3, row => {
+    e_id = if row == wanted { "asked" } else { "r{row}" }
+    "<tr eId='{e_id}'>{if row == top { merged } else { "" }}<td>row{row}</td></tr>"
+  })
+
+  text = quoted("<table>{body.join("")}</table>").join(" ")
+  if top <= wanted < top + rows {
+    expect text.contains("merged")
+    expect text.contains("[spans {rows} rows]") == (rows > 1)
+    expect text.contains("[spans {columns} columns]") == (columns > 1)
+  }
+
+  for row in 0..3 {
+    expect text.contains("row{row}") == (row == wanted or rows > 1)
+  }
+}
