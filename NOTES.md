@@ -27,7 +27,7 @@
 - A marked `<term>` with no definition that applies is listed. An unmarked word is just left with its ordinary meaning.
 - A definition is the whole provision that holds its `<def>`. In a run of unnumbered definitions, each reaches up to the next. The run is quoted whole if it isn't plain where a paragraph belongs: a sentence between two definitions, words after the last, a list or a table after a finished clause, or a `<def>` partway through another definition.
 - A `<def>` in a note, in deleted text or in text that's quoted for another law defines nothing.
-- Quotations are rewrapped at spaces. Notes, deletions, superscripts and subscripts are labeled in square brackets, pictures and formulas are marked as not shown, and a table's cells are set between bars. Control characters and direction marks are spelled out, as in `[U+202E]`. Metadata and tables of contents are left out.
+- Quotations are rewrapped at spaces. Notes, deletions, superscripts and subscripts are labeled in square brackets, pictures and formulas are marked as not shown, and a table's cells are set between bars. The law's own omissions and blanks are labeled too, as are merged cells. A table with a cell that spans rows is only quoted whole. Control characters and direction marks are spelled out, as in `[U+202E]`. Metadata and tables of contents are left out.
 - Square brackets in the law, as around amended words, don't part a term. Notes and deleted words are each searched by themselves, and our own labels aren't searched.
 - A provision that's quoted for another law is cited as in "section 1, quoted text(3)", and never gives this law its title.
 - A line of a title that would begin with `>` is indented by a space, so that it can't pass for a quotation.

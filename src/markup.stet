@@ -49,6 +49,7 @@ type Context {
   scope: Text? = none,       // the nearest `scope` attribute
   is_own_text: Bool = true,  // It isn't in a note, a deletion or a quotation from another law.
   is_in_def: Bool = false,
+  are_rows_joined: Bool = false,  // Rows that may share a cell can't be quoted apart.
 }
 
 fn Context.inside(self, element: Element) -> Context {
@@ -58,6 +59,7 @@ fn Context.inside(self, element: Element) -> Context {
     scope: element.attribute("scope") else @scope,
     is_own_text,
     is_in_def: is_own_text and (@is_in_def or element.name == "def"),
+    are_rows_joined: if element.name == "table" { joins_rows(element) } else { @are_rows_joined },
   }
 }
 
@@ -82,8 +84,9 @@ fn Reader.read_element(edit self, element: Element, context: Context) {
     :block => @read_block(element, :prose, context)
     // A row of column headings introduces the other rows, so it belongs to the table itself.
     :row if not element.has_child("td") => @read_row(element, context)
+    :row if context.are_rows_joined => @read_row(element, context)
     :row => @read_provision(element, context)
-    :cell => @read_between("", element, " | ", inline_context)
+    :cell => @read_cell(element, inline_context)
     :space => @read_between(" ", element, "", context)
     :aside(label) => @read_aside(label, element, inline_context)
     :script(label) => {
@@ -123,6 +126,13 @@ fn Reader.read_row(edit self, element: Element, context: Context) {
   @end_passage(context)
   @read_between("| ", element, "", Context { ..context, is_inline: true })
   @end_passage(context)
+}
+
+fn Reader.read_cell(edit self, element: Element, context: Context) {
+  @read_content(element, context)
+  if span_of(element, "rowspan") is some(count) { @text.add(" [spans {count} rows]") }
+  if span_of(element, "colspan") is some(count) { @text.add(" [spans {count} columns]") }
+  @add(" | ")
 }
 
 fn Reader.read_aside(edit self, label: Str, element: Element, context: Context) {
@@ -244,6 +254,17 @@ fn Reader.end_passage(edit self, context: Context) {
 
   @law.provisions[context.owner].passages.push(@law.passages.size)
   @law.passages.push(Passage { owner: context.owner, role: context.role, text, wordings })
+}
+
+// How many rows or columns a cell covers, unless it's just one.
+fn span_of(cell: Element, attribute: Str) -> Int? {
+  count = try (try cell.attribute(attribute)).trim().to_int()
+  if count > 1 { count } else { none }
+}
+
+fn joins_rows(element: Element) -> Bool {
+  span_of(element, "rowspan") is not none
+    or element.content.any(node => node is :element(child) and joins_rows(child))
 }
 
 // Akoma Ntoso 2 has `id` where version 3 has `eId`.
