@@ -46,3 +46,9 @@ test "a singular and a plural that are both defined are different terms" {
 test "any text can be searched" (term: Text, text: Text) {
   expect found(term, text).all(words => not words.is_empty())
 }
+
+test "an irregular plural, or a possessive's, is found" {
+  (term, written) =
+    each(("criterion", "criteria"), ("money", "monies"), ("tenant's share", "tenants' shares"))
+  expect found(term, written) == [written]
+}
