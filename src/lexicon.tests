@@ -52,3 +52,31 @@ test "an irregular plural, or a possessive's, is found" {
     each(("criterion", "criteria"), ("money", "monies"), ("tenant's share", "tenants' shares"))
   expect found(term, written) == [written]
 }
+
+test "either number finds the other, wherever the noun is in a term" {
+  nouns = each(
+    ["lease", "leases"],
+    ["party", "parties"],
+    ["witness", "witnesses"],
+    ["wife", "wives"],
+    ["woman", "women"],
+    ["child", "children"],
+    ["basis", "bases"],
+    ["analysis", "analyses"],
+    ["criterion", "criteria"],
+    ["memorandum", "memoranda"],
+    ["medium", "media"],
+    ["datum", "data"],
+    ["index", "indices"],
+    ["appendix", "appendices"],
+    ["formula", "formulae"],
+    ["bureau", "bureaux"],
+    ["foot", "feet"],
+    ["tooth", "teeth"],
+    ["money", "monies"],
+  )
+  pattern = each("#", "relevant #", "# of record", "#'s share", "#’s share")
+  phrases = nouns.map(noun => pattern.replace("#", noun).replace("s's", "s'").replace("s’s", "s’"))
+  written = each(phrases)
+  expect found(each(phrases), "the {written} here") == [written]
+}
