@@ -20,7 +20,7 @@
 - Scope is judged where the word stands. The words of a definition are also read with any definition that covers all of its scope, so definitions for Part 3 use one another even if they stand in section 2. Words that are in several definitions, side by side or one inside another, are read once for each.
 - A scope that names a missing or repeated eId makes the whole law unusable, since guessing could show the wrong meaning. A reference to one is only listed.
 - An eId on something that isn't a provision, such as a `p`, stands for the provision around it.
-- Terms match as whole words, whatever their case and hyphens, in the English singular or plural. Other forms, such as "employed" for "employ", need a `<term>`. Numbers and headings are searched only for marked terms.
+- Terms match as whole words, whatever their case, with a hyphen or a space between them, and in the English singular or plural. src/lexicon.stet lists the plurals that are known. Other forms, such as "employed" for "employ", need a `<term>`. Numbers and headings are searched only for marked terms.
 - Notes and deleted words are no part of a term, a title or a reference's name. A subscript or a superscript is, so `CO<sub>2</sub>` and "CO2" are different terms.
 - A term inside a longer one that applies, as "day" is in "working day", isn't a use of its own, unless it's in a note that interrupts the longer one.
 - A singular and a plural that are both defined, such as "damage" and "damages", don't displace each other.

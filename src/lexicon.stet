@@ -84,6 +84,18 @@ const endings: List<(Text, Text)> = [
   ("man", "men"),
   ("child", "children"),
   ("person", "people"),
+  ("sis", "ses"),
+  ("dex", "dices"),
+  ("dix", "dices"),
+  ("ndum", "nda"),
+  ("ula", "ulae"),
+  ("eau", "eaux"),
+  ("criterion", "criteria"),
+  ("datum", "data"),
+  ("medium", "media"),
+  ("money", "monies"),
+  ("foot", "feet"),
+  ("tooth", "teeth"),
 ]
 
 // Most of the forms aren't words, which does no harm, since no law contains them.
@@ -117,7 +129,7 @@ fn tokens_of(text: Str) -> List<Token> {
     (word, _) = unicode.split_prefix_where(text[start..], is_word_char)
     end = start + max(word.size, first.utf8_size())
     is_separator = first.is_space() or first is '-' | '\u{2010}' | '\u{2011}' | '[' | ']'
-    if not is_separator {
+    if not is_separator and not is_possessive_s(text[..start], word) {
       tokens.push(Token { key: key_of(text[start..end]), start, end, is_in_script })
     }
 
@@ -125,6 +137,13 @@ fn tokens_of(text: Str) -> List<Token> {
   }
 
   tokens
+}
+
+// Without it, "tenant's" differs from "tenants'" only as any singular does from its plural.
+fn is_possessive_s(before: Str, word: Str) -> Bool {
+  if word is not "s" | "S" { return false }
+  owner = before.strip_suffix("'") else before.strip_suffix("’") else return false
+  not unicode.split_suffix_where(owner, is_word_char).1.is_empty()
 }
 
 // A wide character stands alone, since Chinese and Japanese put no spaces between words.
