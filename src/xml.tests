@@ -62,3 +62,7 @@ test "nesting is refused only past the limit" {
   expect parse(nested(max_nesting)).text() == "x"
   expect parse(nested(max_nesting + 1)) fails TooDeep {}
 }
+
+test "a publisher's attribute doesn't replace a reference's address" {
+  expect parse(`<ref xmlns:x="urn:x" href="#s2" x:href="#s3"/>`).attribute("href") == "#s2"
+}
