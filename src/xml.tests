@@ -66,3 +66,11 @@ test "nesting is refused only past the limit" {
 test "a publisher's attribute doesn't replace a reference's address" {
   expect parse(`<ref xmlns:x="urn:x" href="#s2" x:href="#s3"/>`).attribute("href") == "#s2"
 }
+
+test "an attribute with no namespace wins, in any order" {
+  name = each("href", "eId", "id", "scope", "name", "refersTo")
+  own = "{name}='own'"
+  other = "{each("x", "xml")}:{name}='other'"
+  attributes = each("{own} {other}", "{other} {own}")
+  expect parse("<a xmlns:x='urn:x' {attributes}/>").attribute(name) == "own"
+}
