@@ -15,7 +15,11 @@ class EventRecorder:
         self.events = []
 
     def start(self, name, attributes):
-        attributes = {local_name(key): value for key, value in attributes.items()}
+        # Where two have the same local name, the one with no namespace is Akoma Ntoso's own.
+        attributes = {
+            local_name(key): attributes.get(local_name(key), value)
+            for key, value in attributes.items()
+        }
         self.events.append(Event.start(Tag(local_name(name), attributes)))
 
     def data(self, text):
