@@ -31,6 +31,11 @@ test "links and components count as references" {
   expect report_on(body, 1).contains("> 2 End.")
 }
 
+test "a reference to an attached document is listed" {
+  expect report_on(section(1, "<documentRef href='/annex' showAs='Annex'/>"))
+    .ends_with("- “Annex” </annex>, in section 1: it points outside this file.")
+}
+
 test "a reference with no address is listed" {
   expect report_on(section(1, prose("<ref>that</ref>")), 1)
     .ends_with("- “that” <>, in section 1: it names no provision of this law.")
