@@ -24,8 +24,17 @@ test "a reference that isn't followed is listed with the reason" {
     .ends_with("References not followed - “that” <{href}>, in section 1: {why}.")
 }
 
-test "links and components count as references" {
-  link = each("<a href='#s2'>that</a>", "<componentRef src='#s2' showAs='that'/>")
+test "whatever points to a provision or a document counts as a reference" {
+  link = each(
+    "<ref href='#s2'>that</ref>",
+    "<mref><ref href='#s2'>that</ref></mref>",
+    "<rref from='#s2'>that</rref>",
+    "<a href='#s2'>that</a>",
+    "<componentRef src='#s2' showAs='that'/>",
+    "<documentRef href='#s2' showAs='that'/>",
+    "<affectedDocument href='#s2'>that</affectedDocument>",
+    "<relatedDocument href='#s2'>that</relatedDocument>",
+  )
   body = section(1, prose(link)) + section(2, prose("End."))
   expect report_on(body).ends_with("- “that” <#s2>, in section 1: it is beyond depth 0.")
   expect report_on(body, 1).contains("> 2 End.")
