@@ -16,7 +16,7 @@
 ## Other rules
 - Definitions cost no depth, so those of the terms inside a definition are included too. A reference costs one wherever it's quoted, even in a definition or in introductory words.
 - A reference isn't listed as not followed if its target is quoted whole for another reason.
-- Only an address that begins with `#` is followed. Links (`a`) and `componentRef` count as references.
+- Only an address that begins with `#` is followed. Links (`a`), `componentRef`, `documentRef`, `affectedDocument` and `relatedDocument` count as references.
 - Scope is judged where the word stands. The words of a definition are also read with any definition that covers all of its scope, so definitions for Part 3 use one another even if they stand in section 2. Words that are in several definitions, side by side or one inside another, are read once for each.
 - A scope that names a missing or repeated eId makes the whole law unusable, since guessing could show the wrong meaning. A reference to one is only listed.
 - An eId on something that isn't a provision, such as a `p`, stands for the provision around it.

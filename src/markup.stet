@@ -189,7 +189,8 @@ fn Reader.read_content(edit self, element: Element, context: Context) {
       words: words_of(element),
       concept: element.attribute("refersTo"),
     })
-    "ref" | "a" => @mark_reference(element, "href", context)
+    "ref" | "a" | "documentRef" | "affectedDocument" | "relatedDocument" =>
+      @mark_reference(element, "href", context)
     "rref" => @mark_reference(element, "from", context)
     "componentRef" => @mark_reference(element, "src", context)
     "omissis" if words_of(element).is_empty() => @add_label("words omitted")
