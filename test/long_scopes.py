@@ -1,0 +1,24 @@
+#!/usr/bin/env python3
+"""Runs the built program on a law whose definitions list thousands of sections as their scopes."""
+import os
+import subprocess
+
+count = 3000
+
+
+def definers(*scopes):
+    """Which of the definitions with these scopes are quoted for section 6."""
+    sections = [f"<section eId='s{n}'><p>{'a day, ' * 4}</p></section>" for n in range(count)]
+    for at, scope in enumerate(scopes):
+        hrefs = " ".join(f"#s{n}" for n in scope)
+        sections.append(f"<section><p><def scope='{hrefs}'>day</def> is meaning{at}</p></section>")
+
+    law = f"<akomaNtoso><act><body>{''.join(sections)}</body></act></akomaNtoso>"
+    command = [os.environ["PROGRAM"], "-", "s6"]
+    packet = subprocess.run(
+        command, input=law, text=True, check=True, stdout=subprocess.PIPE, timeout=20
+    ).stdout
+    return [at for at in range(len(scopes)) if f"meaning{at}" in packet]
+
+
+assert definers(range(count)) == [0]
