@@ -22,3 +22,6 @@ def definers(*scopes):
 
 
 assert definers(range(count)) == [0]
+assert definers(range(count), range(0, count, 2)) == [1]
+assert definers(reversed(range(0, count, 2)), reversed(range(count))) == [0]
+assert definers(range(count - 1), range(1, count)) == [0, 1]
