@@ -176,7 +176,7 @@ fn read_scope(law: Law, words: Str, mark: Str?) -> Scope {
     fail BadScope { words, href, problem }
   })
 
-  Scope { spans: ids.map(id => law.provisions[id].span) }
+  Scope { spans: ids.sorted().map(id => law.provisions[id].span) }
 }
 
 // The places of each provision. Its words are read once for each scope that they define a term for.

@@ -34,6 +34,18 @@ fn Scope.has(self, id: Id) -> Bool {
   @spans.any(span => span.has(id))
 }
 
+// A binary search usually finds it, if the spans are in the law's order.
+fn Scope.span_with(self, id: Id) -> Span? {
+  claim match result {
+    some(span) => @spans.has(span) and span.first <= id < span.end
+    none => not reaches(self, id)
+  }
+
+  after = @spans.partition_point(span => span.first <= id)
+  if @spans.get(after - 1) is some(nearest) and nearest.has(id) { return nearest }
+  @spans.first_where(span => span.has(id))
+}
+
 // The first provision in the span that the scope doesn't reach.
 fn Scope.first_gap_in(self, span: Span) -> Id? {
   claim match result {
@@ -43,7 +55,7 @@ fn Scope.first_gap_in(self, span: Span) -> Id? {
 
   var next = span.first
   while next < span.end {
-    own = @spans.first_where(each => each.has(next)) else return next
+    own = @span_with(next) else return next
     next = own.end
   }
 
