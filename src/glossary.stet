@@ -266,18 +266,29 @@ fn Glossary.marked_uses(
   if defined.is_empty() { uses } else { defined }
 }
 
+// The definitions that have been chosen for each term at one place.
+type Choices = Map<Term, List<Size>>
+
+spec fn are_choices_at(choices: Choices, place: Place, all: [Definition]) -> Bool {
+  every term, chosen in choices { is_right_choice(chosen, [term], place, all) }
+}
+
 fn Glossary.uses_at(self, law: Law, place: Place) -> List<Use> {
   proved require @indexes(law.definitions)
   claim every use in result {
     is_right_choice(use.definitions, use.terms, place, law.definitions)
   }
 
-  var uses = List<Use>()
+  var uses = List<Use>(), choices = Choices()
   for at in law.provisions[place.provision].passages {
+    invariant are_choices_at(choices, place, law.definitions)
+
     passage = law.passages[at]
     if passage.role != :prose { continue }
     for wording in passage.wordings {
-      for (occurrence, use) in @uses_in(law, wording.text, place) {
+      invariant are_choices_at(choices, place, law.definitions)
+
+      for (occurrence, use) in @uses_in(law, wording.text, place, edit choices) {
         if not wording.only_names(occurrence) { uses.push_unique(use) }
       }
     }
@@ -287,8 +298,15 @@ fn Glossary.uses_at(self, law: Law, place: Place) -> List<Use> {
 }
 
 // Where "working day" has a meaning, its "day" isn't a term of its own.
-fn Glossary.uses_in(self, law: Law, text: Str, place: Place) -> List<(Occurrence, Use)> {
-  proved require @indexes(law.definitions)
+fn Glossary.uses_in(
+  self,
+  law: Law,
+  text: Str,
+  place: Place,
+  edit choices: Choices,
+) -> List<(Occurrence, Use)> {
+  proved require @indexes(law.definitions) and are_choices_at(choices, place, law.definitions)
+  claim are_choices_at(choices, place, law.definitions)
   claim every found in result {
     is_right_choice(found.1.definitions, found.1.terms, place, law.definitions)
   }
@@ -297,13 +315,16 @@ fn Glossary.uses_in(self, law: Law, text: Str, place: Place) -> List<(Occurrence
   occurrences.sort_by(occurrence => (occurrence.start, -occurrence.end))
   var open = List<Occurrence>()  // the uses that reach past the start of this one
   for occurrence in occurrences {
+    invariant are_choices_at(choices, place, law.definitions)
+
     open.retain(earlier => earlier.end > occurrence.start)
     if open.any(earlier => occurrence.is_part_of(earlier)) { continue }
-    definitions = @competitors_of(occurrence.term).chosen_at(place)
+    term = occurrence.term
+    definitions = choices.get_or_insert_by(term, () => @competitors_of(term).chosen_at(place))
     if not definitions.is_empty() {
       open.push(occurrence)
       words = text[occurrence.start..occurrence.end]
-      uses.push((occurrence, Use { words, terms: [occurrence.term], definitions }))
+      uses.push((occurrence, Use { words, terms: [term], definitions }))
     }
   }
 
