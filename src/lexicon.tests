@@ -14,6 +14,7 @@ test "a term is found however it's written" {
     ("notice to quit", "notices to\u{a0}quit"),
     ("dwelling-house", "Dwelling house"),
     ("tenant's share", "tenant’s share"),
+    ("Lloyd's", "Lloyd’s"),
     ("café", "CAFE\u{301}"),
     ("landlord", "land\u{ad}lord"),
     ("$", "$"),
