@@ -129,7 +129,9 @@ fn tokens_of(text: Str) -> List<Token> {
     (word, _) = unicode.split_prefix_where(text[start..], is_word_char)
     end = start + max(word.size, first.utf8_size())
     is_separator = first.is_space() or first is '-' | '\u{2010}' | '\u{2011}' | '[' | ']'
-    if not is_separator and not is_possessive_s(text[..start], word) {
+    if is_possessive_s(text[..start], word) {
+      tokens[tokens.size - 1].end = end
+    } else if not is_separator {
       tokens.push(Token { key: key_of(text[start..end]), start, end, is_in_script })
     }
 
@@ -139,7 +141,7 @@ fn tokens_of(text: Str) -> List<Token> {
   tokens
 }
 
-// Without it, "tenant's" differs from "tenants'" only as any singular does from its plural.
+// It goes with its apostrophe, so "tenant's" differs from "tenants'" as any singular and plural do.
 fn is_possessive_s(before: Str, word: Str) -> Bool {
   if word is not "s" | "S" { return false }
   owner = before.strip_suffix("'") else before.strip_suffix("’") else return false
