@@ -205,3 +205,47 @@ test "a law's title never comes from a note, a deletion or a quotation" {
   words = "<{aside}><{title}>Other Act</{title}></{aside}><{title}>Rent Act</{title}>"
   expect markup.read(act(prose(words))).title == "Rent Act"
 }
+
+const element_names: List<Text> = [
+  "part", "section", "attachment", "num", "heading", "content", "intro", "p", "blockList",
+  "listIntroduction", "item", "table", "tr", "th", "td", "br", "remark", "del", "sup", "def",
+  "term", "ref", "quotedStructure", "fillIn", "mystery",
+]
+
+type NameIndex = Int where 0 <= it < element_names.size
+type Step = open(NameIndex) | close | word | filler(Filler)
+
+table Filler | xml: Str {
+  term       | "day"
+  definition | "<p><def>day</def> is this;</p>"
+  lead_in    | "<p>Here—</p>"
+  possessive | "’s"
+  bracket    | "["
+  full_stop  | "."
+  picture    | "<img/>"
+}
+
+test "however elements are nested, each word is quoted once and in order" (steps: List<Step>) {
+  var body = "", open = List<Text>(), expected = List<Text>()
+  for at, step in steps {
+    match step {
+      :open(index) => {
+        body.add("<{element_names[index]}>")
+        open.push(element_names[index])
+      }
+      :close => if open.pop() is some(name) { body.add("</{name}>") }
+      :word => {
+        body.add("@{at}=")
+        expected.push("{at}")
+      }
+      :filler(filler) => body.add(filler.xml)
+    }
+  }
+
+  for name in reverse open { body.add("</{name}>") }
+  law = markup.read(act(section(1, body)))
+  report = lines(law, packet.assemble(law, law.with_e_id("s1")[0], 0))
+  printed = report.filter_map(line => line.strip_prefix(">")).join("")
+  expect printed.split('@').list()[1..].map(rest => copy rest.cut('=').0) == expected
+  expect citation.find(law, "section 1").has(law.with_e_id("s1")[0])
+}
