@@ -4,6 +4,11 @@
 - **How is a scope marked?** SPEC.md speaks of a "marked scope", but Akoma Ntoso has no markup for one. We read a `scope="#part_2 #sec_9"` attribute, on the `<def>` or on the nearest element around it. Words such as "In this Part" are quoted, but not interpreted. A definition with no mark applies to the whole law, and the packet says that this was assumed.
 - **Which is narrower, when two scopes overlap and neither holds the other?** We call them equal competitors, and show both. A Part, or the whole law, is wider than any list of provisions inside it, even a complete one.
 - **Does a local meaning reach into a general definition?** Say that "tenant" is defined for the whole law by the word "dwelling", which Part 3 redefines. We read that definition with the general meaning of "dwelling". Part 3's is shown only if quoted words that stand in Part 3, or define something for it, use the word.
+- **Should a scope on one paragraph reach only that paragraph?** If it names a `p`, or a row of a table whose cells span rows, we widen it to the provision around that. So it can displace the general meaning in the next paragraph. We could refuse such a law instead.
+- **Does a repealed provision still define?** We ignore `status="removed"` and dates, so its definitions apply, and can displace a wider one. We could treat it as deleted text.
+- **Which spellings are the same term?** "Sub-tenant" and "subtenant" aren't, nor are `CO<sub>2</sub>` and "CO2", and headings aren't searched. Joining them would find more, but would also take "re-lease" for "release".
+- **When it isn't plain how to divide a run of unnumbered definitions, is it better to quote them all?** We do, since a wrong cut hides an introduction or an exception. That can make a packet long. We go by capitals and punctuation, so an unusual style can still be cut wrongly.
+- **Should a citation name its Chapter where section numbers restart?** It doesn't, so two provisions can both be "section 1". Only their eIds and their excerpts' titles tell them apart.
 
 ## Rules that must always hold
 1. What is quoted is what the law says, word for word, and I can see where something was left out.
@@ -21,11 +26,12 @@
 - A scope that names a missing or repeated eId makes the whole law unusable, since guessing could show the wrong meaning. A reference to one is only listed.
 - An eId on something that isn't a provision, such as a `p`, stands for the provision around it.
 - Terms match as whole words, whatever their case, with a hyphen or a space between them, and in the English singular or plural. src/lexicon.stet lists the plurals that are known. Other forms, such as "employed" for "employ", need a `<term>`. Numbers and headings are searched only for marked terms.
-- Notes and deleted words are no part of a term, a title or a reference's name. A subscript or a superscript is, so `CO<sub>2</sub>` and "CO2" are different terms.
-- A term inside a longer one that applies, as "day" is in "working day", isn't a use of its own, unless it's in a note that interrupts the longer one.
+- Notes and deleted words are no part of a term, a citation, the law's title or a reference's name. A subscript or a superscript is.
+- A term inside a longer one that applies, as "day" is in "working day", isn't a use of its own, unless it's in a note that interrupts the longer one. The words of a marked `<term>` are searched too, so "business day", marked as "working day", also brings in "day".
 - A singular and a plural that are both defined, such as "damage" and "damages", don't displace each other.
 - A marked `<term>` with no definition that applies is listed. An unmarked word is just left with its ordinary meaning.
-- A definition is the whole provision that holds its `<def>`. In a run of unnumbered definitions, each reaches up to the next. The run is quoted whole if it isn't plain where a paragraph belongs: a sentence between two definitions, words after the last, a list or a table after a finished clause, or a `<def>` partway through another definition.
+- A definition is the whole provision that holds its `<def>`, so two `<def>`s in one provision aren't listed as competing.
+- In a run of unnumbered definitions, each reaches up to the next. The run is quoted whole if it isn't plain where a paragraph belongs: a sentence between two definitions, words after the last, a list or a table after a finished clause, or a `<def>` partway through another definition.
 - A `<def>` in a note, in deleted text or in text that's quoted for another law defines nothing.
 - Quotations are rewrapped at spaces. Notes, deletions, superscripts and subscripts are labeled in square brackets, pictures and formulas are marked as not shown, and a table's cells are set between bars. The law's own omissions and blanks are labeled too, as are merged cells. A table with a cell that spans rows is only quoted whole. Control characters and direction marks are spelled out, as in `[U+202E]`. Metadata and tables of contents are left out.
 - Square brackets in the law, as around amended words, don't part a term. Notes and deleted words are each searched by themselves, and our own labels aren't searched.
