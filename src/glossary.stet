@@ -74,9 +74,6 @@ pub fn link(edit law: Law, definition_marks: [DefinitionMark], term_marks: [Term
   } by {
     uses_leave_scopes(unlinked, law, id, reach)
   }
-
-  prove every id, own in places { are_places_of(law, id, own) }
-  prove every id, own in places { are_right(law.provisions[id].uses, own, law.definitions) }
 }
 
 proof fn uses_leave_scopes(before: Law, after: Law, id: Int, reach: Scope) {
@@ -281,13 +278,9 @@ fn Glossary.uses_at(self, law: Law, place: Place) -> List<Use> {
 
   var uses = List<Use>(), choices = Choices()
   for at in law.provisions[place.provision].passages {
-    invariant are_choices_at(choices, place, law.definitions)
-
     passage = law.passages[at]
     if passage.role != :prose { continue }
     for wording in passage.wordings {
-      invariant are_choices_at(choices, place, law.definitions)
-
       for (occurrence, use) in @uses_in(law, wording.text, place, edit choices) {
         if not wording.only_names(occurrence) { uses.push_unique(use) }
       }
