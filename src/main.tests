@@ -77,3 +77,107 @@ test "the example packets are printed in full" with scenarios {
     expect run_command("law.xml '4(2)' -d 0") == CommandResult { stdout: competing.utf8_lossy() }
   })
 }
+
+test "a repealed definition displaces nothing, and a repealed section is flagged" with scenarios {
+  body = """
+    <section eId='sec_1'><num>1.</num>
+      <content><p>In this Act, “<def>rent</def>” means any sum paid for a home.</p></content></section>
+    <part eId='part_2'><num>Part 2</num>
+    <section eId='sec_2' status='removed'><num>2.</num>
+      <content><p>In this Part, “<def scope='#part_2'>rent</def>” does not include a service charge.</p></content></section>
+    <section eId='sec_3'><num>3.</num>
+      <content><p>Rent may be raised under <ref href='#sec_4'>section 4</ref>.</p></content></section>
+    <section eId='sec_4' status='removed'><num>4.</num>
+      <content><p>No notice is needed.</p></content></section>
+    </part>
+    """
+  stdout = """
+    Reading packet for section 3
+    References are followed to depth 1.
+
+    [1] section 3 (under Part 2)
+
+    > 3.  Rent may be raised under section 4.
+
+    Why it is here
+    - section 3: you asked for it.
+
+    [2] section 1
+
+    > 1.  In this Act, “rent” means any sum paid for a home.
+
+    Why it is here
+    - section 1: it defines “rent” for the whole law (no scope is marked). The
+      term is used in section 3.
+
+    [3] section 4 (under Part 2)
+
+    > 4.  No notice is needed.
+
+    Marked as repealed
+    - section 4.
+
+    Why it is here
+    - section 4: it is referred to in section 3.
+
+    References not followed
+    - None of those that the file marks.
+
+    """
+  with_tool(() => {
+    expect run_command("- 3", input: act(body)) == CommandResult { stdout }
+  })
+}
+
+test "the outermost repealed elements are named" with scenarios {
+  body = """
+    <section eId='sec_1'><num>1.</num><heading>Entry</heading>
+    <subsection eId='sec_1__subsec_1'><num>(1)</num>
+      <content><p>An owner may enter by day.</p><p status='removed'>No warning is needed.</p></content></subsection>
+    <subsection eId='sec_1__subsec_2' status='removed'><num>(2)</num>
+      <content><p>An owner may enter by night.</p></content></subsection>
+    <subsection eId='sec_1__subsec_3' status='edited'><num>(3)</num>
+      <content><p>See <ref href='#sec_2'>section 2</ref>.</p></content></subsection></section>
+    <part eId='part_2' status='removed'><num>Part 2</num><heading>Keys</heading>
+    <section eId='sec_2' status='removed'><num>2.</num>
+      <content><p>An owner may keep a key.</p></content></section>
+    <section eId='sec_3'><num>3.</num><content><p>Locks may be changed.</p></content></section>
+    </part>
+    """
+  stdout = """
+    Reading packet for section 1
+    References are followed to depth 1.
+
+    [1] section 1
+
+    > 1.  Entry
+    >     (1) An owner may enter by day.
+    >         No warning is needed.
+    >     (2) An owner may enter by night.
+    >     (3) See section 2.
+
+    Marked as repealed
+    - part of section 1(1).
+    - section 1(2).
+
+    Why it is here
+    - section 1: you asked for it.
+
+    [2] section 2 (under Part 2 Keys)
+
+    > 2.  An owner may keep a key.
+
+    Marked as repealed
+    - Part 2.
+
+    Why it is here
+    - section 2: it is referred to in section 1(3).
+
+    References not followed
+    - None of those that the file marks.
+
+    """
+  with_tool(() => {
+    expect run_command("- 1", input: act(body)) == CommandResult { stdout }
+  })
+}
