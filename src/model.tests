@@ -27,8 +27,12 @@ pub data Sketch {
   link: Link? = none,
 }
 
+// What has status="removed": a provision's own element, or just its <def>.
+type Removed = element | def
+pub type Removals = List<(Pick, Removed)> where it.size <= 3
+
 // `around` has the provisions that it's inside, outermost first.
-type Node { kind: Kind, around: List<Int>, sketch: Sketch }
+type Node { kind: Kind, around: List<Int>, sketch: Sketch, removed: Removed? = none }
 
 pub type Model { nodes: List<Node> }
 
@@ -45,7 +49,7 @@ table kind_inside(parent: Kind?, shape: Shape) -> Kind {
   _                 | :glossary => :glossary
 }
 
-pub fn Model.new(sketches: [Sketch]) -> Model {
+pub fn Model.new(sketches: [Sketch], removals: Removals = []) -> Model {
   var nodes = List<Node>(), open = List<Int>()
   for sketch in sketches {
     open.truncate(sketch.nesting)
@@ -67,6 +71,7 @@ pub fn Model.new(sketches: [Sketch]) -> Model {
     }
   }
 
+  for (pick, removed) in removals { nodes[pick % nodes.size].removed = removed }
   Model { nodes }
 }
 
@@ -84,6 +89,25 @@ fn Model.inside(self, outer: Int) -> List<Int> {
 }
 
 fn Model.picked(self, pick: Pick) -> Int { pick % @nodes.size }
+
+fn Model.status(self, id: Int, removed: Removed) -> Str {
+  if @nodes[id].removed == removed { "status='removed'" } else { "" }
+}
+
+// Whether its first words are repealed. An unnumbered definition's element is only its first <p>.
+fn Model.is_repealed(self, id: Int) -> Bool {
+  @nodes[id].removed == :element or @nodes[id].around.any(outer => {
+    @nodes[outer].removed == :element and @nodes[outer].kind != :definition
+  })
+}
+
+fn Model.has_repealed_words(self, id: Int) -> Bool {
+  @is_repealed(id) or (@nodes[id].removed == :def and @nodes[id].sketch.defines is not none)
+}
+
+fn Model.defines(self, id: Int) -> Word? {
+  if @has_repealed_words(id) { none } else { @nodes[id].sketch.defines }
+}
 
 // What the provision refers to, or none if its reference can't be followed.
 fn Model.targets(self, id: Int) -> List<Int>? {
@@ -108,7 +132,7 @@ fn Model.opening(self, id: Int) -> (Text, Text) {
   if sketch.defines is some(word) {
     hrefs = sketch.scope.map(pick => "#p{@picked(pick)}").join(" ")
     mark = if hrefs.is_empty() { "" } else { "scope='{hrefs}'" }
-    phrases.push(("<def refersTo='#{word.name}' {mark}>", word.text, "</def>"))
+    phrases.push(("<def refersTo='#{word.name}' {mark} {@status(id, :def)}>", word.text, "</def>"))
   }
 
   if sketch.uses is some(usage) {
@@ -138,18 +162,19 @@ pub fn Model.xml(self, parent: Int? = none) -> Text {
       (opens, _) = @opening(id)
       closes = "closes{id}"
       inner = @xml(id)
-      head = "eId='p{id}'><num>({id})</num>"
+      marks = "eId='p{id}' {@status(id, :element)}"
+      head = "{marks}><num>({id})</num>"
       match @nodes[id].kind {
         :level => "<level {head}<intro><p>{opens}</p></intro>{inner}<wrapUp><p>{closes}</p></wrapUp></level>"
         :part => "<part {head}<heading>{opens}</heading>{inner}</part>"
-        :list => "<blockList eId='p{id}'><listIntroduction>{opens}</listIntroduction>{inner}"
+        :list => "<blockList {marks}><listIntroduction>{opens}</listIntroduction>{inner}"
           + "<listWrapUp>{closes}</listWrapUp></blockList>"
         :item => "<item {head}<p>{opens}</p>{inner}</item>"
-        :table => "<table eId='p{id}'><tr><th><p>{opens}</p></th></tr>{inner}</table>"
-        :row => "<tr eId='p{id}'><td><p>{opens}</p></td></tr>"
+        :table => "<table {marks}><tr><th><p>{opens}</p></th></tr>{inner}</table>"
+        :row => "<tr {marks}><td><p>{opens}</p></td></tr>"
         :glossary => "<section {head}<content><p>{opens}:</p>{inner}</content></section>"
-        :definition if @is_last(id) => "<p eId='p{id}'>{opens}</p>{inner}"
-        :definition => "<p eId='p{id}'>{opens}</p>{inner}<p>{closes}</p>"
+        :definition if @is_last(id) => "<p {marks}>{opens}</p>{inner}"
+        :definition => "<p {marks}>{opens}</p>{inner}<p>{closes}</p>"
       }
     })
     .join("")
@@ -194,7 +219,7 @@ fn Model.definers_for(self, id: Int) -> List<Int> { @readings(id).flat_map(defin
 
 // Its words are read once for each definition that they're in.
 fn Model.readings(self, id: Int) -> List<List<Int>> {
-  enclosing = (@nodes[id].around + [id]).filter(each => @nodes[each].sketch.defines is not none)
+  enclosing = (@nodes[id].around + [id]).filter(each => @defines(each) is not none)
   if enclosing.is_empty() { return [@reading(id, none)] }
   enclosing.map(outer => @reading(id, outer))
 }
@@ -217,7 +242,7 @@ fn Model.reading(self, id: Int, enclosing: Int?) -> List<Int> {
 
 fn Model.definers_of(self, word: Word, id: Int, enclosing: Int?) -> List<Int> {
   applicable = @ids().filter(definer => {
-    if @nodes[definer].sketch.defines != word { return false }
+    if @defines(definer) != word { return false }
     @reach(definer).has(id) or (enclosing is some(outer) and @reach(definer).has_all(@reach(outer)))
   })
 
@@ -227,7 +252,7 @@ fn Model.definers_of(self, word: Word, id: Int, enclosing: Int?) -> List<Int> {
 }
 
 // An excerpt's words, and those of the Parts in its title, each with single spaces.
-pub data Quotation { under: Text, words: Text }
+pub data Quotation { under: Text, words: Text, is_flagged_repealed: Bool }
 
 // The last three have the words that name each entry in the lists at a packet's end.
 pub data Expected {
@@ -288,5 +313,7 @@ fn Model.quotation(self, top: Int, quoted: [Int]) -> Quotation {
   var pieces = @text(top).map(((owner, text)) => if quoted.has(owner) { text } else { "[...]" })
   pieces.dedup()
   under = @nodes[top].around.map(id => @text(id)[0].1).join(" / ")
-  Quotation { under, words: pieces.join(" ") }
+  shown = @nodes[top].around + @inside(top).filter(id => quoted.has(id))
+  is_flagged_repealed = shown.any(id => @has_repealed_words(id))
+  Quotation { under, words: pieces.join(" "), is_flagged_repealed }
 }

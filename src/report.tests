@@ -1,5 +1,5 @@
 import ./markup
-import ./model { Expected, Model, Quotation, Sketch }
+import ./model { Expected, Model, Quotation, Removals, Sketch }
 import ./samples { act, define, prose, section, see }
 
 fn on_one_line(text: [Text]) -> Text { text.join(" ").words().list().join(" ") }
@@ -105,8 +105,14 @@ fn read_back(report: [Text]) -> Expected {
     (_, under) = on_one_line(block).cut_text(" (under ")
     expect blocks[at + 1].all(line => line.starts_with("> "))
     words = on_one_line(blocks[at + 1].map(line => copy line[2..]))
-    quotations.push(Quotation { under: (under else "").trim_suffix(")"), words })
-    expect blocks[at + 2][0] == "Why it is here"
+    is_flagged_repealed = blocks[at + 2][0] == "Marked as repealed"
+    quotations.push(Quotation {
+      under: (under else "").trim_suffix(")"),
+      words,
+      is_flagged_repealed,
+    })
+
+    expect blocks[if is_flagged_repealed { at + 3 } else { at + 2 }][0] == "Why it is here"
   }
 
   Expected {
@@ -124,7 +130,18 @@ fn listed_under(heading: Str, blocks: [List<Text>]) -> List<Text> {
 }
 
 test "what's printed matches the model" (sketches: Sketches, depth: Depth) {
-  sample = Model(sketches)
+  expect_packets_of(Model(sketches), depth)
+}
+
+test "what's printed matches the model, whatever is repealed" (
+  sketches: Sketches,
+  removals: Removals,
+  depth: Depth,
+) {
+  expect_packets_of(Model(sketches, removals), depth)
+}
+
+fn expect_packets_of(sample: Model, depth: Depth) {
   law = markup.read(act(sample.xml()))
   for requested in sample.ids() {
     report = lines(law, packet.assemble(law, law.with_e_id("p{requested}")[0], depth))

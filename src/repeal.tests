@@ -1,0 +1,101 @@
+import ./citation
+import ./markup
+import ./packet
+import ./report
+import ./samples { act, define, prose, section }
+
+// The elements of the law below that may be marked, each with the name that a packet gives it.
+table Spot | cited: Str {
+  a        | "the law"
+  b        | "the law"
+  c        | "Part 1"
+  d        | "part of Part 1"
+  e        | "section 1"
+  f        | "part of section 1"
+  g        | "section 1(a)"
+  h        | "part of section 1(a)"
+  i        | "part of section 1(a)"
+  j        | "section 1(b)"
+  k        | "part of section 1(b)"
+  l        | "part of section 1(b)"
+  m        | "part of section 1(b)"
+  n        | "part of section 1"
+  o        | "section 2"
+  p        | "part of section 2"
+  q        | "nothing, since it has no words"
+}
+
+// A word that begins with @ spells the spots around it, outermost first.
+const template = """
+  <akomaNtoso %a><act %b><body>
+    <part eId="part" %c><num>Part 1</num><heading %d>@abcd</heading>
+      <section eId="s1" %e><num>1</num><intro %f><p>@abcef</p></intro>
+        <point eId="a" %g><num>(a)</num>
+          <p>@abceg <b %h>@abcegh <remark %i>@abceghi</remark></b></p>
+        </point>
+        <point eId="b" %j><num>(b)</num><p>@abcej</p>
+          <table>
+            <tr eId="row1" %k><td %l>@abcejkl</td><td><ref href="#s2">@abcejk</ref></td></tr>
+            <tr eId="row2"><td %q> </td><td><item %m><num>(i)</num>@abcejm</item></td></tr>
+          </table>
+        </point>
+        <wrapUp><p %n>@abcen</p></wrapUp>
+      </section>
+    </part>
+    <section eId="s2" %o><num>2</num><content %p><p>@abop</p></content></section>
+  </body></act></akomaNtoso>
+  """
+
+type Spots = List<Spot> where it.size <= 5
+
+test "an excerpt names the outermost mark around each word that it shows" (removed: Spots) {
+  var source = copy template
+  for spot in Spot.all {
+    status = if removed.has(spot) { "removed" } else { "edited" }
+    source = source.replace("%{spot.name}", "status='{status}'")
+  }
+
+  for e_id in ["part", "s1", "a", "b", "row1", "row2", "s2"] {
+    blocks = printed(source, e_id).split_where(line => line.is_empty()).map(block => copy block)
+    for at, title in blocks {
+      if not title[0].starts_with("[") { continue }
+      names = (title + blocks[at + 1]).join(" ").words().filter_map(word => {
+        spots = (try word.strip_prefix("@")).chars.filter_map(char => Spot.from_name("{char}"))
+        "- {(try spots.first_where(spot => removed.has(spot))).cited}."
+      })
+
+      if names.is_empty() {
+        expect blocks[at + 2][0] == "Why it is here"
+      } else {
+        expect blocks[at + 2] == ["Marked as repealed"] + Set.of(names).keys()
+      }
+    }
+  }
+}
+
+fn printed(source: Str, e_id: Str) -> List<Text> {
+  law = markup.read(source)
+  report.lines(law, packet.assemble(law, law.with_e_id(e_id)[0], 1))
+}
+
+test "repealed words are no part of the title of a law that's in force" {
+  title = each(
+    "<docTitle status='removed'>Old Act</docTitle><docTitle>Rent Act</docTitle>",
+    "<b status='removed'><shortTitle>Old Act</shortTitle></b><shortTitle>Rent Act</shortTitle>",
+    "<docTitle><b status='removed'>Old Act</b></docTitle><docTitle>Rent Act</docTitle>",
+    "<docTitle>Rent <b><i status='removed'>Control</i></b> Act</docTitle>",
+  )
+  expect markup.read(act(prose(title))).title == "Rent Act"
+}
+
+test "the list of provisions flags each repealed heading or term that it shows" {
+  (body, line) = each(
+    ("<section %><num>1</num><heading>Keys</heading></section>", "section 1: Keys"),
+    ("<part %><rule><num>1</num><heading>Keys</heading></rule></part>", "rule 1: Keys"),
+    ("<rule><num>1</num><heading><b %>Old</b> keys</heading></rule>", "rule 1: Old keys"),
+    ("<attachment %><heading>Forms</heading></attachment>", "Forms"),
+    ("<item><p %><def>key</def> is this</p></item>", "definition of “key”"),
+  )
+  (mark, flag) = each(("", ""), ("status='removed'", " (has repealed words)"))
+  expect citation.contents(markup.read(act(body.replace("%", mark)))) == [line + flag]
+}
