@@ -5,7 +5,6 @@
 - **Which is narrower, when two scopes overlap and neither holds the other?** We call them equal competitors, and show both. A Part, or the whole law, is wider than any list of provisions inside it, even a complete one.
 - **Does a local meaning reach into a general definition?** Say that "tenant" is defined for the whole law by the word "dwelling", which Part 3 redefines. We read that definition with the general meaning of "dwelling". Part 3's is shown only if quoted words that stand in Part 3, or define something for it, use the word.
 - **Should a scope on one paragraph reach only that paragraph?** If it names a `p`, or a row of a table whose cells span rows, we widen it to the provision around that. So it can displace the general meaning in the next paragraph. We could refuse such a law instead.
-- **Does a repealed provision still define?** We ignore `status="removed"` and dates, so its definitions apply, and can displace a wider one. We could treat it as deleted text.
 - **Which spellings are the same term?** "Sub-tenant" and "subtenant" aren't, nor are `CO<sub>2</sub>` and "CO2", and headings aren't searched. Joining them would find more, but would also take "re-lease" for "release".
 - **When it isn't plain how to divide a run of unnumbered definitions, is it better to quote them all?** We do, since a wrong cut hides an introduction or an exception. That can make a packet long. We go by capitals and punctuation, so an unusual style can still be cut wrongly.
 - **Should a citation name its Chapter where section numbers restart?** It doesn't, so two provisions can both be "section 1". Only their eIds and their excerpts' titles tell them apart.
@@ -17,6 +16,8 @@
 4. A list item never comes without its introductory words.
 5. No provision is quoted twice.
 6. References are followed as deep as I asked and no deeper, and each one that wasn't followed is listed.
+7. A repealed definition is never chosen, and never hides or ties with one in force.
+8. I'm never shown repealed words without being told so.
 
 ## Other rules
 - Definitions cost no depth, so those of the terms inside a definition are included too. A reference costs one wherever it's quoted, even in a definition or in introductory words.
@@ -33,6 +34,8 @@
 - A definition is the whole provision that holds its `<def>`, so two `<def>`s in one provision aren't listed as competing.
 - In a run of unnumbered definitions, each reaches up to the next. The run is quoted whole if it isn't plain where a paragraph belongs: a sentence between two definitions, words after the last, a list or a table after a finished clause, or a `<def>` partway through another definition.
 - A `<def>` in a note, in deleted text or in text that's quoted for another law defines nothing.
+- A repealed `<def>`, or one whose words are all repealed, has no scope to check and isn't a use of its term. It still begins an entry in a run of definitions, which can be asked for by that term.
+- "Marked as repealed" names the outermost marked element around each repealed word in an excerpt or its title, in the law's order. One with no citation of its own, such as a `p`, is "part of section 4", and several with one name share a line. A mark on the whole document is "the law".
 - Quotations are rewrapped at spaces. Notes, deletions, superscripts and subscripts are labeled in square brackets, pictures and formulas are marked as not shown, and a table's cells are set between bars. The law's own omissions and blanks are labeled too, as are merged cells. A table with a cell that spans rows is only quoted whole. Control characters and direction marks are spelled out, as in `[U+202E]`. Metadata and tables of contents are left out.
 - Square brackets in the law, as around amended words, don't part a term. Notes and deleted words are each searched by themselves, and our own labels aren't searched.
 - A provision that's quoted for another law is cited as in "section 1, quoted text(3)", and never gives this law its title.

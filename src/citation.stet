@@ -1,6 +1,6 @@
 // Names provisions as a lawyer would, as in "section 7(2)(a)", and finds them by those names.
 import unicode
-import ./law { Id, Law }
+import ./law { Id, Law, Repeal }
 import ./vocabulary { groupings }
 
 const schedules: List<Text> = ["attachment", "component", "schedule", "annex", "appendix"]
@@ -39,6 +39,22 @@ pub fn cite_exactly(law: Law, id: Id) -> Text {
   if is_borrowed { "part of {citation}" } else { citation }
 }
 
+pub fn cite_repeal(law: Law, repeal: Repeal) -> Text {
+  match repeal {
+    :whole(id) => cite_exactly(law, id)
+    // "Part of" a repealed definition would suggest that the rest of it still defines.
+    :part_of(id)
+      if is_cited_by_repealed_term(law, id) and law.provisions[id].parent is some(parent) =>
+        "part of {cite(law, parent)}"
+    :part_of(id) => "part of {cite(law, id)}"
+  }
+}
+
+fn is_cited_by_repealed_term(law: Law, id: Id) -> Bool {
+  term = cited_term(law, id) else return false
+  not law.provisions[id].defines.any(at => law.definitions[at].words == term)
+}
+
 // Citations have commas of their own, so a list of them has semicolons.
 pub fn cite_all(law: Law, ids: [Id]) -> Text {
   Set.of(ids.map(id => cite(law, id))).keys().join("; ")
@@ -62,8 +78,15 @@ fn label_of(law: Law, id: Id) -> Text? {
   // The numbers inside these are another law's.
   if kind is "quotedStructure" | "embeddedStructure" { return "quoted text" }
 
-  if kind is not "definition" | "hcontainer" | "blockList" | "item" | "li" | "tr" { return none }
-  "definition of “{law.definitions[try law.provisions[id].defines.first()].words}”"
+  "definition of “{try cited_term(law, id)}”"
+}
+
+// A definition with no number is cited by its term.
+fn cited_term(law: Law, id: Id) -> Str? {
+  provision = law.provisions[id]
+  is_entry = provision.kind is "definition" | "hcontainer" | "blockList" | "item" | "li" | "tr"
+  if not is_entry or number_of(law, id) is not none { return none }
+  try provision.term
 }
 
 // A repealed provision's whole number may be deleted, and then it's cited as it's quoted.

@@ -1,6 +1,6 @@
 // Divides a packet into excerpts, typically one for each section, and lays out their words.
 import unicode
-import ./law { Id, Law }
+import ./law { Id, Law, Repeal }
 import ./packet { Packet }
 import ./vocabulary { groupings }
 import ./wrapping { ends_open, spaces, words_in, wrap }
@@ -102,6 +102,21 @@ pub fn Excerpt.signposts(self, law: Law) -> List<Text> {
   law.path_to(@top)
     .filter(id => id != @top and not law.provisions[id].passages.is_empty())
     .map(id => law.provisions[id].passages.map(at => law.passages[at].text).join(" "))
+}
+
+// What repeals any of its words, or those of the signposts in its title, in the law's order.
+pub fn Excerpt.repeals(self, law: Law) -> List<Repeal> {
+  claim every repeal: Repeal {
+    result.has(repeal) == any at, passage in law.passages {
+      passage.repeals.has(repeal) and (@passages.has(at) or @title_passages(law).has(at))
+    }
+  }
+
+  (@title_passages(law) + @passages).sorted().flat_map(at => law.passages[at].repeals)
+}
+
+fn Excerpt.title_passages(self, law: Law) -> List<Size> {
+  law.path_to(@top).filter(id => id != @top).flat_map(id => law.provisions[id].passages)
 }
 
 // What the excerpt has to say: each of its passages once, and a mark for each gap.

@@ -157,7 +157,7 @@ fn Glossary.pool(self, law: Law, terms: [Term]) -> Competitors {
 }
 
 // Publishers differ on whether the quotation marks, and a comma inside them, are in the <def>.
-fn without_quotes(words: Str) -> Text {
+pub fn without_quotes(words: Str) -> Text {
   unicode.trim_where(words, char => {
     char.is_space()
       or char is '"' | '\'' | '„' | '‚' | '「' | '」' | ',' | '.' | ':' | ';'

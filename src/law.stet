@@ -18,6 +18,7 @@ pub data Provision {
   // What it's cited by. Notes and deleted words are left out of these.
   number: Text? = none,
   heading: Text? = none,
+  term: Text? = none,  // that of its first <def>, even if that's repealed
   children: List<Id> = [],
   // Its own words, as positions in Law.passages: its number, its heading, and any text that isn't
   // in one of its children, such as the words that introduce or close a list.
@@ -61,7 +62,11 @@ pub data Passage {
   text: Text,  // as it's quoted
   // What's searched for terms: the words that stand, and then each note and deletion by itself.
   wordings: List<Wording>,
+  repeals: List<Repeal>,  // in the order of its words
 }
+
+// The outermost element with status="removed" around some words. It's a provision, or is in one.
+pub type Repeal = whole(Id) | part_of(Id)
 
 // `names` has the start and the end of each piece of the text that's in a <def>.
 pub type Wording { pub readonly text: Text = "", names: List<(Size, Size)> = [] }

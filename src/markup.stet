@@ -1,9 +1,10 @@
 // Reads a Law from Akoma Ntoso.
+import unicode
 import ./definition_list
 import ./glossary { DefinitionMark, TermMark }
-import ./law { Id, Law, Passage, Provision, Role, Span, Wording }
+import ./law { Id, Law, Passage, Provision, Repeal, Role, Span, Wording }
 import ./references { ReferenceMark }
-import ./vocabulary { is_aside, treatment_of, wording_of }
+import ./vocabulary { is_aside, is_removed, treatment_of, wording_of }
 import ./xml { Element, Node }
 
 pub data NotAkomaNtoso { root: Text }
@@ -15,7 +16,8 @@ pub fn read(source: [u8]) -> Law {
   if root.name != "akomaNtoso" { fail NotAkomaNtoso { root: root.name } }
 
   var reader = Reader {}
-  context = Context { owner: reader.open_provision("law", none, none) }
+  owner = reader.open_provision("law", none, none)
+  context = Context { owner, repeal: if is_law_removed(root) { :whole(owner) } else { none } }
   reader.read_nodes(root.content, context)
   reader.close_provision(context)
 
@@ -35,6 +37,7 @@ type Reader {
   text: Text = "",
   wording: Wording = Wording(),
   asides: List<Wording> = [],
+  repeals: List<Repeal> = [],
   references: List<ReferenceMark> = [],
   definitions: List<DefinitionMark> = [],
   terms: List<TermMark> = [],
@@ -50,6 +53,7 @@ type Context {
   is_own_text: Bool = true,  // It isn't in a note, a deletion or a quotation from another law.
   is_in_def: Bool = false,
   are_rows_joined: Bool = false,  // Rows that may share a cell can't be quoted apart.
+  repeal: Repeal?,
 }
 
 fn Context.inside(self, element: Element) -> Context {
@@ -60,32 +64,39 @@ fn Context.inside(self, element: Element) -> Context {
     is_own_text,
     is_in_def: is_own_text and (@is_in_def or element.name == "def"),
     are_rows_joined: if element.name == "table" { joins_rows(element) } else { @are_rows_joined },
+    repeal: if @is_repealed_by(element) { :part_of(@owner) } else { @repeal },
   }
+}
+
+// Only the outermost mark counts.
+fn Context.is_repealed_by(self, element: Element) -> Bool {
+  @repeal is none and is_removed(element)
 }
 
 fn Reader.read_nodes(edit self, nodes: [Node], context: Context) {
   for node in nodes {
     match node {
-      :text(text) => @add(text, context.is_in_def)
-      :element(element) => @read_element(element, context.inside(element))
+      :text(text) => @add_words(text, context)
+      :element(element) => @read_element(element, context)
     }
   }
 }
 
-fn Reader.read_element(edit self, element: Element, context: Context) {
+fn Reader.read_element(edit self, element: Element, outer: Context) {
+  context = outer.inside(element)
   inline_context = Context { ..context, is_inline: true }
   match treatment_of(element.name) {
     :provision | :number | :heading | :block if context.is_inline =>
       @read_between(" ", element, " ", context)
     :row if context.is_inline => @read_between(" | ", element, "", context)
-    :provision => @read_provision(element, context)
+    :provision => @read_provision(element, outer)
     :number => @read_block(element, :number, context)
     :heading => @read_block(element, :heading, context)
     :block => @read_block(element, :prose, context)
     // A row of column headings introduces the other rows, so it belongs to the table itself.
     :row if not element.has_child("td") => @read_row(element, context)
     :row if context.are_rows_joined => @read_row(element, context)
-    :row => @read_provision(element, context)
+    :row => @read_provision(element, outer)
     :cell => @read_cell(element, inline_context)
     :space => @read_between(" ", element, "", context)
     :aside(label) => @read_aside(label, element, inline_context)
@@ -94,15 +105,17 @@ fn Reader.read_element(edit self, element: Element, context: Context) {
       @read_labeled(label, element, inline_context)
       @wording.add("]")
     }
-    :placeholder(what) => @add_label("{what} not shown")
+    :placeholder(what) => @add_label("{what} not shown", context)
     :skipped => {}
     :inline => @read_content(element, context)
   }
 }
 
-fn Reader.read_provision(edit self, element: Element, context: Context) {
+fn Reader.read_provision(edit self, element: Element, outer: Context) {
   kind = element.attribute("name") else element.name
-  inner = Context { ..context, owner: @open_provision(kind, e_id_of(element), context) }
+  owner = @open_provision(kind, e_id_of(element), outer)
+  var inner = Context { ..outer.inside(element), owner }
+  if outer.is_repealed_by(element) { inner.repeal = :whole(owner) }
   if element.name == "tr" { @read_row(element, inner) } else { @read_content(element, inner) }
   @close_provision(inner)
 }
@@ -164,9 +177,17 @@ fn Reader.add(edit self, text: Str, is_name: Bool = false) {
   @wording.add(text, is_name)
 }
 
-fn Reader.add_label(edit self, label: Str) {
+// Adds the law's own text, as opposed to the spaces and bars that lay it out.
+fn Reader.add_words(edit self, text: Str, context: Context) {
+  @add(text, context.is_in_def)
+  if unicode.trim(text).is_empty() { return }
+  if context.repeal is some(repeal) { @repeals.push_unique(repeal) }
+}
+
+fn Reader.add_label(edit self, label: Str, context: Context) {
   @text.add("[{label}]")
   @wording.add(" ")
+  if context.repeal is some(repeal) { @repeals.push_unique(repeal) }
 }
 
 // Every element that's read passes through here once, whatever its treatment.
@@ -178,12 +199,7 @@ fn Reader.read_content(edit self, element: Element, context: Context) {
   match element.name {
     "docTitle" | "shortTitle" if context.is_own_text and @law.title is none =>
       @law.title = words_of(element)
-    "def" if context.is_own_text => @definitions.push(DefinitionMark {
-      owner: context.owner,
-      words: words_of(element),
-      concept: element.attribute("refersTo"),
-      scope: context.scope,
-    })
+    "def" if context.is_own_text => @mark_definition(element, context)
     "term" => @terms.push(TermMark {
       owner: context.owner,
       words: words_of(element),
@@ -193,14 +209,14 @@ fn Reader.read_content(edit self, element: Element, context: Context) {
       @mark_reference(element, "href", context)
     "rref" => @mark_reference(element, "from", context)
     "componentRef" => @mark_reference(element, "src", context)
-    "omissis" if words_of(element).is_empty() => @add_label("words omitted")
-    "fillIn" if words_of(element).is_empty() => @add_label("blank")
+    "omissis" if words_of(element).is_empty() => @add_label("words omitted", context)
+    "fillIn" if words_of(element).is_empty() => @add_label("blank", context)
     else => {}
   }
 
-  @add(element.attribute("startQuote") else "")
+  @add_words(element.attribute("startQuote") else "", context)
   @read_children(element, context)
-  @add(element.attribute("endQuote") else "")
+  @add_words(element.attribute("endQuote") else "", context)
 }
 
 fn Reader.read_children(edit self, element: Element, context: Context) {
@@ -218,6 +234,22 @@ fn Reader.read_definition(edit self, nodes: [Node], context: Context) {
   inner = Context { ..context, owner: @open_provision("definition", none, context) }
   @read_nodes(nodes, inner)
   @close_provision(inner)
+}
+
+fn Reader.mark_definition(edit self, element: Element, context: Context) {
+  words = words_of(element)
+  if @law.provisions[context.owner].term is none {
+    @law.provisions[context.owner].term = glossary.without_quotes(words)
+  }
+
+  is_repealed_inside = not words.is_empty() and words_of(in_force(element)).is_empty()
+  if context.repeal is not none or is_repealed_inside { return }
+  @definitions.push(DefinitionMark {
+    owner: context.owner,
+    words,
+    concept: element.attribute("refersTo"),
+    scope: context.scope,
+  })
 }
 
 fn Reader.mark_reference(edit self, element: Element, address_attribute: Str, context: Context) {
@@ -251,10 +283,31 @@ fn Reader.end_passage(edit self, context: Context) {
   @text.clear()
   var wordings = replace(edit @asides, [])
   wordings.insert(0, replace(edit @wording, Wording()))
+  repeals = replace(edit @repeals, [])
   if text.is_empty() { return }
 
   @law.provisions[context.owner].passages.push(@law.passages.size)
-  @law.passages.push(Passage { owner: context.owner, role: context.role, text, wordings })
+  @law.passages.push(Passage { owner: context.owner, role: context.role, text, wordings, repeals })
+}
+
+// The mark may be on the root, or on the document in it, such as <act>.
+fn is_law_removed(root: Element) -> Bool {
+  documents = root.content.count(node => node is :element(_))
+  is_removed(root)
+    or (documents == 1 and root.content.any(node => node is :element(child) and is_removed(child)))
+}
+
+// The element without whatever is repealed inside it.
+fn in_force(element: Element) -> Element {
+  var content = List<Node>()
+  for node in element.content {
+    match node {
+      :text(_) => content.push(node)
+      :element(child) => if not is_removed(child) { content.push(:element(in_force(child))) }
+    }
+  }
+
+  Element { ..element, content }
 }
 
 // How many rows or columns a cell covers, unless it's just one.

@@ -2,7 +2,7 @@ import ./citation
 import ./markup
 import ./packet
 import ./report
-import ./samples { act, define, prose, section }
+import ./samples { act, define, prose, section, see }
 
 // The elements of the law below that may be marked, each with the name that a packet gives it.
 table Spot | cited: Str {
@@ -98,4 +98,33 @@ test "the list of provisions flags each repealed heading or term that it shows" 
   )
   (mark, flag) = each(("", ""), ("status='removed'", " (has repealed words)"))
   expect citation.contents(markup.read(act(body.replace("%", mark)))) == [line + flag]
+}
+
+// The packet for section 1, on one line.
+fn report_on(body: Str) -> Text { printed(act(body), "s1").join(" ").words().list().join(" ") }
+
+test "a repealed <def> changes nothing for the law that's in force" {
+  standing =
+    section(1, prose("a working day, <term refersTo='#x'>it</term>")) + section(2, define("day"))
+  def = "<def refersTo='#x' {each("", "scope='#s1'", "scope='#gone'")}"
+  term = each("day", "days", "working day")
+  repealed = each(
+    "<p>{def} status='removed'>{term}</def></p>",
+    "<p status='removed'>{def} status='edited'>{term}</def></p>",
+    "<p>{def}><b status='removed'>{term}</b></def></p>",
+  )
+  expect report_on(standing + section(3, repealed)) == report_on(standing)
+}
+
+test "a repealed definition in a run stays apart from the others, and keeps its citation" {
+  run = section(2, "{define("day")}<p status='removed'><def>rent</def> is money</p>")
+  expect report_on(section(1, prose("day")) + run).contains("> 2 day is something > [...] Why it")
+  expect report_on(section(1, prose(see(2))) + run)
+    .contains("rent is money Marked as repealed - part of section 2. Why it")
+  expect citation.find(markup.read(act(run)), "section 2, definition of “rent”").size == 1
+}
+
+test "a repealed picture is flagged" {
+  expect report_on(section(1, prose("<img status='removed'/>")))
+    .contains("[image not shown] Marked as repealed - part of section 1.")
 }

@@ -1,5 +1,5 @@
 // Writes a packet out. The law's own words are on the lines that begin with ">".
-import ./citation { cite, cite_all, cite_exactly }
+import ./citation { cite, cite_all, cite_exactly, cite_repeal }
 import ./excerpt { Excerpt }
 import ./law { Id, Law, Use }
 import ./packet { Packet }
@@ -24,6 +24,7 @@ pub fn lines(law: Law, packet: Packet) -> List<Text> {
     why = part.provisions.flat_map(id => explained.get(id) else [])
     report.append(as_remarks([""] + wrap("[{index + 1}] ", title_of(law, part)) + [""]))
     report.append(as_quotation(part.lines(law)))
+    report.append(as_remarks(list_under("Marked as repealed", repealed(law, part))))
     report.append(as_remarks(list_under("Why it is here", why)))
   }
 
@@ -66,6 +67,10 @@ fn closing(law: Law, packet: Packet) -> List<Text> {
 fn list_under(heading: Str, items: [Text]) -> List<Text> {
   if items.is_empty() { return [] }
   ["", heading] + Set.of(items).keys().flat_map(item => wrap("- ", item))
+}
+
+fn repealed(law: Law, part: Excerpt) -> List<Text> {
+  part.repeals(law).map(repeal => "{cite_repeal(law, repeal)}.")
 }
 
 // The terms in quoted words, each with its provision.

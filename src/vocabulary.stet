@@ -1,5 +1,5 @@
 // The subset of Akoma Ntoso that's understood: what each element means for a law's structure.
-import ./xml { Node }
+import ./xml { Element, Node }
 
 pub type Treatment =
   | provision
@@ -61,6 +61,8 @@ pub fn is_aside(name: Str) -> Bool {
   name is "authorialNote" | "remark" | "del"
     or name is "quotedStructure" | "quotedText" | "embeddedStructure" | "embeddedText"
 }
+
+pub fn is_removed(element: Element) -> Bool { element.attribute("status") == "removed" }
 
 // The text as a quotation would spell it, so that a term is found there, but without any notes or
 // deleted words.
