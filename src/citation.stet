@@ -128,6 +128,13 @@ fn describe(law: Law, id: Id) -> Text {
   if law.own_text(id, :number) is none { citation } else { "{citation}: {heading}" }
 }
 
+// Whether the heading or the term that describes it has repealed words.
+fn has_repealed_name(law: Law, id: Id) -> Bool {
+  heading = law.provisions[id].passages.first_where(at => law.passages[at].role == :heading)
+  is_cited_by_repealed_term(law, id)
+    or (heading is some(at) and not law.passages[at].repeals.is_empty())
+}
+
 pub fn e_id_suffix(law: Law, id: Id) -> Text {
   law.provisions[id].e_id.map(name => " [{name}]") else ""
 }
@@ -138,7 +145,8 @@ pub fn contents(law: Law) -> List<Text> {
   for id in 0..law.provisions.size {
     if not has_label(law, id) { continue }
     indent = "  ".repeat(law.path_to(id).count(step => step != id and has_label(law, step)))
-    lines.push("{indent}{describe(law, id)}{e_id_suffix(law, id)}")
+    flag = if has_repealed_name(law, id) { " (has repealed words)" } else { "" }
+    lines.push("{indent}{describe(law, id)}{e_id_suffix(law, id)}{flag}")
   }
 
   lines

@@ -198,7 +198,7 @@ fn Reader.read_content(edit self, element: Element, context: Context) {
 
   match element.name {
     "docTitle" | "shortTitle" if context.is_own_text and @law.title is none =>
-      @law.title = words_of(element)
+      @law.title = title_from(element, context)
     "def" if context.is_own_text => @mark_definition(element, context)
     "term" => @terms.push(TermMark {
       owner: context.owner,
@@ -242,8 +242,7 @@ fn Reader.mark_definition(edit self, element: Element, context: Context) {
     @law.provisions[context.owner].term = glossary.without_quotes(words)
   }
 
-  is_repealed_inside = not words.is_empty() and words_of(in_force(element)).is_empty()
-  if context.repeal is not none or is_repealed_inside { return }
+  if is_all_repealed(element, context) { return }
   @definitions.push(DefinitionMark {
     owner: context.owner,
     words,
@@ -295,6 +294,17 @@ fn is_law_removed(root: Element) -> Bool {
   documents = root.content.count(node => node is :element(_))
   is_removed(root)
     or (documents == 1 and root.content.any(node => node is :element(child) and is_removed(child)))
+}
+
+// A law that's repealed as a whole keeps its title, since every excerpt says so.
+fn title_from(element: Element, context: Context) -> Text? {
+  if context.repeal is some(:whole(0)) { return words_of(element) }
+  if is_all_repealed(element, context) { none } else { words_of(in_force(element)) }
+}
+
+fn is_all_repealed(element: Element, context: Context) -> Bool {
+  context.repeal is not none
+    or (words_of(in_force(element)).is_empty() and not words_of(element).is_empty())
 }
 
 // The element without whatever is repealed inside it.

@@ -88,6 +88,11 @@ test "repealed words are no part of the title of a law that's in force" {
   expect markup.read(act(prose(title))).title == "Rent Act"
 }
 
+test "a law that's repealed as a whole keeps its title" {
+  source = act(prose("<docTitle>Rent Act</docTitle>")).replace("<act>", "<act status='removed'>")
+  expect markup.read(source).title == "Rent Act"
+}
+
 test "the list of provisions flags each repealed heading or term that it shows" {
   (body, line) = each(
     ("<section %><num>1</num><heading>Keys</heading></section>", "section 1: Keys"),
