@@ -181,3 +181,56 @@ test "the outermost repealed elements are named" with scenarios {
     expect run_command("- 1", input: act(body)) == CommandResult { stdout }
   })
 }
+
+test "a scope on one paragraph of two is refused" with scenarios {
+  body = """
+    <section eId='sec_1'><num>1.</num>
+      <content><p>“<def>day</def>” means any of the seven.</p></content></section>
+    <section eId='sec_2'><num>2.</num>
+      <content><p>For a reply, “<def scope='#first_p'>day</def>” means a weekday.</p></content></section>
+    <section eId='sec_3'><num>3.</num>
+      <content><p eId='first_p'>Reply in 5 days.</p><p>Leave in 30 days.</p></content></section>
+    """
+  with_tool(() => {
+    expect run_command("- 3", input: act(body))
+      == refusal(1, "the scope of “day” can't be <#first_p>: it names only part of a provision")
+  })
+}
+
+test "a scope on a provision's only paragraph is accepted" with scenarios {
+  body = """
+    <section eId='sec_1'><num>1.</num>
+      <content><p>“<def>day</def>” means any of the seven.</p></content></section>
+    <section eId='sec_2'><num>2.</num>
+      <content><p>For a reply, “<def scope='#first_p'>day</def>” means a weekday.</p></content></section>
+    <section eId='sec_3'><num>3.</num><heading>Replies</heading>
+      <content><p eId='first_p'>Reply in 5 days.</p></content></section>
+    """
+  stdout = """
+    Reading packet for section 3
+    References are followed to depth 1.
+
+    [1] section 3
+
+    > 3.  Replies
+    >     Reply in 5 days.
+
+    Why it is here
+    - section 3: you asked for it.
+
+    [2] section 2
+
+    > 2.  For a reply, “day” means a weekday.
+
+    Why it is here
+    - section 2: it defines “day” for section 3. The term is used in section 3. It
+      is narrower than section 1.
+
+    References not followed
+    - None of those that the file marks.
+
+    """
+  with_tool(() => {
+    expect run_command("- 3", input: act(body)) == CommandResult { stdout }
+  })
+}
