@@ -200,6 +200,31 @@ fn Model.text(self, id: Int) -> List<(Int, Text)> {
   pieces
 }
 
+// An unnumbered definition's eId is on its first <p>, which may not have all its words.
+fn Model.is_partial(self, pick: Pick) -> Bool {
+  id = @picked(pick)
+  @nodes[id].kind == :definition and @text(id).size > 1
+}
+
+pub fn Model.is_refused(self) -> Bool {
+  @ids()
+    .any(id => @defines(id) is not none and @nodes[id].sketch.scope.any(pick => @is_partial(pick)))
+}
+
+// The same law, with each scope on part of a definition moved to the glossary around it.
+pub fn Model.mended(self) -> Model {
+  var nodes = @nodes
+  for edit node in nodes {
+    for edit pick in node.sketch.scope {
+      if @is_partial(pick) {
+        pick = @nodes[@picked(pick)].around.last() else panic("it's in a glossary")
+      }
+    }
+  }
+
+  Model { nodes }
+}
+
 // The law is wider than any list of its provisions, as a provision is than a list of its children.
 const the_law_itself = -1
 

@@ -1,3 +1,4 @@
+import ./glossary { BadScope }
 import ./markup
 import ./model { Expected, Model, Quotation, Removals, Sketch }
 import ./samples { act, define, prose, section, see }
@@ -141,7 +142,9 @@ test "what's printed matches the model, whatever is repealed" (
   expect_packets_of(Model(sketches, removals), depth)
 }
 
-fn expect_packets_of(sample: Model, depth: Depth) {
+fn expect_packets_of(drawn: Model, depth: Depth) {
+  if drawn.is_refused() { expect markup.read(act(drawn.xml())) fails BadScope { .. } }
+  sample = if drawn.is_refused() { drawn.mended() } else { drawn }
   law = markup.read(act(sample.xml()))
   for requested in sample.ids() {
     report = lines(law, packet.assemble(law, law.with_e_id("p{requested}")[0], depth))

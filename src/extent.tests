@@ -1,0 +1,85 @@
+import ./glossary { BadScope }
+import ./markup
+import ./samples { act, define, prose, section }
+
+const element_names: List<Text> = [
+  "section", "num", "heading", "content", "intro", "p", "blockList", "item", "table", "tr", "th",
+  "td", "remark", "span",
+]
+
+type NameIndex = Int where 0 <= it < element_names.size
+type Step = open(NameIndex) | close | word | filled(NameIndex) | space | picture
+type Steps = List<Step> where it.size <= 5
+
+// Each word is a marked use of one term. Those in the element whose eId is "it" begin with "in".
+fn written(before: Steps, name: NameIndex, after: Steps) -> Text {
+  var xml = "", open = List<(Text, Bool)>()
+  for at, step in before + [:open(name)] + after {
+    side = if open.any(element => element.1) { "in" } else { "out" }
+    word = " <term refersTo='#x'>{side}{at}</term> "
+    match step {
+      :open(index) => {
+        xml.add("<{element_names[index]} {if at == before.size { "eId='it'" } else { "" }}>")
+        open.push((element_names[index], at == before.size))
+      }
+      :close => if open.pop() is some(element) { xml.add("</{element.0}>") }
+      :word => xml.add(word)
+      :filled(index) => xml.add("<{element_names[index]}>{word}</{element_names[index]}>")
+      :space => xml.add("\n&#160;")
+      :picture => xml.add("<img/>")
+    }
+  }
+
+  for element in reverse open { xml.add("</{element.0}>") }
+  xml
+}
+
+test "a scope reaches only the words that it holds, or is refused" (
+  before: Steps,
+  name: NameIndex,
+  after: Steps,
+) {
+  body = section(1, written(before, name, after))
+  plain = markup.read(act(body))
+  id = plain.with_e_id("it")[0]
+  left_out = plain.passages.filter(passage => {
+    plain.provisions[id].span.has(passage.owner) and passage.text.contains("out")
+  })
+
+  scoped = act(body + section(2, prose("<def refersTo='#x' scope='#it'>day</def>")))
+  if left_out.any(passage => passage.owner != id or passage.role == :prose) {
+    expect markup.read(scoped) fails BadScope { words: "day", href: "#it", .. }
+    return
+  }
+
+  law = markup.read(scoped)
+  for passage in law.passages {
+    for use in law.provisions[passage.owner].uses {
+      if not passage.text.replace("]", "").words().has(use.words) { continue }
+      if use.words.starts_with("out") {
+        expect use.definitions.is_empty()
+      } else if passage.owner != id or passage.role == :prose or law.provisions[id].e_id == "it" {
+        expect use.definitions == [0]
+      }
+    }
+  }
+}
+
+test "a marked term in a heading gets a definition only if its scope holds the heading" {
+  (scope, is_defined) = each(("#p", false), ("#s1", true), ("#p #s1", true), ("#part #p", true))
+  inside = section(1, "<heading><term>Days</term></heading><p eId='p'>Reply soon.</p>")
+  law = markup.read(act("<part eId='part'>{inside}</part>" + section(2, define("day", scope))))
+  expect law.provisions[law.with_e_id("s1")[0]].uses.map(use => use.definitions.size > 0)
+    == [is_defined]
+}
+
+test "a row that can't be quoted by itself can be referred to, but can't be a scope" {
+  rows = "<tr eId='row'><td rowspan='2'>Flat</td><td>£5</td></tr><tr><td>£9</td></tr>"
+  body = section(1, prose("<ref href='#row'/>")) + section(2, "<table eId='fees'>{rows}</table>")
+  law = markup.read(act(body))
+  expect law.provisions[law.with_e_id("s1")[0]].targets() == law.with_e_id("fees")
+  expect markup.read(act(body + section(3, define("flat", "#s1 #row")))) fails BadScope {
+    href: "#row",
+    ..,
+  }
+}
