@@ -4,7 +4,6 @@
 - **How is a scope marked?** SPEC.md speaks of a "marked scope", but Akoma Ntoso has no markup for one. We read a `scope="#part_2 #sec_9"` attribute, on the `<def>` or on the nearest element around it. Words such as "In this Part" are quoted, but not interpreted. A definition with no mark applies to the whole law, and the packet says that this was assumed.
 - **Which is narrower, when two scopes overlap and neither holds the other?** We call them equal competitors, and show both. A Part, or the whole law, is wider than any list of provisions inside it, even a complete one.
 - **Does a local meaning reach into a general definition?** Say that "tenant" is defined for the whole law by the word "dwelling", which Part 3 redefines. We read that definition with the general meaning of "dwelling". Part 3's is shown only if quoted words that stand in Part 3, or define something for it, use the word.
-- **Should a scope on one paragraph reach only that paragraph?** If it names a `p`, or a row of a table whose cells span rows, we widen it to the provision around that. So it can displace the general meaning in the next paragraph. We could refuse such a law instead.
 - **Which spellings are the same term?** "Sub-tenant" and "subtenant" aren't, nor are `CO<sub>2</sub>` and "CO2", and headings aren't searched. Joining them would find more, but would also take "re-lease" for "release".
 - **When it isn't plain how to divide a run of unnumbered definitions, is it better to quote them all?** We do, since a wrong cut hides an introduction or an exception. That can make a packet long. We go by capitals and punctuation, so an unusual style can still be cut wrongly.
 - **Should a citation name its Chapter where section numbers restart?** It doesn't, so two provisions can both be "section 1". Only their eIds and their excerpts' titles tell them apart.
@@ -18,6 +17,7 @@
 6. References are followed as deep as I asked and no deeper, and each one that wasn't followed is listed.
 7. A repealed definition is never chosen, and never hides or ties with one in force.
 8. I'm never shown repealed words without being told so.
+9. A definition is never applied to words that its marked scope leaves out, except to the words of other definitions, as below.
 
 ## Other rules
 - Definitions cost no depth, so those of the terms inside a definition are included too. A reference costs one wherever it's quoted, even in a definition or in introductory words.
@@ -25,7 +25,7 @@
 - Only an address that begins with `#` is followed. Links (`a`), `componentRef`, `documentRef`, `affectedDocument` and `relatedDocument` count as references.
 - Scope is judged where the word stands. The words of a definition are also read with any definition that covers all of its scope, so definitions for Part 3 use one another even if they stand in section 2. Words that are in several definitions, side by side or one inside another, are read once for each.
 - A scope that names a missing or repeated eId makes the whole law unusable, since guessing could show the wrong meaning. A reference to one is only listed.
-- An eId on something that isn't a provision, such as a `p`, stands for the provision around it.
+- An eId on something that isn't a provision, such as a `p`, stands for the provision around it. As a scope, it has to hold all that provision's words but its number and heading, or the law is refused. Notes, deleted words and punctuation count as words, and pictures don't. An entry in a run of definitions counts as a provision, and a row of a table whose cells span rows doesn't.
 - Terms match as whole words, whatever their case, with a hyphen or a space between them, and in the English singular or plural. src/lexicon.stet lists the plurals that are known. Other forms, such as "employed" for "employ", need a `<term>`. Numbers and headings are searched only for marked terms.
 - Notes and deleted words are no part of a term, a citation, the law's title or a reference's name. A subscript or a superscript is.
 - A term inside a longer one that applies, as "day" is in "working day", isn't a use of its own, unless it's in a note that interrupts the longer one. The words of a marked `<term>` are searched too, so "business day", marked as "working day", also brings in "day".

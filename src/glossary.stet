@@ -169,7 +169,7 @@ fn read_scope(law: Law, words: Str, mark: Str?) -> Scope {
   hrefs = mark else return Scope { spans: [law.provisions[0].span] }
   if hrefs.is_blank() { fail BadScope { words, href: hrefs, problem: :missing } }
 
-  ids = hrefs.words().map(href => references.locate(law, href) catch problem {
+  ids = hrefs.words().map(href => references.locate_scope(law, href) catch problem {
     fail BadScope { words, href, problem }
   })
 

@@ -1,4 +1,5 @@
 // A law as a tree of provisions, and the passages of text that belong to them.
+import ./extent { Extent }
 import ./lexicon { Occurrence, Term }
 import ./scope { Scope }
 
@@ -51,6 +52,7 @@ pub table BadAddress | message: Str {
   missing            | "it names no provision of this law"
   ambiguous          | "several provisions have that eId"
   backward           | "the range ends before it starts"
+  partial            | "it names only part of a provision"
 }
 
 pub type Role = number | heading | prose
@@ -92,6 +94,7 @@ pub data Law {
   definitions: List<Definition> = [],
   // The provisions that each eId names. There are several only if the file repeats the eId.
   e_ids: Map<Text, List<Id>> = Map(),
+  extents: Map<Text, Extent> = Map(),  // how much of its provision each eId's element holds
 }
 
 // Whether each provision lists all the passages that it owns, and all the provisions under it.

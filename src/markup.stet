@@ -1,6 +1,7 @@
 // Reads a Law from Akoma Ntoso.
 import unicode
 import ./definition_list
+import ./extent { Anchor, Piece }
 import ./glossary { DefinitionMark, TermMark }
 import ./law { Id, Law, Passage, Provision, Repeal, Role, Span, Wording }
 import ./references { ReferenceMark }
@@ -27,6 +28,7 @@ pub fn read(source: [u8]) -> Law {
     law.provisions[mark.owner].references.push(reference)
   }
 
+  law.extents = extent.measure(law, reader.anchors, reader.pieces)
   glossary.link(edit law, reader.definitions, reader.terms)
   law
 }
@@ -41,6 +43,8 @@ type Reader {
   references: List<ReferenceMark> = [],
   definitions: List<DefinitionMark> = [],
   terms: List<TermMark> = [],
+  anchors: List<Anchor> = [],
+  pieces: List<Piece> = [],
 }
   claim @law.definitions.is_empty() and @law.lists_everything()
 
@@ -181,6 +185,7 @@ fn Reader.add(edit self, text: Str, is_name: Bool = false) {
 fn Reader.add_words(edit self, text: Str, context: Context) {
   @add(text, context.is_in_def)
   if unicode.trim(text).is_empty() { return }
+  @pieces.push(Piece { owner: context.owner, role: context.role })
   if context.repeal is some(repeal) { @repeals.push_unique(repeal) }
 }
 
@@ -214,9 +219,13 @@ fn Reader.read_content(edit self, element: Element, context: Context) {
     else => {}
   }
 
+  first = @pieces.size
   @add_words(element.attribute("startQuote") else "", context)
   @read_children(element, context)
   @add_words(element.attribute("endQuote") else "", context)
+  if e_id_of(element) is some(e_id) {
+    @anchors.push(Anchor { e_id, owner: context.owner, first, end: @pieces.size })
+  }
 }
 
 fn Reader.read_children(edit self, element: Element, context: Context) {

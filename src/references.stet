@@ -34,12 +34,22 @@ fn targets_of(law: Law, mark: ReferenceMark) -> List<Id> {
   targets
 }
 
-pub fn locate(law: Law, href: Str) -> Id {
-  if href.is_blank() { fail BadAddress.missing }
-  e_id = href.trim().strip_prefix("#") else fail BadAddress.outside
-  match law.with_e_id(e_id) {
+// A reference to part of a provision is to all of it, but a scope can't be widened like that.
+pub fn locate_scope(law: Law, href: Str) -> Id {
+  id = locate(law, href)
+  if law.extents[e_id_in(href)] == :partial { fail BadAddress.partial }
+  id
+}
+
+fn locate(law: Law, href: Str) -> Id {
+  match law.with_e_id(e_id_in(href)) {
     [id] => id
     [] => fail BadAddress.missing
     else => fail BadAddress.ambiguous
   }
+}
+
+fn e_id_in(href: Str) -> Str {
+  if href.is_blank() { fail BadAddress.missing }
+  href.trim().strip_prefix("#") else fail BadAddress.outside
 }
