@@ -25,7 +25,7 @@
 - Only an address that begins with `#` is followed. Links (`a`), `componentRef`, `documentRef`, `affectedDocument` and `relatedDocument` count as references.
 - Scope is judged where the word stands. The words of a definition are also read with any definition that covers all of its scope, so definitions for Part 3 use one another even if they stand in section 2. Words that are in several definitions, side by side or one inside another, are read once for each.
 - A scope that names a missing or repeated eId makes the whole law unusable, since guessing could show the wrong meaning. A reference to one is only listed.
-- An eId on something that isn't a provision, such as a `p`, stands for the provision around it. As a scope, it has to hold all that provision's words but its number and heading, or the law is refused. Notes, deleted words and punctuation count as words, and pictures don't. An entry in a run of definitions counts as a provision, and a row of a table whose cells span rows doesn't.
+- An eId on something that isn't a provision, such as a `p`, stands for the provision around it. As a scope, it has to hold all that provision's words but its number and heading, or the law is refused. It then counts as that provision, but doesn't reach a marked term in the number or heading. Notes, deleted words and punctuation count as words, and pictures don't. An entry in a run of definitions counts as a provision, and a row of a table whose cells span rows doesn't.
 - Terms match as whole words, whatever their case, with a hyphen or a space between them, and in the English singular or plural. src/lexicon.stet lists the plurals that are known. Other forms, such as "employed" for "employ", need a `<term>`. Numbers and headings are searched only for marked terms.
 - Notes and deleted words are no part of a term, a citation, the law's title or a reference's name. A subscript or a superscript is.
 - A term inside a longer one that applies, as "day" is in "working day", isn't a use of its own, unless it's in a note that interrupts the longer one. The words of a marked `<term>` are searched too, so "business day", marked as "working day", also brings in "day".

@@ -7,7 +7,7 @@ import ./references
 import ./scope { Place, Scope }
 
 // A <term> and a <def> as the file marks them. `concept` is the refersTo attribute.
-pub data TermMark { owner: Id, words: Text, concept: Text? }
+pub data TermMark { owner: Id, words: Text, concept: Text?, is_in_heading: Bool }
 pub data DefinitionMark { owner: Id, words: Text, concept: Text?, scope: Text? }
 
 pub data BadScope { words: Text, href: Text, problem: BadAddress }
@@ -25,15 +25,23 @@ spec fn are_places_of(law: Law, id: Int, places: [Place]) -> Bool {
   every place: Place { places.has(place) == is_place_of(law, id, place) }
 }
 
+// The places are those of a provision's prose. Each use says whether it's in the heading instead.
 spec fn are_right(uses: [Use], places: [Place], all: [Definition]) -> Bool {
   every use in uses {
-    any place in places { is_right_choice(use.definitions, use.terms, place, all) }
+    any place in places {
+      is_right_choice(
+        use.definitions,
+        use.terms,
+        Place { ..place, is_in_heading: use.is_in_heading },
+        all,
+      )
+    }
   }
 }
 
 // What's inside a definition is read for all that the definition is made for.
 spec fn is_place_of(law: Law, id: Int, place: Place) -> Bool {
-  place.provision == id and match place.defines_for {
+  place.provision == id and not place.is_in_heading and match place.defines_for {
     none => every reach: Scope { not is_defining_for(law, id, reach) }
     some(reach) => is_defining_for(law, id, reach)
   }
@@ -169,11 +177,17 @@ fn read_scope(law: Law, words: Str, mark: Str?) -> Scope {
   hrefs = mark else return Scope { spans: [law.provisions[0].span] }
   if hrefs.is_blank() { fail BadScope { words, href: hrefs, problem: :missing } }
 
-  ids = hrefs.words().map(href => references.locate_scope(law, href) catch problem {
+  named = hrefs.words().map(href => references.locate_scope(law, href) catch problem {
     fail BadScope { words, href, problem }
   })
 
-  Scope { spans: ids.sorted().map(id => law.provisions[id].span) }
+  ids = named.map(((id, _)) => id).sorted()
+  spans = ids.map(id => law.provisions[id].span)
+  headings_left_out = named
+    .filter(((_, held)) => held == :without_heading)
+    .map(((id, _)) => id)
+    .filter(id => not named.has((id, :whole)) and not spans.any(span => span.first < id < span.end))
+  Scope { spans, headings_left_out }
 }
 
 // The places of each provision. Its words are read once for each scope that they define a term for.
@@ -254,7 +268,9 @@ fn Glossary.marked_uses(
 
     competitors = pools.get_or_insert_by(terms, () => @pool(law, terms))
     for place in places {
-      uses.push(Use { words: mark.words, terms, definitions: competitors.chosen_at(place) })
+      is_in_heading = mark.is_in_heading
+      definitions = competitors.chosen_at(Place { ..place, is_in_heading })
+      uses.push(Use { words: mark.words, terms, definitions, is_in_heading })
     }
   }
 
@@ -274,6 +290,7 @@ fn Glossary.uses_at(self, law: Law, place: Place) -> List<Use> {
   proved require @indexes(law.definitions)
   claim every use in result {
     is_right_choice(use.definitions, use.terms, place, law.definitions)
+      and use.is_in_heading == place.is_in_heading
   }
 
   var uses = List<Use>(), choices = Choices()
@@ -302,6 +319,7 @@ fn Glossary.uses_in(
   claim are_choices_at(choices, place, law.definitions)
   claim every found in result {
     is_right_choice(found.1.definitions, found.1.terms, place, law.definitions)
+      and found.1.is_in_heading == place.is_in_heading
   }
 
   var occurrences = @lexicon.find_in(text), uses = List<(Occurrence, Use)>()
@@ -317,7 +335,9 @@ fn Glossary.uses_in(
     if not definitions.is_empty() {
       open.push(occurrence)
       words = text[occurrence.start..occurrence.end]
-      uses.push((occurrence, Use { words, terms: [term], definitions }))
+      uses.push(
+        (occurrence, Use { words, terms: [term], definitions, is_in_heading: place.is_in_heading })
+      )
     }
   }
 

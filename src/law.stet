@@ -37,6 +37,7 @@ pub data Use {
   words: Text,
   terms: List<Term>,
   definitions: List<Size>,  // the positions in Law.definitions of those chosen for it
+  is_in_heading: Bool,
 }
 
 // The provisions that its own words refer to.

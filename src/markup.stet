@@ -209,6 +209,7 @@ fn Reader.read_content(edit self, element: Element, context: Context) {
       owner: context.owner,
       words: words_of(element),
       concept: element.attribute("refersTo"),
+      is_in_heading: context.role != :prose,
     })
     "ref" | "a" | "documentRef" | "affectedDocument" | "relatedDocument" =>
       @mark_reference(element, "href", context)

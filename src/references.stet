@@ -1,4 +1,5 @@
 // Works out which provisions a reference points to.
+import ./extent { Extent }
 import ./law { BadAddress, Id, Law, Reference }
 
 // A reference as the file marks it. One with `up_to` is to a range of provisions.
@@ -35,10 +36,11 @@ fn targets_of(law: Law, mark: ReferenceMark) -> List<Id> {
 }
 
 // A reference to part of a provision is to all of it, but a scope can't be widened like that.
-pub fn locate_scope(law: Law, href: Str) -> Id {
+pub fn locate_scope(law: Law, href: Str) -> (Id, Extent) {
   id = locate(law, href)
-  if law.extents[e_id_in(href)] == :partial { fail BadAddress.partial }
-  id
+  held = law.extents[e_id_in(href)]
+  if held == :partial { fail BadAddress.partial }
+  (id, held)
 }
 
 fn locate(law: Law, href: Str) -> Id {

@@ -1,11 +1,12 @@
 // Chooses among the definitions of one term, by their scopes.
 import ./law { Id, Span }
 
-// The provisions for which a definition is made.
-pub data Scope { spans: List<Span> }
+// The provisions for which a definition is made. If it names a provision's only paragraph, it
+// leaves out that provision's heading. Here a heading includes the number.
+pub data Scope { spans: List<Span>, headings_left_out: List<Id> = [] }
 
 // Where a word stands. If it's in a definition, `defines_for` is that definition's scope.
-pub data Place { provision: Id, defines_for: Scope? = none }
+pub data Place { provision: Id, defines_for: Scope? = none, is_in_heading: Bool = false }
 
 // The claims judge a scope only by the provisions that it reaches, and share nothing with the code.
 pub spec fn reaches(scope: Scope, id: Id) -> Bool {
@@ -24,7 +25,8 @@ pub spec fn is_narrower(scope: Scope, other: Scope) -> Bool {
 }
 
 pub spec fn applies(scope: Scope, place: Place) -> Bool {
-  reaches(scope, place.provision)
+  (reaches(scope, place.provision)
+      and not (place.is_in_heading and scope.headings_left_out.has(place.provision)))
     or (place.defines_for is some(made_for) and is_within(made_for, scope))
 }
 
@@ -78,7 +80,9 @@ pub fn Scope.is_narrower_than(self, other: Scope) -> Bool {
 fn Scope.applies_at(self, place: Place) -> Bool {
   claim result == applies(self, place)
 
-  @has(place.provision) or (place.defines_for is some(scope) and @covers(scope))
+  is_left_out = place.is_in_heading and @headings_left_out.has(place.provision)
+  (@has(place.provision) and not is_left_out)
+    or (place.defines_for is some(scope) and @covers(scope))
 }
 
 // The positions of the scopes that apply, leaving out each that has a narrower competitor.
