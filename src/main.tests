@@ -234,3 +234,43 @@ test "a scope on a provision's only paragraph is accepted" with scenarios {
     expect run_command("- 3", input: act(body)) == CommandResult { stdout }
   })
 }
+
+test "a table of definitions may have row headings" with scenarios {
+  body = """
+    <section eId='sec_1'><num>1.</num><content><table scope='#sec_2'>
+    <tr><th scope='col'>Term</th><th scope='col'>Meaning</th></tr>
+    <tr><th scope='row'><p><def>rent</def></p></th><td><p>any sum paid for a home</p></td></tr>
+    <tr><th scope='row'><p><def>fee</def></p></th><td><p>any other sum</p></td></tr>
+    </table></content></section>
+    <section eId='sec_2'><num>2.</num><content><p>Rent is due monthly.</p></content></section>
+    """
+  stdout = """
+    Reading packet for section 2
+    References are followed to depth 1.
+
+    [1] section 2
+
+    > 2.  Rent is due monthly.
+
+    Why it is here
+    - section 2: you asked for it.
+
+    [2] section 1
+
+    > 1.  | Term | Meaning |
+    >     | rent | any sum paid for a home |
+    >     [...]
+
+    Why it is here
+    - part of section 1: its words introduce or complete what is quoted from it.
+    - section 1, definition of “rent”: it defines “rent” for section 2. The term
+      is used in section 2.
+
+    References not followed
+    - None of those that the file marks.
+
+    """
+  with_tool(() => {
+    expect run_command("- 2", input: act(body)) == CommandResult { stdout }
+  })
+}
