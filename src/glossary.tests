@@ -182,3 +182,25 @@ test "words that are in two definitions get the meanings that each would give th
   (around, beside) = each(("", pitch + berth), (pitch, berth), (pitch + berth, ""))
   expect Set.of(chosen("{beside} a home", others, intro: around)) == Set.of(alone)
 }
+
+test "a cell's direction has no effect on which mark applies" {
+  cell = each("th", "td")
+  direction = "{each("", "html:")}scope='{each("row", "col", "rowgroup", "colgroup")}'"
+  table = "<table xmlns:x='urn:x' xmlns:html='urn:html' %1><tr eId='entry' %2>"
+    + "<{cell} %3 {direction} %4><def %5>day</def></{cell}><td>24 hours</td></tr></table>"
+
+  (spot, scope) = (each(0..=5), each("#s1", "#s2"))  // At spot 0, there's no mark.
+  var marked = table.replace("%{spot}", "x:scope='{scope}'")
+  for other in 1..=5 { marked = marked.replace("%{other}", "") }
+  expect chosen("day", section(2, marked)).has("entry") == (spot == 0 or scope == "#s1")
+}
+
+test "only a direction on a cell is ignored" {
+  expect chosen("day", section(2, "<tr eId='entry'><td scope='#s2'>{define("day")}</td></tr>"))
+    .is_empty()
+  (name, scope) = each(("td", "rows"), ("th", ""), ("tr", "row"), ("p", "col"))
+  expect chosen(
+    "day",
+    section(2, "<{name} scope='{scope}'><def>day</def></{name}>"),
+  ) fails BadScope { .. }
+}
