@@ -31,7 +31,7 @@ It exits with 1 if the law can't be used or the name doesn't fit exactly one pro
 | `part`, `section`, `blockList`, `item`, `attachment` and the like | A provision. src/vocabulary.stet lists them. |
 | `intro`, `listIntroduction`, `wrapUp`, a `p` beside a list, a row of `th` | Words that come with any item or row that's quoted |
 | `<def>day</def>` | Defines a term, which is then found in the text without further markup |
-| `scope="#part_2 #sec_9"`, on a `def` or an element around it | Where the definition applies. **With no mark it applies to the whole law,** even if it says "In this Part". This attribute is our addition to Akoma Ntoso, and may be in any namespace. A scope that names only some of a provision's words, such as one `p` of two, gets the law refused. |
+| `scope="#part_2 #sec_9"`, on a `def` or an element around it | Where the definition applies. **With no mark it applies to the whole law,** even if it says "In this Part". This attribute is our addition to Akoma Ntoso, and may be in any namespace. A scope that names only some of a provision's words, such as one `p` of two, gets the law refused. On a table's cell, `row`, `col`, `rowgroup` and `colgroup` are no mark, so the nearest other one applies. |
 | `<term refersTo="#x">` | Uses the term whose `def` has the same `refersTo`, whatever the words |
 | `<ref href="#sec_4">`, `<rref from="#sec_4" upTo="#sec_6">` | A reference. **One that isn't marked is neither followed nor listed.** |
 | `status="removed"` | Repeals the element's words, and all inside it. A repealed `def` defines nothing. Repealed provisions can still be asked for and followed, and an excerpt that shows their words lists them under "Marked as repealed". **Other statuses, and dates, are ignored.** |

@@ -16,7 +16,7 @@ class EventRecorder:
 
     def start(self, name, attributes):
         # Where two have the same local name, the one with no namespace is Akoma Ntoso's own.
-        attributes = {
+        attributes = attributes | {
             local_name(key): attributes.get(local_name(key), value)
             for key, value in attributes.items()
         }

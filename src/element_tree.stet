@@ -1,6 +1,6 @@
 // Parses XML with Python's xml.etree.ElementTree. element_tree.py answers the port.
 
-// Names come without their namespaces.
+// Names come without their namespaces. An attribute that has one is also under "{namespace}name".
 pub data Tag { name: Text, attributes: Map<Text, Text> }
 
 // A document crosses as a flat list, so that deep nesting can't exhaust Python's stack.

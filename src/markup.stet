@@ -5,7 +5,7 @@ import ./extent { Anchor, Piece }
 import ./glossary { DefinitionMark, TermMark }
 import ./law { Id, Law, Passage, Provision, Repeal, Role, Span, Wording }
 import ./references { ReferenceMark }
-import ./vocabulary { is_aside, is_removed, treatment_of, wording_of }
+import ./vocabulary { is_aside, is_removed, scope_mark, treatment_of, wording_of }
 import ./xml { Element, Node }
 
 pub data NotAkomaNtoso { root: Text }
@@ -53,7 +53,7 @@ type Context {
   owner: Id,
   role: Role = :prose,
   is_inline: Bool = false,   // In a note or a table's row, everything stays in one passage.
-  scope: Text? = none,       // the nearest `scope` attribute
+  scope: Text? = none,       // the nearest mark of a scope
   is_own_text: Bool = true,  // It isn't in a note, a deletion or a quotation from another law.
   is_in_def: Bool = false,
   are_rows_joined: Bool = false,  // Rows that may share a cell can't be quoted apart.
@@ -64,7 +64,7 @@ fn Context.inside(self, element: Element) -> Context {
   is_own_text = @is_own_text and not is_aside(element.name)
   Context {
     ..self,
-    scope: element.attribute("scope") else @scope,
+    scope: scope_mark(element) else @scope,
     is_own_text,
     is_in_def: is_own_text and (@is_in_def or element.name == "def"),
     are_rows_joined: if element.name == "table" { joins_rows(element) } else { @are_rows_joined },

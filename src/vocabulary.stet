@@ -62,6 +62,13 @@ pub fn is_aside(name: Str) -> Bool {
     or name is "quotedStructure" | "quotedText" | "embeddedStructure" | "embeddedText"
 }
 
+// On a table's cell, HTML's own `scope` says which cells it's the heading of.
+pub fn scope_mark(element: Element) -> Text? {
+  try element.values_of("scope").first_where(value => {
+    not (treatment_of(element.name) is :cell and value is "row" | "col" | "rowgroup" | "colgroup")
+  })
+}
+
 pub fn is_removed(element: Element) -> Bool { element.attribute("status") == "removed" }
 
 // The text as a quotation would spell it, so that a term is found there, but without any notes or

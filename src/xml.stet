@@ -29,6 +29,17 @@ pub fn parse(source: [u8]) -> Element {
 
 pub fn Element.attribute(self, name: Str) -> Str? { try @attributes.get(name) }
 
+// The attribute's value, and then those that it hides in other namespaces.
+pub fn Element.values_of(self, name: Str) -> List<Text> {
+  first = @attribute(name) else return []
+  var values: List<Text> = [first]
+  for key, value in @attributes {
+    if key.cut_last('}').1 == name { values.push_unique(value) }
+  }
+
+  values
+}
+
 pub fn Element.has_child(self, name: Str) -> Bool {
   @content.any(node => node is :element(child) and child.name == name)
 }
