@@ -274,3 +274,81 @@ test "a table of definitions may have row headings" with scenarios {
     expect run_command("- 2", input: act(body)) == CommandResult { stdout }
   })
 }
+
+const two_chapters = """
+  <chapter><num>Chapter 1</num><heading>Homes</heading>
+  <section><num>1.</num><content><p>“<def>rent</def>” means any sum paid.</p></content></section>
+  <section><num>2.</num><content><p>A home must be dry.</p></content></section>
+  </chapter>
+  <chapter><num>Chapter 2</num><heading>Shops</heading>
+  <section><num>1.</num><content><p>“<def>rent</def>” includes a fee.</p></content></section>
+  <section><num>2.</num><content><p>Rent is due monthly.</p></content></section>
+  <section><num>3.</num><content><p>A shop must be lit.</p></content></section>
+  </chapter>
+  """
+
+test "where numbers restart, a packet names each section's Chapter" with scenarios {
+  stdout = """
+    Reading packet for Chapter 2, section 2
+    References are followed to depth 1.
+
+    [1] Chapter 2, section 2 (under Chapter 2 Shops)
+
+    > 2.  Rent is due monthly.
+
+    Why it is here
+    - Chapter 2, section 2: you asked for it.
+
+    [2] Chapter 1, section 1 (under Chapter 1 Homes)
+
+    > 1.  “rent” means any sum paid.
+
+    Why it is here
+    - Chapter 1, section 1: it defines “rent” for the whole law (no scope is
+      marked). It ties for the uses listed under “Competing definitions”.
+
+    [3] Chapter 2, section 1 (under Chapter 2 Shops)
+
+    > 1.  “rent” includes a fee.
+
+    Why it is here
+    - Chapter 2, section 1: it defines “rent” for the whole law (no scope is
+      marked). It ties for the uses listed under “Competing definitions”.
+
+    Competing definitions
+    - “rent”, in Chapter 2, section 2: 2 definitions apply, and none is narrower
+      than another. They are quoted from Chapter 1, section 1; Chapter 2, section
+      1.
+
+    References not followed
+    - None of those that the file marks.
+
+    """
+  with_tool(() => {
+    expect run_command("- 'Chapter 2, section 2'", input: act(two_chapters))
+      == CommandResult { stdout }
+  })
+}
+
+test "the list names a section's Chapter only where its number repeats" with scenarios {
+  stdout = """
+    Chapter 1: Homes
+      Chapter 1, section 1
+      Chapter 1, section 2
+    Chapter 2: Shops
+      Chapter 2, section 1
+      Chapter 2, section 2
+      section 3
+
+    """
+  with_tool(() => {
+    expect run_command("-", input: act(two_chapters)) == CommandResult { stdout }
+  })
+}
+
+test "a number that repeats is answered with names that can be asked for" with scenarios {
+  with_tool(() => {
+    expect run_command("- 1", input: act(two_chapters))
+      == refusal(1, "“1” could be Chapter 1, section 1 or Chapter 2, section 1")
+  })
+}
