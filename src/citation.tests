@@ -108,3 +108,96 @@ test "a citation's first word may be left out unless it names a Part or a Schedu
   (name, e_id) = each(("1", "1st"), ("1.", "1st"), ("1(a)", "2nd"))
   expect find(law, name) == if is_optional { law.with_e_id(e_id) } else { [] }
 }
+
+type Grouping = Int where 0 <= it <= 2  // A Part's or a Chapter's number, or 0 to be in none.
+type Kind = section | article
+type Item = a | b
+
+table Number | written: Str | cited: Str {
+  one        | "1"          | "1"
+  dotted     | "1."         | "1"
+  two        | "2"          | "2"
+  bracketed  | "(3)"        | "(3)"
+}
+
+// A section with one item in it.
+type Entry { in_part: Grouping, in_chapter: Grouping, kind: Kind, number: Number, item: Item }
+type Entries = List<Entry> where it.size <= 6
+
+fn grouped(kind: Str, number: Int, inside: Str) -> Text {
+  if number == 0 { inside } else { "<{kind}><num>{number}</num>{inside}</{kind}>" }
+}
+
+// Entry 3 has the eId "e3", and its item has "e3(a)" or "e3(b)".
+fn law_of(entries: Entries) -> Law {
+  parts = List.filled_by(3, in_part => {
+    chapters = List.filled_by(3, in_chapter => {
+      var xml = ""
+      for at, entry in entries {
+        if (entry.in_part, entry.in_chapter) != (in_part, in_chapter) { continue }
+        xml.add("<{entry.kind} eId='e{at}'><num>{entry.number.written}</num>")
+        xml.add("<point eId='e{at}({entry.item})'><num>({entry.item})</num></point></{entry.kind}>")
+      }
+
+      grouped("chapter", in_chapter, xml)
+    })
+
+    grouped("part", in_part, chapters.join(""))
+  })
+
+  markup.read(act(parts.join("")))
+}
+
+// The ways to name a provision: "1(a)", "section 1(a)" and "part 2, section 1(a)".
+type Names { id: Id, bare: Text, short: Text, long: Text, cited: Text }
+
+fn names_in(law: Law, entries: Entries) -> List<Names> {
+  var names = List<Names>()
+  for at, entry in entries {
+    is_shared = entries.any(other => {
+      (other.kind, other.number.cited) == (entry.kind, entry.number.cited)
+        and (other.in_part, other.in_chapter) != (entry.in_part, entry.in_chapter)
+    })
+
+    for item in ["", "({entry.item})"] {
+      bare = entry.number.cited + item
+      short = "{entry.kind} {bare}"
+      var long = short
+      if entry.in_chapter > 0 { long = "chapter {entry.in_chapter}, {long}" }
+      if entry.in_part > 0 { long = "part {entry.in_part}, {long}" }
+      id = law.with_e_id("e{at}{item}")[0]
+      names.push(Names { id, bare, short, long, cited: if is_shared { long } else { short } })
+    }
+  }
+
+  names.sorted_by(each => each.id)
+}
+
+test "a citation names its groupings just where it's shared, and each name finds what it fits" (
+  entries: Entries,
+) {
+  law = law_of(entries)
+  all = names_in(law, entries)
+  for names in all {
+    expect cite(law, names.id) == names.cited
+    for name in [names.bare, names.short, names.long] {
+      var fits = all.filter(other => other.cited == name)
+      if fits.is_empty() {
+        fits = all.filter(other => [other.bare, other.short, other.long].has(name))
+      }
+
+      expect find(law, name) == fits.map(other => other.id)
+    }
+  }
+}
+
+test "citations are shared if they differ only in case or spacing" {
+  (first, second) = each(("1", "SECTION 1."), ("§1", "§ 1"))
+  law = markup.read(
+    act(
+      grouped("part", 1, "<section eId='s'><num>{first}</num></section>")
+        + grouped("part", 2, "<section><num>{second}</num></section>")
+    )
+  )
+  expect find(law, cite(law, law.with_e_id("s")[0])) == law.with_e_id("s")
+}
