@@ -6,7 +6,6 @@
 - **Does a local meaning reach into a general definition?** Say that "tenant" is defined for the whole law by the word "dwelling", which Part 3 redefines. We read that definition with the general meaning of "dwelling". Part 3's is shown only if quoted words that stand in Part 3, or define something for it, use the word.
 - **Which spellings are the same term?** "Sub-tenant" and "subtenant" aren't, nor are `CO<sub>2</sub>` and "CO2", and headings aren't searched. Joining them would find more, but would also take "re-lease" for "release".
 - **When it isn't plain how to divide a run of unnumbered definitions, is it better to quote them all?** We do, since a wrong cut hides an introduction or an exception. That can make a packet long. We go by capitals and punctuation, so an unusual style can still be cut wrongly.
-- **Should a citation name its Chapter where section numbers restart?** It doesn't, so two provisions can both be "section 1". Only their eIds and their excerpts' titles tell them apart.
 
 ## Rules that must always hold
 1. What is quoted is what the law says, word for word, and I can see where something was left out.
@@ -40,6 +39,7 @@
 - Quotations are rewrapped at spaces. Notes, deletions, superscripts and subscripts are labeled in square brackets, pictures and formulas are marked as not shown, and a table's cells are set between bars. The law's own omissions and blanks are labeled too, as are merged cells. A table with a cell that spans rows is only quoted whole. Control characters and direction marks are spelled out, as in `[U+202E]`. Metadata and tables of contents are left out.
 - Square brackets in the law, as around amended words, don't part a term. Notes and deleted words are each searched by themselves, and our own labels aren't searched.
 - A provision that's quoted for another law is cited as in "section 1, quoted text(3)", and never gives this law its title.
+- Sections get their groupings in their citations only if a namesake, whatever its case or spacing, is in another grouping. Two in one Chapter, or in Chapters with no numbers, still need their eIds. If a section 1 is in no Chapter, "section 1" finds that one, and "1" lists them all.
 - A line of a title that would begin with `>` is indented by a space, so that it can't pass for a quotation.
 - The excerpt with the requested provision comes first, and the others follow in the law's order.
 - XML is refused if it's nested more than 1,000 elements deep, or uses an external entity.

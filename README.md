@@ -10,7 +10,9 @@ Building needs Python 3.11 or later and a C compiler. Keep the folder main.forei
     tmp/main examples/tenancies.xml '3(1)(b)'          # prints examples/narrowest.txt
     tmp/main examples/tenancies.xml '4(2)' --depth 0   # prints examples/competing.txt
 
-Name the provision by its citation or its eId. `--depth` is how many references in a row to follow, 1 by default. Part of a packet:
+Name the provision by its citation or its eId. Where numbers restart, the citations that would be shared begin with the numbered Parts, Chapters and the like around them, as in "Chapter 2, section 1(a)". Any section can be asked for that way.
+
+`--depth` is how many references in a row to follow, 1 by default. Part of a packet:
 
     [3] section 2 (under Part 2 Deposits)
 

@@ -7,6 +7,17 @@ const schedules: List<Text> = ["attachment", "component", "schedule", "annex", "
 
 pub fn cite(law: Law, id: Id) -> Text {
   steps = steps_of(law, id)
+  if has_label(law, id) or steps.any(((step, _)) => not is_grouping(law, step)) {
+    first = steps[0].0
+    prefix = if law.namesakes.has(first) { groupings_before(law, first) } else { "" }
+    return prefix + joined(law, steps)
+  }
+
+  if law.provisions[id].heading is some(heading) { return "“{heading}”" }
+  law.provisions[id].e_id else "the {law.provisions[id].kind}"
+}
+
+fn joined(law: Law, steps: [(Id, Text)]) -> Text {
   var citation = ""
   for (step, label) in steps {
     if citation.is_empty() {
@@ -18,9 +29,41 @@ pub fn cite(law: Law, id: Id) -> Text {
     }
   }
 
-  if has_label(law, id) or steps.any(((step, _)) => not is_grouping(law, step)) { return citation }
-  if law.provisions[id].heading is some(heading) { return "“{heading}”" }
-  law.provisions[id].e_id else "the {law.provisions[id].kind}"
+  citation
+}
+
+// The numbered groupings around a section, as in "Part 1, Chapter 2, ".
+fn groupings_before(law: Law, section: Id) -> Text {
+  parent = law.provisions[section].parent else return ""
+  steps = steps_of(law, parent)
+  if steps.is_empty() { "" } else { "{joined(law, steps)}, " }
+}
+
+// The sections and the like whose label is also that of one in another grouping.
+pub fn namesakes_in(law: Law) -> Set<Id> {
+  var by_label = Map<Text, List<Id>>()
+  var id = 0
+  while id < law.provisions.size {
+    if not is_grouping(law, id) and label_of(law, id) is some(label) {
+      by_label.get_or_insert(keys_of(label).join(""), []).push(id)
+      id = law.provisions[id].span.end
+    } else {
+      id += 1
+    }
+  }
+
+  var namesakes = Set<Id>()
+  for _, ids in by_label {
+    if ids[1..].any(other => grouping_of(law, other) != grouping_of(law, ids[0])) {
+      namesakes.extend(ids)
+    }
+  }
+
+  namesakes
+}
+
+fn grouping_of(law: Law, id: Id) -> Id? {
+  law.path_to(id).last_where(step => is_grouping(law, step))
 }
 
 // The provisions that a citation names, with their labels. A section is cited without its Part.
@@ -94,25 +137,39 @@ fn number_of(law: Law, id: Id) -> Str? {
   if law.provisions[id].number is some(number) { number } else { law.own_text(id, :number) }
 }
 
-// The provisions that a reader could mean by an eId, a citation, or one without its first word.
+// The provisions that a reader could mean by an eId or a citation. The citation may have its
+// groupings or not, and if not, may lack its first word.
 pub fn find(law: Law, name: Str) -> List<Id> {
   by_e_id = law.with_e_id(name.trim_prefix("#"))
   if not by_e_id.is_empty() { return by_e_id }
 
   wanted = keys_of(name).join("")
-  var in_full = List<Id>(), by_number = List<Id>()
+  var in_full = List<Id>(), by_number = List<Id>(), at_length = List<Id>()
   for id in 0..law.provisions.size {
-    if not has_label(law, id) { continue }
-    words = keys_of(cite(law, id))
+    if not may_be_named(law, id, wanted) { continue }
+    steps = steps_of(law, id)
+    first = steps[0].0
+    citation = joined(law, steps)
+    words = keys_of(citation)
     if words.join("") == wanted { in_full.push(id) }
+    if keys_of(groupings_before(law, first) + citation).join("") == wanted { at_length.push(id) }
 
     // A bare "1" means section 1, and not Part 1 or Schedule 1.
-    first = steps_of(law, id)[0].0
     if is_grouping(law, first) or schedules.has(law.provisions[first].kind) { continue }
     if words.size > 1 and words[1..].join("") == wanted { by_number.push(id) }
   }
 
-  if in_full.is_empty() { by_number } else { in_full }
+  found = [in_full, by_number, at_length].first_where(ids => not ids.is_empty()) else return []
+
+  // A section 1 that's in no Chapter has no other name to set it apart from those that are.
+  exact = found.filter(id => keys_of(cite(law, id)).join("") == wanted)
+  if exact.is_empty() { found } else { exact }
+}
+
+// A quick test that rules out most provisions: each name has the last word of its own label.
+fn may_be_named(law: Law, id: Id, wanted: Str) -> Bool {
+  label_of(law, id) is some(label)
+    and keys_of(label).last_items(1).all(word => wanted.contains(word))
 }
 
 // A citation's words, as they're compared. In "§2", the sign is a word of its own.

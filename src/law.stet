@@ -96,6 +96,7 @@ pub data Law {
   // The provisions that each eId names. There are several only if the file repeats the eId.
   e_ids: Map<Text, List<Id>> = Map(),
   extents: Map<Text, Extent> = Map(),  // how much of its provision each eId's element holds
+  namesakes: Set<Id> = Set(),  // the sections and the like that are cited with their groupings
 }
 
 // Whether each provision lists all the passages that it owns, and all the provisions under it.

@@ -1,5 +1,6 @@
 // Reads a Law from Akoma Ntoso.
 import unicode
+import ./citation
 import ./definition_list
 import ./extent { Anchor, Piece }
 import ./glossary { DefinitionMark, TermMark }
@@ -29,6 +30,7 @@ pub fn read(source: [u8]) -> Law {
   }
 
   law.extents = extent.measure(law, reader.anchors, reader.pieces)
+  law.namesakes = citation.namesakes_in(law)
   glossary.link(edit law, reader.definitions, reader.terms)
   law
 }
