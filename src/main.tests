@@ -352,3 +352,28 @@ test "a number that repeats is answered with names that can be asked for" with s
       == refusal(1, "“1” could be Chapter 1, section 1 or Chapter 2, section 1")
   })
 }
+
+test "article 3 bis is cited and found by that name" with scenarios {
+  body = """
+    <article><num>3</num><content><p>A lease is in writing.</p></content></article>
+    <article><num>3 bis</num><content><p>An email is writing.</p></content></article>
+    """
+  stdout = """
+    Reading packet for article 3 bis
+    References are followed to depth 1.
+
+    [1] article 3 bis
+
+    > 3 bis An email is writing.
+
+    Why it is here
+    - article 3 bis: you asked for it.
+
+    References not followed
+    - None of those that the file marks.
+
+    """
+  with_tool(() => {
+    expect run_command("- 'article 3 bis'", input: act(body)) == CommandResult { stdout }
+  })
+}
