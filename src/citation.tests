@@ -118,6 +118,7 @@ table Number | written: Str | cited: Str {
   dotted     | "1."         | "1"
   two        | "2"          | "2"
   bracketed  | "(3)"        | "(3)"
+  inserted   | "2 bis."     | "2 bis"
 }
 
 // A section with one item in it.
@@ -200,4 +201,44 @@ test "citations are shared if they differ only in case or spacing" {
     )
   )
   expect find(law, cite(law, law.with_e_id("s")[0])) == law.with_e_id("s")
+}
+
+test "a number that begins with a digit and has no § is cited with its kind" {
+  kind = each("article", "section", "rule", "chapter", "attachment")
+  (start, is_digit) =
+    each(("3", true), ("12-1", true), ("٣", true), ("III", false), ("Art. 3", false))
+  rest = each(" bis", "\u{a0}ter", " A 1", " §", " a §")
+  number = start + rest
+  law = markup.read(act("<{kind} eId='it'><num>{number}</num></{kind}>"))
+  cited = if is_digit and not rest.contains("§") { "{kind} {number}" } else { number }
+  expect cite(law, law.with_e_id("it")[0]) == cited
+  expect find(law, each(cited, number)) == law.with_e_id("it")
+}
+
+test "a number of several words can be asked for with or without its kind, at any level" {
+  law = markup.read(act("""
+    <chapter eId="chapter"><num>3 bis</num>
+      <article eId="article"><num>3 bis</num>
+        <paragraph eId="inner"><num>1 ter</num></paragraph>
+      </article>
+      <article eId="closed"><num>4A</num></article>
+      <article eId="spaced"><num>4 A</num></article>
+      <article eId="bare"><num>5 bis</num></article>
+      <rule eId="named"><num>Rule 5 bis</num></rule>
+    </chapter>
+    """))
+  (name, e_id) = each(
+    ("chapter 3 bis", "chapter"),
+    ("3 bis", "article"),
+    ("chapter 3 bis, article 3 bis", "article"),
+    ("article 3 bis, paragraph 1 ter", "inner"),
+    ("3 bis, paragraph 1 ter", "inner"),
+    ("3 bis, 1 ter", "inner"),
+    ("article 4A", "closed"),
+    ("article 4 A", "spaced"),
+    ("4 A", "spaced"),
+    ("5 bis", "bare"),
+    ("rule 5 bis", "named"),
+  )
+  expect find(law, name) == law.with_e_id(e_id)
 }
