@@ -40,6 +40,7 @@
 - Square brackets in the law, as around amended words, don't part a term. Notes and deleted words are each searched by themselves, and our own labels aren't searched.
 - A provision that's quoted for another law is cited as in "section 1, quoted text(3)", and never gives this law its title.
 - Sections get their groupings in their citations only if a namesake, whatever its case or spacing, is in another grouping. Two in one Chapter, or in Chapters with no numbers, still need their eIds. If a section 1 is in no Chapter, "section 1" finds that one, and "1" lists them all.
+- A number that begins with a digit and has no "§" is cited with its kind, as in "article 3 bis". One of several words can be asked for without its kind, even a Part's.
 - A line of a title that would begin with `>` is indented by a space, so that it can't pass for a quotation.
 - The excerpt with the requested provision comes first, and the others follow in the law's order.
 - XML is refused if it's nested more than 1,000 elements deep, or uses an external entity.

@@ -110,8 +110,7 @@ fn label_of(law: Law, id: Id) -> Text? {
   kind = law.provisions[id].kind
   if number_of(law, id) is some(written) {
     number = written.trim_suffix(".")
-    names_its_kind = unicode.words(number).size > 1 or number.starts_with("§")
-    return if names_its_kind { number } else { "{kind} {number}" }
+    return if names_its_kind(number) { number } else { "{kind} {number}" }
   }
 
   if schedules.has(kind) {
@@ -122,6 +121,13 @@ fn label_of(law: Law, id: Id) -> Text? {
   if kind is "quotedStructure" | "embeddedStructure" { return "quoted text" }
 
   "definition of “{try cited_term(law, id)}”"
+}
+
+// "Part 2", "§ 2" and "2 §" do, but "3 bis" doesn't.
+fn names_its_kind(number: Str) -> Bool {
+  starts_with_digit = number.chars.first() is some(char) and unicode.is_digit(char)
+  if starts_with_digit and not number.contains("§") { return false }
+  unicode.words(number).size > 1 or number.starts_with("§")
 }
 
 // A definition with no number is cited by its term.
@@ -143,27 +149,56 @@ pub fn find(law: Law, name: Str) -> List<Id> {
   by_e_id = law.with_e_id(name.trim_prefix("#"))
   if not by_e_id.is_empty() { return by_e_id }
 
-  wanted = keys_of(name).join("")
-  var in_full = List<Id>(), by_number = List<Id>(), at_length = List<Id>()
-  for id in 0..law.provisions.size {
-    if not may_be_named(law, id, wanted) { continue }
+  keys = keys_of(name)
+  wanted = keys.join("")
+  ids = List
+    .filled_by(law.provisions.size, id => Size(id))
+    .filter(id => may_be_named(law, id, wanted))
+
+  // This comes first, since a section 1 that's in no Chapter has no other name to set it apart.
+  as_cited = ids.filter(id => keys_of(cite(law, id)) == keys)
+  if as_cited.size == 1 { return as_cited }
+
+  as_numbered = fitting(law, ids, wanted, id => steps_as_numbered(law, id))
+  if as_numbered.size == 1 { return as_numbered }
+
+  without_groupings = fitting(law, ids, wanted, id => steps_of(law, id))
+  with_groupings = ids.filter(id => {
     steps = steps_of(law, id)
-    first = steps[0].0
-    citation = joined(law, steps)
-    words = keys_of(citation)
+    keys_of(groupings_before(law, steps[0].0) + joined(law, steps)).join("") == wanted
+  })
+
+  [as_cited, without_groupings, with_groupings].first_where(found => not found.is_empty())
+    else as_numbered
+}
+
+// Those whose steps spell the name, or if there are none, spell it without their first word.
+fn fitting(law: Law, ids: [Id], wanted: Str, steps_for: fn(Id) -> List<(Id, Text)>) -> List<Id> {
+  var in_full = List<Id>(), by_number = List<Id>()
+  for id in ids {
+    steps = steps_for(id)
+    words = keys_of(joined(law, steps))
     if words.join("") == wanted { in_full.push(id) }
-    if keys_of(groupings_before(law, first) + citation).join("") == wanted { at_length.push(id) }
 
     // A bare "1" means section 1, and not Part 1 or Schedule 1.
+    first = steps[0].0
     if is_grouping(law, first) or schedules.has(law.provisions[first].kind) { continue }
     if words.size > 1 and words[1..].join("") == wanted { by_number.push(id) }
   }
 
-  found = [in_full, by_number, at_length].first_where(ids => not ids.is_empty()) else return []
+  if in_full.is_empty() { by_number } else { in_full }
+}
 
-  // A section 1 that's in no Chapter has no other name to set it apart from those that are.
-  exact = found.filter(id => keys_of(cite(law, id)).join("") == wanted)
-  if exact.is_empty() { found } else { exact }
+// A number of several words may stand without its kind at any level, as in "3 bis, 1 ter".
+fn steps_as_numbered(law: Law, id: Id) -> List<(Id, Text)> {
+  var steps = steps_of(law, id)
+  for edit step in steps {
+    if number_of(law, step.0) is some(number) and unicode.words(number.trim_suffix(".")).size > 1 {
+      step.1 = number.trim_suffix(".")
+    }
+  }
+
+  steps
 }
 
 // A quick test that rules out most provisions: each name has the last word of its own label.
