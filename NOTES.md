@@ -1,11 +1,8 @@
 # Notes
 
 ## Open questions
-- **How is a scope marked?** SPEC.md speaks of a "marked scope", but Akoma Ntoso has no markup for one. We read a `scope="#part_2 #sec_9"` attribute, on the `<def>` or on the nearest element around it. Words such as "In this Part" are quoted, but not interpreted. A definition with no mark applies to the whole law, and the packet says that this was assumed.
-- **Which is narrower, when two scopes overlap and neither holds the other?** We call them equal competitors, and show both. A Part, or the whole law, is wider than any list of provisions inside it, even a complete one.
-- **Does a local meaning reach into a general definition?** Say that "tenant" is defined for the whole law by the word "dwelling", which Part 3 redefines. We read that definition with the general meaning of "dwelling". Part 3's is shown only if quoted words that stand in Part 3, or define something for it, use the word.
-- **Which spellings are the same term?** "Sub-tenant" and "subtenant" aren't, nor are `CO<sub>2</sub>` and "CO2", and headings aren't searched. Joining them would find more, but would also take "re-lease" for "release".
-- **When it isn't plain how to divide a run of unnumbered definitions, is it better to quote them all?** We do, since a wrong cut hides an introduction or an exception. That can make a packet long. We go by capitals and punctuation, so an unusual style can still be cut wrongly.
+- **Should the list of provisions flag every repealed one?** By rule 8, we flag a line that shows a repealed heading or term. We take a citation for a name, and not for the law's words. So a bare "section 4" isn't flagged there, nor is a citation in a packet's reasons.
+- **Who gets a name that has passed from one provision to another?** If a law has articles numbered both "4A" and "4 A", "article 4 A" once found the first, and is now the second's citation. We let a citation, as it's listed, find its own provision.
 
 ## Rules that must always hold
 1. What is quoted is what the law says, word for word, and I can see where something was left out.
@@ -19,6 +16,9 @@
 9. A definition is never applied to words that its marked scope leaves out, except to the words of other definitions, as below.
 
 ## Other rules
+- A scope is marked only by the `scope` attribute, on the `<def>` or on the nearest element around it. Words such as "In this Part" are quoted, but not interpreted. A definition with no mark applies to the whole law, and the packet says that this was assumed.
+- Two scopes tie if they overlap and neither holds the other. A Part, or the whole law, is wider than any list of provisions inside it, even a complete one.
+- A Part's meaning doesn't reach into a general definition. If "tenant" is defined for the whole law by the word "dwelling", which Part 3 redefines, it's read with the general meaning of "dwelling".
 - Definitions cost no depth, so those of the terms inside a definition are included too. A reference costs one wherever it's quoted, even in a definition or in introductory words.
 - A reference isn't listed as not followed if its target is quoted whole for another reason.
 - Only an address that begins with `#` is followed. Links (`a`), `componentRef`, `documentRef`, `affectedDocument` and `relatedDocument` count as references.
@@ -26,12 +26,13 @@
 - A scope that names a missing or repeated eId makes the whole law unusable, since guessing could show the wrong meaning. A reference to one is only listed.
 - An eId on something that isn't a provision, such as a `p`, stands for the provision around it. As a scope, it has to hold all that provision's words but its number and heading, or the law is refused. It then counts as that provision, but doesn't reach a marked term in the number or heading. Notes, deleted words and punctuation count as words, and pictures don't. An entry in a run of definitions counts as a provision, and a row of a table whose cells span rows doesn't.
 - Terms match as whole words, whatever their case, with a hyphen or a space between them, and in the English singular or plural. src/lexicon.stet lists the plurals that are known. Other forms, such as "employed" for "employ", need a `<term>`. Numbers and headings are searched only for marked terms.
+- "Subtenant" isn't "sub-tenant", and "CO2" isn't `CO<sub>2</sub>`.
 - Notes and deleted words are no part of a term, a citation, the law's title or a reference's name. A subscript or a superscript is.
 - A term inside a longer one that applies, as "day" is in "working day", isn't a use of its own, unless it's in a note that interrupts the longer one. The words of a marked `<term>` are searched too, so "business day", marked as "working day", also brings in "day".
 - A singular and a plural that are both defined, such as "damage" and "damages", don't displace each other.
 - A marked `<term>` with no definition that applies is listed. An unmarked word is just left with its ordinary meaning.
 - A definition is the whole provision that holds its `<def>`, so two `<def>`s in one provision aren't listed as competing.
-- In a run of unnumbered definitions, each reaches up to the next. The run is quoted whole if it isn't plain where a paragraph belongs: a sentence between two definitions, words after the last, a list or a table after a finished clause, or a `<def>` partway through another definition.
+- In a run of unnumbered definitions, each reaches up to the next. The run is quoted whole if it isn't plain where a paragraph belongs: a sentence between two definitions, words after the last, a list or a table after a finished clause, or a `<def>` partway through another definition. We go by capitals and punctuation, so an unusual style can still be cut wrongly.
 - A `<def>` in a note, in deleted text or in text that's quoted for another law defines nothing.
 - A repealed `<def>`, or one whose words are all repealed, has no scope to check and isn't a use of its term. It still begins an entry in a run of definitions, which can be asked for by that term.
 - "Marked as repealed" names the outermost marked element around each repealed word in an excerpt or its title, in the law's order. One with no citation of its own, such as a `p`, is "part of section 4", and several with one name share a line. A mark on the whole document is "the law".

@@ -43,7 +43,7 @@ The proofs start from what was read from the file: its provisions, their words, 
 
 **Choosing definitions** (src/scope.stet, competitors.stet and glossary.stet)
 - Each use of a term that was found gets exactly the definitions of it that apply there and have no narrower rival that applies. So ties are all kept, and if any applies, at least one is chosen.
-- A definition applies only if its scope reaches the word, or if the word is in another definition and the scope reaches all that that one is made for. A word that's in several definitions counts as a use in each.
+- A definition applies only if its scope reaches the word, or if the word is in another definition and the scope reaches all that that one is made for. A word that's in several definitions counts as a use in each. A scope that was read as leaving out a heading doesn't reach a use that was recorded as being in it.
 - One scope is narrower than another exactly when the other reaches all its provisions, and more.
 
 **Selecting** (src/packet.stet)
@@ -57,15 +57,17 @@ The proofs start from what was read from the file: its provisions, their words, 
 - Each selected passage is in exactly one excerpt, and each excerpt is in the law's order. The exception is the number or heading of a provision that isn't selected whole, which may be left to the excerpts' titles.
 - The lines that begin with `>` have the words of those passages, whole and in order, and nothing else but `[...]`. Only spaces and line breaks may differ.
 - Within an excerpt, `[...]` is added wherever passages are left out, and nowhere else. One that's in the law's own text looks the same.
+- Each mark of repeal that was read on an excerpt's passages is collected for its list. Printing that list is only tested.
 - A line with no control characters, line separators or direction marks is printed unchanged.
 
 ## What's only tested
 - Reading the XML: keeping its words exact, dividing it into provisions, and so which words introduce an item and which provisions lie inside another.
-- Finding terms and their definitions (code that found no uses would meet the claims), reading a scope's mark, and finding the targets of references.
+- Finding terms and their definitions (code that found no uses would meet the claims), reading a scope's mark, refusing one that holds only part of a provision, telling which uses are in headings, and finding the targets of references.
+- Telling which words are repealed, leaving out repealed definitions, and flagging repealed words in titles and in the list of provisions.
 - Finding the provision that you name, and the command's passing of it, `--depth` and the packet from one step to the next.
 - Everything in a packet but its quotations: the titles, citations and reasons, and the printing of the lists at its end.
 - Where each excerpt begins and ends, their order, indentation, and spelling out control characters.
 
-Printed packets are compared with a slow model (src/model.tests), word for word in their quotations, and by the entries in their lists. Its generated laws have Parts, block lists, tables, runs of unnumbered definitions, ranges, marked terms, plurals and a term inside a longer one. No published law has been tried.
+Printed packets are compared with a slow model (src/model.tests), word for word in their quotations, and by the entries in their lists. Its generated laws have Parts, block lists, tables, runs of unnumbered definitions, ranges, marked terms, plurals, a term inside a longer one, and repealed provisions and definitions. No published law has been tried.
 
 A law of 3,000 sections (5.6 MB) takes a second or two. Time grows with a term's uses times its scopes, so one of 20,000 sections that each redefine the same word takes about 3 seconds, and one of 40,000 takes 9.
