@@ -7,6 +7,8 @@ pub type Extent = whole | without_heading | partial
 // A stretch of words between two tags.
 pub data Piece { owner: Id, role: Role }
 
+fn Piece.is_in_heading_of(self, id: Id) -> Bool { @owner == id and @role != :prose }
+
 // An element with an eId. It holds the pieces from `first` up to, but not including, `end`.
 pub data Anchor { e_id: Text, owner: Id, first: Size, end: Size }
 
@@ -15,11 +17,7 @@ pub fn measure(law: Law, anchors: [Anchor], pieces: [Piece]) -> Map<Text, Extent
   var extents = Map<Text, Extent>()
   for anchor in anchors {
     edit extent = extents.get_or_insert(anchor.e_id, :whole)
-    if anchor.leaves_out(
-      law,
-      pieces,
-      piece => piece.owner != anchor.owner or piece.role == :prose,
-    ) {
+    if anchor.leaves_out(law, pieces, piece => not piece.is_in_heading_of(anchor.owner)) {
       extent = :partial
     } else if extent == :whole and anchor.leaves_out(law, pieces, _ => true) {
       extent = :without_heading

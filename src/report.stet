@@ -21,11 +21,11 @@ pub fn lines(law: Law, packet: Packet) -> List<Text> {
   for index, part in parts {
     invariant quoted_words(report) == parts[..index].flat_map(each => each.words(law))
 
+    warning = list_under("Marked as repealed", repealed(law, part))
     why = part.provisions.flat_map(id => explained.get(id) else [])
     report.append(as_remarks([""] + wrap("[{index + 1}] ", title_of(law, part)) + [""]))
     report.append(as_quotation(part.lines(law)))
-    report.append(as_remarks(list_under("Marked as repealed", repealed(law, part))))
-    report.append(as_remarks(list_under("Why it is here", why)))
+    report.append(as_remarks(warning + list_under("Why it is here", why)))
   }
 
   report + as_remarks(closing(law, packet))
