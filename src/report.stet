@@ -21,14 +21,19 @@ pub fn lines(law: Law, packet: Packet) -> List<Text> {
   for index, part in parts {
     invariant quoted_words(report) == parts[..index].flat_map(each => each.words(law))
 
-    warning = list_under("Marked as repealed", repealed(law, part))
     why = part.provisions.flat_map(id => explained.get(id) else [])
-    report.append(as_remarks([""] + wrap("[{index + 1}] ", title_of(law, part)) + [""]))
-    report.append(as_quotation(part.lines(law)))
-    report.append(as_remarks(warning + list_under("Why it is here", why)))
+    report.append(entry(law, index + 1, part, why))
   }
 
   report + as_remarks(closing(law, packet))
+}
+
+fn entry(law: Law, number: Int, part: Excerpt, why: [Text]) -> List<Text> {
+  claim quoted_words(result) == part.words(law)
+
+  title = [""] + wrap("[{number}] ", title_of(law, part)) + [""]
+  lists = list_under("Marked as repealed", repealed(law, part)) + list_under("Why it is here", why)
+  as_remarks(title) + as_quotation(part.lines(law)) + as_remarks(lists)
 }
 
 fn as_quotation(text: [Text]) -> List<Text> {
