@@ -1,8 +1,9 @@
 # Notes
 
 ## Open questions
-- **Should the list of provisions flag every repealed one?** By rule 8, we flag a line that shows a repealed heading or term. We take a citation for a name, and not for the law's words. So a bare "section 4" isn't flagged there, nor is a citation in a packet's reasons.
-- **Who gets a name that has passed from one provision to another?** If a law has articles numbered both "4A" and "4 A", "article 4 A" once found the first, and is now the second's citation. We let a citation, as it's listed, find its own provision.
+- **Is "this paragraph" the one around the phrase, or around the definition?** They differ where "In this paragraph—" introduces a list of definitions, since each item counts as a paragraph. We take the one around the phrase, or each definition would apply only to itself.
+- **How far is a bracketed number sought from words that are in no section or article?** We set no limit, so "subsection (2)" in a Schedule finds the law's subsection (2) if it has just one.
+- **Should "subsection (1) of sections 2 and 3" be followed?** We take "the only place to look" for one provision, so it's listed as not fitting.
 
 ## Rules that must always hold
 1. What is quoted is what the law says, word for word, and I can see where something was left out.
@@ -14,14 +15,18 @@
 7. A repealed definition is never chosen, and never hides or ties with one in force.
 8. I'm never shown repealed words without being told so.
 9. A definition is never applied to words that its marked scope leaves out, except to the words of other definitions, as below.
+10. Wording never overrides a mark, and the packet tells me whenever a scope or a reason comes from wording.
+11. A definition of a word in my provision never drops out because of its wording without being named.
+12. Words that are listed as perhaps citing another law never bring in a provision of this one.
 
 ## Other rules
-- A scope is marked only by the `scope` attribute, on the `<def>` or on the nearest element around it. Words such as "In this Part" are quoted, but not interpreted. A definition with no mark applies to the whole law, and the packet says that this was assumed.
+- A scope is marked only by the `scope` attribute, on the `<def>` or on the nearest element around it. Words such as "In this Part" are interpreted only with `--wording`. A definition with no scope from either applies to the whole law, and the packet says that this was assumed.
 - Two scopes tie if they overlap and neither holds the other. A Part, or the whole law, is wider than any list of provisions inside it, even a complete one.
 - A Part's meaning doesn't reach into a general definition. If "tenant" is defined for the whole law by the word "dwelling", which Part 3 redefines, it's read with the general meaning of "dwelling".
 - Definitions cost no depth, so those of the terms inside a definition are included too. A reference costs one wherever it's quoted, even in a definition or in introductory words.
 - A reference isn't listed as not followed if its target is quoted whole for another reason.
-- Only an address that begins with `#` is followed. Links (`a`), `componentRef`, `documentRef`, `affectedDocument` and `relatedDocument` count as references.
+- The law's own addresses are the `FRBRthis` and `FRBRuri` values at any level of the main document's `identification`, and not an attachment's. They're compared exactly, and one with no `~` or `#` after it points outside the file. A scope's address still has to begin with `#`.
+- Links (`a`), `componentRef`, `documentRef`, `affectedDocument` and `relatedDocument` count as references.
 - Scope is judged where the word stands. The words of a definition are also read with any definition that covers all of its scope, so definitions for Part 3 use one another even if they stand in section 2. Words that are in several definitions, side by side or one inside another, are read once for each.
 - A scope that names a missing or repeated eId makes the whole law unusable, since guessing could show the wrong meaning. A reference to one is only listed.
 - An eId on something that isn't a provision, such as a `p`, stands for the provision around it. As a scope, it has to hold all that provision's words but its number and heading, or the law is refused. It then counts as that provision, but doesn't reach a marked term in the number or heading. Notes, deleted words and punctuation count as words, and pictures don't. An entry in a run of definitions counts as a provision, and a row of a table whose cells span rows doesn't.
@@ -36,12 +41,26 @@
 - A `<def>` in a note, in deleted text or in text that's quoted for another law defines nothing.
 - A repealed `<def>`, or one whose words are all repealed, has no scope to check and isn't a use of its term. It still begins an entry in a run of definitions, which can be asked for by that term.
 - "Marked as repealed" names the outermost marked element around each repealed word in an excerpt or its title, in the law's order. One with no citation of its own, such as a `p`, is "part of section 4", and several with one name share a line. A mark on the whole document is "the law".
-- Repealed words are no part of the law's title, unless the whole law is repealed. In the list of provisions, a line that shows a repealed heading or term ends in "(has repealed words)".
+- Repealed words are no part of the law's title, unless the whole law is repealed. In the list of provisions, a line that shows a repealed heading or term ends in "(has repealed words)". A citation is a name, and not the law's words, so a bare "section 4" isn't flagged there or in a packet's reasons.
 - Quotations are rewrapped at spaces. Notes, deletions, superscripts and subscripts are labeled in square brackets, pictures and formulas are marked as not shown, and a table's cells are set between bars. The law's own omissions and blanks are labeled too, as are merged cells. A table with a cell that spans rows is only quoted whole. Control characters and direction marks are spelled out, as in `[U+202E]`. Metadata and tables of contents are left out.
 - Square brackets in the law, as around amended words, don't part a term. Notes and deleted words are each searched by themselves, and our own labels aren't searched.
 - A provision that's quoted for another law is cited as in "section 1, quoted text(3)", and never gives this law its title.
 - Sections get their groupings in their citations only if a namesake, whatever its case or spacing, is in another grouping. Two in one Chapter, or in Chapters with no numbers, still need their eIds. If a section 1 is in no Chapter, "section 1" finds that one, and "1" lists them all.
-- A number that begins with a digit and has no "§" is cited with its kind, as in "article 3 bis". One of several words can be asked for without its kind, even a Part's.
+- A number that begins with a digit and has no "§" is cited with its kind, as in "article 3 bis". One of several words can be asked for without its kind, even a Part's. A citation, as it's listed, finds its own provision, even if a law has both "4A" and "4 A".
 - A line of a title that would begin with `>` is indented by a space, so that it can't pass for a quotation.
 - The excerpt with the requested provision comes first, and the others follow in the law's order.
 - XML is refused if it's nested more than 1,000 elements deep, or uses an external entity.
+
+## Other rules, with `--wording`
+- A provision is of the kind that its number names, as in "Part 2", or else of its element's. An attachment with no number is a Schedule if its citation begins or ends with that word, so an Annex isn't one. A list's item is an `item`, `li`, `point` or `indent`, or any provision directly in a list.
+- "Sub-paragraph" and "sub-section" are read as one word. Notes, square brackets and raised note marks don't part a phrase or a citation, but the end of a `p` or a cell does, and so does text quoted for another law. A `crossHeading` is a heading.
+- The words that introduce a definition are those before it in its own provision, and then in each one around it. Another definition's paragraph in its own provision doesn't count, unless it ends in a dash or a colon just before a definition. Nor does another row's `td`.
+- The nearest phrase decides, so if it runs on, an earlier one isn't tried. A quotation mark or a round bracket is punctuation.
+- A scope is read as if repealed words weren't there. A reference in repealed words is followed, as a marked one is.
+- A definition that's only partly quoted can be named as left out by its wording. A term inside a longer one that applies isn't a use for that list either.
+- A number that begins with a digit takes in "3A", "3.1", "3-5" and "3 bis", so a dash makes no range. A superscript on it is part of it if any provision is numbered so. Case matters only in numbers that begin with a letter, and "Part IV" isn't Part 4.
+- A first number finds a provision whether or not that one's number has brackets, but in one place to look, those that are written alike come first. Each later bracket goes down one numbered level, so "section 3(b)" doesn't find 3(1)(b).
+- A bracket after "and", "or", "to" or a comma replaces the last of its style in the number before, so in "section 3(1)(a) and (2)" the second is 3(2).
+- Words in brackets after a space are no later bracket, and don't hide an "of": "section 4 (fees) of the Rates Act" may be in another law.
+- A marked number in a list of numbers is left to its mark. A marked reference after "of" gives no place to look, so the citation before it may be in another law.
+- A citation is listed with the places that follow its "of", in the order of the words, among the marked references. It has a number in angle brackets only if it makes several references. One that may be in another law is listed once. A range that runs backward is listed as a marked one is.
