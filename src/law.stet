@@ -90,6 +90,7 @@ pub fn Wording.only_names(self, occurrence: Occurrence) -> Bool {
 
 pub data Law {
   title: Text? = none,
+  addresses: List<Text> = [],  // its own, from FRBRthis and FRBRuri
   provisions: List<Provision> = [],
   passages: List<Passage> = [],  // in document order
   definitions: List<Definition> = [],

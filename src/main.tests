@@ -377,3 +377,52 @@ test "article 3 bis is cited and found by that name" with scenarios {
     expect run_command("- 'article 3 bis'", input: act(body)) == CommandResult { stdout }
   })
 }
+
+test "a reference by the law's own address is followed" with scenarios {
+  source = """
+    <akomaNtoso><act><meta><identification source='#x'><FRBRWork>
+      <FRBRthis value='/akn/xx/act/2004/7/!main'/><FRBRuri value='/akn/xx/act/2004/7'/></FRBRWork></identification></meta>
+    <body>
+    <section eId='sec_1'><num>1.</num><content>
+      <p>See <ref href='~sec_2'>section 2</ref>, <ref href='/akn/xx/act/2004/7/!main~sec_3'>section 3</ref> and section 4.</p>
+      <p>See also <ref href='/akn/xx/act/2004/70~sec_4'>the Rates Act</ref>.</p></content></section>
+    <section eId='sec_2'><num>2.</num><content><p>Two.</p></content></section>
+    <section eId='sec_3'><num>3.</num><content><p>Three.</p></content></section>
+    <section eId='sec_4'><num>4.</num><content>
+      <p>Four.</p></content></section></body></act></akomaNtoso>
+    """
+  stdout = """
+    Reading packet for section 1
+    References are followed to depth 1.
+
+    [1] section 1
+
+    > 1.  See section 2, section 3 and section 4.
+    >     See also the Rates Act.
+
+    Why it is here
+    - section 1: you asked for it.
+
+    [2] section 2
+
+    > 2.  Two.
+
+    Why it is here
+    - section 2: it is referred to in section 1.
+
+    [3] section 3
+
+    > 3.  Three.
+
+    Why it is here
+    - section 3: it is referred to in section 1.
+
+    References not followed
+    - “the Rates Act” </akn/xx/act/2004/70~sec_4>, in section 1: it points outside
+      this file.
+
+    """
+  with_tool(() => {
+    expect run_command("- 1", input: source) == CommandResult { stdout }
+  })
+}

@@ -24,6 +24,7 @@ pub fn read(source: [u8]) -> Law {
   reader.close_provision(context)
 
   var law = take reader.law
+  law.addresses = addresses_of(root) else []
   for mark in reader.references {
     reference = references.resolve(law, mark)
     law.provisions[mark.owner].references.push(reference)
@@ -306,6 +307,14 @@ fn is_law_removed(root: Element) -> Bool {
   documents = root.content.count(node => node is :element(_))
   is_removed(root)
     or (documents == 1 and root.content.any(node => node is :element(child) and is_removed(child)))
+}
+
+// An attachment or a component has metadata of its own, which isn't the main document's.
+fn addresses_of(root: Element) -> List<Text>? {
+  document = try root.first_child(name => name != "components")
+  meta = try document.first_child(name => name == "meta")
+  identification = try meta.first_child(name => name == "identification")
+  ["FRBRthis", "FRBRuri"].flat_map(name => identification.values_inside(name, "value"))
 }
 
 // A law that's repealed as a whole keeps its title, since every excerpt says so.

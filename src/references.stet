@@ -15,8 +15,8 @@ pub fn resolve(law: Law, mark: ReferenceMark) -> Reference {
 }
 
 fn targets_of(law: Law, mark: ReferenceMark) -> List<Id> {
-  first = locate(law, mark.href)
-  last = if mark.up_to is some(href) { locate(law, href) } else { first }
+  first = locate(law, as_fragment(law, mark.href))
+  last = if mark.up_to is some(href) { locate(law, as_fragment(law, href)) } else { first }
   end = law.provisions[last].span.end
   if end <= first { fail BadAddress.backward }
 
@@ -33,6 +33,17 @@ fn targets_of(law: Law, mark: ReferenceMark) -> List<Id> {
   }
 
   targets
+}
+
+// Writes "~sec_5" as "#sec_5", and drops the law's own address from before either.
+fn as_fragment(law: Law, href: Str) -> Text {
+  if href.trim().strip_prefix("~") is some(e_id) { return "#{e_id}" }
+  for address in law.addresses {
+    rest = href.trim().strip_prefix(address) else continue
+    if (rest.strip_prefix("~") else rest.strip_prefix("#")) is some(e_id) { return "#{e_id}" }
+  }
+
+  href
 }
 
 // A reference to part of a provision is to all of it, but a scope can't be widened like that.

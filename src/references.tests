@@ -1,5 +1,6 @@
+import ./glossary { BadScope }
 import ./markup
-import ./samples { act, section }
+import ./samples { act, define, section }
 
 fn range(first: Str, last: Str) -> List<Text> {
   law = markup.read(act("""
@@ -17,4 +18,44 @@ test "a range has both its ends and all between them, even across Parts" {
   expect range("#s3", "#s3") == ["s3"]
   expect range("#s2", "#s1") fails :backward
   expect range("#s2", "#s9") fails :missing
+}
+
+fn metadata(address: Str) -> Text {
+  """
+    <meta><identification>
+      <FRBRWork><FRBRthis value="{address}/!main"/><FRBRuri value="{address}"/>
+        <FRBRalias value="/alias"/></FRBRWork>
+      <FRBRExpression><FRBRuri value="{address}/eng@"/></FRBRExpression>
+    </identification></meta>
+    """
+}
+
+test "only the main document's own addresses lead into this file" {
+  (address, is_own) = each(
+    ("", true),
+    ("/act/7", true),
+    ("/act/7/!main", true),
+    ("/act/7/eng@", true),
+    ("/act/70", false),
+    ("/act", false),
+    ("/alias", false),
+    ("/annex", false),
+  )
+  law = markup.read("""
+    <akomaNtoso><act>{metadata("/act/7")}<body>{section(1, "")}{section(2, "")}</body>
+    <attachments><attachment><doc>{metadata("/annex")}</doc></attachment></attachments>
+    </act></akomaNtoso>
+    """)
+  start = address + each("~", "#")
+  mark = ReferenceMark { owner: 0, words: "", href: "{start}s1", up_to: "{start}s2" }
+  reference = resolve(law, mark)
+  both = law.with_e_id("s1") + law.with_e_id("s2")
+  expect reference.address == "{start}s1 to {start}s2"
+  expect reference.target == if is_own { :provisions(both) } else { :unreachable(:outside) }
+  expect targets_of(law, ReferenceMark { ..mark, href: "/act/7" }) fails :outside
+  expect targets_of(law, ReferenceMark { ..mark, href: "/act/7~s9" }) fails :missing
+}
+
+test "a scope's address has to begin with #" {
+  expect markup.read(act(section(1, define("day", "~s1")))) fails BadScope { problem: :outside, .. }
 }

@@ -40,6 +40,26 @@ pub fn Element.values_of(self, name: Str) -> List<Text> {
   values
 }
 
+// The values of an attribute on each element with this name, at any depth inside this one.
+pub fn Element.values_inside(self, name: Str, attribute: Str) -> List<Text> {
+  var values = List<Text>()
+  for node in @content {
+    :element(child) = node else continue
+    if child.name == name and child.attribute(attribute) is some(value) { values.push(value) }
+    values.append(child.values_inside(name, attribute))
+  }
+
+  values
+}
+
+pub fn Element.first_child(self, is_wanted: fn(Str) -> Bool) -> read Element? {
+  for node in @content {
+    if node is :element(child) and is_wanted(child.name) { return child }
+  }
+
+  none
+}
+
 pub fn Element.has_child(self, name: Str) -> Bool {
   @content.any(node => node is :element(child) and child.name == name)
 }
