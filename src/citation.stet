@@ -3,7 +3,7 @@ import unicode
 import ./law { Id, Law, Repeal }
 import ./vocabulary { groupings }
 
-const schedules: List<Text> = ["attachment", "component", "schedule", "annex", "appendix"]
+pub const schedules: List<Text> = ["attachment", "component", "schedule", "annex", "appendix"]
 
 pub fn cite(law: Law, id: Id) -> Text {
   steps = steps_of(law, id)
@@ -106,7 +106,7 @@ pub fn cite_all(law: Law, ids: [Id]) -> Text {
 // A provision with no label, such as a list or a table's row, is cited by the one around it.
 fn has_label(law: Law, id: Id) -> Bool { label_of(law, id) is not none }
 
-fn label_of(law: Law, id: Id) -> Text? {
+pub fn label_of(law: Law, id: Id) -> Text? {
   kind = law.provisions[id].kind
   if number_of(law, id) is some(written) {
     number = written.trim_suffix(".")

@@ -1,6 +1,6 @@
 // Finds terms in running text, as whole words, in any case, and in the singular or the plural.
 import unicode
-import ./vocabulary { subscript, superscript }
+import ./vocabulary { script_labels }
 
 pub type Term = Size  // Terms are numbered from 0, in the order in which they're added.
 
@@ -111,8 +111,6 @@ fn forms_of(word: Text) -> Set<Text> {
 
 // A word, or one mark of punctuation, so that a term can't match across a comma or a full stop.
 type Token { key: Text, start: Size, end: Size, is_in_script: Bool }
-
-const script_labels: List<Text> = ["[{superscript}: ", "[{subscript}: "]
 
 // Square brackets aren't tokens, since publishers put them around any words that were amended.
 fn tokens_of(text: Str) -> List<Token> {

@@ -32,6 +32,7 @@ const other_provisions: List<Text> = [
 
 pub const superscript = "superscript"
 pub const subscript = "subscript"
+pub const script_labels: List<Text> = ["[{superscript}: ", "[{subscript}: "]
 
 // An element that isn't known is inline, so that its words are never lost.
 pub fn treatment_of(name: Str) -> Treatment {
