@@ -64,7 +64,7 @@ fn blocks_in(nodes: [Node]) -> List<Block> {
 fn purpose_of(blocks: [Block], index: Size) -> Purpose {
   block = blocks[index]
   is_before_def = blocks.get(index + 1) is some(next) and has_own_def(next.element)
-  if block.element.name == "p" and block.leads_on() and is_before_def {
+  if block.element.name == "p" and leads_on(block.words) and is_before_def {
     // "In this Part—" starts afresh, but "where—" is in the middle of a definition.
     return if block.starts_sentence() { :introduces } else { :unclear }
   }
@@ -95,13 +95,13 @@ fn Block.starts_with_term(self) -> Bool {
   unicode.words(before).count(word => word.chars.any(unicode.is_letter)) <= 1
 }
 
-fn Block.leads_on(self) -> Bool {
-  [":", "：", "—", "―", "–", "-"].any(mark => @words.ends_with(mark))
+pub fn leads_on(words: Str) -> Bool {
+  [":", "：", "—", "―", "–", "-"].any(mark => unicode.trim(words).ends_with(mark))
 }
 
 fn Block.ends_clause(self) -> Bool {
   (_, ending) = unicode.split_suffix_where(@words, unicode.is_punctuation_or_symbol)
-  not @leads_on() and ending.chars.any(char => char is '.' | ';' | '。' | '；')
+  not leads_on(@words) and ending.chars.any(char => char is '.' | ';' | '。' | '；')
 }
 
 // A <def> in one of a list's items doesn't count.

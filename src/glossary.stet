@@ -1,14 +1,21 @@
 // Works out which definitions each provision's words call for.
 import unicode
 import ./competitors { Competitors, is_right_choice }
-import ./law { BadAddress, Definition, Id, Law, Span, Use }
+import ./law { BadAddress, Basis, Definition, Id, Law, Span, Use }
 import ./lexicon { Lexicon, Occurrence, Term }
 import ./references
 import ./scope { Place, Scope }
 
 // A <term> and a <def> as the file marks them. `concept` is the refersTo attribute.
 pub data TermMark { owner: Id, words: Text, concept: Text?, is_in_heading: Bool }
-pub data DefinitionMark { owner: Id, words: Text, concept: Text?, scope: Text? }
+
+pub data DefinitionMark {
+  owner: Id,
+  words: Text,
+  concept: Text?,
+  scope: Text?,
+  worded_scope: Id? = none,  // the provision that words such as "In this Part" make it for
+}
 
 pub data BadScope { words: Text, href: Text, problem: BadAddress }
 
@@ -119,19 +126,13 @@ fn Glossary.define(edit self, edit law: Law, mark: DefinitionMark) {
   claim if succeeds { @indexes(law.definitions) }
 
   words = without_quotes(mark.words)
-  reach = read_scope(law, words, mark.scope)
+  (reach, basis) = scope_of(law, words, mark)
   term = @lexicon.add(words)
   at = law.definitions.size
   @by_term.get_or_insert(term, Competitors()).add(at, reach)
   if mark.concept is some(concept) { @by_concept.get_or_insert(concept, []).push_unique(term) }
   law.provisions[mark.owner].defines.push(at)
-  law.definitions.push(Definition {
-    provision: mark.owner,
-    words,
-    term,
-    scope: reach,
-    is_scope_marked: mark.scope is not none,
-  })
+  law.definitions.push(Definition { provision: mark.owner, words, term, scope: reach, basis })
 }
 
 fn Glossary.competitors_of(self, term: Term) -> read Competitors {
@@ -173,8 +174,13 @@ pub fn without_quotes(words: Str) -> Text {
   })
 }
 
-fn read_scope(law: Law, words: Str, mark: Str?) -> Scope {
-  hrefs = mark else return Scope { spans: [law.provisions[0].span] }
+fn scope_of(law: Law, words: Str, mark: DefinitionMark) -> (Scope, Basis) {
+  if mark.scope is some(hrefs) { return (read_scope(law, words, hrefs), :marked) }
+  if mark.worded_scope is some(id) { return (Scope { spans: [law.provisions[id].span] }, :worded) }
+  (Scope { spans: [law.provisions[0].span] }, :assumed)
+}
+
+fn read_scope(law: Law, words: Str, hrefs: Str) -> Scope {
   if hrefs.is_blank() { fail BadScope { words, href: hrefs, problem: :missing } }
 
   named = hrefs.words().map(href => references.locate_scope(law, href) catch problem {

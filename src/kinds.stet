@@ -1,7 +1,7 @@
 // The kinds of provision that a law's wording can name, as in "this Part" or "section 3".
 import ./citation { label_of, schedules }
 import ./law { Id, Law }
-import ./tokens { Token, begins_with, tokens_of }
+import ./tokens { Token, tokens_of }
 
 pub type Kind =
   | part
@@ -28,9 +28,8 @@ pub type Enclosure = act | nearest(Kind)
 
 // The one that the first two tokens name.
 pub fn enclosure_at(tokens: [Token]) -> Enclosure? {
-  if not begins_with(tokens, ["this"]) { return none }
-  name = try tokens.get(1)
-  if name.shape != :word { return none }
+  [first, name, ..] = tokens else return none
+  if not first.spells("this") or name.shape != :word { return none }
   if name.spells("act") { :act } else { :nearest(try kind_named(name.text)) }
 }
 

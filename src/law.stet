@@ -30,7 +30,10 @@ pub data Provision {
 }
 
 // To quote a definition is to quote its provision whole.
-pub data Definition { provision: Id, words: Text, term: Term, scope: Scope, is_scope_marked: Bool }
+pub data Definition { provision: Id, words: Text, term: Term, scope: Scope, basis: Basis }
+
+// Where a scope came from. With neither a mark nor wording, it's assumed to be the whole law.
+pub type Basis = marked | worded | assumed
 
 // A term as it's written somewhere. Only a marked one can stand for several terms, or for none.
 pub data Use {
@@ -90,6 +93,7 @@ pub fn Wording.only_names(self, occurrence: Occurrence) -> Bool {
 
 pub data Law {
   title: Text? = none,
+  is_wording_read: Bool = false,
   addresses: List<Text> = [],  // its own, from FRBRthis and FRBRuri
   provisions: List<Provision> = [],
   passages: List<Passage> = [],  // in document order

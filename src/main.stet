@@ -1,4 +1,4 @@
-// packet LAW [PROVISION] [--depth N]
+// packet LAW [PROVISION] [--depth N] [--wording]
 //
 // Prints a reading packet for one provision of a law, or lists the law's provisions.
 import cli
@@ -17,6 +17,7 @@ data Options {
   law: cli.FileOrDash,  // the law in Akoma Ntoso XML, or - for standard input
   provision: Text?,     // a citation, such as "3(1)(b)", or an eId; leave it out to list them
   depth: Size = 1,      // how many references in a row to follow
+  wording: Bool,        // also read scopes and references from the law's words
 }
 
 Options is cli.Cli {
@@ -25,9 +26,9 @@ Options is cli.Cli {
 
 type Failure = unusable_law(Text) | unknown_provision(Text) | read_failed(Text) | write_failed(Text)
 
-fn read_law(path: Path?) -> Law {
+fn read_law(path: Path?, is_wording_read: Bool) -> Law {
   source = io.reader_or_stdin(path).read_all() catch e { fail Failure.read_failed("{e}") }
-  markup.read(source) catch e {
+  markup.read(source, is_wording_read) catch e {
     fail Failure.unusable_law(match e {
       NotXml(problem) => "the law can't be read as XML: {problem.reason}"
       NotAkomaNtoso(problem) => "the law's root is <{problem.root}>, and not <akomaNtoso>"
@@ -80,7 +81,7 @@ fn print_lines(lines: [Text]) fails io.Error {
 }
 
 fn run(options: Options) {
-  law = read_law(options.law.path())
+  law = read_law(options.law.path(), options.wording)
   lines = if options.provision is some(name) {
     report.lines(law, packet.assemble(law, find_provision(law, name), options.depth))
   } else {

@@ -5,23 +5,34 @@ import ./definition_list
 import ./extent { Anchor, Piece }
 import ./glossary { DefinitionMark, TermMark }
 import ./law { Id, Law, Passage, Provision, Repeal, Role, Span, Wording }
+import ./prose { Prose, Setting }
 import ./references { ReferenceMark }
 import ./vocabulary { is_aside, is_removed, scope_mark, treatment_of, wording_of }
+import ./worded_scopes
 import ./xml { Element, Node }
 
 pub data NotAkomaNtoso { root: Text }
 
-pub fn read(source: [u8]) -> Law {
+pub fn read(source: [u8], is_wording_read: Bool = false) -> Law {
   claim if succeeds { result.lists_everything() and glossary.is_linked(result) }
 
   root = xml.parse(source)
   if root.name != "akomaNtoso" { fail NotAkomaNtoso { root: root.name } }
 
-  var reader = Reader {}
+  var reader = Reader { law: Law { is_wording_read } }
   owner = reader.open_provision("law", none, none)
-  context = Context { owner, repeal: if is_law_removed(root) { :whole(owner) } else { none } }
+  context = Context {
+    owner,
+    is_wording_read,
+    repeal: if is_law_removed(root) { :whole(owner) } else { none },
+  }
+
   reader.read_nodes(root.content, context)
   reader.close_provision(context)
+  reader.prose.end_paragraph()
+  for at, id in worded_scopes.find(reader.law, reader.prose.paragraphs, reader.definitions) {
+    reader.definitions[at].worded_scope = id
+  }
 
   var law = take reader.law
   law.addresses = addresses_of(root) else []
@@ -48,6 +59,7 @@ type Reader {
   terms: List<TermMark> = [],
   anchors: List<Anchor> = [],
   pieces: List<Piece> = [],
+  prose: Prose = Prose(),  // It stays empty without --wording.
 }
   claim @law.definitions.is_empty() and @law.lists_everything()
 
@@ -59,6 +71,8 @@ type Context {
   scope: Text? = none,       // the nearest mark of a scope
   is_own_text: Bool = true,  // It isn't in a note, a deletion or a quotation from another law.
   is_in_def: Bool = false,
+  is_in_td: Bool = false,
+  is_wording_read: Bool,
   are_rows_joined: Bool = false,  // Rows that may share a cell can't be quoted apart.
   repeal: Repeal?,
 }
@@ -70,6 +84,8 @@ fn Context.inside(self, element: Element) -> Context {
     scope: scope_mark(element) else @scope,
     is_own_text,
     is_in_def: is_own_text and (@is_in_def or element.name == "def"),
+    is_in_td: @is_in_td or element.name == "td",
+    is_wording_read: @is_wording_read and prose.is_read_inside(element.name),
     are_rows_joined: if element.name == "table" { joins_rows(element) } else { @are_rows_joined },
     repeal: if @is_repealed_by(element) { :part_of(@owner) } else { @repeal },
   }
@@ -92,6 +108,7 @@ fn Reader.read_nodes(edit self, nodes: [Node], context: Context) {
 fn Reader.read_element(edit self, element: Element, outer: Context) {
   context = outer.inside(element)
   inline_context = Context { ..context, is_inline: true }
+  if outer.is_wording_read { @prose.enter(element, @setting(context)) }
   match treatment_of(element.name) {
     :provision | :number | :heading | :block if context.is_inline =>
       @read_between(" ", element, " ", context)
@@ -115,6 +132,16 @@ fn Reader.read_element(edit self, element: Element, outer: Context) {
     :placeholder(what) => @add_label("{what} not shown", context)
     :skipped => {}
     :inline => @read_content(element, context)
+  }
+
+  if outer.is_wording_read { @prose.leave(element) }
+}
+
+fn Reader.setting(self, context: Context) -> Setting {
+  Setting {
+    owner: context.owner,
+    row: if context.is_in_td { @law.passages.size } else { none },
+    is_repealed: context.repeal is not none,
   }
 }
 
@@ -187,6 +214,7 @@ fn Reader.add(edit self, text: Str, is_name: Bool = false) {
 // Adds the law's own text, as opposed to the spaces and bars that lay it out.
 fn Reader.add_words(edit self, text: Str, context: Context) {
   @add(text, context.is_in_def)
+  if context.is_wording_read { @prose.add_words(text, @setting(context)) }
   if unicode.trim(text).is_empty() { return }
   @pieces.push(Piece { owner: context.owner, role: context.role })
   if context.repeal is some(repeal) { @repeals.push_unique(repeal) }
@@ -255,7 +283,12 @@ fn Reader.mark_definition(edit self, element: Element, context: Context) {
     @law.provisions[context.owner].term = glossary.without_quotes(words)
   }
 
-  if is_all_repealed(element, context) { return }
+  is_repealed = is_all_repealed(element, context)
+  if @law.is_wording_read {
+    @prose.add_def(if is_repealed { none } else { @definitions.size }, @setting(context))
+  }
+
+  if is_repealed { return }
   @definitions.push(DefinitionMark {
     owner: context.owner,
     words,

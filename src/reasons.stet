@@ -2,6 +2,7 @@
 import ./citation { cite_all, cite_exactly }
 import ./law { Definition, Id, Law }
 import ./packet { Packet }
+import ./scope { Scope }
 
 // A provision has no entry if it's only a heading above what's quoted, or is part of a larger one.
 pub fn explain(law: Law, packet: Packet) -> Map<Id, List<Text>> {
@@ -53,11 +54,16 @@ pub fn explain(law: Law, packet: Packet) -> Map<Id, List<Text>> {
   explained
 }
 
+pub fn cite_scope(law: Law, reach: Scope) -> Text {
+  Set.of(reach.spans.map(span => cite_exactly(law, span.first))).keys().join("; ")
+}
+
 fn explain_definition(law: Law, definition: Definition, usage: Str) -> Text {
-  reach = if definition.is_scope_marked {
-    Set.of(definition.scope.spans.map(span => cite_exactly(law, span.first))).keys().join("; ")
-  } else {
-    "the whole law (no scope is marked)"
+  reach = match definition.basis {
+    :marked => cite_scope(law, definition.scope)
+    :worded if definition.scope.spans[0].first == 0 => "the whole law (read from its wording)"
+    :worded => "{cite_scope(law, definition.scope)} (read from its wording)"
+    :assumed => "the whole law (no scope is marked)"
   }
 
   wider = law.definitions

@@ -17,7 +17,7 @@ pub fn Token.spells(self, word: Str) -> Bool {
 }
 
 // Whether the tokens begin with these words, in any case.
-pub fn begins_with(tokens: [Token], words: [Str]) -> Bool {
+pub fn begins_with(tokens: [Token], words: [Text]) -> Bool {
   for at, word in words {
     if not (tokens.get(at) is some(token) and token.spells(word)) { return false }
   }
