@@ -281,9 +281,12 @@ fn Glossary.marked_uses(
   }
 
   // The term is undefined only if every reading of it is.
-  defined = uses.filter(use => not use.definitions.is_empty())
-  if defined.is_empty() { uses } else { defined }
+  is_undefined = uses.all(use => use.definitions.is_empty())
+  uses.filter(use => is_undefined or is_recorded(law, use)).map(use => Use { ..use, is_undefined })
 }
+
+// A use with no definition matters if a scope that was read from wording may have left one out.
+fn is_recorded(law: Law, use: Use) -> Bool { law.is_wording_read or not use.definitions.is_empty() }
 
 // The definitions that have been chosen for each term at one place.
 type Choices = Map<Term, List<Size>>
@@ -338,13 +341,10 @@ fn Glossary.uses_in(
     if open.any(earlier => occurrence.is_part_of(earlier)) { continue }
     term = occurrence.term
     definitions = choices.get_or_insert_by(term, () => @competitors_of(term).chosen_at(place))
-    if not definitions.is_empty() {
-      open.push(occurrence)
-      words = text[occurrence.start..occurrence.end]
-      uses.push(
-        (occurrence, Use { words, terms: [term], definitions, is_in_heading: place.is_in_heading })
-      )
-    }
+    if not definitions.is_empty() { open.push(occurrence) }
+    words = text[occurrence.start..occurrence.end]
+    use = Use { words, terms: [term], definitions, is_in_heading: place.is_in_heading }
+    if is_recorded(law, use) { uses.push((occurrence, use)) }
   }
 
   uses

@@ -39,8 +39,9 @@ pub type Basis = marked | worded | assumed
 pub data Use {
   words: Text,
   terms: List<Term>,
-  definitions: List<Size>,  // the positions in Law.definitions of those chosen for it
+  definitions: List<Size>,  // the positions in Law.definitions of those chosen for it, if any
   is_in_heading: Bool,
+  is_undefined: Bool = false,  // It's a marked term, and no reading of it has a definition.
 }
 
 // The provisions that its own words refer to.

@@ -2,6 +2,7 @@
 import ./citation { cite, cite_all, cite_exactly, cite_repeal }
 import ./excerpt { Excerpt }
 import ./law { Id, Law, Use }
+import ./left_out
 import ./packet { Packet }
 import ./reasons
 import ./wrapping { words_in, wrap }
@@ -66,6 +67,7 @@ fn opening(law: Law, packet: Packet) -> List<Text> {
 fn closing(law: Law, packet: Packet) -> List<Text> {
   list_under("Competing definitions", ties(law, packet))
     + list_under("Marked terms with no definition that applies", undefined_terms(law, packet))
+    + list_under("Definitions left out by their wording", definitions_left_out(law, packet))
     + list_under("References not followed", unfollowed_references(law, packet))
 }
 
@@ -99,13 +101,25 @@ fn ties(law: Law, packet: Packet) -> List<Text> {
 
 fn undefined_terms(law: Law, packet: Packet) -> List<Text> {
   quoted_uses(law, packet)
-    .filter(((_, use)) => use.definitions.is_empty())
+    .filter(((_, use)) => use.is_undefined)
     .map(((id, use)) => "“{use.words}”, in {cite(law, id)}.")
+}
+
+fn definitions_left_out(law: Law, packet: Packet) -> List<Text> {
+  left_out.definitions(law, packet).map(at => {
+    definition = law.definitions[at]
+    reach = reasons.cite_scope(law, definition.scope)
+    "{cite_exactly(law, definition.provision)}: it defines “{definition.words}” only for {reach}."
+  })
 }
 
 fn unfollowed_references(law: Law, packet: Packet) -> List<Text> {
   unfollowed = packet.unfollowed(law)
-  if unfollowed.is_empty() { return ["None of those that the file marks."] }
+  if unfollowed.is_empty() {
+    return [
+      "None of those that {if law.is_wording_read { "were found" } else { "the file marks" }}.",
+    ]
+  }
 
   unfollowed.map(((id, reference)) => {
     why = match reference.target {

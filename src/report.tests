@@ -6,8 +6,8 @@ import ./samples { act, define, prose, section, see }
 fn on_one_line(text: [Text]) -> Text { text.join(" ").words().list().join(" ") }
 
 // The packet for section 1, on one line.
-fn report_on(body: Str, depth: Size = 0) -> Text {
-  law = markup.read(act(body))
+fn report_on(body: Str, depth: Size = 0, is_wording_read: Bool = false) -> Text {
+  law = markup.read(act(body), is_wording_read)
   on_one_line(lines(law, packet.assemble(law, law.with_e_id("s1")[0], depth)))
 }
 
@@ -64,6 +64,14 @@ test "a range is listed unless all of it is quoted" {
 test "a marked term whose definition doesn't reach it is listed" {
   body = section(1, prose("<term>day</term>")) + section(2, define("day", "#s2"))
   expect report_on(body).contains("no definition that applies - “day”, in section 1. References")
+}
+
+test "a marked term whose definition is left out by wording is undefined unless another applies" {
+  (other, is_undefined) = each(("", true), (section(3, define("days")), false))
+  body = section(1, prose("<term>day</term>")) + section(2, prose("In this section <def>day</def>"))
+  report = report_on(body + other, is_wording_read: true)
+  expect report.contains("no definition that applies") == is_undefined
+  expect report.contains("wording - section 2: it defines “day” only for section 2. References not")
 }
 
 test "a tie names every competitor" {

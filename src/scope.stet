@@ -30,7 +30,7 @@ pub spec fn applies(scope: Scope, place: Place) -> Bool {
     or (place.defines_for is some(made_for) and is_within(made_for, scope))
 }
 
-fn Scope.has(self, id: Id) -> Bool {
+pub fn Scope.has(self, id: Id) -> Bool {
   claim result == reaches(self, id)
 
   @spans.any(span => span.has(id))
