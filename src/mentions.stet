@@ -1,0 +1,158 @@
+// Finds citations in running text, such as "subsections (1) and (2) of section 3".
+import ./kinds { Enclosure, Kind, enclosure_at, kind_named }
+import ./numbers { Number }
+import ./tokens { Token, begins_with, tokens_of }
+
+// A number, or a range of them.
+pub data Entry { from: Number, up_to: Number? = none }
+pub data Citation { kind: Kind, entries: List<Entry> }
+
+// What follows an "of", and says where to look.
+pub type Holder = cited(Citation) | enclosing(Enclosure)
+
+// `start` and `end` are in bytes.
+pub data Mention {
+  citation: Citation,
+  holders: List<Holder> = [],  // innermost first
+  may_be_foreign: Bool = false,
+  start: Size,
+  end: Size,
+}
+
+pub fn Entry.address(self) -> Text {
+  if @up_to is some(last) { "{@from.written()} to {last.written()}" } else { @from.written() }
+}
+
+// `marked` has the start and the end of each piece of the text that's in a marked reference, in
+// order.
+pub fn find_in(text: Str, marked: [(Size, Size)]) -> List<Mention> {
+  words = Words { tokens: tokens_of(text), marked }
+  var mentions = List<Mention>(), holder_starts = Set<Size>()
+  for at in 0..words.tokens.size {
+    if not holder_starts.has(at) and words.mention_at(at, edit holder_starts) is some(mention) {
+      mentions.push(mention)
+    }
+  }
+
+  mentions
+}
+
+// Its methods take a token's position, and return what begins there with the position after it.
+type Words { tokens: List<Token>, marked: [(Size, Size)] }
+
+fn Words.mention_at(self, at: Size, edit holder_starts: Set<Size>) -> Mention? {
+  (citation, after) = try @citation_at(at)
+  var holders = List<Holder>(), end = after, may_be_foreign = false
+  while @after_of(end) is some(start) {
+    (holder, next) = @holder_at(start) else {
+      // "This" has settled which law it is, as in "notice under section 3 of this Act of a sale".
+      may_be_foreign = not holders.any(each => each is :enclosing(_))
+      break
+    }
+
+    holders.push(holder)
+    holder_starts.add(start)
+    end = next
+  }
+
+  Mention { citation, holders, may_be_foreign, start: @tokens[at].start, end: @tokens[end - 1].end }
+}
+
+// A description may come before the "of", as in "section 4 (late fees) of the Rates Act".
+fn Words.after_of(self, at: Size) -> Size? {
+  first = try @tokens.get(at)
+  var next = at
+  if first.shape == :bracketed {
+    next += 1
+  } else if first.spells("(") {
+    next += 2 + try @tokens[at + 1..].find_where(token => token.spells(")") or token.spells("("))
+    if @tokens[next - 1].spells("(") { return none }
+  }
+
+  if (try @tokens.get(next)).spells("of") { next + 1 } else { none }
+}
+
+// A marked reference isn't one, since its words may name this law's provision and mean another's.
+fn Words.holder_at(self, at: Size) -> (Holder, Size)? {
+  (holder, end) = if enclosure_at(@tokens[at..]) is some(enclosure) {
+    (Holder.enclosing(enclosure), Size(at + 2))
+  } else {
+    (citation, after) = try @citation_at(at)
+    (Holder.cited(citation), after)
+  }
+
+  if @has_mark(at, end) { none } else { (holder, end) }
+}
+
+fn Words.citation_at(self, at: Size) -> (Citation, Size)? {
+  name = try @tokens.get(at)
+  if name.shape != :word { return none }
+  (number, end) = try numbers.read(@tokens, at + 1)
+  kind = try kind_named(name.text.lower_ascii().trim_suffix("s"))
+  if @has_mark(at, at + 1) { return none }
+
+  items = @list_from(Item { joiner: :conjunction, number, start: at + 1, end })
+  entries = @entries_of(items)
+  if entries.is_empty() { none } else { (Citation { kind, entries }, items[items.size - 1].end) }
+}
+
+type Joiner = conjunction | range | comma
+
+// One number in a list, with what joins it to the one before, and the positions of its tokens.
+type Item { joiner: Joiner, number: Number, start: Size, end: Size }
+
+const joiners: List<(List<Text>, Joiner)> = [
+  ([",", "and"], :conjunction),
+  ([",", "or"], :conjunction),
+  (["and", "/", "or"], :conjunction),
+  (["and"], :conjunction),
+  (["or"], :conjunction),
+  (["to"], :range),
+  ([","], :comma),
+]
+
+// Commas have to lead to another joiner, as they don't in "under section 2, 5 weeks must pass".
+fn Words.list_from(self, take first: Item) -> List<Item> {
+  var items: List<Item> = [first], kept = 1
+  while @item_after(items[items.size - 1]) is some(item) {
+    items.push(item)
+    if item.joiner != :comma { kept = items.size }
+  }
+
+  items.truncate(kept)
+  items
+}
+
+fn Words.item_after(self, previous: Item) -> Item? {
+  (words, joiner) = try joiners.first_where(each => begins_with(@tokens[previous.end..], each.0))
+  start = previous.end + words.size
+  (number, end) = try numbers.read(@tokens, start)
+  Item { joiner, number: number.completed_from(previous.number), start, end }
+}
+
+// A marked number is left to its mark.
+fn Words.entries_of(self, items: [Item]) -> List<Entry> {
+  var entries = List<Entry>(), is_after_mark = false
+  for item in items {
+    is_marked = @has_mark(item.start, item.end)
+    if not is_marked {
+      if item.joiner == :range and not is_after_mark {
+        entries[entries.size - 1].up_to = item.number
+      } else {
+        entries.push(Entry { from: item.number })
+      }
+    }
+
+    is_after_mark = is_marked
+  }
+
+  entries
+}
+
+// Whether any of the tokens from `first` up to `end` is in a marked reference.
+fn Words.has_mark(self, first: Size, end: Size) -> Bool {
+  @tokens[first..end].any(token => {
+    next = @marked.partition_point(piece => piece.1 <= token.start)
+    @marked.get(next) is some(piece) and piece.0 <= token.start
+  })
+}

@@ -1,0 +1,87 @@
+fn Citation.summary(self) -> Text {
+  "{@kind.name} {@entries.map(entry => entry.address()).join("|")}"
+}
+
+// Each mention, with a question mark if it may be in another law.
+fn summary(mentions: [Mention]) -> Text {
+  mentions
+    .map(mention => {
+      holders = mention.holders.map(holder => match holder {
+        :cited(citation) => " < {citation.summary()}"
+        :enclosing(:act) => " < act"
+        :enclosing(:nearest(kind)) => " < {kind.name}"
+      })
+
+      mention.citation.summary() + holders.join("") + if mention.may_be_foreign { "?" } else { "" }
+    })
+    .join("; ")
+}
+
+fn cited(text: Str) -> Text { summary(find_in(text, [])) }
+
+test "a kind and a number make a citation" {
+  (text, wanted) = each(
+    ("under section 3(1)(b).", "section 3(1)(b)"),
+    ("PARTS XLIV, Division 2.1, Chapter 4A", "part XLIV; division 2.1; chapter 4A"),
+    ("subsection(2) or sub-paragraph (xviii)", "subsection (2); subparagraph (xviii)"),
+    ("article 3 bis(1)", "article 3 bis(1)"),
+    ("section 3 (1) (b) (fees)", "section 3(1)(b)"),
+    ("a section of 3, part iv, PART CIVIL, Schedule A, section (repeal), rule 3", ""),
+    ("intersection 3, cross-section 3, section, 3", ""),
+  )
+  expect cited(text) == wanted
+}
+
+test "more numbers count when they're joined" {
+  (text, wanted) = each(
+    ("sections 2, 9 and 3 to 5", "section 2|9|3 to 5"),
+    ("sections 1, 2, or 3, 4 weeks on", "section 1|2|3"),
+    ("sections 1, 2 to 3, 4 and/or 5", "section 1|2 to 3|4|5"),
+    ("section 2, 5 weeks and 3 days", "section 2"),
+    ("section 2 and Part I or II to the end", "section 2; part I|II"),
+  )
+  expect cited(text) == wanted
+}
+
+test "a bracket goes on from the number before it" {
+  (text, wanted) = each(
+    ("3(1) and (2)", "3(1)|3(2)"),
+    ("3(1), (2) and 4(1) to (3)", "3(1)|3(2)|4(1) to 4(3)"),
+    ("3(1)(a), (b) and (2)(c)", "3(1)(a)|3(1)(b)|3(2)(c)"),
+    ("3(a)(i), (ii) and (c)", "3(a)(i)|3(a)(ii)|3(c)"),
+    ("3(1)(h), (i) or (j)", "3(1)(h)|3(1)(i)|3(1)(j)"),
+    ("(a)(1)(A), (B) or (b)", "(a)(1)(A)|(a)(1)(B)|(b)"),
+    ("3(h)(1) and (i)(2)", "3(h)(1)|3(i)(2)"),
+    ("3 and (2)", "3|(2)"),
+  )
+  expect cited("section {text}") == "section {wanted}"
+}
+
+test "what follows an of says where to look" {
+  (text, wanted) = each(
+    ("paragraph 2 of Part I of Schedule 1", "paragraph 2 < part I < schedule 1"),
+    ("subsection (2) OF THIS SECTION", "subsection (2) < section"),
+    ("section 3 of this Act of a sale", "section 3 < act"),
+    ("section 1 and sections 4 and 5 of the Rates Act", "section 1; section 4|5?"),
+    ("subsection (2) of section 4 of that Act", "subsection (2) < section 4?"),
+    ("section 4 of this Code, and section 5 of", "section 4?; section 5?"),
+    ("section 4 (fees) of the Rates Act", "section 4?"),
+    ("section 4 (with section 5(1)) of this Part", "section 4 < part; section 5(1)"),
+    ("a notice (see section 4) of sale", "section 4"),
+  )
+  expect cited(text) == wanted
+}
+
+test "what's marked is left to its mark" {
+  (before, marked, after, wanted) = each(
+    ("", "section 2", " and section 3", "section 3"),
+    ("", "sections 2", " and 3", ""),
+    ("section ", "2", " 3", ""),
+    ("sections 1, ", "2", " and 3", "section 1|3"),
+    ("sections 1 and ", "2", " of the Rates Act", "section 1?"),
+    ("sections ", "2", " to 4", "section 4"),
+    ("subsection (1) of ", "section 2", "", "subsection (1)?"),
+  )
+  expect summary(find_in(before + marked + after, [(before.size, before.size + marked.size)]))
+    == wanted
+}
