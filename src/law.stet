@@ -15,7 +15,8 @@ pub data Provision {
   kind: Text,  // such as "section"
   e_id: Text?,
   parent: Id?,
-  span: Span,  // the provision and all that's inside it
+  span: Span,                // the provision and all that's inside it
+  is_own_text: Bool = true,  // It isn't inside text that's quoted for another law.
   // What it's cited by. Notes and deleted words are left out of these.
   number: Text? = none,
   heading: Text? = none,
@@ -58,6 +59,8 @@ pub table BadAddress | message: Str {
   ambiguous          | "several provisions have that eId"
   backward           | "the range ends before it starts"
   partial            | "it names only part of a provision"
+  unfit              | "it doesn't fit exactly one provision"
+  foreign            | "it may be in another law"
 }
 
 pub type Role = number | heading | prose

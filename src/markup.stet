@@ -314,7 +314,8 @@ fn Reader.open_provision(edit self, kind: Str, e_id: Str?, outer: Context?) -> I
   }
 
   span = Span { first: id, end: id + 1 }
-  @law.provisions.push(Provision { kind, e_id, parent: outer?.owner, span })
+  is_own_text = outer?.is_own_text else true
+  @law.provisions.push(Provision { kind, e_id, parent: outer?.owner, span, is_own_text })
   id
 }
 

@@ -17,6 +17,10 @@ pub fn resolve(law: Law, mark: ReferenceMark) -> Reference {
 fn targets_of(law: Law, mark: ReferenceMark) -> List<Id> {
   first = locate(law, as_fragment(law, mark.href))
   last = if mark.up_to is some(href) { locate(law, as_fragment(law, href)) } else { first }
+  range_of(law, first, last)
+}
+
+pub fn range_of(law: Law, first: Id, last: Id) -> List<Id> {
   end = law.provisions[last].span.end
   if end <= first { fail BadAddress.backward }
 
