@@ -50,7 +50,9 @@ pub fn Provision.targets(self) -> List<Id> {
   @references.flat_map(reference => if reference.target is :provisions(ids) { ids } else { [] })
 }
 
-pub data Reference { words: Text, address: Text, target: Target }
+// One that's read from wording has an address only to tell it from others with the same words.
+pub data Reference { words: Text, address: Text?, target: Target, is_worded: Bool = false }
+
 pub type Target = provisions(List<Id>) | unreachable(BadAddress)
 
 pub table BadAddress | message: Str {

@@ -542,3 +542,203 @@ test "--wording leaves a marked scope, and one that it can't read" with scenario
     expect run_command("- 4 --wording", input: act(body)) == CommandResult { stdout }
   })
 }
+
+test "--wording follows references to the depth, even to a repealed provision" with scenarios {
+  body = """
+    <section><num>1.</num>
+      <subsection><num>(1)</num><content>
+      <p>Subject to subsection (2), a lease ends under section 2(b).</p></content></subsection>
+      <subsection status='removed'><num>(2)</num><content>
+      <p>No lease ends in winter.</p></content></subsection>
+      <subsection><num>(3)</num><content>
+      <p>Keys are given back.</p></content></subsection></section>
+    <section><num>2.</num>
+      <content><blockList><listIntroduction>A lease is ended—</listIntroduction>
+      <item><num>(a)</num><p>by hand; or</p></item>
+      <item><num>(b)</num>
+      <p>if paragraph (a) fails, under section 3.</p></item></blockList></content></section>
+    <section><num>3.</num>
+      <subsection><num>(1)</num><content><p>Post may be used.</p></content></subsection>
+      <subsection><num>(2)</num><content><p>Email may not.</p></content></subsection></section>
+    """
+  stdout = """
+    Reading packet for section 1(1)
+    References are followed to depth 1.
+
+    [1] section 1
+
+    > 1.
+    >     (1) Subject to subsection (2), a lease ends under section 2(b).
+    >     (2) No lease ends in winter.
+    >     [...]
+
+    Marked as repealed
+    - section 1(2).
+
+    Why it is here
+    - section 1(1): you asked for it.
+    - section 1(2): it seems to be referred to in section 1(1).
+
+    [2] section 2
+
+    > 2.  A lease is ended—
+    >     [...]
+    >     (b) if paragraph (a) fails, under section 3.
+
+    Why it is here
+    - part of section 2: its words introduce or complete what is quoted from it.
+    - section 2(b): it seems to be referred to in section 1(1).
+
+    References not followed
+    - “paragraph (a)”, in section 2(b): it is beyond depth 1.
+    - “section 3”, in section 2(b): it is beyond depth 1.
+
+    """
+  with_tool(() => {
+    expect run_command("- 1(1) --wording", input: act(body)) == CommandResult { stdout }
+  })
+}
+
+test "--wording makes a reference of each number or range" with scenarios {
+  body = """
+    <section><num>1.</num><content><p>See sections 2, 9 and 3 to 5.</p>
+      <p>Section 6(1) and (2) apply.</p>
+      <p>Under section 2, 5 weeks must pass.</p></content></section>
+    <section><num>2.</num><content><p>Text.</p></content></section>
+    <section><num>3.</num><content><p>Text.</p></content></section>
+    <section><num>4.</num><content><p>Text.</p></content></section>
+    <section><num>5.</num><content><p>Text.</p></content></section>
+    <section><num>6.</num>
+      <subsection><num>(1)</num><content><p>One.</p></content></subsection>
+      <subsection><num>(2)</num><content><p>Two.</p></content></subsection></section>
+    """
+  stdout = """
+    Reading packet for section 1
+    References are followed to depth 0.
+
+    [1] section 1
+
+    > 1.  See sections 2, 9 and 3 to 5.
+    >     Section 6(1) and (2) apply.
+    >     Under section 2, 5 weeks must pass.
+
+    Why it is here
+    - section 1: you asked for it.
+
+    References not followed
+    - “sections 2, 9 and 3 to 5” <2>, in section 1: it is beyond depth 0.
+    - “sections 2, 9 and 3 to 5” <9>, in section 1: it doesn't fit exactly one
+      provision.
+    - “sections 2, 9 and 3 to 5” <3 to 5>, in section 1: it is beyond depth 0.
+    - “Section 6(1) and (2)” <6(1)>, in section 1: it is beyond depth 0.
+    - “Section 6(1) and (2)” <6(2)>, in section 1: it is beyond depth 0.
+    - “section 2”, in section 1: it is beyond depth 0.
+
+    """
+  with_tool(() => {
+    expect run_command("- 1 --wording --depth 0", input: act(body)) == CommandResult { stdout }
+  })
+}
+
+test "--wording looks where an of says to, and only lists another law's section" with scenarios {
+  body = """
+    <section><num>1.</num><content>
+      <p>See subsection (2) of section 2, and section 3 of this Act.</p>
+      <p>See also section 4 of the Rates Act.</p>
+      <p>This is subject to subsection (1).</p></content></section>
+    <section><num>2.</num>
+      <subsection><num>(1)</num><content><p>One.</p></content></subsection>
+      <subsection><num>(2)</num><content><p>Two.</p></content></subsection></section>
+    <section><num>3.</num><content><p>Three.</p></content></section>
+    <section><num>4.</num><content><p>Four.</p></content></section>
+    """
+  stdout = """
+    Reading packet for section 1
+    References are followed to depth 1.
+
+    [1] section 1
+
+    > 1.  See subsection (2) of section 2, and section 3 of this Act.
+    >     See also section 4 of the Rates Act.
+    >     This is subject to subsection (1).
+
+    Why it is here
+    - section 1: you asked for it.
+
+    [2] section 2
+
+    > 2.
+    >     [...]
+    >     (2) Two.
+
+    Why it is here
+    - section 2(2): it seems to be referred to in section 1.
+
+    [3] section 3
+
+    > 3.  Three.
+
+    Why it is here
+    - section 3: it seems to be referred to in section 1.
+
+    References not followed
+    - “section 4”, in section 1: it may be in another law.
+    - “subsection (1)”, in section 1: it doesn't fit exactly one provision.
+
+    """
+  with_tool(() => {
+    expect run_command("- 1 --wording", input: act(body)) == CommandResult { stdout }
+  })
+}
+
+test "--wording takes the nearest section with a number, and finds a Schedule's paragraph"
+    with scenarios {
+  body = """
+    <chapter><num>Chapter 1</num>
+    <section><num>1.</num><content><p>Homes are dry.</p></content></section>
+    <section><num>3.</num><content><p>Homes are warm.</p></content></section></chapter>
+    <chapter><num>Chapter 2</num>
+    <section><num>1.</num><content><p>Shops are lit.</p></content></section>
+    <section><num>2.</num><content>
+      <p>See section 1, section 3 and paragraph 2 of Schedule 1.</p></content></section></chapter>
+    <chapter><num>Chapter 3</num>
+    <section><num>3.</num><content><p>Farms are fenced.</p></content></section></chapter>
+    <hcontainer name='schedule'><num>Schedule 1</num>
+      <paragraph><num>1.</num><content><p>Gas is checked.</p></content></paragraph>
+      <paragraph><num>2.</num><content><p>Wires are checked.</p></content></paragraph></hcontainer>
+    """
+  stdout = """
+    Reading packet for section 2
+    References are followed to depth 1.
+
+    [1] section 2 (under Chapter 2)
+
+    > 2.  See section 1, section 3 and paragraph 2 of Schedule 1.
+
+    Why it is here
+    - section 2: you asked for it.
+
+    [2] Chapter 2, section 1 (under Chapter 2)
+
+    > 1.  Shops are lit.
+
+    Why it is here
+    - Chapter 2, section 1: it seems to be referred to in section 2.
+
+    [3] Schedule 1
+
+    > Schedule 1
+    >     [...]
+    >     2.  Wires are checked.
+
+    Why it is here
+    - Schedule 1, paragraph 2: it seems to be referred to in section 2.
+
+    References not followed
+    - “section 3”, in section 2: it doesn't fit exactly one provision.
+
+    """
+  with_tool(() => {
+    expect run_command("- 2 --wording", input: act(body)) == CommandResult { stdout }
+  })
+}

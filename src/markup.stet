@@ -5,9 +5,12 @@ import ./definition_list
 import ./extent { Anchor, Piece }
 import ./glossary { DefinitionMark, TermMark }
 import ./law { Id, Law, Passage, Provision, Repeal, Role, Span, Wording }
-import ./prose { Prose, Setting }
-import ./references { ReferenceMark }
-import ./vocabulary { is_aside, is_removed, scope_mark, treatment_of, wording_of }
+import ./prose { Paragraph, Prose, Setting }
+import ./references { Placed, ReferenceMark }
+import ./vocabulary {
+  address_attribute, is_aside, is_removed, scope_mark, treatment_of, wording_of,
+}
+import ./worded_references
 import ./worded_scopes
 import ./xml { Element, Node }
 
@@ -36,15 +39,30 @@ pub fn read(source: [u8], is_wording_read: Bool = false) -> Law {
 
   var law = take reader.law
   law.addresses = addresses_of(root) else []
-  for mark in reader.references {
-    reference = references.resolve(law, mark)
-    law.provisions[mark.owner].references.push(reference)
+  for placed in references_in(law, reader.references, reader.prose.paragraphs) {
+    law.provisions[placed.owner].references.push(placed.reference)
   }
 
   law.extents = extent.measure(law, reader.anchors, reader.pieces)
   law.namesakes = citation.namesakes_in(law)
   glossary.link(edit law, reader.definitions, reader.terms)
   law
+}
+
+// Those that are marked and those that are read from wording, in the order of their words.
+fn references_in(law: Law, marks: [ReferenceMark], paragraphs: [Paragraph]) -> List<Placed> {
+  var found = marks.map(mark => Placed {
+    owner: mark.owner,
+    position: mark.position,
+    reference: references.resolve(law, mark),
+  })
+
+  if law.is_wording_read {
+    found.append(worded_references.find(law, paragraphs))
+    found.sort_by_int(placed => placed.position)
+  }
+
+  found
 }
 
 type Reader {
@@ -72,6 +90,7 @@ type Context {
   is_own_text: Bool = true,  // It isn't in a note, a deletion or a quotation from another law.
   is_in_def: Bool = false,
   is_in_td: Bool = false,
+  is_in_reference: Bool = false,
   is_wording_read: Bool,
   are_rows_joined: Bool = false,  // Rows that may share a cell can't be quoted apart.
   repeal: Repeal?,
@@ -85,6 +104,7 @@ fn Context.inside(self, element: Element) -> Context {
     is_own_text,
     is_in_def: is_own_text and (@is_in_def or element.name == "def"),
     is_in_td: @is_in_td or element.name == "td",
+    is_in_reference: @is_in_reference or address_attribute(element.name) is not none,
     is_wording_read: @is_wording_read and prose.is_read_inside(element.name),
     are_rows_joined: if element.name == "table" { joins_rows(element) } else { @are_rows_joined },
     repeal: if @is_repealed_by(element) { :part_of(@owner) } else { @repeal },
@@ -142,6 +162,7 @@ fn Reader.setting(self, context: Context) -> Setting {
     owner: context.owner,
     row: if context.is_in_td { @law.passages.size } else { none },
     is_repealed: context.repeal is not none,
+    is_marked: context.is_in_reference,
   }
 }
 
@@ -242,13 +263,11 @@ fn Reader.read_content(edit self, element: Element, context: Context) {
       concept: element.attribute("refersTo"),
       is_in_heading: context.role != :prose,
     })
-    "ref" | "a" | "documentRef" | "affectedDocument" | "relatedDocument" =>
-      @mark_reference(element, "href", context)
-    "rref" => @mark_reference(element, "from", context)
-    "componentRef" => @mark_reference(element, "src", context)
     "omissis" if words_of(element).is_empty() => @add_label("words omitted", context)
     "fillIn" if words_of(element).is_empty() => @add_label("blank", context)
-    else => {}
+    else => if address_attribute(element.name) is some(name) {
+      @mark_reference(element, name, context)
+    }
   }
 
   first = @pieces.size
@@ -297,12 +316,13 @@ fn Reader.mark_definition(edit self, element: Element, context: Context) {
   })
 }
 
-fn Reader.mark_reference(edit self, element: Element, address_attribute: Str, context: Context) {
+fn Reader.mark_reference(edit self, element: Element, attribute: Str, context: Context) {
   @references.push(ReferenceMark {
     owner: context.owner,
     words: words_of(element),
-    href: element.attribute(address_attribute) else "",
+    href: element.attribute(attribute) else "",
     up_to: element.attribute("upTo"),
+    position: @prose.position(),
   })
 }
 

@@ -9,6 +9,7 @@ pub data Setting {
   owner: Id,
   row: Size?,  // If they're in a <td>, this tells its row from any other.
   is_repealed: Bool,
+  is_marked: Bool,  // They're in a marked reference.
 }
 
 // A <def>. `mark` is its position among the DefinitionMarks, of which a repealed one has none.
@@ -17,13 +18,19 @@ pub data Def { offset: Size, mark: Size? }
 pub data Paragraph {
   owner: Id = 0,
   row: Size? = none,
-  in_force: Text = "",
-  defs: List<Def> = [],  // Their offsets are in `in_force`.
+  position: Size = 0,
+  text: Text = "",
+  marked: List<(Size, Size)> = [],  // the start and end of each piece that's in a marked reference
+  in_force: Text = "",              // the text without its repealed words
+  defs: List<Def> = [],             // Their offsets are in `in_force`.
 }
 
 pub type Prose { pub readonly paragraphs: List<Paragraph> = [], open: Paragraph = Paragraph {} }
 
 pub fn Prose.new() -> Prose { Prose {} }
+
+// How many bytes have been added so far.
+pub fn Prose.position(self) -> Size { @open.position + @open.text.size }
 
 // Whether the words inside the element are read, supposing that those around it are.
 pub fn is_read_inside(name: Str) -> Bool {
@@ -34,6 +41,9 @@ pub fn is_read_inside(name: Str) -> Bool {
 
 pub fn Prose.add_words(edit self, text: Str, setting: Setting) {
   @locate(setting)
+  start = @open.text.size
+  @open.text.add(text)
+  if setting.is_marked { @open.marked.push((start, @open.text.size)) }
   if not setting.is_repealed { @open.in_force.add(text) }
 }
 
@@ -73,8 +83,7 @@ pub fn Prose.leave(edit self, element: Element) {
 }
 
 pub fn Prose.end_paragraph(edit self) {
-  paragraph = replace(edit @open, Paragraph {})
-  if not paragraph.in_force.is_blank() or not paragraph.defs.is_empty() {
-    @paragraphs.push(paragraph)
-  }
+  next = Paragraph { position: @position() }
+  paragraph = replace(edit @open, next)
+  if not paragraph.text.is_blank() or not paragraph.defs.is_empty() { @paragraphs.push(paragraph) }
 }

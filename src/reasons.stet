@@ -6,9 +6,15 @@ import ./scope { Scope }
 
 // A provision has no entry if it's only a heading above what's quoted, or is part of a larger one.
 pub fn explain(law: Law, packet: Packet) -> Map<Id, List<Text>> {
-  var users = Map<Size, List<Id>>(), referrers = Map<Id, List<Id>>(), tied = Set<Size>()
+  var users = Map<Size, List<Id>>(), tied = Set<Size>()
+  var referrers = Map<Id, List<Id>>(), worded_referrers = Map<Id, List<Id>>()
   for id in packet.provisions() {
-    for target in law.provisions[id].targets() { referrers.get_or_insert(target, []).push(id) }
+    for reference in law.provisions[id].references {
+      :provisions(targets) = reference.target else continue
+      edit by_target = if reference.is_worded { worded_referrers } else { referrers }
+      for target in targets { by_target.get_or_insert(target, []).push(id) }
+    }
+
     for use in law.provisions[id].uses {
       if law.is_tied(use) {
         tied.extend(use.definitions)
@@ -41,6 +47,10 @@ pub fn explain(law: Law, packet: Packet) -> Map<Id, List<Text>> {
     if packet.quotes_all_of(id) {
       if referrers.get(id) is some(places) {
         reasons.push("it is referred to in {cite_all(law, places)}.")
+      }
+
+      if worded_referrers.get(id) is some(places) {
+        reasons.push("it seems to be referred to in {cite_all(law, places)}.")
       }
     } else if law.own_text(id, :prose) is not none {
       reasons.push("its words introduce or complete what is quoted from it.")

@@ -3,7 +3,10 @@ import ./extent { Extent }
 import ./law { BadAddress, Id, Law, Reference }
 
 // A reference as the file marks it. One with `up_to` is to a range of provisions.
-pub data ReferenceMark { owner: Id, words: Text, href: Text, up_to: Text? }
+pub data ReferenceMark { owner: Id, words: Text, href: Text, up_to: Text?, position: Size = 0 }
+
+// A reference, with the provision that it's in, and a Prose position that orders it among others.
+pub data Placed { owner: Id, position: Size, reference: Reference }
 
 pub fn resolve(law: Law, mark: ReferenceMark) -> Reference {
   address = if mark.up_to is some(last) { "{mark.href} to {last}" } else { mark.href }

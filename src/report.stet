@@ -127,7 +127,8 @@ fn unfollowed_references(law: Law, packet: Packet) -> List<Text> {
       :unreachable(problem) => problem.message
     }
 
-    "“{reference.words}” <{reference.address}>, in {cite(law, id)}: {why}."
+    address = reference.address.map(text => " <{text}>") else ""
+    "“{reference.words}”{address}, in {cite(law, id)}: {why}."
   })
 }
 

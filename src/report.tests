@@ -91,6 +91,24 @@ test "a provision that's needed twice is quoted once, with both reasons" {
   expect report.contains("- section 2: it is referred to in section 1.")
 }
 
+test "a reason from wording is told from a marked one, and comes after it" {
+  body = section(1, prose("section 2, {see(2)}")) + section(2, prose("End."))
+  expect report_on(body, 1, is_wording_read: true).contains(
+    "- section 2: it is referred to in section 1. "
+      + "- section 2: it seems to be referred to in section 1."
+  )
+}
+
+test "a reference from wording is listed by all its words" {
+  (words, why) = each(
+    ("sections 1 to 2", "it is beyond depth 0"),
+    ("sections 2 to 1", "the range ends before it starts"),
+    ("subsection (1) of section 2", "it doesn't fit exactly one provision"),
+  )
+  expect report_on(section(1, prose("See {words}.")) + section(2, ""), is_wording_read: true)
+    .ends_with("References not followed - “{words}”, in section 1: {why}.")
+}
+
 test "an unnumbered item isn't passed off as its whole section" {
   body = section(1, prose("<ref href='#a'/>")) + section(2, "<ul><li eId='a'>x</li></ul>")
   expect report_on(body, 1).contains("- part of section 2: it is referred to in section 1.")

@@ -63,6 +63,16 @@ pub fn is_aside(name: Str) -> Bool {
     or name is "quotedStructure" | "quotedText" | "embeddedStructure" | "embeddedText"
 }
 
+// The attribute that has the element's address, if it's a reference.
+pub fn address_attribute(name: Str) -> Str? {
+  match name {
+    "ref" | "a" | "documentRef" | "affectedDocument" | "relatedDocument" => "href"
+    "rref" => "from"
+    "componentRef" => "src"
+    else => none
+  }
+}
+
 // On a table's cell, HTML's own `scope` says which cells it's the heading of.
 pub fn scope_mark(element: Element) -> Text? {
   try element.values_of("scope").first_where(value => {
