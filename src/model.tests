@@ -1,5 +1,5 @@
-// Small generated laws, and a slow model of their packets. The model is written from SPEC.md and
-// NOTES.md, and calls none of the program.
+// Small generated laws, and a slow model of their packets. The model is written from SPEC.md,
+// README.md and NOTES.md, and calls none of the program.
 
 table Word  | text: Str {
   dog       | "dog"
@@ -17,6 +17,20 @@ type Nesting = Int where 0 <= it <= 4
 type Shape = level | part | list | table | glossary
 type Kind = level | part | list | item | table | row | glossary | definition
 
+// The names that wording has for the kinds.
+table Name  | text: Str   | kind: Kind {
+  part      | "Part"      | :part
+  section   | "section"   | :glossary
+  paragraph | "paragraph" | :item
+}
+
+// "In this Part", or with no name, "In this Act".
+type Phrase { name: Name?, runs_on: Bool }
+
+// An unmarked reference, such as "paragraph (3) of this Part".
+type Citation { name: Name, number: Pick, tail: Tail? }
+type Tail = of_this(Name?) | of_another_law
+
 // One provision of a law. With an empty `scope`, its definition has no mark.
 pub data Sketch {
   nesting: Nesting = 0,
@@ -25,6 +39,8 @@ pub data Sketch {
   scope: List<Pick> = [],
   uses: Usage? = none,
   link: Link? = none,
+  says: Phrase? = none,
+  cites: Citation? = none,
 }
 
 // What has status="removed": a provision's own element, or just its <def>.
@@ -34,7 +50,7 @@ pub type Removals = List<(Pick, Removed)> where it.size <= 3
 // `around` has the provisions that it's inside, outermost first.
 type Node { kind: Kind, around: List<Int>, sketch: Sketch, removed: Removed? = none }
 
-pub type Model { nodes: List<Node> }
+pub type Model { nodes: List<Node>, pub readonly is_wording_read: Bool }
 
 // Some provisions can hold only one kind, whatever the sketch asks for.
 table kind_inside(parent: Kind?, shape: Shape) -> Kind {
@@ -49,7 +65,11 @@ table kind_inside(parent: Kind?, shape: Shape) -> Kind {
   _                 | :glossary => :glossary
 }
 
-pub fn Model.new(sketches: [Sketch], removals: Removals = []) -> Model {
+pub fn Model.new(
+  sketches: [Sketch],
+  removals: Removals = [],
+  is_wording_read: Bool = false,
+) -> Model {
   var nodes = List<Node>(), open = List<Int>()
   for sketch in sketches {
     open.truncate(sketch.nesting)
@@ -72,7 +92,7 @@ pub fn Model.new(sketches: [Sketch], removals: Removals = []) -> Model {
   }
 
   for (pick, removed) in removals { nodes[pick % nodes.size].removed = removed }
-  Model { nodes }
+  Model { nodes, is_wording_read }
 }
 
 pub fn Model.ids(self) -> List<Int> { List.filled_by(@nodes.size, id => id) }
@@ -124,7 +144,57 @@ fn Model.targets(self, id: Int) -> List<Int>? {
   }
 }
 
-// The first words of a provision, as XML and as they read. Those of provision 3 begin with
+fn this(name: Name?) -> Text { "this {name?.text else "Act"}" }
+
+// The words that a citation is listed by.
+fn Model.words_of(self, citation: Citation) -> Text {
+  words = "{citation.name.text} ({@picked(citation.number)})"
+  if citation.tail is some(:of_this(name)) { "{words} of {this(name)}" } else { words }
+}
+
+// The provision and those around it, nearest first.
+fn Model.outward(self, id: Int) -> List<Int> { (@nodes[id].around + [id]).reversed() }
+
+// All that's in "this Part" or the like, as it's meant in a provision's words.
+fn Model.in_this(self, name: Name?, id: Int) -> List<Int>? {
+  kind = name?.kind else return @ids() + [the_law_itself]
+  @inside(try @outward(id).first_where(outer => @nodes[outer].kind == kind))
+}
+
+// A Part's words are a heading.
+fn Model.is_read(self, id: Int) -> Bool { @is_wording_read and @nodes[id].kind != :part }
+
+fn Model.citation(self, id: Int) -> Citation? {
+  if @is_read(id) { @nodes[id].sketch.cites } else { none }
+}
+
+// No two provisions share a number, and each number has brackets.
+fn Model.cited(self, id: Int) -> Int? {
+  citation = try @citation(id)
+  searched = match citation.tail {
+    none => @in_this(:section, id) else (@ids() + [the_law_itself])
+    some(:of_this(name)) => try @in_this(name, id)
+    some(:of_another_law) => return none
+  }
+
+  target = @picked(citation.number)
+  parent = @nodes[target].around.last() else the_law_itself
+  if @nodes[target].kind == citation.name.kind and searched.has(parent) { target } else { none }
+}
+
+// The scope that a definition gets from wording.
+fn Model.worded_reach(self, definer: Int) -> List<Int>? {
+  if not @nodes[definer].sketch.scope.is_empty() { return none }
+  for id in @outward(definer) {
+    if @is_read(id) and not @is_repealed(id) and @nodes[id].sketch.says is some(phrase) {
+      return if phrase.runs_on { none } else { @in_this(phrase.name, id) }
+    }
+  }
+
+  none
+}
+
+// The first words of a provision, as XML and as they read. Those of provision 3 include
 // "opens3", and its reference reads "ref3".
 fn Model.opening(self, id: Int) -> (Text, Text) {
   sketch = @nodes[id].sketch
@@ -150,6 +220,16 @@ fn Model.opening(self, id: Int) -> (Text, Text) {
         ("<rref from='#p{@picked(from)}' upTo='#p{@picked(up_to)}'>", "ref{id}", "</rref>")
       :outside => ("<ref href='/other#p0'>", "ref{id}", "</ref>")
     })
+  }
+
+  if sketch.says is some(phrase) {
+    more = if phrase.runs_on { " and the next" } else { "" }
+    phrases.insert(0, ("", "In {this(phrase.name)}{more}", ""))
+  }
+
+  if sketch.cites is some(citation) {
+    more = if citation.tail == :of_another_law { " of the Rates Act" } else { "" }
+    phrases.push(("", @words_of(citation) + more, ""))
   }
 
   xml = phrases.map(((start, words, end)) => start + words + end).join(", ")
@@ -222,7 +302,7 @@ pub fn Model.mended(self) -> Model {
     }
   }
 
-  Model { nodes }
+  Model { ..self, nodes }
 }
 
 // The law is wider than any list of its provisions, as a provision is than a list of its children.
@@ -232,7 +312,7 @@ fn Model.reach(self, definer: Int) -> Set<Int> {
   picks = @nodes[definer].sketch.scope
   Set.of(
     if picks.is_empty() {
-      @ids() + [the_law_itself]
+      @worded_reach(definer) else (@ids() + [the_law_itself])
     } else {
       picks.flat_map(pick => @inside(@picked(pick)))
     }
@@ -242,11 +322,33 @@ fn Model.reach(self, definer: Int) -> Set<Int> {
 // The provisions whose definitions the provision's words call for.
 fn Model.definers_for(self, id: Int) -> List<Int> { @readings(id).flat_map(definers => definers) }
 
-// Its words are read once for each definition that they're in.
 fn Model.readings(self, id: Int) -> List<List<Int>> {
+  @settings(id).map(enclosing => @reading(id, enclosing))
+}
+
+// Its words are read once for each definition that they're in.
+fn Model.settings(self, id: Int) -> List<Int?> {
   enclosing = (@nodes[id].around + [id]).filter(each => @defines(each) is not none)
-  if enclosing.is_empty() { return [@reading(id, none)] }
-  enclosing.map(outer => @reading(id, outer))
+  if enclosing.is_empty() { return [none] }
+  enclosing.map(outer => some(outer))
+}
+
+fn Model.uses(self, id: Int, term: Word) -> Bool {
+  match @nodes[id].sketch.uses {
+    none => false
+    some(:marked(word)) => word == term
+    some(_) if @nodes[id].kind == :part => false
+    some(:singular(:guard_dog) | :plural(:guard_dog)) if term == :dog =>
+      @settings(id).any(enclosing => @definers_of(:guard_dog, id, enclosing).is_empty())
+    some(:singular(word) | :plural(word)) => word == term
+  }
+}
+
+// The term of the provision's definition, if quoted words use it outside a scope from wording.
+fn Model.missed_term(self, definer: Int, quoted: [Int]) -> Text? {
+  term = try @defines(definer)
+  reach = try @worded_reach(definer)
+  if quoted.any(id => @uses(id, term) and not reach.has(id)) { term.text } else { none }
 }
 
 fn Model.reading(self, id: Int, enclosing: Int?) -> List<Int> {
@@ -279,12 +381,14 @@ fn Model.definers_of(self, word: Word, id: Int, enclosing: Int?) -> List<Int> {
 // An excerpt's words, and those of the Parts in its title, each with single spaces.
 pub data Quotation { under: Text, words: Text, is_flagged_repealed: Bool }
 
-// The last three have the words that name each entry in the lists at a packet's end.
+// The last five have the words that name each entry in the lists at a packet's end.
 pub data Expected {
   quotations: List<Quotation>,
   tied: Set<Text>,
   undefined: List<Text>,
+  left_out: Set<Text>,
   unfollowed: List<Text>,
+  unfollowed_citations: Set<Text>,
 }
 
 pub fn Model.packet(self, requested: Int, depth: Int) -> Expected {
@@ -307,9 +411,17 @@ pub fn Model.packet(self, requested: Int, depth: Int) -> Expected {
     undefined: quoted
       .filter(id => @nodes[id].sketch.uses is some(:marked(_)) and @definers_for(id).is_empty())
       .map(id => "it{id}"),
+    left_out: Set.of(
+      @ids().filter(id => not whole.has(id)).filter_map(id => @missed_term(id, quoted))
+    ),
     unfollowed: quoted
       .filter(id => not (@targets(id) is some(targets) and targets.all(each => whole.has(each))))
       .map(id => "ref{id}"),
+    unfollowed_citations: Set.of(
+      quoted
+        .filter(id => not (@cited(id) is some(target) and whole.has(target)))
+        .filter_map(id => @words_of(try @citation(id)))
+    ),
   }
 }
 
@@ -317,7 +429,10 @@ fn Model.quoted_whole(self, requested: Int, depth: Int) -> Set<Int> {
   var whole = Set.of(@inside(requested))
   for hop in 0..=depth {
     if hop > 0 {
-      for id in @with_context(whole) { whole.extend(@targets(id) else []) }
+      for id in @with_context(whole) {
+        whole.extend(@targets(id) else [])
+        if @cited(id) is some(target) { whole.extend(@inside(target)) }
+      }
     }
 
     loop {

@@ -142,11 +142,14 @@ fn read_back(report: [Text]) -> Expected {
     expect blocks[if is_flagged_repealed { at + 3 } else { at + 2 }][0] == "Why it is here"
   }
 
+  unfollowed = listed_under("References not followed", blocks)
   Expected {
     quotations,
     tied: Set.of(listed_under("Competing definitions", blocks)),
     undefined: listed_under("Marked terms with no definition that applies", blocks),
-    unfollowed: listed_under("References not followed", blocks),
+    left_out: Set.of(terms_left_out(blocks)),
+    unfollowed: unfollowed.filter(words => words.starts_with("ref")),
+    unfollowed_citations: Set.of(unfollowed.filter(words => not words.starts_with("ref"))),
   }
 }
 
@@ -154,6 +157,13 @@ fn read_back(report: [Text]) -> Expected {
 fn listed_under(heading: Str, blocks: [List<Text>]) -> List<Text> {
   list = blocks.first_where(block => block[0] == heading) else return []
   list.filter_map(line => line.strip_prefix("- “").map(item => item.cut_text("”").0))
+}
+
+fn terms_left_out(blocks: [List<Text>]) -> List<Text> {
+  list =
+    blocks.first_where(block => block[0] == "Definitions left out by their wording") else return []
+  text = on_one_line(list)
+  text.split_text("it defines “").list()[1..].map(rest => copy rest.cut_text("”").0)
 }
 
 test "what's printed matches the model" (sketches: Sketches, depth: Depth) {
@@ -168,10 +178,25 @@ test "what's printed matches the model, whatever is repealed" (
   expect_packets_of(Model(sketches, removals), depth)
 }
 
+test "what's printed matches the model, with --wording" (
+  sketches: Sketches,
+  removals: Removals,
+  depth: Depth,
+) {
+  expect_packets_of(Model(sketches, removals, is_wording_read: true), depth)
+
+  // Most definitions are drawn with a mark, which published laws don't have.
+  unmarked = sketches.map(sketch => Sketch { ..sketch, scope: [] })
+  expect_packets_of(Model(unmarked, removals, is_wording_read: true), depth)
+}
+
 fn expect_packets_of(drawn: Model, depth: Depth) {
-  if drawn.is_refused() { expect markup.read(act(drawn.xml())) fails BadScope { .. } }
+  if drawn.is_refused() {
+    expect markup.read(act(drawn.xml()), drawn.is_wording_read) fails BadScope { .. }
+  }
+
   sample = if drawn.is_refused() { drawn.mended() } else { drawn }
-  law = markup.read(act(sample.xml()))
+  law = markup.read(act(sample.xml()), sample.is_wording_read)
   for requested in sample.ids() {
     report = lines(law, packet.assemble(law, law.with_e_id("p{requested}")[0], depth))
     expect read_back(report) == sample.packet(requested, depth)

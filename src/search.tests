@@ -2,13 +2,16 @@ import ./markup
 import ./samples { act }
 
 // The eIds that the first entry in the words finds, from the provision with this eId, or why none.
-fn found_in(body: Str, e_id: Str, words: Str) -> Text {
-  law = markup.read(act(body))
+fn found_at(law: Law, e_id: Str, words: Str) -> Text {
   mention = mentions.find_in(words, [])[0]
   match Index(law).target_of(law, law.with_e_id(e_id)[0], mention, mention.citation.entries[0]) {
     :provisions(ids) => ids.filter_map(id => law.provisions[id].e_id).join(" ")
     :unreachable(problem) => problem.name
   }
+}
+
+fn found_in(body: Str, e_id: Str, words: Str) -> Text {
+  found_at(markup.read(act(body)), e_id, words)
 }
 
 const code = """
@@ -118,4 +121,76 @@ test "a number is found however it's set out, but not inside another" {
   )
   expect found_in("<article eId='it'><num>{number}</num></article>", "it", "article {words}")
     == if is_found { "it" } else { "unfit" }
+}
+
+type Unit = part | schedule | section | paragraph | item | quotation
+type Digit = Int where 1 <= it <= 2
+type Nesting = Int where 0 <= it <= 3
+type Outline = List<(Nesting, Unit, Digit)> where 1 <= it.size <= 12
+
+// A slow model of a law. Its first node is the law itself.
+type Node { unit: Unit?, number: Int, parent: Int?, children: List<Int> = [] }
+
+fn tree_of(outline: Outline) -> List<Node> {
+  var nodes: List<Node> = [Node { unit: none, number: 0, parent: none }], open: List<Int> = [0]
+  for (nesting, unit, number) in outline {
+    open.truncate(nesting + 1)
+    parent = open[open.size - 1]
+    id = nodes.size
+    nodes[parent].children.push(id)
+    nodes.push(Node { unit, number, parent })
+    open.push(id)
+  }
+
+  nodes
+}
+
+fn xml_of(nodes: [Node], id: Int) -> Text {
+  inside = nodes[id].children.map(child => xml_of(nodes, child)).join("")
+  unit = nodes[id].unit else return inside
+  if unit == :quotation {
+    return "<quotedStructure eId='n{id}'>{inside}</quotedStructure>"
+  }
+
+  "<hcontainer name='{unit.name}' eId='n{id}'><num>{nodes[id].number}</num>{inside}</hcontainer>"
+}
+
+fn is_quoted(nodes: [Node], id: Int) -> Bool {
+  nodes[id].unit == :quotation or (nodes[id].parent is some(parent) and is_quoted(nodes, parent))
+}
+
+fn held(nodes: [Node], place: Int, unit: Unit, number: Int) -> List<Int> {
+  var found = List<Int>()
+  for id in nodes[place].children {
+    node = nodes[id]
+    is_of_kind = node.unit == unit or (node.unit == :item and unit == :paragraph)
+    if is_of_kind and node.number == number { found.push(id) }
+    if node.unit != :schedule and node.unit != :quotation {
+      found.append(held(nodes, id, unit, number))
+    }
+  }
+
+  found
+}
+
+fn sought(nodes: [Node], place: Int, unit: Unit, number: Int, is_bracketed: Bool) -> List<Int> {
+  found = held(nodes, place, unit, number)
+  if not found.is_empty() or (is_bracketed and nodes[place].unit == :section) { return found }
+  wider = nodes[place].parent else return []
+  sought(nodes, wider, unit, number, is_bracketed)
+}
+
+test "a search matches a slow model, where numbers repeat" (outline: Outline, number: Digit) {
+  nodes = tree_of(outline)
+  law = markup.read(act(xml_of(nodes, 0)))
+  for from in 1..nodes.size {
+    if is_quoted(nodes, from) { continue }  // Its words aren't read, so no search starts there.
+    for unit in [Unit.part, :schedule, :section, :paragraph] {
+      for is_bracketed in [false, true] {
+        words = if is_bracketed { "{unit.name} ({number})" } else { "{unit.name} {number}" }
+        found = sought(nodes, from, unit, number, is_bracketed)
+        expect found_at(law, "n{from}", words) == if found is [id] { "n{id}" } else { "unfit" }
+      }
+    }
+  }
 }
