@@ -1,0 +1,35 @@
+#!/usr/bin/env python3
+"""Runs the built program with --wording on a large law that marks no scopes and no references."""
+import os
+import re
+import subprocess
+import sys
+
+count = int(sys.argv[1]) if len(sys.argv) > 1 else 3000
+
+
+def section(n):
+    items = "".join(
+        f"<paragraph><num>({letter})</num><content><p>item{n}{letter}. A person within paragraph (a) "
+        "during the relevant period must give notice under section 7 of the Rates Act."
+        "</p></content></paragraph>"
+        for letter in "abcdefgh"
+    )
+    return (
+        f"<section><num>{n}</num><subsection><num>(1)</num><intro><p>Subject to subsection (1) of "
+        f"section {(n + 1) % count}:</p></intro>{items}</subsection><subsection><num>(2)</num>"
+        "<content><p>In this section, <def>relevant period</def> means a week.</p></content>"
+        "</subsection></section>"
+    )
+
+
+law = f"<akomaNtoso><act><body>{''.join(map(section, range(count)))}</body></act></akomaNtoso>"
+for depth, quoted in [(2, 3), (count, count)]:
+    command = [os.environ["PROGRAM"], "-", "0", "--wording", "--depth", str(depth)]
+    output = subprocess.run(command, input=law.encode(), check=True, stdout=subprocess.PIPE).stdout
+    packet = " ".join(output.decode().split())
+    items = re.findall(r"item\d+[a-h]\.", packet)
+    assert len(items) == len(set(items)) == quoted * 8
+    assert packet.count("(read from its wording)") == quoted
+    assert packet.count("only for section") == count - quoted
+    assert packet.count("it may be in another law") == quoted * 8
