@@ -175,6 +175,16 @@ pub fn without_quotes(words: Str) -> Text {
 }
 
 fn scope_of(law: Law, words: Str, mark: DefinitionMark) -> (Scope, Basis) {
+  // Wording never overrides a mark, and never narrows a scope without that being recorded.
+  claim if succeeds and mark.scope is some(hrefs) {
+    result.0 == read_scope(law, words, hrefs) and result.1 == :marked
+  }
+
+  claim if succeeds and mark.scope is none {
+    result.0.headings_left_out.is_empty()
+      and (result.1 == :worded or result.0.spans == [law.provisions[0].span])
+  }
+
   if mark.scope is some(hrefs) { return (read_scope(law, words, hrefs), :marked) }
   if mark.worded_scope is some(id) { return (Scope { spans: [law.provisions[id].span] }, :worded) }
   (Scope { spans: [law.provisions[0].span] }, :assumed)

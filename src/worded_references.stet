@@ -33,6 +33,9 @@ fn reference_for(
   mention: Mention,
   entry: Entry,
 ) -> Reference {
+  claim result.is_worded
+  claim if mention.may_be_foreign { result.target == :unreachable(:foreign) }
+
   is_one_of_several = mention.citation.entries.size > 1 and not mention.may_be_foreign
   Reference {
     words: paragraph.text[mention.start..mention.end].words().list().join(" "),
