@@ -99,6 +99,7 @@ pub fn Competitors.chosen_at(self, place: Place) -> List<Size> {
     chosen.has(at) == any winner in winners { @has(at, @scopes[winner]) }
   }
 
+  // The same by scope and not by position, which is how winners_are_right needs it.
   prove every at: Size {
     chosen.has(at) == any reach in @scopes { @has(at, reach) and wins(reach, @scopes, place) }
   }
