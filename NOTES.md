@@ -1,6 +1,7 @@
 # Notes
 
 ## Open questions
+- **Should other words than "of" point to another law?** "Schedule 1 to the Rates Act", "section 4 thereof" and "the Rates Act, section 4" all bring in this law's provision, as one that "seems to be referred to". The first is the usual way to cite a Schedule in some countries.
 - **Is "this paragraph" the one around the phrase, or around the definition?** They differ where "In this paragraph—" introduces a list of definitions, since each item counts as a paragraph. We take the one around the phrase, or each definition would apply only to itself.
 - **How far is a bracketed number sought from words that are in no section or article?** We set no limit, so "subsection (2)" in a Schedule finds the law's subsection (2) if it has just one.
 - **Should "subsection (1) of sections 2 and 3" be followed?** We take "the only place to look" for one provision, so it's listed as not fitting.
@@ -53,14 +54,14 @@
 
 ## Other rules, with `--wording`
 - A provision is of the kind that its number names, as in "Part 2", or else of its element's. An attachment with no number is a Schedule if its citation begins or ends with that word, so an Annex isn't one. A list's item is an `item`, `li`, `point` or `indent`, or any provision directly in a list.
-- "Sub-paragraph" and "sub-section" are read as one word. Notes, square brackets and raised note marks don't part a phrase or a citation, but the end of a `p` or a cell does, and so does text quoted for another law. A `crossHeading` is a heading.
+- "Sub-paragraph" and "sub-section" are read as one word. Notes, square brackets and raised note marks don't part a phrase or a citation, but the end of a `p` or a cell does, and so does text quoted for another law. A `crossHeading` is a heading, and a superscript's or subscript's own words aren't read.
 - The words that introduce a definition are those before it in its own provision, and then in each one around it. Another definition's paragraph in its own provision doesn't count, unless it ends in a dash or a colon just before a definition. Nor does another row's `td`.
 - The nearest phrase decides, so if it runs on, an earlier one isn't tried. A quotation mark or a round bracket is punctuation.
 - A scope is read as if repealed words weren't there. A reference in repealed words is followed, as a marked one is.
 - A definition that's only partly quoted can be named as left out by its wording. A term inside a longer one that applies isn't a use for that list either.
 - A number that begins with a digit takes in "3A", "3.1", "3-5" and "3 bis", so a dash makes no range. A superscript on it is part of it if any provision is numbered so. Case matters only in numbers that begin with a letter, and "Part IV" isn't Part 4.
 - A first number finds a provision whether or not that one's number has brackets, but in one place to look, those that are written alike come first. Each later bracket goes down one numbered level, so "section 3(b)" doesn't find 3(1)(b).
-- A bracket after "and", "or", "to" or a comma replaces the last of its style in the number before, so in "section 3(1)(a) and (2)" the second is 3(2).
-- Words in brackets after a space are no later bracket, and don't hide an "of": "section 4 (fees) of the Rates Act" may be in another law.
+- "And/or" joins numbers too. A bracket after "and", "or", "to" or a comma replaces the last of its style in the number before, so in "section 3(1)(a) and (2)" the second is 3(2).
+- Words in brackets after a space are no later bracket, and don't hide an "of": "section 4 (fees) of the Rates Act" may be in another law. After "of this Act" or "of this KIND", a further "of" doesn't make it so.
 - A marked number in a list of numbers is left to its mark. A marked reference after "of" gives no place to look, so the citation before it may be in another law.
 - A citation is listed with the places that follow its "of", in the order of the words, among the marked references. It has a number in angle brackets only if it makes several references. One that may be in another law is listed once. A range that runs backward is listed as a marked one is.

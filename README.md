@@ -9,6 +9,7 @@ Building needs Python 3.11 or later and a C compiler. Keep the folder main.forei
     tmp/main examples/tenancies.xml                    # lists the provisions
     tmp/main examples/tenancies.xml '3(1)(b)'          # prints examples/narrowest.txt
     tmp/main examples/tenancies.xml '4(2)' --depth 0   # prints examples/competing.txt
+    tmp/main law.xml 3 --wording                       # for a law with few marks
 
 Name the provision by its citation or its eId. Where numbers restart, the citations that would be shared begin with the numbered Parts, Chapters and the like around them, as in "Chapter 2, section 1(a)". Any section can be asked for that way.
 
@@ -23,7 +24,7 @@ Name the provision by its citation or its eId. Where numbers restart, the citati
     - section 2: it defines “day” for Part 2. The term is used in section 3(1). It
       is narrower than section 1, definition of “day”.
 
-Lines that begin with `>` are the law's words, with labels such as `[note: …]`, and `[...]` marks what's left out. The packet ends with any competing definitions, and the references that weren't followed.
+Lines that begin with `>` are the law's words, with labels such as `[note: …]`, and `[...]` marks what's left out. The packet ends with any competing definitions, any that their wording left out, and the references that weren't followed.
 
 It exits with 1 if the law can't be used or the name doesn't fit exactly one provision, 2 for a wrong option or an unreadable file, and 3 if the output can't be written. A closed pipe ends it quietly, with 141.
 
@@ -33,10 +34,32 @@ It exits with 1 if the law can't be used or the name doesn't fit exactly one pro
 | `part`, `section`, `blockList`, `item`, `attachment` and the like | A provision. src/vocabulary.stet lists them. |
 | `intro`, `listIntroduction`, `wrapUp`, a `p` beside a list, a row of `th` | Words that come with any item or row that's quoted |
 | `<def>day</def>` | Defines a term, which is then found in the text without further markup |
-| `scope="#part_2 #sec_9"`, on a `def` or an element around it | Where the definition applies. **With no mark it applies to the whole law,** even if it says "In this Part". This attribute is our addition to Akoma Ntoso, and may be in any namespace. A scope that names only some of a provision's words, such as one `p` of two, gets the law refused. On a table's cell, `row`, `col`, `rowgroup` and `colgroup` are no mark, so the nearest other one applies. |
+| `scope="#part_2 #sec_9"`, on a `def` or an element around it | Where the definition applies. **With no mark it applies to the whole law,** even if it says "In this Part", unless you give `--wording`. This attribute is our addition to Akoma Ntoso, and may be in any namespace. A scope that names only some of a provision's words, such as one `p` of two, gets the law refused. On a table's cell, `row`, `col`, `rowgroup` and `colgroup` are no mark, so the nearest other one applies. |
 | `<term refersTo="#x">` | Uses the term whose `def` has the same `refersTo`, whatever the words |
-| `<ref href="#sec_4">`, `<rref from="#sec_4" upTo="#sec_6">` | A reference. **One that isn't marked is neither followed nor listed.** |
+| `<ref href="#sec_4">`, `<rref from="#sec_4" upTo="#sec_6">` | A reference. `~sec_4` is followed too, and so is either form after the main document's own `FRBRthis` or `FRBRuri`. **Without `--wording`, one that isn't marked is neither followed nor listed.** |
 | `status="removed"` | Repeals the element's words, and all inside it. A repealed `def` defines nothing. Repealed provisions can still be asked for and followed, and an excerpt that shows their words lists them under "Marked as repealed". **Other statuses, and dates, are ignored.** |
+
+## Reading the wording
+Published laws mark no scopes, and few references. `--wording` reads both from the words, and they then obey the rules for marked ones. A mark always wins. The packet says "(read from its wording)" of such a scope, and "it seems to be referred to" of such a reference.
+
+A KIND is Part, Chapter, Division, Schedule, section, article, subsection, paragraph or subparagraph, in any case. A list's item counts as either of the last two.
+
+| Words | Meaning |
+|-|-|
+| "In this KIND", "for the purpose(s) of this KIND", or the same with "this Act" | A definition's scope. The last one before its `def` in the same `p` counts, or else the nearest in the words that introduce it. If quoted words outside that scope use the term, and the definition isn't quoted, it's named under "Definitions left out by their wording". |
+| "section 3(1)(b)", "Part IV", "subsection (2)" | A reference. It's sought in the provision around the words, and then in each wider one until one holds that kind and first number. A bracketed first number isn't sought beyond its section or article, and no search enters a Schedule from outside. It's only listed unless it fits exactly one provision. |
+| "sections 2, 9 and 3 to 5", "section 3(1) and (2)" | A reference for each number or range |
+| "paragraph 2 of Schedule 1", "section 3 of this Part" | The only place to look |
+| "section 4 of the Rates Act", or any other "of" | Only listed, since it may be in another law |
+
+Its limits:
+- It knows only these English words. **"Rule 4", "s. 4", "§ 4", "Schedule A", "Part IVA", "the Schedule" and "the next section" are neither followed nor listed.**
+- Numbers, headings, notes, deleted words and text quoted for another law aren't read. Repealed words give no scope.
+- **A definition still applies to the whole law** if its phrase runs on, as in "In this Part and Part 4", if no such provision is around it, or if it's worded another way, as in "In section 4".
+- It doesn't understand sentences. "In this Part, and in Part 4," and "Except in this Part," both give this Part, and "section 2 and 5 weeks" refers to section 5.
+- **Only an "of" right after a citation shows that it may be another law's.** So "Schedule 1 to the Rates Act" brings in this law's Schedule 1, and "section 3 and section 4 of the Rates Act" its section 3. "Notice under section 3 of a sale" is only listed.
+- A range with a dash, as in "sections 3–5", is taken for one number, so it's only listed.
+- A term still needs its `def`.
 
 ## What's proved
 The proofs start from what was read from the file: its provisions, their words, and the definitions, terms and references found in them. They don't rule out a crash.
@@ -53,6 +76,11 @@ The proofs start from what was read from the file: its provisions, their words, 
 - References are followed as deep as you asked and no deeper. Nothing is selected that these rules don't call for.
 - A reference in the selected words counts as not followed exactly when its address is unusable, or one of its targets isn't selected whole.
 
+**Wording** (src/glossary.stet, left_out.stet and worded_references.stet)
+- Where a definition's scope is worked out, a mark decides it whatever the wording. With no mark, it's the whole law unless it's recorded as read from wording.
+- A definition counts as left out exactly when its scope is so recorded, it isn't selected whole, and a use of its term was found in selected words outside that scope. So such a definition of a term found in the selected words is chosen, is selected, counts as left out, or has a narrower rival that applies.
+- A reference that's made from a citation is recorded as read from wording, and has no target if the citation was read as perhaps another law's.
+
 **Quoting** (src/excerpt.stet, wrapping.stet, report.stet and main.stet)
 - Each selected passage is in exactly one excerpt, and each excerpt is in the law's order. The exception is the number or heading of a provision that isn't selected whole, which may be left to the excerpts' titles.
 - The lines that begin with `>` have the words of those passages, whole and in order, and nothing else but `[...]`. Only spaces and line breaks may differ.
@@ -63,11 +91,12 @@ The proofs start from what was read from the file: its provisions, their words, 
 ## What's only tested
 - Reading the XML: keeping its words exact, dividing it into provisions, and so which words introduce an item and which provisions lie inside another.
 - Finding terms and their definitions (code that found no uses would meet the claims), reading a scope's mark, refusing one that holds only part of a provision, telling which uses are in headings, and finding the targets of references.
+- Reading wording: finding phrases and citations, leaving marked references alone, telling which citations may be another law's, and finding the provisions that they name.
 - Telling which words are repealed, leaving out repealed definitions, and flagging repealed words in titles and in the list of provisions.
 - Finding the provision that you name, and the command's passing of it, `--depth` and the packet from one step to the next.
 - Everything in a packet but its quotations: the titles, citations and reasons, and the printing of the lists at its end.
 - Where each excerpt begins and ends, their order, indentation, and spelling out control characters.
 
-Printed packets are compared with a slow model (src/model.tests), word for word in their quotations, and by the entries in their lists. Its generated laws have Parts, block lists, tables, runs of unnumbered definitions, ranges, marked terms, plurals, a term inside a longer one, and repealed provisions and definitions. No published law has been tried.
+Printed packets are compared with a slow model (src/model.tests), word for word in their quotations, and by the entries in their lists. Its generated laws have Parts, block lists, tables, runs of unnumbered definitions, ranges, marked terms, plurals, a term inside a longer one, repealed provisions and definitions, and scopes and references in their wording. A second model (src/search.tests) checks the search for a citation where numbers repeat. No published law has been tried.
 
 A law of 3,000 sections (5.6 MB) takes a second or two. Time grows with a term's uses times its scopes, so one of 20,000 sections that each redefine the same word takes about 3 seconds, and one of 40,000 takes 9.
