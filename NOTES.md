@@ -1,10 +1,9 @@
 # Notes
 
 ## Open questions
-- **Should other words than "of" point to another law?** "Schedule 1 to the Rates Act", "section 4 thereof" and "the Rates Act, section 4" all bring in this law's provision, as one that "seems to be referred to". The first is the usual way to cite a Schedule in some countries.
-- **Is "this paragraph" the one around the phrase, or around the definition?** They differ where "In this paragraph—" introduces a list of definitions, since each item counts as a paragraph. We take the one around the phrase, or each definition would apply only to itself.
-- **How far is a bracketed number sought from words that are in no section or article?** We set no limit, so "subsection (2)" in a Schedule finds the law's subsection (2) if it has just one.
-- **Should "subsection (1) of sections 2 and 3" be followed?** We take "the only place to look" for one provision, so it's listed as not fitting.
+- **Is a heading in an excerpt's title quoted?** We take only the lines that begin with `>` for quotations. So a reference in a Part's heading that's shown only in a title is among the other references, though it's also followed, or listed as not followed, as it always was.
+- **How should an entry among the other references tell of repealed words?** Its given form has no place for that, and rule 8 calls for it. We add "(has repealed words)", as the list of provisions does. The other way is to leave the entry out, which would break rule 13.
+- **Is "Schedule 1 to Schedule 3" a range?** A range has only a number after its "to", so we read this as "Schedule 1 of Schedule 3". It's listed as not fitting, and brings in neither.
 
 ## Rules that must always hold
 1. What is quoted is what the law says, word for word, and I can see where something was left out.
@@ -19,6 +18,8 @@
 10. Wording never overrides a mark, and the packet tells me whenever a scope or a reason comes from wording.
 11. A definition of a word in my provision never drops out because of its wording without being named.
 12. Words that are listed as perhaps citing another law never bring in a provision of this one.
+13. Every reference that was found to my provision is either in the quotations or under "Other references to this provision".
+14. That list never changes which provisions are quoted.
 
 ## Other rules
 - A scope is marked only by the `scope` attribute, on the `<def>` or on the nearest element around it. Words such as "In this Part" are interpreted only with `--wording`. A definition with no scope from either applies to the whole law, and the packet says that this was assumed.
@@ -26,6 +27,9 @@
 - A Part's meaning doesn't reach into a general definition. If "tenant" is defined for the whole law by the word "dwelling", which Part 3 redefines, it's read with the general meaning of "dwelling".
 - Definitions cost no depth, so those of the terms inside a definition are included too. A reference costs one wherever it's quoted, even in a definition or in introductory words.
 - A reference isn't listed as not followed if its target is quoted whole for another reason.
+- "Other references to this provision" ends the packet, unless it's empty. It has each reference in unquoted words that leads to the requested provision, to one inside it or to one around it, or whose range takes in any of those. One that can't be followed leads nowhere. A marked one counts even in a note, in deleted words or in text that's quoted for another law.
+- Its entries are in the order of their words, and those that are alike appear once. Each gives the reference's words, its provision, and that one's heading or else the nearest around it. A heading is given without its notes and deleted words.
+- An entry has "(has repealed words)" if any of the reference's words, of the heading, or of a term or heading in its citation are repealed. "(read from its wording)" comes after that.
 - The law's own addresses are the `FRBRthis` and `FRBRuri` values at any level of the main document's `identification`, and not an attachment's. They're compared exactly, and one with no `~` or `#` after it points outside the file. A scope's address still has to begin with `#`.
 - Links (`a`), `componentRef`, `documentRef`, `affectedDocument` and `relatedDocument` count as references.
 - Scope is judged where the word stands. The words of a definition are also read with any definition that covers all of its scope, so definitions for Part 3 use one another even if they stand in section 2. Words that are in several definitions, side by side or one inside another, are read once for each.
@@ -56,11 +60,15 @@
 - A provision is of the kind that its number names, as in "Part 2", or else of its element's. An attachment with no number is a Schedule if its citation begins or ends with that word, so an Annex isn't one. A list's item is an `item`, `li`, `point` or `indent`, or any provision directly in a list.
 - "Sub-paragraph" and "sub-section" are read as one word. Notes, square brackets and raised note marks don't part a phrase or a citation, but the end of a `p` or a cell does, and so does text quoted for another law. A `crossHeading` is a heading, and a superscript's or subscript's own words aren't read.
 - The words that introduce a definition are those before it in its own provision, and then in each one around it. Another definition's paragraph in its own provision doesn't count, unless it ends in a dash or a colon just before a definition. Nor does another row's `td`.
+- "This paragraph" is the one around the phrase, and not around the definition. So "In this paragraph—" over a list of definitions doesn't confine each to its own item.
 - The nearest phrase decides, so if it runs on, an earlier one isn't tried. A quotation mark or a round bracket is punctuation.
 - A scope is read as if repealed words weren't there. A reference in repealed words is followed, as a marked one is.
 - A definition that's only partly quoted can be named as left out by its wording. A term inside a longer one that applies isn't a use for that list either.
 - A number that begins with a digit takes in "3A", "3.1", "3-5" and "3 bis", so a dash makes no range. A superscript on it is part of it if any provision is numbered so. Case matters only in numbers that begin with a letter, and "Part IV" isn't Part 4.
 - A first number finds a provision whether or not that one's number has brackets, but in one place to look, those that are written alike come first. Each later bracket goes down one numbered level, so "section 3(b)" doesn't find 3(1)(b).
+- From words that are in no section or article, a bracketed number is sought through the whole law. So "subsection (2)" in a Schedule finds the law's subsection (2) if it has just one.
+- The place after an "of" has to be one provision, so "subsection (1) of sections 2 and 3" is listed as not fitting.
+- After a Schedule's number, a "to" that makes no range counts as "of" in all these rules, even in "paragraph 2 of Schedule 1 to the Rates Act". No other words point to another law.
 - "And/or" joins numbers too. A bracket after "and", "or", "to" or a comma replaces the last of its style in the number before, so in "section 3(1)(a) and (2)" the second is 3(2).
 - Words in brackets after a space are no later bracket, and don't hide an "of": "section 4 (fees) of the Rates Act" may be in another law. After "of this Act" or "of this KIND", a further "of" doesn't make it so.
 - A marked number in a list of numbers is left to its mark. A marked reference after "of" gives no place to look, so the citation before it may be in another law.
