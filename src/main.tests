@@ -742,3 +742,51 @@ test "--wording takes the nearest section with a number, and finds a Schedule's 
     expect run_command("- 2 --wording", input: act(body)) == CommandResult { stdout }
   })
 }
+
+test "--wording only lists a Schedule to another law" with scenarios {
+  body = """
+    <section><num>1.</num><content><p>See Schedule 1 to the Rates Act.</p>
+      <p>See also Schedule 2 to this Act.</p>
+      <p>Send notice under section 2 to the owner.</p></content></section>
+    <section><num>2.</num><content><p>Two.</p></content></section>
+    <hcontainer name='schedule'><num>Schedule 1</num>
+      <paragraph><num>1.</num><content><p>Gas is checked.</p></content></paragraph></hcontainer>
+    <hcontainer name='schedule'><num>Schedule 2</num>
+      <paragraph><num>1.</num><content><p>Wires are checked.</p></content></paragraph></hcontainer>
+    """
+  stdout = """
+    Reading packet for section 1
+    References are followed to depth 1.
+
+    [1] section 1
+
+    > 1.  See Schedule 1 to the Rates Act.
+    >     See also Schedule 2 to this Act.
+    >     Send notice under section 2 to the owner.
+
+    Why it is here
+    - section 1: you asked for it.
+
+    [2] section 2
+
+    > 2.  Two.
+
+    Why it is here
+    - section 2: it seems to be referred to in section 1.
+
+    [3] Schedule 2
+
+    > Schedule 2
+    >     1.  Wires are checked.
+
+    Why it is here
+    - Schedule 2: it seems to be referred to in section 1.
+
+    References not followed
+    - “Schedule 1”, in section 1: it may be in another law.
+
+    """
+  with_tool(() => {
+    expect run_command("- 1 --wording", input: act(body)) == CommandResult { stdout }
+  })
+}

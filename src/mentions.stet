@@ -43,13 +43,15 @@ type Words { tokens: List<Token>, marked: [(Size, Size)] }
 fn Words.mention_at(self, at: Size, edit holder_starts: Set<Size>) -> Mention? {
   (citation, after) = try @citation_at(at)
   var holders = List<Holder>(), end = after, may_be_foreign = false
-  while @after_of(end) is some(start) {
+  var is_after_schedule = citation.kind == :schedule
+  while @after_of(end, is_after_schedule) is some(start) {
     (holder, next) = @holder_at(start) else {
       // "This" has settled which law it is, as in "notice under section 3 of this Act of a sale".
       may_be_foreign = not holders.any(each => each is :enclosing(_))
       break
     }
 
+    is_after_schedule = holder is :cited(Citation { kind: :schedule, .. })
     holders.push(holder)
     holder_starts.add(start)
     end = next
@@ -59,7 +61,8 @@ fn Words.mention_at(self, at: Size, edit holder_starts: Set<Size>) -> Mention? {
 }
 
 // A description may come before the "of", as in "section 4 (late fees) of the Rates Act".
-fn Words.after_of(self, at: Size) -> Size? {
+// After a Schedule's number, "to" counts as "of", unless the citation took it for a range.
+fn Words.after_of(self, at: Size, is_after_schedule: Bool) -> Size? {
   first = try @tokens.get(at)
   var next = at
   if first.shape == :bracketed {
@@ -69,7 +72,8 @@ fn Words.after_of(self, at: Size) -> Size? {
     if @tokens[next - 1].spells("(") { return none }
   }
 
-  if (try @tokens.get(next)).spells("of") { next + 1 } else { none }
+  word = try @tokens.get(next)
+  if word.spells("of") or (is_after_schedule and word.spells("to")) { next + 1 } else { none }
 }
 
 // A marked reference isn't one, since its words may name this law's provision and mean another's.

@@ -72,6 +72,24 @@ test "what follows an of says where to look" {
   expect cited(text) == wanted
 }
 
+test "only after a Schedule's number does a to count as an of" {
+  (text, wanted) = each(
+    ("Schedule 1 to the Rates Act", "schedule 1?"),
+    ("SCHEDULE IV TO THIS ACT to the owner", "schedule IV < act"),
+    ("Schedules 1 to 3", "schedule 1 to 3"),
+    ("Schedules 1 to 3 and 5 to the Rates Act", "schedule 1 to 3|5?"),
+    ("Schedule 1 (forms) to the Rates Act", "schedule 1?"),
+    ("Schedule 1 to Schedule 3", "schedule 1 < schedule 3"),
+    ("paragraph 2 of Part I of Schedule 1 to that Act", "paragraph 2 < part I < schedule 1?"),
+    ("paragraph 2 of Schedule 1 to this Act", "paragraph 2 < schedule 1 < act"),
+    ("Schedule 1 to Part 2 to the owner", "schedule 1 < part 2"),
+    ("paragraph 2 of this Schedule to Part 3", "paragraph 2 < schedule; part 3"),
+    ("section 2 to the owner", "section 2"),
+    ("Schedule 1 thereto, Schedule 2 in the Rates Act", "schedule 1; schedule 2"),
+  )
+  expect cited(text) == wanted
+}
+
 test "what's marked is left to its mark" {
   (before, marked, after, wanted) = each(
     ("", "section 2", " and section 3", "section 3"),
@@ -81,6 +99,8 @@ test "what's marked is left to its mark" {
     ("sections 1 and ", "2", " of the Rates Act", "section 1?"),
     ("sections ", "2", " to 4", "section 4"),
     ("subsection (1) of ", "section 2", "", "subsection (1)?"),
+    ("Schedule 1 to ", "this Act", "", "schedule 1?"),
+    ("Schedules 1 to ", "3", "", "schedule 1"),
   )
   expect summary(find_in(before + marked + after, [(before.size, before.size + marked.size)]))
     == wanted
