@@ -77,6 +77,11 @@ spec fn is_in_order(positions: [Size]) -> Bool {
   every i in 1..positions.size { positions[i - 1] < positions[i] }
 }
 
+// Whether the provision's own words are in a quotation, and not just in a title.
+pub fn quotes_words_of(law: Law, packet: Packet, id: Id) -> Bool {
+  packet.quotes(id) and top_of(law, packet, id) is not none
+}
+
 // The top of the excerpt that the provision is in, or none if it only appears in titles.
 fn top_of(law: Law, packet: Packet, id: Id) -> Id? {
   claim if result is none {

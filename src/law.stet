@@ -51,7 +51,13 @@ pub fn Provision.targets(self) -> List<Id> {
 }
 
 // One that's read from wording has an address only to tell it from others with the same words.
-pub data Reference { words: Text, address: Text?, target: Target, is_worded: Bool = false }
+pub data Reference {
+  words: Text,
+  address: Text?,
+  target: Target,
+  is_worded: Bool = false,
+  order: Size = 0,  // how many of the law's references come before it
+}
 
 pub type Target = provisions(List<Id>) | unreachable(BadAddress)
 
@@ -134,6 +140,12 @@ pub fn Law.path_to(self, id: Id) -> List<Id> {
   while @provisions[path[path.size - 1]].parent is some(parent) { path.push(parent) }
   path.reverse()
   path
+}
+
+// The provision's heading, or else the nearest one around it.
+pub fn Law.nearest_heading(self, id: Id) -> Text? {
+  holder = try @path_to(id).last_where(step => @provisions[step].heading is not none)
+  @provisions[holder].heading
 }
 
 // The provisions that hold these definitions. One may hold several, as when it gives a synonym.

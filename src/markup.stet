@@ -4,7 +4,7 @@ import ./citation
 import ./definition_list
 import ./extent { Anchor, Piece }
 import ./glossary { DefinitionMark, TermMark }
-import ./law { Id, Law, Passage, Provision, Repeal, Role, Span, Wording }
+import ./law { Id, Law, Passage, Provision, Reference, Repeal, Role, Span, Wording }
 import ./prose { Paragraph, Prose, Setting }
 import ./references { Placed, ReferenceMark }
 import ./vocabulary {
@@ -39,8 +39,8 @@ pub fn read(source: [u8], is_wording_read: Bool = false) -> Law {
 
   var law = take reader.law
   law.addresses = addresses_of(root) else []
-  for placed in references_in(law, reader.references, reader.prose.paragraphs) {
-    law.provisions[placed.owner].references.push(placed.reference)
+  for order, placed in references_in(law, reader.references, reader.prose.paragraphs) {
+    law.provisions[placed.owner].references.push(Reference { ..placed.reference, order })
   }
 
   law.extents = extent.measure(law, reader.anchors, reader.pieces)

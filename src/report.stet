@@ -3,6 +3,7 @@ import ./citation { cite, cite_all, cite_exactly, cite_repeal }
 import ./excerpt { Excerpt }
 import ./law { Id, Law, Use }
 import ./left_out
+import ./other_references
 import ./packet { Packet }
 import ./reasons
 import ./wrapping { words_in, wrap }
@@ -69,6 +70,7 @@ fn closing(law: Law, packet: Packet) -> List<Text> {
     + list_under("Marked terms with no definition that applies", undefined_terms(law, packet))
     + list_under("Definitions left out by their wording", definitions_left_out(law, packet))
     + list_under("References not followed", unfollowed_references(law, packet))
+    + list_under("Other references to this provision", references_from_elsewhere(law, packet))
 }
 
 fn list_under(heading: Str, items: [Text]) -> List<Text> {
@@ -129,6 +131,14 @@ fn unfollowed_references(law: Law, packet: Packet) -> List<Text> {
 
     address = reference.address.map(text => " <{text}>") else ""
     "“{reference.words}”{address}, in {cite(law, id)}: {why}."
+  })
+}
+
+fn references_from_elsewhere(law: Law, packet: Packet) -> List<Text> {
+  other_references.find(law, packet).map(((id, reference)) => {
+    under = law.nearest_heading(id).map(heading => ", under “{heading}”") else ""
+    source = if reference.is_worded { " (read from its wording)" } else { "" }
+    "“{reference.words}”, in {cite(law, id)}{under}{source}."
   })
 }
 
