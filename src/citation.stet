@@ -227,6 +227,14 @@ fn has_repealed_name(law: Law, id: Id) -> Bool {
     or (heading is some(at) and not law.passages[at].repeals.is_empty())
 }
 
+// Whether its citation has a repealed term or heading, as one does where a step has no number.
+pub fn cites_repealed_words(law: Law, id: Id) -> Bool {
+  steps_of(law, id)
+    .any(((step, _)) => number_of(law, step) is none and has_repealed_name(law, step))
+}
+
+pub const repeal_flag = " (has repealed words)"
+
 pub fn e_id_suffix(law: Law, id: Id) -> Text {
   law.provisions[id].e_id.map(name => " [{name}]") else ""
 }
@@ -237,7 +245,7 @@ pub fn contents(law: Law) -> List<Text> {
   for id in 0..law.provisions.size {
     if not has_label(law, id) { continue }
     indent = "  ".repeat(law.path_to(id).count(step => step != id and has_label(law, step)))
-    flag = if has_repealed_name(law, id) { " (has repealed words)" } else { "" }
+    flag = if has_repealed_name(law, id) { repeal_flag } else { "" }
     lines.push("{indent}{describe(law, id)}{e_id_suffix(law, id)}{flag}")
   }
 

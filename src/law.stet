@@ -20,7 +20,8 @@ pub data Provision {
   // What it's cited by. Notes and deleted words are left out of these.
   number: Text? = none,
   heading: Text? = none,
-  term: Text? = none,  // that of its first <def>, even if that's repealed
+  term: Text? = none,                  // that of its first <def>, even if that's repealed
+  has_repealed_heading: Bool = false,  // Some of the words in `heading` are repealed.
   children: List<Id> = [],
   // Its own words, as positions in Law.passages: its number, its heading, and any text that isn't
   // in one of its children, such as the words that introduce or close a list.
@@ -56,6 +57,7 @@ pub data Reference {
   address: Text?,
   target: Target,
   is_worded: Bool = false,
+  has_repealed_words: Bool,
   order: Size = 0,  // how many of the law's references come before it
 }
 
@@ -142,10 +144,9 @@ pub fn Law.path_to(self, id: Id) -> List<Id> {
   path
 }
 
-// The provision's heading, or else the nearest one around it.
-pub fn Law.nearest_heading(self, id: Id) -> Text? {
-  holder = try @path_to(id).last_where(step => @provisions[step].heading is not none)
-  @provisions[holder].heading
+// The provision if it has a heading, or else the nearest around it that has one.
+pub fn Law.nearest_with_heading(self, id: Id) -> read Provision? {
+  @provisions[try @path_to(id).last_where(step => @provisions[step].heading is not none)]
 }
 
 // The provisions that hold these definitions. One may hold several, as when it gives a synonym.

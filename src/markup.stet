@@ -8,7 +8,7 @@ import ./law { Id, Law, Passage, Provision, Reference, Repeal, Role, Span, Wordi
 import ./prose { Paragraph, Prose, Setting }
 import ./references { Placed, ReferenceMark }
 import ./vocabulary {
-  address_attribute, is_aside, is_removed, scope_mark, treatment_of, wording_of,
+  address_attribute, has_repealed_words, is_aside, is_removed, scope_mark, treatment_of, wording_of,
 }
 import ./worded_references
 import ./worded_scopes
@@ -177,17 +177,21 @@ fn Reader.read_provision(edit self, element: Element, outer: Context) {
 
 fn Reader.read_block(edit self, element: Element, role: Role, context: Context) {
   @end_passage(context)
-  if role != :prose { @name_provision(context.owner, role, words_of(element)) }
+  if role != :prose { @name_provision(element, role, context) }
   inner = Context { ..context, role }
   @read_content(element, inner)
   @end_passage(inner)
 }
 
-fn Reader.name_provision(edit self, id: Id, role: Role, words: Str) {
+fn Reader.name_provision(edit self, element: Element, role: Role, context: Context) {
+  words = words_of(element)
   if words.is_empty() { return }
-  edit provision = @law.provisions[id]
+  edit provision = @law.provisions[context.owner]
   if role == :number and provision.number is none { provision.number = words }
-  if role == :heading and provision.heading is none { provision.heading = words }
+  if role == :heading and provision.heading is none {
+    provision.heading = words
+    provision.has_repealed_heading = context.repeal is not none or has_repealed_words(element)
+  }
 }
 
 fn Reader.read_row(edit self, element: Element, context: Context) {
@@ -323,6 +327,7 @@ fn Reader.mark_reference(edit self, element: Element, attribute: Str, context: C
     href: element.attribute(attribute) else "",
     up_to: element.attribute("upTo"),
     position: @prose.position(),
+    has_repealed_words: context.repeal is not none or has_repealed_words(element),
   })
 }
 

@@ -96,3 +96,55 @@ test "another law's Schedule leads nowhere" {
   expect entries(section(1, prose(words)) + schedule, "it", is_wording_read: true)
     == ["“Schedule 1 to this Act”, in section 1 (read from its wording)."]
 }
+
+test "an entry is flagged if it shows repealed words" {
+  (body, entry) = each(
+    ("<rule %><num>2</num>{see(1)}</rule>", "“see 1”, in rule 2"),
+    ("<rule><num>2</num><p %>{see(1)}</p></rule>", "“see 1”, in rule 2"),
+    ("<rule><num>2</num><a href='#s1'>see <b><i %>1</i></b></a></rule>", "“see 1”, in rule 2"),
+    (
+      "<part><heading>Old <b %>keys</b></heading>{section(2, see(1))}</part>",
+      "“see 1”, in section 2, under “Old keys”",
+    ),
+    (
+      section(
+        2,
+        "<heading><remark>Added.</remark></heading><subheading %>Keys</subheading>{see(1)}",
+      ),
+      "“see 1”, in section 2, under “Keys”",
+    ),
+    (
+      "<item><p><def %>key</def> is—</p><point><num>(a)</num>{see(1)}</point></item>",
+      "“see 1”, in definition of “key”(a)",
+    ),
+    (
+      "<attachment><heading %>Forms</heading><rule><num>2</num><heading>Keys</heading>{see(1)}</rule></attachment>",
+      "“see 1”, in Forms, rule 2, under “Keys”",
+    ),
+  )
+  (mark, flag) = each(("", ""), ("status='removed'", " (has repealed words)"))
+  expect entries(section(1, "") + body.replace("%", mark)) == ["{entry}{flag}."]
+}
+
+test "an entry from wording is flagged if any of its citation is repealed" {
+  (words, shown) = each(
+    ("<b %>See section 1 now</b>", "section 1"),
+    ("<b %>section</b> 1", "section 1"),
+    ("section 1 of this <b %>Act</b>", "section 1 of this Act"),
+    ("section 1<sup><b %>a</b></sup>", "section 1[superscript: a]"),
+  )
+  body = section(1, "") + section(2, prose(words.replace("%", "status='removed'")))
+  expect entries(body, is_wording_read: true)
+    == ["“{shown}”, in section 2 (has repealed words) (read from its wording)."]
+}
+
+test "an entry isn't flagged for repealed words that it doesn't show" {
+  note = "<remark><b %>Added.</b></remark><remark %>Amended.</remark>"
+  words = "<b %>Old </b>section{note}1<b %>, old</b> <ref href='#s1'>that{note}</ref>"
+  inside = section(2, "<heading>Keys{note}</heading>{prose(words)}")
+  body = section(1, "") + "<part><heading %>Homes</heading>{inside}</part>"
+  expect entries(body.replace("%", "status='removed'"), is_wording_read: true) == [
+    "“section 1”, in section 2, under “Keys” (read from its wording).",
+    "“that”, in section 2, under “Keys”.",
+  ]
+}

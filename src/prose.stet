@@ -1,7 +1,7 @@
 // Collects the words that --wording reads. They differ from a passage's in that each <p> and each
 // cell is by itself, and in that it's known which of them are marked or repealed.
 import ./law { Id }
-import ./vocabulary { is_aside, treatment_of, wording_of }
+import ./vocabulary { has_repealed_words, is_aside, treatment_of, wording_of }
 import ./xml { Element }
 
 // What the elements around some words say about them.
@@ -21,8 +21,15 @@ pub data Paragraph {
   position: Size = 0,
   text: Text = "",
   marked: List<(Size, Size)> = [],  // the start and end of each piece that's in a marked reference
-  in_force: Text = "",              // the text without its repealed words
-  defs: List<Def> = [],             // Their offsets are in `in_force`.
+  repealed: List<(Size, Size)> = [],  // the same for each piece that has repealed words
+  in_force: Text = "",  // the text without its repealed words
+  defs: List<Def> = [],  // Their offsets are in `in_force`.
+}
+
+// Whether any of the words between these two offsets in the text are repealed.
+pub fn Paragraph.has_repealed_words(self, start: Size, end: Size) -> Bool {
+  next = @repealed.partition_point(piece => piece.1 <= start)
+  @repealed.get(next) is some(piece) and piece.0 < end
 }
 
 pub type Prose { pub readonly paragraphs: List<Paragraph> = [], open: Paragraph = Paragraph {} }
@@ -44,7 +51,11 @@ pub fn Prose.add_words(edit self, text: Str, setting: Setting) {
   start = @open.text.size
   @open.text.add(text)
   if setting.is_marked { @open.marked.push((start, @open.text.size)) }
-  if not setting.is_repealed { @open.in_force.add(text) }
+  if not setting.is_repealed {
+    @open.in_force.add(text)
+  } else if not text.is_blank() {
+    @open.repealed.push((start, @open.text.size))
+  }
 }
 
 pub fn Prose.add_def(edit self, mark: Size?, setting: Setting) {
@@ -70,7 +81,10 @@ pub fn Prose.enter(edit self, element: Element, setting: Setting) {
       words = wording_of(element.content)
       if element.name != "del" or words.trim() != words { @add_words(" ", setting) }
     }
-    :script(_) => @add_words(wording_of([:element(element)]), setting)
+    :script(_) => {
+      is_repealed = setting.is_repealed or has_repealed_words(element)
+      @add_words(wording_of([:element(element)]), Setting { ..setting, is_repealed })
+    }
     :inline => if is_aside(element.name) { @add_words(quotation, setting) }
     :skipped => {}
   }

@@ -1,20 +1,24 @@
 // Works out which provisions a reference points to.
 import ./extent { Extent }
-import ./law { BadAddress, Id, Law, Reference }
+import ./law { BadAddress, Id, Law, Reference, Target }
 
 // A reference as the file marks it. One with `up_to` is to a range of provisions.
-pub data ReferenceMark { owner: Id, words: Text, href: Text, up_to: Text?, position: Size = 0 }
+pub data ReferenceMark {
+  owner: Id,
+  words: Text,
+  href: Text,
+  up_to: Text?,
+  position: Size = 0,
+  has_repealed_words: Bool = false,
+}
 
 // A reference, with the provision that it's in, and a Prose position that orders it among others.
 pub data Placed { owner: Id, position: Size, reference: Reference }
 
 pub fn resolve(law: Law, mark: ReferenceMark) -> Reference {
   address = if mark.up_to is some(last) { "{mark.href} to {last}" } else { mark.href }
-  found = targets_of(law, mark) catch problem {
-    return Reference { words: mark.words, address, target: :unreachable(problem) }
-  }
-
-  Reference { words: mark.words, address, target: :provisions(found) }
+  target = Target.provisions(targets_of(law, mark)) catch problem { Target.unreachable(problem) }
+  Reference { words: mark.words, address, target, has_repealed_words: mark.has_repealed_words }
 }
 
 fn targets_of(law: Law, mark: ReferenceMark) -> List<Id> {

@@ -136,9 +136,14 @@ fn unfollowed_references(law: Law, packet: Packet) -> List<Text> {
 
 fn references_from_elsewhere(law: Law, packet: Packet) -> List<Text> {
   other_references.find(law, packet).map(((id, reference)) => {
-    under = law.nearest_heading(id).map(heading => ", under “{heading}”") else ""
+    headed = law.nearest_with_heading(id)
+    under = (headed?.heading).map(heading => ", under “{heading}”") else ""
+    shows_repealed_words = reference.has_repealed_words
+      or headed?.has_repealed_heading == true
+      or citation.cites_repealed_words(law, id)
+    flag = if shows_repealed_words { citation.repeal_flag } else { "" }
     source = if reference.is_worded { " (read from its wording)" } else { "" }
-    "“{reference.words}”, in {cite(law, id)}{under}{source}."
+    "“{reference.words}”, in {cite(law, id)}{under}{flag}{source}."
   })
 }
 

@@ -82,6 +82,16 @@ pub fn scope_mark(element: Element) -> Text? {
 
 pub fn is_removed(element: Element) -> Bool { element.attribute("status") == "removed" }
 
+// Whether something inside the element repeals any of the words that `wording_of` gives for it.
+pub fn has_repealed_words(element: Element) -> Bool {
+  element.content.any(node => {
+    :element(child) = node else return false
+    if is_removed(child) { return not wording_of([node]).is_blank() }
+    treatment_of(child.name) is not :aside(_) | :placeholder(_) | :skipped
+      and has_repealed_words(child)
+  })
+}
+
 // The text as a quotation would spell it, so that a term is found there, but without any notes or
 // deleted words.
 pub fn wording_of(nodes: [Node]) -> Text {

@@ -42,5 +42,6 @@ fn reference_for(
     address: if is_one_of_several { entry.address() } else { none },
     target: index.target_of(law, paragraph.owner, mention, entry),
     is_worded: true,
+    has_repealed_words: paragraph.has_repealed_words(mention.start, mention.end),
   }
 }
