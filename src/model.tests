@@ -381,7 +381,10 @@ fn Model.definers_of(self, word: Word, id: Int, enclosing: Int?) -> List<Int> {
 // An excerpt's words, and those of the Parts in its title, each with single spaces.
 pub data Quotation { under: Text, words: Text, is_flagged_repealed: Bool }
 
-// The last five have the words that name each entry in the lists at a packet's end.
+// An entry under "Other references to this provision", without the citation of where it stands.
+pub data Referrer { words: Text, under: Text?, is_flagged_repealed: Bool, is_worded: Bool }
+
+// The five in the middle have the words that name each entry in the lists at a packet's end.
 pub data Expected {
   quotations: List<Quotation>,
   tied: Set<Text>,
@@ -389,6 +392,7 @@ pub data Expected {
   left_out: Set<Text>,
   unfollowed: List<Text>,
   unfollowed_citations: Set<Text>,
+  referrers: List<Referrer>,
 }
 
 pub fn Model.packet(self, requested: Int, depth: Int) -> Expected {
@@ -422,6 +426,41 @@ pub fn Model.packet(self, requested: Int, depth: Int) -> Expected {
         .filter(id => not (@cited(id) is some(target) and whole.has(target)))
         .filter_map(id => @words_of(try @citation(id)))
     ),
+    referrers: @referrers(requested, quoted.filter(id => tops.any(top => @inside(top).has(id)))),
+  }
+}
+
+// `shown` has the provisions whose own words are in a quotation.
+fn Model.referrers(self, requested: Int, shown: [Int]) -> List<Referrer> {
+  related = @inside(requested) + @nodes[requested].around
+  var found = List<Referrer>()
+  for id in @ids().filter(id => not shown.has(id)) {
+    if @targets(id) is some(targets) and targets.any(target => related.has(target)) {
+      found.push(@referrer(id, "ref{id}", is_worded: false))
+    }
+
+    if @cited(id) is some(target) and related.has(target) and @citation(id) is some(citation) {
+      found.push_unique(@referrer(id, @words_of(citation), is_worded: true))
+    }
+  }
+
+  found
+}
+
+// Only a Part has a heading. A definition, a list or a row is cited by its term.
+fn Model.referrer(self, id: Int, words: Str, is_worded: Bool) -> Referrer {
+  part = @outward(id).first_where(outer => @nodes[outer].kind == :part)
+  named = @outward(id).filter(outer => {
+    outer == part
+      or (@nodes[outer].kind is :definition | :list | :row
+        and @nodes[outer].sketch.defines is not none)
+  })
+
+  Referrer {
+    words,
+    under: part.map(outer => @opening(outer).1),
+    is_flagged_repealed: @is_repealed(id) or named.any(outer => @has_repealed_words(outer)),
+    is_worded,
   }
 }
 

@@ -1,6 +1,6 @@
 import ./glossary { BadScope }
 import ./markup
-import ./model { Expected, Model, Quotation, Removals, Sketch }
+import ./model { Expected, Model, Quotation, Referrer, Removals, Sketch }
 import ./samples { act, define, prose, section, see }
 
 fn on_one_line(text: [Text]) -> Text { text.join(" ").words().list().join(" ") }
@@ -150,7 +150,23 @@ fn read_back(report: [Text]) -> Expected {
     left_out: Set.of(terms_left_out(blocks)),
     unfollowed: unfollowed.filter(words => words.starts_with("ref")),
     unfollowed_citations: Set.of(unfollowed.filter(words => not words.starts_with("ref"))),
+    referrers: referrers_in(blocks[blocks.size - 1]),
   }
+}
+
+// Entries that differ only in where they stand are read as one.
+fn referrers_in(list: [Text]) -> List<Referrer> {
+  if list[0] != "Other references to this provision" { return [] }
+  entries = on_one_line(list).split_text(" - “").map(entry => copy entry).split_off(1)
+  expect not entries.is_empty() and Set.of(entries).size == entries.size
+  referrers = entries.map(entry => Referrer {
+    words: entry.cut_text("”").0,
+    under: entry.cut_text(", under “").1.map(rest => copy rest.cut_text("”").0),
+    is_flagged_repealed: entry.contains(" (has repealed words)"),
+    is_worded: entry.ends_with(" (read from its wording)."),
+  })
+
+  Set.of(referrers).keys()
 }
 
 // The words in quotation marks that begin each item of a list.
