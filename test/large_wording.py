@@ -27,7 +27,9 @@ law = f"<akomaNtoso><act><body>{''.join(map(section, range(count)))}</body></act
 for depth, quoted in [(2, 3), (count, count)]:
     command = [os.environ["PROGRAM"], "-", "0", "--wording", "--depth", str(depth)]
     output = subprocess.run(command, input=law.encode(), check=True, stdout=subprocess.PIPE).stdout
-    packet = " ".join(output.decode().split())
+    packet, _, others = " ".join(output.decode().split()).partition(" Other references to this provision ")
+    last = f"- “subsection (1) of section 0”, in section {count - 1}(1) (read from its wording)."
+    assert others == ("" if quoted == count else last)
     items = re.findall(r"item\d+[a-h]\.", packet)
     assert len(items) == len(set(items)) == quoted * 8
     assert packet.count("(read from its wording)") == quoted

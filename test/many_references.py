@@ -1,0 +1,31 @@
+#!/usr/bin/env python3
+"""Runs the built program on a large law in which every item refers to the requested section."""
+import os
+import subprocess
+import sys
+
+count = int(sys.argv[1]) if len(sys.argv) > 1 else 3000
+letters = "abcdefgh"
+
+
+def section(n):
+    items = "".join(
+        f"<paragraph><num>({letter})</num><content><p>Despite <ref href='#s0'>that rule</ref>, a "
+        "notice under section 0 is given in writing.</p></content></paragraph>"
+        for letter in letters
+    )
+    return f"<section eId='s{n}'><num>{n}</num><heading>Topic {n}</heading>{items}</section>"
+
+
+law = f"<akomaNtoso><act><body>{''.join(map(section, range(count)))}</body></act></akomaNtoso>"
+marked, worded = ("that rule", ""), ("section 0", " (read from its wording)")
+for options, references in [([], [marked]), (["--wording"], [marked, worded])]:
+    command = [os.environ["PROGRAM"], "-", "0", *options]
+    output = subprocess.run(command, input=law.encode(), check=True, stdout=subprocess.PIPE).stdout
+    _, entries = output.decode().split("\nOther references to this provision\n")
+    assert " ".join(entries.split()) == " ".join(
+        f"- “{words}”, in section {n}({letter}), under “Topic {n}”{source}."
+        for n in range(1, count)
+        for letter in letters
+        for words, source in references
+    )
