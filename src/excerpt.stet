@@ -31,6 +31,13 @@ pub fn divide(law: Law, packet: Packet) -> List<Excerpt> {
     is_for_title(law, packet, at) or any excerpt in result { excerpt.passages.has(at) }
   }
 
+  // A selected passage is in an excerpt exactly when its provision's words are said to be quoted.
+  claim every at in packet.passages {
+    law.passages.get(at) is some(passage)
+      and (top_of(law, packet, passage.owner) is not none)
+        == any excerpt in result { excerpt.passages.has(at) }
+  }
+
   var by_top = Map<Id, Excerpt>()
   for id in packet.provisions() {
     if top_of(law, packet, id) is some(top) {
@@ -50,6 +57,12 @@ pub fn divide(law: Law, packet: Packet) -> List<Excerpt> {
 
     invariant every each in packet.passages[..index] {
       is_for_title(law, packet, each) or any _, excerpt in by_top { excerpt.passages.has(each) }
+    }
+
+    invariant every each in packet.passages[..index] {
+      law.passages.get(each) is some(passage)
+        and (top_of(law, packet, passage.owner) is none
+          or any _, excerpt in by_top { excerpt.passages.has(each) })
     }
 
     prove every each in packet.passages[..index] { each < at }
