@@ -135,16 +135,30 @@ fn unfollowed_references(law: Law, packet: Packet) -> List<Text> {
 }
 
 fn references_from_elsewhere(law: Law, packet: Packet) -> List<Text> {
-  other_references.find(law, packet).map(((id, reference)) => {
-    headed = law.nearest_with_heading(id)
-    under = (headed?.heading).map(heading => ", under “{heading}”") else ""
-    shows_repealed_words = reference.has_repealed_words
-      or headed?.has_repealed_heading == true
-      or citation.cites_repealed_words(law, id)
-    flag = if shows_repealed_words { citation.repeal_flag } else { "" }
+  // Citing a provision may read all its passages, so each is cited only once.
+  var locations = Map<Id, Location>(), entries = List<Text>()
+  for (id, reference) in other_references.find(law, packet) {
+    location = locations.get_or_insert_by(id, () => location_of(law, id))
+    is_flagged = reference.has_repealed_words or location.has_repealed_words
+    flag = if is_flagged { citation.repeal_flag } else { "" }
     source = if reference.is_worded { " (read from its wording)" } else { "" }
-    "“{reference.words}”, in {cite(law, id)}{under}{flag}{source}."
-  })
+    entries.push("“{reference.words}”, in {location.text}{flag}{source}.")
+  }
+
+  entries
+}
+
+// A provision's citation, with the nearest heading.
+type Location { text: Text, has_repealed_words: Bool }
+
+fn location_of(law: Law, id: Id) -> Location {
+  headed = law.nearest_with_heading(id)
+  under = (headed?.heading).map(heading => ", under “{heading}”") else ""
+  Location {
+    text: cite(law, id) + under,
+    has_repealed_words: citation.cites_repealed_words(law, id)
+      or headed?.has_repealed_heading == true,
+  }
 }
 
 fn title_of(law: Law, part: Excerpt) -> Text {

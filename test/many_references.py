@@ -29,3 +29,10 @@ for options, references in [([], [marked]), (["--wording"], [marked, worded])]:
         for letter in letters
         for words, source in references
     )
+
+# A provision with no number is slow to cite, so that mustn't be done for each of its references.
+lines = "".join(f"<p><ref href='#s0'>line {n}</ref></p>" for n in range(count * 30))
+law = f"<akomaNtoso><act>{section(0)}<attachment eId='forms'>{lines}</attachment></act></akomaNtoso>"
+command = [os.environ["PROGRAM"], "-", "0"]
+output = subprocess.run(command, input=law.encode(), check=True, stdout=subprocess.PIPE, timeout=40).stdout
+assert output.decode().endswith("".join(f"- “line {n}”, in forms.\n" for n in range(count * 30)))
