@@ -24,7 +24,12 @@ Name the provision by its citation or its eId. Where numbers restart, the citati
     - section 2: it defines “day” for Part 2. The term is used in section 3(1). It
       is narrower than section 1, definition of “day”.
 
-Lines that begin with `>` are the law's words, with labels such as `[note: …]`, and `[...]` marks what's left out. The packet ends with any competing definitions, any that their wording left out, and the references that weren't followed.
+Lines that begin with `>` are the law's words, with labels such as `[note: …]`, and `[...]` marks what's left out. The packet ends with any competing definitions, any that their wording left out, the references that weren't followed, and those that lead to your provision from words that aren't quoted:
+
+    Other references to this provision
+    - “section 3(1)”, in section 5(2), under “Hardship”.
+
+That list includes references to a provision inside yours or around it, and ranges that take one in. It doesn't say what they do, so read each one. An entry that shows repealed words has "(has repealed words)". **A reference that wasn't found, or can't be followed, isn't in it,** so a packet with no such list doesn't show that nothing overrides your provision.
 
 It exits with 1 if the law can't be used or the name doesn't fit exactly one provision, 2 for a wrong option or an unreadable file, and 3 if the output can't be written. A closed pipe ends it quietly, with 141.
 
@@ -40,7 +45,7 @@ It exits with 1 if the law can't be used or the name doesn't fit exactly one pro
 | `status="removed"` | Repeals the element's words, and all inside it. A repealed `def` defines nothing. Repealed provisions can still be asked for and followed, and an excerpt that shows their words lists them under "Marked as repealed". **Other statuses, and dates, are ignored.** |
 
 ## Reading the wording
-Published laws mark no scopes, and few references. `--wording` reads both from the words, and they then obey the rules for marked ones. A mark always wins. The packet says "(read from its wording)" of such a scope, and "it seems to be referred to" of such a reference.
+Published laws mark no scopes, and few references. `--wording` reads both from the words, and they then obey the rules for marked ones. A mark always wins. The packet says "(read from its wording)" of such a scope, and of such a reference among the "Other references to this provision". Where one is followed, it says "it seems to be referred to".
 
 A KIND is Part, Chapter, Division, Schedule, section, article, subsection, paragraph or subparagraph, in any case. A list's item counts as either of the last two.
 
@@ -51,14 +56,15 @@ A KIND is Part, Chapter, Division, Schedule, section, article, subsection, parag
 | "sections 2, 9 and 3 to 5", "section 3(1) and (2)" | A reference for each number or range |
 | "paragraph 2 of Schedule 1", "section 3 of this Part" | The only place to look |
 | "section 4 of the Rates Act", or any other "of" | Only listed, since it may be in another law |
+| "Schedule 1 to this Act", "Schedule 1 to the Rates Act" | After a Schedule's number, a "to" that makes no range counts as "of". |
 
 Its limits:
 - It knows only these English words. **"Rule 4", "s. 4", "§ 4", "Schedule A", "Part IVA", "the Schedule" and "the next section" are neither followed nor listed.**
 - Numbers, headings, notes, deleted words and text quoted for another law aren't read. Repealed words give no scope.
 - **A definition still applies to the whole law** if its phrase runs on, as in "In this Part and Part 4", if no such provision is around it, or if it's worded another way, as in "In section 4".
 - It doesn't understand sentences. "In this Part, and in Part 4," and "Except in this Part," both give this Part, and "section 2 and 5 weeks" refers to section 5.
-- **Only an "of" right after a citation shows that it may be another law's.** So "Schedule 1 to the Rates Act" brings in this law's Schedule 1, and "section 3 and section 4 of the Rates Act" its section 3. "Notice under section 3 of a sale" is only listed.
-- A range with a dash, as in "sections 3–5", is taken for one number, so it's only listed.
+- **Only an "of" right after a citation, or a "to" after a Schedule's number, shows that it may be another law's.** So "section 4 thereof" and "the Rates Act, section 4" bring in this law's section 4, and "section 3 and section 4 of the Rates Act" its section 3. "Notice under section 3 of a sale" and "send the form in Schedule 1 to the owner" are only listed.
+- A range with a dash, as in "sections 3–5", is taken for one number, so it's only listed. So is "Schedule 1 to Schedule 3", whose "to" counts as "of".
 - A term still needs its `def`.
 
 ## What's proved
@@ -81,6 +87,11 @@ The proofs start from what was read from the file: its provisions, their words, 
 - A definition counts as left out exactly when its scope is so recorded, it isn't selected whole, and a use of its term was found in selected words outside that scope. So such a definition of a term found in the selected words is chosen, is selected, counts as left out, or has a narrower rival that applies.
 - A reference that's made from a citation is recorded as read from wording, and has no target if the citation was read as perhaps another law's.
 
+**Other references** (src/other_references.stet and excerpt.stet)
+- A reference that was found is collected for the list exactly when one of its targets is your provision, is inside it or is around it, and its own provision's words aren't in a quotation. So each such reference is either quoted or collected, and never both. Printing the list is only tested.
+- They're collected in the order that was recorded for them when the law was read.
+- The list changes nothing that's quoted: the claims on selecting and quoting hold of the packet with the list in it.
+
 **Quoting** (src/excerpt.stet, wrapping.stet, report.stet and main.stet)
 - Each selected passage is in exactly one excerpt, and each excerpt is in the law's order. The exception is the number or heading of a provision that isn't selected whole, which may be left to the excerpts' titles.
 - The lines that begin with `>` have the words of those passages, whole and in order, and nothing else but `[...]`. Only spaces and line breaks may differ.
@@ -90,13 +101,13 @@ The proofs start from what was read from the file: its provisions, their words, 
 
 ## What's only tested
 - Reading the XML: keeping its words exact, dividing it into provisions, and so which words introduce an item and which provisions lie inside another.
-- Finding terms and their definitions (code that found no uses would meet the claims), reading a scope's mark, refusing one that holds only part of a provision, telling which uses are in headings, and finding the targets of references.
+- Finding terms and their definitions (code that found no uses would meet the claims), reading a scope's mark, refusing one that holds only part of a provision, telling which uses are in headings, and finding the targets of references and their order.
 - Reading wording: finding phrases and citations, leaving marked references alone, telling which citations may be another law's, and finding the provisions that they name.
-- Telling which words are repealed, leaving out repealed definitions, and flagging repealed words in titles and in the list of provisions.
+- Telling which words are repealed, leaving out repealed definitions, and flagging repealed words in titles, among the other references and in the list of provisions.
 - Finding the provision that you name, and the command's passing of it, `--depth` and the packet from one step to the next.
 - Everything in a packet but its quotations: the titles, citations and reasons, and the printing of the lists at its end.
 - Where each excerpt begins and ends, their order, indentation, and spelling out control characters.
 
 Printed packets are compared with a slow model (src/model.tests), word for word in their quotations, and by the entries in their lists. Its generated laws have Parts, block lists, tables, runs of unnumbered definitions, ranges, marked terms, plurals, a term inside a longer one, repealed provisions and definitions, and scopes and references in their wording. A second model (src/search.tests) checks the search for a citation where numbers repeat. No published law has been tried.
 
-A law of 3,000 sections (5.6 MB) takes a second or two. Time grows with a term's uses times its scopes, so one of 20,000 sections that each redefine the same word takes about 3 seconds, and one of 40,000 takes 9.
+A law of 3,000 sections (5.6 MB) takes a second or two, and so does listing 48,000 other references. Time grows with a term's uses times its scopes, so one of 20,000 sections that each redefine the same word takes about 3 seconds, and one of 40,000 takes 9.
