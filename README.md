@@ -68,36 +68,41 @@ Its limits:
 - A term still needs its `def`.
 
 ## What's proved
-The proofs start from what was read from the file: its provisions, their words, and the definitions, terms and references found in them. They don't rule out a crash.
+The proofs start from what was read from the file: its provisions, their words, and the definitions, scopes, terms and references found in them. **Reading the file is only tested, so no proof shows that every term or reference is found, or is read rightly.** Nor do they rule out a crash.
+
+A packet is made in two steps. Provisions are first *selected*, and then printed in numbered *excerpts*. A *passage* is a number, a heading or a paragraph's worth of words.
 
 **Choosing definitions** (src/scope.stet, competitors.stet and glossary.stet)
-- Each use of a term that was found gets exactly the definitions of it that apply there and have no narrower rival that applies. So ties are all kept, and if any applies, at least one is chosen.
-- A definition applies only if its scope reaches the word, or if the word is in another definition and the scope reaches all that that one is made for. A word that's in several definitions counts as a use in each. A scope that was read as leaving out a heading doesn't reach a use that was recorded as being in it.
+- Each use of a term gets exactly the narrowest definitions that apply to it. So ties are all kept, and if any applies, at least one is chosen.
+- A definition applies only where its scope reaches, or in the words of another definition whose whole scope it covers. A scope that leaves out a heading doesn't reach a term in that heading.
+- A word that's inside several definitions is read for each of them. It's proved that each reading is right for one of them, and only tested that none is skipped.
 - One scope is narrower than another exactly when the other reaches all its provisions, and more.
 
 **Selecting** (src/packet.stet)
 - The provision that you ask for is selected whole.
-- Whatever is selected comes with the words of every provision around it, so an item has its introductory words.
+- Whatever is selected comes with the words of every provision around it, so an item has its introductory words. That doesn't cover an introduction that the file makes a separate provision, beside the list.
 - Every definition that was chosen for a term in the selected words is selected whole.
 - References are followed as deep as you asked and no deeper. Nothing is selected that these rules don't call for.
-- A reference in the selected words counts as not followed exactly when its address is unusable, or one of its targets isn't selected whole.
+- A reference in the selected words counts as not followed exactly when it can't be followed, or something that it points to isn't selected whole.
 
 **Wording** (src/glossary.stet, left_out.stet and worded_references.stet)
-- Where a definition's scope is worked out, a mark decides it whatever the wording. With no mark, it's the whole law unless it's recorded as read from wording.
-- A definition counts as left out exactly when its scope is so recorded, it isn't selected whole, and a use of its term was found in selected words outside that scope. So such a definition of a term found in the selected words is chosen, is selected, counts as left out, or has a narrower rival that applies.
-- A reference that's made from a citation is recorded as read from wording, and has no target if the citation was read as perhaps another law's.
+- A marked scope wins, whatever the wording. With no mark, the scope is the whole law, or else is noted as read from wording. That's proved of the step that works out a scope. Storing its answer is only tested.
+- A definition counts as left out by its wording exactly when its scope was read from wording, it isn't selected whole, and selected words outside that scope use its term. So wording never drops a definition of a selected word unnoticed: it's selected, counts as left out, or gives way to a narrower one.
+- A reference that's read from wording is noted as such. If it was taken for perhaps another law's, it points to nothing in this one.
 
 **Other references** (src/other_references.stet and excerpt.stet)
-- A reference that was found is collected for the list exactly when one of its targets is your provision, is inside it or is around it, and its own provision's words aren't in a quotation. So each such reference is either quoted or collected, and never both. Printing the list is only tested.
-- They're collected in the order that was recorded for them when the law was read.
-- The list changes nothing that's quoted: the claims on selecting and quoting hold of the packet with the list in it.
+- A reference that leads to your provision, to one inside it or to one around it is either in a quoted provision or picked for this list, and never both. No other reference is picked. One that can't be followed leads nowhere, so it's never picked.
+- The list keeps the order that the references were given when the file was read. That this is the law's order is only tested.
+- The list never changes what's quoted.
 
 **Quoting** (src/excerpt.stet, wrapping.stet, report.stet and main.stet)
-- Each selected passage is in exactly one excerpt, and each excerpt is in the law's order. The exception is the number or heading of a provision that isn't selected whole, which may be left to the excerpts' titles.
-- The lines that begin with `>` have the words of those passages, whole and in order, and nothing else but `[...]`. Only spaces and line breaks may differ.
+- Each selected passage is in exactly one excerpt, and each excerpt is in the law's order. But if a provision isn't selected whole, its number and heading may be left to the excerpts' titles.
+- The lines that begin with `>` have the words of those passages, whole and in order, and nothing else but `[...]`. Only spaces and line breaks may differ. Labels such as `[note: …]` count as a passage's words.
 - Within an excerpt, `[...]` is added wherever passages are left out, and nowhere else. One that's in the law's own text looks the same.
-- Each mark of repeal that was read on an excerpt's passages is collected for its list. Printing that list is only tested.
+- Every repeal that's marked on an excerpt's words is picked for its "Marked as repealed" list.
 - A line with no control characters, line separators or direction marks is printed unchanged.
+
+Where a rule says that something is noted, is picked or counts as left out or not followed, printing that in the packet is only tested.
 
 ## What's only tested
 - Reading the XML: keeping its words exact, dividing it into provisions, and so which words introduce an item and which provisions lie inside another.
