@@ -979,3 +979,95 @@ test "--wording lists the references to the provision that are in the wording" w
     expect run_command("- '2(1)' --wording", input: act(body)) == CommandResult { stdout }
   })
 }
+
+test "words that are repealed in mid-sentence are labeled, and read past" with scenarios {
+  body = """
+    <section><num>1.</num><content><p>“<def>day</def>” includes a Sunday;</p>
+      <p>“<def>working day</def>” means Monday to Friday.</p></content></section>
+    <section><num>2.</num>
+      <content><p>Despite section <span status='removed'>3</span><ins>4</ins>, pay within 5 <span status='removed'>working </span>days.</p></content></section>
+    <section><num>3.</num><content><p>Three.</p></content></section>
+    <section><num>4.</num><content><p>Four.</p></content></section>
+    <section><num>34.</num><content><p>Thirty-four.</p></content></section>
+    """
+  stdout = """
+    Reading packet for section 2
+    References are followed to depth 1.
+
+    [1] section 2
+
+    > 2.  Despite section [repealed: 3]4, pay within 5 [repealed: working] days.
+
+    Marked as repealed
+    - part of section 2.
+
+    Why it is here
+    - section 2: you asked for it.
+
+    [2] section 1
+
+    > 1.  “day” includes a Sunday;
+    >     [...]
+
+    Why it is here
+    - section 1, definition of “day”: it defines “day” for the whole law (no scope
+      is marked). The term is used in section 2.
+
+    [3] section 4
+
+    > 4.  Four.
+
+    Why it is here
+    - section 4: it seems to be referred to in section 2.
+
+    References not followed
+    - None of those that were found.
+
+    """
+  with_tool(() => {
+    expect run_command("- 2 --wording", input: act(body)) == CommandResult { stdout }
+  })
+}
+
+test "a term is found across repealed words" with scenarios {
+  body = """
+    <section><num>1.</num><content><p>“<def>day</def>” includes a Sunday;</p>
+      <p>“<def>working day</def>” means Monday to Friday.</p></content></section>
+    <section><num>2.</num>
+      <content><p>Pay within 5 working <span status='removed'>or banking </span>days.</p></content></section>
+    <section><num>3.</num><content><p>Three.</p></content></section>
+    <section><num>4.</num><content><p>Four.</p></content></section>
+    <section><num>34.</num><content><p>Thirty-four.</p></content></section>
+    """
+  stdout = """
+    Reading packet for section 2
+    References are followed to depth 1.
+
+    [1] section 2
+
+    > 2.  Pay within 5 working [repealed: or banking] days.
+
+    Marked as repealed
+    - part of section 2.
+
+    Why it is here
+    - section 2: you asked for it.
+
+    [2] section 1
+
+    > 1.
+    >     [...]
+    >     “working day” means Monday to Friday.
+
+    Why it is here
+    - section 1, definition of “working day”: it defines “working day” for the
+      whole law (no scope is marked). The term is used in section 2.
+
+    References not followed
+    - None of those that the file marks.
+
+    """
+  with_tool(() => {
+    expect run_command("- 2", input: act(body)) == CommandResult { stdout }
+  })
+}

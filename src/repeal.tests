@@ -133,3 +133,10 @@ test "a repealed picture is flagged" {
   expect report_on(section(1, prose("<img status='removed'/>")))
     .contains("[image not shown] Marked as repealed - part of section 1.")
 }
+
+test "a partly repealed term is defined and cited by its words in force" {
+  run = section(2, define("dwelling<span status='removed'> house</span>") + define("pet"))
+  expect report_on(section(1, prose("a dwelling")) + run)
+    .contains("- section 2, definition of “dwelling”: it defines “dwelling” for")
+  expect citation.contents(markup.read(act(run)))[1] == "  section 2, definition of “dwelling”"
+}
