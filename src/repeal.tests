@@ -1,6 +1,7 @@
 import ./citation
 import ./markup
 import ./packet
+import ./reasons
 import ./report
 import ./samples { act, define, prose, section, see }
 
@@ -139,4 +140,61 @@ test "a partly repealed term is defined and cited by its words in force" {
   expect report_on(section(1, prose("a dwelling")) + run)
     .contains("- section 2, definition of “dwelling”: it defines “dwelling” for")
   expect citation.contents(markup.read(act(run)))[1] == "  section 2, definition of “dwelling”"
+}
+
+// Pieces of a sentence, which make other terms and citations if they're run together.
+const scraps: List<Text> = [
+  "working ", "day", "days ", "working day", "section 3", "section ", "3", "4", "sub", " ", ", ",
+  " and 4", " to 4", " of the Rates Act", "<sup>1</sup>", "<remark>day</remark>",
+]
+
+type Scrap = Int where 0 <= it < scraps.size
+type Scraps = List<Scrap> where it.size <= 3
+
+fn text_of(drawn: Scraps) -> Text { drawn.map(at => scraps[at]).join("") }
+
+// The terms and the references that are found in the words, when they're put at the % in `around`.
+fn found_in(words: Str, around: Str) -> Set<Text> {
+  others = section(3, define("day")) + section(4, define("working day")) + section(34, "")
+  law = markup.read(act(section(1, around.replace("%", words)) + others), is_wording_read: true)
+  Set.of(law.provisions.flat_map(provision => {
+    provision.uses.flat_map(use => use.definitions).map(at => law.definitions[at].words)
+      + provision.references.map(reference => "{reference.words}: {reference.target}")
+  }))
+}
+
+test "repealed words and the rest of their sentence are each read by themselves" (
+  before: Scraps,
+  repealed: Scraps,
+  after: Scraps,
+) {
+  (first, words, last) = (text_of(before), text_of(repealed), text_of(after))
+  bare = words.replace("<remark>day</remark>", "")
+  gap = if bare.starts_with(" ") and bare.ends_with(" ") { " " } else { "" }
+  for around in [
+    "<p>%</p>",
+    "<p status='removed'>%</p>",
+    "<p><b status='removed'>%</b></p>",
+    "<ul><li>%</li></ul>",
+    "<table><tr><td>%</td></tr></table>",
+  ] {
+    expect found_in("{first}<span status='removed'>{words}</span>{last}", around)
+      == found_in(first + gap + last, around).union(found_in(words, around))
+  }
+}
+
+test "a defined term, a marked term and a number are read as if their repealed words were gone" {
+  body = section(1, "<heading><term>late %fee%</term></heading>{prose("a working day, section 4")}")
+    + section(2, define("%work%ing %day%") + define("late fee") + define("pet"))
+    + "<section><num>%4%.</num></section>"
+  (spot, words) = (each(1..=body.count("%")), each("3", "old ", " house"))
+  pieces = body.split('%').list()
+  amended = pieces[..spot].join("") + "<i status='removed'>{words}</i>" + pieces[spot..].join("")
+  expect reasons_in(amended) == reasons_in(pieces.join(""))
+  expect reasons_in(amended).size == 4
+}
+
+fn reasons_in(body: Str) -> List<List<Text>> {
+  law = markup.read(act(body), is_wording_read: true)
+  reasons.explain(law, packet.assemble(law, law.with_e_id("s1")[0], 1)).values()
 }
