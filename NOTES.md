@@ -20,6 +20,7 @@
 12. Words that are listed as perhaps citing another law never bring in a provision of this one.
 13. Every reference that was found to my provision is either in the quotations or under "Other references to this provision".
 14. That list never changes which provisions are quoted.
+15. Repealed words in a sentence never change which terms and citations are found in the rest of it.
 
 ## Other rules
 - A scope is marked only by the `scope` attribute, on the `<def>` or on the nearest element around it. Words such as "In this Part" are interpreted only with `--wording`. A definition with no scope from either applies to the whole law, and the packet says that this was assumed.
@@ -45,6 +46,9 @@
 - In a run of unnumbered definitions, each reaches up to the next. The run is quoted whole if it isn't plain where a paragraph belongs: a sentence between two definitions, words after the last, a list or a table after a finished clause, or a `<def>` partway through another definition. We go by capitals and punctuation, so an unusual style can still be cut wrongly.
 - A `<def>` in a note, in deleted text or in text that's quoted for another law defines nothing.
 - A repealed `<def>`, or one whose words are all repealed, has no scope to check and isn't a use of its term. It still begins an entry in a run of definitions, which can be asked for by that term.
+- A repeal in mid-sentence is labeled wherever the sentence stands, even in a cell, a bare `li` or another repeal, and a heading keeps that label in a title and in the list of provisions. A mark on a provision isn't labeled, and nor is one on a whole `p`, number, heading or cell, unless that's in a note.
+- A repeal that has a space at each end still parts the words around it.
+- A number or a marked `<term>` goes by its words in force, as a defined term does, unless that leaves it no number or no words. Repealed words in a `<def>` aren't a use of a term.
 - "Marked as repealed" names the outermost marked element around each repealed word in an excerpt or its title, in the law's order. One with no citation of its own, such as a `p`, is "part of section 4", and several with one name share a line. A mark on the whole document is "the law".
 - Repealed words are no part of the law's title, unless the whole law is repealed. In the list of provisions, a line that shows a repealed heading or term ends in "(has repealed words)". A citation is a name, and not the law's words, so a bare "section 4" isn't flagged there or in a packet's reasons.
 - Quotations are rewrapped at spaces. Notes, deletions, superscripts and subscripts are labeled in square brackets, pictures and formulas are marked as not shown, and a table's cells are set between bars. The law's own omissions and blanks are labeled too, as are merged cells. A table with a cell that spans rows is only quoted whole. Control characters and direction marks are spelled out, as in `[U+202E]`. Metadata and tables of contents are left out.

@@ -42,7 +42,7 @@ It exits with 1 if the law can't be used or the name doesn't fit exactly one pro
 | `scope="#part_2 #sec_9"`, on a `def` or an element around it | Where the definition applies. **With no mark it applies to the whole law,** even if it says "In this Part", unless you give `--wording`. This attribute is our addition to Akoma Ntoso, and may be in any namespace. A scope that names only some of a provision's words, such as one `p` of two, gets the law refused. On a table's cell, `row`, `col`, `rowgroup` and `colgroup` are no mark, so the nearest other one applies. |
 | `<term refersTo="#x">` | Uses the term whose `def` has the same `refersTo`, whatever the words |
 | `<ref href="#sec_4">`, `<rref from="#sec_4" upTo="#sec_6">` | A reference. `~sec_4` is followed too, and so is either form after the main document's own `FRBRthis` or `FRBRuri`. **Without `--wording`, one that isn't marked is neither followed nor listed.** |
-| `status="removed"` | Repeals the element's words, and all inside it. A repealed `def` defines nothing. Repealed provisions can still be asked for and followed, and an excerpt that shows their words lists them under "Marked as repealed". **Other statuses, and dates, are ignored.** |
+| `status="removed"` | Repeals the element's words, and all inside it. A repealed `def` defines nothing. Repealed provisions can still be asked for and followed, and an excerpt that shows their words lists them under "Marked as repealed". A repeal inside a `p`, a number or a heading is also labeled, as in `[repealed: 3]`. The words around it are read as if it weren't there, and its own are searched by themselves. **Other statuses, and dates, are ignored.** |
 
 ## Reading the wording
 Published laws mark no scopes, and few references. `--wording` reads both from the words, and they then obey the rules for marked ones. A mark always wins. The packet says "(read from its wording)" of such a scope, and of such a reference among the "Other references to this provision". Where one is followed, it says "it seems to be referred to".
@@ -60,7 +60,7 @@ A KIND is Part, Chapter, Division, Schedule, section, article, subsection, parag
 
 Its limits:
 - It knows only these English words. **"Rule 4", "s. 4", "§ 4", "Schedule A", "Part IVA", "the Schedule" and "the next section" are neither followed nor listed.**
-- Numbers, headings, notes, deleted words and text quoted for another law aren't read. Repealed words give no scope.
+- Numbers, headings, notes, deleted words and text quoted for another law aren't read. Repealed words give no scope. A citation that's repealed in mid-sentence is read by itself, so it's taken for this law's even if "of the Rates Act" follows the repeal.
 - **A definition still applies to the whole law** if its phrase runs on, as in "In this Part and Part 4", if no such provision is around it, or if it's worded another way, as in "In section 4".
 - It doesn't understand sentences. "In this Part, and in Part 4," and "Except in this Part," both give this Part, and "section 2 and 5 weeks" refers to section 5.
 - **Only an "of" right after a citation, or a "to" after a Schedule's number, shows that it may be another law's.** So "section 4 thereof" and "the Rates Act, section 4" bring in this law's section 4, and "section 3 and section 4 of the Rates Act" its section 3. "Notice under section 3 of a sale" and "send the form in Schedule 1 to the owner" are only listed.

@@ -80,7 +80,7 @@ pub data Passage {
   owner: Id,
   role: Role,
   text: Text,  // as it's quoted
-  // What's searched for terms: the words that stand, and then each note and deletion by itself.
+  // What's searched for terms: the words that stand, and then each note, deletion and repeal.
   wordings: List<Wording>,
   repeals: List<Repeal>,  // in the order of its words
 }

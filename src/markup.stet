@@ -1,10 +1,12 @@
 // Reads a Law from Akoma Ntoso.
 import unicode
+import ./amended { in_force }
 import ./citation
 import ./definition_list
 import ./extent { Anchor, Piece }
 import ./glossary { DefinitionMark, TermMark }
 import ./law { Id, Law, Passage, Provision, Reference, Repeal, Role, Span, Wording }
+import ./numbers
 import ./prose { Paragraph, Prose, Setting }
 import ./references { Placed, ReferenceMark }
 import ./vocabulary {
@@ -67,11 +69,12 @@ fn references_in(law: Law, marks: [ReferenceMark], paragraphs: [Paragraph]) -> L
 
 type Reader {
   law: Law = Law {},
-  // The passage that's being read: as it's quoted, as it's searched, and its notes and deletions.
+  // The passage that's being read: as it's quoted, as it's searched, and what's searched apart.
   text: Text = "",
   wording: Wording = Wording(),
   asides: List<Wording> = [],
   repeals: List<Repeal> = [],
+  last_strand: Size = 0,
   references: List<ReferenceMark> = [],
   definitions: List<DefinitionMark> = [],
   terms: List<TermMark> = [],
@@ -85,15 +88,17 @@ type Reader {
 type Context {
   owner: Id,
   role: Role = :prose,
-  is_inline: Bool = false,   // In a note or a table's row, everything stays in one passage.
-  scope: Text? = none,       // the nearest mark of a scope
-  is_own_text: Bool = true,  // It isn't in a note, a deletion or a quotation from another law.
+  is_inline: Bool = false,       // In a note or a table's row, everything stays in one passage.
+  scope: Text? = none,           // the nearest mark of a scope
+  is_own_text: Bool = true,      // It isn't in a note, a deletion or a quotation from another law.
+  is_in_sentence: Bool = false,  // It's in one of its own provision's <p>s, numbers or headings.
   is_in_def: Bool = false,
   is_in_td: Bool = false,
   is_in_reference: Bool = false,
   is_wording_read: Bool,
   are_rows_joined: Bool = false,  // Rows that may share a cell can't be quoted apart.
   repeal: Repeal?,
+  strand: Size = 0,  // Each repeal in mid-sentence begins a new one.
 }
 
 fn Context.inside(self, element: Element) -> Context {
@@ -102,6 +107,11 @@ fn Context.inside(self, element: Element) -> Context {
     ..self,
     scope: scope_mark(element) else @scope,
     is_own_text,
+    is_in_sentence: match treatment_of(element.name) {
+      :provision => false
+      :number | :heading => true
+      else => @is_in_sentence or element.name == "p"
+    },
     is_in_def: is_own_text and (@is_in_def or element.name == "def"),
     is_in_td: @is_in_td or element.name == "td",
     is_in_reference: @is_in_reference or address_attribute(element.name) is not none,
@@ -120,9 +130,36 @@ fn Reader.read_nodes(edit self, nodes: [Node], context: Context) {
   for node in nodes {
     match node {
       :text(text) => @add_words(text, context)
+      :element(element) if is_removed(element) => @read_repealed(element, context)
       :element(element) => @read_element(element, context)
     }
   }
+}
+
+fn Reader.read_repealed(edit self, element: Element, outer: Context) {
+  if not amended.holds_block(element) {
+    @read_repealed_words(element, outer)
+  } else if outer.is_in_sentence and treatment_of(element.name) is not :provision {
+    @read_element(amended.marked_throughout(element), outer)
+  } else {
+    @read_element(element, outer)
+  }
+}
+
+// They're labeled, and are searched apart from the words around them.
+fn Reader.read_repealed_words(edit self, element: Element, outer: Context) {
+  text = replace(edit @text, "")
+  wording = replace(edit @wording, Wording())
+  @last_strand += 1
+  @read_element(element, Context { ..outer, strand: @last_strand })
+  words = replace(edit @text, text)
+  @asides.push(replace(edit @wording, wording))
+  if not words.is_blank() { @text.add("[repealed: {words.trim()}]") }
+  if words.trim_end() != words { @text.add(" ") }
+
+  gap = amended.gap_left_by(element)
+  @wording.add(gap)
+  if outer.is_wording_read { @prose.add_words(gap, @setting(outer)) }
 }
 
 fn Reader.read_element(edit self, element: Element, outer: Context) {
@@ -161,6 +198,7 @@ fn Reader.setting(self, context: Context) -> Setting {
   Setting {
     owner: context.owner,
     row: if context.is_in_td { @law.passages.size } else { none },
+    strand: context.strand,
     is_repealed: context.repeal is not none,
     is_marked: context.is_in_reference,
   }
@@ -187,7 +225,7 @@ fn Reader.name_provision(edit self, element: Element, role: Role, context: Conte
   words = words_of(element)
   if words.is_empty() { return }
   edit provision = @law.provisions[context.owner]
-  if role == :number and provision.number is none { provision.number = words }
+  if role == :number and provision.number is none { provision.number = number_in(element) }
   if role == :heading and provision.heading is none {
     provision.heading = words
     provision.has_repealed_heading = context.repeal is not none or has_repealed_words(element)
@@ -263,7 +301,7 @@ fn Reader.read_content(edit self, element: Element, context: Context) {
     "def" if context.is_own_text => @mark_definition(element, context)
     "term" => @terms.push(TermMark {
       owner: context.owner,
-      words: words_of(element),
+      words: name_in(element),
       concept: element.attribute("refersTo"),
       is_in_heading: context.role != :prose,
     })
@@ -301,7 +339,7 @@ fn Reader.read_definition(edit self, nodes: [Node], context: Context) {
 }
 
 fn Reader.mark_definition(edit self, element: Element, context: Context) {
-  words = words_of(element)
+  words = name_in(element)
   if @law.provisions[context.owner].term is none {
     @law.provisions[context.owner].term = glossary.without_quotes(words)
   }
@@ -326,7 +364,7 @@ fn Reader.mark_reference(edit self, element: Element, attribute: Str, context: C
     words: words_of(element),
     href: element.attribute(attribute) else "",
     up_to: element.attribute("upTo"),
-    position: @prose.position(),
+    position: @prose.position,
     has_repealed_words: context.repeal is not none or has_repealed_words(element),
   })
 }
@@ -387,19 +425,6 @@ fn is_all_repealed(element: Element, context: Context) -> Bool {
     or (words_of(in_force(element)).is_empty() and not words_of(element).is_empty())
 }
 
-// The element without whatever is repealed inside it.
-fn in_force(element: Element) -> Element {
-  var content = List<Node>()
-  for node in element.content {
-    match node {
-      :text(_) => content.push(node)
-      :element(child) => if not is_removed(child) { content.push(:element(in_force(child))) }
-    }
-  }
-
-  Element { ..element, content }
-}
-
 // How many rows or columns a cell covers, unless it's just one.
 fn span_of(cell: Element, attribute: Str) -> Int? {
   count = try (try cell.attribute(attribute)).trim().to_int()
@@ -417,6 +442,24 @@ fn e_id_of(element: Element) -> Str? { element.attribute("eId") else element.att
 fn words_of(element: Element) -> Text {
   words = collapse_spaces(wording_of(element.content))
   if words.is_empty() and element.attribute("showAs") is some(label) { label } else { words }
+}
+
+// A term or a number goes by its words in force, unless they're all repealed.
+fn name_in(element: Element) -> Text {
+  if not has_repealed_words(element) { return words_of(element) }
+  standing = collapse_spaces(wording_of(in_force(element).content))
+  has_words = standing.chars.any(char => unicode.is_letter(char) or unicode.is_digit(char))
+  if has_words { standing } else { words_of(element) }
+}
+
+// "Part 3" is still Part 3 if its "3" is repealed and not replaced.
+fn number_in(element: Element) -> Text {
+  (name, written) = (name_in(element), words_of(element))
+  if name != written and numbers.is_in(written) and not numbers.is_in(name) {
+    written
+  } else {
+    name
+  }
 }
 
 // Line breaks and indentation belong to the XML file, and not to the law.

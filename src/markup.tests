@@ -24,6 +24,25 @@ test "notes, deletions, exponents and pictures don't pass for plain words" {
     == ["pay [formula or other embedded content not shown]"]
 }
 
+test "a repeal is labeled if it's marked inside a sentence" {
+  (written, quoted) = each(
+    ("<p>must <b %>not </b>pay<b %> rent</b>.</p>", "must [repealed: not] pay[repealed: rent]."),
+    ("<num><b %>3</b>4</num><heading><b %>Old</b></heading>", "[repealed: 3]4|[repealed: Old]"),
+    ("<li>a <b %>cat</b></li>", "a [repealed: cat]"),
+    ("<p %>a <b %>cat</b></p>", "a [repealed: cat]"),
+    ("<p>a<b %> </b>c<b %/>at</p>", "a cat"),
+    ("<p>a<remark><p %>old</p><p>new</p></remark></p>", "a[remark: [repealed: old] new]"),
+    (
+      "<p>a <mod %>b <quotedStructure><p>c</p> <p>d</p></quotedStructure></mod> e</p>",
+      "a [repealed: b]|[repealed: c]|[repealed: d]|e",
+    ),
+    ("<p>a <quotedStructure %><p>b</p></quotedStructure></p>", "a|b"),
+    ("<num %>3</num><heading %>Old</heading><p %>a</p>", "3|Old|a"),
+    ("<doc %><p>a</p></doc>", "a"),
+  )
+  expect texts(written.replace("%", "status='removed'")).join("|") == quoted
+}
+
 test "a provision owns the words around its list, and an item owns its own" {
   law = read(act(section(1, """
     <heading>Repairs</heading><intro><p>Mend—</p></intro>

@@ -194,9 +194,11 @@ fn Model.worded_reach(self, definer: Int) -> List<Int>? {
   none
 }
 
-// The first words of a provision, as XML and as they read. Those of provision 3 include
-// "opens3", and its reference reads "ref3".
-fn Model.opening(self, id: Int) -> (Text, Text) {
+// The first words of a provision. Those of provision 3 include "opens3", and its reference reads
+// "ref3".
+type Opening { xml: Text, words: Text, quoted: Text }
+
+fn Model.opening(self, id: Int) -> Opening {
   sketch = @nodes[id].sketch
   var phrases: List<(Text, Text, Text)> = [("", "opens{id}", "")]  // each between its two tags
   if sketch.defines is some(word) {
@@ -232,14 +234,19 @@ fn Model.opening(self, id: Int) -> (Text, Text) {
     phrases.push(("", @words_of(citation) + more, ""))
   }
 
-  xml = phrases.map(((start, words, end)) => start + words + end).join(", ")
-  (xml, phrases.map(phrase => phrase.1).join(", "))
+  Opening {
+    xml: phrases.map(((start, words, end)) => start + words + end).join(", "),
+    words: phrases.map(phrase => phrase.1).join(", "),
+    quoted: phrases
+      .map(((tag, words, _)) => if tag.contains("removed") { "[repealed: {words}]" } else { words })
+      .join(", "),
+  }
 }
 
 pub fn Model.xml(self, parent: Int? = none) -> Text {
   @children(parent)
     .map(id => {
-      (opens, _) = @opening(id)
+      opens = @opening(id).xml
       closes = "closes{id}"
       inner = @xml(id)
       marks = "eId='p{id}' {@status(id, :element)}"
@@ -262,7 +269,7 @@ pub fn Model.xml(self, parent: Int? = none) -> Text {
 
 // All the text in a provision, as pieces that each name the provision whose own words they are.
 fn Model.text(self, id: Int) -> List<(Int, Text)> {
-  (_, opens) = @opening(id)
+  opens = @opening(id).quoted
   kind = @nodes[id].kind
   before = match kind {
     :level | :part | :item => "({id}) {opens}"
@@ -458,7 +465,7 @@ fn Model.referrer(self, id: Int, words: Str, is_worded: Bool) -> Referrer {
 
   Referrer {
     words,
-    under: part.map(outer => @opening(outer).1),
+    under: part.map(outer => @opening(outer).words),
     is_flagged_repealed: @is_repealed(id) or named.any(outer => @has_repealed_words(outer)),
     is_worded,
   }

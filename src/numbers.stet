@@ -1,6 +1,6 @@
 // Reads the numbers in a citation, such as "3(1)(b)", "IV" and "(2)".
 import unicode
-import ./tokens { Token }
+import ./tokens { Token, tokens_of }
 
 // Its steps are written without their brackets. Each after the first has them.
 pub data Number { steps: List<Text>, is_bracketed: Bool } where steps.size > 0
@@ -37,6 +37,9 @@ pub fn read(tokens: [Token], at: Size) -> (Number, Size)? {
 
   (Number { steps, is_bracketed: first.shape == :bracketed }, end)
 }
+
+// Whether the text has a number anywhere.
+pub fn is_in(text: Str) -> Bool { tokens_of(text).any(token => read([token], 0) is not none) }
 
 fn may_be_word(step: Str) -> Bool { step.char_count() > 1 and style_of(step) is :letters(_) }
 

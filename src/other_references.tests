@@ -126,16 +126,15 @@ test "an entry is flagged if it shows repealed words" {
   expect entries(section(1, "") + body.replace("%", mark)) == ["{entry}{flag}."]
 }
 
-test "an entry from wording is flagged if any of its citation is repealed" {
-  (words, shown) = each(
-    ("<b %>See section 1 now</b>", "section 1"),
-    ("<b %>section</b> 1", "section 1"),
-    ("section 1 of this <b %>Act</b>", "section 1 of this Act"),
-    ("section 1<sup><b %>a</b></sup>", "section 1[superscript: a]"),
+test "an entry from wording is flagged if its citation is repealed, and has no other repealed words" {
+  (words, entry) = each(
+    ("<b %>See section 1 now</b>", "“section 1”, in section 2 (has repealed words)"),
+    ("<b %>article</b><ins>section</ins> 1", "“section 1”, in section 2"),
+    ("section 1 of this <b %>Part</b> Act", "“section 1 of this Act”, in section 2"),
+    ("section 1<sup><b %>a</b></sup>", "“section 1”, in section 2"),
   )
   body = section(1, "") + section(2, prose(words.replace("%", "status='removed'")))
-  expect entries(body, is_wording_read: true)
-    == ["“{shown}”, in section 2 (has repealed words) (read from its wording)."]
+  expect entries(body, is_wording_read: true) == ["{entry} (read from its wording)."]
 }
 
 test "an entry isn't flagged for repealed words that it doesn't show" {

@@ -98,12 +98,27 @@ test "the list of provisions flags each repealed heading or term that it shows" 
   (body, line) = each(
     ("<section %><num>1</num><heading>Keys</heading></section>", "section 1: Keys"),
     ("<part %><rule><num>1</num><heading>Keys</heading></rule></part>", "rule 1: Keys"),
-    ("<rule><num>1</num><heading><b %>Old</b> keys</heading></rule>", "rule 1: Old keys"),
     ("<attachment %><heading>Forms</heading></attachment>", "Forms"),
     ("<item><p %><def>key</def> is this</p></item>", "definition of “key”"),
   )
   (mark, flag) = each(("", ""), ("status='removed'", " (has repealed words)"))
   expect citation.contents(markup.read(act(body.replace("%", mark)))) == [line + flag]
+}
+
+test "the list of provisions labels a partly repealed heading, and gives the number in force" {
+  (inside, line) = each(
+    ("<num>1</num><heading><b>Old</b> keys</heading>", "rule 1: Old keys"),
+    (
+      "<num>1</num><heading><b %>Old</b> keys</heading>",
+      "rule 1: [repealed: Old] keys (has repealed words)",
+    ),
+    ("<num><b %>3</b><ins>4</ins>.</num>", "rule 4"),
+    ("<num><b %>a</b><ins>b</ins>.</num>", "rule b"),
+    ("<num><b %>a</b>.</num>", "rule a"),
+    ("<num>Rule <b %>3</b></num>", "Rule 3"),
+  )
+  body = "<rule>{inside.replace("%", "status='removed'")}</rule>"
+  expect citation.contents(markup.read(act(body))) == [line]
 }
 
 // The packet for section 1, on one line.
@@ -132,7 +147,7 @@ test "a repealed definition in a run stays apart from the others, and keeps its 
 
 test "a repealed picture is flagged" {
   expect report_on(section(1, prose("<img status='removed'/>")))
-    .contains("[image not shown] Marked as repealed - part of section 1.")
+    .contains("[repealed: [image not shown]] Marked as repealed - part of section 1.")
 }
 
 test "a partly repealed term is defined and cited by its words in force" {

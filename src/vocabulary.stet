@@ -57,6 +57,11 @@ pub fn treatment_of(name: Str) -> Treatment {
   }
 }
 
+// Whether its words are set apart from those before and after it.
+pub fn is_block(name: Str) -> Bool {
+  treatment_of(name) is :provision | :number | :heading | :block | :row | :cell
+}
+
 // Notes, deleted words, and words that are quoted for another law define nothing in this one.
 pub fn is_aside(name: Str) -> Bool {
   name is "authorialNote" | "remark" | "del"

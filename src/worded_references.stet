@@ -1,7 +1,7 @@
 // Reads references from words such as "subject to subsection (2)".
-import ./law { Law, Reference }
+import ./law { Id, Law, Reference }
 import ./mentions { Entry, Mention }
-import ./prose { Paragraph }
+import ./prose { Paragraph, Strand }
 import ./references { Placed }
 import ./search { Index }
 
@@ -9,16 +9,25 @@ pub fn find(law: Law, paragraphs: [Paragraph]) -> List<Placed> {
   index = Index(law)
   var found = List<Placed>()
   for paragraph in paragraphs {
-    for mention in mentions.find_in(paragraph.text, paragraph.marked) {
-      for entry in mention.citation.entries {
-        found.push(Placed {
-          owner: paragraph.owner,
-          position: paragraph.position + mention.start,
-          reference: reference_for(law, index, paragraph, mention, entry),
-        })
+    for _, strand in paragraph.strands {
+      found.append(find_in(law, index, paragraph.owner, strand))
+    }
+  }
 
-        if mention.may_be_foreign { break }
-      }
+  found
+}
+
+fn find_in(law: Law, index: Index, owner: Id, strand: Strand) -> List<Placed> {
+  var found = List<Placed>()
+  for mention in mentions.find_in(strand.text, strand.marked) {
+    for entry in mention.citation.entries {
+      found.push(Placed {
+        owner,
+        position: strand.position_of(mention.start),
+        reference: reference_for(law, index, owner, strand, mention, entry),
+      })
+
+      if mention.may_be_foreign { break }
     }
   }
 
@@ -29,7 +38,8 @@ pub fn find(law: Law, paragraphs: [Paragraph]) -> List<Placed> {
 fn reference_for(
   law: Law,
   index: Index,
-  paragraph: Paragraph,
+  owner: Id,
+  strand: Strand,
   mention: Mention,
   entry: Entry,
 ) -> Reference {
@@ -38,10 +48,10 @@ fn reference_for(
 
   is_one_of_several = mention.citation.entries.size > 1 and not mention.may_be_foreign
   Reference {
-    words: paragraph.text[mention.start..mention.end].words().list().join(" "),
+    words: strand.text[mention.start..mention.end].words().list().join(" "),
     address: if is_one_of_several { entry.address() } else { none },
-    target: index.target_of(law, paragraph.owner, mention, entry),
+    target: index.target_of(law, owner, mention, entry),
     is_worded: true,
-    has_repealed_words: paragraph.has_repealed_words(mention.start, mention.end),
+    has_repealed_words: strand.is_repealed,
   }
 }

@@ -35,11 +35,21 @@ test "a citation is read across markup, notes and deletions" {
     "section <del>3</del><ins>2</ins>",
     "<del>sub</del>section 2",
     "section 2<sup><noteRef href='#n'/></sup>",
-    "<span status='removed'>section 2</span>",
+    "section <span status='removed'>3</span><ins>2</ins>",
   )
   expect references_in(prose(words)) == "section 2"
   expect references_in(prose("{words} of the Rates Act")) == "section 2?"
   expect references_in(prose(words), is_wording_read: false) == ""
+}
+
+test "a citation in repealed words is read by itself, and keeps its place among the others" {
+  words = "section 1, <b %>section 2, {see(1)}, <i %>section 3</i>,</b> {see(2)}, section 9"
+  expect references_in(prose(words.replace("%", "status='removed'")))
+    == "section 1; section 2; see 1; section 3; see 2; section 9?"
+
+  repealed = "<span status='removed'>section 2</span>"
+  expect references_in(prose("{repealed} of the Rates Act")) == "section 2"
+  expect references_in(prose(repealed), is_wording_read: false) == ""
 }
 
 test "nothing hides the of that leads to another law" {

@@ -27,6 +27,10 @@ pub fn parse(source: [u8]) -> Element {
   panic("ElementTree refuses a document whose root doesn't end")
 }
 
+pub fn Element.holding(self, take content: List<Node>) -> Element {
+  Element { name: @name, attributes: @attributes, content }
+}
+
 pub fn Element.attribute(self, name: Str) -> Str? { try @attributes.get(name) }
 
 // The attribute's value, and then those that it hides in other namespaces.
