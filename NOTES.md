@@ -31,6 +31,7 @@
 - "Other references to this provision" ends the packet, unless it's empty. It has each reference in unquoted words that leads to the requested provision, to one inside it or to one around it, or whose range takes in any of those. One that can't be followed leads nowhere. A marked one counts even in a note, in deleted words or in text that's quoted for another law.
 - Its entries are in the order of their words, and those that are alike appear once. Each gives the reference's words, its provision, and that one's heading or else the nearest around it. A heading is given without its notes and deleted words.
 - An entry has "(has repealed words)" if any of the reference's words, of the heading, or of a term or heading in its citation are repealed. "(read from its wording)" comes after that.
+- A marked reference's words and an entry's heading keep their repealed words, unless those would run into others, as a repealed "3" does into an inserted "4". Then only the words in force are given.
 - The law's own addresses are the `FRBRthis` and `FRBRuri` values at any level of the main document's `identification`, and not an attachment's. They're compared exactly, and one with no `~` or `#` after it points outside the file. A scope's address still has to begin with `#`.
 - Links (`a`), `componentRef`, `documentRef`, `affectedDocument` and `relatedDocument` count as references.
 - Scope is judged where the word stands. The words of a definition are also read with any definition that covers all of its scope, so definitions for Part 3 use one another even if they stand in section 2. Words that are in several definitions, side by side or one inside another, are read once for each.

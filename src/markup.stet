@@ -222,13 +222,13 @@ fn Reader.read_block(edit self, element: Element, role: Role, context: Context) 
 }
 
 fn Reader.name_provision(edit self, element: Element, role: Role, context: Context) {
-  words = words_of(element)
-  if words.is_empty() { return }
+  if words_of(element).is_empty() { return }
   edit provision = @law.provisions[context.owner]
   if role == :number and provision.number is none { provision.number = number_in(element) }
   if role == :heading and provision.heading is none {
-    provision.heading = words
-    provision.has_repealed_heading = context.repeal is not none or has_repealed_words(element)
+    listed = listing_of(element, context)
+    provision.heading = listed.words
+    provision.has_repealed_heading = listed.has_repealed_words
   }
 }
 
@@ -359,13 +359,14 @@ fn Reader.mark_definition(edit self, element: Element, context: Context) {
 }
 
 fn Reader.mark_reference(edit self, element: Element, attribute: Str, context: Context) {
+  listed = listing_of(element, context)
   @references.push(ReferenceMark {
     owner: context.owner,
-    words: words_of(element),
+    words: listed.words,
     href: element.attribute(attribute) else "",
     up_to: element.attribute("upTo"),
     position: @prose.position,
-    has_repealed_words: context.repeal is not none or has_repealed_words(element),
+    has_repealed_words: listed.has_repealed_words,
   })
 }
 
@@ -459,6 +460,24 @@ fn number_in(element: Element) -> Text {
     written
   } else {
     name
+  }
+}
+
+// A reference's or a heading's words, as a packet's lists give them.
+type Listing { words: Text, has_repealed_words: Bool }
+
+// They have no labels, so repealed words are left out if they'd run into others, as 3 does into 4.
+fn listing_of(element: Element, context: Context) -> Listing {
+  words = words_of(element)
+  is_repealed = context.repeal is not none
+  if not has_repealed_words(element) { return Listing { words, has_repealed_words: is_repealed } }
+
+  standing = name_in(element)
+  written = Set.of(words.words().map(word => glossary.without_quotes(word)) + [""])
+  if standing.words().all(word => written.has(glossary.without_quotes(word))) {
+    Listing { words, has_repealed_words: true }
+  } else {
+    Listing { words: standing, has_repealed_words: is_repealed }
   }
 }
 

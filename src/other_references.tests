@@ -147,3 +147,15 @@ test "an entry isn't flagged for repealed words that it doesn't show" {
     "“that”, in section 2, under “Keys”.",
   ]
 }
+
+test "an entry doesn't run repealed words into those that replace them" {
+  (written, shown) = each(
+    ("section <b %>3</b><ins>1</ins>", "section 1"),
+    ("section 1<ins>(a)</ins><b %>(b)</b>.", "section 1(a)."),
+    ("<b %>sub</b>section 1", "section 1"),
+  )
+  words = written.replace("%", "status='removed'")
+  inside = "<heading>{words}</heading>{prose("<ref href='#s1'>{words}</ref>")}"
+  expect entries(section(1, "") + section(2, inside))
+    == ["“{shown}”, in section 2, under “{shown}”."]
+}
