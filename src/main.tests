@@ -1071,3 +1071,60 @@ test "a term is found across repealed words" with scenarios {
     expect run_command("- 2", input: act(body)) == CommandResult { stdout }
   })
 }
+
+test "repealed words are still searched, and a reference in deleted words is flagged"
+    with scenarios {
+  body = """
+    <section><num>1.</num>
+      <content><p>“<def><span status='removed'>private </span>dwelling</def>” means a home;</p>
+      <p>“<def>pet</def>” means a cat.</p></content></section>
+    <section eId='s2'><num>2.</num>
+      <content><p>A dwelling must be dry <span status='removed'>under section 3 </span>all year.</p></content></section>
+    <section><num>3.</num><content><p>Three.</p></content></section>
+    <section><num>4.</num>
+      <content><p><del>Despite <ref href='#s2'>section 2</ref>, </del>cellars may be damp.</p></content></section>
+    """
+  stdout = """
+    Reading packet for section 2
+    References are followed to depth 1.
+
+    [1] section 2
+
+    > 2.  A dwelling must be dry [repealed: under section 3] all year.
+
+    Marked as repealed
+    - part of section 2.
+
+    Why it is here
+    - section 2: you asked for it.
+
+    [2] section 1
+
+    > 1.  “[repealed: private] dwelling” means a home;
+    >     [...]
+
+    Marked as repealed
+    - part of section 1, definition of “dwelling”.
+
+    Why it is here
+    - section 1, definition of “dwelling”: it defines “dwelling” for the whole law
+      (no scope is marked). The term is used in section 2.
+
+    [3] section 3
+
+    > 3.  Three.
+
+    Why it is here
+    - section 3: it seems to be referred to in section 2.
+
+    References not followed
+    - None of those that were found.
+
+    Other references to this provision
+    - “section 2”, in section 4 (in deleted words).
+
+    """
+  with_tool(() => {
+    expect run_command("- 2 --wording", input: act(body)) == CommandResult { stdout }
+  })
+}
