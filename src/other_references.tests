@@ -79,7 +79,31 @@ test "a reference in a heading that's only in an excerpt's title is listed" {
 test "a marked reference counts in a note, in deleted words and in quoted text" {
   aside = each("authorialNote", "del", "quotedText")
   expect entries(section(1, "") + section(2, prose("<{aside}>{see(1)}</{aside}>")))
-    == ["“see 1”, in section 2."]
+    == ["“see 1”, in section 2{if aside == "del" { " (in deleted words)" } else { "" }}."]
+}
+
+type Wrapper = del | ins | remark | quotedText | blockList
+type Wrappers = List<Wrapper> where it.size <= 3
+
+test "an entry says first whether it's in deleted words, however deep" (
+  wrappers: Wrappers,
+  is_repealed: Bool,
+) {
+  var words = if is_repealed { "<b status='removed'>{see(1)}</b>" } else { see(1) }
+  for wrapper in wrappers { words = "<{wrapper.name}>{words}</{wrapper.name}>" }
+  deleted = if wrappers.has(:del) { " (in deleted words)" } else { "" }
+  repealed = if is_repealed { " (has repealed words)" } else { "" }
+  standing = "<ref href='#s1'>that<del> one</del></ref>"
+  expect entries(section(1, "") + section(2, "<heading>Keys</heading>{prose(words + standing)}"))
+    == [
+      "“see 1”, in section 2, under “Keys”{deleted}{repealed}.",
+      "“that”, in section 2, under “Keys”.",
+    ]
+}
+
+test "a reference whose own words are all deleted is in deleted words" {
+  expect entries(section(1, "") + section(2, prose("<ref href='#s1'><del>that</del></ref>")))
+    == ["“”, in section 2 (in deleted words)."]
 }
 
 test "a citation is listed once, and apart from a mark with the same words" {
