@@ -29,7 +29,7 @@ Lines that begin with `>` are the law's words, with labels such as `[note: …]`
     Other references to this provision
     - “section 3(1)”, in section 5(2), under “Hardship”.
 
-That list includes references to a provision inside yours or around it, and ranges that take one in. It doesn't say what they do, so read each one. An entry that shows repealed words has "(has repealed words)". **A reference that wasn't found, or can't be followed, isn't in it,** so a packet with no such list doesn't show that nothing overrides your provision.
+That list includes references to a provision inside yours or around it, and ranges that take one in. It doesn't say what they do, so read each one. An entry has "(in deleted words)" if its reference was deleted, and then "(has repealed words)" if it shows any. **A reference that wasn't found, or can't be followed, isn't in it,** so a packet with no such list doesn't show that nothing overrides your provision.
 
 It exits with 1 if the law can't be used or the name doesn't fit exactly one provision, 2 for a wrong option or an unreadable file, and 3 if the output can't be written. A closed pipe ends it quietly, with 141.
 

@@ -57,6 +57,7 @@ pub data Reference {
   address: Text?,
   target: Target,
   is_worded: Bool = false,
+  is_deleted: Bool = false,  // It's in deleted words.
   has_repealed_words: Bool,
   order: Size = 0,  // how many of the law's references come before it
 }

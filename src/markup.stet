@@ -93,6 +93,7 @@ type Context {
   is_own_text: Bool = true,      // It isn't in a note, a deletion or a quotation from another law.
   is_in_sentence: Bool = false,  // It's in one of its own provision's <p>s, numbers or headings.
   is_in_def: Bool = false,
+  is_in_del: Bool = false,
   is_in_td: Bool = false,
   is_in_reference: Bool = false,
   is_wording_read: Bool,
@@ -113,6 +114,7 @@ fn Context.inside(self, element: Element) -> Context {
       else => @is_in_sentence or element.name == "p"
     },
     is_in_def: is_own_text and (@is_in_def or element.name == "def"),
+    is_in_del: @is_in_del or element.name == "del",
     is_in_td: @is_in_td or element.name == "td",
     is_in_reference: @is_in_reference or address_attribute(element.name) is not none,
     is_wording_read: @is_wording_read and prose.is_read_inside(element.name),
@@ -366,6 +368,7 @@ fn Reader.mark_reference(edit self, element: Element, attribute: Str, context: C
     href: element.attribute(attribute) else "",
     up_to: element.attribute("upTo"),
     position: @prose.position,
+    is_deleted: context.is_in_del or (listed.words.is_empty() and element.has_child("del")),
     has_repealed_words: listed.has_repealed_words,
   })
 }

@@ -9,6 +9,7 @@ pub data ReferenceMark {
   href: Text,
   up_to: Text?,
   position: Size = 0,
+  is_deleted: Bool = false,
   has_repealed_words: Bool = false,
 }
 
@@ -18,7 +19,13 @@ pub data Placed { owner: Id, position: Size, reference: Reference }
 pub fn resolve(law: Law, mark: ReferenceMark) -> Reference {
   address = if mark.up_to is some(last) { "{mark.href} to {last}" } else { mark.href }
   target = Target.provisions(targets_of(law, mark)) catch problem { Target.unreachable(problem) }
-  Reference { words: mark.words, address, target, has_repealed_words: mark.has_repealed_words }
+  Reference {
+    words: mark.words,
+    address,
+    target,
+    is_deleted: mark.is_deleted,
+    has_repealed_words: mark.has_repealed_words,
+  }
 }
 
 fn targets_of(law: Law, mark: ReferenceMark) -> List<Id> {

@@ -139,10 +139,11 @@ fn references_from_elsewhere(law: Law, packet: Packet) -> List<Text> {
   var locations = Map<Id, Location>(), entries = List<Text>()
   for (id, reference) in other_references.find(law, packet) {
     location = locations.get_or_insert_by(id, () => location_of(law, id))
+    deleted = if reference.is_deleted { " (in deleted words)" } else { "" }
     is_flagged = reference.has_repealed_words or location.has_repealed_words
     flag = if is_flagged { citation.repeal_flag } else { "" }
     source = if reference.is_worded { " (read from its wording)" } else { "" }
-    entries.push("“{reference.words}”, in {location.text}{flag}{source}.")
+    entries.push("“{reference.words}”, in {location.text}{deleted}{flag}{source}.")
   }
 
   entries
