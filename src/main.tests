@@ -1128,3 +1128,65 @@ test "repealed words are still searched, and a reference in deleted words is fla
     expect run_command("- 2 --wording", input: act(body)) == CommandResult { stdout }
   })
 }
+
+test "--wording reads a citation past its descriptions" with scenarios {
+  body = """
+    <section><num>1.</num>
+      <content><p>Sections 6 (fees under section 3) and 7 (costs) do not apply.</p>
+      <p>See sections 4 (fees) and 5 (costs) of the Rates Act.</p>
+      <p>See section 4 (fees (general)) of the Rates Act.</p>
+      <p>See Schedules 1 (forms) and 2 (fees) to the Rates Act.</p></content></section>
+    <section><num>3.</num><content><p>Three.</p></content></section>
+    <section><num>4.</num><content><p>Four.</p></content></section>
+    <section><num>5.</num><content><p>Five.</p></content></section>
+    <section><num>6.</num><content><p>Six.</p></content></section>
+    <section><num>7.</num><content><p>Seven.</p></content></section>
+    <hcontainer name='schedule'><num>Schedule 1</num><content><p>Forms.</p></content></hcontainer>
+    <hcontainer name='schedule'><num>Schedule 2</num><content><p>Fees.</p></content></hcontainer>
+    <hcontainer name='schedule'><num>Schedule 3</num><content><p>Maps.</p></content></hcontainer>
+    """
+  stdout = """
+    Reading packet for section 1
+    References are followed to depth 1.
+
+    [1] section 1
+
+    > 1.  Sections 6 (fees under section 3) and 7 (costs) do not apply.
+    >     See sections 4 (fees) and 5 (costs) of the Rates Act.
+    >     See section 4 (fees (general)) of the Rates Act.
+    >     See Schedules 1 (forms) and 2 (fees) to the Rates Act.
+
+    Why it is here
+    - section 1: you asked for it.
+
+    [2] section 3
+
+    > 3.  Three.
+
+    Why it is here
+    - section 3: it seems to be referred to in section 1.
+
+    [3] section 6
+
+    > 6.  Six.
+
+    Why it is here
+    - section 6: it seems to be referred to in section 1.
+
+    [4] section 7
+
+    > 7.  Seven.
+
+    Why it is here
+    - section 7: it seems to be referred to in section 1.
+
+    References not followed
+    - “sections 4 (fees) and 5”, in section 1: it may be in another law.
+    - “section 4”, in section 1: it may be in another law.
+    - “Schedules 1 (forms) and 2”, in section 1: it may be in another law.
+
+    """
+  with_tool(() => {
+    expect run_command("- 1 --wording", input: act(body)) == CommandResult { stdout }
+  })
+}
