@@ -105,3 +105,61 @@ test "what's marked is left to its mark" {
   expect summary(find_in(before + marked + after, [(before.size, before.size + marked.size)]))
     == wanted
 }
+
+table Name | text: Str {
+  section  | "sections"
+  schedule | "Schedules"
+}
+
+table Figure | text: Str {
+  plain      | "4"
+  stepped    | "3(1)(a)"
+  bracket    | "(2)"
+  roman      | "IV"
+  latin      | "5 bis"
+}
+
+table Link | text: Str {
+  both     | " and"
+  either   | ", or"
+  comma    | ","
+  to       | " to"
+  holder   | " of Schedule"
+}
+
+table Ending | text: Str {
+  stop       | "."
+  of_this    | " of this Act"
+  of_another | " of the Rates Act"
+  to_another | " to the Rates Act"
+  enclosed   | ") of sale"
+}
+
+table Description | text: Str {
+  absent          | ""
+  short           | " (fees)"
+  long            | " (payment of rent to agents, and 2 deposits)"
+  nested          | " (fees (general))"
+  deep            | " ((a) fees (late (or early)) and (b) costs)"
+  two             | " (fees) (repealed)"
+  citing          | " (fees under article 9 (general rules))"
+}
+
+type Later = List<(Link, Figure, Description)> where it.size <= 3
+
+test "a description adds its own citations, and changes no other" (
+  name: Name,
+  first: (Figure, Description),
+  later: Later,
+  ending: Ending,
+) {
+  var plain = "{name.text} {first.0.text}"
+  var described = plain + first.1.text
+  for (link, figure, description) in later {
+    plain.add("{link.text} {figure.text}")
+    described.add("{link.text} {figure.text}{description.text}")
+  }
+
+  inner = "; article 9".repeat(described.count("article 9"))
+  expect cited(described + ending.text) == cited(plain + ending.text) + inner
+}
