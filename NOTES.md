@@ -21,6 +21,7 @@
 13. Every reference that was found to my provision is either in the quotations or under "Other references to this provision".
 14. That list never changes which provisions are quoted.
 15. Repealed words in a sentence never change which terms and citations are found in the rest of it.
+16. Adding a description after a cited number never loses a reference, or turns another law's into this one's.
 
 ## Other rules
 - A scope is marked only by the `scope` attribute, on the `<def>` or on the nearest element around it. Words such as "In this Part" are interpreted only with `--wording`. A definition with no scope from either applies to the whole law, and the packet says that this was assumed.
@@ -75,6 +76,7 @@
 - The place after an "of" has to be one provision, so "subsection (1) of sections 2 and 3" is listed as not fitting.
 - After a Schedule's number, a "to" that makes no range counts as "of" in all these rules, even in "paragraph 2 of Schedule 1 to the Rates Act". No other words point to another law.
 - "And/or" joins numbers too. A bracket after "and", "or", "to" or a comma replaces the last of its style in the number before, so in "section 3(1)(a) and (2)" the second is 3(2).
-- Words in brackets after a space are no later bracket, and don't hide an "of": "section 4 (fees) of the Rates Act" may be in another law. After "of this Act" or "of this KIND", a further "of" doesn't make it so.
+- A number may have several descriptions, but a bracket that's never closed isn't one. A description before an "of" is listed if the place after it is, as in "section 4 (fees) of this Part".
+- After "of this Act" or "of this KIND", a further "of" doesn't make it so.
 - A marked number in a list of numbers is left to its mark. A marked reference after "of" gives no place to look, so the citation before it may be in another law.
 - A citation is listed with the places that follow its "of", in the order of the words, among the marked references. It has a number in angle brackets only if it makes several references. One that may be in another law is listed once. A range that runs backward is listed as a marked one is.

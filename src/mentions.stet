@@ -26,7 +26,8 @@ pub fn Entry.address(self) -> Text {
 // `marked` has the start and the end of each piece of the text that's in a marked reference, in
 // order.
 pub fn find_in(text: Str, marked: [(Size, Size)]) -> List<Mention> {
-  words = Words { tokens: tokens_of(text), marked }
+  tokens = tokens_of(text)
+  words = Words { bracket_ends: bracket_ends_in(tokens), tokens, marked }
   var mentions = List<Mention>(), holder_starts = Set<Size>()
   for at in 0..words.tokens.size {
     if not holder_starts.has(at) and words.mention_at(at, edit holder_starts) is some(mention) {
@@ -37,12 +38,12 @@ pub fn find_in(text: Str, marked: [(Size, Size)]) -> List<Mention> {
   mentions
 }
 
-// Its methods take a token's position, and return what begins there with the position after it.
-type Words { tokens: List<Token>, marked: [(Size, Size)] }
+// Its methods take a token's position, and return what begins there, and where that ends.
+type Words { tokens: List<Token>, bracket_ends: Map<Size, Size>, marked: [(Size, Size)] }
 
 fn Words.mention_at(self, at: Size, edit holder_starts: Set<Size>) -> Mention? {
-  (citation, after) = try @citation_at(at)
-  var holders = List<Holder>(), end = after, may_be_foreign = false
+  (citation, items) = try @citation_at(at)
+  var holders = List<Holder>(), end = items[items.size - 1].end, may_be_foreign = false
   var is_after_schedule = citation.kind == :schedule
   while @after_of(end, is_after_schedule) is some(start) {
     (holder, next) = @holder_at(start) else {
@@ -60,35 +61,48 @@ fn Words.mention_at(self, at: Size, edit holder_starts: Set<Size>) -> Mention? {
   Mention { citation, holders, may_be_foreign, start: @tokens[at].start, end: @tokens[end - 1].end }
 }
 
-// A description may come before the "of", as in "section 4 (late fees) of the Rates Act".
 // After a Schedule's number, "to" counts as "of", unless the citation took it for a range.
 fn Words.after_of(self, at: Size, is_after_schedule: Bool) -> Size? {
-  first = try @tokens.get(at)
-  var next = at
-  if first.shape == :bracketed {
-    next += 1
-  } else if first.spells("(") {
-    next += 2 + try @tokens[at + 1..].find_where(token => token.spells(")") or token.spells("("))
-    if @tokens[next - 1].spells("(") { return none }
-  }
-
+  next = @after_descriptions(at)
   word = try @tokens.get(next)
   if word.spells("of") or (is_after_schedule and word.spells("to")) { next + 1 } else { none }
 }
 
-// A marked reference isn't one, since its words may name this law's provision and mean another's.
-fn Words.holder_at(self, at: Size) -> (Holder, Size)? {
-  (holder, end) = if enclosure_at(@tokens[at..]) is some(enclosure) {
-    (Holder.enclosing(enclosure), Size(at + 2))
-  } else {
-    (citation, after) = try @citation_at(at)
-    (Holder.cited(citation), after)
-  }
-
-  if @has_mark(at, end) { none } else { (holder, end) }
+// A description is in brackets, as in "section 4 (late fees)".
+fn Words.after_descriptions(self, at: Size) -> Size {
+  var next = at
+  while @bracket_ends.get(next) is some(end) { next = end }
+  next
 }
 
-fn Words.citation_at(self, at: Size) -> (Citation, Size)? {
+// For each token that opens a bracket, the position after the one that closes it, if any does.
+fn bracket_ends_in(tokens: [Token]) -> Map<Size, Size> {
+  var ends = Map<Size, Size>(), open = List<Size>()
+  for at, token in tokens {
+    if token.shape == :bracketed {
+      ends[at] = at + 1
+    } else if token.spells("(") {
+      open.push(at)
+    } else if token.spells(")") and open.pop() is some(start) {
+      ends[start] = at + 1
+    }
+  }
+
+  ends
+}
+
+// A marked reference isn't one, since its words may name this law's provision and mean another's.
+fn Words.holder_at(self, at: Size) -> (Holder, Size)? {
+  if enclosure_at(@tokens[at..]) is some(enclosure) {
+    return if @has_mark(at, at + 2) { none } else { (Holder.enclosing(enclosure), Size(at + 2)) }
+  }
+
+  (citation, items) = try @citation_at(at)
+  if items.any(item => @has_mark(item.start, item.end)) { return none }
+  (Holder.cited(citation), items[items.size - 1].end)
+}
+
+fn Words.citation_at(self, at: Size) -> (Citation, List<Item>)? {
   name = try @tokens.get(at)
   if name.shape != :word { return none }
   (number, end) = try numbers.read(@tokens, at + 1)
@@ -97,7 +111,7 @@ fn Words.citation_at(self, at: Size) -> (Citation, Size)? {
 
   items = @list_from(Item { joiner: :conjunction, number, start: at + 1, end })
   entries = @entries_of(items)
-  if entries.is_empty() { none } else { (Citation { kind, entries }, items[items.size - 1].end) }
+  if entries.is_empty() { none } else { (Citation { kind, entries }, items) }
 }
 
 type Joiner = conjunction | range | comma
@@ -128,8 +142,9 @@ fn Words.list_from(self, take first: Item) -> List<Item> {
 }
 
 fn Words.item_after(self, previous: Item) -> Item? {
-  (words, joiner) = try joiners.first_where(each => begins_with(@tokens[previous.end..], each.0))
-  start = previous.end + words.size
+  next = @after_descriptions(previous.end)
+  (words, joiner) = try joiners.first_where(each => begins_with(@tokens[next..], each.0))
+  start = next + words.size
   (number, end) = try numbers.read(@tokens, start)
   Item { joiner, number: number.completed_from(previous.number), start, end }
 }

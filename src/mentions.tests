@@ -68,6 +68,7 @@ test "what follows an of says where to look" {
     ("section 4 (fees) of the Rates Act", "section 4?"),
     ("section 4 (with section 5(1)) of this Part", "section 4 < part; section 5(1)"),
     ("a notice (see section 4) of sale", "section 4"),
+    ("section 4 (fees (general) of agents and 5", "section 4"),
   )
   expect cited(text) == wanted
 }
@@ -101,6 +102,7 @@ test "what's marked is left to its mark" {
     ("subsection (1) of ", "section 2", "", "subsection (1)?"),
     ("Schedule 1 to ", "this Act", "", "schedule 1?"),
     ("Schedules 1 to ", "3", "", "schedule 1"),
+    ("Part 1 of Schedules 2 (see ", "section 5", ") and 3", "part 1 < schedule 2|3"),
   )
   expect summary(find_in(before + marked + after, [(before.size, before.size + marked.size)]))
     == wanted
@@ -160,6 +162,8 @@ test "a description adds its own citations, and changes no other" (
     described.add("{link.text} {figure.text}{description.text}")
   }
 
-  inner = "; article 9".repeat(described.count("article 9"))
-  expect cited(described + ending.text) == cited(plain + ending.text) + inner
+  found = find_in(described + ending.text, [])
+  expect summary(found.filter(each => each.citation.kind != :article)) == cited(plain + ending.text)
+  expect found.filter(each => each.citation.kind == :article).map(each => summary([each]))
+    == List.filled_by(described.count("article 9"), _ => cited("article 9"))
 }
