@@ -1190,3 +1190,99 @@ test "--wording reads a citation past its descriptions" with scenarios {
     expect run_command("- 1 --wording", input: act(body)) == CommandResult { stdout }
   })
 }
+
+test "--wording reads a range with a dash, a through or a repeated kind" with scenarios {
+  body = """
+    <section><num>1.</num><content><p>Section 2(1)–(3) does not apply to a hotel.</p>
+      <p>See section 2(1)-(3) of the Rates Act.</p><p>See sections 3 – 5.</p>
+      <p>See sections 3 through 5.</p><p>See section 3 to section 5.</p>
+      <p>See Schedule 1 to Schedule 3.</p><p>See sections 3–5.</p>
+      <p>A reference in section 7 to section 3 includes a hotel.</p></content></section>
+    <section><num>2.</num><subsection><num>(1)</num><content><p>One.</p></content></subsection>
+      <subsection><num>(2)</num><content><p>Two.</p></content></subsection>
+      <subsection><num>(3)</num><content><p>Three.</p></content></subsection></section>
+    <section><num>3.</num><content><p>Three.</p></content></section>
+    <section><num>4.</num><content><p>Four.</p></content></section>
+    <section><num>5.</num><content><p>Five.</p></content></section>
+    <section><num>6.</num><content><p>Six.</p></content></section>
+    <section><num>7.</num><content><p>Seven.</p></content></section>
+    <hcontainer name='schedule'><num>Schedule 1</num><content><p>Forms.</p></content></hcontainer>
+    <hcontainer name='schedule'><num>Schedule 2</num><content><p>Fees.</p></content></hcontainer>
+    <hcontainer name='schedule'><num>Schedule 3</num><content><p>Maps.</p></content></hcontainer>
+    """
+  stdout = """
+    Reading packet for section 1
+    References are followed to depth 0.
+
+    [1] section 1
+
+    > 1.  Section 2(1)–(3) does not apply to a hotel.
+    >     See section 2(1)-(3) of the Rates Act.
+    >     See sections 3 – 5.
+    >     See sections 3 through 5.
+    >     See section 3 to section 5.
+    >     See Schedule 1 to Schedule 3.
+    >     See sections 3–5.
+    >     A reference in section 7 to section 3 includes a hotel.
+
+    Why it is here
+    - section 1: you asked for it.
+
+    References not followed
+    - “Section 2(1)–(3)”, in section 1: it is beyond depth 0.
+    - “section 2(1)-(3)”, in section 1: it may be in another law.
+    - “sections 3 – 5”, in section 1: it is beyond depth 0.
+    - “sections 3 through 5”, in section 1: it is beyond depth 0.
+    - “section 3 to section 5”, in section 1: it is beyond depth 0.
+    - “Schedule 1 to Schedule 3”, in section 1: it is beyond depth 0.
+    - “sections 3–5”, in section 1: it doesn't fit exactly one provision.
+    - “section 7”, in section 1: it is beyond depth 0.
+    - “section 3”, in section 1: it is beyond depth 0.
+
+    """
+  with_tool(() => {
+    expect run_command("- 1 --wording --depth 0", input: act(body)) == CommandResult { stdout }
+  })
+}
+
+test "--wording lists each range that takes in the provision, however it's written" with scenarios {
+  body = """
+    <section><num>1.</num><content><p>Sections 3—5 bind the Crown.</p>
+      <p>Sections 3 (rent) and 4 (fees) bind a hotel.</p>
+      <p>Sections 3 (rent) to 5 (costs) bind a farm.</p><p>Section 3 to section 5 bind a shop.</p>
+      <p>A reference in section 3 to section 5 includes a boat.</p>
+      <p>See sections 4 (fees) and 5 (costs) of the Rates Act.</p></content></section>
+    <section><num>3.</num><content><p>Three.</p></content></section>
+    <section><num>4.</num><content><p>Four.</p></content></section>
+    <section><num>5.</num><content><p>Five.</p></content></section>
+    <section><num>6.</num><content><p>Six.</p></content></section>
+    <section><num>7.</num><content><p>Seven.</p></content></section>
+    <hcontainer name='schedule'><num>Schedule 1</num><content><p>Forms.</p></content></hcontainer>
+    <hcontainer name='schedule'><num>Schedule 2</num><content><p>Fees.</p></content></hcontainer>
+    <hcontainer name='schedule'><num>Schedule 3</num><content><p>Maps.</p></content></hcontainer>
+    """
+  stdout = """
+    Reading packet for section 4
+    References are followed to depth 1.
+
+    [1] section 4
+
+    > 4.  Four.
+
+    Why it is here
+    - section 4: you asked for it.
+
+    References not followed
+    - None of those that were found.
+
+    Other references to this provision
+    - “Sections 3—5”, in section 1 (read from its wording).
+    - “Sections 3 (rent) and 4”, in section 1 (read from its wording).
+    - “Sections 3 (rent) to 5”, in section 1 (read from its wording).
+    - “Section 3 to section 5”, in section 1 (read from its wording).
+
+    """
+  with_tool(() => {
+    expect run_command("- 4 --wording", input: act(body)) == CommandResult { stdout }
+  })
+}
