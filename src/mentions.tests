@@ -167,3 +167,29 @@ test "a description adds its own citations, and changes no other" (
   expect found.filter(each => each.citation.kind == :article).map(each => summary([each]))
     == List.filled_by(described.count("article 9"), _ => cited("article 9"))
 }
+
+test "a range has both its ends and what follows, however it's written" {
+  (kind, from, up_to, range) = each(
+    ("Section", "3(1)", "(3)", "section 3(1) to 3(3)"),
+    ("section", "3(1)(a)", "(c)", "section 3(1)(a) to 3(1)(c)"),
+    ("section", "3(1)", "5(2)", "section 3(1) to 5(2)"),
+    ("section", "3 (rent)", "5 (costs)", "section 3 to 5"),
+    ("sub-paragraph", "(h)", "(i)", "subparagraph (h) to (i)"),
+    ("Part", "II", "III", "part II to III"),
+    ("article", "3 bis", "3 quater", "article 3 bis to 3 quater"),
+    ("Schedule", "I", "III", "schedule I to III"),
+  )
+  for link in [" to ", " through ", "-", "‐", "‑", "–", "—", " - ", " –", "— "] {
+    for repeated in ["", kind] {
+      for (ending, more) in [
+        (".", ""),
+        (" and 7", "|7"),
+        (" of this Act", " < act"),
+        (" of the Rates Act", "?"),
+      ] {
+        last = "{repeated} {up_to}"
+        expect cited("{kind} {from}{link}{last.trim()}{ending}") == range + more
+      }
+    }
+  }
+}
