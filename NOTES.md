@@ -3,7 +3,6 @@
 ## Open questions
 - **Is a heading in an excerpt's title quoted?** We take only the lines that begin with `>` for quotations. So a reference in a Part's heading that's shown only in a title is among the other references, though it's also followed, or listed as not followed, as it always was.
 - **How should an entry among the other references tell of repealed words?** Its given form has no place for that, and rule 8 calls for it. We add "(has repealed words)", as the list of provisions does. The other way is to leave the entry out, which would break rule 13.
-- **Is "Schedule 1 to Schedule 3" a range?** A range has only a number after its "to", so we read this as "Schedule 1 of Schedule 3". It's listed as not fitting, and brings in neither.
 
 ## Rules that must always hold
 1. What is quoted is what the law says, word for word, and I can see where something was left out.
@@ -70,12 +69,14 @@
 - The nearest phrase decides, so if it runs on, an earlier one isn't tried. A quotation mark or a round bracket is punctuation.
 - A scope is read as if repealed words weren't there. A reference in repealed words is followed, as a marked one is.
 - A definition that's only partly quoted can be named as left out by its wording. A term inside a longer one that applies isn't a use for that list either.
-- A number that begins with a digit takes in "3A", "3.1", "3-5" and "3 bis", so a dash makes no range. A superscript on it is part of it if any provision is numbered so. Case matters only in numbers that begin with a letter, and "Part IV" isn't Part 4.
+- A number that begins with a digit takes in "3A", "3.1", "3-5" and "3 bis". A superscript on it is part of it if any provision is numbered so. Case matters only in numbers that begin with a letter, and "Part IV" isn't Part 4.
 - A first number finds a provision whether or not that one's number has brackets, but in one place to look, those that are written alike come first. Each later bracket goes down one numbered level, so "section 3(b)" doesn't find 3(1)(b).
 - From words that are in no section or article, a bracketed number is sought through the whole law. So "subsection (2)" in a Schedule finds the law's subsection (2) if it has just one.
 - The place after an "of" has to be one provision, so "subsection (1) of sections 2 and 3" is listed as not fitting.
 - After a Schedule's number, a "to" that makes no range counts as "of" in all these rules, even in "paragraph 2 of Schedule 1 to the Rates Act". No other words point to another law.
-- "And/or" joins numbers too. A bracket after "and", "or", "to" or a comma replaces the last of its style in the number before, so in "section 3(1)(a) and (2)" the second is 3(2).
+- "And/or" joins numbers too. A bracket that's joined to a number replaces the last of its style in that number, so in "section 3(1)(a) and (2)" the second is 3(2).
+- A dash makes no range before a bracket with letters, unless the number before it has one too. So "under section 3(1)—(a) pay" cites just 3(1).
+- A repeated kind makes no range anywhere in a citation that's directly after "in", even after its "of". Nor does it carry a range on, so "sections 1 to 3 to section 5" is two citations.
 - A number may have several descriptions, but a bracket that's never closed isn't one. A description before an "of" is listed if the place after it is, as in "section 4 (fees) of this Part".
 - After "of this Act" or "of this KIND", a further "of" doesn't make it so.
 - A marked number in a list of numbers is left to its mark. A marked reference after "of" gives no place to look, so the citation before it may be in another law.

@@ -54,6 +54,7 @@ A KIND is Part, Chapter, Division, Schedule, section, article, subsection, parag
 | "In this KIND", "for the purpose(s) of this KIND", or the same with "this Act" | A definition's scope. The last one before its `def` in the same `p` counts, or else the nearest in the words that introduce it. If quoted words outside that scope use the term, and the definition isn't quoted, it's named under "Definitions left out by their wording". |
 | "section 3(1)(b)", "Part IV", "subsection (2)" | A reference. It's sought in the provision around the words, and then in each wider one until one holds that kind and first number. A bracketed first number isn't sought beyond its section or article, and no search enters a Schedule from outside. It's only listed unless it fits exactly one provision. |
 | "sections 2, 9 and 3 to 5", "section 3(1) and (2)" | A reference for each number or range |
+| "section 3(1)–(3)", "Parts II-III", "sections 3 through 5", "section 3 to section 5" | A range, as with "to". The dash may be a hyphen, an en dash or an em dash, spaced or not, and the same kind may be repeated. |
 | "sections 4 (fees (general)) and 5 (costs)" | A description in brackets ends no list or range, and hides no "of" or "to". Citations inside it are read too. |
 | "paragraph 2 of Schedule 1", "section 3 of this Part" | The only place to look |
 | "section 4 of the Rates Act", or any other "of" | Only listed, since it may be in another law |
@@ -65,7 +66,8 @@ Its limits:
 - **A definition still applies to the whole law** if its phrase runs on, as in "In this Part and Part 4", if no such provision is around it, or if it's worded another way, as in "In section 4".
 - It doesn't understand sentences. "In this Part, and in Part 4," and "Except in this Part," both give this Part, and "section 2 and 5 weeks" refers to section 5.
 - **Only an "of" right after a citation, or a "to" after a Schedule's number, shows that it may be another law's.** So "section 4 thereof" and "the Rates Act, section 4" bring in this law's section 4, and "section 3 and section 4 of the Rates Act" its section 3. "Notice under section 3 of a sale" and "send the form in Schedule 1 to the owner" are only listed.
-- A range with a dash, as in "sections 3–5", is taken for one number, so it's only listed. So is "Schedule 1 to Schedule 3", whose "to" counts as "of".
+- "Sections 3-5" and "sections 3–5", with no space or bracket beside the dash, are taken for one number, so they're only listed.
+- **Directly after "in", a repeated kind makes no range.** So "a reference in section 9 to section 5" is two citations, but "the duties in section 3 to section 5" leaves out section 4, and "in Schedule 1 to Schedule 3" is only listed. Anywhere else it makes one, even in "apply section 3 to section 5".
 - Up to five letters or digits in brackets are taken for part of the number, and not for a description, if no space comes first or if they could number an item. So "section 4(fees)" and "section 4 (1990)" are only listed.
 - A term still needs its `def`.
 

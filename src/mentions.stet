@@ -26,11 +26,11 @@ pub fn Entry.address(self) -> Text {
 // `marked` has the start and the end of each piece of the text that's in a marked reference, in
 // order.
 pub fn find_in(text: Str, marked: [(Size, Size)]) -> List<Mention> {
-  tokens = tokens_of(text)
+  tokens = with_ranges_parted(tokens_of(text))
   words = Words { bracket_ends: bracket_ends_in(tokens), tokens, marked }
-  var mentions = List<Mention>(), holder_starts = Set<Size>()
+  var mentions = List<Mention>(), taken = Set<Size>()
   for at in 0..words.tokens.size {
-    if not holder_starts.has(at) and words.mention_at(at, edit holder_starts) is some(mention) {
+    if not taken.has(at) and words.mention_at(at, edit taken) is some(mention) {
       mentions.push(mention)
     }
   }
@@ -38,15 +38,39 @@ pub fn find_in(text: Str, marked: [(Size, Size)]) -> List<Mention> {
   mentions
 }
 
+// A hyphen makes one word of "II-III", and of "II-Part" in "Part II-Part III".
+fn with_ranges_parted(tokens: [Token]) -> List<Token> {
+  var parted = List<Token>()
+  for token in tokens {
+    if token.cut_at_hyphen() is some((before, hyphen, after))
+        and (numbers.is_roman(before.text) or numbers.is_suffix(before))
+        and (numbers.is_roman(after.text) or kind_cited_by(after) is not none) {
+      parted.extend([before, hyphen, after])
+    } else {
+      parted.push(token)
+    }
+  }
+
+  parted
+}
+
+fn kind_cited_by(name: Token) -> Kind? {
+  if name.shape == :word { kind_named(name.text.lower_ascii().trim_suffix("s")) } else { none }
+}
+
 // Its methods take a token's position, and return what begins there, and where that ends.
 type Words { tokens: List<Token>, bracket_ends: Map<Size, Size>, marked: [(Size, Size)] }
 
-fn Words.mention_at(self, at: Size, edit holder_starts: Set<Size>) -> Mention? {
-  (citation, items) = try @citation_at(at)
+// It adds to `taken` each later token in the mention that could otherwise begin another.
+fn Words.mention_at(self, at: Size, edit taken: Set<Size>) -> Mention? {
+  // "A reference in section 9 to section 5" has no range.
+  may_repeat = not (at > 0 and @tokens[at - 1].spells("in"))
+  (citation, items) = try @citation_at(at, may_repeat)
+  taken.extend(items.filter_map(item => item.kind_at))
   var holders = List<Holder>(), end = items[items.size - 1].end, may_be_foreign = false
   var is_after_schedule = citation.kind == :schedule
   while @after_of(end, is_after_schedule) is some(start) {
-    (holder, next) = @holder_at(start) else {
+    (holder, next) = @holder_at(start, may_repeat, edit taken) else {
       // "This" has settled which law it is, as in "notice under section 3 of this Act of a sale".
       may_be_foreign = not holders.any(each => each is :enclosing(_))
       break
@@ -54,7 +78,6 @@ fn Words.mention_at(self, at: Size, edit holder_starts: Set<Size>) -> Mention? {
 
     is_after_schedule = holder is :cited(Citation { kind: :schedule, .. })
     holders.push(holder)
-    holder_starts.add(start)
     end = next
   }
 
@@ -92,32 +115,42 @@ fn bracket_ends_in(tokens: [Token]) -> Map<Size, Size> {
 }
 
 // A marked reference isn't one, since its words may name this law's provision and mean another's.
-fn Words.holder_at(self, at: Size) -> (Holder, Size)? {
+fn Words.holder_at(self, at: Size, may_repeat: Bool, edit taken: Set<Size>) -> (Holder, Size)? {
   if enclosure_at(@tokens[at..]) is some(enclosure) {
     return if @has_mark(at, at + 2) { none } else { (Holder.enclosing(enclosure), Size(at + 2)) }
   }
 
-  (citation, items) = try @citation_at(at)
-  if items.any(item => @has_mark(item.start, item.end)) { return none }
+  (citation, items) = try @citation_at(at, may_repeat)
+  if items.any(item => @is_marked(item)) { return none }
+  taken.extend(items.filter_map(item => item.kind_at))
   (Holder.cited(citation), items[items.size - 1].end)
 }
 
-fn Words.citation_at(self, at: Size) -> (Citation, List<Item>)? {
+fn Words.citation_at(self, at: Size, may_repeat: Bool) -> (Citation, List<Item>)? {
   name = try @tokens.get(at)
   if name.shape != :word { return none }
   (number, end) = try numbers.read(@tokens, at + 1)
-  kind = try kind_named(name.text.lower_ascii().trim_suffix("s"))
+  kind = try kind_cited_by(name)
   if @has_mark(at, at + 1) { return none }
 
-  items = @list_from(Item { joiner: :conjunction, number, start: at + 1, end })
+  first = Item { joiner: :conjunction, number, kind_at: at, start: at + 1, end }
+  items = @list_from(first, repeatable: if may_repeat { kind } else { none })
   entries = @entries_of(items)
   if entries.is_empty() { none } else { (Citation { kind, entries }, items) }
 }
 
-type Joiner = conjunction | range | comma
+type Joiner = conjunction | range | dash | comma
+
+fn Joiner.makes_range(self) -> Bool { self is :range | :dash }
 
 // One number in a list, with what joins it to the one before, and the positions of its tokens.
-type Item { joiner: Joiner, number: Number, start: Size, end: Size }
+type Item {
+  joiner: Joiner,
+  number: Number,
+  kind_at: Size?,  // that of the word before it, if that names its kind
+  start: Size,
+  end: Size,
+}
 
 const joiners: List<(List<Text>, Joiner)> = [
   ([",", "and"], :conjunction),
@@ -126,13 +159,19 @@ const joiners: List<(List<Text>, Joiner)> = [
   (["and"], :conjunction),
   (["or"], :conjunction),
   (["to"], :range),
+  (["through"], :range),
+  (["-"], :dash),
+  (["\u{2010}"], :dash),
+  (["\u{2011}"], :dash),
+  (["–"], :dash),
+  (["—"], :dash),
   ([","], :comma),
 ]
 
 // Commas have to lead to another joiner, as they don't in "under section 2, 5 weeks must pass".
-fn Words.list_from(self, take first: Item) -> List<Item> {
+fn Words.list_from(self, take first: Item, repeatable: Kind?) -> List<Item> {
   var items: List<Item> = [first], kept = 1
-  while @item_after(items[items.size - 1]) is some(item) {
+  while @item_after(items[items.size - 1], repeatable) is some(item) {
     items.push(item)
     if item.joiner != :comma { kept = items.size }
   }
@@ -141,21 +180,35 @@ fn Words.list_from(self, take first: Item) -> List<Item> {
   items
 }
 
-fn Words.item_after(self, previous: Item) -> Item? {
+fn Words.item_after(self, previous: Item, repeatable: Kind?) -> Item? {
   next = @after_descriptions(previous.end)
   (words, joiner) = try joiners.first_where(each => begins_with(@tokens[next..], each.0))
-  start = next + words.size
+  var start: Size = next + words.size, kind_at: Size? = none
+  if joiner.makes_range()
+      and not previous.joiner.makes_range()
+      and repeatable is some(kind)
+      and kind_cited_by(try @tokens.get(start)) == kind {
+    kind_at = start
+    start += 1
+  }
+
   (number, end) = try numbers.read(@tokens, start)
-  Item { joiner, number: number.completed_from(previous.number), start, end }
+
+  // In "under section 3—(a) pay", the dash opens a list.
+  if joiner == :dash and kind_at is none and number.is_new_level_after(previous.number) {
+    return none
+  }
+
+  Item { joiner, number: number.completed_from(previous.number), kind_at, start, end }
 }
 
 // A marked number is left to its mark.
 fn Words.entries_of(self, items: [Item]) -> List<Entry> {
   var entries = List<Entry>(), is_after_mark = false
   for item in items {
-    is_marked = @has_mark(item.start, item.end)
+    is_marked = @is_marked(item)
     if not is_marked {
-      if item.joiner == :range and not is_after_mark {
+      if item.joiner.makes_range() and not is_after_mark {
         entries[entries.size - 1].up_to = item.number
       } else {
         entries.push(Entry { from: item.number })
@@ -167,6 +220,8 @@ fn Words.entries_of(self, items: [Item]) -> List<Entry> {
 
   entries
 }
+
+fn Words.is_marked(self, item: Item) -> Bool { @has_mark(item.kind_at else item.start, item.end) }
 
 // Whether any of the tokens from `first` up to `end` is in a marked reference.
 fn Words.has_mark(self, first: Size, end: Size) -> Bool {

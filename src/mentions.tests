@@ -80,7 +80,7 @@ test "only after a Schedule's number does a to count as an of" {
     ("Schedules 1 to 3", "schedule 1 to 3"),
     ("Schedules 1 to 3 and 5 to the Rates Act", "schedule 1 to 3|5?"),
     ("Schedule 1 (forms) to the Rates Act", "schedule 1?"),
-    ("Schedule 1 to Schedule 3", "schedule 1 < schedule 3"),
+    ("in Schedule 1 to Schedule 3", "schedule 1 < schedule 3"),
     ("paragraph 2 of Part I of Schedule 1 to that Act", "paragraph 2 < part I < schedule 1?"),
     ("paragraph 2 of Schedule 1 to this Act", "paragraph 2 < schedule 1 < act"),
     ("Schedule 1 to Part 2 to the owner", "schedule 1 < part 2"),
@@ -102,6 +102,8 @@ test "what's marked is left to its mark" {
     ("subsection (1) of ", "section 2", "", "subsection (1)?"),
     ("Schedule 1 to ", "this Act", "", "schedule 1?"),
     ("Schedules 1 to ", "3", "", "schedule 1"),
+    ("section 3 to ", "section 5", "", "section 3"),
+    ("", "section 3", " to section 5", "section 5"),
     ("Part 1 of Schedules 2 (see ", "section 5", ") and 3", "part 1 < schedule 2|3"),
   )
   expect summary(find_in(before + marked + after, [(before.size, before.size + marked.size)]))
@@ -111,6 +113,7 @@ test "what's marked is left to its mark" {
 table Name | text: Str {
   section  | "sections"
   schedule | "Schedules"
+  after_in | "in section"
 }
 
 table Figure | text: Str {
@@ -126,6 +129,9 @@ table Link | text: Str {
   either   | ", or"
   comma    | ","
   to       | " to"
+  through  | " through"
+  dash     | " –"
+  repeated | " to section"
   holder   | " of Schedule"
 }
 
@@ -192,4 +198,21 @@ test "a range has both its ends and what follows, however it's written" {
       }
     }
   }
+}
+
+test "some words only look like a range" {
+  (text, wanted) = each(
+    ("sections 3-5, 3–5 and 3A–3C", "section 3-5|3–5|3A–3C"),
+    ("Part II-A, Part I-type, Part MID-TERM", ""),
+    ("a reference in section 9 (fees) to section 5", "section 9; section 5"),
+    ("In section 3 through section 5", "section 3; section 5"),
+    ("in sections 3 to 5", "section 3 to 5"),
+    ("in subsection (1) of section 9 to section 5", "subsection (1) < section 9; section 5"),
+    ("apply sections 1 to 3 to section 5", "section 1 to 3; section 5"),
+    ("section 3 to Part 5", "section 3; part 5"),
+    ("section 3 and section 5", "section 3; section 5"),
+    ("under section 3(1)—(a) pay, or Part IV—(i) go", "section 3(1); part IV"),
+    ("Schedule 1 through an agent, or section 3—", "schedule 1; section 3"),
+  )
+  expect cited(text) == wanted
 }

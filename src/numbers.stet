@@ -14,15 +14,15 @@ const latin_suffixes: List<Text> = [
   "bis", "ter", "quater", "quinquies", "sexies", "septies", "octies", "novies", "nonies", "decies",
 ]
 
+pub fn is_suffix(token: Token) -> Bool { latin_suffixes.any(suffix => token.spells(suffix)) }
+
 // The number that begins at this token, and the position after it.
 pub fn read(tokens: [Token], at: Size) -> (Number, Size)? {
   first = try tokens.get(at)
   if first.shape is not :numeral | :bracketed and not is_roman(first.text) { return none }
 
   var steps: List<Text> = [first.text], end: Size = at + 1
-  if first.shape == :numeral
-      and tokens.get(end) is some(next)
-      and latin_suffixes.any(suffix => next.spells(suffix)) {
+  if first.shape == :numeral and tokens.get(end) is some(next) and is_suffix(next) {
     steps[0].add(" {next.text}")
     end += 1
   }
@@ -57,6 +57,14 @@ pub fn Number.completed_from(self, previous: Number) -> Number {
   Number { ..previous, steps: copy previous.steps[..fixed + replaced] + @steps }
 }
 
+// Whether it begins with a bracket such as "(a)" or "(iv)", and the number before it has none.
+pub fn Number.is_new_level_after(self, previous: Number) -> Bool {
+  fixed = if previous.is_bracketed { 0 } else { 1 }
+  @is_bracketed
+    and style_of(@steps[0]) != :digits
+    and previous.steps[fixed..].all(step => style_of(step) == :digits)
+}
+
 type Case = lower | upper
 type Style = digits | roman(Case) | letters(Case)
 
@@ -76,7 +84,7 @@ const roman_places: List<List<Text>> = [
   ["IX", "VIII", "VII", "VI", "V", "IV", "III", "II", "I"],
 ]
 
-fn is_roman(word: Str) -> Bool {
+pub fn is_roman(word: Str) -> Bool {
   if not word.bytes.all(byte => "IVXLCDM".bytes.has(byte)) { return false }
   var rest = word
   for digits in roman_places {

@@ -16,6 +16,20 @@ pub fn Token.spells(self, word: Str) -> Bool {
   @shape != :bracketed and @text.equals_no_case_ascii(word)
 }
 
+// What's before a word's first hyphen, the hyphen, and the rest.
+pub fn Token.cut_at_hyphen(self) -> (Token, Token, Token)? {
+  if @shape != :word { return none }
+  (before, rest) =
+    unicode.split_prefix_where(@text, char => char is not '-' | '\u{2010}' | '\u{2011}')
+  size = (try rest.chars.first()).utf8_size()
+  at = @start + before.size
+  (
+    Token { shape: :word, text: before, start: @start, end: at },
+    Token { shape: :punctuation, text: rest[..size], start: at, end: at + size },
+    Token { shape: :word, text: rest[size..], start: at + size, end: @end },
+  )
+}
+
 // Whether the tokens begin with these words, in any case.
 pub fn begins_with(tokens: [Token], words: [Text]) -> Bool {
   for at, word in words {
