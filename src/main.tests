@@ -1286,3 +1286,51 @@ test "--wording lists each range that takes in the provision, however it's writt
     expect run_command("- 4 --wording", input: act(body)) == CommandResult { stdout }
   })
 }
+
+test "an item comes with the lists inside its intro and its wrapUp" with scenarios {
+  body = """
+    <section><num>1.</num><intro><p>If the tenant—</p><blockList>
+      <item><num>(i)</num><p>keeps a pet, and</p></item>
+      <item><num>(ii)</num><p>is warned under <ref href='#s3'>section 3</ref>,</p></item></blockList>
+      <p>the landlord may—</p></intro><paragraph><num>(a)</num>
+      <content><p>end the lease, or</p></content></paragraph><paragraph><num>(b)</num>
+      <content><p>raise the rent,</p></content></paragraph>
+      <wrapUp><p>unless—</p><ul><li>the tenant is ill.</li></ul></wrapUp></section>
+    <section><num>2.</num><content><p>“<def>pet</def>” means a cat.</p></content></section>
+    <section eId='s3'><num>3.</num><content><p>Three.</p></content></section>
+    """
+  stdout = """
+    Reading packet for section 1(a)
+    References are followed to depth 0.
+
+    [1] section 1
+
+    > 1.  If the tenant—
+    >     (i) keeps a pet, and
+    >     (ii) is warned under section 3,
+    >     the landlord may—
+    >     (a) end the lease, or
+    >     [...]
+    >     unless—
+    >         the tenant is ill.
+
+    Why it is here
+    - section 1: its words introduce or complete what is quoted from it.
+    - section 1(a): you asked for it.
+
+    [2] section 2
+
+    > 2.  “pet” means a cat.
+
+    Why it is here
+    - section 2: it defines “pet” for the whole law (no scope is marked). The term
+      is used in section 1(i).
+
+    References not followed
+    - “section 3” <#s3>, in section 1(ii): it is beyond depth 0.
+
+    """
+  with_tool(() => {
+    expect run_command("- '1(a)' --depth 0", input: act(body)) == CommandResult { stdout }
+  })
+}
