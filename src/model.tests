@@ -12,6 +12,7 @@ type Usage = singular(Word) | plural(Word) | marked(Word)
 type Link = to(Pick) | range(Pick, Pick) | outside
 type Pick = Int where 0 <= it < 12  // a provision, counted round if the law has fewer
 type Nesting = Int where 0 <= it <= 4
+type Framed = Int where 0 <= it <= 2
 
 // A glossary is a section with a run of unnumbered definitions.
 type Shape = level | part | list | table | glossary
@@ -41,6 +42,7 @@ pub data Sketch {
   link: Link? = none,
   says: Phrase? = none,
   cites: Citation? = none,
+  framed: (Framed, Framed) = (0, 0),  // how many children are in its opening and its closing words
 }
 
 // What has status="removed": a provision's own element, or just its <def>.
@@ -99,6 +101,22 @@ pub fn Model.ids(self) -> List<Int> { List.filled_by(@nodes.size, id => id) }
 
 fn Model.children(self, parent: Int?) -> List<Int> {
   @ids().filter(id => @nodes[id].around.last() == parent)
+}
+
+// Its children: those in its opening words, those that they introduce, and those in its closing words.
+fn Model.divided(self, id: Int) -> (List<Int>, List<Int>, List<Int>) {
+  (opening, closing) = if @nodes[id].kind is :level | :list { @nodes[id].sketch.framed } else { (0, 0) }
+  var first = @children(id)
+  var items = first.split_off(min(opening, first.size))
+  last = items.split_off(max(items.size - closing, 0))
+  (first, items, last)
+}
+
+// The provisions in the opening and closing words of the list that it's an item of.
+fn Model.frame_of(self, id: Int) -> List<Int> {
+  parent = @nodes[id].around.last() else return []
+  (first, items, last) = @divided(parent)
+  if items.has(id) { first + last } else { [] }
 }
 
 // Words after a glossary's last definition could close the whole list, so that one has none.
@@ -243,19 +261,23 @@ fn Model.opening(self, id: Int) -> Opening {
   }
 }
 
-pub fn Model.xml(self, parent: Int? = none) -> Text {
-  @children(parent)
+pub fn Model.xml(self) -> Text { @xml_of(@children(none)) }
+
+fn Model.xml_of(self, ids: [Int]) -> Text {
+  ids
     .map(id => {
       opens = @opening(id).xml
       closes = "closes{id}"
-      inner = @xml(id)
+      (first, items, last) = @divided(id)
+      (above, inner, below) = (@xml_of(first), @xml_of(items), @xml_of(last))
       marks = "eId='p{id}' {@status(id, :element)}"
       head = "{marks}><num>({id})</num>"
       match @nodes[id].kind {
-        :level => "<level {head}<intro><p>{opens}</p></intro>{inner}<wrapUp><p>{closes}</p></wrapUp></level>"
+        :level => "<level {head}<intro><p>{opens}</p>{above}</intro>{inner}"
+          + "<wrapUp>{below}<p>{closes}</p></wrapUp></level>"
         :part => "<part {head}<heading>{opens}</heading>{inner}</part>"
-        :list => "<blockList {marks}><listIntroduction>{opens}</listIntroduction>{inner}"
-          + "<listWrapUp>{closes}</listWrapUp></blockList>"
+        :list => "<blockList {marks}><listIntroduction>{opens}{above}</listIntroduction>{inner}"
+          + "<listWrapUp>{below}{closes}</listWrapUp></blockList>"
         :item => "<item {head}<p>{opens}</p>{inner}</item>"
         :table => "<table {marks}><tr><th><p>{opens}</p></th></tr>{inner}</table>"
         :row => "<tr {marks}><td><p>{opens}</p></td></tr>"
@@ -482,9 +504,9 @@ fn Model.quoted_whole(self, requested: Int, depth: Int) -> Set<Int> {
     }
 
     loop {
-      definers = @with_context(whole).flat_map(id => @definers_for(id))
-      if definers.all(definer => whole.has(definer)) { break }
-      whole.extend(definers.flat_map(definer => @inside(definer)))
+      needed = @with_context(whole).flat_map(id => @definers_for(id) + @frame_of(id))
+      if needed.all(id => whole.has(id)) { break }
+      whole.extend(needed.flat_map(id => @inside(id)))
     }
   }
 
