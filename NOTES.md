@@ -21,11 +21,13 @@
 14. That list never changes which provisions are quoted.
 15. Repealed words in a sentence never change which terms and citations are found in the rest of it.
 16. Adding a description after a cited number never loses a reference, or turns another law's into this one's.
+17. A quoted item comes with all that's marked as introducing or completing its list.
 
 ## Other rules
 - A scope is marked only by the `scope` attribute, on the `<def>` or on the nearest element around it. Words such as "In this Part" are interpreted only with `--wording`. A definition with no scope from either applies to the whole law, and the packet says that this was assumed.
 - Two scopes tie if they overlap and neither holds the other. A Part, or the whole law, is wider than any list of provisions inside it, even a complete one.
 - A Part's meaning doesn't reach into a general definition. If "tenant" is defined for the whole law by the word "dwelling", which Part 3 redefines, it's read with the general meaning of "dwelling".
+- An item of a list inside an `intro` or a `wrapUp` is no item of the outer list, so it can be quoted without its neighbors.
 - Definitions cost no depth, so those of the terms inside a definition are included too. A reference costs one wherever it's quoted, even in a definition or in introductory words.
 - A reference isn't listed as not followed if its target is quoted whole for another reason.
 - "Other references to this provision" ends the packet, unless it's empty. It has each reference in unquoted words that leads to the requested provision, to one inside it or to one around it, or whose range takes in any of those. One that can't be followed leads nowhere. A marked one counts even in a note, in deleted words or in text that's quoted for another law.

@@ -109,12 +109,16 @@ fn has_own_def(element: Element) -> Bool {
   match element.name {
     "p" => first_term_in(element) is not none
     "blockList" => element.content.any(node => {
-      node is :element(child)
-        and child.name == "listIntroduction"
-        and first_term_in(child) is not none
+      node is :element(child) and child.name == "listIntroduction" and has_def_in_own_words(child)
     })
     else => false
   }
+}
+
+fn has_def_in_own_words(element: Element) -> Bool {
+  if is_aside(element.name) or treatment_of(element.name) is :provision { return false }
+  element.name == "def"
+    or element.content.any(node => node is :element(child) and has_def_in_own_words(child))
 }
 
 // The words of the first <def>.

@@ -105,13 +105,15 @@ fn top_of(law: Law, packet: Packet, id: Id) -> Id? {
       }
   }
 
-  law.path_to(id).first_where(step => packet.quotes_all_of(step) or not is_signpost(law, step))
+  law.path_to(id)
+    .first_where(step => packet.quotes_all_of(step) or not is_signpost(law, packet, step))
 }
 
 // A signpost, such as most Parts, has a number and a heading at most. It goes in the titles of the
 // excerpts inside it.
-fn is_signpost(law: Law, id: Id) -> Bool {
+fn is_signpost(law: Law, packet: Packet, id: Id) -> Bool {
   law.own_text(id, :prose) is none
+    and not packet.introducers.has(id)
     and (groupings.has(law.provisions[id].kind) or law.own_text(id, :number) is none)
 }
 

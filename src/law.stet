@@ -23,6 +23,7 @@ pub data Provision {
   term: Text? = none,                  // that of its first <def>, even if that's repealed
   has_repealed_heading: Bool = false,  // Some of the words in `heading` are repealed.
   children: List<Id> = [],
+  frame: List<Id> = [],  // the children that stand in its intro, its wrapUp or the like
   // Its own words, as positions in Law.passages: its number, its heading, and any text that isn't
   // in one of its children, such as the words that introduce or close a list.
   passages: List<Size> = [],
@@ -143,6 +144,13 @@ pub fn Law.path_to(self, id: Id) -> List<Id> {
   while @provisions[path[path.size - 1]].parent is some(parent) { path.push(parent) }
   path.reverse()
   path
+}
+
+// The provisions beside this one that introduce or complete the list that it's in.
+pub fn Law.introductions_to(self, id: Id) -> List<Id> {
+  parent = @provisions[id].parent else return []
+  frame = @provisions[parent].frame
+  if frame.has(id) { [] } else { frame }
 }
 
 // The provision if it has a heading, or else the nearest around it that has one.

@@ -10,7 +10,8 @@ import ./numbers
 import ./prose { Paragraph, Prose, Setting }
 import ./references { Placed, ReferenceMark }
 import ./vocabulary {
-  address_attribute, has_repealed_words, is_aside, is_removed, scope_mark, treatment_of, wording_of,
+  address_attribute, has_repealed_words, is_aside, is_frame, is_removed, scope_mark, treatment_of,
+  wording_of,
 }
 import ./worded_references
 import ./worded_scopes
@@ -88,6 +89,7 @@ type Reader {
 type Context {
   owner: Id,
   role: Role = :prose,
+  frame_of: Id? = none,          // the provision that has the nearest intro, wrapUp or the like
   is_inline: Bool = false,       // In a note or a table's row, everything stays in one passage.
   scope: Text? = none,           // the nearest mark of a scope
   is_own_text: Bool = true,      // It isn't in a note, a deletion or a quotation from another law.
@@ -106,6 +108,7 @@ fn Context.inside(self, element: Element) -> Context {
   is_own_text = @is_own_text and not is_aside(element.name)
   Context {
     ..self,
+    frame_of: if is_frame(element.name) { @owner } else { @frame_of },
     scope: scope_mark(element) else @scope,
     is_own_text,
     is_in_sentence: match treatment_of(element.name) {
@@ -378,6 +381,7 @@ fn Reader.open_provision(edit self, kind: Str, e_id: Str?, outer: Context?) -> I
   if outer is some(context) {
     @end_passage(context)
     @law.provisions[context.owner].children.push(id)
+    if context.frame_of == context.owner { @law.provisions[context.owner].frame.push(id) }
   }
 
   span = Span { first: id, end: id + 1 }

@@ -103,9 +103,15 @@ fn Model.children(self, parent: Int?) -> List<Int> {
   @ids().filter(id => @nodes[id].around.last() == parent)
 }
 
-// Its children: those in its opening words, those that they introduce, and those in its closing words.
+// Its children: those in its opening words, those that they introduce, and those in its closing
+// words.
 fn Model.divided(self, id: Int) -> (List<Int>, List<Int>, List<Int>) {
-  (opening, closing) = if @nodes[id].kind is :level | :list { @nodes[id].sketch.framed } else { (0, 0) }
+  (opening, closing) = if @nodes[id].kind is :level | :list {
+    @nodes[id].sketch.framed
+  } else {
+    (0, 0)
+  }
+
   var first = @children(id)
   var items = first.split_off(min(opening, first.size))
   last = items.split_off(max(items.size - closing, 0))

@@ -12,6 +12,8 @@ pub type Packet {
   pub readonly depth: Size,
   pub readonly portions: Set<Portion>,
   pub readonly passages: List<Size>,  // positions in Law.passages
+  // the provisions with a child that's quoted to introduce or complete another
+  pub readonly introducers: Set<Id>,
 }
   // Nothing is quoted twice, and the law's order is kept.
   claim every i in 1..@passages.size { @passages[i - 1] < @passages[i] }
@@ -46,6 +48,13 @@ pub fn assemble(law: Law, requested: Id, depth: Size) -> Packet {
     if result.quotes(id) and provision.parent is some(parent) { result.quotes(parent) }
   }
 
+  // It also comes with all of each provision beside it that introduces or completes its list.
+  claim every id in 0..law.provisions.size {
+    every other: Id {
+      if result.quotes(id) and is_introduced_by(law, id, other) { result.quotes_all_of(other) }
+    }
+  }
+
   // Each term in quoted words comes with all the definitions that were chosen for it.
   claim every id in 0..law.provisions.size {
     every defining: Id {
@@ -59,7 +68,14 @@ pub fn assemble(law: Law, requested: Id, depth: Size) -> Packet {
 
   portions = gather(law, requested, depth)
   passages = passages_in(law, portions)
-  Packet { requested, depth, portions, passages }
+  Packet { requested, depth, portions, passages, introducers: introducers_in(law, portions) }
+}
+
+fn introducers_in(law: Law, portions: Set<Portion>) -> Set<Id> {
+  Set.of(portions.filter_map(portion => {
+    :own_words(id) = portion else return none
+    if law.introductions_to(id).is_empty() { none } else { law.provisions[id].parent }
+  }))
 }
 
 fn gather(law: Law, requested: Id, depth: Size) -> Set<Portion> {
@@ -194,8 +210,17 @@ spec fn needs(law: Law, portion: Portion, other: Portion) -> Bool {
     (:whole(id), :whole(child)) => law.provisions.get(id) is some(it) and it.children.has(child)
     (:own_words(id), :own_words(parent)) =>
       law.provisions.get(id) is some(it) and it.parent == parent
-    (:own_words(id), :whole(defining)) => relies_on(law, id, defining)
+    (:own_words(id), :whole(needed)) =>
+      relies_on(law, id, needed) or is_introduced_by(law, id, needed)
   }
+}
+
+spec fn is_introduced_by(law: Law, id: Id, other: Id) -> Bool {
+  item = law.provisions.get(id) else return false
+  item.parent is some(parent)
+    and law.provisions.get(parent) is some(list)
+    and list.frame.has(other)
+    and not list.frame.has(id)
 }
 
 spec fn relies_on(law: Law, id: Id, defining: Id) -> Bool {
@@ -221,7 +246,7 @@ fn needed_by(law: Law, portion: Portion) -> List<Portion> {
     :whole(id) => law.provisions[id].children.map(child => Portion.whole(child)) + [:own_words(id)]
     :own_words(id) => {
       provision = law.provisions[id]
-      var needed = List<Portion>()
+      var needed = law.introductions_to(id).map(other => Portion.whole(other))
       for use in provision.uses {
         for at in use.definitions { needed.push(:whole(law.definitions[at].provision)) }
       }

@@ -216,3 +216,11 @@ test "a row comes with every cell that covers it, and each says how far it reach
     expect text.contains("row{row}") == (row == wanted or rows > 1)
   }
 }
+
+test "a <def> in a list inside an introduction begins no entry" {
+  inner = "<ul><li>a flat (a <def>unit</def>)</li></ul>"
+  list =
+    "<blockList><listIntroduction>With {inner}</listIntroduction><item>a yard;</item></blockList>"
+  expect quoted(asked("home") + section(1, define("home") + list + define("pet")))
+    == ["home", "1", "home is something", "With", "a flat (a unit)", "a yard;"]
+}

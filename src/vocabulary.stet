@@ -34,13 +34,18 @@ pub const superscript = "superscript"
 pub const subscript = "subscript"
 pub const script_labels: List<Text> = ["[{superscript}: ", "[{subscript}: "]
 
+// Whether it holds the words that introduce or complete a list.
+pub fn is_frame(name: Str) -> Bool {
+  name is "intro" | "listIntroduction" | "wrapUp" | "listWrapUp" | "wrap" | "listWrap"
+}
+
 // An element that isn't known is inline, so that its words are never lost.
 pub fn treatment_of(name: Str) -> Treatment {
   match name {
     "num" => :number
     "heading" | "subheading" | "caption" => :heading
     "p" | "block" | "content" => :block
-    "intro" | "listIntroduction" | "wrapUp" | "listWrapUp" | "wrap" | "listWrap" => :block
+    _ if is_frame(name) => :block
     "tr" => :row
     "td" | "th" => :cell
     "br" | "eol" | "eop" => :space
