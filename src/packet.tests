@@ -224,3 +224,14 @@ test "a <def> in a list inside an introduction begins no entry" {
   expect quoted(asked("home") + section(1, define("home") + list + define("pet")))
     == ["home", "1", "home is something", "With", "a flat (a unit)", "a yard;"]
 }
+
+test "an item comes with an introduction that's an unnumbered provision" {
+  expect quoted(section(1, """
+    <subparagraph><content><p>A landlord must not—</p></content></subparagraph>
+    <list>
+      <point eId="asked"><num>(a)</num><content><p>change the locks, or</p></content></point>
+      <point><num>(b)</num><content><p>cut off the water.</p></content></point>
+    </list>
+    """))
+    == ["1", "A landlord must not—", "(a)", "change the locks, or"]
+}
