@@ -235,3 +235,46 @@ test "an item comes with an introduction that's an unnumbered provision" {
     """))
     == ["1", "A landlord must not—", "(a)", "change the locks, or"]
 }
+
+// What a piece of a section does for an introduction that comes before it.
+type Effect = replaces | takes | shares | ends | passes
+
+// # stands for the piece's position. The eId is on what's asked for.
+table Piece | effect: Effect | xml: Str {
+  dash      | :replaces      | "<subparagraph eId='p#'><p>words#—</p></subparagraph>"
+  colon     | :replaces      | "<hcontainer eId='p#'><p>words#.</p><p>So: </p></hcontainer>"
+  annotated | :replaces      | "<level eId='p#'><p>[words#:-]<sup>1</sup></p><p><remark>Added.</remark></p></level>"
+  repealed  | :replaces      | "<level eId='p#'><p><b status='removed'>words#–</b></p></level>"
+  amended   | :replaces      | "<level eId='p#'><p>words#—<b status='removed'> smoke.</b></p></level>"
+  listing   | :replaces      | "<level eId='p#'>If<ul><li>words#,</li></ul>then—</level>"
+  list      | :takes         | "<list><intro>Then</intro><point>x</point><point eId='p#'>words#.</point></list>"
+  bullets   | :takes         | "<ul><li eId='p#'>words#.</li></ul>"
+  wrapped   | :takes         | "<level><blockList><item eId='p#'>words#.</item></blockList></level>"
+  numbered  | :shares        | "<point eId='p#'><num>(#)</num>words#;</point>"
+  leading   | :shares        | "<point eId='p#'><num>(#)</num>words#—</point>"
+  divided   | :shares        | "<point><num>(#)</num><level eId='p#'>words#—</level></point>"
+  sentence  | :ends          | "<proviso eId='p#'>words#.<remark>See:</remark></proviso>"
+  between   | :ends          | "<p>And also</p>"
+  note      | :passes        | "<p><remark>Added.</remark></p>"
+}
+
+type Pieces = List<Piece> where it.size <= 6
+
+test "an unnumbered introduction comes with just the list or the numbered run after it" (
+  pieces: Pieces,
+) {
+  body = List.filled_by(pieces.size, at => pieces[at].xml.replace("#", "{at}")).join("")
+  var introduction: Int? = none
+  for at, piece in pieces {
+    if piece.xml.contains("eId") {
+      text = quoted(section(1, body.replace("'p{at}'", "'asked'"))).join(" ")
+      for other in 0..pieces.size {
+        is_due = other == at or (other == introduction and piece.effect is :takes | :shares)
+        expect text.contains("words{other}") == is_due
+      }
+    }
+
+    if piece.effect == :replaces { introduction = at }
+    if piece.effect is :takes | :ends { introduction = none }
+  }
+}
