@@ -28,6 +28,7 @@
 - Two scopes tie if they overlap and neither holds the other. A Part, or the whole law, is wider than any list of provisions inside it, even a complete one.
 - A Part's meaning doesn't reach into a general definition. If "tenant" is defined for the whole law by the word "dwelling", which Part 3 redefines, it's read with the general meaning of "dwelling".
 - An item of a list inside an `intro` or a `wrapUp` is no item of the outer list, so it can be quoted without its neighbors.
+- An unnumbered introduction is quoted whole, and the reason for it is given under the provision around it. It may end in a hyphen, and notes, deleted or repealed words and a square bracket may follow its dash. Its list may open an unnumbered provision, but not the body or another grouping, so a preamble introduces no section.
 - Definitions cost no depth, so those of the terms inside a definition are included too. A reference costs one wherever it's quoted, even in a definition or in introductory words.
 - A reference isn't listed as not followed if its target is quoted whole for another reason.
 - "Other references to this provision" ends the packet, unless it's empty. It has each reference in unquoted words that leads to the requested provision, to one inside it or to one around it, or whose range takes in any of those. One that can't be followed leads nowhere. A marked one counts even in a note, in deleted words or in text that's quoted for another law.

@@ -2,6 +2,7 @@
 import ./citation { label_of, schedules }
 import ./law { Id, Law }
 import ./tokens { Token, tokens_of }
+import ./vocabulary { is_list }
 
 pub type Kind =
   | part
@@ -70,6 +71,5 @@ pub fn name_of(law: Law, id: Id) -> Text? {
 fn is_item(law: Law, id: Id) -> Bool {
   provision = law.provisions[id]
   provision.kind is "item" | "li" | "point" | "indent"
-    or (provision.parent is some(parent)
-      and law.provisions[parent].kind is "list" | "sublist" | "blockList" | "ul" | "ol")
+    or (provision.parent is some(parent) and is_list(law.provisions[parent].kind))
 }

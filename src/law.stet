@@ -24,6 +24,7 @@ pub data Provision {
   has_repealed_heading: Bool = false,  // Some of the words in `heading` are repealed.
   children: List<Id> = [],
   frame: List<Id> = [],  // the children that stand in its intro, its wrapUp or the like
+  lead_in: Id? = none,   // an unnumbered provision before it that introduces it
   // Its own words, as positions in Law.passages: its number, its heading, and any text that isn't
   // in one of its children, such as the words that introduce or close a list.
   passages: List<Size> = [],
@@ -136,6 +137,8 @@ pub fn Law.own_text(self, id: Id, role: Role) -> Str? {
   @passages[at].text
 }
 
+pub fn Law.is_numbered(self, id: Id) -> Bool { @own_text(id, :number) is not none }
+
 // The provisions around this one, outermost first, and then the provision itself.
 pub fn Law.path_to(self, id: Id) -> List<Id> {
   claim result.has(id)
@@ -148,9 +151,13 @@ pub fn Law.path_to(self, id: Id) -> List<Id> {
 
 // The provisions beside this one that introduce or complete the list that it's in.
 pub fn Law.introductions_to(self, id: Id) -> List<Id> {
-  parent = @provisions[id].parent else return []
-  frame = @provisions[parent].frame
-  if frame.has(id) { [] } else { frame }
+  var found = List<Id>()
+  if @provisions[id].parent is some(parent) and not @provisions[parent].frame.has(id) {
+    found = @provisions[parent].frame
+  }
+
+  if @provisions[id].lead_in is some(lead_in) { found.push(lead_in) }
+  found
 }
 
 // The provision if it has a heading, or else the nearest around it that has one.

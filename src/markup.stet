@@ -6,6 +6,7 @@ import ./definition_list
 import ./extent { Anchor, Piece }
 import ./glossary { DefinitionMark, TermMark }
 import ./law { Id, Law, Passage, Provision, Reference, Repeal, Role, Span, Wording }
+import ./lead_ins
 import ./numbers
 import ./prose { Paragraph, Prose, Setting }
 import ./references { Placed, ReferenceMark }
@@ -46,6 +47,7 @@ pub fn read(source: [u8], is_wording_read: Bool = false) -> Law {
     law.provisions[placed.owner].references.push(Reference { ..placed.reference, order })
   }
 
+  for id, lead_in in lead_ins.find(law) { law.provisions[id].lead_in = lead_in }
   law.extents = extent.measure(law, reader.anchors, reader.pieces)
   law.namesakes = citation.namesakes_in(law)
   glossary.link(edit law, reader.definitions, reader.terms)

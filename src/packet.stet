@@ -72,10 +72,13 @@ pub fn assemble(law: Law, requested: Id, depth: Size) -> Packet {
 }
 
 fn introducers_in(law: Law, portions: Set<Portion>) -> Set<Id> {
-  Set.of(portions.filter_map(portion => {
-    :own_words(id) = portion else return none
-    if law.introductions_to(id).is_empty() { none } else { law.provisions[id].parent }
-  }))
+  var introducers = Set<Id>()
+  for portion in portions {
+    :own_words(id) = portion else continue
+    introducers.extend(law.introductions_to(id).filter_map(other => law.provisions[other].parent))
+  }
+
+  introducers
 }
 
 fn gather(law: Law, requested: Id, depth: Size) -> Set<Portion> {
@@ -217,6 +220,7 @@ spec fn needs(law: Law, portion: Portion, other: Portion) -> Bool {
 
 spec fn is_introduced_by(law: Law, id: Id, other: Id) -> Bool {
   item = law.provisions.get(id) else return false
+  if item.lead_in == other { return true }
   item.parent is some(parent)
     and law.provisions.get(parent) is some(list)
     and list.frame.has(other)

@@ -264,8 +264,10 @@ test "an unnumbered introduction comes with just the list or the numbered run af
   pieces: Pieces,
 ) {
   body = List.filled_by(pieces.size, at => pieces[at].xml.replace("#", "{at}")).join("")
-  var introduction: Int? = none
+  var introduction: Int? = none, is_in_run = false
   for at, piece in pieces {
+    if piece.effect == :takes and is_in_run { introduction = none }
+    if piece.effect != :passes { is_in_run = piece.effect == :shares }
     if piece.xml.contains("eId") {
       text = quoted(section(1, body.replace("'p{at}'", "'asked'"))).join(" ")
       for other in 0..pieces.size {
@@ -277,4 +279,9 @@ test "an unnumbered introduction comes with just the list or the numbered run af
     if piece.effect == :replaces { introduction = at }
     if piece.effect is :takes | :ends { introduction = none }
   }
+}
+
+test "a preamble isn't taken for the introduction to every section" {
+  preamble = "<preamble><p>Be it enacted as follows:—</p></preamble>"
+  expect quoted("{preamble}<body><section eId='asked'><num>1</num></section></body>") == ["1"]
 }

@@ -351,3 +351,14 @@ test "whatever is in a list's opening or closing words is in its item's excerpt,
   )
   expect report.count("introduce") == 1
 }
+
+test "an unnumbered introduction counts as the words of the provision around it" {
+  kind = each("rule", "part")
+  body = "<{kind}><num>A</num><level>By day, {see(3)}—</level>{section(1, "")}</{kind}>"
+  report = report_on(body + section(2, define("day")) + section(3, ""), 1)
+  expect report.contains(
+    "[1] {kind} A > A By day, see 3— > 1 Why it is here - {kind} A: its words introduce or"
+  )
+  expect report.contains("- section 2: it defines “day”")
+  expect report.contains("- section 3: it is referred to in")
+}

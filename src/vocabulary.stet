@@ -34,6 +34,8 @@ pub const superscript = "superscript"
 pub const subscript = "subscript"
 pub const script_labels: List<Text> = ["[{superscript}: ", "[{subscript}: "]
 
+pub fn is_list(name: Str) -> Bool { name is "list" | "sublist" | "blockList" | "ul" | "ol" }
+
 // Whether it holds the words that introduce or complete a list.
 pub fn is_frame(name: Str) -> Bool {
   name is "intro" | "listIntroduction" | "wrapUp" | "listWrapUp" | "wrap" | "listWrap"
