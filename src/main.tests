@@ -1334,3 +1334,50 @@ test "an item comes with the lists inside its intro and its wrapUp" with scenari
     expect run_command("- '1(a)' --depth 0", input: act(body)) == CommandResult { stdout }
   })
 }
+
+test "a definition that begins in a list's introduction keeps the list of its exceptions"
+    with scenarios {
+  body = """
+    <section><num>1.</num><content><p>In this Act—</p>
+      <blockList><listIntroduction>“<def>dwelling</def>” means—</listIntroduction>
+      <item><num>(a)</num><p>a house, or</p></item>
+      <item><num>(b)</num><p>a flat,</p></item></blockList>
+      <blockList><listIntroduction>but does not include—</listIntroduction>
+      <item><num>(c)</num><p>a hotel;</p></item></blockList>
+      <p>“<def>pet</def>” means a cat.</p></content></section>
+    <section><num>2.</num><content><p>A dwelling must be dry.</p></content></section>
+    """
+  stdout = """
+    Reading packet for section 2
+    References are followed to depth 1.
+
+    [1] section 2
+
+    > 2.  A dwelling must be dry.
+
+    Why it is here
+    - section 2: you asked for it.
+
+    [2] section 1
+
+    > 1.  In this Act—
+    >     “dwelling” means—
+    >     (a) a house, or
+    >     (b) a flat,
+    >     but does not include—
+    >     (c) a hotel;
+    >     [...]
+
+    Why it is here
+    - section 1: its words introduce or complete what is quoted from it.
+    - section 1, definition of “dwelling”: it defines “dwelling” for the whole law
+      (no scope is marked). The term is used in section 2.
+
+    References not followed
+    - None of those that the file marks.
+
+    """
+  with_tool(() => {
+    expect run_command("- 2", input: act(body)) == CommandResult { stdout }
+  })
+}
