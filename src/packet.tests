@@ -285,3 +285,36 @@ test "a preamble isn't taken for the introduction to every section" {
   preamble = "<preamble><p>Be it enacted as follows:—</p></preamble>"
   expect quoted("{preamble}<body><section eId='asked'><num>1</num></section></body>") == ["1"]
 }
+
+// The blocks of an interpretation section. A definition's first words go at the %.
+table Clause | xml: Str {
+  block_list | "<blockList><listIntroduction>%</listIntroduction><item>a house#,</item></blockList>"
+  finished   | "<blockList><listIntroduction>%</listIntroduction><item>a flat#.</item></blockList>"
+  list       | "<list><intro><p>%</p></intro><point>a boat#,</point></list>"
+  nested     | "<list><intro><list><intro>%</intro><point>a van#</point></list></intro><point>x</point></list>"
+  unnumbered | "<level>%</level><point><num>(#)</num>a tent;</point>"
+  paragraph  | "<p>“<def>term#</def>” means a cat;</p>"
+  exceptions | "<blockList><listIntroduction>But not—</listIntroduction><item>an inn#;</item></blockList>"
+  exception  | "<p>but not a hotel#;</p>"
+  tabled     | "<table><tr><td>band#</td></tr></table>"
+  opening    | "<p>In case#—</p>"
+  sentence   | "<p>This is for case#.</p>"
+}
+
+type Clauses = List<Clause> where it.size <= 5
+
+test "a definition reaches as far from a list's introduction as from a p before the list" (
+  clauses: Clauses,
+) {
+  var inside = "", before = ""
+  for at, clause in clauses {
+    (xml, words) = (clause.xml.replace("#", "{at}"), "“<def>term{at}</def>” means—")
+    inside.add(xml.replace("%", words))
+    before.add(if xml.contains("%") { "<p>{words}</p>{xml.replace("%", "")}" } else { xml })
+  }
+
+  for at in 0..clauses.size {
+    use = asked("term{at}")
+    expect quoted(use + section(1, inside)) == quoted(use + section(1, before))
+  }
+}
