@@ -47,6 +47,7 @@
 - A singular and a plural that are both defined, such as "damage" and "damages", don't displace each other.
 - A marked `<term>` with no definition that applies is listed. An unmarked word is just left with its ordinary meaning.
 - A definition is the whole provision that holds its `<def>`, so two `<def>`s in one provision aren't listed as competing.
+- A `<def>` in a list's introduction, or in an unnumbered provision that introduces a list, is held by the provision around that list, unless the list has a number or is all that follows. Asking for a list that has such a `<def>`, or following a reference to it, brings the whole definition.
 - In a run of unnumbered definitions, each reaches up to the next. The run is quoted whole if it isn't plain where a paragraph belongs: a sentence between two definitions, words after the last, a list or a table after a finished clause, or a `<def>` partway through another definition. We go by capitals and punctuation, so an unusual style can still be cut wrongly.
 - A `<def>` in a note, in deleted text or in text that's quoted for another law defines nothing.
 - A repealed `<def>`, or one whose words are all repealed, has no scope to check and isn't a use of its term. It still begins an entry in a run of definitions, which can be asked for by that term.

@@ -39,7 +39,7 @@ It exits with 1 if the law can't be used or the name doesn't fit exactly one pro
 | `part`, `section`, `blockList`, `item`, `attachment` and the like | A provision. src/vocabulary.stet lists them. |
 | `intro`, `listIntroduction`, `wrapUp`, a `p` beside a list, a row of `th` | Words that come with any item or row that's quoted. So does everything inside an `intro`, `listIntroduction`, `wrapUp` or `listWrapUp`, including inner lists and text quoted for another law. |
 | An unnumbered provision that ends in a dash or a colon | Comes with any item of the list, or the run of numbered provisions, directly after it. **It's left out if it has a number or ends another way, if other words come between, or if what follows is a table.** |
-| `<def>day</def>` | Defines a term, which is then found in the text without further markup |
+| `<def>day</def>` | Defines a term, which is then found in the text without further markup. A definition that begins in a list's introduction reaches as far as it would from a `p` before that list. |
 | `scope="#part_2 #sec_9"`, on a `def` or an element around it | Where the definition applies. **With no mark it applies to the whole law,** even if it says "In this Part", unless you give `--wording`. This attribute is our addition to Akoma Ntoso, and may be in any namespace. A scope that names only some of a provision's words, such as one `p` of two, gets the law refused. On a table's cell, `row`, `col`, `rowgroup` and `colgroup` are no mark, so the nearest other one applies. |
 | `<term refersTo="#x">` | Uses the term whose `def` has the same `refersTo`, whatever the words |
 | `<ref href="#sec_4">`, `<rref from="#sec_4" upTo="#sec_6">` | A reference. `~sec_4` is followed too, and so is either form after the main document's own `FRBRthis` or `FRBRuri`. **Without `--wording`, one that isn't marked is neither followed nor listed.** |

@@ -94,8 +94,7 @@ pub fn cite_repeal(law: Law, repeal: Repeal) -> Text {
 }
 
 fn is_cited_by_repealed_term(law: Law, id: Id) -> Bool {
-  term = cited_term(law, id) else return false
-  not law.provisions[id].defines.any(at => law.definitions[at].words == term)
+  law.provisions[id].has_repealed_term and cited_term(law, id) is not none
 }
 
 // Citations have commas of their own, so a list of them has semicolons.
@@ -132,10 +131,12 @@ fn names_its_kind(number: Str) -> Bool {
 
 // A definition with no number is cited by its term.
 fn cited_term(law: Law, id: Id) -> Str? {
-  provision = law.provisions[id]
-  is_entry = provision.kind is "definition" | "hcontainer" | "blockList" | "item" | "li" | "tr"
-  if not is_entry or number_of(law, id) is not none { return none }
-  try provision.term
+  if is_entry(law, id) { try law.provisions[id].term } else { none }
+}
+
+pub fn is_entry(law: Law, id: Id) -> Bool {
+  law.provisions[id].kind is "definition" | "hcontainer" | "blockList" | "item" | "li" | "tr"
+    and number_of(law, id) is none
 }
 
 // A repealed provision's whole number may be deleted, and then it's cited as it's quoted.

@@ -14,6 +14,7 @@ pub data DefinitionMark {
   words: Text,
   concept: Text?,
   scope: Text?,
+  is_before_items: Bool,  // It's in its provision's prose, and none of that one's items has begun.
   worded_scope: Id? = none,  // the provision that words such as "In this Part" make it for
 }
 

@@ -22,9 +22,11 @@ pub data Provision {
   heading: Text? = none,
   term: Text? = none,                  // that of its first <def>, even if that's repealed
   has_repealed_heading: Bool = false,  // Some of the words in `heading` are repealed.
+  has_repealed_term: Bool = false,     // No <def> of `term` there is in force.
   children: List<Id> = [],
-  frame: List<Id> = [],  // the children that stand in its intro, its wrapUp or the like
-  lead_in: Id? = none,   // an unnumbered provision before it that introduces it
+  frame: List<Id> = [],      // the children that stand in its intro, its wrapUp or the like
+  lead_in: Id? = none,       // an unnumbered provision before it that introduces it
+  continues_in: Id? = none,  // For a list that begins a definition, this holds all of that.
   // Its own words, as positions in Law.passages: its number, its heading, and any text that isn't
   // in one of its children, such as the words that introduce or close a list.
   passages: List<Size> = [],
@@ -149,10 +151,15 @@ pub fn Law.path_to(self, id: Id) -> List<Id> {
   path
 }
 
+// Whether it stands in its parent's intro, wrapUp or the like.
+pub fn Law.is_framed(self, id: Id) -> Bool {
+  @provisions[id].parent is some(parent) and @provisions[parent].frame.has(id)
+}
+
 // The provisions beside this one that introduce or complete the list that it's in.
 pub fn Law.introductions_to(self, id: Id) -> List<Id> {
   var found = List<Id>()
-  if @provisions[id].parent is some(parent) and not @provisions[parent].frame.has(id) {
+  if @provisions[id].parent is some(parent) and not @is_framed(id) {
     found = @provisions[parent].frame
   }
 

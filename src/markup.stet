@@ -7,6 +7,7 @@ import ./extent { Anchor, Piece }
 import ./glossary { DefinitionMark, TermMark }
 import ./law { Id, Law, Passage, Provision, Reference, Repeal, Role, Span, Wording }
 import ./lead_ins
+import ./list_definitions
 import ./numbers
 import ./prose { Paragraph, Prose, Setting }
 import ./references { Placed, ReferenceMark }
@@ -48,6 +49,7 @@ pub fn read(source: [u8], is_wording_read: Bool = false) -> Law {
   }
 
   for id, lead_in in lead_ins.find(law) { law.provisions[id].lead_in = lead_in }
+  list_definitions.widen(edit law, edit reader.definitions)
   law.extents = extent.measure(law, reader.anchors, reader.pieces)
   law.namesakes = citation.namesakes_in(law)
   glossary.link(edit law, reader.definitions, reader.terms)
@@ -347,11 +349,15 @@ fn Reader.read_definition(edit self, nodes: [Node], context: Context) {
 
 fn Reader.mark_definition(edit self, element: Element, context: Context) {
   words = name_in(element)
-  if @law.provisions[context.owner].term is none {
-    @law.provisions[context.owner].term = glossary.without_quotes(words)
+  is_repealed = is_all_repealed(element, context)
+  term = glossary.without_quotes(words)
+  edit provision = @law.provisions[context.owner]
+  if provision.term is none or (provision.term == term and provision.has_repealed_term) {
+    provision.term = term
+    provision.has_repealed_term = is_repealed
   }
 
-  is_repealed = is_all_repealed(element, context)
+  is_before_items = context.role == :prose and provision.children.size == provision.frame.size
   if @law.is_wording_read {
     @prose.add_def(if is_repealed { none } else { @definitions.size }, @setting(context))
   }
@@ -362,6 +368,7 @@ fn Reader.mark_definition(edit self, element: Element, context: Context) {
     words,
     concept: element.attribute("refersTo"),
     scope: context.scope,
+    is_before_items,
   })
 }
 

@@ -153,6 +153,18 @@ fn Model.defines(self, id: Int) -> Word? {
   if @has_repealed_words(id) { none } else { @nodes[id].sketch.defines }
 }
 
+// The provision that has all of a definition. One in a list's introduction goes on after the list.
+fn Model.holder(self, definer: Int) -> Int {
+  begins_in_list = @nodes[definer].kind == :list and @defines(definer) is not none
+  if begins_in_list { @outward(definer)[1] } else { definer }
+}
+
+// A list brings the rest of the definition that it begins, unless it's in opening or closing words.
+fn Model.rest_of(self, id: Int) -> Int? {
+  holder = @holder(id)
+  if @divided(holder).1.has(id) { holder } else { none }
+}
+
 // What the provision refers to, or none if its reference can't be followed.
 fn Model.targets(self, id: Int) -> List<Int>? {
   match @nodes[id].sketch.link {
@@ -355,7 +367,13 @@ fn Model.reach(self, definer: Int) -> Set<Int> {
 }
 
 // The provisions whose definitions the provision's words call for.
-fn Model.definers_for(self, id: Int) -> List<Int> { @readings(id).flat_map(definers => definers) }
+fn Model.definers_for(self, id: Int) -> List<Int> {
+  @readings(id).flat_map(definers => @holders(definers))
+}
+
+fn Model.holders(self, definers: [Int]) -> List<Int> {
+  Set.of(definers.map(id => @holder(id))).keys()
+}
 
 fn Model.readings(self, id: Int) -> List<List<Int>> {
   @settings(id).map(enclosing => @reading(id, enclosing))
@@ -363,7 +381,7 @@ fn Model.readings(self, id: Int) -> List<List<Int>> {
 
 // Its words are read once for each definition that they're in.
 fn Model.settings(self, id: Int) -> List<Int?> {
-  enclosing = (@nodes[id].around + [id]).filter(each => @defines(each) is not none)
+  enclosing = @ids().filter(each => @defines(each) is not none and @outward(id).has(@holder(each)))
   if enclosing.is_empty() { return [none] }
   enclosing.map(outer => some(outer))
 }
@@ -445,13 +463,14 @@ pub fn Model.packet(self, requested: Int, depth: Int) -> Expected {
     tied: Set.of(
       quoted
         .flat_map(id => @readings(id))
-        .filter_map(definers => @nodes[try definers.get(1)].sketch.defines?.text)
+        .filter(definers => @holders(definers).size > 1)
+        .filter_map(definers => @nodes[definers[0]].sketch.defines?.text)
     ),
     undefined: quoted
       .filter(id => @nodes[id].sketch.uses is some(:marked(_)) and @definers_for(id).is_empty())
       .map(id => "it{id}"),
     left_out: Set.of(
-      @ids().filter(id => not whole.has(id)).filter_map(id => @missed_term(id, quoted))
+      @ids().filter(id => not whole.has(@holder(id))).filter_map(id => @missed_term(id, quoted))
     ),
     unfollowed: quoted
       .filter(id => not (@targets(id) is some(targets) and targets.all(each => whole.has(each))))
@@ -511,6 +530,7 @@ fn Model.quoted_whole(self, requested: Int, depth: Int) -> Set<Int> {
 
     loop {
       needed = @with_context(whole).flat_map(id => @definers_for(id) + @frame_of(id))
+        + whole.filter_map(id => @rest_of(id))
       if needed.all(id => whole.has(id)) { break }
       whole.extend(needed.flat_map(id => @inside(id)))
     }

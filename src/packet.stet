@@ -210,7 +210,8 @@ spec fn refers(law: Law, portion: Portion, other: Portion) -> Bool {
 spec fn needs(law: Law, portion: Portion, other: Portion) -> Bool {
   match (portion, other) {
     (:whole(id), :own_words(same)) => id == same
-    (:whole(id), :whole(child)) => law.provisions.get(id) is some(it) and it.children.has(child)
+    (:whole(id), :whole(needed)) =>
+      law.provisions.get(id) is some(it) and (it.children.has(needed) or it.continues_in == needed)
     (:own_words(id), :own_words(parent)) =>
       law.provisions.get(id) is some(it) and it.parent == parent
     (:own_words(id), :whole(needed)) =>
@@ -247,7 +248,11 @@ fn needed_by(law: Law, portion: Portion) -> List<Portion> {
   claim every other: Portion { result.has(other) == needs(law, portion, other) }
 
   match portion {
-    :whole(id) => law.provisions[id].children.map(child => Portion.whole(child)) + [:own_words(id)]
+    :whole(id) => {
+      var needed = law.provisions[id].children.map(child => Portion.whole(child))
+      if law.provisions[id].continues_in is some(holder) { needed.push(:whole(holder)) }
+      needed + [:own_words(id)]
+    }
     :own_words(id) => {
       provision = law.provisions[id]
       var needed = law.introductions_to(id).map(other => Portion.whole(other))

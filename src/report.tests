@@ -362,3 +362,28 @@ test "an unnumbered introduction counts as the words of the provision around it"
   expect report.contains("- section 2: it defines “day”")
   expect report.contains("- section 3: it is referred to in")
 }
+
+const dwelling =
+  "<blockList eId='list'><listIntroduction><def>dwelling</def> means—</listIntroduction>"
+    + "<item><num>(a)</num>a house,</item></blockList>"
+
+const exceptions =
+  "<blockList><listIntroduction>but not—</listIntroduction><item>a hotel;</item></blockList>"
+
+test "a definition that begins in a list is cited as the provision that holds all of it" {
+  (inside, cited) = each(
+    ("<p>In this Act—</p>{dwelling}", "section 2, definition of “dwelling”"),
+    (dwelling + exceptions, "section 2"),
+    (dwelling + exceptions + define("pet"), "section 2, definition of “dwelling”"),
+    ("<hcontainer>{dwelling}{exceptions}</hcontainer>", "section 2, definition of “dwelling”"),
+  )
+  expect report_on(section(1, prose("dwelling")) + section(2, inside))
+    .contains("- {cited}: it defines “dwelling”")
+  expect citation.contents(markup.read(act(section(2, inside.replace("eId='list'", "")))))[1..3]
+    == ["  section 2, definition of “dwelling”", "    section 2, definition of “dwelling”(a)"]
+}
+
+test "a reference to the list that begins a definition brings its exceptions" {
+  inside = dwelling + exceptions + each("", define("pet"))
+  expect report_on(section(1, "<ref href='#list'/>") + section(2, inside), 1).contains("a hotel;")
+}
