@@ -1,8 +1,8 @@
 # Notes
 
 ## Open questions
-- **Is a heading in an excerpt's title quoted?** We take only the lines that begin with `>` for quotations. So a reference in a Part's heading that's shown only in a title is among the other references, though it's also followed, or listed as not followed, as it always was.
-- **How should an entry among the other references tell of repealed words?** Its given form has no place for that, and rule 8 calls for it. We add "(has repealed words)", as the list of provisions does. The other way is to leave the entry out, which would break rule 13.
+- **Should a repealed citation see an "of" that's still in force?** Repealed words are searched by themselves, so "[repealed: section 3] section 4 of the Rates Act" brings in this law's section 3.
+- **Does "in" also stop a range with a dash or "through"?** We take the exception to cover any repeated kind, so "in section 3 through section 5" leaves out section 4, though it can only be a range.
 
 ## Rules that must always hold
 1. What is quoted is what the law says, word for word, and I can see where something was left out.
@@ -26,18 +26,18 @@
 ## Other rules
 - A scope is marked only by the `scope` attribute, on the `<def>` or on the nearest element around it. Words such as "In this Part" are interpreted only with `--wording`. A definition with no scope from either applies to the whole law, and the packet says that this was assumed.
 - Two scopes tie if they overlap and neither holds the other. A Part, or the whole law, is wider than any list of provisions inside it, even a complete one.
-- A Part's meaning doesn't reach into a general definition. If "tenant" is defined for the whole law by the word "dwelling", which Part 3 redefines, it's read with the general meaning of "dwelling".
 - An item of a list inside an `intro` or a `wrapUp` is no item of the outer list, so it can be quoted without its neighbors.
 - An unnumbered introduction is quoted whole, and the reason for it is given under the provision around it. It may end in a hyphen, and notes, deleted or repealed words and a square bracket may follow its dash. Its list may open an unnumbered provision, but not the body or another grouping, so a preamble introduces no section.
 - Definitions cost no depth, so those of the terms inside a definition are included too. A reference costs one wherever it's quoted, even in a definition or in introductory words.
 - A reference isn't listed as not followed if its target is quoted whole for another reason.
 - "Other references to this provision" ends the packet, unless it's empty. It has each reference in unquoted words that leads to the requested provision, to one inside it or to one around it, or whose range takes in any of those. One that can't be followed leads nowhere. A marked one counts even in a note, in deleted words or in text that's quoted for another law.
+- Only the lines that begin with `>` count as quotations. So a reference in a heading that's shown only in a title is in that list, though it's also followed, or listed as not followed.
 - Its entries are in the order of their words, and those that are alike appear once. Each gives the reference's words, its provision, and that one's heading or else the nearest around it. A heading is given without its notes and deleted words.
-- An entry has "(has repealed words)" if any of the reference's words, of the heading, or of a term or heading in its citation are repealed. "(read from its wording)" comes after that.
+- An entry has "(has repealed words)" if any of the reference's words, of the heading, or of a term or heading in its citation are repealed. "(read from its wording)" comes after that. A reference whose own words are all deleted counts as in deleted words.
 - A marked reference's words and an entry's heading keep their repealed words, unless those would run into others, as a repealed "3" does into an inserted "4". Then only the words in force are given.
 - The law's own addresses are the `FRBRthis` and `FRBRuri` values at any level of the main document's `identification`, and not an attachment's. They're compared exactly, and one with no `~` or `#` after it points outside the file. A scope's address still has to begin with `#`.
 - Links (`a`), `componentRef`, `documentRef`, `affectedDocument` and `relatedDocument` count as references.
-- Scope is judged where the word stands. The words of a definition are also read with any definition that covers all of its scope, so definitions for Part 3 use one another even if they stand in section 2. Words that are in several definitions, side by side or one inside another, are read once for each.
+- Scope is judged where the word stands, even in a general definition that stands inside a Part. The words of a definition are also read with any definition that covers all of its scope, so definitions for Part 3 use one another even if they stand in section 2. Words that are in several definitions, side by side or one inside another, are read once for each.
 - A scope that names a missing or repeated eId makes the whole law unusable, since guessing could show the wrong meaning. A reference to one is only listed.
 - An eId on something that isn't a provision, such as a `p`, stands for the provision around it. As a scope, it has to hold all that provision's words but its number and heading, or the law is refused. It then counts as that provision, but doesn't reach a marked term in the number or heading. Notes, deleted words and punctuation count as words, and pictures don't. An entry in a run of definitions counts as a provision, and a row of a table whose cells span rows doesn't.
 - Terms match as whole words, whatever their case, with a hyphen or a space between them, and in the English singular or plural. src/lexicon.stet lists the plurals that are known. Other forms, such as "employed" for "employ", need a `<term>`. Numbers and headings are searched only for marked terms.
@@ -82,6 +82,6 @@
 - A dash makes no range before a bracket with letters, unless the number before it has one too. So "under section 3(1)—(a) pay" cites just 3(1).
 - A repeated kind makes no range anywhere in a citation that's directly after "in", even after its "of". Nor does it carry a range on, so "sections 1 to 3 to section 5" is two citations.
 - A number may have several descriptions, but a bracket that's never closed isn't one. A description before an "of" is listed if the place after it is, as in "section 4 (fees) of this Part".
-- After "of this Act" or "of this KIND", a further "of" doesn't make it so.
+- After "of this Act" or "of this KIND", a further "of" doesn't point to another law.
 - A marked number in a list of numbers is left to its mark. A marked reference after "of" gives no place to look, so the citation before it may be in another law.
 - A citation is listed with the places that follow its "of", in the order of the words, among the marked references. It has a number in angle brackets only if it makes several references. One that may be in another law is listed once. A range that runs backward is listed as a marked one is.

@@ -85,7 +85,8 @@ A packet is made in two steps. Provisions are first *selected*, and then printed
 
 **Selecting** (src/packet.stet)
 - The provision that you ask for is selected whole.
-- Whatever is selected comes with the words of every provision around it, so an item has its introductory words. That doesn't cover an introduction that the file makes a separate provision, beside the list.
+- Whatever is selected comes with the words of every provision around it, so an item has its introductory words.
+- Each provision that was found in a list's opening or closing words, or found to be its unnumbered introduction, is selected whole with any of its items. A list that's selected whole brings the provision that its definition was found to go on in.
 - Every definition that was chosen for a term in the selected words is selected whole.
 - References are followed as deep as you asked and no deeper. Nothing is selected that these rules don't call for.
 - A reference in the selected words counts as not followed exactly when it can't be followed, or something that it points to isn't selected whole.
@@ -110,14 +111,14 @@ A packet is made in two steps. Provisions are first *selected*, and then printed
 Where a rule says that something is noted, is picked or counts as left out or not followed, printing that in the packet is only tested.
 
 ## What's only tested
-- Reading the XML: keeping its words exact, dividing it into provisions, and so which words introduce an item and which provisions lie inside another.
+- Reading the XML: keeping its words exact, dividing it into provisions, and so which words and provisions introduce an item, how far a definition reaches, and which provisions lie inside another.
 - Finding terms and their definitions (code that found no uses would meet the claims), reading a scope's mark, refusing one that holds only part of a provision, telling which uses are in headings, and finding the targets of references and their order.
-- Reading wording: finding phrases and citations, leaving marked references alone, telling which citations may be another law's, and finding the provisions that they name.
-- Telling which words are repealed, leaving out repealed definitions, and flagging repealed words in titles, among the other references and in the list of provisions.
+- Reading wording: finding phrases and citations, with their ranges and descriptions, leaving marked references alone, telling which citations may be another law's, and finding the provisions that they name.
+- Telling which words are repealed, labeling them and reading past them, leaving out repealed definitions, and flagging repealed words in titles, among the other references and in the list of provisions.
 - Finding the provision that you name, and the command's passing of it, `--depth` and the packet from one step to the next.
 - Everything in a packet but its quotations: the titles, citations and reasons, and the printing of the lists at its end.
 - Where each excerpt begins and ends, their order, indentation, and spelling out control characters.
 
-Printed packets are compared with a slow model (src/model.tests), word for word in their quotations, and by the entries in their lists. Its generated laws have Parts, block lists, tables, runs of unnumbered definitions, ranges, marked terms, plurals, a term inside a longer one, repealed provisions and definitions, and scopes and references in their wording. A second model (src/search.tests) checks the search for a citation where numbers repeat. No published law has been tried.
+Printed packets are compared with a slow model (src/model.tests), word for word in their quotations, and by the entries in their lists. Its generated laws have Parts, block lists, provisions inside opening and closing words, tables, runs of unnumbered definitions, ranges, marked terms, plurals, a term inside a longer one, repealed provisions and definitions, and scopes and references in their wording. A second model (src/search.tests) checks the search for a citation where numbers repeat. Other generated tests check that a repeal or a description changes nothing around it, and that a definition reaches as far from a list's introduction as from a `p`. No published law has been tried.
 
 A law of 3,000 sections (5.6 MB) takes a second or two, and so does listing 48,000 other references. Time grows with a term's uses times its scopes, so one of 20,000 sections that each redefine the same word takes about 3 seconds, and one of 40,000 takes 9.
