@@ -1,27 +1,18 @@
 # Notes
 
-## Open questions
-- **Should a repealed citation see an "of" that's still in force?** Repealed words are searched by themselves, so "[repealed: section 3] section 4 of the Rates Act" brings in this law's section 3.
-- **Does "in" also stop a range with a dash or "through"?** We take the exception to cover any repeated kind, so "in section 3 through section 5" leaves out section 4, though it can only be a range.
-
 ## Rules that must always hold
 1. What is quoted is what the law says, word for word, and I can see where something was left out.
-2. If a quoted word has a special meaning there, I am shown its definition, and never one whose scope doesn't reach it.
+2. If a quoted word has a special meaning there, I am shown its definition. A definition is never applied to words that its scope leaves out, except to the words of other definitions, as below.
 3. The narrowest definition that applies is used. If several are equally narrow, I see them all.
-4. A list item never comes without its introductory words.
+4. A list item never comes without its introductory words, or without anything else that's marked as introducing or completing its list.
 5. No provision is quoted twice.
 6. References are followed as deep as I asked and no deeper, and each one that wasn't followed is listed.
-7. A repealed definition is never chosen, and never hides or ties with one in force.
-8. I'm never shown repealed words without being told so.
-9. A definition is never applied to words that its marked scope leaves out, except to the words of other definitions, as below.
-10. Wording never overrides a mark, and the packet tells me whenever a scope or a reason comes from wording.
-11. A definition of a word in my provision never drops out because of its wording without being named.
-12. Words that are listed as perhaps citing another law never bring in a provision of this one.
-13. Every reference that was found to my provision is either in the quotations or under "Other references to this provision".
-14. That list never changes which provisions are quoted.
-15. Repealed words in a sentence never change which terms and citations are found in the rest of it.
-16. Adding a description after a cited number never loses a reference, or turns another law's into this one's.
-17. A quoted item comes with all that's marked as introducing or completing its list.
+7. Every reference that was found to my provision is either in the quotations or under "Other references to this provision". That list never changes which provisions are quoted.
+8. A repealed definition is never chosen, and never hides or ties with one in force. Repealed words in a sentence never change which terms and citations are found in the rest of it.
+9. I'm never shown repealed words without being told so.
+10. Wording never overrides a mark, and the packet tells me whenever a scope or a reason comes from wording. A definition of a word in my provision never drops out because of its wording without being named.
+11. Words that are listed as perhaps citing another law never bring in a provision of this one.
+12. Adding a description after a cited number never loses a reference, or turns another law's into this one's.
 
 ## Other rules
 - A scope is marked only by the `scope` attribute, on the `<def>` or on the nearest element around it. Words such as "In this Part" are interpreted only with `--wording`. A definition with no scope from either applies to the whole law, and the packet says that this was assumed.

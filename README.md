@@ -68,7 +68,7 @@ Its limits:
 - It doesn't understand sentences. "In this Part, and in Part 4," and "Except in this Part," both give this Part, and "section 2 and 5 weeks" refers to section 5.
 - **Only an "of" right after a citation, or a "to" after a Schedule's number, shows that it may be another law's.** So "section 4 thereof" and "the Rates Act, section 4" bring in this law's section 4, and "section 3 and section 4 of the Rates Act" its section 3. "Notice under section 3 of a sale" and "send the form in Schedule 1 to the owner" are only listed.
 - "Sections 3-5" and "sections 3–5", with no space or bracket beside the dash, are taken for one number, so they're only listed.
-- **Directly after "in", a repeated kind makes no range.** So "a reference in section 9 to section 5" is two citations, but "the duties in section 3 to section 5" leaves out section 4, and "in Schedule 1 to Schedule 3" is only listed. Anywhere else it makes one, even in "apply section 3 to section 5".
+- **Directly after "in", a repeated kind makes no range.** So "a reference in section 9 to section 5" is two citations, but "the duties in section 3 to section 5" leaves out section 4, even with "through" or a dash for its "to". "In Schedule 1 to Schedule 3" is only listed. Anywhere else it makes one, even in "apply section 3 to section 5".
 - Up to five letters or digits in brackets are taken for part of the number, and not for a description, if no space comes first or if they could number an item. So "section 4(fees)" and "section 4 (1990)" are only listed.
 - A term still needs its `def`.
 
