@@ -1,9 +1,9 @@
 #!/usr/bin/env python3
 """Runs the built program on a law the size of a large code, whose sections form one long chain."""
-import os
 import re
-import subprocess
 import sys
+
+from program import act, run
 
 count = int(sys.argv[1]) if len(sys.argv) > 1 else 3000
 
@@ -25,14 +25,12 @@ def section(n):
     )
 
 
+law = act("".join(map(section, range(count))))
+
+
 def quoted_items(depth):
-    command = [os.environ["PROGRAM"], "law.xml", "0", "--depth", str(depth)]
-    packet = subprocess.run(command, check=True, stdout=subprocess.PIPE).stdout
-    return re.findall(rb"item\d+[a-h]\.", packet)
+    return re.findall(r"item\d+[a-h]\.", run(law, "0", "--depth", depth, from_file=True))
 
-
-with open("law.xml", "w") as law:
-    law.write(f"<akomaNtoso><act><body>{''.join(map(section, range(count)))}</body></act></akomaNtoso>")
 
 assert len(quoted_items(2)) == 3 * 8
 everything = quoted_items(count)

@@ -1,18 +1,15 @@
 #!/usr/bin/env python3
 """Runs the built program on very many repeals, descriptions, introductions and lists of exceptions."""
-import os
-import subprocess
 import sys
+
+from program import act, run
 
 count = int(sys.argv[1]) if len(sys.argv) > 1 else 5000
 
 
 def packet(name, *sections):
     body = "".join(f"<section><num>{n}</num>{inside}</section>" for n, inside in enumerate(sections, 1))
-    law = f"<akomaNtoso><act><body>{body}</body></act></akomaNtoso>"
-    command = [os.environ["PROGRAM"], "-", name, "--wording"]
-    output = subprocess.run(command, input=law.encode(), check=True, stdout=subprocess.PIPE).stdout
-    return " ".join(word for word in output.decode().split() if word != ">")
+    return " ".join(word for word in run(act(body), name, "--wording").split() if word != ">")
 
 
 sentence = "section <span status='removed'>2</span>3, " * count

@@ -1,9 +1,9 @@
 #!/usr/bin/env python3
 """Runs the built program with --wording on a large law that marks no scopes and no references."""
-import os
 import re
-import subprocess
 import sys
+
+from program import act, on_one_line, run
 
 count = int(sys.argv[1]) if len(sys.argv) > 1 else 3000
 
@@ -23,11 +23,10 @@ def section(n):
     )
 
 
-law = f"<akomaNtoso><act><body>{''.join(map(section, range(count)))}</body></act></akomaNtoso>"
+law = act("".join(map(section, range(count))))
 for depth, quoted in [(2, 3), (count, count)]:
-    command = [os.environ["PROGRAM"], "-", "0", "--wording", "--depth", str(depth)]
-    output = subprocess.run(command, input=law.encode(), check=True, stdout=subprocess.PIPE).stdout
-    packet, _, others = " ".join(output.decode().split()).partition(" Other references to this provision ")
+    output = on_one_line(run(law, "0", "--wording", "--depth", depth))
+    packet, _, others = output.partition(" Other references to this provision ")
     last = f"- “subsection (1) of section 0”, in section {count - 1}(1) (read from its wording)."
     assert others == ("" if quoted == count else last)
     items = re.findall(r"item\d+[a-h]\.", packet)

@@ -1,7 +1,6 @@
 #!/usr/bin/env python3
 """Runs the built program on a law whose definitions list thousands of sections as their scopes."""
-import os
-import subprocess
+from program import act, run
 
 count = 3000
 
@@ -13,11 +12,7 @@ def definers(*scopes):
         hrefs = " ".join(f"#s{n}" for n in scope)
         sections.append(f"<section><p><def scope='{hrefs}'>day</def> is meaning{at}</p></section>")
 
-    law = f"<akomaNtoso><act><body>{''.join(sections)}</body></act></akomaNtoso>"
-    command = [os.environ["PROGRAM"], "-", "s6"]
-    packet = subprocess.run(
-        command, input=law, text=True, check=True, stdout=subprocess.PIPE, timeout=20
-    ).stdout
+    packet = run(act("".join(sections)), "s6", timeout=20)
     return [at for at in range(len(scopes)) if f"meaning{at}" in packet]
 
 
