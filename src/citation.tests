@@ -1,5 +1,4 @@
-import ./markup
-import ./samples { act, define, section }
+import ./samples { act, define, id_of, law_of, section }
 
 const body = """
   <part eId="p1"><num>PART 1</num><heading>General</heading>
@@ -27,8 +26,8 @@ test "provisions are cited by their numbers" {
     ("s2", "§ 2"),
     ("para", "Schedule 1, paragraph 1"),
   )
-  law = markup.read(act(body))
-  expect cite(law, law.with_e_id(e_id)[0]) == expected
+  law = law_of(body)
+  expect cite(law, id_of(law, e_id)) == expected
 }
 
 test "a provision is found by its eId or its citation" {
@@ -42,24 +41,24 @@ test "a provision is found by its eId or its citation" {
     ("part 1", "p1"),
     ("schedule 1, paragraph 1", "para"),
   )
-  law = markup.read(act(body))
+  law = law_of(body)
   expect find(law, name) == law.with_e_id(e_id)
 }
 
 test "a name may fit no provision, or several" {
-  law = markup.read(act(section(1, "") + section(1, "")))
+  law = law_of(section(1, "") + section(1, ""))
   expect find(law, each("", "3", "section")).is_empty()
   expect find(law, each("s1", "1")).size == 2
 }
 
 test "a definition with no number is cited by its term" {
   item = "<blockList><item eId='a'><num>(a)</num></item></blockList>"
-  law = markup.read(act(section(1, define("day") + define("home") + item)))
-  expect cite(law, law.with_e_id("a")[0]) == "section 1, definition of “home”(a)"
+  law = law_of(section(1, define("day") + define("home") + item))
+  expect cite(law, id_of(law, "a")) == "section 1, definition of “home”(a)"
 }
 
 test "a note on a number doesn't change the citation" {
-  law = markup.read(act("<section eId='s'><num>3<noteRef href='#n1'/></num></section>"))
+  law = law_of("<section eId='s'><num>3<noteRef href='#n1'/></num></section>")
   expect find(law, "3") == law.with_e_id("s")
 }
 
@@ -76,21 +75,18 @@ test "notes and deletions in numbers and headings change no citation" {
 }
 
 fn citations(provisions: Str) -> List<Text> {
-  law = markup.read(act(provisions))
+  law = law_of(provisions)
   List.filled_by(law.provisions.size, id => cite(law, id))
 }
 
 test "a provision whose number is deleted is still listed" {
-  expect contents(markup.read(act("<section><num><del>3</del></num></section>")))
-    == ["[deleted: 3]"]
+  expect contents(law_of("<section><num><del>3</del></num></section>")) == ["[deleted: 3]"]
 }
 
 test "a bare number finds a section's subdivision, and nothing in a Schedule" {
-  law = markup.read(
-    act(
-      section(1, "<subdivision eId='a'><num>(a)</num></subdivision>")
-        + "<attachment><heading>Schedule 1</heading><point><num>(a)</num></point></attachment>"
-    )
+  law = law_of(
+    section(1, "<subdivision eId='a'><num>(a)</num></subdivision>")
+      + "<attachment><heading>Schedule 1</heading><point><num>(a)</num></point></attachment>"
   )
   expect find(law, "1(a)") == law.with_e_id("a")
 }
@@ -100,10 +96,8 @@ test "a citation's first word may be left out unless it names a Part or a Schedu
     each(("section", true), ("article", true), ("part", false), ("attachment", false))
   number = each("1", "1.", "§ 1", "§1")
   inner = each("subsection", "subdivision", "division", "item")
-  law = markup.read(
-    act(
-      "<{outer} eId='1st'><num>{number}</num><{inner} eId='2nd'><num>(a)</num></{inner}></{outer}>"
-    )
+  law = law_of(
+    "<{outer} eId='1st'><num>{number}</num><{inner} eId='2nd'><num>(a)</num></{inner}></{outer}>"
   )
   (name, e_id) = each(("1", "1st"), ("1.", "1st"), ("1(a)", "2nd"))
   expect find(law, name) == if is_optional { law.with_e_id(e_id) } else { [] }
@@ -130,7 +124,7 @@ fn grouped(kind: Str, number: Int, inside: Str) -> Text {
 }
 
 // Entry 3 has the eId "e3", and its item has "e3(a)" or "e3(b)".
-fn law_of(entries: Entries) -> Law {
+fn law_with(entries: Entries) -> Law {
   parts = List.filled_by(3, in_part => {
     chapters = List.filled_by(3, in_chapter => {
       var xml = ""
@@ -146,7 +140,7 @@ fn law_of(entries: Entries) -> Law {
     grouped("part", in_part, chapters.join(""))
   })
 
-  markup.read(act(parts.join("")))
+  law_of(parts.join(""))
 }
 
 // The ways to name a provision: "1(a)", "section 1(a)" and "part 2, section 1(a)".
@@ -166,7 +160,7 @@ fn names_in(law: Law, entries: Entries) -> List<Names> {
       var long = short
       if entry.in_chapter > 0 { long = "chapter {entry.in_chapter}, {long}" }
       if entry.in_part > 0 { long = "part {entry.in_part}, {long}" }
-      id = law.with_e_id("e{at}{item}")[0]
+      id = id_of(law, "e{at}{item}")
       names.push(Names { id, bare, short, long, cited: if is_shared { long } else { short } })
     }
   }
@@ -177,7 +171,7 @@ fn names_in(law: Law, entries: Entries) -> List<Names> {
 test "a citation names its groupings just where it's shared, and each name finds what it fits" (
   entries: Entries,
 ) {
-  law = law_of(entries)
+  law = law_with(entries)
   all = names_in(law, entries)
   for names in all {
     expect cite(law, names.id) == names.cited
@@ -194,13 +188,11 @@ test "a citation names its groupings just where it's shared, and each name finds
 
 test "citations are shared if they differ only in case or spacing" {
   (first, second) = each(("1", "SECTION 1."), ("§1", "§ 1"))
-  law = markup.read(
-    act(
-      grouped("part", 1, "<section eId='s'><num>{first}</num></section>")
-        + grouped("part", 2, "<section><num>{second}</num></section>")
-    )
+  law = law_of(
+    grouped("part", 1, "<section eId='s'><num>{first}</num></section>")
+      + grouped("part", 2, "<section><num>{second}</num></section>")
   )
-  expect find(law, cite(law, law.with_e_id("s")[0])) == law.with_e_id("s")
+  expect find(law, cite(law, id_of(law, "s"))) == law.with_e_id("s")
 }
 
 test "a number that begins with a digit and has no § is cited with its kind" {
@@ -209,14 +201,14 @@ test "a number that begins with a digit and has no § is cited with its kind" {
     each(("3", true), ("12-1", true), ("٣", true), ("III", false), ("Art. 3", false))
   rest = each(" bis", "\u{a0}ter", " A 1", " §", " a §")
   number = start + rest
-  law = markup.read(act("<{kind} eId='it'><num>{number}</num></{kind}>"))
+  law = law_of("<{kind} eId='it'><num>{number}</num></{kind}>")
   cited = if is_digit and not rest.contains("§") { "{kind} {number}" } else { number }
-  expect cite(law, law.with_e_id("it")[0]) == cited
+  expect cite(law, id_of(law, "it")) == cited
   expect find(law, each(cited, number)) == law.with_e_id("it")
 }
 
 test "a number of several words can be asked for with or without its kind, at any level" {
-  law = markup.read(act("""
+  law = law_of("""
     <chapter eId="chapter"><num>3 bis</num>
       <article eId="article"><num>3 bis</num>
         <paragraph eId="inner"><num>1 ter</num></paragraph>
@@ -226,7 +218,7 @@ test "a number of several words can be asked for with or without its kind, at an
       <article eId="bare"><num>5 bis</num></article>
       <rule eId="named"><num>Rule 5 bis</num></rule>
     </chapter>
-    """))
+    """)
   (name, e_id) = each(
     ("chapter 3 bis", "chapter"),
     ("3 bis", "article"),

@@ -1,10 +1,9 @@
-import ./markup
-import ./samples { act, prose, section }
+import ./samples { act, law_of, packet_of, prose, section }
 
 // The excerpt for the provision whose eId is "asked".
 fn laid_out(body: Str) -> List<Text> {
-  law = markup.read(act(body))
-  divide(law, packet.assemble(law, law.with_e_id("asked")[0], 0))[0].lines(law)
+  sample = packet_of(law_of(body), "asked")
+  divide(sample.law, sample.packet)[0].lines(sample.law)
 }
 
 fn point(e_id: Str, number: Str, words: Str) -> Text {

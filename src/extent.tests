@@ -1,6 +1,6 @@
 import ./glossary { BadScope }
 import ./markup
-import ./samples { act, define, prose, section }
+import ./samples { act, define, id_of, law_of, prose, section }
 
 const element_names: List<Text> = [
   "section", "num", "heading", "content", "intro", "p", "blockList", "item", "table", "tr", "th",
@@ -40,8 +40,8 @@ test "a scope reaches only the words that it holds, or is refused" (
   after: Steps,
 ) {
   body = section(1, written(before, name, after))
-  plain = markup.read(act(body))
-  id = plain.with_e_id("it")[0]
+  plain = law_of(body)
+  id = id_of(plain, "it")
   left_out = plain.passages.filter(passage => {
     plain.provisions[id].span.has(passage.owner) and passage.text.contains("out")
   })
@@ -68,18 +68,14 @@ test "a scope reaches only the words that it holds, or is refused" (
 test "a marked term in a heading gets a definition only if its scope holds the heading" {
   (scope, is_defined) = each(("#p", false), ("#s1", true), ("#p #s1", true), ("#part #p", true))
   inside = section(1, "<heading><term>Days</term></heading><p eId='p'>Reply soon.</p>")
-  law = markup.read(act("<part eId='part'>{inside}</part>" + section(2, define("day", scope))))
-  expect law.provisions[law.with_e_id("s1")[0]].uses.map(use => use.definitions.size > 0)
-    == [is_defined]
+  law = law_of("<part eId='part'>{inside}</part>" + section(2, define("day", scope)))
+  expect law.provisions[id_of(law, "s1")].uses.map(use => use.definitions.size > 0) == [is_defined]
 }
 
 test "a row that can't be quoted by itself can be referred to, but can't be a scope" {
   rows = "<tr eId='row'><td rowspan='2'>Flat</td><td>£5</td></tr><tr><td>£9</td></tr>"
   body = section(1, prose("<ref href='#row'/>")) + section(2, "<table eId='fees'>{rows}</table>")
-  law = markup.read(act(body))
-  expect law.provisions[law.with_e_id("s1")[0]].targets() == law.with_e_id("fees")
-  expect markup.read(act(body + section(3, define("flat", "#s1 #row")))) fails BadScope {
-    href: "#row",
-    ..,
-  }
+  law = law_of(body)
+  expect law.provisions[id_of(law, "s1")].targets() == law.with_e_id("fees")
+  expect law_of(body + section(3, define("flat", "#s1 #row"))) fails BadScope { href: "#row", .. }
 }

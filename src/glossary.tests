@@ -1,12 +1,11 @@
-import ./markup
-import ./samples { act, define, prose, section }
+import ./samples { act, define, id_of, law_of, prose, section }
 
 // The eIds of the provisions whose definitions are chosen for the words of section 1.
 // `intro` opens the Part that it's in.
 fn chosen(words: Str, others: Str, intro: Str = "") -> List<Text> {
   part = "<part eId='part'><intro>{intro}</intro>{section(1, prose(words))}</part>"
-  law = markup.read(act(part + others))
-  law.provisions[law.with_e_id("s1")[0]].uses
+  law = law_of(part + others)
+  law.provisions[id_of(law, "s1")].uses
     .flat_map(use => use.definitions)
     .filter_map(at => law.provisions[law.definitions[at].provision].e_id)
 }
@@ -97,8 +96,8 @@ test "a marked singular isn't displaced by its plural, or undefined for lack of 
   general = section(2, define("damage"))
   expect chosen(heading, general + section(3, define("damages", "#s1"))) == ["s2", "s3"]
 
-  law = markup.read(act(section(1, heading) + general + section(3, define("damages", "#s3"))))
-  expect law.provisions[law.with_e_id("s1")[0]].uses.map(use => use.definitions.size) == [1]
+  law = law_of(section(1, heading) + general + section(3, define("damages", "#s3")))
+  expect law.provisions[id_of(law, "s1")].uses.map(use => use.definitions.size) == [1]
 }
 
 test "a term is found in amended words" {

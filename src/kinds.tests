@@ -1,8 +1,7 @@
-import ./markup
-import ./samples { act }
+import ./samples { act, id_of, law_of }
 
 // % stands for the eId of the provision in question.
-fn law_of(body: Str) -> Law { markup.read(act(body.replace("%", "eId='it'"))) }
+fn law_with(body: Str) -> Law { law_of(body.replace("%", "eId='it'")) }
 
 test "a provision is of the kind that it's cited as, or else of its element's" {
   (body, names) = each(
@@ -21,12 +20,12 @@ test "a provision is of the kind that it's cited as, or else of its element's" {
     ("<paragraph %/>", "paragraph"),
     ("<rule %><num>1</num></rule>", ""),
   )
-  law = law_of(body)
-  expect kinds_of(law, law.with_e_id("it")[0]).map(kind => kind.name).join(" ") == names
+  law = law_with(body)
+  expect kinds_of(law, id_of(law, "it")).map(kind => kind.name).join(" ") == names
 }
 
 test "this KIND is the nearest of that kind" {
-  law = law_of("""
+  law = law_with("""
     <part eId='outer'><part eId='inner'><subsection eId='sub'><paragraph eId='para'>
     <blockList><item %/></blockList></paragraph></subsection></part></part>
     """)
@@ -37,6 +36,6 @@ test "this KIND is the nearest of that kind" {
     ("this Chapter", "none"),
   )
   enclosure = enclosure_at(tokens_of(words)) else panic("each names a kind")
-  expect enclosure.around(law, law.with_e_id("it")[0]) == law.with_e_id(e_id).first()
+  expect enclosure.around(law, id_of(law, "it")) == law.with_e_id(e_id).first()
   expect enclosure_at(tokens_of(each("this part-time", "this (part)", "that Part", "this"))) is none
 }

@@ -1,10 +1,9 @@
-import ./markup
-import ./samples { act, define, prose, section, see }
+import ./samples { act, define, law_of, packet_of, prose, section, see }
 
 // The eIds of the definitions that are left out of the packet for section 1.
 fn left_out_of(inside: Str, others: Str) -> List<Text> {
-  law = markup.read(act(section(1, inside) + others), true)
-  definitions(law, packet.assemble(law, law.with_e_id("s1")[0], 1))
+  law = law_of(section(1, inside) + others, is_wording_read: true)
+  definitions(law, packet_of(law, depth: 1).packet)
     .filter_map(at => law.provisions[law.definitions[at].provision].e_id)
 }
 

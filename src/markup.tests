@@ -1,9 +1,9 @@
-import ./samples { act, prose, section }
+import ./samples { act, id_of, law_of, prose, section }
 
-fn texts(body: Str) -> List<Text> { read(act(body)).passages.map(passage => passage.text) }
+fn texts(body: Str) -> List<Text> { law_of(body).passages.map(passage => passage.text) }
 
 fn own_words(law: Law, e_id: Str) -> List<Text> {
-  law.provisions[law.with_e_id(e_id)[0]].passages.map(at => law.passages[at].text)
+  law.provisions[id_of(law, e_id)].passages.map(at => law.passages[at].text)
 }
 
 test "inline markup, known or not, leaves the words as they are" {
@@ -44,11 +44,11 @@ test "a repeal is labeled if it's marked inside a sentence" {
 }
 
 test "a provision owns the words around its list, and an item owns its own" {
-  law = read(act(section(1, """
+  law = law_of(section(1, """
     <heading>Repairs</heading><intro><p>Mend—</p></intro>
     <point eId="a"><num>(a)</num><content><p eId="words">the roof,</p></content></point>
     <wrapUp><p>at once.</p></wrapUp>
-    """)))
+    """))
   expect own_words(law, "s1") == ["1", "Repairs", "Mend—", "at once."]
   expect own_words(law, "a") == ["(a)", "the roof,"]
   expect law.with_e_id("words") == law.with_e_id("a")
@@ -60,10 +60,10 @@ test "text on both sides of a nested list is kept in order" {
 }
 
 test "a table owns its column headings, and an empty cell keeps its place" {
-  law = read(act("""
+  law = law_of("""
     <table eId="fees"><tr><th><p>Band</p></th><th><p>Fee</p></th></tr>
     <tr eId="row"><td/><td><p>£5</p></td></tr></table>
-    """))
+    """)
   expect own_words(law, "fees") == ["| Band | Fee |"]
   expect own_words(law, "row") == ["| | £5 |"]
 }
@@ -75,7 +75,7 @@ test "a table inside a cell keeps its cells apart" {
 
 test "a title's deleted words and notes don't pass for part of it" {
   title = "<docTitle>Rent<br/><del>Control </del>Act<remark>Renamed.</remark></docTitle>"
-  expect read(act(prose(title))).title == "Rent Act"
+  expect law_of(prose(title)).title == "Rent Act"
 }
 
 test "metadata and tables of contents aren't part of the law" {

@@ -1,13 +1,10 @@
-import ./markup
-import ./report
-import ./samples { act, prose, section, see }
+import ./samples { act, law_of, on_one_line, packet_of, prose, section, see }
 
 // The entries in the packet for the provision with this eId, each on one line.
 fn entries(body: Str, e_id: Str = "s1", is_wording_read: Bool = false) -> List<Text> {
-  law = markup.read(act(body), is_wording_read)
-  printed = report.lines(law, packet.assemble(law, law.with_e_id(e_id)[0], 0))
+  printed = packet_of(law_of(body, is_wording_read), e_id).lines()
   start = printed.find_where(line => line == "Other references to this provision") else return []
-  text = " " + printed[start + 1..].join(" ").words().list().join(" ")
+  text = " " + on_one_line(printed[start + 1..])
   text.split_text(" - ").list()[1..].map(entry => copy entry)
 }
 

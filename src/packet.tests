@@ -1,11 +1,4 @@
-import ./markup
-import ./samples { act, define, prose, section, see }
-
-// The text of each passage in the packet for the provision whose eId is "asked".
-fn quoted(body: Str, depth: Size = 0) -> List<Text> {
-  law = markup.read(act(body))
-  assemble(law, law.with_e_id("asked")[0], depth).passages.map(at => law.passages[at].text)
-}
+import ./samples { act, asked, define, prose, quoted, section, see }
 
 test "a provision is quoted whole, without its neighbors" {
   asked = "<section eId='asked'><num>2</num><point><num>(a)</num>{prose("Yes.")}</point></section>"
@@ -33,8 +26,6 @@ test "an ordinary paragraph before a list introduces it" {
   expect quoted(section(1, "<content><p>Do not keep:</p>{list}</content>"))
     == ["1", "Do not keep:", "a dog"]
 }
-
-fn asked(words: Str) -> Text { "<section eId='asked'>{prose(words)}</section>" }
 
 test "references are followed to the depth and no further" {
   chain = asked(see(1)) + section(1, prose(see(2))) + section(2, prose("End."))

@@ -1,13 +1,13 @@
 import ./glossary { BadScope }
 import ./markup
-import ./samples { act, define, section }
+import ./samples { act, define, law_of, section }
 
 fn range(first: Str, last: Str) -> List<Text> {
-  law = markup.read(act("""
+  law = law_of("""
     <part eId="a">{section(1, "")}{section(2, "")}</part>
     <part eId="b">{section(3, "")}</part>
     <part eId="c">{section(4, "")}{section(5, "")}</part>
-    """))
+    """)
   mark = ReferenceMark { owner: 0, words: "", href: first, up_to: last }
   targets_of(law, mark).filter_map(id => law.provisions[id].e_id)
 }
@@ -57,5 +57,5 @@ test "only the main document's own addresses lead into this file" {
 }
 
 test "a scope's address has to begin with #" {
-  expect markup.read(act(section(1, define("day", "~s1")))) fails BadScope { problem: :outside, .. }
+  expect law_of(section(1, define("day", "~s1"))) fails BadScope { problem: :outside, .. }
 }

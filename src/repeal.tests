@@ -1,9 +1,7 @@
 import ./citation
 import ./markup
-import ./packet
 import ./reasons
-import ./report
-import ./samples { act, define, prose, section, see }
+import ./samples { act, define, law_of, packet_of, prose, report_on, section, see }
 
 // The elements of the law below that may be marked, each with the name that a packet gives it.
 table Spot | cited: Str {
@@ -57,7 +55,8 @@ test "an excerpt names the outermost mark around each word that it shows" (remov
   }
 
   for e_id in ["part", "s1", "a", "b", "row1", "row2", "s2"] {
-    blocks = printed(source, e_id).split_where(line => line.is_empty()).map(block => copy block)
+    printed = packet_of(markup.read(source), e_id, depth: 1).lines()
+    blocks = printed.split_where(line => line.is_empty()).map(block => copy block)
     for at, title in blocks {
       if not title[0].starts_with("[") { continue }
       names = (title + blocks[at + 1]).join(" ").words().filter_map(word => {
@@ -74,11 +73,6 @@ test "an excerpt names the outermost mark around each word that it shows" (remov
   }
 }
 
-fn printed(source: Str, e_id: Str) -> List<Text> {
-  law = markup.read(source)
-  report.lines(law, packet.assemble(law, law.with_e_id(e_id)[0], 1))
-}
-
 test "repealed words are no part of the title of a law that's in force" {
   title = each(
     "<docTitle status='removed'>Old Act</docTitle><docTitle>Rent Act</docTitle>",
@@ -86,7 +80,7 @@ test "repealed words are no part of the title of a law that's in force" {
     "<docTitle><b status='removed'>Old Act</b></docTitle><docTitle>Rent Act</docTitle>",
     "<docTitle>Rent <b><i status='removed'>Control</i></b> Act</docTitle>",
   )
-  expect markup.read(act(prose(title))).title == "Rent Act"
+  expect law_of(prose(title)).title == "Rent Act"
 }
 
 test "a law that's repealed as a whole keeps its title" {
@@ -102,7 +96,7 @@ test "the list of provisions flags each repealed heading or term that it shows" 
     ("<item><p %><def>key</def> is this</p></item>", "definition of “key”"),
   )
   (mark, flag) = each(("", ""), ("status='removed'", " (has repealed words)"))
-  expect citation.contents(markup.read(act(body.replace("%", mark)))) == [line + flag]
+  expect citation.contents(law_of(body.replace("%", mark))) == [line + flag]
 }
 
 test "the list of provisions labels a partly repealed heading, and gives the number in force" {
@@ -118,11 +112,8 @@ test "the list of provisions labels a partly repealed heading, and gives the num
     ("<num>Rule <b %>3</b></num>", "Rule 3"),
   )
   body = "<rule>{inside.replace("%", "status='removed'")}</rule>"
-  expect citation.contents(markup.read(act(body))) == [line]
+  expect citation.contents(law_of(body)) == [line]
 }
-
-// The packet for section 1, on one line.
-fn report_on(body: Str) -> Text { printed(act(body), "s1").join(" ").words().list().join(" ") }
 
 test "a repealed <def> changes nothing for the law that's in force" {
   standing =
@@ -134,27 +125,28 @@ test "a repealed <def> changes nothing for the law that's in force" {
     "<p status='removed'>{def} status='edited'>{term}</def></p>",
     "<p>{def}><b status='removed'>{term}</b></def></p>",
   )
-  expect report_on(standing + section(3, repealed)) == report_on(standing)
+  expect report_on(standing + section(3, repealed), depth: 1) == report_on(standing, depth: 1)
 }
 
 test "a repealed definition in a run stays apart from the others, and keeps its citation" {
   run = section(2, "{define("day")}<p status='removed'><def>rent</def> is money</p>")
-  expect report_on(section(1, prose("day")) + run).contains("> 2 day is something > [...] Why it")
-  expect report_on(section(1, prose(see(2))) + run)
+  expect report_on(section(1, prose("day")) + run, depth: 1)
+    .contains("> 2 day is something > [...] Why it")
+  expect report_on(section(1, prose(see(2))) + run, depth: 1)
     .contains("rent is money Marked as repealed - part of section 2. Why it")
-  expect citation.find(markup.read(act(run)), "section 2, definition of “rent”").size == 1
+  expect citation.find(law_of(run), "section 2, definition of “rent”").size == 1
 }
 
 test "a repealed picture is flagged" {
-  expect report_on(section(1, prose("<img status='removed'/>")))
+  expect report_on(section(1, prose("<img status='removed'/>")), depth: 1)
     .contains("[repealed: [image not shown]] Marked as repealed - part of section 1.")
 }
 
 test "a partly repealed term is defined and cited by its words in force" {
   run = section(2, define("dwelling<span status='removed'> house</span>") + define("pet"))
-  expect report_on(section(1, prose("a dwelling")) + run)
+  expect report_on(section(1, prose("a dwelling")) + run, depth: 1)
     .contains("- section 2, definition of “dwelling”: it defines “dwelling” for")
-  expect citation.contents(markup.read(act(run)))[1] == "  section 2, definition of “dwelling”"
+  expect citation.contents(law_of(run))[1] == "  section 2, definition of “dwelling”"
 }
 
 // Pieces of a sentence, which make other terms and citations if they're run together.
@@ -171,7 +163,7 @@ fn text_of(drawn: Scraps) -> Text { drawn.map(at => scraps[at]).join("") }
 // The terms and the references that are found in the words, when they're put at the % in `around`.
 fn found_in(words: Str, around: Str) -> Set<Text> {
   others = section(3, define("day")) + section(4, define("working day")) + section(34, "")
-  law = markup.read(act(section(1, around.replace("%", words)) + others), is_wording_read: true)
+  law = law_of(section(1, around.replace("%", words)) + others, is_wording_read: true)
   Set.of(law.provisions.flat_map(provision => {
     provision.uses.flat_map(use => use.definitions).map(at => law.definitions[at].words)
       + provision.references.map(reference => "{reference.words}: {reference.target}")
@@ -210,6 +202,6 @@ test "a defined term, a marked term and a number are read as if their repealed w
 }
 
 fn reasons_in(body: Str) -> List<List<Text>> {
-  law = markup.read(act(body), is_wording_read: true)
-  reasons.explain(law, packet.assemble(law, law.with_e_id("s1")[0], 1)).values()
+  law = law_of(body, is_wording_read: true)
+  reasons.explain(law, packet_of(law, depth: 1).packet).values()
 }

@@ -1,14 +1,7 @@
 import ./glossary { BadScope }
-import ./markup
 import ./model { Expected, Model, Quotation, Referrer, Removals, Sketch }
-import ./samples { act, define, prose, section, see }
-
-fn on_one_line(text: [Text]) -> Text { text.join(" ").words().list().join(" ") }
-
-// The packet for section 1, on one line.
-fn report_on(body: Str, depth: Size = 0, is_wording_read: Bool = false) -> Text {
-  law = markup.read(act(body), is_wording_read)
-  on_one_line(lines(law, packet.assemble(law, law.with_e_id("s1")[0], depth)))
+import ./samples {
+  act, define, id_of, law_of, on_one_line, packet_of, prose, report_on, section, see,
 }
 
 test "a reference that isn't followed is listed with the reason" {
@@ -38,7 +31,7 @@ test "whatever points to a provision or a document counts as a reference" {
   )
   body = section(1, prose(link)) + section(2, prose("End."))
   expect report_on(body).ends_with("- “that” <#s2>, in section 1: it is beyond depth 0.")
-  expect report_on(body, 1).contains("> 2 End.")
+  expect report_on(body, depth: 1).contains("> 2 End.")
 }
 
 test "a reference to an attached document is listed" {
@@ -47,12 +40,12 @@ test "a reference to an attached document is listed" {
 }
 
 test "a reference with no address is listed" {
-  expect report_on(section(1, prose("<ref>that</ref>")), 1)
+  expect report_on(section(1, prose("<ref>that</ref>")), depth: 1)
     .ends_with("- “that” <>, in section 1: it names no provision of this law.")
 }
 
 test "a reference to what's already quoted isn't listed" {
-  expect report_on(section(1, prose(see(2))) + section(2, prose(see(1))), 1)
+  expect report_on(section(1, prose(see(2))) + section(2, prose(see(1))), depth: 1)
     .ends_with("References not followed - None of those that the file marks.")
 }
 
@@ -83,7 +76,8 @@ test "a tie names every competitor" {
 }
 
 test "a provision that's needed twice is quoted once, with both reasons" {
-  report = report_on(section(1, prose("days, {see(2)}")) + section(2, define("day", "#s1")), 1)
+  report =
+    report_on(section(1, prose("days, {see(2)}")) + section(2, define("day", "#s1")), depth: 1)
   expect report.count("day is something") == 1
   expect report.contains(
     "- section 2: it defines “day” for section 1. The term is used in section 1."
@@ -93,7 +87,7 @@ test "a provision that's needed twice is quoted once, with both reasons" {
 
 test "a reason from wording is told from a marked one, and comes after it" {
   body = section(1, prose("section 2, {see(2)}")) + section(2, prose("End."))
-  expect report_on(body, 1, is_wording_read: true).contains(
+  expect report_on(body, depth: 1, is_wording_read: true).contains(
     "- section 2: it is referred to in section 1. "
       + "- section 2: it seems to be referred to in section 1."
   )
@@ -111,12 +105,12 @@ test "a reference from wording is listed by all its words" {
 
 test "an unnumbered item isn't passed off as its whole section" {
   body = section(1, prose("<ref href='#a'/>")) + section(2, "<ul><li eId='a'>x</li></ul>")
-  expect report_on(body, 1).contains("- part of section 2: it is referred to in section 1.")
+  expect report_on(body, depth: 1).contains("- part of section 2: it is referred to in section 1.")
 }
 
 test "a title can't pass for a quotation" {
-  law = markup.read(act(prose("<docTitle>&gt; 3 Tonnes Act</docTitle>") + section(1, "")))
-  report = lines(law, packet.assemble(law, law.with_e_id("s1")[0], 0))
+  law = law_of(prose("<docTitle>&gt; 3 Tonnes Act</docTitle>") + section(1, ""))
+  report = packet_of(law).lines()
   expect report[1] == " > 3 Tonnes Act"
 }
 
@@ -208,13 +202,13 @@ test "what's printed matches the model, with --wording" (
 
 fn expect_packets_of(drawn: Model, depth: Depth) {
   if drawn.is_refused() {
-    expect markup.read(act(drawn.xml()), drawn.is_wording_read) fails BadScope { .. }
+    expect law_of(drawn.xml(), drawn.is_wording_read) fails BadScope { .. }
   }
 
   sample = if drawn.is_refused() { drawn.mended() } else { drawn }
-  law = markup.read(act(sample.xml()), sample.is_wording_read)
+  law = law_of(sample.xml(), sample.is_wording_read)
   for requested in sample.ids() {
-    report = lines(law, packet.assemble(law, law.with_e_id("p{requested}")[0], depth))
+    report = packet_of(law, "p{requested}", depth).lines()
     expect read_back(report) == sample.packet(requested, depth)
   }
 }
@@ -231,8 +225,8 @@ table Fragment | xml: Str                                 | text: Str {
 }
 
 test "a quotation has exactly the law's words" (fragments: List<Fragment>) {
-  law = markup.read(act(section(1, prose(fragments.map(each => each.xml).join("")))))
-  report = lines(law, packet.assemble(law, law.with_e_id("s1")[0], 0))
+  law = law_of(section(1, prose(fragments.map(each => each.xml).join(""))))
+  report = packet_of(law).lines()
   printed = report.filter_map(line => line.strip_prefix(">")).join("")
   written = "1 " + fragments.map(each => each.text).join("")
   expect printed.words().list() == written.words().list()
@@ -264,7 +258,7 @@ test "a scope of one item isn't passed off as its whole section" {
 
 test "what's quoted for another law isn't passed off as this one's" {
   inserted = "<subsection><num>(3)</num><p><shortTitle>Other Act</shortTitle></p></subsection>"
-  law = markup.read(act(section(1, prose("Add <quotedStructure>{inserted}</quotedStructure>"))))
+  law = law_of(section(1, prose("Add <quotedStructure>{inserted}</quotedStructure>")))
   expect (law.title, citation.find(law, "1(3)").size) == (none, 0)
 }
 
@@ -278,9 +272,9 @@ test "the name that a packet gives a provision or a scope is no other provision'
     "<embeddedStructure><point eId='it'><num>(1)</num>day</point></embeddedStructure>",
   )
   own = "<subsection><num>(1)</num>week</subsection>"
-  law = markup.read(act(section(1, own + inner) + section(2, define("day", "#it"))))
-  id = law.with_e_id("it")[0]
-  report = on_one_line(lines(law, packet.assemble(law, id, 0)))
+  law = law_of(section(1, own + inner) + section(2, define("day", "#it")))
+  id = id_of(law, "it")
+  report = on_one_line(packet_of(law, "it").lines())
   (before, after) = each(("packet for ", " References"), ("“day” for ", ". The term"))
   name = report.split_text(before).list()[1].cut_text(after).0
   expect citation.find(law, name).filter(other => other != id) == []
@@ -290,7 +284,7 @@ test "a law's title never comes from a note, a deletion or a quotation" {
   aside = each("authorialNote", "del", "quotedText", "quotedStructure", "embeddedStructure")
   title = each("docTitle", "shortTitle")
   words = "<{aside}><{title}>Other Act</{title}></{aside}><{title}>Rent Act</{title}>"
-  expect markup.read(act(prose(words))).title == "Rent Act"
+  expect law_of(prose(words)).title == "Rent Act"
 }
 
 const element_names: List<Text> = [
@@ -330,11 +324,11 @@ test "however elements are nested, each word is quoted once and in order" (steps
   }
 
   for name in reverse open { body.add("</{name}>") }
-  law = markup.read(act(section(1, body)))
-  report = lines(law, packet.assemble(law, law.with_e_id("s1")[0], 0))
+  law = law_of(section(1, body))
+  report = packet_of(law).lines()
   printed = report.filter_map(line => line.strip_prefix(">")).join("")
   expect printed.split('@').list()[1..].map(rest => copy rest.cut('=').0) == expected
-  expect citation.find(law, "section 1").has(law.with_e_id("s1")[0])
+  expect citation.find(law, "section 1").has(id_of(law, "s1"))
 }
 
 test "whatever is in a list's opening or closing words is in its item's excerpt, for one reason" {
@@ -355,7 +349,7 @@ test "whatever is in a list's opening or closing words is in its item's excerpt,
 test "an unnumbered introduction counts as the words of the provision around it" {
   kind = each("rule", "part")
   body = "<{kind}><num>A</num><level>By day, {see(3)}—</level>{section(1, "")}</{kind}>"
-  report = report_on(body + section(2, define("day")) + section(3, ""), 1)
+  report = report_on(body + section(2, define("day")) + section(3, ""), depth: 1)
   expect report.contains(
     "[1] {kind} A > A By day, see 3— > 1 Why it is here - {kind} A: its words introduce or"
   )
@@ -379,11 +373,12 @@ test "a definition that begins in a list is cited as the provision that holds al
   )
   expect report_on(section(1, prose("dwelling")) + section(2, inside))
     .contains("- {cited}: it defines “dwelling”")
-  expect citation.contents(markup.read(act(section(2, inside.replace("eId='list'", "")))))[1..3]
+  expect citation.contents(law_of(section(2, inside.replace("eId='list'", ""))))[1..3]
     == ["  section 2, definition of “dwelling”", "    section 2, definition of “dwelling”(a)"]
 }
 
 test "a reference to the list that begins a definition brings its exceptions" {
   inside = dwelling + exceptions + each("", define("pet"))
-  expect report_on(section(1, "<ref href='#list'/>") + section(2, inside), 1).contains("a hotel;")
+  expect report_on(section(1, "<ref href='#list'/>") + section(2, inside), depth: 1)
+    .contains("a hotel;")
 }

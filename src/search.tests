@@ -1,18 +1,15 @@
-import ./markup
-import ./samples { act }
+import ./samples { act, id_of, law_of }
 
 // The eIds that the first entry in the words finds, from the provision with this eId, or why none.
 fn found_at(law: Law, e_id: Str, words: Str) -> Text {
   mention = mentions.find_in(words, [])[0]
-  match Index(law).target_of(law, law.with_e_id(e_id)[0], mention, mention.citation.entries[0]) {
+  match Index(law).target_of(law, id_of(law, e_id), mention, mention.citation.entries[0]) {
     :provisions(ids) => ids.filter_map(id => law.provisions[id].e_id).join(" ")
     :unreachable(problem) => problem.name
   }
 }
 
-fn found_in(body: Str, e_id: Str, words: Str) -> Text {
-  found_at(markup.read(act(body)), e_id, words)
-}
+fn found_in(body: Str, e_id: Str, words: Str) -> Text { found_at(law_of(body), e_id, words) }
 
 const code = """
   <chapter eId='I'><num>CHAPTER I</num>
@@ -182,7 +179,7 @@ fn sought(nodes: [Node], place: Int, unit: Unit, number: Int, is_bracketed: Bool
 
 test "a search matches a slow model, where numbers repeat" (outline: Outline, number: Digit) {
   nodes = tree_of(outline)
-  law = markup.read(act(xml_of(nodes, 0)))
+  law = law_of(xml_of(nodes, 0))
   for from in 1..nodes.size {
     if is_quoted(nodes, from) { continue }  // Its words aren't read, so no search starts there.
     for unit in [Unit.part, :schedule, :section, :paragraph] {

@@ -1,9 +1,8 @@
-import ./markup
-import ./samples { act, prose, section, see }
+import ./samples { act, law_of, prose, section, see }
 
 // The words of each reference in section 1, in order, with a question mark if it can't be followed.
 fn references_in(inside: Str, is_wording_read: Bool = true) -> Text {
-  law = markup.read(act(section(1, inside) + section(2, "") + section(3, "")), is_wording_read)
+  law = law_of(section(1, inside) + section(2, "") + section(3, ""), is_wording_read)
   law.provisions
     .flat_map(provision => provision.references)
     .map(reference => reference.words + if reference.target is :provisions(_) { "" } else { "?" })

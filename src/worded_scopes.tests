@@ -1,5 +1,4 @@
-import ./markup
-import ./samples { act }
+import ./samples { act, law_of }
 
 // The eId of the scope of the last definition, or else its basis. % stands for a <def> of "fee".
 fn scope_in(inside: Str, intro: Str = "", is_wording_read: Bool = true) -> Text {
@@ -8,7 +7,7 @@ fn scope_in(inside: Str, intro: Str = "", is_wording_read: Bool = true) -> Text 
     <subsection eId='subsection'>{inside.replace("%", "<def>fee</def>")}</subsection>
     <wrapUp><p>That is all in this Part.</p></wrapUp></section></part>
     """
-  law = markup.read(act(body), is_wording_read)
+  law = law_of(body, is_wording_read)
   definition = law.definitions[law.definitions.size - 1]
   if definition.basis != :worded { return definition.basis.name }
   law.provisions[definition.scope.spans[0].first].e_id else "act"
