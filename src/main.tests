@@ -10,7 +10,14 @@ fn with_tool(scene: fn()) {
   scenarios.run(main, autostart: false, files: [("law.xml", tenancies)], scene)
 }
 
-fn refusal(exit_code: u8, message: Str) -> CommandResult {
+// Runs the command on a law, which it reads from standard input.
+pub fn run_on(source: Str, arguments: Str) -> CommandResult {
+  var outcome = CommandResult {}
+  with_tool(() => { outcome = run_command("- {arguments}", input: source) })
+  outcome
+}
+
+pub fn refusal(exit_code: u8, message: Str) -> CommandResult {
   CommandResult { exit_code, stderr: "packet: {message}\n" }
 }
 
@@ -128,9 +135,7 @@ test "a repealed definition displaces nothing, and a repealed section is flagged
     - None of those that the file marks.
 
     """
-  with_tool(() => {
-    expect run_command("- 3", input: act(body)) == CommandResult { stdout }
-  })
+  expect run_on(act(body), "3") == CommandResult { stdout }
 }
 
 test "the outermost repealed elements are named" with scenarios {
@@ -181,9 +186,7 @@ test "the outermost repealed elements are named" with scenarios {
     - None of those that the file marks.
 
     """
-  with_tool(() => {
-    expect run_command("- 1", input: act(body)) == CommandResult { stdout }
-  })
+  expect run_on(act(body), "1") == CommandResult { stdout }
 }
 
 test "a scope on one paragraph of two is refused" with scenarios {
@@ -195,10 +198,8 @@ test "a scope on one paragraph of two is refused" with scenarios {
     <section eId='sec_3'><num>3.</num>
       <content><p eId='first_p'>Reply in 5 days.</p><p>Leave in 30 days.</p></content></section>
     """
-  with_tool(() => {
-    expect run_command("- 3", input: act(body))
-      == refusal(1, "the scope of “day” can't be <#first_p>: it names only part of a provision")
-  })
+  expect run_on(act(body), "3")
+    == refusal(1, "the scope of “day” can't be <#first_p>: it names only part of a provision")
 }
 
 test "a scope on a provision's only paragraph is accepted" with scenarios {
@@ -234,9 +235,7 @@ test "a scope on a provision's only paragraph is accepted" with scenarios {
     - None of those that the file marks.
 
     """
-  with_tool(() => {
-    expect run_command("- 3", input: act(body)) == CommandResult { stdout }
-  })
+  expect run_on(act(body), "3") == CommandResult { stdout }
 }
 
 test "a table of definitions may have row headings" with scenarios {
@@ -274,9 +273,7 @@ test "a table of definitions may have row headings" with scenarios {
     - None of those that the file marks.
 
     """
-  with_tool(() => {
-    expect run_command("- 2", input: act(body)) == CommandResult { stdout }
-  })
+  expect run_on(act(body), "2") == CommandResult { stdout }
 }
 
 const two_chapters = """
@@ -328,10 +325,7 @@ test "where numbers restart, a packet names each section's Chapter" with scenari
     - None of those that the file marks.
 
     """
-  with_tool(() => {
-    expect run_command("- 'Chapter 2, section 2'", input: act(two_chapters))
-      == CommandResult { stdout }
-  })
+  expect run_on(act(two_chapters), "'Chapter 2, section 2'") == CommandResult { stdout }
 }
 
 test "the list names a section's Chapter only where its number repeats" with scenarios {
@@ -345,16 +339,12 @@ test "the list names a section's Chapter only where its number repeats" with sce
       section 3
 
     """
-  with_tool(() => {
-    expect run_command("-", input: act(two_chapters)) == CommandResult { stdout }
-  })
+  expect run_on(act(two_chapters), "") == CommandResult { stdout }
 }
 
 test "a number that repeats is answered with names that can be asked for" with scenarios {
-  with_tool(() => {
-    expect run_command("- 1", input: act(two_chapters))
-      == refusal(1, "“1” could be Chapter 1, section 1 or Chapter 2, section 1")
-  })
+  expect run_on(act(two_chapters), "1")
+    == refusal(1, "“1” could be Chapter 1, section 1 or Chapter 2, section 1")
 }
 
 test "article 3 bis is cited and found by that name" with scenarios {
@@ -377,9 +367,7 @@ test "article 3 bis is cited and found by that name" with scenarios {
     - None of those that the file marks.
 
     """
-  with_tool(() => {
-    expect run_command("- 'article 3 bis'", input: act(body)) == CommandResult { stdout }
-  })
+  expect run_on(act(body), "'article 3 bis'") == CommandResult { stdout }
 }
 
 test "a reference by the law's own address is followed" with scenarios {
@@ -426,9 +414,7 @@ test "a reference by the law's own address is followed" with scenarios {
       this file.
 
     """
-  with_tool(() => {
-    expect run_command("- 1", input: source) == CommandResult { stdout }
-  })
+  expect run_on(source, "1") == CommandResult { stdout }
 }
 
 test "--wording reads scopes, and names the definitions that they leave out" with scenarios {
@@ -486,9 +472,7 @@ test "--wording reads scopes, and names the definitions that they leave out" wit
     - None of those that were found.
 
     """
-  with_tool(() => {
-    expect run_command("- 3 --wording", input: act(body)) == CommandResult { stdout }
-  })
+  expect run_on(act(body), "3 --wording") == CommandResult { stdout }
 }
 
 test "--wording leaves a marked scope, and one that it can't read" with scenarios {
@@ -542,9 +526,7 @@ test "--wording leaves a marked scope, and one that it can't read" with scenario
     - None of those that were found.
 
     """
-  with_tool(() => {
-    expect run_command("- 4 --wording", input: act(body)) == CommandResult { stdout }
-  })
+  expect run_on(act(body), "4 --wording") == CommandResult { stdout }
 }
 
 test "--wording follows references to the depth, even to a repealed provision" with scenarios {
@@ -598,9 +580,7 @@ test "--wording follows references to the depth, even to a repealed provision" w
     - “section 3”, in section 2(b): it is beyond depth 1.
 
     """
-  with_tool(() => {
-    expect run_command("- 1(1) --wording", input: act(body)) == CommandResult { stdout }
-  })
+  expect run_on(act(body), "1(1) --wording") == CommandResult { stdout }
 }
 
 test "--wording makes a reference of each number or range" with scenarios {
@@ -639,9 +619,7 @@ test "--wording makes a reference of each number or range" with scenarios {
     - “section 2”, in section 1: it is beyond depth 0.
 
     """
-  with_tool(() => {
-    expect run_command("- 1 --wording --depth 0", input: act(body)) == CommandResult { stdout }
-  })
+  expect run_on(act(body), "1 --wording --depth 0") == CommandResult { stdout }
 }
 
 test "--wording looks where an of says to, and only lists another law's section" with scenarios {
@@ -690,9 +668,7 @@ test "--wording looks where an of says to, and only lists another law's section"
     - “subsection (1)”, in section 1: it doesn't fit exactly one provision.
 
     """
-  with_tool(() => {
-    expect run_command("- 1 --wording", input: act(body)) == CommandResult { stdout }
-  })
+  expect run_on(act(body), "1 --wording") == CommandResult { stdout }
 }
 
 test "--wording takes the nearest section with a number, and finds a Schedule's paragraph"
@@ -742,9 +718,7 @@ test "--wording takes the nearest section with a number, and finds a Schedule's 
     - “section 3”, in section 2: it doesn't fit exactly one provision.
 
     """
-  with_tool(() => {
-    expect run_command("- 2 --wording", input: act(body)) == CommandResult { stdout }
-  })
+  expect run_on(act(body), "2 --wording") == CommandResult { stdout }
 }
 
 test "--wording only lists a Schedule to another law" with scenarios {
@@ -790,9 +764,7 @@ test "--wording only lists a Schedule to another law" with scenarios {
     - “Schedule 1”, in section 1: it may be in another law.
 
     """
-  with_tool(() => {
-    expect run_command("- 1 --wording", input: act(body)) == CommandResult { stdout }
-  })
+  expect run_on(act(body), "1 --wording") == CommandResult { stdout }
 }
 
 test "a packet ends with the references to its provision, into it and around it" with scenarios {
@@ -841,9 +813,7 @@ test "a packet ends with the references to its provision, into it and around it"
     - “section 3”, in section 6, under “Eviction”.
 
     """
-  with_tool(() => {
-    expect run_command("- '3(1)'", input: act(body)) == CommandResult { stdout }
-  })
+  expect run_on(act(body), "'3(1)'") == CommandResult { stdout }
 }
 
 test "a reference to the provision is either quoted or listed" with scenarios {
@@ -897,10 +867,8 @@ test "a reference to the provision is either quoted or listed" with scenarios {
     - “section 1”, in section 2, under “Letters”.
 
     """
-  with_tool(() => {
-    expect run_command("- 1", input: act(body)) == CommandResult { stdout: quoted }
-    expect run_command("- 1 --depth 0", input: act(body)) == CommandResult { stdout: listed }
-  })
+  expect run_on(act(body), "1") == CommandResult { stdout: quoted }
+  expect run_on(act(body), "1 --depth 0") == CommandResult { stdout: listed }
 }
 
 test "a range that takes in the provision is listed, and entries that are alike appear once"
@@ -935,9 +903,7 @@ test "a range that takes in the provision is listed, and entries that are alike 
     - “section 2”, in section 5, under “Farms”.
 
     """
-  with_tool(() => {
-    expect run_command("- 2", input: act(body)) == CommandResult { stdout }
-  })
+  expect run_on(act(body), "2") == CommandResult { stdout }
 }
 
 test "--wording lists the references to the provision that are in the wording" with scenarios {
@@ -975,9 +941,7 @@ test "--wording lists the references to the provision that are in the wording" w
     - “the weekly rule”, in section 3, under “The Crown”.
 
     """
-  with_tool(() => {
-    expect run_command("- '2(1)' --wording", input: act(body)) == CommandResult { stdout }
-  })
+  expect run_on(act(body), "'2(1)' --wording") == CommandResult { stdout }
 }
 
 test "words that are repealed in mid-sentence are labeled, and read past" with scenarios {
@@ -1024,9 +988,7 @@ test "words that are repealed in mid-sentence are labeled, and read past" with s
     - None of those that were found.
 
     """
-  with_tool(() => {
-    expect run_command("- 2 --wording", input: act(body)) == CommandResult { stdout }
-  })
+  expect run_on(act(body), "2 --wording") == CommandResult { stdout }
 }
 
 test "a term is found across repealed words" with scenarios {
@@ -1067,9 +1029,7 @@ test "a term is found across repealed words" with scenarios {
     - None of those that the file marks.
 
     """
-  with_tool(() => {
-    expect run_command("- 2", input: act(body)) == CommandResult { stdout }
-  })
+  expect run_on(act(body), "2") == CommandResult { stdout }
 }
 
 test "repealed words are still searched, and a reference in deleted words is flagged"
@@ -1124,9 +1084,7 @@ test "repealed words are still searched, and a reference in deleted words is fla
     - “section 2”, in section 4 (in deleted words).
 
     """
-  with_tool(() => {
-    expect run_command("- 2 --wording", input: act(body)) == CommandResult { stdout }
-  })
+  expect run_on(act(body), "2 --wording") == CommandResult { stdout }
 }
 
 test "--wording reads a citation past its descriptions" with scenarios {
@@ -1186,9 +1144,7 @@ test "--wording reads a citation past its descriptions" with scenarios {
     - “Schedules 1 (forms) and 2”, in section 1: it may be in another law.
 
     """
-  with_tool(() => {
-    expect run_command("- 1 --wording", input: act(body)) == CommandResult { stdout }
-  })
+  expect run_on(act(body), "1 --wording") == CommandResult { stdout }
 }
 
 test "--wording reads a range with a dash, a through or a repeated kind" with scenarios {
@@ -1240,9 +1196,7 @@ test "--wording reads a range with a dash, a through or a repeated kind" with sc
     - “section 3”, in section 1: it is beyond depth 0.
 
     """
-  with_tool(() => {
-    expect run_command("- 1 --wording --depth 0", input: act(body)) == CommandResult { stdout }
-  })
+  expect run_on(act(body), "1 --wording --depth 0") == CommandResult { stdout }
 }
 
 test "--wording lists each range that takes in the provision, however it's written" with scenarios {
@@ -1282,9 +1236,7 @@ test "--wording lists each range that takes in the provision, however it's writt
     - “Section 3 to section 5”, in section 1 (read from its wording).
 
     """
-  with_tool(() => {
-    expect run_command("- 4 --wording", input: act(body)) == CommandResult { stdout }
-  })
+  expect run_on(act(body), "4 --wording") == CommandResult { stdout }
 }
 
 test "an item comes with the lists inside its intro and its wrapUp" with scenarios {
@@ -1330,9 +1282,7 @@ test "an item comes with the lists inside its intro and its wrapUp" with scenari
     - “section 3” <#s3>, in section 1(ii): it is beyond depth 0.
 
     """
-  with_tool(() => {
-    expect run_command("- '1(a)' --depth 0", input: act(body)) == CommandResult { stdout }
-  })
+  expect run_on(act(body), "'1(a)' --depth 0") == CommandResult { stdout }
 }
 
 test "a definition that begins in a list's introduction keeps the list of its exceptions"
@@ -1377,7 +1327,5 @@ test "a definition that begins in a list's introduction keeps the list of its ex
     - None of those that the file marks.
 
     """
-  with_tool(() => {
-    expect run_command("- 2", input: act(body)) == CommandResult { stdout }
-  })
+  expect run_on(act(body), "2") == CommandResult { stdout }
 }
