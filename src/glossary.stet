@@ -1,10 +1,10 @@
 // Works out which definitions each provision's words call for.
-import unicode
 import ./competitors { Competitors, is_right_choice }
 import ./law { BadAddress, Basis, Definition, Id, Law, Span, Use }
 import ./lexicon { Lexicon, Occurrence, Term }
 import ./references
 import ./scope { Place, Scope }
+import ./punctuation { without_quotes }
 
 // A <term> and a <def> as the file marks them. `concept` is the refersTo attribute.
 pub data TermMark { owner: Id, words: Text, concept: Text?, is_in_heading: Bool }
@@ -164,15 +164,6 @@ fn Glossary.pool(self, law: Law, terms: [Term]) -> Competitors {
   }
 
   competitors
-}
-
-// Publishers differ on whether the quotation marks, and a comma inside them, are in the <def>.
-pub fn without_quotes(words: Str) -> Text {
-  unicode.trim_where(words, char => {
-    char.is_space()
-      or char is '"' | '\'' | '„' | '‚' | '「' | '」' | ',' | '.' | ':' | ';'
-      or unicode.category(char) is :initial_punctuation | :final_punctuation
-  })
 }
 
 fn scope_of(law: Law, words: Str, mark: DefinitionMark) -> (Scope, Basis) {

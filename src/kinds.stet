@@ -1,6 +1,7 @@
 // The kinds of provision that a law's wording can name, as in "this Part" or "section 3".
 import ./citation { label_of, schedules }
 import ./law { Id, Law }
+import ./punctuation { is_hyphen }
 import ./tokens { Token, tokens_of }
 import ./vocabulary { is_list }
 
@@ -17,8 +18,10 @@ pub type Kind =
 
 pub fn kind_named(word: Str) -> Kind? {
   name = word.lower_ascii()
-  for prefix in ["sub-", "sub‐", "sub‑"] {
-    if name.strip_prefix(prefix) is some(rest) { return Kind.from_name("sub{rest}") }
+  if name.strip_prefix("sub") is some(rest)
+      and rest.chars.first() is some(next)
+      and is_hyphen(next) {
+    return Kind.from_name("sub{rest[next.utf8_size()..]}")
   }
 
   Kind.from_name(name)

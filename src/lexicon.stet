@@ -1,5 +1,6 @@
 // Finds terms in running text, as whole words, in any case, and in the singular or the plural.
 import unicode
+import ./punctuation { is_hyphen }
 import ./vocabulary { script_labels }
 
 pub type Term = Size  // Terms are numbered from 0, in the order in which they're added.
@@ -25,7 +26,7 @@ pub fn Lexicon.new() -> Lexicon { Lexicon {} }
 
 // A term that differs from an earlier one only in case, spacing or hyphens gets the same number.
 pub fn Lexicon.add(edit self, phrase: Str) -> Term {
-  words = tokens_of(phrase).map(token => token.key)
+  words = lexemes_of(phrase).map(lexeme => lexeme.key)
   if @by_words.get(words) is some(known) { return known }
 
   term = @forms.size
@@ -40,13 +41,13 @@ pub fn Lexicon.add(edit self, phrase: Str) -> Term {
 
 // Every occurrence of every term, even where they overlap, in the order of their starts.
 pub fn Lexicon.find_in(self, text: Str) -> List<Occurrence> {
-  tokens = tokens_of(text)
+  lexemes = lexemes_of(text)
   var found = List<Occurrence>()
-  for at, token in tokens {
-    terms = @by_first_word.get(token.key) else continue
+  for at, lexeme in lexemes {
+    terms = @by_first_word.get(lexeme.key) else continue
     for term in terms {
-      if end_of_match(tokens[at..], @forms[term]) is some(end) {
-        found.push(Occurrence { term, start: token.start, end, is_in_script: token.is_in_script })
+      if end_of_match(lexemes[at..], @forms[term]) is some(end) {
+        found.push(Occurrence { term, start: lexeme.start, end, is_in_script: lexeme.is_in_script })
       }
     }
   }
@@ -54,14 +55,14 @@ pub fn Lexicon.find_in(self, text: Str) -> List<Occurrence> {
   found
 }
 
-// Where the term ends, if the tokens start with it. A raised note mark may come between its words.
-fn end_of_match(tokens: [Token], forms: [Set<Text>]) -> Size? {
+// Where the term ends, if the lexemes start with it. A raised note mark may come between its words.
+fn end_of_match(lexemes: [Lexeme], forms: [Set<Text>]) -> Size? {
   var matched = 0
-  for token in tokens {
-    if forms[matched].has(token.key) {
+  for lexeme in lexemes {
+    if forms[matched].has(lexeme.key) {
       matched += 1
-      if matched == forms.size { return token.end }
-    } else if tokens[0].is_in_script or not token.is_in_script {
+      if matched == forms.size { return lexeme.end }
+    } else if lexemes[0].is_in_script or not lexeme.is_in_script {
       return none
     }
   }
@@ -110,11 +111,13 @@ fn forms_of(word: Text) -> Set<Text> {
 }
 
 // A word, or one mark of punctuation, so that a term can't match across a comma or a full stop.
-type Token { key: Text, start: Size, end: Size, is_in_script: Bool }
+// These aren't tokens.stet's tokens, which keep a citation's exact spelling. A term has to match
+// loosely, so a lexeme's key has no case, and a hyphen parts two lexemes as a space does.
+type Lexeme { key: Text, start: Size, end: Size, is_in_script: Bool }
 
-// Square brackets aren't tokens, since publishers put them around any words that were amended.
-fn tokens_of(text: Str) -> List<Token> {
-  var tokens = List<Token>(), start: Size = 0, is_in_script = false
+// Square brackets aren't lexemes, since publishers put them around any words that were amended.
+fn lexemes_of(text: Str) -> List<Lexeme> {
+  var lexemes = List<Lexeme>(), start: Size = 0, is_in_script = false
   while text[start..].chars.first() is some(first) {
     if first == '['
         and script_labels.first_where(each => text[start..].starts_with(each)) is some(label) {
@@ -126,17 +129,17 @@ fn tokens_of(text: Str) -> List<Token> {
     if first == ']' { is_in_script = false }
     (word, _) = unicode.split_prefix_where(text[start..], is_word_char)
     end = start + max(word.size, first.utf8_size())
-    is_separator = first.is_space() or first is '-' | '\u{2010}' | '\u{2011}' | '[' | ']'
+    is_separator = first.is_space() or is_hyphen(first) or first is '[' | ']'
     if is_possessive_s(text[..start], word) {
-      tokens[tokens.size - 1].end = end
+      lexemes[lexemes.size - 1].end = end
     } else if not is_separator {
-      tokens.push(Token { key: key_of(text[start..end]), start, end, is_in_script })
+      lexemes.push(Lexeme { key: key_of(text[start..end]), start, end, is_in_script })
     }
 
     start = end
   }
 
-  tokens
+  lexemes
 }
 
 // It goes with its apostrophe, so "tenant's" differs from "tenants'" as any singular and plural do.
@@ -152,8 +155,8 @@ fn is_word_char(char: Char) -> Bool {
     or (unicode.is_letter(char) and unicode.char_width(char) < 2)
 }
 
-fn key_of(token: Str) -> Text {
-  if token.is_ascii() { return token.lower_ascii() }
-  if token == "’" { return "'" }
-  unicode.name_key(unicode.split_where(token, unicode.is_default_ignorable).join(""))
+fn key_of(lexeme: Str) -> Text {
+  if lexeme.is_ascii() { return lexeme.lower_ascii() }
+  if lexeme == "’" { return "'" }
+  unicode.name_key(unicode.split_where(lexeme, unicode.is_default_ignorable).join(""))
 }

@@ -18,6 +18,7 @@ import ./vocabulary {
 import ./worded_references
 import ./worded_scopes
 import ./xml { Element, Node }
+import ./punctuation { collapse_spaces, without_quotes }
 
 pub data NotAkomaNtoso { root: Text }
 
@@ -350,7 +351,7 @@ fn Reader.read_definition(edit self, nodes: [Node], context: Context) {
 fn Reader.mark_definition(edit self, element: Element, context: Context) {
   words = name_in(element)
   is_repealed = is_all_repealed(element, context)
-  term = glossary.without_quotes(words)
+  term = without_quotes(words)
   edit provision = @law.provisions[context.owner]
   if provision.term is none or (provision.term == term and provision.has_repealed_term) {
     provision.term = term
@@ -489,13 +490,10 @@ fn listing_of(element: Element, context: Context) -> Listing {
   if not has_repealed_words(element) { return Listing { words, has_repealed_words: is_repealed } }
 
   standing = name_in(element)
-  written = Set.of(words.words().map(word => glossary.without_quotes(word)) + [""])
-  if standing.words().all(word => written.has(glossary.without_quotes(word))) {
+  written = Set.of(words.words().map(word => without_quotes(word)) + [""])
+  if standing.words().all(word => written.has(without_quotes(word))) {
     Listing { words, has_repealed_words: true }
   } else {
     Listing { words: standing, has_repealed_words: is_repealed }
   }
 }
-
-// Line breaks and indentation belong to the XML file, and not to the law.
-fn collapse_spaces(text: Str) -> Text { text.words().list().join(" ") }

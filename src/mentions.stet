@@ -160,13 +160,17 @@ const joiners: List<(List<Text>, Joiner)> = [
   (["or"], :conjunction),
   (["to"], :range),
   (["through"], :range),
-  (["-"], :dash),
-  (["\u{2010}"], :dash),
-  (["\u{2011}"], :dash),
   (["–"], :dash),
   (["—"], :dash),
   ([","], :comma),
 ]
+
+// The joiner that the tokens begin with, and how many of them it takes.
+fn joiner_at(tokens: [Token]) -> (Joiner, Size)? {
+  if (try tokens.first()).is_lone_hyphen() { return (Joiner.dash, Size(1)) }
+  (words, joiner) = try joiners.first_where(each => begins_with(tokens, each.0))
+  (joiner, Size(words.size))
+}
 
 // Commas have to lead to another joiner, as they don't in "under section 2, 5 weeks must pass".
 fn Words.list_from(self, take first: Item, repeatable: Kind?) -> List<Item> {
@@ -182,8 +186,8 @@ fn Words.list_from(self, take first: Item, repeatable: Kind?) -> List<Item> {
 
 fn Words.item_after(self, previous: Item, repeatable: Kind?) -> Item? {
   next = @after_descriptions(previous.end)
-  (words, joiner) = try joiners.first_where(each => begins_with(@tokens[next..], each.0))
-  var start: Size = next + words.size, kind_at: Size? = none
+  (joiner, size) = try joiner_at(@tokens[next..])
+  var start: Size = next + size, kind_at: Size? = none
   if joiner.makes_range()
       and not previous.joiner.makes_range()
       and repeatable is some(kind)

@@ -1,6 +1,8 @@
 // Divides a law's wording into the words, numbers and punctuation that phrases and citations are
-// made of.
+// made of. Terms are found by lexicon.stet's lexemes instead, which would lose what a citation
+// needs: the case of "(A)", and that "3.1" or "3-5" is one number.
 import unicode
+import ./punctuation { is_hyphen }
 import ./vocabulary { script_labels }
 
 pub type Shape =
@@ -16,11 +18,12 @@ pub fn Token.spells(self, word: Str) -> Bool {
   @shape != :bracketed and @text.equals_no_case_ascii(word)
 }
 
+pub fn Token.is_lone_hyphen(self) -> Bool { @shape == :punctuation and @text.chars.all(is_hyphen) }
+
 // What's before a word's first hyphen, the hyphen, and the rest.
 pub fn Token.cut_at_hyphen(self) -> (Token, Token, Token)? {
   if @shape != :word { return none }
-  (before, rest) =
-    unicode.split_prefix_where(@text, char => char is not '-' | '\u{2010}' | '\u{2011}')
+  (before, rest) = unicode.split_prefix_where(@text, char => not is_hyphen(char))
   size = (try rest.chars.first()).utf8_size()
   at = @start + before.size
   (
@@ -69,24 +72,24 @@ fn token_at(text: Str, start: Size, first: Char) -> Token {
   var shape = Shape.punctuation, end = start + first.utf8_size()
   if unicode.is_digit(first) {
     shape = :numeral
-    end = end_of_word(text, start, ".-‐‑–", unicode.is_digit)
+    end = end_of_word(text, start, ".–", unicode.is_digit)
     end += script_size(text[end..])
   } else if unicode.is_letter(first) {
     shape = :word
-    end = end_of_word(text, start, "-‐‑'’", unicode.is_letter)
+    end = end_of_word(text, start, "'’", unicode.is_letter)
   }
 
   Token { shape, text: text[start..end], start, end }
 }
 
-// A word goes on past one of the joiners if the character after that one `resumes` it.
+// A word goes on past a hyphen, or one of the joiners, if the character after that `resumes` it.
 fn end_of_word(text: Str, start: Size, joiners: Str, resumes: fn(Char) -> Bool) -> Size {
   var end = start
   loop {
     end += unicode.split_prefix_where(text[end..], is_word_char).0.size
     mark = text[end..].chars.first() else return end
     next = text[end + mark.utf8_size()..].chars.first() else return end
-    if not (resumes(next) and joiners.chars.has(mark)) { return end }
+    if not (resumes(next) and (is_hyphen(mark) or joiners.chars.has(mark))) { return end }
     end += mark.utf8_size()
   }
 }

@@ -2,6 +2,7 @@
 import ./law { Id, Law, Reference }
 import ./mentions { Entry, Mention }
 import ./prose { Paragraph, Strand }
+import ./punctuation { collapse_spaces }
 import ./references { Placed }
 import ./search { Index }
 
@@ -48,7 +49,7 @@ fn reference_for(
 
   is_one_of_several = mention.citation.entries.size > 1 and not mention.may_be_foreign
   Reference {
-    words: strand.text[mention.start..mention.end].words().list().join(" "),
+    words: collapse_spaces(strand.text[mention.start..mention.end]),
     address: if is_one_of_several { entry.address() } else { none },
     target: index.target_of(law, owner, mention, entry),
     is_worded: true,

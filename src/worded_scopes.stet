@@ -5,6 +5,7 @@ import ./kinds { Enclosure, enclosure_at }
 import ./law { Id, Law }
 import ./prose { Paragraph }
 import ./tokens { Token, begins_with, tokens_of }
+import ./punctuation { without_quotes }
 
 // "In this KIND" or "for the purposes of this KIND".
 type Phrase {
@@ -86,7 +87,7 @@ fn phrases_in(text: Str, paragraph: Size) -> List<Phrase> {
 }
 
 fn begins_with_term(text: Str, term: Str) -> Bool {
-  words = glossary.without_quotes(term)
+  words = without_quotes(term)
   wanted = spelling_of(tokens_of(words))
   not wanted.is_empty() and spelling_of(tokens_of(text).first_items(wanted.size)) == wanted
 }
