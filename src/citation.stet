@@ -1,9 +1,7 @@
 // Names provisions as a lawyer would, as in "section 7(2)(a)", and finds them by those names.
 import unicode
 import ./law { Id, Law, Repeal }
-import ./vocabulary { groupings }
-
-pub const schedules: List<Text> = ["attachment", "component", "schedule", "annex", "appendix"]
+import ./vocabulary { is_attachment, is_quoted_structure, may_be_entry }
 
 pub fn cite(law: Law, id: Id) -> Text {
   steps = steps_of(law, id)
@@ -73,7 +71,7 @@ fn steps_of(law: Law, id: Id) -> List<(Id, Text)> {
   steps[first..]
 }
 
-fn is_grouping(law: Law, id: Id) -> Bool { groupings.has(law.provisions[id].kind) }
+fn is_grouping(law: Law, id: Id) -> Bool { vocabulary.is_grouping(law.provisions[id].kind) }
 
 // For where it would mislead to give a provision the citation of the one around it.
 pub fn cite_exactly(law: Law, id: Id) -> Text {
@@ -112,12 +110,12 @@ pub fn label_of(law: Law, id: Id) -> Text? {
     return if names_its_kind(number) { number } else { "{kind} {number}" }
   }
 
-  if schedules.has(kind) {
+  if is_attachment(kind) {
     return law.provisions[id].heading else law.provisions[id].e_id else kind
   }
 
   // The numbers inside these are another law's.
-  if kind is "quotedStructure" | "embeddedStructure" { return "quoted text" }
+  if is_quoted_structure(kind) { return "quoted text" }
 
   "definition of “{try cited_term(law, id)}”"
 }
@@ -135,8 +133,7 @@ fn cited_term(law: Law, id: Id) -> Str? {
 }
 
 pub fn is_entry(law: Law, id: Id) -> Bool {
-  law.provisions[id].kind is "definition" | "hcontainer" | "blockList" | "item" | "li" | "tr"
-    and number_of(law, id) is none
+  may_be_entry(law.provisions[id].kind) and number_of(law, id) is none
 }
 
 // A repealed provision's whole number may be deleted, and then it's cited as it's quoted.
@@ -183,7 +180,7 @@ fn fitting(law: Law, ids: [Id], wanted: Str, steps_for: fn(Id) -> List<(Id, Text
 
     // A bare "1" means section 1, and not Part 1 or Schedule 1.
     first = steps[0].0
-    if is_grouping(law, first) or schedules.has(law.provisions[first].kind) { continue }
+    if is_grouping(law, first) or is_attachment(law.provisions[first].kind) { continue }
     if words.size > 1 and words[1..].join("") == wanted { by_number.push(id) }
   }
 

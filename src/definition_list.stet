@@ -2,7 +2,7 @@
 // so that one can be quoted without the rest. A wrong cut would hide words that the reader needs,
 // so they're divided only if it's plain where every paragraph belongs.
 import unicode
-import ./vocabulary { is_aside, treatment_of, wording_of }
+import ./vocabulary { is_block_list_or_table, is_own_text, may_be_in_run, treatment_of, wording_of }
 import ./xml { Element, Node }
 
 pub data Run { nodes: [Node], is_definition: Bool }
@@ -43,11 +43,7 @@ pub fn runs_in(element: Element) -> List<Run> {
 fn is_definition_list(element: Element) -> Bool {
   (element.name == "content" or treatment_of(element.name) is :provision)
     and element.content.count(node => node is :element(child) and has_own_def(child)) > 1
-    and not element.content.any(node => node is :element(child) and not is_plain_block(child.name))
-}
-
-fn is_plain_block(name: Str) -> Bool {
-  name is "num" | "heading" | "subheading" | "p" | "blockList" | "ul" | "ol" | "table"
+    and not element.content.any(node => node is :element(child) and not may_be_in_run(child.name))
 }
 
 fn blocks_in(nodes: [Node]) -> List<Block> {
@@ -77,7 +73,7 @@ fn purpose_of(blocks: [Block], index: Size) -> Purpose {
     // The last paragraph may close the whole list, unless it's an item such as "(b) a bus".
     "p" => not block.starts_sentence() and (index < blocks.size - 1 or block.words.starts_with("("))
     // A list that follows a finished clause may be introduced by any of the paragraphs before it.
-    "blockList" | "ul" | "ol" | "table" => index > 0 and not blocks[index - 1].ends_clause()
+    name if is_block_list_or_table(name) => index > 0 and not blocks[index - 1].ends_clause()
     else => false
   }
 
@@ -116,14 +112,14 @@ fn has_own_def(element: Element) -> Bool {
 }
 
 fn has_def_in_own_words(element: Element) -> Bool {
-  if is_aside(element.name) or treatment_of(element.name) is :provision { return false }
+  if not is_own_text(element.name) or treatment_of(element.name) is :provision { return false }
   element.name == "def"
     or element.content.any(node => node is :element(child) and has_def_in_own_words(child))
 }
 
 // The words of the first <def>.
 fn first_term_in(element: Element) -> Text? {
-  if is_aside(element.name) { return none }
+  if not is_own_text(element.name) { return none }
   if element.name == "def" { return wording_of(element.content) }
   for node in element.content {
     if node is :element(child) and first_term_in(child) is some(term) { return term }

@@ -1,9 +1,9 @@
 // The kinds of provision that a law's wording can name, as in "this Part" or "section 3".
-import ./citation { label_of, schedules }
+import ./citation { label_of }
 import ./law { Id, Law }
 import ./punctuation { is_hyphen }
 import ./tokens { Token, tokens_of }
-import ./vocabulary { is_list }
+import ./vocabulary { is_attachment, is_list }
 
 pub type Kind =
   | part
@@ -67,12 +67,12 @@ fn cited_kind(law: Law, id: Id) -> Kind? {
 // Its number, or the heading that an attachment is cited by if it has none.
 pub fn name_of(law: Law, id: Id) -> Text? {
   provision = law.provisions[id]
-  if provision.number is none and schedules.has(provision.kind) { return label_of(law, id) }
+  if provision.number is none and is_attachment(provision.kind) { return label_of(law, id) }
   provision.number
 }
 
 fn is_item(law: Law, id: Id) -> Bool {
   provision = law.provisions[id]
-  provision.kind is "item" | "li" | "point" | "indent"
+  vocabulary.is_item(provision.kind)
     or (provision.parent is some(parent) and is_list(law.provisions[parent].kind))
 }

@@ -3,7 +3,7 @@
 import ./definition_list { leads_on }
 import ./law { Id, Law, Passage }
 import ./tokens { tokens_of }
-import ./vocabulary { groupings, is_list }
+import ./vocabulary { is_grouping, is_list }
 
 // The lead-in of each list, and of each numbered provision, that has one.
 pub fn find(law: Law) -> Map<Id, Id> {
@@ -37,7 +37,7 @@ fn link(law: Law, found: Map<Id, Id>, last: Passage, next: Passage) -> (Id, Id)?
     if is_list(law.provisions[id].kind) or law.is_numbered(id) { return (id, ended) }
 
     // A preamble's "as follows:" doesn't introduce each section of the body.
-    if groupings.has(law.provisions[id].kind) { break }
+    if is_grouping(law.provisions[id].kind) { break }
   }
 
   none

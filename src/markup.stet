@@ -12,8 +12,7 @@ import ./numbers
 import ./prose { Paragraph, Prose, Setting }
 import ./references { Placed, ReferenceMark }
 import ./vocabulary {
-  address_attribute, has_repealed_words, is_aside, is_frame, is_removed, scope_mark, treatment_of,
-  wording_of,
+  address_attribute, has_repealed_words, is_frame, is_removed, scope_mark, treatment_of, wording_of,
 }
 import ./worded_references
 import ./worded_scopes
@@ -110,7 +109,7 @@ type Context {
 }
 
 fn Context.inside(self, element: Element) -> Context {
-  is_own_text = @is_own_text and not is_aside(element.name)
+  is_own_text = @is_own_text and vocabulary.is_own_text(element.name)
   Context {
     ..self,
     frame_of: if is_frame(element.name) { @owner } else { @frame_of },

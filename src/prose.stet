@@ -2,7 +2,7 @@
 // cell is by itself, and in that it's known which of them are marked or repealed.
 import ./amended
 import ./law { Id }
-import ./vocabulary { is_aside, is_block, treatment_of, wording_of }
+import ./vocabulary { is_block, is_own_text, is_quoted_for_another_law, treatment_of, wording_of }
 import ./xml { Element }
 
 // What the elements around some words say about them.
@@ -49,7 +49,7 @@ pub fn Prose.new() -> Prose { Prose {} }
 
 // Whether the words inside the element are read, supposing that those around it are.
 pub fn is_read_inside(name: Str) -> Bool {
-  not is_aside(name)
+  is_own_text(name)
     and name != "crossHeading"
     and treatment_of(name) is not :number | :heading | :script(_)
 }
@@ -90,7 +90,7 @@ pub fn Prose.enter(edit self, element: Element, setting: Setting) {
       if element.name != "del" or words.trim() != words { @add_words(" ", setting) }
     }
     :script(_) => @add_words(wording_of([:element(amended.in_force(element))]), setting)
-    :inline => if is_aside(element.name) { @add_words(quotation, setting) }
+    :inline => if is_quoted_for_another_law(element.name) { @add_words(quotation, setting) }
     :skipped => {}
   }
 }

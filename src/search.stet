@@ -5,7 +5,7 @@ import ./mentions { Entry, Holder, Mention }
 import ./numbers { Number }
 import ./references
 import ./tokens { Token, tokens_of }
-import ./vocabulary { is_aside }
+import ./vocabulary { is_own_text }
 
 // A provision's number, without its kind or any punctuation.
 type Label { key: Text, is_bracketed: Bool }
@@ -29,7 +29,7 @@ pub fn Index.new(law: Law) -> Index {
     levels.push(
       if is_schedule or law.own_text(id, :number) is not none { id } else { levels[parent] }
     )
-    if not provision.is_own_text or is_aside(provision.kind) { continue }
+    if not provision.is_own_text or not is_own_text(provision.kind) { continue }
 
     label = label_of(law, id, own_kinds) else continue
     index.keys.add(label.key)

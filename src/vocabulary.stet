@@ -1,4 +1,6 @@
 // The subset of Akoma Ntoso that's understood: what each element means for a law's structure.
+// Every list of element names is here. A Provision's `kind` can be tested as a name too, since it's
+// the element's name, unless a `name` attribute gives another.
 import ./xml { Element, Node }
 
 pub type Treatment =
@@ -16,7 +18,7 @@ pub type Treatment =
   | inline
 
 // Provisions that gather sections, and aren't needed to cite them.
-pub const groupings: List<Text> = [
+const groupings: List<Text> = [
   "body", "mainBody", "attachments", "components", "book", "tome", "part", "subpart", "title",
   "subtitle", "chapter", "subchapter", "division", "subdivision",
 ]
@@ -34,7 +36,32 @@ pub const superscript = "superscript"
 pub const subscript = "subscript"
 pub const script_labels: List<Text> = ["[{superscript}: ", "[{subscript}: "]
 
-pub fn is_list(name: Str) -> Bool { name is "list" | "sublist" | "blockList" | "ul" | "ol" }
+pub fn is_grouping(name: Str) -> Bool { groupings.has(name) }
+
+// A Schedule or the like, which is cited by its heading if it has no number.
+pub fn is_attachment(name: Str) -> Bool {
+  name is "attachment" | "component" | "schedule" | "annex" | "appendix"
+}
+
+// A list that stands among a provision's paragraphs, and not among its subdivisions.
+fn is_block_list(name: Str) -> Bool { name is "blockList" | "ul" | "ol" }
+
+pub fn is_block_item(name: Str) -> Bool { name is "item" | "li" }
+
+pub fn is_list(name: Str) -> Bool { is_block_list(name) or name is "list" | "sublist" }
+pub fn is_item(name: Str) -> Bool { is_block_item(name) or name is "point" | "indent" }
+
+pub fn is_block_list_or_table(name: Str) -> Bool { is_block_list(name) or name == "table" }
+
+// A run of definitions is divided into entries only if it's made of these.
+pub fn may_be_in_run(name: Str) -> Bool {
+  name is "num" | "heading" | "subheading" | "p" or is_block_list_or_table(name)
+}
+
+// With no number, one of these is cited by the term that it defines.
+pub fn may_be_entry(name: Str) -> Bool {
+  name is "definition" | "hcontainer" | "blockList" | "tr" or is_block_item(name)
+}
 
 // Whether it holds the words that introduce or complete a list.
 pub fn is_frame(name: Str) -> Bool {
@@ -51,9 +78,7 @@ pub fn treatment_of(name: Str) -> Treatment {
     "tr" => :row
     "td" | "th" => :cell
     "br" | "eol" | "eop" => :space
-    "authorialNote" => :aside("note")
-    "remark" => :aside("remark")
-    "del" => :aside("deleted")
+    _ if aside_named(name) is some(aside) => :aside(aside)
     "sup" => :script(superscript)
     "sub" => :script(subscript)
     "noteRef" => :placeholder("note")
@@ -64,15 +89,30 @@ pub fn treatment_of(name: Str) -> Treatment {
   }
 }
 
-// Whether its words are set apart from those before and after it.
+fn aside_named(name: Str) -> Str? {
+  match name {
+    "authorialNote" => "note"
+    "remark" => "remark"
+    "del" => "deleted"
+    else => none
+  }
+}
+
+// Whether it ends the paragraph before it, and begins another.
 pub fn is_block(name: Str) -> Bool {
   treatment_of(name) is :provision | :number | :heading | :block | :row | :cell
 }
 
-// Notes, deleted words, and words that are quoted for another law define nothing in this one.
-pub fn is_aside(name: Str) -> Bool {
-  name is "authorialNote" | "remark" | "del"
-    or name is "quotedStructure" | "quotedText" | "embeddedStructure" | "embeddedText"
+// Whole provisions that are quoted for another law.
+pub fn is_quoted_structure(name: Str) -> Bool { name is "quotedStructure" | "embeddedStructure" }
+
+pub fn is_quoted_for_another_law(name: Str) -> Bool {
+  is_quoted_structure(name) or name is "quotedText" | "embeddedText"
+}
+
+// Asides, and words that are quoted for another law, define nothing in this one.
+pub fn is_own_text(name: Str) -> Bool {
+  aside_named(name) is none and not is_quoted_for_another_law(name)
 }
 
 // The attribute that has the element's address, if it's a reference.
