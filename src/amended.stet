@@ -1,5 +1,6 @@
 // Tells the words in force from those that are repealed in the middle of a sentence.
-import ./vocabulary { is_block, is_removed, treatment_of, wording_of }
+import ./plain_text
+import ./vocabulary { is_block, is_removed, treatment_of }
 import ./xml { Element, Node }
 
 // The element without whatever is repealed inside it.
@@ -13,7 +14,7 @@ pub fn in_force(element: Element) -> Element {
 
 // A repeal that takes the spaces on both its sides doesn't join the words around it.
 pub fn gap_left_by(repealed: Element) -> Text {
-  words = wording_of([:element(repealed)])
+  words = plain_text.of(repealed)
   if words.trim_start() != words and words.trim_end() != words { " " } else { "" }
 }
 

@@ -2,7 +2,8 @@
 // so that one can be quoted without the rest. A wrong cut would hide words that the reader needs,
 // so they're divided only if it's plain where every paragraph belongs.
 import unicode
-import ./vocabulary { is_block_list_or_table, is_own_text, may_be_in_run, treatment_of, wording_of }
+import ./plain_text
+import ./vocabulary { is_block_list_or_table, is_own_text, may_be_in_run, treatment_of }
 import ./xml { Element, Node }
 
 pub data Run { nodes: [Node], is_definition: Bool }
@@ -50,7 +51,7 @@ fn blocks_in(nodes: [Node]) -> List<Block> {
   var blocks = List<Block>()
   for at, node in nodes {
     :element(element) = node else continue
-    words = copy unicode.trim(wording_of(element.content))
+    words = copy unicode.trim(plain_text.inside(element))
     if not words.is_empty() { blocks.push(Block { at, element, words }) }
   }
 
@@ -120,7 +121,7 @@ fn has_def_in_own_words(element: Element) -> Bool {
 // The words of the first <def>.
 fn first_term_in(element: Element) -> Text? {
   if not is_own_text(element.name) { return none }
-  if element.name == "def" { return wording_of(element.content) }
+  if element.name == "def" { return plain_text.inside(element) }
   for node in element.content {
     if node is :element(child) and first_term_in(child) is some(term) { return term }
   }

@@ -308,9 +308,9 @@ fn Glossary.uses_at(self, law: Law, place: Place) -> List<Use> {
   for at in law.provisions[place.provision].passages {
     passage = law.passages[at]
     if passage.role != :prose { continue }
-    for wording in passage.wordings {
-      for (occurrence, use) in @uses_in(law, wording.text, place, edit choices) {
-        if not wording.only_names(occurrence) { uses.push_unique(use) }
+    for searched in passage.search_texts() {
+      for (occurrence, use) in @uses_in(law, searched.text, place, edit choices) {
+        if not searched.only_names(occurrence) { uses.push_unique(use) }
       }
     }
   }

@@ -84,28 +84,35 @@ pub type Role = number | heading | prose
 pub data Passage {
   owner: Id,
   role: Role,
-  text: Text,  // as it's quoted
-  // What's searched for terms: the words that stand, and then each note, deletion and repeal.
-  wordings: List<Wording>,
-  repeals: List<Repeal>,  // in the order of its words
+  text: Text,                // as it's quoted
+  standing: SearchText,      // the words that are left without its asides
+  asides: List<SearchText>,  // each note, deletion and repeal in mid-sentence
+  repeals: List<Repeal>,     // in the order of its words
+}
+
+pub fn Passage.search_texts(self) -> List<read SearchText> {
+  var texts: List<read SearchText> = [@standing]
+  for aside in @asides { texts.push(aside) }
+  texts
 }
 
 // The outermost element with status="removed" around some words. It's a provision, or is in one.
 pub type Repeal = whole(Id) | part_of(Id)
 
-// `names` has the start and the end of each piece of the text that's in a <def>.
-pub type Wording { pub readonly text: Text = "", names: List<(Size, Size)> = [] }
+// Words that are searched together for terms. `names` has the start and the end of each piece of
+// the text that's in a <def>.
+pub type SearchText { pub readonly text: Text = "", names: List<(Size, Size)> = [] }
 
-pub fn Wording.new() -> Wording { Wording {} }
+pub fn SearchText.new() -> SearchText { SearchText {} }
 
-pub fn Wording.add(edit self, text: Str, is_name: Bool = false) {
+pub fn SearchText.add(edit self, text: Str, is_name: Bool = false) {
   start = @text.size
   @text.add(text)
   if is_name { @names.push((start, @text.size)) }
 }
 
 // The words in a <def> name a term without using it.
-pub fn Wording.only_names(self, occurrence: Occurrence) -> Bool {
+pub fn SearchText.only_names(self, occurrence: Occurrence) -> Bool {
   @names.any(((start, end)) => start <= occurrence.start < end)
     and @names.any(((start, end)) => start < occurrence.end <= end)
 }

@@ -15,7 +15,7 @@ pub fn find(law: Law) -> Map<Id, Id> {
     }
 
     // A note doesn't part a lead-in from its list.
-    if not passage.wordings[0].text.is_blank() or ends_open(passage) { previous = at }
+    if not passage.standing.text.is_blank() or ends_open(passage) { previous = at }
   }
 
   lead_ins
@@ -50,7 +50,7 @@ fn around_only(law: Law, id: Id, other: Id) -> List<Id> {
 
 // Whether it ends in a dash or a colon, with or without its repealed words.
 fn ends_open(passage: Passage) -> Bool {
-  ends_in_lead(passage.wordings[0].text)
+  ends_in_lead(passage.standing.text)
     or (not passage.repeals.is_empty() and ends_in_lead(passage.text))
 }
 

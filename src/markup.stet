@@ -5,14 +5,15 @@ import ./citation
 import ./definition_list
 import ./extent { Anchor, Piece }
 import ./glossary { DefinitionMark, TermMark }
-import ./law { Id, Law, Passage, Provision, Reference, Repeal, Role, Span, Wording }
+import ./law { Id, Law, Passage, Provision, Reference, Repeal, Role, Span, SearchText }
 import ./lead_ins
 import ./list_definitions
 import ./numbers
+import ./plain_text
 import ./prose { Paragraph, Prose, Setting }
 import ./references { Placed, ReferenceMark }
 import ./vocabulary {
-  address_attribute, has_repealed_words, is_frame, is_removed, scope_mark, treatment_of, wording_of,
+  address_attribute, has_repealed_words, is_frame, is_removed, scope_mark, treatment_of,
 }
 import ./worded_references
 import ./worded_scopes
@@ -76,8 +77,8 @@ type Reader {
   law: Law = Law {},
   // The passage that's being read: as it's quoted, as it's searched, and what's searched apart.
   text: Text = "",
-  wording: Wording = Wording(),
-  asides: List<Wording> = [],
+  searched: SearchText = SearchText(),
+  asides: List<SearchText> = [],
   repeals: List<Repeal> = [],
   last_strand: Size = 0,
   references: List<ReferenceMark> = [],
@@ -158,16 +159,16 @@ fn Reader.read_repealed(edit self, element: Element, outer: Context) {
 // They're labeled, and are searched apart from the words around them.
 fn Reader.read_repealed_words(edit self, element: Element, outer: Context) {
   text = replace(edit @text, "")
-  wording = replace(edit @wording, Wording())
+  searched = replace(edit @searched, SearchText())
   @last_strand += 1
   @read_element(element, Context { ..outer, strand: @last_strand })
   words = replace(edit @text, text)
-  @asides.push(replace(edit @wording, wording))
+  @asides.push(replace(edit @searched, searched))
   if not words.is_blank() { @text.add("[repealed: {words.trim()}]") }
   if words.trim_end() != words { @text.add(" ") }
 
   gap = amended.gap_left_by(element)
-  @wording.add(gap)
+  @searched.add(gap)
   if outer.is_wording_read { @prose.add_words(gap, @setting(outer)) }
 }
 
@@ -191,9 +192,9 @@ fn Reader.read_element(edit self, element: Element, outer: Context) {
     :space => @read_between(" ", element, "", context)
     :aside(label) => @read_aside(label, element, inline_context)
     :script(label) => {
-      @wording.add("[{label}: ")
+      @searched.add("[{label}: ")
       @read_labeled(label, element, inline_context)
-      @wording.add("]")
+      @searched.add("]")
     }
     :placeholder(what) => @add_label("{what} not shown", context)
     :skipped => {}
@@ -255,12 +256,12 @@ fn Reader.read_cell(edit self, element: Element, context: Context) {
 }
 
 fn Reader.read_aside(edit self, label: Str, element: Element, context: Context) {
-  outer = replace(edit @wording, Wording())
+  outer = replace(edit @searched, SearchText())
   @read_labeled(label, element, context)
-  inner = replace(edit @wording, outer)
+  inner = replace(edit @searched, outer)
 
   // Letters may be deleted from the middle of a word, but a note ends one.
-  if element.name != "del" or inner.text.trim() != inner.text { @wording.add(" ") }
+  if element.name != "del" or inner.text.trim() != inner.text { @searched.add(" ") }
   @asides.push(inner)
 }
 
@@ -280,7 +281,7 @@ fn Reader.read_between(edit self, before: Str, element: Element, after: Str, con
 
 fn Reader.add(edit self, text: Str, is_name: Bool = false) {
   @text.add(text)
-  @wording.add(text, is_name)
+  @searched.add(text, is_name)
 }
 
 // Adds the law's own text, as opposed to the spaces and bars that lay it out.
@@ -294,7 +295,7 @@ fn Reader.add_words(edit self, text: Str, context: Context) {
 
 fn Reader.add_label(edit self, label: Str, context: Context) {
   @text.add("[{label}]")
-  @wording.add(" ")
+  @searched.add(" ")
   if context.repeal is some(repeal) { @repeals.push_unique(repeal) }
 }
 
@@ -407,13 +408,20 @@ fn Reader.close_provision(edit self, context: Context) {
 fn Reader.end_passage(edit self, context: Context) {
   text = collapse_spaces(@text)
   @text.clear()
-  var wordings = replace(edit @asides, [])
-  wordings.insert(0, replace(edit @wording, Wording()))
+  standing = replace(edit @searched, SearchText())
+  asides = replace(edit @asides, [])
   repeals = replace(edit @repeals, [])
   if text.is_empty() { return }
 
   @law.provisions[context.owner].passages.push(@law.passages.size)
-  @law.passages.push(Passage { owner: context.owner, role: context.role, text, wordings, repeals })
+  @law.passages.push(Passage {
+    owner: context.owner,
+    role: context.role,
+    text,
+    standing,
+    asides,
+    repeals,
+  })
 }
 
 // The mark may be on the root, or on the document in it, such as <act>.
@@ -457,14 +465,14 @@ fn joins_rows(element: Element) -> Bool {
 fn e_id_of(element: Element) -> Str? { element.attribute("eId") else element.attribute("id") }
 
 fn words_of(element: Element) -> Text {
-  words = collapse_spaces(wording_of(element.content))
+  words = collapse_spaces(plain_text.inside(element))
   if words.is_empty() and element.attribute("showAs") is some(label) { label } else { words }
 }
 
 // A term or a number goes by its words in force, unless they're all repealed.
 fn name_in(element: Element) -> Text {
   if not has_repealed_words(element) { return words_of(element) }
-  standing = collapse_spaces(wording_of(in_force(element).content))
+  standing = collapse_spaces(plain_text.inside(in_force(element)))
   has_words = standing.chars.any(char => unicode.is_letter(char) or unicode.is_digit(char))
   if has_words { standing } else { words_of(element) }
 }

@@ -2,7 +2,8 @@
 // cell is by itself, and in that it's known which of them are marked or repealed.
 import ./amended
 import ./law { Id }
-import ./vocabulary { is_block, is_own_text, is_quoted_for_another_law, treatment_of, wording_of }
+import ./plain_text
+import ./vocabulary { is_block, is_own_text, is_quoted_for_another_law, treatment_of }
 import ./xml { Element }
 
 // What the elements around some words say about them.
@@ -86,10 +87,10 @@ pub fn Prose.enter(edit self, element: Element, setting: Setting) {
     :space | :placeholder(_) => @add_words(" ", setting)
     :aside(_) => {
       // Letters may be deleted from the middle of a word, but a note ends one.
-      words = wording_of(element.content)
+      words = plain_text.inside(element)
       if element.name != "del" or words.trim() != words { @add_words(" ", setting) }
     }
-    :script(_) => @add_words(wording_of([:element(amended.in_force(element))]), setting)
+    :script(_) => @add_words(plain_text.of(amended.in_force(element)), setting)
     :inline => if is_quoted_for_another_law(element.name) { @add_words(quotation, setting) }
     :skipped => {}
   }

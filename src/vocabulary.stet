@@ -1,6 +1,7 @@
 // The subset of Akoma Ntoso that's understood: what each element means for a law's structure.
 // Every list of element names is here. A Provision's `kind` can be tested as a name too, since it's
 // the element's name, unless a `name` attribute gives another.
+import ./plain_text
 import ./xml { Element, Node }
 
 pub type Treatment =
@@ -134,32 +135,12 @@ pub fn scope_mark(element: Element) -> Text? {
 
 pub fn is_removed(element: Element) -> Bool { element.attribute("status") == "removed" }
 
-// Whether something inside the element repeals any of the words that `wording_of` gives for it.
+// Whether something inside the element repeals any of the words in its plain text.
 pub fn has_repealed_words(element: Element) -> Bool {
   element.content.any(node => {
     :element(child) = node else return false
-    if is_removed(child) { return not wording_of([node]).is_blank() }
+    if is_removed(child) { return not plain_text.of(child).is_blank() }
     treatment_of(child.name) is not :aside(_) | :placeholder(_) | :skipped
       and has_repealed_words(child)
   })
-}
-
-// The text as a quotation would spell it, so that a term is found there, but without any notes or
-// deleted words.
-pub fn wording_of(nodes: [Node]) -> Text {
-  nodes
-    .map(node => match node {
-      :text(text) => text
-      :element(child) => match treatment_of(child.name) {
-        :script(label) => {
-          words = wording_of(child.content)
-          if words.is_blank() { words } else { "[{label}: {words.trim()}]" }
-        }
-        :aside(_) | :placeholder(_) | :skipped => ""
-        :inline => wording_of(child.content)
-        :provision | :number | :heading | :block | :row | :cell | :space =>
-          " {wording_of(child.content)} "
-      }
-    })
-    .join("")
 }
