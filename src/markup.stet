@@ -1,6 +1,5 @@
 // Reads a Law from Akoma Ntoso.
 import unicode
-import ./amended { in_force }
 import ./citation
 import ./definition_list
 import ./extent { Anchor, Piece }
@@ -12,9 +11,8 @@ import ./numbers
 import ./plain_text
 import ./prose { Paragraph, Prose, Setting }
 import ./references { Placed, ReferenceMark }
-import ./vocabulary {
-  address_attribute, has_repealed_words, is_frame, is_removed, scope_mark, treatment_of,
-}
+import ./repeals { has_repealed_words, in_force, is_law_removed, is_removed }
+import ./vocabulary { address_attribute, is_frame, scope_mark, treatment_of }
 import ./worded_references
 import ./worded_scopes
 import ./xml { Element, Node }
@@ -147,10 +145,10 @@ fn Reader.read_nodes(edit self, nodes: [Node], context: Context) {
 }
 
 fn Reader.read_repealed(edit self, element: Element, outer: Context) {
-  if not amended.holds_block(element) {
+  if not repeals.holds_block(element) {
     @read_repealed_words(element, outer)
   } else if outer.is_in_sentence and treatment_of(element.name) is not :provision {
-    @read_element(amended.marked_throughout(element), outer)
+    @read_element(repeals.marked_throughout(element), outer)
   } else {
     @read_element(element, outer)
   }
@@ -167,7 +165,7 @@ fn Reader.read_repealed_words(edit self, element: Element, outer: Context) {
   if not words.is_blank() { @text.add("[repealed: {words.trim()}]") }
   if words.trim_end() != words { @text.add(" ") }
 
-  gap = amended.gap_left_by(element)
+  gap = repeals.gap_left_by(element)
   @searched.add(gap)
   if outer.is_wording_read { @prose.add_words(gap, @setting(outer)) }
 }
@@ -410,7 +408,7 @@ fn Reader.end_passage(edit self, context: Context) {
   @text.clear()
   standing = replace(edit @searched, SearchText())
   asides = replace(edit @asides, [])
-  repeals = replace(edit @repeals, [])
+  marks = replace(edit @repeals, [])
   if text.is_empty() { return }
 
   @law.provisions[context.owner].passages.push(@law.passages.size)
@@ -420,15 +418,8 @@ fn Reader.end_passage(edit self, context: Context) {
     text,
     standing,
     asides,
-    repeals,
+    repeals: marks,
   })
-}
-
-// The mark may be on the root, or on the document in it, such as <act>.
-fn is_law_removed(root: Element) -> Bool {
-  documents = root.content.count(node => node is :element(_))
-  is_removed(root)
-    or (documents == 1 and root.content.any(node => node is :element(child) and is_removed(child)))
 }
 
 // An attachment or a component has metadata of its own, which isn't the main document's.

@@ -1,8 +1,8 @@
 // Collects the words that --wording reads. They differ from a passage's in that each <p> and each
 // cell is by itself, and in that it's known which of them are marked or repealed.
-import ./amended
 import ./law { Id }
 import ./plain_text
+import ./repeals
 import ./vocabulary { is_block, is_own_text, is_quoted_for_another_law, treatment_of }
 import ./xml { Element }
 
@@ -90,7 +90,7 @@ pub fn Prose.enter(edit self, element: Element, setting: Setting) {
       words = plain_text.inside(element)
       if element.name != "del" or words.trim() != words { @add_words(" ", setting) }
     }
-    :script(_) => @add_words(plain_text.of(amended.in_force(element)), setting)
+    :script(_) => @add_words(plain_text.of(repeals.in_force(element)), setting)
     :inline => if is_quoted_for_another_law(element.name) { @add_words(quotation, setting) }
     :skipped => {}
   }

@@ -1,7 +1,6 @@
 // The subset of Akoma Ntoso that's understood: what each element means for a law's structure.
 // Every list of element names is here. A Provision's `kind` can be tested as a name too, since it's
 // the element's name, unless a `name` attribute gives another.
-import ./plain_text
 import ./xml { Element, Node }
 
 pub type Treatment =
@@ -130,17 +129,5 @@ pub fn address_attribute(name: Str) -> Str? {
 pub fn scope_mark(element: Element) -> Text? {
   try element.values_of("scope").first_where(value => {
     not (treatment_of(element.name) is :cell and value is "row" | "col" | "rowgroup" | "colgroup")
-  })
-}
-
-pub fn is_removed(element: Element) -> Bool { element.attribute("status") == "removed" }
-
-// Whether something inside the element repeals any of the words in its plain text.
-pub fn has_repealed_words(element: Element) -> Bool {
-  element.content.any(node => {
-    :element(child) = node else return false
-    if is_removed(child) { return not plain_text.of(child).is_blank() }
-    treatment_of(child.name) is not :aside(_) | :placeholder(_) | :skipped
-      and has_repealed_words(child)
   })
 }

@@ -1,7 +1,26 @@
-// Tells the words in force from those that are repealed in the middle of a sentence.
+// Tells which of the XML's words are in force, and which are repealed by status="removed".
 import ./plain_text
-import ./vocabulary { is_block, is_removed, treatment_of }
+import ./vocabulary { is_block, treatment_of }
 import ./xml { Element, Node }
+
+pub fn is_removed(element: Element) -> Bool { element.attribute("status") == "removed" }
+
+// The mark may be on the root, or on the document in it, such as <act>.
+pub fn is_law_removed(root: Element) -> Bool {
+  documents = root.content.count(node => node is :element(_))
+  is_removed(root)
+    or (documents == 1 and root.content.any(node => node is :element(child) and is_removed(child)))
+}
+
+// Whether something inside the element repeals any of the words in its plain text.
+pub fn has_repealed_words(element: Element) -> Bool {
+  element.content.any(node => {
+    :element(child) = node else return false
+    if is_removed(child) { return not plain_text.of(child).is_blank() }
+    treatment_of(child.name) is not :aside(_) | :placeholder(_) | :skipped
+      and has_repealed_words(child)
+  })
+}
 
 // The element without whatever is repealed inside it.
 pub fn in_force(element: Element) -> Element {
