@@ -7,8 +7,7 @@ import ./glossary { DefinitionMark, TermMark }
 import ./law { Id, Law, Passage, Provision, Reference, Repeal, Role, Span, SearchText }
 import ./lead_ins
 import ./list_definitions
-import ./numbers
-import ./plain_text
+import ./markup/names { Name }
 import ./prose { Paragraph, Prose, Setting }
 import ./references { Placed, ReferenceMark }
 import ./repeals { has_repealed_words, in_force, is_law_removed, is_removed }
@@ -230,11 +229,12 @@ fn Reader.read_block(edit self, element: Element, role: Role, context: Context) 
 }
 
 fn Reader.name_provision(edit self, element: Element, role: Role, context: Context) {
-  if words_of(element).is_empty() { return }
+  name = Name(element, context.repeal)
+  if name.is_empty() { return }
   edit provision = @law.provisions[context.owner]
-  if role == :number and provision.number is none { provision.number = number_in(element) }
+  if role == :number and provision.number is none { provision.number = name.as_number() }
   if role == :heading and provision.heading is none {
-    listed = listing_of(element, context)
+    listed = name.as_listing()
     provision.heading = listed.words
     provision.has_repealed_heading = listed.has_repealed_words
   }
@@ -305,16 +305,16 @@ fn Reader.read_content(edit self, element: Element, context: Context) {
 
   match element.name {
     "docTitle" | "shortTitle" if context.is_own_text and @law.title is none =>
-      @law.title = title_from(element, context)
+      @law.title = Name(element, context.repeal).as_title()
     "def" if context.is_own_text => @mark_definition(element, context)
     "term" => @terms.push(TermMark {
       owner: context.owner,
-      words: name_in(element),
+      words: Name(element, context.repeal).as_term(),
       concept: element.attribute("refersTo"),
       is_in_heading: context.role != :prose,
     })
-    "omissis" if words_of(element).is_empty() => @add_label("words omitted", context)
-    "fillIn" if words_of(element).is_empty() => @add_label("blank", context)
+    "omissis" if Name(element, context.repeal).is_empty() => @add_label("words omitted", context)
+    "fillIn" if Name(element, context.repeal).is_empty() => @add_label("blank", context)
     else => if address_attribute(element.name) is some(name) {
       @mark_reference(element, name, context)
     }
@@ -347,8 +347,9 @@ fn Reader.read_definition(edit self, nodes: [Node], context: Context) {
 }
 
 fn Reader.mark_definition(edit self, element: Element, context: Context) {
-  words = name_in(element)
-  is_repealed = is_all_repealed(element, context)
+  name = Name(element, context.repeal)
+  words = name.as_term()
+  is_repealed = name.is_all_repealed()
   term = without_quotes(words)
   edit provision = @law.provisions[context.owner]
   if provision.term is none or (provision.term == term and provision.has_repealed_term) {
@@ -372,7 +373,7 @@ fn Reader.mark_definition(edit self, element: Element, context: Context) {
 }
 
 fn Reader.mark_reference(edit self, element: Element, attribute: Str, context: Context) {
-  listed = listing_of(element, context)
+  listed = Name(element, context.repeal).as_listing()
   @references.push(ReferenceMark {
     owner: context.owner,
     words: listed.words,
@@ -430,17 +431,6 @@ fn addresses_of(root: Element) -> List<Text>? {
   ["FRBRthis", "FRBRuri"].flat_map(name => identification.values_inside(name, "value"))
 }
 
-// A law that's repealed as a whole keeps its title, since every excerpt says so.
-fn title_from(element: Element, context: Context) -> Text? {
-  if context.repeal is some(:whole(0)) { return words_of(element) }
-  if is_all_repealed(element, context) { none } else { words_of(in_force(element)) }
-}
-
-fn is_all_repealed(element: Element, context: Context) -> Bool {
-  context.repeal is not none
-    or (words_of(in_force(element)).is_empty() and not words_of(element).is_empty())
-}
-
 // How many rows or columns a cell covers, unless it's just one.
 fn span_of(cell: Element, attribute: Str) -> Int? {
   count = try (try cell.attribute(attribute)).trim().to_int()
@@ -454,44 +444,3 @@ fn joins_rows(element: Element) -> Bool {
 
 // Akoma Ntoso 2 has `id` where version 3 has `eId`.
 fn e_id_of(element: Element) -> Str? { element.attribute("eId") else element.attribute("id") }
-
-fn words_of(element: Element) -> Text {
-  words = collapse_spaces(plain_text.inside(element))
-  if words.is_empty() and element.attribute("showAs") is some(label) { label } else { words }
-}
-
-// A term or a number goes by its words in force, unless they're all repealed.
-fn name_in(element: Element) -> Text {
-  if not has_repealed_words(element) { return words_of(element) }
-  standing = collapse_spaces(plain_text.inside(in_force(element)))
-  has_words = standing.chars.any(char => unicode.is_letter(char) or unicode.is_digit(char))
-  if has_words { standing } else { words_of(element) }
-}
-
-// "Part 3" is still Part 3 if its "3" is repealed and not replaced.
-fn number_in(element: Element) -> Text {
-  (name, written) = (name_in(element), words_of(element))
-  if name != written and numbers.is_in(written) and not numbers.is_in(name) {
-    written
-  } else {
-    name
-  }
-}
-
-// A reference's or a heading's words, as a packet's lists give them.
-type Listing { words: Text, has_repealed_words: Bool }
-
-// They have no labels, so repealed words are left out if they'd run into others, as 3 does into 4.
-fn listing_of(element: Element, context: Context) -> Listing {
-  words = words_of(element)
-  is_repealed = context.repeal is not none
-  if not has_repealed_words(element) { return Listing { words, has_repealed_words: is_repealed } }
-
-  standing = name_in(element)
-  written = Set.of(words.words().map(word => without_quotes(word)) + [""])
-  if standing.words().all(word => written.has(without_quotes(word))) {
-    Listing { words, has_repealed_words: true }
-  } else {
-    Listing { words: standing, has_repealed_words: is_repealed }
-  }
-}
