@@ -7,11 +7,12 @@ import ./glossary { DefinitionMark, TermMark }
 import ./law { Id, Law, Passage, Provision, Reference, Repeal, Role, Span, SearchText }
 import ./lead_ins
 import ./list_definitions
+import ./markup/context { Context }
 import ./markup/names { Name }
-import ./prose { Paragraph, Prose, Setting }
+import ./prose { Paragraph, Prose }
 import ./references { Placed, ReferenceMark }
 import ./repeals { has_repealed_words, in_force, is_law_removed, is_removed }
-import ./vocabulary { address_attribute, is_frame, scope_mark, treatment_of }
+import ./vocabulary { address_attribute, e_id_of, is_frame, scope_mark, span_of, treatment_of }
 import ./worded_references
 import ./worded_scopes
 import ./xml { Element, Node }
@@ -26,13 +27,8 @@ pub fn read(source: [u8], is_wording_read: Bool = false) -> Law {
   if root.name != "akomaNtoso" { fail NotAkomaNtoso { root: root.name } }
 
   var reader = Reader { law: Law { is_wording_read } }
-  owner = reader.open_provision("law", none, none)
-  context = Context {
-    owner,
-    is_wording_read,
-    repeal: if is_law_removed(root) { :whole(owner) } else { none },
-  }
-
+  _ = reader.open_provision("law", none, none)
+  context = Context.of_law(root, is_wording_read)
   reader.read_nodes(root.content, context)
   reader.close_provision(context)
   reader.prose.end_paragraph()
@@ -87,52 +83,6 @@ type Reader {
 }
   claim @law.definitions.is_empty() and @law.lists_everything()
 
-// What the elements around a node say about it.
-type Context {
-  owner: Id,
-  role: Role = :prose,
-  frame_of: Id? = none,          // the provision that has the nearest intro, wrapUp or the like
-  is_inline: Bool = false,       // In a note or a table's row, everything stays in one passage.
-  scope: Text? = none,           // the nearest mark of a scope
-  is_own_text: Bool = true,      // It isn't in a note, a deletion or a quotation from another law.
-  is_in_sentence: Bool = false,  // It's in one of its own provision's <p>s, numbers or headings.
-  is_in_def: Bool = false,
-  is_in_del: Bool = false,
-  is_in_td: Bool = false,
-  is_in_reference: Bool = false,
-  is_wording_read: Bool,
-  are_rows_joined: Bool = false,  // Rows that may share a cell can't be quoted apart.
-  repeal: Repeal?,
-  strand: Size = 0,  // Each repeal in mid-sentence begins a new one.
-}
-
-fn Context.inside(self, element: Element) -> Context {
-  is_own_text = @is_own_text and vocabulary.is_own_text(element.name)
-  Context {
-    ..self,
-    frame_of: if is_frame(element.name) { @owner } else { @frame_of },
-    scope: scope_mark(element) else @scope,
-    is_own_text,
-    is_in_sentence: match treatment_of(element.name) {
-      :provision => false
-      :number | :heading => true
-      else => @is_in_sentence or element.name == "p"
-    },
-    is_in_def: is_own_text and (@is_in_def or element.name == "def"),
-    is_in_del: @is_in_del or element.name == "del",
-    is_in_td: @is_in_td or element.name == "td",
-    is_in_reference: @is_in_reference or address_attribute(element.name) is not none,
-    is_wording_read: @is_wording_read and prose.is_read_inside(element.name),
-    are_rows_joined: if element.name == "table" { joins_rows(element) } else { @are_rows_joined },
-    repeal: if @is_repealed_by(element) { :part_of(@owner) } else { @repeal },
-  }
-}
-
-// Only the outermost mark counts.
-fn Context.is_repealed_by(self, element: Element) -> Bool {
-  @repeal is none and is_removed(element)
-}
-
 fn Reader.read_nodes(edit self, nodes: [Node], context: Context) {
   for node in nodes {
     match node {
@@ -146,7 +96,7 @@ fn Reader.read_nodes(edit self, nodes: [Node], context: Context) {
 fn Reader.read_repealed(edit self, element: Element, outer: Context) {
   if not repeals.holds_block(element) {
     @read_repealed_words(element, outer)
-  } else if outer.is_in_sentence and treatment_of(element.name) is not :provision {
+  } else if outer.layout.is_in_sentence and treatment_of(element.name) is not :provision {
     @read_element(repeals.marked_throughout(element), outer)
   } else {
     @read_element(element, outer)
@@ -158,7 +108,7 @@ fn Reader.read_repealed_words(edit self, element: Element, outer: Context) {
   text = replace(edit @text, "")
   searched = replace(edit @searched, SearchText())
   @last_strand += 1
-  @read_element(element, Context { ..outer, strand: @last_strand })
+  @read_element(element, outer.in_strand(@last_strand))
   words = replace(edit @text, text)
   @asides.push(replace(edit @searched, searched))
   if not words.is_blank() { @text.add("[repealed: {words.trim()}]") }
@@ -166,31 +116,30 @@ fn Reader.read_repealed_words(edit self, element: Element, outer: Context) {
 
   gap = repeals.gap_left_by(element)
   @searched.add(gap)
-  if outer.is_wording_read { @prose.add_words(gap, @setting(outer)) }
+  if outer.wording.is_read { @prose.add_words(gap, outer) }
 }
 
 fn Reader.read_element(edit self, element: Element, outer: Context) {
   context = outer.inside(element)
-  inline_context = Context { ..context, is_inline: true }
-  if outer.is_wording_read { @prose.enter(element, @setting(context)) }
+  if outer.wording.is_read { @prose.enter(element, context) }
   match treatment_of(element.name) {
-    :provision | :number | :heading | :block if context.is_inline =>
+    :provision | :number | :heading | :block if context.is_inline() =>
       @read_between(" ", element, " ", context)
-    :row if context.is_inline => @read_between(" | ", element, "", context)
+    :row if context.is_inline() => @read_between(" | ", element, "", context)
     :provision => @read_provision(element, outer)
     :number => @read_block(element, :number, context)
     :heading => @read_block(element, :heading, context)
     :block => @read_block(element, :prose, context)
     // A row of column headings introduces the other rows, so it belongs to the table itself.
     :row if not element.has_child("td") => @read_row(element, context)
-    :row if context.are_rows_joined => @read_row(element, context)
+    :row if context.layout.flow == :joined_rows => @read_row(element, context)
     :row => @read_provision(element, outer)
-    :cell => @read_cell(element, inline_context)
+    :cell => @read_cell(element, context.inlined())
     :space => @read_between(" ", element, "", context)
-    :aside(label) => @read_aside(label, element, inline_context)
+    :aside(label) => @read_aside(label, element, context.inlined())
     :script(label) => {
       @searched.add("[{label}: ")
-      @read_labeled(label, element, inline_context)
+      @read_labeled(label, element, context.inlined())
       @searched.add("]")
     }
     :placeholder(what) => @add_label("{what} not shown", context)
@@ -198,23 +147,13 @@ fn Reader.read_element(edit self, element: Element, outer: Context) {
     :inline => @read_content(element, context)
   }
 
-  if outer.is_wording_read { @prose.leave(element) }
-}
-
-fn Reader.setting(self, context: Context) -> Setting {
-  Setting {
-    owner: context.owner,
-    row: if context.is_in_td { @law.passages.size } else { none },
-    strand: context.strand,
-    is_repealed: context.repeal is not none,
-    is_marked: context.is_in_reference,
-  }
+  if outer.wording.is_read { @prose.leave(element) }
 }
 
 fn Reader.read_provision(edit self, element: Element, outer: Context) {
   kind = element.attribute("name") else element.name
   owner = @open_provision(kind, e_id_of(element), outer)
-  var inner = Context { ..outer.inside(element), owner }
+  var inner = outer.inside(element).owned_by(owner)
   if outer.is_repealed_by(element) { inner.repeal = :whole(owner) }
   if element.name == "tr" { @read_row(element, inner) } else { @read_content(element, inner) }
   @close_provision(inner)
@@ -242,12 +181,13 @@ fn Reader.name_provision(edit self, element: Element, role: Role, context: Conte
 
 fn Reader.read_row(edit self, element: Element, context: Context) {
   @end_passage(context)
-  @read_between("| ", element, "", Context { ..context, is_inline: true })
+  @read_between("| ", element, "", context.inlined())
   @end_passage(context)
 }
 
 fn Reader.read_cell(edit self, element: Element, context: Context) {
-  @read_content(element, context)
+  inner = if element.name == "td" { context.in_row(@law.passages.size) } else { context }
+  @read_content(element, inner)
   if span_of(element, "rowspan") is some(count) { @text.add(" [spans {count} rows]") }
   if span_of(element, "colspan") is some(count) { @text.add(" [spans {count} columns]") }
   @add(" | ")
@@ -284,8 +224,8 @@ fn Reader.add(edit self, text: Str, is_name: Bool = false) {
 
 // Adds the law's own text, as opposed to the spaces and bars that lay it out.
 fn Reader.add_words(edit self, text: Str, context: Context) {
-  @add(text, context.is_in_def)
-  if context.is_wording_read { @prose.add_words(text, @setting(context)) }
+  @add(text, context.source == :defined_term)
+  if context.wording.is_read { @prose.add_words(text, context) }
   if unicode.trim(text).is_empty() { return }
   @pieces.push(Piece { owner: context.owner, role: context.role })
   if context.repeal is some(repeal) { @repeals.push_unique(repeal) }
@@ -304,9 +244,9 @@ fn Reader.read_content(edit self, element: Element, context: Context) {
   }
 
   match element.name {
-    "docTitle" | "shortTitle" if context.is_own_text and @law.title is none =>
+    "docTitle" | "shortTitle" if context.source.is_own_text and @law.title is none =>
       @law.title = Name(element, context.repeal).as_title()
-    "def" if context.is_own_text => @mark_definition(element, context)
+    "def" if context.source.is_own_text => @mark_definition(element, context)
     "term" => @terms.push(TermMark {
       owner: context.owner,
       words: Name(element, context.repeal).as_term(),
@@ -330,7 +270,7 @@ fn Reader.read_content(edit self, element: Element, context: Context) {
 }
 
 fn Reader.read_children(edit self, element: Element, context: Context) {
-  if context.is_inline { return @read_nodes(element.content, context) }
+  if context.is_inline() { return @read_nodes(element.content, context) }
   for run in definition_list.runs_in(element) {
     if run.is_definition {
       @read_definition(run.nodes, context)
@@ -341,7 +281,7 @@ fn Reader.read_children(edit self, element: Element, context: Context) {
 }
 
 fn Reader.read_definition(edit self, nodes: [Node], context: Context) {
-  inner = Context { ..context, owner: @open_provision("definition", none, context) }
+  inner = context.owned_by(@open_provision("definition", none, context))
   @read_nodes(nodes, inner)
   @close_provision(inner)
 }
@@ -359,7 +299,7 @@ fn Reader.mark_definition(edit self, element: Element, context: Context) {
 
   is_before_items = context.role == :prose and provision.children.size == provision.frame.size
   if @law.is_wording_read {
-    @prose.add_def(if is_repealed { none } else { @definitions.size }, @setting(context))
+    @prose.add_def(if is_repealed { none } else { @definitions.size }, context)
   }
 
   if is_repealed { return }
@@ -380,7 +320,8 @@ fn Reader.mark_reference(edit self, element: Element, attribute: Str, context: C
     href: element.attribute(attribute) else "",
     up_to: element.attribute("upTo"),
     position: @prose.position,
-    is_deleted: context.is_in_del or (listed.words.is_empty() and element.has_child("del")),
+    is_deleted: context.source == :deletion
+      or (listed.words.is_empty() and element.has_child("del")),
     has_repealed_words: listed.has_repealed_words,
   })
 }
@@ -390,11 +331,11 @@ fn Reader.open_provision(edit self, kind: Str, e_id: Str?, outer: Context?) -> I
   if outer is some(context) {
     @end_passage(context)
     @law.provisions[context.owner].children.push(id)
-    if context.frame_of == context.owner { @law.provisions[context.owner].frame.push(id) }
+    if context.layout.is_in_frame { @law.provisions[context.owner].frame.push(id) }
   }
 
   span = Span { first: id, end: id + 1 }
-  is_own_text = outer?.is_own_text else true
+  is_own_text = outer?.source.is_own_text else true
   @law.provisions.push(Provision { kind, e_id, parent: outer?.owner, span, is_own_text })
   id
 }
@@ -430,17 +371,3 @@ fn addresses_of(root: Element) -> List<Text>? {
   identification = try meta.first_child(name => name == "identification")
   ["FRBRthis", "FRBRuri"].flat_map(name => identification.values_inside(name, "value"))
 }
-
-// How many rows or columns a cell covers, unless it's just one.
-fn span_of(cell: Element, attribute: Str) -> Int? {
-  count = try (try cell.attribute(attribute)).trim().to_int()
-  if count > 1 { count } else { none }
-}
-
-fn joins_rows(element: Element) -> Bool {
-  span_of(element, "rowspan") is not none
-    or element.content.any(node => node is :element(child) and joins_rows(child))
-}
-
-// Akoma Ntoso 2 has `id` where version 3 has `eId`.
-fn e_id_of(element: Element) -> Str? { element.attribute("eId") else element.attribute("id") }

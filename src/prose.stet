@@ -1,19 +1,11 @@
 // Collects the words that --wording reads. They differ from a passage's in that each <p> and each
 // cell is by itself, and in that it's known which of them are marked or repealed.
 import ./law { Id }
+import ./markup/context { Context }
 import ./plain_text
 import ./repeals
 import ./vocabulary { is_block, is_own_text, is_quoted_for_another_law, treatment_of }
 import ./xml { Element }
-
-// What the elements around some words say about them.
-pub data Setting {
-  owner: Id,
-  row: Size?,    // If they're in a <td>, this tells its row from any other.
-  strand: Size,  // It tells the innermost repeal in mid-sentence around them from any other.
-  is_repealed: Bool,
-  is_marked: Bool,  // They're in a marked reference.
-}
 
 // A <def>. `mark` is its position among the DefinitionMarks, of which a repealed one has none.
 pub data Def { offset: Size, mark: Size? }
@@ -35,7 +27,7 @@ pub fn Strand.position_of(self, offset: Size) -> Size {
 pub data Paragraph {
   owner: Id = 0,
   row: Size? = none,
-  strands: Map<(Size, Bool), Strand> = Map(),  // by their Setting's `strand` and `is_repealed`
+  strands: Map<(Size, Bool), Strand> = Map(),  // by their number, and whether they're repealed
   in_force: Text = "",                         // the text without its repealed words
   defs: List<Def> = [],                        // Their offsets are in `in_force`.
 }
@@ -48,50 +40,44 @@ pub type Prose {
 
 pub fn Prose.new() -> Prose { Prose {} }
 
-// Whether the words inside the element are read, supposing that those around it are.
-pub fn is_read_inside(name: Str) -> Bool {
-  is_own_text(name)
-    and name != "crossHeading"
-    and treatment_of(name) is not :number | :heading | :script(_)
-}
-
-pub fn Prose.add_words(edit self, text: Str, setting: Setting) {
-  @locate(setting)
-  is_repealed = setting.is_repealed
-  edit strand = @open.strands.get_or_insert((setting.strand, is_repealed), Strand { is_repealed })
+pub fn Prose.add_words(edit self, text: Str, context: Context) {
+  @locate(context)
+  is_repealed = context.repeal is not none
+  edit strand =
+    @open.strands.get_or_insert((context.wording.strand, is_repealed), Strand { is_repealed })
   start = strand.text.size
   strand.text.add(text)
   strand.starts.push((start, @position))
-  if setting.is_marked { strand.marked.push((start, strand.text.size)) }
+  if context.wording.is_in_reference { strand.marked.push((start, strand.text.size)) }
   if not is_repealed { @open.in_force.add(text) }
   @position += text.size
 }
 
-pub fn Prose.add_def(edit self, mark: Size?, setting: Setting) {
-  @locate(setting)
+pub fn Prose.add_def(edit self, mark: Size?, context: Context) {
+  @locate(context)
   @open.defs.push(Def { offset: @open.in_force.size, mark })
 }
 
-fn Prose.locate(edit self, setting: Setting) {
-  @open.owner = setting.owner
-  @open.row = setting.row
+fn Prose.locate(edit self, context: Context) {
+  @open.owner = context.owner
+  @open.row = context.wording.row
 }
 
 // No phrase or citation reaches across words that are quoted for another law.
 const quotation = "“”"
 
 // Adds what stands in for an element that has no words, or whose words aren't read.
-pub fn Prose.enter(edit self, element: Element, setting: Setting) {
+pub fn Prose.enter(edit self, element: Element, context: Context) {
   match treatment_of(element.name) {
     :provision | :number | :heading | :block | :row | :cell => @end_paragraph()
-    :space | :placeholder(_) => @add_words(" ", setting)
+    :space | :placeholder(_) => @add_words(" ", context)
     :aside(_) => {
       // Letters may be deleted from the middle of a word, but a note ends one.
       words = plain_text.inside(element)
-      if element.name != "del" or words.trim() != words { @add_words(" ", setting) }
+      if element.name != "del" or words.trim() != words { @add_words(" ", context) }
     }
-    :script(_) => @add_words(plain_text.of(repeals.in_force(element)), setting)
-    :inline => if is_quoted_for_another_law(element.name) { @add_words(quotation, setting) }
+    :script(_) => @add_words(plain_text.of(repeals.in_force(element)), context)
+    :inline => if is_quoted_for_another_law(element.name) { @add_words(quotation, context) }
     :skipped => {}
   }
 }

@@ -131,3 +131,12 @@ pub fn scope_mark(element: Element) -> Text? {
     not (treatment_of(element.name) is :cell and value is "row" | "col" | "rowgroup" | "colgroup")
   })
 }
+
+// How many rows or columns a cell covers, unless it's just one.
+pub fn span_of(cell: Element, attribute: Str) -> Int? {
+  count = try (try cell.attribute(attribute)).trim().to_int()
+  if count > 1 { count } else { none }
+}
+
+// Akoma Ntoso 2 has `id` where version 3 has `eId`.
+pub fn e_id_of(element: Element) -> Str? { element.attribute("eId") else element.attribute("id") }
