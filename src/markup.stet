@@ -1,5 +1,6 @@
 // Reads a Law from Akoma Ntoso.
 import unicode
+import ./asides { Aside }
 import ./citation
 import ./definition_list
 import ./extent { Anchor, Piece }
@@ -8,6 +9,7 @@ import ./law { Id, Law, Passage, Provision, Reference, Repeal, Role, Span, Searc
 import ./lead_ins
 import ./list_definitions
 import ./markup/context { Context }
+import ./markup/draft { Draft }
 import ./markup/names { Name }
 import ./prose { Paragraph, Prose }
 import ./references { Placed, ReferenceMark }
@@ -68,11 +70,7 @@ fn references_in(law: Law, marks: [ReferenceMark], paragraphs: [Paragraph]) -> L
 
 type Reader {
   law: Law = Law {},
-  // The passage that's being read: as it's quoted, as it's searched, and what's searched apart.
-  text: Text = "",
-  searched: SearchText = SearchText(),
-  asides: List<SearchText> = [],
-  repeals: List<Repeal> = [],
+  draft: Draft = Draft(),
   last_strand: Size = 0,
   references: List<ReferenceMark> = [],
   definitions: List<DefinitionMark> = [],
@@ -95,28 +93,14 @@ fn Reader.read_nodes(edit self, nodes: [Node], context: Context) {
 
 fn Reader.read_repealed(edit self, element: Element, outer: Context) {
   if not repeals.holds_block(element) {
-    @read_repealed_words(element, outer)
+    @last_strand += 1
+    @read_aside(:repeal, element, outer.in_strand(@last_strand))
+    if outer.wording.is_read { @prose.add_words(repeals.gap_left_by(element), outer) }
   } else if outer.layout.is_in_sentence and treatment_of(element.name) is not :provision {
     @read_element(repeals.marked_throughout(element), outer)
   } else {
     @read_element(element, outer)
   }
-}
-
-// They're labeled, and are searched apart from the words around them.
-fn Reader.read_repealed_words(edit self, element: Element, outer: Context) {
-  text = replace(edit @text, "")
-  searched = replace(edit @searched, SearchText())
-  @last_strand += 1
-  @read_element(element, outer.in_strand(@last_strand))
-  words = replace(edit @text, text)
-  @asides.push(replace(edit @searched, searched))
-  if not words.is_blank() { @text.add("[repealed: {words.trim()}]") }
-  if words.trim_end() != words { @text.add(" ") }
-
-  gap = repeals.gap_left_by(element)
-  @searched.add(gap)
-  if outer.wording.is_read { @prose.add_words(gap, outer) }
 }
 
 fn Reader.read_element(edit self, element: Element, outer: Context) {
@@ -136,13 +120,13 @@ fn Reader.read_element(edit self, element: Element, outer: Context) {
     :row => @read_provision(element, outer)
     :cell => @read_cell(element, context.inlined())
     :space => @read_between(" ", element, "", context)
-    :aside(label) => @read_aside(label, element, context.inlined())
+    :aside(aside) => @read_aside(aside, element, context.inlined())
     :script(label) => {
-      @searched.add("[{label}: ")
-      @read_labeled(label, element, context.inlined())
-      @searched.add("]")
+      @draft.begin_script(label)
+      @read_content(element, context.inlined())
+      @draft.end_script(element)
     }
-    :placeholder(what) => @add_label("{what} not shown", context)
+    :placeholder(what) => @add_placeholder("{what} not shown", context)
     :skipped => {}
     :inline => @read_content(element, context)
   }
@@ -188,53 +172,37 @@ fn Reader.read_row(edit self, element: Element, context: Context) {
 fn Reader.read_cell(edit self, element: Element, context: Context) {
   inner = if element.name == "td" { context.in_row(@law.passages.size) } else { context }
   @read_content(element, inner)
-  if span_of(element, "rowspan") is some(count) { @text.add(" [spans {count} rows]") }
-  if span_of(element, "colspan") is some(count) { @text.add(" [spans {count} columns]") }
-  @add(" | ")
+  if span_of(element, "rowspan") is some(count) { @draft.add_cell_span(count, "rows") }
+  if span_of(element, "colspan") is some(count) { @draft.add_cell_span(count, "columns") }
+  @draft.add(" | ")
 }
 
-fn Reader.read_aside(edit self, label: Str, element: Element, context: Context) {
-  outer = replace(edit @searched, SearchText())
-  @read_labeled(label, element, context)
-  inner = replace(edit @searched, outer)
+fn Reader.read_aside(edit self, aside: Aside, element: Element, context: Context) {
+  sentence = @draft.begin_aside()
 
-  // Letters may be deleted from the middle of a word, but a note ends one.
-  if element.name != "del" or inner.text.trim() != inner.text { @searched.add(" ") }
-  @asides.push(inner)
-}
-
-fn Reader.read_labeled(edit self, label: Str, element: Element, context: Context) {
-  @text.add("[{label}: ")
-  @read_content(element, context)
-  ends_in_space = @text.trim_end().size < @text.size and not element.has_child("p")
-  @text.truncate(@text.trim_end().size)
-  @text.add(if ends_in_space { "] " } else { "]" })
+  // A repeal is marked on an element that has a treatment of its own, and may even be a note.
+  if aside == :repeal { @read_element(element, context) } else { @read_content(element, context) }
+  @draft.end_aside(sentence, aside, element)
 }
 
 fn Reader.read_between(edit self, before: Str, element: Element, after: Str, context: Context) {
-  @add(before)
+  @draft.add(before)
   @read_content(element, context)
-  @add(after)
-}
-
-fn Reader.add(edit self, text: Str, is_name: Bool = false) {
-  @text.add(text)
-  @searched.add(text, is_name)
+  @draft.add(after)
 }
 
 // Adds the law's own text, as opposed to the spaces and bars that lay it out.
 fn Reader.add_words(edit self, text: Str, context: Context) {
-  @add(text, context.source == :defined_term)
+  @draft.add(text, is_name: context.source == :defined_term)
   if context.wording.is_read { @prose.add_words(text, context) }
   if unicode.trim(text).is_empty() { return }
   @pieces.push(Piece { owner: context.owner, role: context.role })
-  if context.repeal is some(repeal) { @repeals.push_unique(repeal) }
+  if context.repeal is some(repeal) { @draft.add_repeal(repeal) }
 }
 
-fn Reader.add_label(edit self, label: Str, context: Context) {
-  @text.add("[{label}]")
-  @searched.add(" ")
-  if context.repeal is some(repeal) { @repeals.push_unique(repeal) }
+fn Reader.add_placeholder(edit self, label: Str, context: Context) {
+  @draft.add_placeholder(label)
+  if context.repeal is some(repeal) { @draft.add_repeal(repeal) }
 }
 
 // Every element that's read passes through here once, whatever its treatment.
@@ -253,8 +221,9 @@ fn Reader.read_content(edit self, element: Element, context: Context) {
       concept: element.attribute("refersTo"),
       is_in_heading: context.role != :prose,
     })
-    "omissis" if Name(element, context.repeal).is_empty() => @add_label("words omitted", context)
-    "fillIn" if Name(element, context.repeal).is_empty() => @add_label("blank", context)
+    "omissis" if Name(element, context.repeal).is_empty() =>
+      @add_placeholder("words omitted", context)
+    "fillIn" if Name(element, context.repeal).is_empty() => @add_placeholder("blank", context)
     else => if address_attribute(element.name) is some(name) {
       @mark_reference(element, name, context)
     }
@@ -346,22 +315,9 @@ fn Reader.close_provision(edit self, context: Context) {
 }
 
 fn Reader.end_passage(edit self, context: Context) {
-  text = collapse_spaces(@text)
-  @text.clear()
-  standing = replace(edit @searched, SearchText())
-  asides = replace(edit @asides, [])
-  marks = replace(edit @repeals, [])
-  if text.is_empty() { return }
-
+  passage = @draft.finish(context.owner, context.role) else return
   @law.provisions[context.owner].passages.push(@law.passages.size)
-  @law.passages.push(Passage {
-    owner: context.owner,
-    role: context.role,
-    text,
-    standing,
-    asides,
-    repeals: marks,
-  })
+  @law.passages.push(passage)
 }
 
 // An attachment or a component has metadata of its own, which isn't the main document's.

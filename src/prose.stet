@@ -71,11 +71,8 @@ pub fn Prose.enter(edit self, element: Element, context: Context) {
   match treatment_of(element.name) {
     :provision | :number | :heading | :block | :row | :cell => @end_paragraph()
     :space | :placeholder(_) => @add_words(" ", context)
-    :aside(_) => {
-      // Letters may be deleted from the middle of a word, but a note ends one.
-      words = plain_text.inside(element)
-      if element.name != "del" or words.trim() != words { @add_words(" ", context) }
-    }
+    // A Draft judges the gap by the words that it searches, where a picture or a note is a space.
+    :aside(aside) => @add_words(aside.gap(plain_text.inside(element)), context)
     :script(_) => @add_words(plain_text.of(repeals.in_force(element)), context)
     :inline => if is_quoted_for_another_law(element.name) { @add_words(quotation, context) }
     :skipped => {}

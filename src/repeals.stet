@@ -1,4 +1,5 @@
 // Tells which of the XML's words are in force, and which are repealed by status="removed".
+import ./asides { Aside }
 import ./plain_text
 import ./vocabulary { is_block, treatment_of }
 import ./xml { Element, Node }
@@ -31,11 +32,7 @@ pub fn in_force(element: Element) -> Element {
   }))
 }
 
-// A repeal that takes the spaces on both its sides doesn't join the words around it.
-pub fn gap_left_by(repealed: Element) -> Text {
-  words = plain_text.of(repealed)
-  if words.trim_start() != words and words.trim_end() != words { " " } else { "" }
-}
+pub fn gap_left_by(repealed: Element) -> Text { Aside.repeal.gap(plain_text.of(repealed)) }
 
 // Whether it's a block, or has one that isn't in a note or the like.
 pub fn holds_block(element: Element) -> Bool {

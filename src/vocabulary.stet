@@ -1,6 +1,7 @@
 // The subset of Akoma Ntoso that's understood: what each element means for a law's structure.
 // Every list of element names is here. A Provision's `kind` can be tested as a name too, since it's
 // the element's name, unless a `name` attribute gives another.
+import ./asides { Aside }
 import ./xml { Element, Node }
 
 pub type Treatment =
@@ -11,7 +12,7 @@ pub type Treatment =
   | row
   | cell
   | space
-  | aside(Text)        // Its text is labeled, and is no part of the words around it.
+  | aside(Aside)       // A repeal isn't among these, since any element can mark one.
   | script(Text)       // Its text is raised or lowered, which takes a label to show.
   | placeholder(Text)  // It can't be shown as plain text.
   | skipped            // It isn't part of the law's words.
@@ -89,11 +90,11 @@ pub fn treatment_of(name: Str) -> Treatment {
   }
 }
 
-fn aside_named(name: Str) -> Str? {
+fn aside_named(name: Str) -> Aside? {
   match name {
-    "authorialNote" => "note"
-    "remark" => "remark"
-    "del" => "deleted"
+    "authorialNote" => :note
+    "remark" => :remark
+    "del" => :deletion
     else => none
   }
 }
