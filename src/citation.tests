@@ -1,4 +1,4 @@
-import ./samples { act, define, id_of, law_of, section }
+import ./samples { define, id_of, law_of, section }
 
 const body = """
   <part eId="p1"><num>PART 1</num><heading>General</heading>

@@ -1,4 +1,4 @@
-import ./samples { act, law_of, packet_of, prose, section }
+import ./samples { law_of, packet_of, prose, section }
 
 // The excerpt for the provision whose eId is "asked".
 fn laid_out(body: Str) -> List<Text> {

@@ -1,10 +1,10 @@
 // Works out which definitions each provision's words call for.
 import ./competitors { Competitors, is_right_choice }
-import ./law { BadAddress, Basis, Definition, Id, Law, Span, Use }
+import ./law { BadAddress, Basis, Definition, Id, Law, Use }
 import ./lexicon { Lexicon, Occurrence, Term }
+import ./punctuation { without_quotes }
 import ./references
 import ./scope { Place, Scope }
-import ./punctuation { without_quotes }
 
 // A <term> and a <def> as the file marks them. `concept` is the refersTo attribute.
 pub data TermMark { owner: Id, words: Text, concept: Text?, is_in_heading: Bool }

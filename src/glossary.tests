@@ -1,4 +1,4 @@
-import ./samples { act, define, id_of, law_of, prose, section }
+import ./samples { define, id_of, law_of, prose, section }
 
 // The eIds of the provisions whose definitions are chosen for the words of section 1.
 // `intro` opens the Part that it's in.

@@ -1,4 +1,4 @@
-import ./samples { act, id_of, law_of }
+import ./samples { id_of, law_of }
 
 // % stands for the eId of the provision in question.
 fn law_with(body: Str) -> Law { law_of(body.replace("%", "eId='it'")) }

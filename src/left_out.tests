@@ -1,4 +1,4 @@
-import ./samples { act, define, law_of, packet_of, prose, section, see }
+import ./samples { define, law_of, packet_of, prose, section, see }
 
 // The eIds of the definitions that are left out of the packet for section 1.
 fn left_out_of(inside: Str, others: Str) -> List<Text> {

@@ -3,22 +3,23 @@ import unicode
 import ./asides { Aside }
 import ./citation
 import ./definition_list
-import ./extent { Anchor, Piece }
-import ./glossary { DefinitionMark, TermMark }
-import ./law { Id, Law, Passage, Provision, Reference, Repeal, Role, Span, SearchText }
+import ./extent
+import ./glossary
+import ./law { Id, Law, Reference, Role }
 import ./lead_ins
 import ./list_definitions
 import ./markup/context { Context }
 import ./markup/draft { Draft }
-import ./markup/names { Name }
+import ./markup/marks { Marks }
+import ./markup/names { Name, shown_for }
+import ./markup/outline { Outline }
 import ./prose { Paragraph, Prose }
 import ./references { Placed, ReferenceMark }
-import ./repeals { has_repealed_words, in_force, is_law_removed, is_removed }
-import ./vocabulary { address_attribute, e_id_of, is_frame, scope_mark, span_of, treatment_of }
+import ./repeals { is_removed }
+import ./vocabulary { address_attribute, e_id_of, span_of, treatment_of }
 import ./worded_references
 import ./worded_scopes
 import ./xml { Element, Node }
-import ./punctuation { collapse_spaces, without_quotes }
 
 pub data NotAkomaNtoso { root: Text }
 
@@ -28,27 +29,26 @@ pub fn read(source: [u8], is_wording_read: Bool = false) -> Law {
   root = xml.parse(source)
   if root.name != "akomaNtoso" { fail NotAkomaNtoso { root: root.name } }
 
-  var reader = Reader { law: Law { is_wording_read } }
-  _ = reader.open_provision("law", none, none)
+  var reader = Reader { outline: Outline(is_wording_read) }
   context = Context.of_law(root, is_wording_read)
   reader.read_nodes(root.content, context)
   reader.close_provision(context)
   reader.prose.end_paragraph()
-  for at, id in worded_scopes.find(reader.law, reader.prose.paragraphs, reader.definitions) {
-    reader.definitions[at].worded_scope = id
+  var law = (take reader.outline).into_law()
+  for at, id in worded_scopes.find(law, reader.prose.paragraphs, reader.marks.definitions) {
+    reader.marks.definitions[at].worded_scope = id
   }
 
-  var law = take reader.law
   law.addresses = addresses_of(root) else []
-  for order, placed in references_in(law, reader.references, reader.prose.paragraphs) {
+  for order, placed in references_in(law, reader.marks.references, reader.prose.paragraphs) {
     law.provisions[placed.owner].references.push(Reference { ..placed.reference, order })
   }
 
   for id, lead_in in lead_ins.find(law) { law.provisions[id].lead_in = lead_in }
-  list_definitions.widen(edit law, edit reader.definitions)
-  law.extents = extent.measure(law, reader.anchors, reader.pieces)
+  list_definitions.widen(edit law, edit reader.marks.definitions)
+  law.extents = extent.measure(law, reader.marks.anchors, reader.marks.pieces)
   law.namesakes = citation.namesakes_in(law)
-  glossary.link(edit law, reader.definitions, reader.terms)
+  glossary.link(edit law, reader.marks.definitions, reader.marks.terms)
   law
 }
 
@@ -69,17 +69,11 @@ fn references_in(law: Law, marks: [ReferenceMark], paragraphs: [Paragraph]) -> L
 }
 
 type Reader {
-  law: Law = Law {},
+  outline: Outline,
   draft: Draft = Draft(),
-  last_strand: Size = 0,
-  references: List<ReferenceMark> = [],
-  definitions: List<DefinitionMark> = [],
-  terms: List<TermMark> = [],
-  anchors: List<Anchor> = [],
-  pieces: List<Piece> = [],
+  marks: Marks = Marks {},
   prose: Prose = Prose(),  // It stays empty without --wording.
 }
-  claim @law.definitions.is_empty() and @law.lists_everything()
 
 fn Reader.read_nodes(edit self, nodes: [Node], context: Context) {
   for node in nodes {
@@ -93,8 +87,7 @@ fn Reader.read_nodes(edit self, nodes: [Node], context: Context) {
 
 fn Reader.read_repealed(edit self, element: Element, outer: Context) {
   if not repeals.holds_block(element) {
-    @last_strand += 1
-    @read_aside(:repeal, element, outer.in_strand(@last_strand))
+    @read_aside(:repeal, element, outer.in_strand(@prose.new_strand()))
     if outer.wording.is_read { @prose.add_words(repeals.gap_left_by(element), outer) }
   } else if outer.layout.is_in_sentence and treatment_of(element.name) is not :provision {
     @read_element(repeals.marked_throughout(element), outer)
@@ -145,22 +138,17 @@ fn Reader.read_provision(edit self, element: Element, outer: Context) {
 
 fn Reader.read_block(edit self, element: Element, role: Role, context: Context) {
   @end_passage(context)
-  if role != :prose { @name_provision(element, role, context) }
+  if role == :number {
+    @outline.offer_number(context.owner, Name(element, context.repeal))
+  }
+
+  if role == :heading {
+    @outline.offer_heading(context.owner, Name(element, context.repeal))
+  }
+
   inner = Context { ..context, role }
   @read_content(element, inner)
   @end_passage(inner)
-}
-
-fn Reader.name_provision(edit self, element: Element, role: Role, context: Context) {
-  name = Name(element, context.repeal)
-  if name.is_empty() { return }
-  edit provision = @law.provisions[context.owner]
-  if role == :number and provision.number is none { provision.number = name.as_number() }
-  if role == :heading and provision.heading is none {
-    listed = name.as_listing()
-    provision.heading = listed.words
-    provision.has_repealed_heading = listed.has_repealed_words
-  }
 }
 
 fn Reader.read_row(edit self, element: Element, context: Context) {
@@ -170,7 +158,7 @@ fn Reader.read_row(edit self, element: Element, context: Context) {
 }
 
 fn Reader.read_cell(edit self, element: Element, context: Context) {
-  inner = if element.name == "td" { context.in_row(@law.passages.size) } else { context }
+  inner = if element.name == "td" { context.in_row(@outline.law.passages.size) } else { context }
   @read_content(element, inner)
   if span_of(element, "rowspan") is some(count) { @draft.add_cell_span(count, "rows") }
   if span_of(element, "colspan") is some(count) { @draft.add_cell_span(count, "columns") }
@@ -196,7 +184,7 @@ fn Reader.add_words(edit self, text: Str, context: Context) {
   @draft.add(text, is_name: context.source == :defined_term)
   if context.wording.is_read { @prose.add_words(text, context) }
   if unicode.trim(text).is_empty() { return }
-  @pieces.push(Piece { owner: context.owner, role: context.role })
+  @marks.add_piece(context)
   if context.repeal is some(repeal) { @draft.add_repeal(repeal) }
 }
 
@@ -207,34 +195,28 @@ fn Reader.add_placeholder(edit self, label: Str, context: Context) {
 
 // Every element that's read passes through here once, whatever its treatment.
 fn Reader.read_content(edit self, element: Element, context: Context) {
-  if e_id_of(element) is some(e_id) {
-    @law.e_ids.get_or_insert(e_id, []).push_unique(context.owner)
-  }
+  if e_id_of(element) is some(e_id) { @outline.add_e_id(context.owner, e_id) }
+  @read_meaning(element, context)
 
-  match element.name {
-    "docTitle" | "shortTitle" if context.source.is_own_text and @law.title is none =>
-      @law.title = Name(element, context.repeal).as_title()
-    "def" if context.source.is_own_text => @mark_definition(element, context)
-    "term" => @terms.push(TermMark {
-      owner: context.owner,
-      words: Name(element, context.repeal).as_term(),
-      concept: element.attribute("refersTo"),
-      is_in_heading: context.role != :prose,
-    })
-    "omissis" if Name(element, context.repeal).is_empty() =>
-      @add_placeholder("words omitted", context)
-    "fillIn" if Name(element, context.repeal).is_empty() => @add_placeholder("blank", context)
-    else => if address_attribute(element.name) is some(name) {
-      @mark_reference(element, name, context)
-    }
-  }
-
-  first = @pieces.size
+  first = @marks.pieces.size
   @add_words(element.attribute("startQuote") else "", context)
   @read_children(element, context)
   @add_words(element.attribute("endQuote") else "", context)
-  if e_id_of(element) is some(e_id) {
-    @anchors.push(Anchor { e_id, owner: context.owner, first, end: @pieces.size })
+  if e_id_of(element) is some(e_id) { @marks.add_anchor(e_id, first, context) }
+}
+
+// Records what the element says besides its words.
+fn Reader.read_meaning(edit self, element: Element, context: Context) {
+  match element.name {
+    "docTitle" | "shortTitle" if context.source.is_own_text =>
+      @outline.offer_title(Name(element, context.repeal))
+    "def" if context.source.is_own_text => @mark_definition(element, context)
+    "term" => @marks.add_term(element, context)
+    "omissis" if shown_for(element).is_empty() => @add_placeholder("words omitted", context)
+    "fillIn" if shown_for(element).is_empty() => @add_placeholder("blank", context)
+    else => if address_attribute(element.name) is some(attribute) {
+      @marks.add_reference(element, attribute, @prose.position, context)
+    }
   }
 }
 
@@ -255,69 +237,33 @@ fn Reader.read_definition(edit self, nodes: [Node], context: Context) {
   @close_provision(inner)
 }
 
+// A repealed <def> defines nothing, but can still give its provision a name.
 fn Reader.mark_definition(edit self, element: Element, context: Context) {
   name = Name(element, context.repeal)
-  words = name.as_term()
-  is_repealed = name.is_all_repealed()
-  term = without_quotes(words)
-  edit provision = @law.provisions[context.owner]
-  if provision.term is none or (provision.term == term and provision.has_repealed_term) {
-    provision.term = term
-    provision.has_repealed_term = is_repealed
-  }
-
-  is_before_items = context.role == :prose and provision.children.size == provision.frame.size
-  if @law.is_wording_read {
-    @prose.add_def(if is_repealed { none } else { @definitions.size }, context)
+  (words, is_repealed) = (name.as_term(), name.is_all_repealed())
+  @outline.offer_term(context.owner, words, is_repealed)
+  if @outline.law.is_wording_read {
+    @prose.add_def(if is_repealed { none } else { @marks.definitions.size }, context)
   }
 
   if is_repealed { return }
-  @definitions.push(DefinitionMark {
-    owner: context.owner,
-    words,
-    concept: element.attribute("refersTo"),
-    scope: context.scope,
-    is_before_items,
-  })
+  is_before_items = context.role == :prose and not @outline.has_begun_items(context.owner)
+  @marks.add_definition(element, words, is_before_items, context)
 }
 
-fn Reader.mark_reference(edit self, element: Element, attribute: Str, context: Context) {
-  listed = Name(element, context.repeal).as_listing()
-  @references.push(ReferenceMark {
-    owner: context.owner,
-    words: listed.words,
-    href: element.attribute(attribute) else "",
-    up_to: element.attribute("upTo"),
-    position: @prose.position,
-    is_deleted: context.source == :deletion
-      or (listed.words.is_empty() and element.has_child("del")),
-    has_repealed_words: listed.has_repealed_words,
-  })
-}
-
-fn Reader.open_provision(edit self, kind: Str, e_id: Str?, outer: Context?) -> Id {
-  id = @law.provisions.size
-  if outer is some(context) {
-    @end_passage(context)
-    @law.provisions[context.owner].children.push(id)
-    if context.layout.is_in_frame { @law.provisions[context.owner].frame.push(id) }
-  }
-
-  span = Span { first: id, end: id + 1 }
-  is_own_text = outer?.source.is_own_text else true
-  @law.provisions.push(Provision { kind, e_id, parent: outer?.owner, span, is_own_text })
-  id
+fn Reader.open_provision(edit self, kind: Str, e_id: Str?, outer: Context) -> Id {
+  @end_passage(outer)
+  @outline.open_provision(kind, e_id, outer)
 }
 
 fn Reader.close_provision(edit self, context: Context) {
   @end_passage(context)
-  @law.provisions[context.owner].span.end = @law.provisions.size
+  @outline.close_provision(context.owner)
 }
 
 fn Reader.end_passage(edit self, context: Context) {
   passage = @draft.finish(context.owner, context.role) else return
-  @law.provisions[context.owner].passages.push(@law.passages.size)
-  @law.passages.push(passage)
+  @outline.add_passage(passage)
 }
 
 // An attachment or a component has metadata of its own, which isn't the main document's.

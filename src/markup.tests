@@ -1,4 +1,4 @@
-import ./samples { act, id_of, law_of, prose, section }
+import ./samples { id_of, law_of, prose, section }
 
 fn texts(body: Str) -> List<Text> { law_of(body).passages.map(passage => passage.text) }
 

@@ -1,4 +1,4 @@
-import ./samples { act, law_of, on_one_line, packet_of, prose, section, see }
+import ./samples { law_of, on_one_line, packet_of, prose, section, see }
 
 // The entries in the packet for the provision with this eId, each on one line.
 fn entries(body: Str, e_id: Str = "s1", is_wording_read: Bool = false) -> List<Text> {

@@ -1,4 +1,4 @@
-import ./samples { act, asked, define, prose, quoted, section, see }
+import ./samples { asked, define, prose, quoted, section, see }
 
 test "a provision is quoted whole, without its neighbors" {
   asked = "<section eId='asked'><num>2</num><point><num>(a)</num>{prose("Yes.")}</point></section>"

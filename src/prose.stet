@@ -4,7 +4,7 @@ import ./law { Id }
 import ./markup/context { Context }
 import ./plain_text
 import ./repeals
-import ./vocabulary { is_block, is_own_text, is_quoted_for_another_law, treatment_of }
+import ./vocabulary { is_block, is_quoted_for_another_law, treatment_of }
 import ./xml { Element }
 
 // A <def>. `mark` is its position among the DefinitionMarks, of which a repealed one has none.
@@ -36,9 +36,16 @@ pub type Prose {
   pub readonly paragraphs: List<Paragraph> = [],
   pub readonly position: Size = 0,  // how many bytes have been added so far
   open: Paragraph = Paragraph {},
+  last_strand: Size = 0,
 }
 
 pub fn Prose.new() -> Prose { Prose {} }
+
+// A number for the words of one more repeal in mid-sentence.
+pub fn Prose.new_strand(edit self) -> Size {
+  @last_strand += 1
+  @last_strand
+}
 
 pub fn Prose.add_words(edit self, text: Str, context: Context) {
   @locate(context)

@@ -1,6 +1,6 @@
 import ./glossary { BadScope }
 import ./markup
-import ./samples { act, define, law_of, section }
+import ./samples { define, law_of, section }
 
 fn range(first: Str, last: Str) -> List<Text> {
   law = law_of("""

@@ -1,8 +1,6 @@
 import ./glossary { BadScope }
 import ./model { Expected, Model, Quotation, Referrer, Removals, Sketch }
-import ./samples {
-  act, define, id_of, law_of, on_one_line, packet_of, prose, report_on, section, see,
-}
+import ./samples { define, id_of, law_of, on_one_line, packet_of, prose, report_on, section, see }
 
 test "a reference that isn't followed is listed with the reason" {
   (href, why) = each(

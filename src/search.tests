@@ -1,4 +1,4 @@
-import ./samples { act, id_of, law_of }
+import ./samples { id_of, law_of }
 
 // The eIds that the first entry in the words finds, from the provision with this eId, or why none.
 fn found_at(law: Law, e_id: Str, words: Str) -> Text {

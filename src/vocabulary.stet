@@ -2,7 +2,7 @@
 // Every list of element names is here. A Provision's `kind` can be tested as a name too, since it's
 // the element's name, unless a `name` attribute gives another.
 import ./asides { Aside }
-import ./xml { Element, Node }
+import ./xml { Element }
 
 pub type Treatment =
   | provision

@@ -1,4 +1,4 @@
-import ./samples { act, law_of, prose, section, see }
+import ./samples { law_of, prose, section, see }
 
 // The words of each reference in section 1, in order, with a question mark if it can't be followed.
 fn references_in(inside: Str, is_wording_read: Bool = true) -> Text {

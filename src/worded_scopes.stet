@@ -4,8 +4,8 @@ import ./glossary { DefinitionMark }
 import ./kinds { Enclosure, enclosure_at }
 import ./law { Id, Law }
 import ./prose { Paragraph }
-import ./tokens { Token, begins_with, tokens_of }
 import ./punctuation { without_quotes }
+import ./tokens { Token, begins_with, tokens_of }
 
 // "In this KIND" or "for the purposes of this KIND".
 type Phrase {

@@ -1,4 +1,4 @@
-import ./samples { act, law_of }
+import ./samples { law_of }
 
 // The eId of the scope of the last definition, or else its basis. % stands for a <def> of "fee".
 fn scope_in(inside: Str, intro: Str = "", is_wording_read: Bool = true) -> Text {

@@ -1,5 +1,5 @@
 // An XML document as a tree.
-import ./element_tree { ElementTree, Event, Tag }
+import ./element_tree { ElementTree, Tag }
 
 // The tree is walked by recursion, so deeper input is refused before it can overflow the stack.
 pub const max_nesting = 1000

@@ -69,7 +69,7 @@ pub fn Name.as_listing(self) -> Listing {
 fn words_in(element: Element) -> Text { collapse_spaces(plain_text.inside(element)) }
 
 // An element with no words may say what to show in their place.
-fn shown_for(element: Element) -> Text {
+pub fn shown_for(element: Element) -> Text {
   words = words_in(element)
   if words.is_empty() and element.attribute("showAs") is some(label) { label } else { words }
 }
