@@ -1,6 +1,7 @@
 // Works out which provisions a reference points to.
 import ./extent { Extent }
 import ./law { BadAddress, Id, Law, Reference, Target }
+import ./xml { Element }
 
 // A reference as the file marks it. One with `up_to` is to a range of provisions.
 pub data ReferenceMark {
@@ -83,4 +84,12 @@ fn locate(law: Law, href: Str) -> Id {
 fn e_id_in(href: Str) -> Str {
   if href.is_blank() { fail BadAddress.missing }
   href.trim().strip_prefix("#") else fail BadAddress.outside
+}
+
+// An attachment or a component has metadata of its own, which isn't the main document's.
+pub fn own_addresses(root: Element) -> List<Text>? {
+  document = try root.first_child(name => name != "components")
+  meta = try document.first_child(name => name == "meta")
+  identification = try meta.first_child(name => name == "identification")
+  ["FRBRthis", "FRBRuri"].flat_map(name => identification.values_inside(name, "value"))
 }
