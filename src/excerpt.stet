@@ -113,7 +113,7 @@ fn top_of(law: Law, packet: Packet, id: Id) -> Id? {
 // excerpts inside it.
 fn is_signpost(law: Law, packet: Packet, id: Id) -> Bool {
   law.own_text(id, :prose) is none
-    and not packet.introducers.has(id)
+    and not packet.quotes_introduction_inside(id)
     and (is_grouping(law.provisions[id].kind) or law.own_text(id, :number) is none)
 }
 

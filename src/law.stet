@@ -24,9 +24,10 @@ pub data Provision {
   has_repealed_heading: Bool = false,  // Some of the words in `heading` are repealed.
   has_repealed_term: Bool = false,     // No <def> of `term` there is in force.
   children: List<Id> = [],
-  frame: List<Id> = [],      // the children that stand in its intro, its wrapUp or the like
-  lead_in: Id? = none,       // an unnumbered provision before it that introduces it
-  continues_in: Id? = none,  // For a list that begins a definition, this holds all of that.
+  // introductions.stet explains these two.
+  marked_introductions: List<Id> = [],  // its children in its intro, its wrapUp or the like
+  unnumbered_introduction: Id? = none,  // the provision before it that introduces it
+  continues_in: Id? = none,             // For a list that begins a definition, this has it all.
   // Its own words, as positions in Law.passages: its number, its heading, and any text that isn't
   // in one of its children, such as the words that introduce or close a list.
   passages: List<Size> = [],
@@ -159,18 +160,18 @@ pub fn Law.path_to(self, id: Id) -> List<Id> {
 }
 
 // Whether it stands in its parent's intro, wrapUp or the like.
-pub fn Law.is_framed(self, id: Id) -> Bool {
-  @provisions[id].parent is some(parent) and @provisions[parent].frame.has(id)
+pub fn Law.is_marked_introduction(self, id: Id) -> Bool {
+  @provisions[id].parent is some(parent) and @provisions[parent].marked_introductions.has(id)
 }
 
 // The provisions beside this one that introduce or complete the list that it's in.
 pub fn Law.introductions_to(self, id: Id) -> List<Id> {
   var found = List<Id>()
-  if @provisions[id].parent is some(parent) and not @is_framed(id) {
-    found = @provisions[parent].frame
+  if @provisions[id].parent is some(parent) and not @is_marked_introduction(id) {
+    found = @provisions[parent].marked_introductions
   }
 
-  if @provisions[id].lead_in is some(lead_in) { found.push(lead_in) }
+  if @provisions[id].unnumbered_introduction is some(introduction) { found.push(introduction) }
   found
 }
 

@@ -1,11 +1,11 @@
 // Reads a Law from Akoma Ntoso. The modules in markup/ walk the XML, and this one links up what
 // they found.
 import ./citation
+import ./continued_definitions
 import ./extent
 import ./glossary
+import ./introductions
 import ./law { Law, Reference }
-import ./lead_ins
-import ./list_definitions
 import ./markup/marks { Marks }
 import ./markup/walk
 import ./prose { Paragraph }
@@ -56,8 +56,11 @@ fn link_references(edit law: Law, root: Element, marks: [ReferenceMark], paragra
 // Each of these needs the one before it. A definition may begin in an unnumbered introduction, and
 // the provision that's found to hold it may then be cited by its term.
 fn settle_structure(edit law: Law, edit marks: Marks) {
-  for id, lead_in in lead_ins.find(law) { law.provisions[id].lead_in = lead_in }
-  list_definitions.widen(edit law, edit marks.definitions)
+  for id, introduction in introductions.find_unnumbered(law) {
+    law.provisions[id].unnumbered_introduction = introduction
+  }
+
+  continued_definitions.widen(edit law, edit marks.definitions)
   law.namesakes = citation.namesakes_in(law)
 }
 

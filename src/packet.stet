@@ -12,14 +12,16 @@ pub type Packet {
   pub readonly depth: Size,
   pub readonly portions: Set<Portion>,
   pub readonly passages: List<Size>,  // positions in Law.passages
-  // the provisions with a child that's quoted to introduce or complete another
-  pub readonly introducers: Set<Id>,
+  introduction_parents: Set<Id>,
 }
   // Nothing is quoted twice, and the law's order is kept.
   claim every i in 1..@passages.size { @passages[i - 1] < @passages[i] }
 
 pub fn Packet.quotes(self, id: Id) -> Bool { @portions.has(:own_words(id)) }
 pub fn Packet.quotes_all_of(self, id: Id) -> Bool { @portions.has(:whole(id)) }
+
+// Whether one of the provision's children is quoted as the introduction to another.
+pub fn Packet.quotes_introduction_inside(self, id: Id) -> Bool { @introduction_parents.has(id) }
 
 // The provisions whose own words are quoted, in the law's order.
 pub fn Packet.provisions(self) -> List<Id> {
@@ -68,17 +70,18 @@ pub fn assemble(law: Law, requested: Id, depth: Size) -> Packet {
 
   portions = gather(law, requested, depth)
   passages = passages_in(law, portions)
-  Packet { requested, depth, portions, passages, introducers: introducers_in(law, portions) }
+  introduction_parents = introduction_parents_in(law, portions)
+  Packet { requested, depth, portions, passages, introduction_parents }
 }
 
-fn introducers_in(law: Law, portions: Set<Portion>) -> Set<Id> {
-  var introducers = Set<Id>()
+fn introduction_parents_in(law: Law, portions: Set<Portion>) -> Set<Id> {
+  var parents = Set<Id>()
   for portion in portions {
     :own_words(id) = portion else continue
-    introducers.extend(law.introductions_to(id).filter_map(other => law.provisions[other].parent))
+    parents.extend(law.introductions_to(id).filter_map(other => law.provisions[other].parent))
   }
 
-  introducers
+  parents
 }
 
 fn gather(law: Law, requested: Id, depth: Size) -> Set<Portion> {
@@ -221,11 +224,11 @@ spec fn needs(law: Law, portion: Portion, other: Portion) -> Bool {
 
 spec fn is_introduced_by(law: Law, id: Id, other: Id) -> Bool {
   item = law.provisions.get(id) else return false
-  if item.lead_in == other { return true }
+  if item.unnumbered_introduction == other { return true }
   item.parent is some(parent)
     and law.provisions.get(parent) is some(list)
-    and list.frame.has(other)
-    and not list.frame.has(id)
+    and list.marked_introductions.has(other)
+    and not list.marked_introductions.has(id)
 }
 
 spec fn relies_on(law: Law, id: Id, defining: Id) -> Bool {

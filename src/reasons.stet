@@ -52,7 +52,7 @@ pub fn explain(law: Law, packet: Packet) -> Map<Id, List<Text>> {
       if worded_referrers.get(id) is some(places) {
         reasons.push("it seems to be referred to in {cite_all(law, places)}.")
       }
-    } else if law.own_text(id, :prose) is not none or packet.introducers.has(id) {
+    } else if law.own_text(id, :prose) is not none or packet.quotes_introduction_inside(id) {
       reasons.push("its words introduce or complete what is quoted from it.")
     }
 

@@ -65,7 +65,7 @@ pub fn may_be_entry(name: Str) -> Bool {
 }
 
 // Whether it holds the words that introduce or complete a list.
-pub fn is_frame(name: Str) -> Bool {
+pub fn marks_introduction(name: Str) -> Bool {
   name is "intro" | "listIntroduction" | "wrapUp" | "listWrapUp" | "wrap" | "listWrap"
 }
 
@@ -75,7 +75,7 @@ pub fn treatment_of(name: Str) -> Treatment {
     "num" => :number
     "heading" | "subheading" | "caption" => :heading
     "p" | "block" | "content" => :block
-    _ if is_frame(name) => :block
+    _ if marks_introduction(name) => :block
     "tr" => :row
     "td" | "th" => :cell
     "br" | "eol" | "eop" => :space

@@ -1,10 +1,9 @@
 // Reads a definition's scope from words such as "In this Part".
-import ./definition_list
 import ./glossary { DefinitionMark }
 import ./kinds { Enclosure, enclosure_at }
 import ./law { Id, Law }
 import ./prose { Paragraph }
-import ./punctuation { without_quotes }
+import ./punctuation { ends_in_dash_or_colon, without_quotes }
 import ./tokens { Token, begins_with, tokens_of }
 
 // "In this KIND" or "for the purposes of this KIND".
@@ -18,13 +17,13 @@ type Phrase {
 // For each definition, the provision that its wording makes it for, whether or not it has a mark.
 pub fn find(law: Law, paragraphs: [Paragraph], marks: [DefinitionMark]) -> List<Id?> {
   var scopes: List<Id?> = marks.map(_ => none)
-  var introductions = Map<Id, List<Phrase>>()  // those so far in each provision's own words
+  var by_provision = Map<Id, List<Phrase>>()  // those so far in each provision's own words
   for at, paragraph in paragraphs {
     phrases = phrases_in(paragraph.in_force, at)
     for def in paragraph.defs {
       mark = def.mark else continue
       phrase = phrases.last_where(each => each.end <= def.offset)
-        else introduction_of(law, paragraph, paragraphs, introductions)
+        else nearest_phrase(law, paragraph, paragraphs, by_provision)
         else continue
       source = paragraphs[phrase.paragraph]
       if not phrase.runs_on or begins_with_term(source.in_force[phrase.end..], marks[mark].words) {
@@ -33,7 +32,7 @@ pub fn find(law: Law, paragraphs: [Paragraph], marks: [DefinitionMark]) -> List<
     }
 
     if not phrases.is_empty() {
-      introductions.get_or_insert(paragraph.owner, []).append(phrases)
+      by_provision.get_or_insert(paragraph.owner, []).append(phrases)
     }
   }
 
@@ -41,14 +40,14 @@ pub fn find(law: Law, paragraphs: [Paragraph], marks: [DefinitionMark]) -> List<
 }
 
 // The nearest phrase in the words that introduce a paragraph.
-fn introduction_of(
+fn nearest_phrase(
   law: Law,
   paragraph: Paragraph,
   all: [Paragraph],
-  introductions: Map<Id, List<Phrase>>,
+  by_provision: Map<Id, List<Phrase>>,
 ) -> Phrase? {
   for id in reverse law.path_to(paragraph.owner) {
-    phrases = introductions.get(id) else continue
+    phrases = by_provision.get(id) else continue
     if phrases.last_where(phrase => introduces(all, phrase.paragraph, paragraph)) is some(phrase) {
       return phrase
     }
@@ -63,7 +62,7 @@ fn introduces(all: [Paragraph], at: Size, later: Paragraph) -> Bool {
   if earlier.row is not none and earlier.row != later.row { return false }
   earlier.owner != later.owner
     or earlier.defs.is_empty()
-    or (definition_list.leads_on(earlier.in_force) and not all[at + 1].defs.is_empty())
+    or (ends_in_dash_or_colon(earlier.in_force) and not all[at + 1].defs.is_empty())
 }
 
 const openings: List<List<Text>> = [

@@ -1,7 +1,9 @@
 // What the elements around a node say about it.
 import ../law { Id, Repeal, Role }
 import ../repeals { is_law_removed, is_removed }
-import ../vocabulary { address_attribute, is_frame, is_own_text, scope_mark, span_of, treatment_of }
+import ../vocabulary {
+  address_attribute, is_own_text, marks_introduction, scope_mark, span_of, treatment_of,
+}
 import ../xml { Element }
 
 pub data Context {
@@ -17,8 +19,8 @@ pub data Context {
 // How the words are set out in their provision.
 pub data Layout {
   flow: Flow = :blocks,
-  is_in_sentence: Bool = false,  // They're in one of its <p>s, numbers or headings.
-  is_in_frame: Bool = false,     // They're in its intro, its wrapUp or the like.
+  is_in_sentence: Bool = false,      // They're in one of its <p>s, numbers or headings.
+  is_in_introduction: Bool = false,  // They're in its intro, its wrapUp or the like.
 }
 
 pub type Flow =
@@ -68,7 +70,7 @@ pub fn Context.is_repealed_by(self, element: Element) -> Bool {
 }
 
 pub fn Context.owned_by(self, owner: Id) -> Context {
-  Context { ..self, owner, layout: Layout { ..@layout, is_in_frame: false } }
+  Context { ..self, owner, layout: Layout { ..@layout, is_in_introduction: false } }
 }
 
 pub fn Context.is_inline(self) -> Bool { @layout.flow == :inline }
@@ -93,7 +95,7 @@ fn Layout.inside(self, element: Element) -> Layout {
       :number | :heading => true
       else => @is_in_sentence or element.name == "p"
     },
-    is_in_frame: @is_in_frame or is_frame(element.name),
+    is_in_introduction: @is_in_introduction or marks_introduction(element.name),
   }
 }
 

@@ -22,7 +22,7 @@ pub fn Outline.into_law(take self) -> Law {
 pub fn Outline.open_provision(edit self, kind: Str, e_id: Str?, outer: Context) -> Id {
   id = @law.provisions.size
   @law.provisions[outer.owner].children.push(id)
-  if outer.layout.is_in_frame { @law.provisions[outer.owner].frame.push(id) }
+  if outer.layout.is_in_introduction { @law.provisions[outer.owner].marked_introductions.push(id) }
 
   span = Span { first: id, end: id + 1 }
   is_own_text = outer.source.is_own_text
@@ -35,7 +35,7 @@ pub fn Outline.close_provision(edit self, id: Id) {
 }
 
 pub fn Outline.has_begun_items(self, id: Id) -> Bool {
-  @law.provisions[id].children.size > @law.provisions[id].frame.size
+  @law.provisions[id].children.size > @law.provisions[id].marked_introductions.size
 }
 
 pub fn Outline.add_passage(edit self, take passage: Passage) {

@@ -1,7 +1,7 @@
 // Walks a law's XML once, in order, and hands each thing in it to the module that records it.
 import unicode
 import ../asides { Aside }
-import ../definition_list
+import ../interpretation
 import ../law { Id, Law, Role }
 import ../prose { Prose }
 import ../repeals { is_removed }
@@ -183,7 +183,7 @@ fn Reader.read_meaning(edit self, element: Element, context: Context) {
 
 fn Reader.read_children(edit self, element: Element, context: Context) {
   if context.is_inline() { return @read_nodes(element.content, context) }
-  for run in definition_list.runs_in(element) {
+  for run in interpretation.runs_in(element) {
     if run.is_definition {
       @read_definition(run.nodes, context)
     } else {

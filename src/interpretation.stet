@@ -3,6 +3,7 @@
 // so they're divided only if it's plain where every paragraph belongs.
 import unicode
 import ./plain_text
+import ./punctuation { ends_in_dash_or_colon }
 import ./vocabulary { is_block_list_or_table, is_own_text, may_be_in_run, treatment_of }
 import ./xml { Element, Node }
 
@@ -18,7 +19,7 @@ type Purpose = introduces | defines | continues | unclear
 pub fn runs_in(element: Element) -> List<Run> {
   nodes = element.content[..]
   undivided: List<Run> = [Run { nodes, is_definition: false }]
-  if not is_definition_list(element) { return undivided }
+  if not has_run_of_definitions(element) { return undivided }
 
   blocks = blocks_in(nodes)
   var runs = List<Run>(), start = 0, is_definition = false
@@ -41,7 +42,7 @@ pub fn runs_in(element: Element) -> List<Run> {
 }
 
 // Introductory and closing words are never divided, since every item needs all of them.
-fn is_definition_list(element: Element) -> Bool {
+fn has_run_of_definitions(element: Element) -> Bool {
   (element.name == "content" or treatment_of(element.name) is :provision)
     and element.content.count(node => node is :element(child) and has_own_def(child)) > 1
     and not element.content.any(node => node is :element(child) and not may_be_in_run(child.name))
@@ -61,7 +62,7 @@ fn blocks_in(nodes: [Node]) -> List<Block> {
 fn purpose_of(blocks: [Block], index: Size) -> Purpose {
   block = blocks[index]
   is_before_def = blocks.get(index + 1) is some(next) and has_own_def(next.element)
-  if block.element.name == "p" and leads_on(block.words) and is_before_def {
+  if block.element.name == "p" and ends_in_dash_or_colon(block.words) and is_before_def {
     // "In this Part—" starts afresh, but "where—" is in the middle of a definition.
     return if block.starts_sentence() { :introduces } else { :unclear }
   }
@@ -92,13 +93,9 @@ fn Block.starts_with_term(self) -> Bool {
   unicode.words(before).count(word => word.chars.any(unicode.is_letter)) <= 1
 }
 
-pub fn leads_on(words: Str) -> Bool {
-  [":", "：", "—", "―", "–", "-"].any(mark => unicode.trim(words).ends_with(mark))
-}
-
 fn Block.ends_clause(self) -> Bool {
   (_, ending) = unicode.split_suffix_where(@words, unicode.is_punctuation_or_symbol)
-  not leads_on(@words) and ending.chars.any(char => char is '.' | ';' | '。' | '；')
+  not ends_in_dash_or_colon(@words) and ending.chars.any(char => char is '.' | ';' | '。' | '；')
 }
 
 // A <def> in one of a list's items doesn't count.

@@ -7,14 +7,14 @@ import ./vocabulary { is_list }
 
 // Gives each such definition to the provision that holds all of it.
 pub fn widen(edit law: Law, edit marks: List<DefinitionMark>) {
-  lead_ins = Set.of(law.provisions.filter_map(provision => provision.lead_in))
+  introductions = Set.of(law.provisions.filter_map(provision => provision.unnumbered_introduction))
   for edit mark in marks {
     start = mark.owner
-    if lead_ins.has(start) {
+    if introductions.has(start) {
       mark.owner = holder_of(law, start)
     } else if mark.is_before_items and is_bare_list(law, start) {
       mark.owner = holder_of(law, start)
-      if not law.is_framed(start) { law.provisions[start].continues_in = mark.owner }
+      if not law.is_marked_introduction(start) { law.provisions[start].continues_in = mark.owner }
     }
 
     if takes_term(law, mark.owner, start) {
@@ -26,7 +26,10 @@ pub fn widen(edit law: Law, edit marks: List<DefinitionMark>) {
 
 fn holder_of(law: Law, start: Id) -> Id {
   parent = law.provisions[start].parent else return start
-  if is_bare_list(law, parent) and law.is_framed(start) { return holder_of(law, parent) }
+  if is_bare_list(law, parent) and law.is_marked_introduction(start) {
+    return holder_of(law, parent)
+  }
+
   if is_only_introduced_by(law, start, parent) { start } else { parent }
 }
 
