@@ -20,7 +20,7 @@ fn joined(law: Law, steps: [(Id, Text)]) -> Text {
   for (step, label) in steps {
     if citation.is_empty() {
       citation = label
-    } else if number_of(law, step) is some(number) and number.starts_with("(") {
+    } else if law.cited_number(step) is some(number) and number.starts_with("(") {
       citation.add(number)
     } else {
       citation.add(", {label}")
@@ -105,7 +105,7 @@ fn has_label(law: Law, id: Id) -> Bool { label_of(law, id) is not none }
 
 pub fn label_of(law: Law, id: Id) -> Text? {
   kind = law.provisions[id].kind
-  if number_of(law, id) is some(written) {
+  if law.cited_number(id) is some(written) {
     number = written.trim_suffix(".")
     return if names_its_kind(number) { number } else { "{kind} {number}" }
   }
@@ -133,12 +133,7 @@ fn cited_term(law: Law, id: Id) -> Str? {
 }
 
 pub fn is_entry(law: Law, id: Id) -> Bool {
-  may_be_entry(law.provisions[id].kind) and number_of(law, id) is none
-}
-
-// A repealed provision's whole number may be deleted, and then it's cited as it's quoted.
-fn number_of(law: Law, id: Id) -> Str? {
-  if law.provisions[id].number is some(number) { number } else { law.own_text(id, :number) }
+  may_be_entry(law.provisions[id].kind) and law.cited_number(id) is none
 }
 
 // The provisions that a reader could mean by an eId or a citation. The citation may have its
@@ -191,7 +186,8 @@ fn fitting(law: Law, ids: [Id], wanted: Str, steps_for: fn(Id) -> List<(Id, Text
 fn steps_as_numbered(law: Law, id: Id) -> List<(Id, Text)> {
   var steps = steps_of(law, id)
   for edit step in steps {
-    if number_of(law, step.0) is some(number) and unicode.words(number.trim_suffix(".")).size > 1 {
+    if law.cited_number(step.0) is some(number)
+        and unicode.words(number.trim_suffix(".")).size > 1 {
       step.1 = number.trim_suffix(".")
     }
   }
@@ -215,7 +211,7 @@ fn keys_of(citation: Str) -> List<Text> {
 fn describe(law: Law, id: Id) -> Text {
   citation = cite(law, id)
   heading = law.own_text(id, :heading) else return citation
-  if law.own_text(id, :number) is none { citation } else { "{citation}: {heading}" }
+  if not law.is_numbered(id) { citation } else { "{citation}: {heading}" }
 }
 
 // Whether the heading or the term that describes it has repealed words.
@@ -228,7 +224,7 @@ fn has_repealed_name(law: Law, id: Id) -> Bool {
 // Whether its citation has a repealed term or heading, as one does where a step has no number.
 pub fn cites_repealed_words(law: Law, id: Id) -> Bool {
   steps_of(law, id)
-    .any(((step, _)) => number_of(law, step) is none and has_repealed_name(law, step))
+    .any(((step, _)) => law.cited_number(step) is none and has_repealed_name(law, step))
 }
 
 pub const repeal_flag = " (has repealed words)"

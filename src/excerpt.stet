@@ -114,7 +114,7 @@ fn top_of(law: Law, packet: Packet, id: Id) -> Id? {
 fn is_signpost(law: Law, packet: Packet, id: Id) -> Bool {
   law.own_text(id, :prose) is none
     and not packet.quotes_introduction_inside(id)
-    and (is_grouping(law.provisions[id].kind) or law.own_text(id, :number) is none)
+    and (is_grouping(law.provisions[id].kind) or not law.is_numbered(id))
 }
 
 // The words of the signposts above the excerpt, outermost first.
@@ -246,7 +246,7 @@ fn Excerpt.padded_number(self, law: Law, at: Size) -> Text {
 
 fn Excerpt.text_column(self, law: Law, at: Size) -> Size {
   indent_width * law.path_to(law.passages[at].owner).count(id => {
-    is_indented = law.own_text(id, :number) is not none or is_block_item(law.provisions[id].kind)
+    is_indented = law.is_numbered(id) or is_block_item(law.provisions[id].kind)
     id >= @top and is_indented
   })
 }

@@ -141,13 +141,21 @@ pub spec fn Law.lists_everything(self) -> Bool {
     }
 }
 
-// The provision's first passage with this role, such as its number.
+// The provision's first passage with this role, as it's quoted.
 pub fn Law.own_text(self, id: Id, role: Role) -> Str? {
   at = try @provisions[id].passages.first_where(each => @passages[each].role == role)
   @passages[at].text
 }
 
+// Whether a number is quoted for it, which is what counts for layout and structure. Its `number`
+// is what the law's wording can cite it by. Nearly always it has both or neither, but
+// <num><del>3</del></num> is only quoted, and <num showAs="3"/> is only its `number`.
 pub fn Law.is_numbered(self, id: Id) -> Bool { @own_text(id, :number) is not none }
+
+// The number in the citation that we give it: its `number`, or else the one that's quoted.
+pub fn Law.cited_number(self, id: Id) -> Str? {
+  if @provisions[id].number is some(number) { number } else { @own_text(id, :number) }
+}
 
 // The provisions around this one, outermost first, and then the provision itself.
 pub fn Law.path_to(self, id: Id) -> List<Id> {

@@ -26,9 +26,7 @@ pub fn Index.new(law: Law) -> Index {
     own_kinds = kinds_of(law, id)
     is_schedule = own_kinds.has(:schedule)
     index.zones.push(if is_schedule { id } else { index.zones[parent] })
-    levels.push(
-      if is_schedule or law.own_text(id, :number) is not none { id } else { levels[parent] }
-    )
+    levels.push(if is_schedule or law.is_numbered(id) { id } else { levels[parent] })
     if not provision.is_own_text or not is_own_text(provision.kind) { continue }
 
     label = label_of(law, id, own_kinds) else continue
