@@ -1,3 +1,5 @@
+import ./contents
+import ./lookup
 import ./samples { define, id_of, law_of, section }
 
 const body = """
@@ -42,13 +44,13 @@ test "a provision is found by its eId or its citation" {
     ("schedule 1, paragraph 1", "para"),
   )
   law = law_of(body)
-  expect find(law, name) == law.with_e_id(e_id)
+  expect lookup.find(law, name) == law.with_e_id(e_id)
 }
 
 test "a name may fit no provision, or several" {
   law = law_of(section(1, "") + section(1, ""))
-  expect find(law, each("", "3", "section")).is_empty()
-  expect find(law, each("s1", "1")).size == 2
+  expect lookup.find(law, each("", "3", "section")).is_empty()
+  expect lookup.find(law, each("s1", "1")).size == 2
 }
 
 test "a definition with no number is cited by its term" {
@@ -59,7 +61,7 @@ test "a definition with no number is cited by its term" {
 
 test "a note on a number doesn't change the citation" {
   law = law_of("<section eId='s'><num>3<noteRef href='#n1'/></num></section>")
-  expect find(law, "3") == law.with_e_id("s")
+  expect lookup.find(law, "3") == law.with_e_id("s")
 }
 
 test "notes and deletions in numbers and headings change no citation" {
@@ -80,7 +82,7 @@ fn citations(provisions: Str) -> List<Text> {
 }
 
 test "a provision whose number is deleted is still listed" {
-  expect contents(law_of("<section><num><del>3</del></num></section>")) == ["[deleted: 3]"]
+  expect contents.lines(law_of("<section><num><del>3</del></num></section>")) == ["[deleted: 3]"]
 }
 
 test "a bare number finds a section's subdivision, and nothing in a Schedule" {
@@ -88,7 +90,7 @@ test "a bare number finds a section's subdivision, and nothing in a Schedule" {
     section(1, "<subdivision eId='a'><num>(a)</num></subdivision>")
       + "<attachment><heading>Schedule 1</heading><point><num>(a)</num></point></attachment>"
   )
-  expect find(law, "1(a)") == law.with_e_id("a")
+  expect lookup.find(law, "1(a)") == law.with_e_id("a")
 }
 
 test "a citation's first word may be left out unless it names a Part or a Schedule" {
@@ -100,7 +102,7 @@ test "a citation's first word may be left out unless it names a Part or a Schedu
     "<{outer} eId='1st'><num>{number}</num><{inner} eId='2nd'><num>(a)</num></{inner}></{outer}>"
   )
   (name, e_id) = each(("1", "1st"), ("1.", "1st"), ("1(a)", "2nd"))
-  expect find(law, name) == if is_optional { law.with_e_id(e_id) } else { [] }
+  expect lookup.find(law, name) == if is_optional { law.with_e_id(e_id) } else { [] }
 }
 
 type Grouping = Int where 0 <= it <= 2  // A Part's or a Chapter's number, or 0 to be in none.
@@ -181,7 +183,7 @@ test "a citation names its groupings just where it's shared, and each name finds
         fits = all.filter(other => [other.bare, other.short, other.long].has(name))
       }
 
-      expect find(law, name) == fits.map(other => other.id)
+      expect lookup.find(law, name) == fits.map(other => other.id)
     }
   }
 }
@@ -192,7 +194,7 @@ test "citations are shared if they differ only in case or spacing" {
     grouped("part", 1, "<section eId='s'><num>{first}</num></section>")
       + grouped("part", 2, "<section><num>{second}</num></section>")
   )
-  expect find(law, cite(law, id_of(law, "s"))) == law.with_e_id("s")
+  expect lookup.find(law, cite(law, id_of(law, "s"))) == law.with_e_id("s")
 }
 
 test "a number that begins with a digit and has no § is cited with its kind" {
@@ -204,7 +206,7 @@ test "a number that begins with a digit and has no § is cited with its kind" {
   law = law_of("<{kind} eId='it'><num>{number}</num></{kind}>")
   cited = if is_digit and not rest.contains("§") { "{kind} {number}" } else { number }
   expect cite(law, id_of(law, "it")) == cited
-  expect find(law, each(cited, number)) == law.with_e_id("it")
+  expect lookup.find(law, each(cited, number)) == law.with_e_id("it")
 }
 
 test "a number of several words can be asked for with or without its kind, at any level" {
@@ -232,5 +234,5 @@ test "a number of several words can be asked for with or without its kind, at an
     ("5 bis", "bare"),
     ("rule 5 bis", "named"),
   )
-  expect find(law, name) == law.with_e_id(e_id)
+  expect lookup.find(law, name) == law.with_e_id(e_id)
 }

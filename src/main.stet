@@ -4,9 +4,11 @@
 import cli
 import io
 import ./citation
+import ./contents
 import ./element_tree { NotXml }
 import ./glossary { BadScope }
 import ./law { Id, Law }
+import ./lookup
 import ./markup { NotAkomaNtoso }
 import ./packet
 import ./report
@@ -39,7 +41,7 @@ fn read_law(path: Path?, is_wording_read: Bool) -> Law {
 }
 
 fn find_provision(law: Law, name: Str) -> Id {
-  found = citation.find(law, name)
+  found = lookup.find(law, name)
   match found {
     [id] => id
     [] => fail Failure.unknown_provision(
@@ -85,7 +87,7 @@ fn run(options: Options) {
   lines = if options.provision is some(name) {
     report.lines(law, packet.assemble(law, find_provision(law, name), options.depth))
   } else {
-    citation.contents(law)
+    contents.lines(law)
   }
 
   print_lines(lines) catch e { fail Failure.write_failed("the output is incomplete: {e}") }

@@ -1,4 +1,5 @@
-import ./citation
+import ./contents
+import ./lookup
 import ./markup
 import ./reasons
 import ./samples { act, define, law_of, packet_of, prose, report_on, section, see }
@@ -96,7 +97,7 @@ test "the list of provisions flags each repealed heading or term that it shows" 
     ("<item><p %><def>key</def> is this</p></item>", "definition of “key”"),
   )
   (mark, flag) = each(("", ""), ("status='removed'", " (has repealed words)"))
-  expect citation.contents(law_of(body.replace("%", mark))) == [line + flag]
+  expect contents.lines(law_of(body.replace("%", mark))) == [line + flag]
 }
 
 test "the list of provisions labels a partly repealed heading, and gives the number in force" {
@@ -112,7 +113,7 @@ test "the list of provisions labels a partly repealed heading, and gives the num
     ("<num>Rule <b %>3</b></num>", "Rule 3"),
   )
   body = "<rule>{inside.replace("%", "status='removed'")}</rule>"
-  expect citation.contents(law_of(body)) == [line]
+  expect contents.lines(law_of(body)) == [line]
 }
 
 test "a repealed <def> changes nothing for the law that's in force" {
@@ -134,7 +135,7 @@ test "a repealed definition in a run stays apart from the others, and keeps its 
     .contains("> 2 day is something > [...] Why it")
   expect report_on(section(1, prose(see(2))) + run, depth: 1)
     .contains("rent is money Marked as repealed - part of section 2. Why it")
-  expect citation.find(law_of(run), "section 2, definition of “rent”").size == 1
+  expect lookup.find(law_of(run), "section 2, definition of “rent”").size == 1
 }
 
 test "a repealed picture is flagged" {
@@ -146,7 +147,7 @@ test "a partly repealed term is defined and cited by its words in force" {
   run = section(2, define("dwelling<span status='removed'> house</span>") + define("pet"))
   expect report_on(section(1, prose("a dwelling")) + run, depth: 1)
     .contains("- section 2, definition of “dwelling”: it defines “dwelling” for")
-  expect citation.contents(law_of(run))[1] == "  section 2, definition of “dwelling”"
+  expect contents.lines(law_of(run))[1] == "  section 2, definition of “dwelling”"
 }
 
 // Pieces of a sentence, which make other terms and citations if they're run together.

@@ -1,11 +1,12 @@
 // Writes a packet out. The law's own words are on the lines that begin with ">".
-import ./citation { cite, cite_all, cite_exactly, cite_repeal }
+import ./citation { cite, cite_all, cite_exactly }
 import ./excerpt { Excerpt }
 import ./law { Id, Law, Use }
 import ./left_out
 import ./other_references
 import ./packet { Packet }
 import ./reasons
+import ./repeal_flags { cite_repeal, cites_repealed_words, repeal_flag }
 import ./wrapping { words_in, wrap }
 
 // The words that a reader takes for the law's.
@@ -141,7 +142,7 @@ fn references_from_elsewhere(law: Law, packet: Packet) -> List<Text> {
     location = locations.get_or_insert_by(id, () => location_of(law, id))
     deleted = if reference.is_deleted { " (in deleted words)" } else { "" }
     is_flagged = reference.has_repealed_words or location.has_repealed_words
-    flag = if is_flagged { citation.repeal_flag } else { "" }
+    flag = if is_flagged { repeal_flag } else { "" }
     source = if reference.is_worded { " (read from its wording)" } else { "" }
     entries.push("“{reference.words}”, in {location.text}{deleted}{flag}{source}.")
   }
@@ -157,8 +158,7 @@ fn location_of(law: Law, id: Id) -> Location {
   under = (headed?.heading).map(heading => ", under “{heading}”") else ""
   Location {
     text: cite(law, id) + under,
-    has_repealed_words: citation.cites_repealed_words(law, id)
-      or headed?.has_repealed_heading == true,
+    has_repealed_words: cites_repealed_words(law, id) or headed?.has_repealed_heading == true,
   }
 }
 

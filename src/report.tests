@@ -1,4 +1,6 @@
+import ./contents
 import ./glossary { BadScope }
+import ./lookup
 import ./model { Expected, Model, Quotation, Referrer, Removals, Sketch }
 import ./samples { define, id_of, law_of, on_one_line, packet_of, prose, report_on, section, see }
 
@@ -257,7 +259,7 @@ test "a scope of one item isn't passed off as its whole section" {
 test "what's quoted for another law isn't passed off as this one's" {
   inserted = "<subsection><num>(3)</num><p><shortTitle>Other Act</shortTitle></p></subsection>"
   law = law_of(section(1, prose("Add <quotedStructure>{inserted}</quotedStructure>")))
-  expect (law.title, citation.find(law, "1(3)").size) == (none, 0)
+  expect (law.title, lookup.find(law, "1(3)").size) == (none, 0)
 }
 
 test "the name that a packet gives a provision or a scope is no other provision's" {
@@ -275,7 +277,7 @@ test "the name that a packet gives a provision or a scope is no other provision'
   report = on_one_line(packet_of(law, "it").lines())
   (before, after) = each(("packet for ", " References"), ("“day” for ", ". The term"))
   name = report.split_text(before).list()[1].cut_text(after).0
-  expect citation.find(law, name).filter(other => other != id) == []
+  expect lookup.find(law, name).filter(other => other != id) == []
 }
 
 test "a law's title never comes from a note, a deletion or a quotation" {
@@ -326,7 +328,7 @@ test "however elements are nested, each word is quoted once and in order" (steps
   report = packet_of(law).lines()
   printed = report.filter_map(line => line.strip_prefix(">")).join("")
   expect printed.split('@').list()[1..].map(rest => copy rest.cut('=').0) == expected
-  expect citation.find(law, "section 1").has(id_of(law, "s1"))
+  expect lookup.find(law, "section 1").has(id_of(law, "s1"))
 }
 
 test "whatever is in a list's opening or closing words is in its item's excerpt, for one reason" {
@@ -371,7 +373,7 @@ test "a definition that begins in a list is cited as the provision that holds al
   )
   expect report_on(section(1, prose("dwelling")) + section(2, inside))
     .contains("- {cited}: it defines “dwelling”")
-  expect citation.contents(law_of(section(2, inside.replace("eId='list'", ""))))[1..3]
+  expect contents.lines(law_of(section(2, inside.replace("eId='list'", ""))))[1..3]
     == ["  section 2, definition of “dwelling”", "    section 2, definition of “dwelling”(a)"]
 }
 
