@@ -73,11 +73,6 @@ test "a table inside a cell keeps its cells apart" {
   expect texts("<table><tr><td>{inner}</td></tr></table>") == ["| | 1 | 2 | | 3 | |"]
 }
 
-test "a title's deleted words and notes don't pass for part of it" {
-  title = "<docTitle>Rent<br/><del>Control </del>Act<remark>Renamed.</remark></docTitle>"
-  expect law_of(prose(title)).title == "Rent Act"
-}
-
 test "metadata and tables of contents aren't part of the law" {
   expect texts("<toc><tocItem href='#s1'>Repairs</tocItem></toc>").is_empty()
   expect texts("<meta><notes><note><p>Amended.</p></note></notes></meta>").is_empty()

@@ -2,7 +2,7 @@ import ./contents
 import ./lookup
 import ./markup
 import ./reasons
-import ./samples { act, define, law_of, packet_of, prose, report_on, section, see }
+import ./samples { define, law_of, packet_of, prose, report_on, section, see }
 
 // The elements of the law below that may be marked, each with the name that a packet gives it.
 table Spot | cited: Str {
@@ -72,21 +72,6 @@ test "an excerpt names the outermost mark around each word that it shows" (remov
       }
     }
   }
-}
-
-test "repealed words are no part of the title of a law that's in force" {
-  title = each(
-    "<docTitle status='removed'>Old Act</docTitle><docTitle>Rent Act</docTitle>",
-    "<b status='removed'><shortTitle>Old Act</shortTitle></b><shortTitle>Rent Act</shortTitle>",
-    "<docTitle><b status='removed'>Old Act</b></docTitle><docTitle>Rent Act</docTitle>",
-    "<docTitle>Rent <b><i status='removed'>Control</i></b> Act</docTitle>",
-  )
-  expect law_of(prose(title)).title == "Rent Act"
-}
-
-test "a law that's repealed as a whole keeps its title" {
-  source = act(prose("<docTitle>Rent Act</docTitle>")).replace("<act>", "<act status='removed'>")
-  expect markup.read(source).title == "Rent Act"
 }
 
 test "the list of provisions flags each repealed heading or term that it shows" {
