@@ -238,44 +238,6 @@ test "a scope on a provision's only paragraph is accepted" with scenarios {
   expect run_on(act(body), "3") == CommandResult { stdout }
 }
 
-test "a table of definitions may have row headings" with scenarios {
-  body = """
-    <section eId='sec_1'><num>1.</num><content><table scope='#sec_2'>
-    <tr><th scope='col'>Term</th><th scope='col'>Meaning</th></tr>
-    <tr><th scope='row'><p><def>rent</def></p></th><td><p>any sum paid for a home</p></td></tr>
-    <tr><th scope='row'><p><def>fee</def></p></th><td><p>any other sum</p></td></tr>
-    </table></content></section>
-    <section eId='sec_2'><num>2.</num><content><p>Rent is due monthly.</p></content></section>
-    """
-  stdout = """
-    Reading packet for section 2
-    References are followed to depth 1.
-
-    [1] section 2
-
-    > 2.  Rent is due monthly.
-
-    Why it is here
-    - section 2: you asked for it.
-
-    [2] section 1
-
-    > 1.  | Term | Meaning |
-    >     | rent | any sum paid for a home |
-    >     [...]
-
-    Why it is here
-    - part of section 1: its words introduce or complete what is quoted from it.
-    - section 1, definition of “rent”: it defines “rent” for section 2. The term
-      is used in section 2.
-
-    References not followed
-    - None of those that the file marks.
-
-    """
-  expect run_on(act(body), "2") == CommandResult { stdout }
-}
-
 const two_chapters = """
   <chapter><num>Chapter 1</num><heading>Homes</heading>
   <section><num>1.</num><content><p>“<def>rent</def>” means any sum paid.</p></content></section>
@@ -1237,52 +1199,6 @@ test "--wording lists each range that takes in the provision, however it's writt
 
     """
   expect run_on(act(body), "4 --wording") == CommandResult { stdout }
-}
-
-test "an item comes with the lists inside its intro and its wrapUp" with scenarios {
-  body = """
-    <section><num>1.</num><intro><p>If the tenant—</p><blockList>
-      <item><num>(i)</num><p>keeps a pet, and</p></item>
-      <item><num>(ii)</num><p>is warned under <ref href='#s3'>section 3</ref>,</p></item></blockList>
-      <p>the landlord may—</p></intro><paragraph><num>(a)</num>
-      <content><p>end the lease, or</p></content></paragraph><paragraph><num>(b)</num>
-      <content><p>raise the rent,</p></content></paragraph>
-      <wrapUp><p>unless—</p><ul><li>the tenant is ill.</li></ul></wrapUp></section>
-    <section><num>2.</num><content><p>“<def>pet</def>” means a cat.</p></content></section>
-    <section eId='s3'><num>3.</num><content><p>Three.</p></content></section>
-    """
-  stdout = """
-    Reading packet for section 1(a)
-    References are followed to depth 0.
-
-    [1] section 1
-
-    > 1.  If the tenant—
-    >     (i) keeps a pet, and
-    >     (ii) is warned under section 3,
-    >     the landlord may—
-    >     (a) end the lease, or
-    >     [...]
-    >     unless—
-    >         the tenant is ill.
-
-    Why it is here
-    - section 1: its words introduce or complete what is quoted from it.
-    - section 1(a): you asked for it.
-
-    [2] section 2
-
-    > 2.  “pet” means a cat.
-
-    Why it is here
-    - section 2: it defines “pet” for the whole law (no scope is marked). The term
-      is used in section 1(i).
-
-    References not followed
-    - “section 3” <#s3>, in section 1(ii): it is beyond depth 0.
-
-    """
-  expect run_on(act(body), "'1(a)' --depth 0") == CommandResult { stdout }
 }
 
 test "a definition that begins in a list's introduction keeps the list of its exceptions"

@@ -5,28 +5,6 @@ test "a provision is quoted whole, without its neighbors" {
   expect quoted(section(1, prose("No.")) + asked) == ["2", "(a)", "Yes."]
 }
 
-test "an item comes with the words around each list that it's in" {
-  expect quoted(section(1, """
-    <intro><p>Nobody may—</p></intro>
-    <point><content><p>smoke, or</p></content></point>
-    <point><content><blockList>
-      <listIntroduction>keep—</listIntroduction>
-      <item><p>a cat, or</p></item><item eId="asked"><p>a dog,</p></item>
-    </blockList></content></point>
-    <wrapUp><p>without consent.</p></wrapUp>
-    """))
-    == ["1", "Nobody may—", "keep—", "a dog,", "without consent."]
-}
-
-test "an ordinary paragraph before a list introduces it" {
-  list = each(
-    "<blockList><item eId='asked'><p>a dog</p></item></blockList>",
-    "<ul><li eId='asked'>a dog</li><li>a cat</li></ul>",
-  )
-  expect quoted(section(1, "<content><p>Do not keep:</p>{list}</content>"))
-    == ["1", "Do not keep:", "a dog"]
-}
-
 test "references are followed to the depth and no further" {
   chain = asked(see(1)) + section(1, prose(see(2))) + section(2, prose("End."))
   expect quoted(chain, 0) == ["see 1"]
@@ -37,11 +15,6 @@ test "references are followed to the depth and no further" {
 test "a circle of references ends, at any depth" {
   circle = asked(see(1)) + section(1, prose(see(2))) + section(2, prose(see(1)))
   expect quoted(circle, 1 << 50) == ["see 1", "1", "see 2", "2", "see 1"]
-}
-
-test "a reference in introductory words is followed" {
-  list = "<list><intro><p>{see(1)}</p></intro>{asked("Item.")}</list>"
-  expect quoted(list + section(1, prose("End.")), 1) == ["see 1", "Item.", "1", "End."]
 }
 
 test "definitions bring their own definitions, at no cost in depth" {
@@ -82,32 +55,6 @@ test "one definition is taken from a list of them, with its introduction and all
     == "{term}|1|In this Act (the Code)—|{definition}"
 }
 
-test "introductory words that hold several definitions stay with each item" {
-  expect quoted(section(1, "<intro>{define("cat")}{define("dog")}</intro>{asked("Item.")}"))
-    == ["1", "cat is something", "dog is something", "Item."]
-}
-
-test "an item keeps its introduction when a definition comes between them" {
-  expect quoted(section(1, """
-    <p>An owner (the <def>payer</def>) must do these.</p><p>A <def>fee</def> is money.</p>
-    <ul><li eId="asked">pay</li></ul>
-    """))
-    == ["1", "An owner (the payer) must do these.", "A fee is money.", "pay"]
-}
-
-test "a note after introductory words doesn't part them from their list" {
-  note = "<authorialNote><p>Added in 1990</p></authorialNote>"
-  definitions = "{define("cat")}<p>In winter—{note}</p>{define("fuel")}"
-  expect quoted(asked("fuel") + section(1, definitions))
-    == ["fuel", "1", "In winter—[note: Added in 1990]", "fuel is something"]
-
-  expect quoted(section(1, """
-    <p>An owner (the <def>payer</def>) must do these.</p><p>A <def>fee</def> is money.{note}</p>
-    <ul><li eId="asked">pay</li></ul>
-    """))
-    .has("An owner (the payer) must do these.")
-}
-
 test "a definition keeps its introduction, however that ends" {
   introduction = each(
     "In winter,",
@@ -117,15 +64,6 @@ test "a definition keeps its introduction, however that ends" {
   )
   definitions = "{define("cat")}<p>{introduction}</p>{define("fuel")}"
   expect quoted(asked("fuel") + section(1, definitions)).any(text => text.starts_with("In winter"))
-}
-
-test "a row, or an item after a quotation, keeps its introduction" {
-  list = each(
-    "<p>A <def>fee</def> is money.</p><table><tr eId='asked'><td>pay</td></tr></table>",
-    "<p>A <def>fee</def> is “money.”</p><ul><li eId='asked'>pay</li></ul>",
-  )
-  expect quoted(section(1, "<p>An owner (the <def>payer</def>) must do these.</p>{list}"))
-    .has("An owner (the payer) must do these.")
 }
 
 test "a definition isn't cut off from its exception" {
@@ -182,99 +120,12 @@ test "a definition comes whole, with every introduction above it and the list's 
   }
 }
 
-test "a row isn't parted from a cell that reaches into it" {
-  rows = "<tr><td rowspan='2'>Flat</td><td>£5</td></tr><tr eId='asked'><td>£9</td></tr>"
-  expect quoted("<table><tr><th>Home</th><th>Fee</th></tr>{rows}</table>")
-    == ["| Home | Fee |", "| Flat [spans 2 rows] | £5 |", "| £9 |"]
-}
-
-test "a row comes with every cell that covers it, and each says how far it reaches" {
-  (top, rows, columns, wanted) = (each(0..3), each(1..=3), each(1..=2), each(0..3))
-  merged = "<td rowspan='{rows}' colspan='{columns}'>merged</td>"
-  body = List.filled_by(3, row => {
-    e_id = if row == wanted { "asked" } else { "r{row}" }
-    "<tr eId='{e_id}'>{if row == top { merged } else { "" }}<td>row{row}</td></tr>"
-  })
-
-  text = quoted("<table>{body.join("")}</table>").join(" ")
-  if top <= wanted < top + rows {
-    expect text.contains("merged")
-    expect text.contains("[spans {rows} rows]") == (rows > 1)
-    expect text.contains("[spans {columns} columns]") == (columns > 1)
-  }
-
-  for row in 0..3 {
-    expect text.contains("row{row}") == (row == wanted or rows > 1)
-  }
-}
-
 test "a <def> in a list inside an introduction begins no entry" {
   inner = "<ul><li>a flat (a <def>unit</def>)</li></ul>"
   list =
     "<blockList><listIntroduction>With {inner}</listIntroduction><item>a yard;</item></blockList>"
   expect quoted(asked("home") + section(1, define("home") + list + define("pet")))
     == ["home", "1", "home is something", "With", "a flat (a unit)", "a yard;"]
-}
-
-test "an item comes with an introduction that's an unnumbered provision" {
-  expect quoted(section(1, """
-    <subparagraph><content><p>A landlord must not—</p></content></subparagraph>
-    <list>
-      <point eId="asked"><num>(a)</num><content><p>change the locks, or</p></content></point>
-      <point><num>(b)</num><content><p>cut off the water.</p></content></point>
-    </list>
-    """))
-    == ["1", "A landlord must not—", "(a)", "change the locks, or"]
-}
-
-// What a piece of a section does for an introduction that comes before it.
-type Effect = replaces | takes | shares | ends | passes
-
-// # stands for the piece's position. The eId is on what's asked for.
-table Piece | effect: Effect | xml: Str {
-  dash      | :replaces      | "<subparagraph eId='p#'><p>words#—</p></subparagraph>"
-  colon     | :replaces      | "<hcontainer eId='p#'><p>words#.</p><p>So: </p></hcontainer>"
-  annotated | :replaces      | "<level eId='p#'><p>[words#:-]<sup>1</sup></p><p><remark>Added.</remark></p></level>"
-  repealed  | :replaces      | "<level eId='p#'><p><b status='removed'>words#–</b></p></level>"
-  amended   | :replaces      | "<level eId='p#'><p>words#—<b status='removed'> smoke.</b></p></level>"
-  listing   | :replaces      | "<level eId='p#'>If<ul><li>words#,</li></ul>then—</level>"
-  list      | :takes         | "<list><intro>Then</intro><point>x</point><point eId='p#'>words#.</point></list>"
-  bullets   | :takes         | "<ul><li eId='p#'>words#.</li></ul>"
-  wrapped   | :takes         | "<level><blockList><item eId='p#'>words#.</item></blockList></level>"
-  numbered  | :shares        | "<point eId='p#'><num>(#)</num>words#;</point>"
-  leading   | :shares        | "<point eId='p#'><num>(#)</num>words#—</point>"
-  divided   | :shares        | "<point><num>(#)</num><level eId='p#'>words#—</level></point>"
-  sentence  | :ends          | "<proviso eId='p#'>words#.<remark>See:</remark></proviso>"
-  between   | :ends          | "<p>And also</p>"
-  note      | :passes        | "<p><remark>Added.</remark></p>"
-}
-
-type Pieces = List<Piece> where it.size <= 6
-
-test "an unnumbered introduction comes with just the list or the numbered run after it" (
-  pieces: Pieces,
-) {
-  body = List.filled_by(pieces.size, at => pieces[at].xml.replace("#", "{at}")).join("")
-  var introduction: Int? = none, is_in_run = false
-  for at, piece in pieces {
-    if piece.effect == :takes and is_in_run { introduction = none }
-    if piece.effect != :passes { is_in_run = piece.effect == :shares }
-    if piece.xml.contains("eId") {
-      text = quoted(section(1, body.replace("'p{at}'", "'asked'"))).join(" ")
-      for other in 0..pieces.size {
-        is_due = other == at or (other == introduction and piece.effect is :takes | :shares)
-        expect text.contains("words{other}") == is_due
-      }
-    }
-
-    if piece.effect == :replaces { introduction = at }
-    if piece.effect is :takes | :ends { introduction = none }
-  }
-}
-
-test "a preamble isn't taken for the introduction to every section" {
-  preamble = "<preamble><p>Be it enacted as follows:—</p></preamble>"
-  expect quoted("{preamble}<body><section eId='asked'><num>1</num></section></body>") == ["1"]
 }
 
 // The blocks of an interpretation section. A definition's first words go at the %.

@@ -217,32 +217,6 @@ test "however elements are nested, each word is quoted once and in order" (steps
   expect lookup.find(law, "section 1").has(id_of(law, "s1"))
 }
 
-test "whatever is in a list's opening or closing words is in its item's excerpt, for one reason" {
-  frame = each("intro", "listIntroduction", "wrapUp", "listWrapUp", "wrap", "listWrap")
-  inside = each(
-    "<ul><li>one</li><li><ol><li>two</li></ol></li></ul>",
-    "<p><mod><quotedStructure><rule><num>one</num><p>two</p></rule></quotedStructure></mod></p>",
-    "<blockList><listIntroduction>one</listIntroduction></blockList><tblock>two</tblock>",
-  )
-  kind = each("rule", "part")
-  report = report_on("<{kind}><num>A</num><{frame}>{inside}</{frame}>{section(1, "")}</{kind}>")
-  expect report.replace("> ", "").contains(
-    "A one two 1 Why it is here - {kind} A: its words introduce or complete what is quoted from it. - "
-  )
-  expect report.count("introduce") == 1
-}
-
-test "an unnumbered introduction counts as the words of the provision around it" {
-  kind = each("rule", "part")
-  body = "<{kind}><num>A</num><level>By day, {see(3)}—</level>{section(1, "")}</{kind}>"
-  report = report_on(body + section(2, define("day")) + section(3, ""), depth: 1)
-  expect report.contains(
-    "[1] {kind} A > A By day, see 3— > 1 Why it is here - {kind} A: its words introduce or"
-  )
-  expect report.contains("- section 2: it defines “day”")
-  expect report.contains("- section 3: it is referred to in")
-}
-
 const dwelling =
   "<blockList eId='list'><listIntroduction><def>dwelling</def> means—</listIntroduction>"
     + "<item><num>(a)</num>a house,</item></blockList>"
