@@ -1,4 +1,6 @@
+import server/scenarios { CommandResult }
 import ./glossary { BadScope }
+import ./main { refusal, run_on }
 import ./markup
 import ./samples { act, define, id_of, law_of, prose, section }
 
@@ -78,4 +80,53 @@ test "a row that can't be quoted by itself can be referred to, but can't be a sc
   law = law_of(body)
   expect law.provisions[id_of(law, "s1")].targets() == law.with_e_id("fees")
   expect law_of(body + section(3, define("flat", "#s1 #row"))) fails BadScope { href: "#row", .. }
+}
+
+test "a scope on one paragraph of two is refused" with scenarios {
+  body = """
+    <section eId='sec_1'><num>1.</num>
+      <content><p>“<def>day</def>” means any of the seven.</p></content></section>
+    <section eId='sec_2'><num>2.</num>
+      <content><p>For a reply, “<def scope='#first_p'>day</def>” means a weekday.</p></content></section>
+    <section eId='sec_3'><num>3.</num>
+      <content><p eId='first_p'>Reply in 5 days.</p><p>Leave in 30 days.</p></content></section>
+    """
+  expect run_on(act(body), "3")
+    == refusal(1, "the scope of “day” can't be <#first_p>: it names only part of a provision")
+}
+
+test "a scope on a provision's only paragraph is accepted" with scenarios {
+  body = """
+    <section eId='sec_1'><num>1.</num>
+      <content><p>“<def>day</def>” means any of the seven.</p></content></section>
+    <section eId='sec_2'><num>2.</num>
+      <content><p>For a reply, “<def scope='#first_p'>day</def>” means a weekday.</p></content></section>
+    <section eId='sec_3'><num>3.</num><heading>Replies</heading>
+      <content><p eId='first_p'>Reply in 5 days.</p></content></section>
+    """
+  stdout = """
+    Reading packet for section 3
+    References are followed to depth 1.
+
+    [1] section 3
+
+    > 3.  Replies
+    >     Reply in 5 days.
+
+    Why it is here
+    - section 3: you asked for it.
+
+    [2] section 2
+
+    > 2.  For a reply, “day” means a weekday.
+
+    Why it is here
+    - section 2: it defines “day” for section 3. The term is used in section 3. It
+      is narrower than section 1.
+
+    References not followed
+    - None of those that the file marks.
+
+    """
+  expect run_on(act(body), "3") == CommandResult { stdout }
 }

@@ -1,4 +1,4 @@
-import ./samples { define, id_of, law_of, prose, section }
+import ./samples { define, id_of, law_of, prose, report_on, section }
 
 // The eIds of the provisions whose definitions are chosen for the words of section 1.
 // `intro` opens the Part that it's in.
@@ -202,4 +202,9 @@ test "only a direction on a cell is ignored" {
     "day",
     section(2, "<{name} scope='{scope}'><def>day</def></{name}>"),
   ) fails BadScope { .. }
+}
+
+test "a marked term whose definition doesn't reach it is listed" {
+  body = section(1, prose("<term>day</term>")) + section(2, define("day", "#s2"))
+  expect report_on(body).contains("no definition that applies - “day”, in section 1. References")
 }

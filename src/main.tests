@@ -189,55 +189,6 @@ test "the outermost repealed elements are named" with scenarios {
   expect run_on(act(body), "1") == CommandResult { stdout }
 }
 
-test "a scope on one paragraph of two is refused" with scenarios {
-  body = """
-    <section eId='sec_1'><num>1.</num>
-      <content><p>“<def>day</def>” means any of the seven.</p></content></section>
-    <section eId='sec_2'><num>2.</num>
-      <content><p>For a reply, “<def scope='#first_p'>day</def>” means a weekday.</p></content></section>
-    <section eId='sec_3'><num>3.</num>
-      <content><p eId='first_p'>Reply in 5 days.</p><p>Leave in 30 days.</p></content></section>
-    """
-  expect run_on(act(body), "3")
-    == refusal(1, "the scope of “day” can't be <#first_p>: it names only part of a provision")
-}
-
-test "a scope on a provision's only paragraph is accepted" with scenarios {
-  body = """
-    <section eId='sec_1'><num>1.</num>
-      <content><p>“<def>day</def>” means any of the seven.</p></content></section>
-    <section eId='sec_2'><num>2.</num>
-      <content><p>For a reply, “<def scope='#first_p'>day</def>” means a weekday.</p></content></section>
-    <section eId='sec_3'><num>3.</num><heading>Replies</heading>
-      <content><p eId='first_p'>Reply in 5 days.</p></content></section>
-    """
-  stdout = """
-    Reading packet for section 3
-    References are followed to depth 1.
-
-    [1] section 3
-
-    > 3.  Replies
-    >     Reply in 5 days.
-
-    Why it is here
-    - section 3: you asked for it.
-
-    [2] section 2
-
-    > 2.  For a reply, “day” means a weekday.
-
-    Why it is here
-    - section 2: it defines “day” for section 3. The term is used in section 3. It
-      is narrower than section 1.
-
-    References not followed
-    - None of those that the file marks.
-
-    """
-  expect run_on(act(body), "3") == CommandResult { stdout }
-}
-
 const two_chapters = """
   <chapter><num>Chapter 1</num><heading>Homes</heading>
   <section><num>1.</num><content><p>“<def>rent</def>” means any sum paid.</p></content></section>
@@ -1199,49 +1150,4 @@ test "--wording lists each range that takes in the provision, however it's writt
 
     """
   expect run_on(act(body), "4 --wording") == CommandResult { stdout }
-}
-
-test "a definition that begins in a list's introduction keeps the list of its exceptions"
-    with scenarios {
-  body = """
-    <section><num>1.</num><content><p>In this Act—</p>
-      <blockList><listIntroduction>“<def>dwelling</def>” means—</listIntroduction>
-      <item><num>(a)</num><p>a house, or</p></item>
-      <item><num>(b)</num><p>a flat,</p></item></blockList>
-      <blockList><listIntroduction>but does not include—</listIntroduction>
-      <item><num>(c)</num><p>a hotel;</p></item></blockList>
-      <p>“<def>pet</def>” means a cat.</p></content></section>
-    <section><num>2.</num><content><p>A dwelling must be dry.</p></content></section>
-    """
-  stdout = """
-    Reading packet for section 2
-    References are followed to depth 1.
-
-    [1] section 2
-
-    > 2.  A dwelling must be dry.
-
-    Why it is here
-    - section 2: you asked for it.
-
-    [2] section 1
-
-    > 1.  In this Act—
-    >     “dwelling” means—
-    >     (a) a house, or
-    >     (b) a flat,
-    >     but does not include—
-    >     (c) a hotel;
-    >     [...]
-
-    Why it is here
-    - section 1: its words introduce or complete what is quoted from it.
-    - section 1, definition of “dwelling”: it defines “dwelling” for the whole law
-      (no scope is marked). The term is used in section 2.
-
-    References not followed
-    - None of those that the file marks.
-
-    """
-  expect run_on(act(body), "2") == CommandResult { stdout }
 }

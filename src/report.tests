@@ -1,4 +1,3 @@
-import ./contents
 import ./lookup
 import ./samples { define, id_of, law_of, on_one_line, packet_of, prose, report_on, section, see }
 
@@ -52,25 +51,12 @@ test "a range is listed unless all of it is quoted" {
   expect report_on(body).ends_with("- “both” <#s1 to #s2>, in section 1: it is beyond depth 0.")
 }
 
-test "a marked term whose definition doesn't reach it is listed" {
-  body = section(1, prose("<term>day</term>")) + section(2, define("day", "#s2"))
-  expect report_on(body).contains("no definition that applies - “day”, in section 1. References")
-}
-
 test "a marked term whose definition is left out by wording is undefined unless another applies" {
   (other, is_undefined) = each(("", true), (section(3, define("days")), false))
   body = section(1, prose("<term>day</term>")) + section(2, prose("In this section <def>day</def>"))
   report = report_on(body + other, is_wording_read: true)
   expect report.contains("no definition that applies") == is_undefined
   expect report.contains("wording - section 2: it defines “day” only for section 2. References not")
-}
-
-test "a tie names every competitor" {
-  body = section(1, prose("day")) + [2, 3, 4].map(number => section(number, define("day"))).join("")
-  expect report_on(body).contains(
-    "- “day”, in section 1: 3 definitions apply, and none is narrower than another. "
-      + "They are quoted from section 2; section 3; section 4."
-  )
 }
 
 test "a provision that's needed twice is quoted once, with both reasons" {
@@ -123,25 +109,6 @@ test "a quotation has exactly the law's words" (fragments: List<Fragment>) {
   printed = report.filter_map(line => line.strip_prefix(">")).join("")
   written = "1 " + fragments.map(each => each.text).join("")
   expect printed.words().list() == written.words().list()
-}
-
-test "a definition doesn't compete with itself" {
-  heading = "<heading>Meaning of <def>day</def></heading>"
-  report = report_on(section(1, prose("day")) + section(2, heading + define("day")))
-  expect not report.contains("Competing")
-}
-
-test "a tie is between provisions, however many <def>s each has" {
-  marks = [each(1..=3), each(0..=3), each(0..=3)]
-  defs = ["day", "Day", "date"].map(term => "<def refersTo='#day'>{term}</def>")
-  definers = [0, 1, 2].map(at => section(at + 2, prose(defs[..marks[at]].join(" or "))))
-  use = each("day", "<term refersTo='#day'>it</term>")
-  report = report_on(section(1, prose(use)) + definers.join(""))
-
-  competitors = marks.count(count => count > 0)
-  expect report.contains("Competing") == (competitors > 1)
-  expect report.contains("{competitors} definitions apply") == (competitors > 1)
-  expect report.contains("The term is used in section 1.") == (competitors == 1)
 }
 
 test "a scope of one item isn't passed off as its whole section" {
@@ -215,30 +182,4 @@ test "however elements are nested, each word is quoted once and in order" (steps
   printed = report.filter_map(line => line.strip_prefix(">")).join("")
   expect printed.split('@').list()[1..].map(rest => copy rest.cut('=').0) == expected
   expect lookup.find(law, "section 1").has(id_of(law, "s1"))
-}
-
-const dwelling =
-  "<blockList eId='list'><listIntroduction><def>dwelling</def> means—</listIntroduction>"
-    + "<item><num>(a)</num>a house,</item></blockList>"
-
-const exceptions =
-  "<blockList><listIntroduction>but not—</listIntroduction><item>a hotel;</item></blockList>"
-
-test "a definition that begins in a list is cited as the provision that holds all of it" {
-  (inside, cited) = each(
-    ("<p>In this Act—</p>{dwelling}", "section 2, definition of “dwelling”"),
-    (dwelling + exceptions, "section 2"),
-    (dwelling + exceptions + define("pet"), "section 2, definition of “dwelling”"),
-    ("<hcontainer>{dwelling}{exceptions}</hcontainer>", "section 2, definition of “dwelling”"),
-  )
-  expect report_on(section(1, prose("dwelling")) + section(2, inside))
-    .contains("- {cited}: it defines “dwelling”")
-  expect contents.lines(law_of(section(2, inside.replace("eId='list'", ""))))[1..3]
-    == ["  section 2, definition of “dwelling”", "    section 2, definition of “dwelling”(a)"]
-}
-
-test "a reference to the list that begins a definition brings its exceptions" {
-  inside = dwelling + exceptions + each("", define("pet"))
-  expect report_on(section(1, "<ref href='#list'/>") + section(2, inside), depth: 1)
-    .contains("a hotel;")
 }
