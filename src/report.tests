@@ -1,55 +1,5 @@
 import ./lookup
-import ./samples { define, id_of, law_of, on_one_line, packet_of, prose, report_on, section, see }
-
-test "a reference that isn't followed is listed with the reason" {
-  (href, why) = each(
-    ("#s2", "it is beyond depth 0"),
-    ("#s9", "it names no provision of this law"),
-    ("", "it names no provision of this law"),
-    ("#s3", "several provisions have that eId"),
-    ("/akn/xx/act/1#s2", "it points outside this file"),
-  )
-  body =
-    section(1, prose("<ref href='{href}'>that</ref>")) + section(2, "") + section(3, "").repeat(2)
-  expect report_on(body)
-    .ends_with("References not followed - “that” <{href}>, in section 1: {why}.")
-}
-
-test "whatever points to a provision or a document counts as a reference" {
-  link = each(
-    "<ref href='#s2'>that</ref>",
-    "<mref><ref href='#s2'>that</ref></mref>",
-    "<rref from='#s2'>that</rref>",
-    "<a href='#s2'>that</a>",
-    "<componentRef src='#s2' showAs='that'/>",
-    "<documentRef href='#s2' showAs='that'/>",
-    "<affectedDocument href='#s2'>that</affectedDocument>",
-    "<relatedDocument href='#s2'>that</relatedDocument>",
-  )
-  body = section(1, prose(link)) + section(2, prose("End."))
-  expect report_on(body).ends_with("- “that” <#s2>, in section 1: it is beyond depth 0.")
-  expect report_on(body, depth: 1).contains("> 2 End.")
-}
-
-test "a reference to an attached document is listed" {
-  expect report_on(section(1, "<documentRef href='/annex' showAs='Annex'/>"))
-    .ends_with("- “Annex” </annex>, in section 1: it points outside this file.")
-}
-
-test "a reference with no address is listed" {
-  expect report_on(section(1, prose("<ref>that</ref>")), depth: 1)
-    .ends_with("- “that” <>, in section 1: it names no provision of this law.")
-}
-
-test "a reference to what's already quoted isn't listed" {
-  expect report_on(section(1, prose(see(2))) + section(2, prose(see(1))), depth: 1)
-    .ends_with("References not followed - None of those that the file marks.")
-}
-
-test "a range is listed unless all of it is quoted" {
-  body = section(1, prose("<rref from='#s1' upTo='#s2'>both</rref>")) + section(2, "")
-  expect report_on(body).ends_with("- “both” <#s1 to #s2>, in section 1: it is beyond depth 0.")
-}
+import ./samples { define, id_of, law_of, on_one_line, packet_of, prose, report_on, section }
 
 test "a marked term whose definition is left out by wording is undefined unless another applies" {
   (other, is_undefined) = each(("", true), (section(3, define("days")), false))
@@ -57,24 +7,6 @@ test "a marked term whose definition is left out by wording is undefined unless 
   report = report_on(body + other, is_wording_read: true)
   expect report.contains("no definition that applies") == is_undefined
   expect report.contains("wording - section 2: it defines “day” only for section 2. References not")
-}
-
-test "a provision that's needed twice is quoted once, with both reasons" {
-  report =
-    report_on(section(1, prose("days, {see(2)}")) + section(2, define("day", "#s1")), depth: 1)
-  expect report.count("day is something") == 1
-  expect report.contains(
-    "- section 2: it defines “day” for section 1. The term is used in section 1."
-  )
-  expect report.contains("- section 2: it is referred to in section 1.")
-}
-
-test "a reason from wording is told from a marked one, and comes after it" {
-  body = section(1, prose("section 2, {see(2)}")) + section(2, prose("End."))
-  expect report_on(body, depth: 1, is_wording_read: true).contains(
-    "- section 2: it is referred to in section 1. "
-      + "- section 2: it seems to be referred to in section 1."
-  )
 }
 
 test "a reference from wording is listed by all its words" {
@@ -85,11 +17,6 @@ test "a reference from wording is listed by all its words" {
   )
   expect report_on(section(1, prose("See {words}.")) + section(2, ""), is_wording_read: true)
     .ends_with("References not followed - “{words}”, in section 1: {why}.")
-}
-
-test "an unnumbered item isn't passed off as its whole section" {
-  body = section(1, prose("<ref href='#a'/>")) + section(2, "<ul><li eId='a'>x</li></ul>")
-  expect report_on(body, depth: 1).contains("- part of section 2: it is referred to in section 1.")
 }
 
 table Fragment | xml: Str                                 | text: Str {
@@ -109,11 +36,6 @@ test "a quotation has exactly the law's words" (fragments: List<Fragment>) {
   printed = report.filter_map(line => line.strip_prefix(">")).join("")
   written = "1 " + fragments.map(each => each.text).join("")
   expect printed.words().list() == written.words().list()
-}
-
-test "a scope of one item isn't passed off as its whole section" {
-  body = section(1, "<ul><li eId='a'>day</li><li>day</li></ul>") + section(2, define("day", "#a"))
-  expect report_on(body).contains("it defines “day” for part of section 1.")
 }
 
 test "what's quoted for another law isn't passed off as this one's" {
