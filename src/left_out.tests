@@ -1,4 +1,4 @@
-import ./samples { define, law_of, packet_of, prose, section, see }
+import ./samples { define, law_of, packet_of, prose, report_on, section, see }
 
 // The eIds of the definitions that are left out of the packet for section 1.
 fn left_out_of(inside: Str, others: Str) -> List<Text> {
@@ -47,4 +47,12 @@ test "words that are no use of a term name no definition" {
   expect left_out_of(each(define("fee"), "<heading>Fees</heading>"), local(2, "fee")) == []
   expect left_out_of(prose("late fee"), local(2, "fee") + section(3, define("late fee"))) == []
   expect left_out_of(prose("late fee"), local(2, "fee") + local(3, "late fee")) == ["s2", "s3"]
+}
+
+test "a marked term whose definition is left out by wording is undefined unless another applies" {
+  (other, is_undefined) = each(("", true), (section(3, define("days")), false))
+  body = section(1, prose("<term>day</term>")) + section(2, prose("In this section <def>day</def>"))
+  report = report_on(body + other, is_wording_read: true)
+  expect report.contains("no definition that applies") == is_undefined
+  expect report.contains("wording - section 2: it defines “day” only for section 2. References not")
 }

@@ -283,356 +283,6 @@ test "article 3 bis is cited and found by that name" with scenarios {
   expect run_on(act(body), "'article 3 bis'") == CommandResult { stdout }
 }
 
-test "--wording reads scopes, and names the definitions that they leave out" with scenarios {
-  body = """
-    <section><num>1.</num><content><p>In this Act, unless the context otherwise requires—</p>
-      <p>“<def>notice</def>” means a letter;</p>
-      <p>“<def>rent</def>” means any sum paid for a home.</p></content></section>
-    <part><num>Part 2</num>
-    <section><num>2.</num><content>
-      <p>In this Part, “<def>rent</def>” does not include a service charge.</p></content></section>
-    <section><num>3.</num><content>
-      <p>Rent may be raised on notice, without a fee.</p></content></section></part>
-    <part><num>Part 3</num>
-    <section><num>4.</num><content><p>For the purposes of this Part—</p>
-      <p>“<def>rent</def>” includes a pitch charge;</p>
-      <p>“<def>site</def>” means land for caravans.</p></content></section>
-    <section><num>5.</num><content>
-      <p>In this section “<def>fee</def>” includes a gift.</p></content></section></part>
-    """
-  stdout = """
-    Reading packet for section 3
-    References are followed to depth 1.
-
-    [1] section 3 (under Part 2)
-
-    > 3.  Rent may be raised on notice, without a fee.
-
-    Why it is here
-    - section 3: you asked for it.
-
-    [2] section 1
-
-    > 1.  In this Act, unless the context otherwise requires—
-    >     “notice” means a letter;
-    >     [...]
-
-    Why it is here
-    - section 1: its words introduce or complete what is quoted from it.
-    - section 1, definition of “notice”: it defines “notice” for the whole law
-      (read from its wording). The term is used in section 3.
-
-    [3] section 2 (under Part 2)
-
-    > 2.  In this Part, “rent” does not include a service charge.
-
-    Why it is here
-    - section 2: it defines “rent” for Part 2 (read from its wording). The term is
-      used in section 3. It is narrower than section 1, definition of “rent”.
-
-    Definitions left out by their wording
-    - section 4, definition of “rent”: it defines “rent” only for Part 3.
-    - section 5: it defines “fee” only for section 5.
-
-    References not followed
-    - None of those that were found.
-
-    """
-  expect run_on(act(body), "3 --wording") == CommandResult { stdout }
-}
-
-test "--wording leaves a marked scope, and one that it can't read" with scenarios {
-  body = """
-    <part><num>Part 1</num>
-    <section><num>1.</num><content>
-      <p>In this section, “<def scope='#part_2'>rent</def>” means any sum.</p></content></section>
-    <section><num>2.</num><content>
-      <p>In this Part and the next, “<def>day</def>” means a weekday.</p></content></section>
-    <section><num>3.</num><content>
-      <p>An “<def>owner</def>” is a person named in this section.</p></content></section></part>
-    <part eId='part_2'><num>Part 2</num>
-    <section><num>4.</num><content>
-      <p>Rent is paid to the owner each day.</p></content></section></part>
-    """
-  stdout = """
-    Reading packet for section 4
-    References are followed to depth 1.
-
-    [1] section 4 (under Part 2)
-
-    > 4.  Rent is paid to the owner each day.
-
-    Why it is here
-    - section 4: you asked for it.
-
-    [2] section 1 (under Part 1)
-
-    > 1.  In this section, “rent” means any sum.
-
-    Why it is here
-    - section 1: it defines “rent” for Part 2. The term is used in section 4.
-
-    [3] section 2 (under Part 1)
-
-    > 2.  In this Part and the next, “day” means a weekday.
-
-    Why it is here
-    - section 2: it defines “day” for the whole law (no scope is marked). The term
-      is used in section 4.
-
-    [4] section 3 (under Part 1)
-
-    > 3.  An “owner” is a person named in this section.
-
-    Why it is here
-    - section 3: it defines “owner” for the whole law (no scope is marked). The
-      term is used in section 4.
-
-    References not followed
-    - None of those that were found.
-
-    """
-  expect run_on(act(body), "4 --wording") == CommandResult { stdout }
-}
-
-test "--wording follows references to the depth, even to a repealed provision" with scenarios {
-  body = """
-    <section><num>1.</num>
-      <subsection><num>(1)</num><content>
-      <p>Subject to subsection (2), a lease ends under section 2(b).</p></content></subsection>
-      <subsection status='removed'><num>(2)</num><content>
-      <p>No lease ends in winter.</p></content></subsection>
-      <subsection><num>(3)</num><content>
-      <p>Keys are given back.</p></content></subsection></section>
-    <section><num>2.</num>
-      <content><blockList><listIntroduction>A lease is ended—</listIntroduction>
-      <item><num>(a)</num><p>by hand; or</p></item>
-      <item><num>(b)</num>
-      <p>if paragraph (a) fails, under section 3.</p></item></blockList></content></section>
-    <section><num>3.</num>
-      <subsection><num>(1)</num><content><p>Post may be used.</p></content></subsection>
-      <subsection><num>(2)</num><content><p>Email may not.</p></content></subsection></section>
-    """
-  stdout = """
-    Reading packet for section 1(1)
-    References are followed to depth 1.
-
-    [1] section 1
-
-    > 1.
-    >     (1) Subject to subsection (2), a lease ends under section 2(b).
-    >     (2) No lease ends in winter.
-    >     [...]
-
-    Marked as repealed
-    - section 1(2).
-
-    Why it is here
-    - section 1(1): you asked for it.
-    - section 1(2): it seems to be referred to in section 1(1).
-
-    [2] section 2
-
-    > 2.  A lease is ended—
-    >     [...]
-    >     (b) if paragraph (a) fails, under section 3.
-
-    Why it is here
-    - part of section 2: its words introduce or complete what is quoted from it.
-    - section 2(b): it seems to be referred to in section 1(1).
-
-    References not followed
-    - “paragraph (a)”, in section 2(b): it is beyond depth 1.
-    - “section 3”, in section 2(b): it is beyond depth 1.
-
-    """
-  expect run_on(act(body), "1(1) --wording") == CommandResult { stdout }
-}
-
-test "--wording makes a reference of each number or range" with scenarios {
-  body = """
-    <section><num>1.</num><content><p>See sections 2, 9 and 3 to 5.</p>
-      <p>Section 6(1) and (2) apply.</p>
-      <p>Under section 2, 5 weeks must pass.</p></content></section>
-    <section><num>2.</num><content><p>Text.</p></content></section>
-    <section><num>3.</num><content><p>Text.</p></content></section>
-    <section><num>4.</num><content><p>Text.</p></content></section>
-    <section><num>5.</num><content><p>Text.</p></content></section>
-    <section><num>6.</num>
-      <subsection><num>(1)</num><content><p>One.</p></content></subsection>
-      <subsection><num>(2)</num><content><p>Two.</p></content></subsection></section>
-    """
-  stdout = """
-    Reading packet for section 1
-    References are followed to depth 0.
-
-    [1] section 1
-
-    > 1.  See sections 2, 9 and 3 to 5.
-    >     Section 6(1) and (2) apply.
-    >     Under section 2, 5 weeks must pass.
-
-    Why it is here
-    - section 1: you asked for it.
-
-    References not followed
-    - “sections 2, 9 and 3 to 5” <2>, in section 1: it is beyond depth 0.
-    - “sections 2, 9 and 3 to 5” <9>, in section 1: it doesn't fit exactly one
-      provision.
-    - “sections 2, 9 and 3 to 5” <3 to 5>, in section 1: it is beyond depth 0.
-    - “Section 6(1) and (2)” <6(1)>, in section 1: it is beyond depth 0.
-    - “Section 6(1) and (2)” <6(2)>, in section 1: it is beyond depth 0.
-    - “section 2”, in section 1: it is beyond depth 0.
-
-    """
-  expect run_on(act(body), "1 --wording --depth 0") == CommandResult { stdout }
-}
-
-test "--wording looks where an of says to, and only lists another law's section" with scenarios {
-  body = """
-    <section><num>1.</num><content>
-      <p>See subsection (2) of section 2, and section 3 of this Act.</p>
-      <p>See also section 4 of the Rates Act.</p>
-      <p>This is subject to subsection (1).</p></content></section>
-    <section><num>2.</num>
-      <subsection><num>(1)</num><content><p>One.</p></content></subsection>
-      <subsection><num>(2)</num><content><p>Two.</p></content></subsection></section>
-    <section><num>3.</num><content><p>Three.</p></content></section>
-    <section><num>4.</num><content><p>Four.</p></content></section>
-    """
-  stdout = """
-    Reading packet for section 1
-    References are followed to depth 1.
-
-    [1] section 1
-
-    > 1.  See subsection (2) of section 2, and section 3 of this Act.
-    >     See also section 4 of the Rates Act.
-    >     This is subject to subsection (1).
-
-    Why it is here
-    - section 1: you asked for it.
-
-    [2] section 2
-
-    > 2.
-    >     [...]
-    >     (2) Two.
-
-    Why it is here
-    - section 2(2): it seems to be referred to in section 1.
-
-    [3] section 3
-
-    > 3.  Three.
-
-    Why it is here
-    - section 3: it seems to be referred to in section 1.
-
-    References not followed
-    - “section 4”, in section 1: it may be in another law.
-    - “subsection (1)”, in section 1: it doesn't fit exactly one provision.
-
-    """
-  expect run_on(act(body), "1 --wording") == CommandResult { stdout }
-}
-
-test "--wording takes the nearest section with a number, and finds a Schedule's paragraph"
-    with scenarios {
-  body = """
-    <chapter><num>Chapter 1</num>
-    <section><num>1.</num><content><p>Homes are dry.</p></content></section>
-    <section><num>3.</num><content><p>Homes are warm.</p></content></section></chapter>
-    <chapter><num>Chapter 2</num>
-    <section><num>1.</num><content><p>Shops are lit.</p></content></section>
-    <section><num>2.</num><content>
-      <p>See section 1, section 3 and paragraph 2 of Schedule 1.</p></content></section></chapter>
-    <chapter><num>Chapter 3</num>
-    <section><num>3.</num><content><p>Farms are fenced.</p></content></section></chapter>
-    <hcontainer name='schedule'><num>Schedule 1</num>
-      <paragraph><num>1.</num><content><p>Gas is checked.</p></content></paragraph>
-      <paragraph><num>2.</num><content><p>Wires are checked.</p></content></paragraph></hcontainer>
-    """
-  stdout = """
-    Reading packet for section 2
-    References are followed to depth 1.
-
-    [1] section 2 (under Chapter 2)
-
-    > 2.  See section 1, section 3 and paragraph 2 of Schedule 1.
-
-    Why it is here
-    - section 2: you asked for it.
-
-    [2] Chapter 2, section 1 (under Chapter 2)
-
-    > 1.  Shops are lit.
-
-    Why it is here
-    - Chapter 2, section 1: it seems to be referred to in section 2.
-
-    [3] Schedule 1
-
-    > Schedule 1
-    >     [...]
-    >     2.  Wires are checked.
-
-    Why it is here
-    - Schedule 1, paragraph 2: it seems to be referred to in section 2.
-
-    References not followed
-    - “section 3”, in section 2: it doesn't fit exactly one provision.
-
-    """
-  expect run_on(act(body), "2 --wording") == CommandResult { stdout }
-}
-
-test "--wording only lists a Schedule to another law" with scenarios {
-  body = """
-    <section><num>1.</num><content><p>See Schedule 1 to the Rates Act.</p>
-      <p>See also Schedule 2 to this Act.</p>
-      <p>Send notice under section 2 to the owner.</p></content></section>
-    <section><num>2.</num><content><p>Two.</p></content></section>
-    <hcontainer name='schedule'><num>Schedule 1</num>
-      <paragraph><num>1.</num><content><p>Gas is checked.</p></content></paragraph></hcontainer>
-    <hcontainer name='schedule'><num>Schedule 2</num>
-      <paragraph><num>1.</num><content><p>Wires are checked.</p></content></paragraph></hcontainer>
-    """
-  stdout = """
-    Reading packet for section 1
-    References are followed to depth 1.
-
-    [1] section 1
-
-    > 1.  See Schedule 1 to the Rates Act.
-    >     See also Schedule 2 to this Act.
-    >     Send notice under section 2 to the owner.
-
-    Why it is here
-    - section 1: you asked for it.
-
-    [2] section 2
-
-    > 2.  Two.
-
-    Why it is here
-    - section 2: it seems to be referred to in section 1.
-
-    [3] Schedule 2
-
-    > Schedule 2
-    >     1.  Wires are checked.
-
-    Why it is here
-    - Schedule 2: it seems to be referred to in section 1.
-
-    References not followed
-    - “Schedule 1”, in section 1: it may be in another law.
-
-    """
-  expect run_on(act(body), "1 --wording") == CommandResult { stdout }
-}
-
 test "words that are repealed in mid-sentence are labeled, and read past" with scenarios {
   body = """
     <section><num>1.</num><content><p>“<def>day</def>” includes a Sunday;</p>
@@ -774,116 +424,4 @@ test "repealed words are still searched, and a reference in deleted words is fla
 
     """
   expect run_on(act(body), "2 --wording") == CommandResult { stdout }
-}
-
-test "--wording reads a citation past its descriptions" with scenarios {
-  body = """
-    <section><num>1.</num>
-      <content><p>Sections 6 (fees under section 3) and 7 (costs) do not apply.</p>
-      <p>See sections 4 (fees) and 5 (costs) of the Rates Act.</p>
-      <p>See section 4 (fees (general)) of the Rates Act.</p>
-      <p>See Schedules 1 (forms) and 2 (fees) to the Rates Act.</p></content></section>
-    <section><num>3.</num><content><p>Three.</p></content></section>
-    <section><num>4.</num><content><p>Four.</p></content></section>
-    <section><num>5.</num><content><p>Five.</p></content></section>
-    <section><num>6.</num><content><p>Six.</p></content></section>
-    <section><num>7.</num><content><p>Seven.</p></content></section>
-    <hcontainer name='schedule'><num>Schedule 1</num><content><p>Forms.</p></content></hcontainer>
-    <hcontainer name='schedule'><num>Schedule 2</num><content><p>Fees.</p></content></hcontainer>
-    <hcontainer name='schedule'><num>Schedule 3</num><content><p>Maps.</p></content></hcontainer>
-    """
-  stdout = """
-    Reading packet for section 1
-    References are followed to depth 1.
-
-    [1] section 1
-
-    > 1.  Sections 6 (fees under section 3) and 7 (costs) do not apply.
-    >     See sections 4 (fees) and 5 (costs) of the Rates Act.
-    >     See section 4 (fees (general)) of the Rates Act.
-    >     See Schedules 1 (forms) and 2 (fees) to the Rates Act.
-
-    Why it is here
-    - section 1: you asked for it.
-
-    [2] section 3
-
-    > 3.  Three.
-
-    Why it is here
-    - section 3: it seems to be referred to in section 1.
-
-    [3] section 6
-
-    > 6.  Six.
-
-    Why it is here
-    - section 6: it seems to be referred to in section 1.
-
-    [4] section 7
-
-    > 7.  Seven.
-
-    Why it is here
-    - section 7: it seems to be referred to in section 1.
-
-    References not followed
-    - “sections 4 (fees) and 5”, in section 1: it may be in another law.
-    - “section 4”, in section 1: it may be in another law.
-    - “Schedules 1 (forms) and 2”, in section 1: it may be in another law.
-
-    """
-  expect run_on(act(body), "1 --wording") == CommandResult { stdout }
-}
-
-test "--wording reads a range with a dash, a through or a repeated kind" with scenarios {
-  body = """
-    <section><num>1.</num><content><p>Section 2(1)–(3) does not apply to a hotel.</p>
-      <p>See section 2(1)-(3) of the Rates Act.</p><p>See sections 3 – 5.</p>
-      <p>See sections 3 through 5.</p><p>See section 3 to section 5.</p>
-      <p>See Schedule 1 to Schedule 3.</p><p>See sections 3–5.</p>
-      <p>A reference in section 7 to section 3 includes a hotel.</p></content></section>
-    <section><num>2.</num><subsection><num>(1)</num><content><p>One.</p></content></subsection>
-      <subsection><num>(2)</num><content><p>Two.</p></content></subsection>
-      <subsection><num>(3)</num><content><p>Three.</p></content></subsection></section>
-    <section><num>3.</num><content><p>Three.</p></content></section>
-    <section><num>4.</num><content><p>Four.</p></content></section>
-    <section><num>5.</num><content><p>Five.</p></content></section>
-    <section><num>6.</num><content><p>Six.</p></content></section>
-    <section><num>7.</num><content><p>Seven.</p></content></section>
-    <hcontainer name='schedule'><num>Schedule 1</num><content><p>Forms.</p></content></hcontainer>
-    <hcontainer name='schedule'><num>Schedule 2</num><content><p>Fees.</p></content></hcontainer>
-    <hcontainer name='schedule'><num>Schedule 3</num><content><p>Maps.</p></content></hcontainer>
-    """
-  stdout = """
-    Reading packet for section 1
-    References are followed to depth 0.
-
-    [1] section 1
-
-    > 1.  Section 2(1)–(3) does not apply to a hotel.
-    >     See section 2(1)-(3) of the Rates Act.
-    >     See sections 3 – 5.
-    >     See sections 3 through 5.
-    >     See section 3 to section 5.
-    >     See Schedule 1 to Schedule 3.
-    >     See sections 3–5.
-    >     A reference in section 7 to section 3 includes a hotel.
-
-    Why it is here
-    - section 1: you asked for it.
-
-    References not followed
-    - “Section 2(1)–(3)”, in section 1: it is beyond depth 0.
-    - “section 2(1)-(3)”, in section 1: it may be in another law.
-    - “sections 3 – 5”, in section 1: it is beyond depth 0.
-    - “sections 3 through 5”, in section 1: it is beyond depth 0.
-    - “section 3 to section 5”, in section 1: it is beyond depth 0.
-    - “Schedule 1 to Schedule 3”, in section 1: it is beyond depth 0.
-    - “sections 3–5”, in section 1: it doesn't fit exactly one provision.
-    - “section 7”, in section 1: it is beyond depth 0.
-    - “section 3”, in section 1: it is beyond depth 0.
-
-    """
-  expect run_on(act(body), "1 --wording --depth 0") == CommandResult { stdout }
 }

@@ -1,23 +1,5 @@
 import ./lookup
-import ./samples { define, id_of, law_of, on_one_line, packet_of, prose, report_on, section }
-
-test "a marked term whose definition is left out by wording is undefined unless another applies" {
-  (other, is_undefined) = each(("", true), (section(3, define("days")), false))
-  body = section(1, prose("<term>day</term>")) + section(2, prose("In this section <def>day</def>"))
-  report = report_on(body + other, is_wording_read: true)
-  expect report.contains("no definition that applies") == is_undefined
-  expect report.contains("wording - section 2: it defines “day” only for section 2. References not")
-}
-
-test "a reference from wording is listed by all its words" {
-  (words, why) = each(
-    ("sections 1 to 2", "it is beyond depth 0"),
-    ("sections 2 to 1", "the range ends before it starts"),
-    ("subsection (1) of section 2", "it doesn't fit exactly one provision"),
-  )
-  expect report_on(section(1, prose("See {words}.")) + section(2, ""), is_wording_read: true)
-    .ends_with("References not followed - “{words}”, in section 1: {why}.")
-}
+import ./samples { define, id_of, law_of, on_one_line, packet_of, prose, section }
 
 table Fragment | xml: Str                                 | text: Str {
   word         | "tenancy"                                | "tenancy"

@@ -1,4 +1,6 @@
-import ./samples { law_of }
+import server/scenarios { CommandResult }
+import ./main { run_on }
+import ./samples { act, law_of }
 
 // The eId of the scope of the last definition, or else its basis. % stands for a <def> of "fee".
 fn scope_in(inside: Str, intro: Str = "", is_wording_read: Bool = true) -> Text {
@@ -113,4 +115,116 @@ test "wording never overrides a mark" {
     "<content scope='#section'><p>In this Part, %</p></content>",
   )
   expect scope_in(inside) == "marked"
+}
+
+test "--wording reads scopes, and names the definitions that they leave out" with scenarios {
+  body = """
+    <section><num>1.</num><content><p>In this Act, unless the context otherwise requires—</p>
+      <p>“<def>notice</def>” means a letter;</p>
+      <p>“<def>rent</def>” means any sum paid for a home.</p></content></section>
+    <part><num>Part 2</num>
+    <section><num>2.</num><content>
+      <p>In this Part, “<def>rent</def>” does not include a service charge.</p></content></section>
+    <section><num>3.</num><content>
+      <p>Rent may be raised on notice, without a fee.</p></content></section></part>
+    <part><num>Part 3</num>
+    <section><num>4.</num><content><p>For the purposes of this Part—</p>
+      <p>“<def>rent</def>” includes a pitch charge;</p>
+      <p>“<def>site</def>” means land for caravans.</p></content></section>
+    <section><num>5.</num><content>
+      <p>In this section “<def>fee</def>” includes a gift.</p></content></section></part>
+    """
+  stdout = """
+    Reading packet for section 3
+    References are followed to depth 1.
+
+    [1] section 3 (under Part 2)
+
+    > 3.  Rent may be raised on notice, without a fee.
+
+    Why it is here
+    - section 3: you asked for it.
+
+    [2] section 1
+
+    > 1.  In this Act, unless the context otherwise requires—
+    >     “notice” means a letter;
+    >     [...]
+
+    Why it is here
+    - section 1: its words introduce or complete what is quoted from it.
+    - section 1, definition of “notice”: it defines “notice” for the whole law
+      (read from its wording). The term is used in section 3.
+
+    [3] section 2 (under Part 2)
+
+    > 2.  In this Part, “rent” does not include a service charge.
+
+    Why it is here
+    - section 2: it defines “rent” for Part 2 (read from its wording). The term is
+      used in section 3. It is narrower than section 1, definition of “rent”.
+
+    Definitions left out by their wording
+    - section 4, definition of “rent”: it defines “rent” only for Part 3.
+    - section 5: it defines “fee” only for section 5.
+
+    References not followed
+    - None of those that were found.
+
+    """
+  expect run_on(act(body), "3 --wording") == CommandResult { stdout }
+}
+
+test "--wording leaves a marked scope, and one that it can't read" with scenarios {
+  body = """
+    <part><num>Part 1</num>
+    <section><num>1.</num><content>
+      <p>In this section, “<def scope='#part_2'>rent</def>” means any sum.</p></content></section>
+    <section><num>2.</num><content>
+      <p>In this Part and the next, “<def>day</def>” means a weekday.</p></content></section>
+    <section><num>3.</num><content>
+      <p>An “<def>owner</def>” is a person named in this section.</p></content></section></part>
+    <part eId='part_2'><num>Part 2</num>
+    <section><num>4.</num><content>
+      <p>Rent is paid to the owner each day.</p></content></section></part>
+    """
+  stdout = """
+    Reading packet for section 4
+    References are followed to depth 1.
+
+    [1] section 4 (under Part 2)
+
+    > 4.  Rent is paid to the owner each day.
+
+    Why it is here
+    - section 4: you asked for it.
+
+    [2] section 1 (under Part 1)
+
+    > 1.  In this section, “rent” means any sum.
+
+    Why it is here
+    - section 1: it defines “rent” for Part 2. The term is used in section 4.
+
+    [3] section 2 (under Part 1)
+
+    > 2.  In this Part and the next, “day” means a weekday.
+
+    Why it is here
+    - section 2: it defines “day” for the whole law (no scope is marked). The term
+      is used in section 4.
+
+    [4] section 3 (under Part 1)
+
+    > 3.  An “owner” is a person named in this section.
+
+    Why it is here
+    - section 3: it defines “owner” for the whole law (no scope is marked). The
+      term is used in section 4.
+
+    References not followed
+    - None of those that were found.
+
+    """
+  expect run_on(act(body), "4 --wording") == CommandResult { stdout }
 }
