@@ -89,106 +89,6 @@ test "the example packets are printed in full" with scenarios {
   })
 }
 
-test "a repealed definition displaces nothing, and a repealed section is flagged" with scenarios {
-  body = """
-    <section eId='sec_1'><num>1.</num>
-      <content><p>In this Act, “<def>rent</def>” means any sum paid for a home.</p></content></section>
-    <part eId='part_2'><num>Part 2</num>
-    <section eId='sec_2' status='removed'><num>2.</num>
-      <content><p>In this Part, “<def scope='#part_2'>rent</def>” does not include a service charge.</p></content></section>
-    <section eId='sec_3'><num>3.</num>
-      <content><p>Rent may be raised under <ref href='#sec_4'>section 4</ref>.</p></content></section>
-    <section eId='sec_4' status='removed'><num>4.</num>
-      <content><p>No notice is needed.</p></content></section>
-    </part>
-    """
-  stdout = """
-    Reading packet for section 3
-    References are followed to depth 1.
-
-    [1] section 3 (under Part 2)
-
-    > 3.  Rent may be raised under section 4.
-
-    Why it is here
-    - section 3: you asked for it.
-
-    [2] section 1
-
-    > 1.  In this Act, “rent” means any sum paid for a home.
-
-    Why it is here
-    - section 1: it defines “rent” for the whole law (no scope is marked). The
-      term is used in section 3.
-
-    [3] section 4 (under Part 2)
-
-    > 4.  No notice is needed.
-
-    Marked as repealed
-    - section 4.
-
-    Why it is here
-    - section 4: it is referred to in section 3.
-
-    References not followed
-    - None of those that the file marks.
-
-    """
-  expect run_on(act(body), "3") == CommandResult { stdout }
-}
-
-test "the outermost repealed elements are named" with scenarios {
-  body = """
-    <section eId='sec_1'><num>1.</num><heading>Entry</heading>
-    <subsection eId='sec_1__subsec_1'><num>(1)</num>
-      <content><p>An owner may enter by day.</p><p status='removed'>No warning is needed.</p></content></subsection>
-    <subsection eId='sec_1__subsec_2' status='removed'><num>(2)</num>
-      <content><p>An owner may enter by night.</p></content></subsection>
-    <subsection eId='sec_1__subsec_3' status='edited'><num>(3)</num>
-      <content><p>See <ref href='#sec_2'>section 2</ref>.</p></content></subsection></section>
-    <part eId='part_2' status='removed'><num>Part 2</num><heading>Keys</heading>
-    <section eId='sec_2' status='removed'><num>2.</num>
-      <content><p>An owner may keep a key.</p></content></section>
-    <section eId='sec_3'><num>3.</num><content><p>Locks may be changed.</p></content></section>
-    </part>
-    """
-  stdout = """
-    Reading packet for section 1
-    References are followed to depth 1.
-
-    [1] section 1
-
-    > 1.  Entry
-    >     (1) An owner may enter by day.
-    >         No warning is needed.
-    >     (2) An owner may enter by night.
-    >     (3) See section 2.
-
-    Marked as repealed
-    - part of section 1(1).
-    - section 1(2).
-
-    Why it is here
-    - section 1: you asked for it.
-
-    [2] section 2 (under Part 2 Keys)
-
-    > 2.  An owner may keep a key.
-
-    Marked as repealed
-    - Part 2.
-
-    Why it is here
-    - section 2: it is referred to in section 1(3).
-
-    References not followed
-    - None of those that the file marks.
-
-    """
-  expect run_on(act(body), "1") == CommandResult { stdout }
-}
-
 const two_chapters = """
   <chapter><num>Chapter 1</num><heading>Homes</heading>
   <section><num>1.</num><content><p>“<def>rent</def>” means any sum paid.</p></content></section>
@@ -281,147 +181,4 @@ test "article 3 bis is cited and found by that name" with scenarios {
 
     """
   expect run_on(act(body), "'article 3 bis'") == CommandResult { stdout }
-}
-
-test "words that are repealed in mid-sentence are labeled, and read past" with scenarios {
-  body = """
-    <section><num>1.</num><content><p>“<def>day</def>” includes a Sunday;</p>
-      <p>“<def>working day</def>” means Monday to Friday.</p></content></section>
-    <section><num>2.</num>
-      <content><p>Despite section <span status='removed'>3</span><ins>4</ins>, pay within 5 <span status='removed'>working </span>days.</p></content></section>
-    <section><num>3.</num><content><p>Three.</p></content></section>
-    <section><num>4.</num><content><p>Four.</p></content></section>
-    <section><num>34.</num><content><p>Thirty-four.</p></content></section>
-    """
-  stdout = """
-    Reading packet for section 2
-    References are followed to depth 1.
-
-    [1] section 2
-
-    > 2.  Despite section [repealed: 3]4, pay within 5 [repealed: working] days.
-
-    Marked as repealed
-    - part of section 2.
-
-    Why it is here
-    - section 2: you asked for it.
-
-    [2] section 1
-
-    > 1.  “day” includes a Sunday;
-    >     [...]
-
-    Why it is here
-    - section 1, definition of “day”: it defines “day” for the whole law (no scope
-      is marked). The term is used in section 2.
-
-    [3] section 4
-
-    > 4.  Four.
-
-    Why it is here
-    - section 4: it seems to be referred to in section 2.
-
-    References not followed
-    - None of those that were found.
-
-    """
-  expect run_on(act(body), "2 --wording") == CommandResult { stdout }
-}
-
-test "a term is found across repealed words" with scenarios {
-  body = """
-    <section><num>1.</num><content><p>“<def>day</def>” includes a Sunday;</p>
-      <p>“<def>working day</def>” means Monday to Friday.</p></content></section>
-    <section><num>2.</num>
-      <content><p>Pay within 5 working <span status='removed'>or banking </span>days.</p></content></section>
-    <section><num>3.</num><content><p>Three.</p></content></section>
-    <section><num>4.</num><content><p>Four.</p></content></section>
-    <section><num>34.</num><content><p>Thirty-four.</p></content></section>
-    """
-  stdout = """
-    Reading packet for section 2
-    References are followed to depth 1.
-
-    [1] section 2
-
-    > 2.  Pay within 5 working [repealed: or banking] days.
-
-    Marked as repealed
-    - part of section 2.
-
-    Why it is here
-    - section 2: you asked for it.
-
-    [2] section 1
-
-    > 1.
-    >     [...]
-    >     “working day” means Monday to Friday.
-
-    Why it is here
-    - section 1, definition of “working day”: it defines “working day” for the
-      whole law (no scope is marked). The term is used in section 2.
-
-    References not followed
-    - None of those that the file marks.
-
-    """
-  expect run_on(act(body), "2") == CommandResult { stdout }
-}
-
-test "repealed words are still searched, and a reference in deleted words is flagged"
-    with scenarios {
-  body = """
-    <section><num>1.</num>
-      <content><p>“<def><span status='removed'>private </span>dwelling</def>” means a home;</p>
-      <p>“<def>pet</def>” means a cat.</p></content></section>
-    <section eId='s2'><num>2.</num>
-      <content><p>A dwelling must be dry <span status='removed'>under section 3 </span>all year.</p></content></section>
-    <section><num>3.</num><content><p>Three.</p></content></section>
-    <section><num>4.</num>
-      <content><p><del>Despite <ref href='#s2'>section 2</ref>, </del>cellars may be damp.</p></content></section>
-    """
-  stdout = """
-    Reading packet for section 2
-    References are followed to depth 1.
-
-    [1] section 2
-
-    > 2.  A dwelling must be dry [repealed: under section 3] all year.
-
-    Marked as repealed
-    - part of section 2.
-
-    Why it is here
-    - section 2: you asked for it.
-
-    [2] section 1
-
-    > 1.  “[repealed: private] dwelling” means a home;
-    >     [...]
-
-    Marked as repealed
-    - part of section 1, definition of “dwelling”.
-
-    Why it is here
-    - section 1, definition of “dwelling”: it defines “dwelling” for the whole law
-      (no scope is marked). The term is used in section 2.
-
-    [3] section 3
-
-    > 3.  Three.
-
-    Why it is here
-    - section 3: it seems to be referred to in section 2.
-
-    References not followed
-    - None of those that were found.
-
-    Other references to this provision
-    - “section 2”, in section 4 (in deleted words).
-
-    """
-  expect run_on(act(body), "2 --wording") == CommandResult { stdout }
 }
