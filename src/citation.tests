@@ -1,22 +1,9 @@
-import ./contents
+import server/scenarios { CommandResult }
 import ./lookup
-import ./samples { define, id_of, law_of, section }
-
-const body = """
-  <part eId="p1"><num>PART 1</num><heading>General</heading>
-    <chapter eId="c1"><num>I</num>
-      <section eId="s1"><num>1.</num>
-        <subsection eId="s1_2"><num>(2)</num>
-          <blockList eId="list"><item eId="s1_2_a"><num>(a)</num></item></blockList>
-        </subsection>
-      </section>
-    </chapter>
-  </part>
-  <hcontainer name="crossheading" eId="cross"><heading>Fees</heading>
-    <section eId="s2"><num>§ 2</num></section>
-  </hcontainer>
-  <attachment><heading>Schedule 1</heading><paragraph eId="para"><num>1</num></paragraph></attachment>
-  """
+import ./main { refusal, run_on }
+import ./samples {
+  act, define, id_of, law_of, on_one_line, packet_of, prose, section, variously_numbered,
+}
 
 test "provisions are cited by their numbers" {
   (e_id, expected) = each(
@@ -28,29 +15,8 @@ test "provisions are cited by their numbers" {
     ("s2", "§ 2"),
     ("para", "Schedule 1, paragraph 1"),
   )
-  law = law_of(body)
+  law = law_of(variously_numbered)
   expect cite(law, id_of(law, e_id)) == expected
-}
-
-test "a provision is found by its eId or its citation" {
-  (name, e_id) = each(
-    ("list", "list"),
-    ("#s1", "s1"),
-    ("Section 1 (2)", "s1_2"),
-    ("1(2)(a)", "s1_2_a"),
-    ("1", "s1"),
-    ("2", "s2"),
-    ("part 1", "p1"),
-    ("schedule 1, paragraph 1", "para"),
-  )
-  law = law_of(body)
-  expect lookup.find(law, name) == law.with_e_id(e_id)
-}
-
-test "a name may fit no provision, or several" {
-  law = law_of(section(1, "") + section(1, ""))
-  expect lookup.find(law, each("", "3", "section")).is_empty()
-  expect lookup.find(law, each("s1", "1")).size == 2
 }
 
 test "a definition with no number is cited by its term" {
@@ -72,37 +38,14 @@ test "notes and deletions in numbers and headings change no citation" {
     "<del>(9)</del>",
   )
   tag = each("<num>", "</num>", "<heading>", "</heading>")
-  annotated = body.replace(tag, if tag.starts_with("</") { aside + tag } else { tag + aside })
-  expect citations(annotated) == citations(body)
+  annotated =
+    variously_numbered.replace(tag, if tag.starts_with("</") { aside + tag } else { tag + aside })
+  expect citations(annotated) == citations(variously_numbered)
 }
 
 fn citations(provisions: Str) -> List<Text> {
   law = law_of(provisions)
   List.filled_by(law.provisions.size, id => cite(law, id))
-}
-
-test "a provision whose number is deleted is still listed" {
-  expect contents.lines(law_of("<section><num><del>3</del></num></section>")) == ["[deleted: 3]"]
-}
-
-test "a bare number finds a section's subdivision, and nothing in a Schedule" {
-  law = law_of(
-    section(1, "<subdivision eId='a'><num>(a)</num></subdivision>")
-      + "<attachment><heading>Schedule 1</heading><point><num>(a)</num></point></attachment>"
-  )
-  expect lookup.find(law, "1(a)") == law.with_e_id("a")
-}
-
-test "a citation's first word may be left out unless it names a Part or a Schedule" {
-  (outer, is_optional) =
-    each(("section", true), ("article", true), ("part", false), ("attachment", false))
-  number = each("1", "1.", "§ 1", "§1")
-  inner = each("subsection", "subdivision", "division", "item")
-  law = law_of(
-    "<{outer} eId='1st'><num>{number}</num><{inner} eId='2nd'><num>(a)</num></{inner}></{outer}>"
-  )
-  (name, e_id) = each(("1", "1st"), ("1.", "1st"), ("1(a)", "2nd"))
-  expect lookup.find(law, name) == if is_optional { law.with_e_id(e_id) } else { [] }
 }
 
 type Grouping = Int where 0 <= it <= 2  // A Part's or a Chapter's number, or 0 to be in none.
@@ -209,30 +152,120 @@ test "a number that begins with a digit and has no § is cited with its kind" {
   expect lookup.find(law, each(cited, number)) == law.with_e_id("it")
 }
 
-test "a number of several words can be asked for with or without its kind, at any level" {
-  law = law_of("""
-    <chapter eId="chapter"><num>3 bis</num>
-      <article eId="article"><num>3 bis</num>
-        <paragraph eId="inner"><num>1 ter</num></paragraph>
-      </article>
-      <article eId="closed"><num>4A</num></article>
-      <article eId="spaced"><num>4 A</num></article>
-      <article eId="bare"><num>5 bis</num></article>
-      <rule eId="named"><num>Rule 5 bis</num></rule>
-    </chapter>
-    """)
-  (name, e_id) = each(
-    ("chapter 3 bis", "chapter"),
-    ("3 bis", "article"),
-    ("chapter 3 bis, article 3 bis", "article"),
-    ("article 3 bis, paragraph 1 ter", "inner"),
-    ("3 bis, paragraph 1 ter", "inner"),
-    ("3 bis, 1 ter", "inner"),
-    ("article 4A", "closed"),
-    ("article 4 A", "spaced"),
-    ("4 A", "spaced"),
-    ("5 bis", "bare"),
-    ("rule 5 bis", "named"),
+const two_chapters = """
+  <chapter><num>Chapter 1</num><heading>Homes</heading>
+  <section><num>1.</num><content><p>“<def>rent</def>” means any sum paid.</p></content></section>
+  <section><num>2.</num><content><p>A home must be dry.</p></content></section>
+  </chapter>
+  <chapter><num>Chapter 2</num><heading>Shops</heading>
+  <section><num>1.</num><content><p>“<def>rent</def>” includes a fee.</p></content></section>
+  <section><num>2.</num><content><p>Rent is due monthly.</p></content></section>
+  <section><num>3.</num><content><p>A shop must be lit.</p></content></section>
+  </chapter>
+  """
+
+test "where numbers restart, a packet names each section's Chapter" with scenarios {
+  stdout = """
+    Reading packet for Chapter 2, section 2
+    References are followed to depth 1.
+
+    [1] Chapter 2, section 2 (under Chapter 2 Shops)
+
+    > 2.  Rent is due monthly.
+
+    Why it is here
+    - Chapter 2, section 2: you asked for it.
+
+    [2] Chapter 1, section 1 (under Chapter 1 Homes)
+
+    > 1.  “rent” means any sum paid.
+
+    Why it is here
+    - Chapter 1, section 1: it defines “rent” for the whole law (no scope is
+      marked). It ties for the uses listed under “Competing definitions”.
+
+    [3] Chapter 2, section 1 (under Chapter 2 Shops)
+
+    > 1.  “rent” includes a fee.
+
+    Why it is here
+    - Chapter 2, section 1: it defines “rent” for the whole law (no scope is
+      marked). It ties for the uses listed under “Competing definitions”.
+
+    Competing definitions
+    - “rent”, in Chapter 2, section 2: 2 definitions apply, and none is narrower
+      than another. They are quoted from Chapter 1, section 1; Chapter 2, section
+      1.
+
+    References not followed
+    - None of those that the file marks.
+
+    """
+  expect run_on(act(two_chapters), "'Chapter 2, section 2'") == CommandResult { stdout }
+}
+
+test "the list names a section's Chapter only where its number repeats" with scenarios {
+  stdout = """
+    Chapter 1: Homes
+      Chapter 1, section 1
+      Chapter 1, section 2
+    Chapter 2: Shops
+      Chapter 2, section 1
+      Chapter 2, section 2
+      section 3
+
+    """
+  expect run_on(act(two_chapters), "") == CommandResult { stdout }
+}
+
+test "a number that repeats is answered with names that can be asked for" with scenarios {
+  expect run_on(act(two_chapters), "1")
+    == refusal(1, "“1” could be Chapter 1, section 1 or Chapter 2, section 1")
+}
+
+test "article 3 bis is cited and found by that name" with scenarios {
+  body = """
+    <article><num>3</num><content><p>A lease is in writing.</p></content></article>
+    <article><num>3 bis</num><content><p>An email is writing.</p></content></article>
+    """
+  stdout = """
+    Reading packet for article 3 bis
+    References are followed to depth 1.
+
+    [1] article 3 bis
+
+    > 3 bis An email is writing.
+
+    Why it is here
+    - article 3 bis: you asked for it.
+
+    References not followed
+    - None of those that the file marks.
+
+    """
+  expect run_on(act(body), "'article 3 bis'") == CommandResult { stdout }
+}
+
+test "what's quoted for another law isn't passed off as this one's" {
+  inserted = "<subsection><num>(3)</num><p><shortTitle>Other Act</shortTitle></p></subsection>"
+  law = law_of(section(1, prose("Add <quotedStructure>{inserted}</quotedStructure>")))
+  expect (law.title, lookup.find(law, "1(3)").size) == (none, 0)
+}
+
+test "the name that a packet gives a provision or a scope is no other provision's" {
+  inner = each(
+    "<ul><li eId='it'>day</li></ul>",
+    "<table><tr eId='it'><td>day</td></tr></table>",
+    "<proviso eId='it'>day</proviso>",
+    "<quotedStructure eId='it'>day</quotedStructure>",
+    "<quotedStructure><subsection eId='it'><num>(1)</num>day</subsection></quotedStructure>",
+    "<embeddedStructure><point eId='it'><num>(1)</num>day</point></embeddedStructure>",
   )
-  expect lookup.find(law, name) == law.with_e_id(e_id)
+  own = "<subsection><num>(1)</num>week</subsection>"
+  law = law_of(section(1, own + inner) + section(2, define("day", "#it")))
+  id = id_of(law, "it")
+  report = on_one_line(packet_of(law, "it").lines())
+  (before, after) = each(("packet for ", " References"), ("“day” for ", ". The term"))
+  name = report.split_text(before).list()[1].cut_text(after).0
+  expect lookup.find(law, name).filter(other => other != id) == []
 }

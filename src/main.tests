@@ -1,4 +1,5 @@
-// These tests run the real main on a simulated machine.
+// The command's options, messages and exit codes. These tests run the real main on a simulated
+// machine, and `run_on` lets those of each other subject do so too.
 import server/scenarios { CommandResult, run_command }
 import ./samples { act, define, prose, section, see }
 
@@ -87,98 +88,4 @@ test "the example packets are printed in full" with scenarios {
     expect run_command("law.xml '3(1)(b)'") == CommandResult { stdout: narrowest.utf8_lossy() }
     expect run_command("law.xml '4(2)' -d 0") == CommandResult { stdout: competing.utf8_lossy() }
   })
-}
-
-const two_chapters = """
-  <chapter><num>Chapter 1</num><heading>Homes</heading>
-  <section><num>1.</num><content><p>“<def>rent</def>” means any sum paid.</p></content></section>
-  <section><num>2.</num><content><p>A home must be dry.</p></content></section>
-  </chapter>
-  <chapter><num>Chapter 2</num><heading>Shops</heading>
-  <section><num>1.</num><content><p>“<def>rent</def>” includes a fee.</p></content></section>
-  <section><num>2.</num><content><p>Rent is due monthly.</p></content></section>
-  <section><num>3.</num><content><p>A shop must be lit.</p></content></section>
-  </chapter>
-  """
-
-test "where numbers restart, a packet names each section's Chapter" with scenarios {
-  stdout = """
-    Reading packet for Chapter 2, section 2
-    References are followed to depth 1.
-
-    [1] Chapter 2, section 2 (under Chapter 2 Shops)
-
-    > 2.  Rent is due monthly.
-
-    Why it is here
-    - Chapter 2, section 2: you asked for it.
-
-    [2] Chapter 1, section 1 (under Chapter 1 Homes)
-
-    > 1.  “rent” means any sum paid.
-
-    Why it is here
-    - Chapter 1, section 1: it defines “rent” for the whole law (no scope is
-      marked). It ties for the uses listed under “Competing definitions”.
-
-    [3] Chapter 2, section 1 (under Chapter 2 Shops)
-
-    > 1.  “rent” includes a fee.
-
-    Why it is here
-    - Chapter 2, section 1: it defines “rent” for the whole law (no scope is
-      marked). It ties for the uses listed under “Competing definitions”.
-
-    Competing definitions
-    - “rent”, in Chapter 2, section 2: 2 definitions apply, and none is narrower
-      than another. They are quoted from Chapter 1, section 1; Chapter 2, section
-      1.
-
-    References not followed
-    - None of those that the file marks.
-
-    """
-  expect run_on(act(two_chapters), "'Chapter 2, section 2'") == CommandResult { stdout }
-}
-
-test "the list names a section's Chapter only where its number repeats" with scenarios {
-  stdout = """
-    Chapter 1: Homes
-      Chapter 1, section 1
-      Chapter 1, section 2
-    Chapter 2: Shops
-      Chapter 2, section 1
-      Chapter 2, section 2
-      section 3
-
-    """
-  expect run_on(act(two_chapters), "") == CommandResult { stdout }
-}
-
-test "a number that repeats is answered with names that can be asked for" with scenarios {
-  expect run_on(act(two_chapters), "1")
-    == refusal(1, "“1” could be Chapter 1, section 1 or Chapter 2, section 1")
-}
-
-test "article 3 bis is cited and found by that name" with scenarios {
-  body = """
-    <article><num>3</num><content><p>A lease is in writing.</p></content></article>
-    <article><num>3 bis</num><content><p>An email is writing.</p></content></article>
-    """
-  stdout = """
-    Reading packet for article 3 bis
-    References are followed to depth 1.
-
-    [1] article 3 bis
-
-    > 3 bis An email is writing.
-
-    Why it is here
-    - article 3 bis: you asked for it.
-
-    References not followed
-    - None of those that the file marks.
-
-    """
-  expect run_on(act(body), "'article 3 bis'") == CommandResult { stdout }
 }

@@ -1,3 +1,4 @@
+// How far references and definitions are followed.
 import ./samples { asked, define, prose, quoted, section, see }
 
 test "a provision is quoted whole, without its neighbors" {

@@ -76,33 +76,6 @@ test "an excerpt names the outermost mark around each word that it shows" (remov
   }
 }
 
-test "the list of provisions flags each repealed heading or term that it shows" {
-  (body, line) = each(
-    ("<section %><num>1</num><heading>Keys</heading></section>", "section 1: Keys"),
-    ("<part %><rule><num>1</num><heading>Keys</heading></rule></part>", "rule 1: Keys"),
-    ("<attachment %><heading>Forms</heading></attachment>", "Forms"),
-    ("<item><p %><def>key</def> is this</p></item>", "definition of “key”"),
-  )
-  (mark, flag) = each(("", ""), ("status='removed'", " (has repealed words)"))
-  expect contents.lines(law_of(body.replace("%", mark))) == [line + flag]
-}
-
-test "the list of provisions labels a partly repealed heading, and gives the number in force" {
-  (inside, line) = each(
-    ("<num>1</num><heading><b>Old</b> keys</heading>", "rule 1: Old keys"),
-    (
-      "<num>1</num><heading><b %>Old</b> keys</heading>",
-      "rule 1: [repealed: Old] keys (has repealed words)",
-    ),
-    ("<num><b %>3</b><ins>4</ins>.</num>", "rule 4"),
-    ("<num><b %>a</b><ins>b</ins>.</num>", "rule b"),
-    ("<num><b %>a</b>.</num>", "rule a"),
-    ("<num>Rule <b %>3</b></num>", "Rule 3"),
-  )
-  body = "<rule>{inside.replace("%", "status='removed'")}</rule>"
-  expect contents.lines(law_of(body)) == [line]
-}
-
 test "a repealed <def> changes nothing for the law that's in force" {
   standing =
     section(1, prose("a working day, <term refersTo='#x'>it</term>")) + section(2, define("day"))

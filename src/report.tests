@@ -1,5 +1,6 @@
+// A quotation has exactly the law's words.
 import ./lookup
-import ./samples { define, id_of, law_of, on_one_line, packet_of, prose, section }
+import ./samples { id_of, law_of, packet_of, prose, section }
 
 table Fragment | xml: Str                                 | text: Str {
   word         | "tenancy"                                | "tenancy"
@@ -18,30 +19,6 @@ test "a quotation has exactly the law's words" (fragments: List<Fragment>) {
   printed = report.filter_map(line => line.strip_prefix(">")).join("")
   written = "1 " + fragments.map(each => each.text).join("")
   expect printed.words().list() == written.words().list()
-}
-
-test "what's quoted for another law isn't passed off as this one's" {
-  inserted = "<subsection><num>(3)</num><p><shortTitle>Other Act</shortTitle></p></subsection>"
-  law = law_of(section(1, prose("Add <quotedStructure>{inserted}</quotedStructure>")))
-  expect (law.title, lookup.find(law, "1(3)").size) == (none, 0)
-}
-
-test "the name that a packet gives a provision or a scope is no other provision's" {
-  inner = each(
-    "<ul><li eId='it'>day</li></ul>",
-    "<table><tr eId='it'><td>day</td></tr></table>",
-    "<proviso eId='it'>day</proviso>",
-    "<quotedStructure eId='it'>day</quotedStructure>",
-    "<quotedStructure><subsection eId='it'><num>(1)</num>day</subsection></quotedStructure>",
-    "<embeddedStructure><point eId='it'><num>(1)</num>day</point></embeddedStructure>",
-  )
-  own = "<subsection><num>(1)</num>week</subsection>"
-  law = law_of(section(1, own + inner) + section(2, define("day", "#it")))
-  id = id_of(law, "it")
-  report = on_one_line(packet_of(law, "it").lines())
-  (before, after) = each(("packet for ", " References"), ("“day” for ", ". The term"))
-  name = report.split_text(before).list()[1].cut_text(after).0
-  expect lookup.find(law, name).filter(other => other != id) == []
 }
 
 const element_names: List<Text> = [

@@ -51,3 +51,19 @@ pub fn quoted(body: Str, depth: Size = 0) -> List<Text> {
   sample = packet_of(law_of(body), "asked", depth)
   sample.packet.passages.map(at => sample.law.passages[at].text)
 }
+
+pub const variously_numbered = """
+  <part eId="p1"><num>PART 1</num><heading>General</heading>
+    <chapter eId="c1"><num>I</num>
+      <section eId="s1"><num>1.</num>
+        <subsection eId="s1_2"><num>(2)</num>
+          <blockList eId="list"><item eId="s1_2_a"><num>(a)</num></item></blockList>
+        </subsection>
+      </section>
+    </chapter>
+  </part>
+  <hcontainer name="crossheading" eId="cross"><heading>Fees</heading>
+    <section eId="s2"><num>§ 2</num></section>
+  </hcontainer>
+  <attachment><heading>Schedule 1</heading><paragraph eId="para"><num>1</num></paragraph></attachment>
+  """
