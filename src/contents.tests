@@ -1,5 +1,7 @@
 // The list of provisions.
-import ./samples { law_of }
+import server/scenarios { CommandResult }
+import ./main { run_on }
+import ./samples { act, law_of }
 
 test "a provision whose number is deleted is still listed" {
   expect lines(law_of("<section><num><del>3</del></num></section>")) == ["[deleted: 3]"]
@@ -30,4 +32,24 @@ test "the list of provisions labels a partly repealed heading, and gives the num
   )
   body = "<rule>{inside.replace("%", "status='removed'")}</rule>"
   expect lines(law_of(body)) == [line]
+}
+
+test "the list gives numbers in force, and flags repealed headings and terms" with scenarios {
+  body = """
+    <part><num>Part 2</num><heading><span status='removed'>Old </span>Homes</heading>
+    <section eId='s4'><num><span status='removed'>3</span><ins>4</ins>.</num><heading>Terms</heading>
+      <content><p>“<def>pet</def>” means a cat;</p>
+      <p status='removed'>“<def>rent</def>” means money.</p></content></section>
+    <section status='removed'><num>5.</num><heading>Keys</heading>
+      <content><p>Five.</p></content></section></part>
+    """
+  stdout = """
+    Part 2: [repealed: Old] Homes (has repealed words)
+      section 4: Terms [s4]
+        section 4, definition of “pet”
+        section 4, definition of “rent” (has repealed words)
+      section 5: Keys (has repealed words)
+
+    """
+  expect run_on(act(body), "") == CommandResult { stdout }
 }

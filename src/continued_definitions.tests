@@ -107,3 +107,47 @@ test "a definition reaches as far from a list's introduction as from a p before 
     expect quoted(use + section(1, inside)) == quoted(use + section(1, before))
   }
 }
+
+test "a run is quoted whole if it isn't plain which definition a list of exceptions is in"
+    with scenarios {
+  body = """
+    <section><num>1.</num><content><p>In this Act—</p>
+      <blockList><listIntroduction>“<def>dwelling</def>” means—</listIntroduction>
+      <item><num>(a)</num><p>a house, or</p></item>
+      <item><num>(b)</num><p>a flat.</p></item></blockList>
+      <blockList><listIntroduction>But it does not include—</listIntroduction>
+      <item><num>(c)</num><p>a hotel;</p></item></blockList>
+      <p>“<def>pet</def>” means a cat.</p></content></section>
+    <section><num>2.</num><content><p>A dwelling must be dry.</p></content></section>
+    """
+  stdout = """
+    Reading packet for section 2
+    References are followed to depth 1.
+
+    [1] section 2
+
+    > 2.  A dwelling must be dry.
+
+    Why it is here
+    - section 2: you asked for it.
+
+    [2] section 1
+
+    > 1.  In this Act—
+    >     “dwelling” means—
+    >     (a) a house, or
+    >     (b) a flat.
+    >     But it does not include—
+    >     (c) a hotel;
+    >     “pet” means a cat.
+
+    Why it is here
+    - section 1: it defines “dwelling” for the whole law (no scope is marked). The
+      term is used in section 2.
+
+    References not followed
+    - None of those that the file marks.
+
+    """
+  expect run_on(act(body), "2") == CommandResult { stdout }
+}

@@ -1,4 +1,6 @@
-import ./samples { define, id_of, law_of, prose, report_on, section }
+import server/scenarios { CommandResult }
+import ./main { run_on }
+import ./samples { act, define, id_of, law_of, prose, report_on, section }
 
 // The eIds of the provisions whose definitions are chosen for the words of section 1.
 // `intro` opens the Part that it's in.
@@ -207,4 +209,87 @@ test "only a direction on a cell is ignored" {
 test "a marked term whose definition doesn't reach it is listed" {
   body = section(1, prose("<term>day</term>")) + section(2, define("day", "#s2"))
   expect report_on(body).contains("no definition that applies - “day”, in section 1. References")
+}
+
+test "a packet has the definition that a marked term refers to, or says that none applies"
+    with scenarios {
+  source = """
+    <akomaNtoso><act><preface><p><docTitle>Rented Homes Act</docTitle></p></preface>
+    <body>
+    <section><num>1.</num>
+      <content><p>A <term refersTo='#owner'>lessor</term> must repay a <term>deposit</term>.</p></content></section>
+    <section><num>2.</num>
+      <content><p>“<def refersTo='#owner'>landlord</def>” includes an agent.</p></content></section>
+    <section eId='s3'><num>3.</num>
+      <content><p>Here, “<def scope='#s3'>deposit</def>” means silt.</p></content></section></body></act></akomaNtoso>
+    """
+  stdout = """
+    Reading packet for section 1
+    Rented Homes Act
+    References are followed to depth 1.
+
+    [1] section 1
+
+    > 1.  A lessor must repay a deposit.
+
+    Why it is here
+    - section 1: you asked for it.
+
+    [2] section 2
+
+    > 2.  “landlord” includes an agent.
+
+    Why it is here
+    - section 2: it defines “landlord” for the whole law (no scope is marked). The
+      term is used in section 1.
+
+    Marked terms with no definition that applies
+    - “deposit”, in section 1.
+
+    References not followed
+    - None of those that the file marks.
+
+    """
+  expect run_on(source, "1") == CommandResult { stdout }
+}
+
+test "a packet labels notes and deleted words, and defines the terms that are left" with scenarios {
+  body = """
+    <section><num>1.</num>
+      <content><p>Pay in 5 <del>working </del>days<authorialNote><p>See section 3.</p></authorialNote>.</p>
+      <p>A tenan<del>t</del><ins>cy</ins> needs 9 m<sup>2</sup>. <img src='plan'/></p></content></section>
+    <section><num>2.</num><content><p>“<def>day</def>” includes a Sunday;</p>
+      <p>“<def>tenancy</def>” includes a licence;</p><p>“<def>tenant</def>” includes a lodger;</p>
+      <p>“<def>working day</def>” means Monday to Friday.</p></content></section>
+    <section><num>3.</num><content><p>Three.</p></content></section>
+    """
+  stdout = """
+    Reading packet for section 1
+    References are followed to depth 1.
+
+    [1] section 1
+
+    > 1.  Pay in 5 [deleted: working] days[note: See section 3.].
+    >     A tenan[deleted: t]cy needs 9 m[superscript: 2]. [image not shown]
+
+    Why it is here
+    - section 1: you asked for it.
+
+    [2] section 2
+
+    > 2.  “day” includes a Sunday;
+    >     “tenancy” includes a licence;
+    >     [...]
+
+    Why it is here
+    - section 2, definition of “day”: it defines “day” for the whole law (no scope
+      is marked). The term is used in section 1.
+    - section 2, definition of “tenancy”: it defines “tenancy” for the whole law
+      (no scope is marked). The term is used in section 1.
+
+    References not followed
+    - None of those that were found.
+
+    """
+  expect run_on(act(body), "1 --wording") == CommandResult { stdout }
 }

@@ -197,3 +197,41 @@ test "a preamble isn't taken for the introduction to every section" {
   preamble = "<preamble><p>Be it enacted as follows:—</p></preamble>"
   expect quoted("{preamble}<body><section eId='asked'><num>1</num></section></body>") == ["1"]
 }
+
+test "a term in an item's unnumbered introduction brings its definition" with scenarios {
+  body = """
+    <section><num>1.</num><subparagraph>
+      <content><p>A landlord must not—</p></content></subparagraph><point><num>(a)</num>
+      <content><p>change the locks, or</p></content></point><point><num>(b)</num>
+      <content><p>cut off the water.</p></content></point></section>
+    <section><num>2.</num>
+      <content><p>“<def>landlord</def>” includes an agent.</p></content></section>
+    """
+  stdout = """
+    Reading packet for section 1(b)
+    References are followed to depth 1.
+
+    [1] section 1
+
+    > 1.  A landlord must not—
+    >     [...]
+    >     (b) cut off the water.
+
+    Why it is here
+    - section 1: its words introduce or complete what is quoted from it.
+    - section 1(b): you asked for it.
+
+    [2] section 2
+
+    > 2.  “landlord” includes an agent.
+
+    Why it is here
+    - section 2: it defines “landlord” for the whole law (no scope is marked). The
+      term is used in section 1.
+
+    References not followed
+    - None of those that the file marks.
+
+    """
+  expect run_on(act(body), "1(b)") == CommandResult { stdout }
+}

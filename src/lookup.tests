@@ -1,5 +1,7 @@
 // Which provisions a name finds.
-import ./samples { law_of, section, variously_numbered }
+import server/scenarios
+import ./main { refusal, run_on }
+import ./samples { act, law_of, section, variously_numbered }
 
 test "a provision is found by its eId or its citation" {
   (name, e_id) = each(
@@ -68,4 +70,12 @@ test "a number of several words can be asked for with or without its kind, at an
     ("rule 5 bis", "named"),
   )
   expect find(law, name) == law.with_e_id(e_id)
+}
+
+test "a number that two kinds share is refused, with both names" with scenarios {
+  body = """
+    <section><num>1.</num><content><p>One.</p></content></section>
+    <rule><num>1.</num><content><p>Another.</p></content></rule>
+    """
+  expect run_on(act(body), "1") == refusal(1, "“1” could be section 1 or rule 1")
 }

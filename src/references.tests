@@ -2,7 +2,7 @@ import server/scenarios { CommandResult }
 import ./glossary { BadScope }
 import ./main { run_on }
 import ./markup
-import ./samples { define, law_of, prose, report_on, section, see }
+import ./samples { act, define, law_of, prose, report_on, section, see }
 
 fn range(first: Str, last: Str) -> List<Text> {
   law = law_of("""
@@ -157,4 +157,34 @@ test "a reference by the law's own address is followed" with scenarios {
 
     """
   expect run_on(source, "1") == CommandResult { stdout }
+}
+
+test "each reference that can't be followed is listed with its own reason" with scenarios {
+  body = """
+    <section><num>1.</num>
+      <content><p>See <ref href='#s9'>section 9</ref>, <ref href='#twice'>section 4</ref> and <rref from='#s3' upTo='#s2'>sections 3 to 2</rref>.</p></content></section>
+    <section eId='s2'><num>2.</num><content><p>Two.</p></content></section>
+    <section eId='s3'><num>3.</num><content><p>Three.</p></content></section>
+    <section eId='twice'><num>4.</num><content><p>Four.</p></content></section>
+    <section eId='twice'><num>5.</num><content><p>Five.</p></content></section>
+    """
+  stdout = """
+    Reading packet for section 1
+    References are followed to depth 1.
+
+    [1] section 1
+
+    > 1.  See section 9, section 4 and sections 3 to 2.
+
+    Why it is here
+    - section 1: you asked for it.
+
+    References not followed
+    - “section 9” <#s9>, in section 1: it names no provision of this law.
+    - “section 4” <#twice>, in section 1: several provisions have that eId.
+    - “sections 3 to 2” <#s3 to #s2>, in section 1: the range ends before it
+      starts.
+
+    """
+  expect run_on(act(body), "1") == CommandResult { stdout }
 }

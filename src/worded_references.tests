@@ -444,3 +444,39 @@ test "--wording reads a range with a dash, a through or a repeated kind" with sc
     """
   expect run_on(act(body), "1 --wording --depth 0") == CommandResult { stdout }
 }
+
+test "a repealed citation sees no later of, and a repeated kind after in makes no range"
+    with scenarios {
+  body = """
+    <section><num>1.</num>
+      <content><p>See <span status='removed'>section 2 </span>section 4 of the Rates Act.</p>
+      <p>The duties in section 3 through section 5 apply.</p></content></section>
+    <section><num>2.</num><content><p>Two.</p></content></section>
+    <section><num>3.</num><content><p>Three.</p></content></section>
+    <section><num>4.</num><content><p>Four.</p></content></section>
+    <section><num>5.</num><content><p>Five.</p></content></section>
+    """
+  stdout = """
+    Reading packet for section 1
+    References are followed to depth 0.
+
+    [1] section 1
+
+    > 1.  See [repealed: section 2] section 4 of the Rates Act.
+    >     The duties in section 3 through section 5 apply.
+
+    Marked as repealed
+    - part of section 1.
+
+    Why it is here
+    - section 1: you asked for it.
+
+    References not followed
+    - “section 2”, in section 1: it is beyond depth 0.
+    - “section 4”, in section 1: it may be in another law.
+    - “section 3”, in section 1: it is beyond depth 0.
+    - “section 5”, in section 1: it is beyond depth 0.
+
+    """
+  expect run_on(act(body), "1 --wording --depth 0") == CommandResult { stdout }
+}
