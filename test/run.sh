@@ -29,6 +29,9 @@ diff "$examples/narrowest.txt" out
 expect_exit 0 "$PROGRAM" - '4(2)' --depth 0 < "$examples/tenancies.xml"
 diff "$examples/competing.txt" out
 
+expect_exit 0 "$PROGRAM" "$examples/repairs.xml" '3(b)' --wording
+diff "$examples/wording.txt" out
+
 expect_exit 2 "$PROGRAM" "$examples/tenancies.xml" 3 --depth -1
 expect_text err 'must be at least 0'
 
