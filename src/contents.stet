@@ -20,5 +20,5 @@ pub fn lines(law: Law) -> List<Text> {
 fn describe(law: Law, id: Id) -> Text {
   citation = cite(law, id)
   heading = law.own_text(id, :heading) else return citation
-  if not law.is_numbered(id) { citation } else { "{citation}: {heading}" }
+  if law.is_numbered(id) { "{citation}: {heading}" } else { citation }
 }

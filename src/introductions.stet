@@ -1,7 +1,6 @@
 // An item's introductions are the words that it can't be read without, including any that complete
 // its list. Most are the own words of a provision around it. The rest are provisions themselves:
-// - A marked introduction stands in an intro, a wrapUp or the like, so the walk of the XML finds
-//   it.
+// - A marked introduction stands in an intro, a wrapUp or the like. The walk of the XML finds it.
 // - An unnumbered introduction has no number, ends in a dash or a colon, and is directly before a
 //   list or a run of numbered provisions. This module finds those.
 import ./law { Id, Law, Passage }

@@ -112,14 +112,14 @@ test "an item comes with the lists inside its intro and its wrapUp" with scenari
 }
 
 test "whatever is in a list's opening or closing words is in its item's excerpt, for one reason" {
-  frame = each("intro", "listIntroduction", "wrapUp", "listWrapUp", "wrap", "listWrap")
+  name = each("intro", "listIntroduction", "wrapUp", "listWrapUp", "wrap", "listWrap")
   inside = each(
     "<ul><li>one</li><li><ol><li>two</li></ol></li></ul>",
     "<p><mod><quotedStructure><rule><num>one</num><p>two</p></rule></quotedStructure></mod></p>",
     "<blockList><listIntroduction>one</listIntroduction></blockList><tblock>two</tblock>",
   )
   kind = each("rule", "part")
-  report = report_on("<{kind}><num>A</num><{frame}>{inside}</{frame}>{section(1, "")}</{kind}>")
+  report = report_on("<{kind}><num>A</num><{name}>{inside}</{name}>{section(1, "")}</{kind}>")
   expect report.replace("> ", "").contains(
     "A one two 1 Why it is here - {kind} A: its words introduce or complete what is quoted from it. - "
   )

@@ -12,7 +12,7 @@ type Usage = singular(Word) | plural(Word) | marked(Word)
 type Link = to(Pick) | range(Pick, Pick) | outside
 type Pick = Int where 0 <= it < 12  // a provision, counted round if the law has fewer
 type Nesting = Int where 0 <= it <= 4
-type Framed = Int where 0 <= it <= 2
+type Few = Int where 0 <= it <= 2
 
 // A glossary is a section with a run of unnumbered definitions.
 type Shape = level | part | list | table | glossary
@@ -42,7 +42,8 @@ pub data Sketch {
   link: Link? = none,
   says: Phrase? = none,
   cites: Citation? = none,
-  framed: (Framed, Framed) = (0, 0),  // how many children are in its opening and its closing words
+  // how many of its children are in its opening words, and in its closing words
+  introductions: (Few, Few) = (0, 0),
 }
 
 // What has status="removed": a provision's own element, or just its <def>.
@@ -107,7 +108,7 @@ fn Model.children(self, parent: Int?) -> List<Int> {
 // words.
 fn Model.divided(self, id: Int) -> (List<Int>, List<Int>, List<Int>) {
   (opening, closing) = if @nodes[id].kind is :level | :list {
-    @nodes[id].sketch.framed
+    @nodes[id].sketch.introductions
   } else {
     (0, 0)
   }
@@ -119,7 +120,7 @@ fn Model.divided(self, id: Int) -> (List<Int>, List<Int>, List<Int>) {
 }
 
 // The provisions in the opening and closing words of the list that it's an item of.
-fn Model.frame_of(self, id: Int) -> List<Int> {
+fn Model.introductions_to(self, id: Int) -> List<Int> {
   parent = @nodes[id].around.last() else return []
   (first, items, last) = @divided(parent)
   if items.has(id) { first + last } else { [] }
@@ -529,7 +530,7 @@ fn Model.quoted_whole(self, requested: Int, depth: Int) -> Set<Int> {
     }
 
     loop {
-      needed = @with_context(whole).flat_map(id => @definers_for(id) + @frame_of(id))
+      needed = @with_context(whole).flat_map(id => @definers_for(id) + @introductions_to(id))
         + whole.filter_map(id => @rest_of(id))
       if needed.all(id => whole.has(id)) { break }
       whole.extend(needed.flat_map(id => @inside(id)))

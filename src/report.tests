@@ -33,7 +33,7 @@ type Step = open(NameIndex) | close | word | filler(Filler)
 table Filler | xml: Str {
   term       | "day"
   definition | "<p><def>day</def> is this;</p>"
-  lead_in    | "<p>Here—</p>"
+  opening    | "<p>Here—</p>"
   possessive | "’s"
   bracket    | "["
   full_stop  | "."

@@ -86,7 +86,7 @@ pub fn treatment_of(name: Str) -> Treatment {
     "img" => :placeholder("image")
     "foreign" | "math" => :placeholder("formula or other embedded content")
     "meta" | "toc" => :skipped
-    else => if groupings.has(name) or other_provisions.has(name) { :provision } else { :inline }
+    else => if is_grouping(name) or other_provisions.has(name) { :provision } else { :inline }
   }
 }
 
@@ -111,10 +111,12 @@ pub fn is_quoted_for_another_law(name: Str) -> Bool {
   is_quoted_structure(name) or name is "quotedText" | "embeddedText"
 }
 
-// Asides, and words that are quoted for another law, define nothing in this one.
+// Notes, deleted words, and words that are quoted for another law, define nothing in this one.
 pub fn is_own_text(name: Str) -> Bool {
   aside_named(name) is none and not is_quoted_for_another_law(name)
 }
+
+pub fn is_title_of_law(name: Str) -> Bool { name is "docTitle" | "shortTitle" }
 
 // The attribute that has the element's address, if it's a reference.
 pub fn address_attribute(name: Str) -> Str? {

@@ -5,7 +5,7 @@ import ../interpretation
 import ../law { Id, Law, Role }
 import ../prose { Prose }
 import ../repeals { is_removed }
-import ../vocabulary { address_attribute, e_id_of, span_of, treatment_of }
+import ../vocabulary { address_attribute, e_id_of, is_title_of_law, span_of, treatment_of }
 import ../xml { Element, Node }
 import ./context { Context }
 import ./draft { Draft }
@@ -169,7 +169,7 @@ fn Reader.read_content(edit self, element: Element, context: Context) {
 // Records what the element says besides its words.
 fn Reader.read_meaning(edit self, element: Element, context: Context) {
   match element.name {
-    "docTitle" | "shortTitle" if context.source.is_own_text =>
+    name if is_title_of_law(name) and context.source.is_own_text =>
       @outline.offer_title(Name(element, context.repeal))
     "def" if context.source.is_own_text => @mark_definition(element, context)
     "term" => @marks.add_term(element, context)
