@@ -144,7 +144,7 @@ Stet's compiler proves some of the program's rules for every possible input. A t
 
 The proofs start from what was read from the file. **Reading the file is only tested, so no proof shows that every term or reference is found, or is read rightly.** Nor do the proofs rule out a crash.
 
-A packet is made in two steps. Provisions are first *selected*, and then their words are printed.
+A packet is made in two steps. Provisions are first *selected*, and then their words are printed. A *passage* is a number, a heading or a paragraph's worth of words, as it was read from the file.
 
 **Choosing definitions**
 - Each use of a term that was found gets exactly the narrowest definitions that apply to it. So ties are all kept, and if any definition applies, at least one is chosen.
@@ -157,9 +157,9 @@ A packet is made in two steps. Provisions are first *selected*, and then their w
 - References are followed as deep as you asked, and no deeper. Nothing is selected that these rules don't call for.
 
 **Quoting**
-- Each selected paragraph is in exactly one excerpt, and each excerpt is in the law's order. But if a provision isn't selected whole, its number and heading may be left to the excerpts' titles.
-- The lines that begin with `>` have exactly those words, with their labels, and nothing else but `[...]`. Only spaces and line breaks may differ.
-- Within an excerpt, `[...]` is added wherever words are left out, and nowhere else. One in the law's own text looks the same.
+- Each selected passage is in exactly one excerpt, and each excerpt is in the law's order. But if a provision isn't selected whole, its number and heading may be left to the excerpts' titles.
+- The lines that begin with `>` have the words of those passages, with their labels, whole and in order, and nothing else but `[...]`. Only spaces and line breaks may differ.
+- Within an excerpt, `[...]` is added wherever passages are left out, and nowhere else. One in the law's own text looks the same.
 - A line with no control characters, line separators or direction marks is printed unchanged.
 
 **Picking what goes in the lists**
